@@ -1,0 +1,57 @@
+// The way from a Go variable to a part of it, as in `truck.Tires[2].Wear`.
+
+// One step of a path. Steps that Go leaves implicit, through an embedded field or a pointer to a
+// struct, are spelled out.
+pub type Step =
+  | field(Text)
+  | array_element(Int?)  // The index is none unless it's a constant.
+  | pointer
+  | slice_element
+  | map_element
+
+// Copying a struct copies its fields and arrays, but not what its pointers, slices and maps lead
+// to.
+table leaves_variable(step: Step) -> Bool {
+  :field(_) or :array_element(_)             => false
+  :pointer or :slice_element or :map_element => true
+}
+
+// Whether the path ends in storage that a copy shares with its original.
+pub fn is_shared(path: [Step]) -> Bool {
+  claim result == (path.has(:pointer) or path.has(:slice_element) or path.has(:map_element))
+
+  path.any(step => leaves_variable(step))
+}
+
+fn are_apart(a: Step, b: Step) -> Bool {
+  match (a, b) {
+    (:field(first), :field(second)) => first != second
+    (:array_element(some(first)), :array_element(some(second))) => first != second
+    else => false
+  }
+}
+
+// Whether two paths from one variable may have storage in common, or one may lead through the
+// other.
+pub fn overlap(a: [Step], b: [Step]) -> Bool {
+  for at in 0..min(a.size, b.size) {
+    if are_apart(a[at], b[at]) { return false }
+  }
+
+  true
+}
+
+// Whether `path` may lead to `cell`, or to a struct or an array that holds it, or through it. A
+// cell is one value in a running program, so its indexes are all known.
+pub spec fn may_touch(path: [Step], cell: [Step]) -> Bool {
+  every at in 0..min(path.size, cell.size) {
+    path[at] == cell[at] or path[at] is :array_element(none) and cell[at] is :array_element(_)
+  }
+}
+
+// If a write may change a cell, it overlaps every path that may touch that cell.
+pub proof fn overlap_misses_nothing(written: [Step], other: [Step], cell: [Step]) {
+  require written.size <= cell.size, may_touch(written, cell), may_touch(other, cell)
+
+  claim overlap(written, other)
+}

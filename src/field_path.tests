@@ -1,0 +1,18 @@
+test is_shared {
+  []                              => false
+  [:field("Tires"), :array_element(none), :field("Wear")] => false
+  [:field("Trailers"), :slice_element, :field("Load")] => true
+  [:field("Cargo"), :map_element] => true
+  [:field("Engine"), :pointer, :field("Heat")] => true
+}
+
+test overlap {
+  [], [:field("Fuel")]                        => true
+  [:field("Fuel")], [:field("Fuel")]          => true
+  [:field("Fuel")], [:field("Name")]          => false
+  [:field("Engine")], [:field("Engine"), :pointer, :field("Heat")] => true
+  [:field("Front"), :field("Wear")], [:field("Back"), :field("Wear")] => false
+  [:array_element(0)], [:array_element(1)]    => false
+  [:array_element(0)], [:array_element(none)] => true
+  [:array_element(none), :field("Wear")], [:array_element(none), :field("Size")] => false
+}
