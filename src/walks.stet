@@ -1,0 +1,70 @@
+// Walks in a directed graph, where `edges[n]` lists the nodes that node n leads to.
+
+pub spec fn is_graph(edges: [List<Size>]) -> Bool {
+  every targets in edges {
+    every target in targets { target < edges.size }
+  }
+}
+
+// Whether the nodes of `walk` follow one another from `start`. Only its last node may be a stop.
+pub spec fn is_walk(edges: [List<Size>], stops: [Bool], start: Size, walk: [Size]) -> Bool {
+  walk.size > 0
+    and every node in walk { node < edges.size }
+    and edges[start].has(walk[0])
+    and every at in 1..walk.size {
+      not stops[walk[at - 1]] and edges[walk[at - 1]].has(walk[at])
+    }
+}
+
+spec fn has_all(reached: [Bool], nodes: [Size]) -> Bool {
+  every node in nodes { reached[node] }
+}
+
+// Says for each node whether a walk from `start` ends there. So `start` itself is only reached if
+// it's on a cycle.
+pub fn reach(edges: [List<Size>], stops: [Bool], start: Size) -> List<Bool> {
+  proved require is_graph(edges), stops.size == edges.size, start < edges.size
+
+  claim result.size == edges.size
+  claim has_all(result, edges[start])
+  claim every node in 0..edges.size {
+    if result[node] and not stops[node] { has_all(result, edges[node]) }
+  }
+
+  var reached = List.filled(edges.size, false), waiting = copy edges[start]
+  while waiting.pop() is some(node) {
+    invariant every target in edges[start] { reached[target] or waiting.has(target) }
+    invariant every done in 0..edges.size {
+      if reached[done] and not stops[done] {
+        every target in edges[done] { reached[target] or waiting.has(target) }
+      }
+    }
+
+    if reached[node] { continue }
+    reached[node] = true
+    if not stops[node] { waiting.extend(edges[node]) }
+  }
+
+  reached
+}
+
+pub proof fn reach_misses_nothing(edges: [List<Size>], stops: [Bool], start: Size, walk: [Size]) {
+  require is_graph(edges), stops.size == edges.size, start < edges.size
+  require is_walk(edges, stops, start, walk)
+
+  claim reach(edges, stops, start)[walk[walk.size - 1]]
+}
+
+// The same graph, with every edge turned around.
+pub fn reversed(edges: [List<Size>]) -> List<List<Size>> {
+  proved require is_graph(edges)
+
+  claim result.size == edges.size and is_graph(result)
+
+  var sources = List.filled(edges.size, List<Size>())
+  for node, targets in edges {
+    for target in targets { sources[target].push(node) }
+  }
+
+  sources
+}
