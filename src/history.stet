@@ -1,0 +1,186 @@
+// Everything that a function may do to one variable, and in what order. This is where a write is
+// judged lost or not.
+import ./field_path { Step, is_shared, overlap }
+import ./walks
+
+// Which of a function's nodes may run right after which.
+pub type Flow { next: List<List<Size>>, previous: List<List<Size>> }
+  claim walks.is_graph(@next) and walks.is_graph(@previous) and @previous.size == @next.size
+
+pub fn Flow.new(take next: List<List<Size>>) -> Flow {
+  require next.all(targets => targets.all(target => target < next.size))
+
+  claim result.next == old next
+
+  Flow { previous: walks.reversed(next), next }
+}
+
+pub type Use =
+  | read
+  | write
+  | update   // a write, such as `t.Fuel -= 1`, that only reads the old value to make the new one
+  | address  // After `&t.Fuel`, any code may read the field at any time.
+
+pub data Access { use: Use, path: List<Step> }
+
+// What one node does to the variable. Its reads come before its writes.
+pub data Node {
+  accesses: List<Access> = [],
+  binds: Bool = false,  // The variable is declared or given a fresh value, so older writes end.
+  // It's in a closure, or a `go` or `defer` call, so it may run at any time.
+  is_delayed: Bool = false,
+}
+
+pub type History { flow: read Flow, nodes: List<Node> } where nodes.size == flow.next.size
+
+pub fn History.new(flow: Flow, take nodes: List<Node>) -> History { History { flow, nodes } }
+
+// Whether the access uses the value at `written`. Even a write does if it goes through a pointer, a
+// slice or a map that's stored there.
+fn Access.reads(self, written: [Step]) -> Bool {
+  (@use is :read | :address or is_shared(@path)) and overlap(written, @path)
+}
+
+fn Access.exposes(self, written: [Step]) -> Bool {
+  @use is :address and not is_shared(@path) and overlap(written, @path)
+}
+
+fn Access.updates(self, written: [Step]) -> Bool { @use is :update and overlap(written, @path) }
+
+// Says for each node whether `edges` lead to it from `at` while the variable is still the same
+// copy.
+fn History.connected(self, edges: [List<Size>], at: Size) -> List<Bool> {
+  proved require walks.is_graph(edges), edges.size == @nodes.size, at < @nodes.size
+
+  walks.reach(edges, @nodes.map(node => node.binds), at)
+}
+
+fn History.is_unordered(self, a: Size, b: Size) -> Bool {
+  @nodes[a].is_delayed or @nodes[b].is_delayed
+}
+
+// Whether node `reader` can see what node `at` writes to `written`. `later` is what follows `at`.
+fn History.sees(self, reader: Size, at: Size, written: [Step], later: [Bool]) -> Bool {
+  may_follow = later[reader] or @is_unordered(at, reader)
+  @nodes[reader].accesses.any(
+    access => access.exposes(written) or may_follow and access.reads(written)
+  )
+}
+
+// Whether any node but `ignoring` may read what node `at` writes to `written`. Updates don't count.
+pub fn History.is_read(self, at: Size, written: [Step], ignoring: Size? = none) -> Bool {
+  require at < @nodes.size
+
+  claim result == any reader in 0..@nodes.size {
+    reader != ignoring and @sees(reader, at, written, @connected(@flow.next, at))
+  }
+
+  later = @connected(@flow.next, at)
+  for reader in 0..@nodes.size {
+    if reader != ignoring and @sees(reader, at, written, later) { return true }
+  }
+
+  false
+}
+
+// Whether an update takes the written value further. Updates that feed each other around a loop
+// don't count, since none of them is the last.
+fn History.is_passed_on(self, at: Size, write: Access) -> Bool {
+  require at < @nodes.size
+
+  later = @connected(@flow.next, at)
+  earlier = @connected(@flow.previous, at)
+  for index, node in @nodes {
+    if index == at or not node.accesses.any(access => access.updates(write.path)) { continue }
+    may_follow = later[index] or @is_unordered(at, index)
+    feeds_back = write.use is :update and (earlier[index] or @is_unordered(at, index))
+    if may_follow and not feeds_back { return true }
+  }
+
+  false
+}
+
+// Whether `access`, which node `at` makes, is a write that dies with the variable.
+pub fn History.is_lost(self, at: Size, access: Access) -> Bool {
+  require at < @nodes.size
+
+  access.use is :write | :update
+    and not is_shared(access.path)
+    and not @is_read(at, access.path)
+    and not @is_passed_on(at, access)
+}
+
+// Says for each node whether it may have given the variable the value that it has at node `at`.
+pub fn History.bindings(self, at: Size) -> List<Bool> {
+  require at < @nodes.size
+
+  var earlier = @connected(@flow.previous, at)
+  for index, node in @nodes {
+    if not node.binds { earlier[index] = false }
+  }
+
+  earlier
+}
+
+// **Shared storage.** A write through a pointer, a slice element or a map element is never lost.
+pub proof fn shared_writes_are_kept(history: History, at: Size, write: Access) {
+  require at < history.nodes.size
+  require write.path.has(:pointer) or write.path.has(:slice_element) or write.path.has(:map_element)
+
+  claim not history.is_lost(at, write)
+}
+
+// Whether the function may run the nodes of `run` after node `at`, with the same copy throughout.
+spec fn History.may_run(self, at: Size, run: [Size]) -> Bool {
+  walks.is_walk(@flow.next, @nodes.map(node => node.binds), at, run)
+}
+
+// **Later reads.** A write isn't lost if any run from it, however long, ends at a read of what it
+// wrote. Returning the copy and storing it back are reads of all of it.
+pub proof fn read_writes_are_kept(
+  history: History,
+  at: Size,
+  write: Access,
+  run: [Size],
+  later: Access,
+) {
+  require at < history.nodes.size, history.may_run(at, run)
+  require history.nodes[run[run.size - 1]].accesses.has(later), overlap(write.path, later.path)
+  require later.use is :read | :address or is_shared(later.path)
+
+  claim not history.is_lost(at, write)
+
+  walks.reach_misses_nothing(history.flow.next, history.nodes.map(node => node.binds), at, run)
+}
+
+// **Reads at any time.** Nor is it lost if its address is taken anywhere, or if it's read anywhere
+// and either the write or the read is delayed.
+pub proof fn exposed_writes_are_kept(
+  history: History,
+  at: Size,
+  write: Access,
+  elsewhere: Size,
+  other: Access,
+) {
+  require at < history.nodes.size, elsewhere < history.nodes.size
+  require history.nodes[elsewhere].accesses.has(other), overlap(write.path, other.path)
+  require other.use is :address and not is_shared(other.path)
+    or other.use is :read and (history.nodes[at].is_delayed or history.nodes[elsewhere].is_delayed)
+
+  claim not history.is_lost(at, write)
+}
+
+// **Not too quiet.** A write inside the copy is lost if nothing in the function reads or updates
+// it.
+pub proof fn untouched_writes_are_lost(history: History, at: Size, write: Access) {
+  require at < history.nodes.size, write.use is :write | :update, not is_shared(write.path)
+  require every index, node in history.nodes {
+    every other in node.accesses {
+      not overlap(write.path, other.path)
+        or other.use is :write and not is_shared(other.path)
+        or index == at and other == write
+    }
+  }
+
+  claim history.is_lost(at, write)
+}
