@@ -1,0 +1,3 @@
+module lostwrite
+
+go 1.23

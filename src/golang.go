@@ -1,0 +1,48 @@
+// The Go side of golang.stet. The work is done in package gofacts, and this file only converts its
+// types to the ones that Stet declares.
+package main
+
+import "lostwrite/gofacts"
+
+type Checker struct{ inner *gofacts.Checker }
+
+func NewChecker() *Checker {
+	return &Checker{gofacts.NewChecker()}
+}
+
+func (c *Checker) Parse(folder string, sources []Source, isLibrary bool) Parsed {
+	converted := convertAll(sources, func(source Source) gofacts.Source { return gofacts.Source(source) })
+	return Parsed(c.inner.Parse(folder, converted, isLibrary))
+}
+
+func (c *Checker) Check(folder string, importPath string, imports map[string]string) Facts {
+	return convertFacts(c.inner.Check(folder, importPath, imports))
+}
+
+func (c *Checker) CheckTests(folder string, imports map[string]string) Facts {
+	return convertFacts(c.inner.CheckTests(folder, imports))
+}
+
+func convertAll[From, To any](items []From, convert func(From) To) []To {
+	converted := make([]To, len(items))
+	for i, item := range items {
+		converted[i] = convert(item)
+	}
+	return converted
+}
+
+func convertOptional[From, To any](item *From, convert func(From) To) *To {
+	if item == nil {
+		return nil
+	}
+	converted := convert(*item)
+	return &converted
+}
+
+func convertFacts(facts gofacts.Facts) Facts {
+	return Facts{Problem: convertOptional(facts.Problem, convertProblem)}
+}
+
+func convertProblem(problem gofacts.Problem) Problem {
+	return Problem{At: Position(problem.At), Message: problem.Message}
+}
