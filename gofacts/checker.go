@@ -165,7 +165,9 @@ func (c *Checker) CheckTests(name string, imports map[string]string) Facts {
 		return facts
 	}
 	f.types = u.types
-	return c.newUnit(u.types.Path()+"_test", false).add(external, imports)
+	more := c.newUnit(u.types.Path()+"_test", false).add(external, imports)
+	more.Functions = append(facts.Functions, more.Functions...)
+	return more
 }
 
 // position ignores //line directives, since a repair goes in the file that was read.
@@ -177,15 +179,16 @@ func (c *Checker) position(pos token.Pos) Position {
 // A unit is one Go package that files can be added to.
 type unit struct {
 	*Checker
-	types   *types.Package
-	info    *types.Info
-	checker *types.Checker
-	imports map[string]string
-	problem *Problem
+	isLibrary bool
+	types     *types.Package
+	info      *types.Info
+	checker   *types.Checker
+	imports   map[string]string
+	problem   *Problem
 }
 
 func (c *Checker) newUnit(importPath string, isLibrary bool) *unit {
-	u := &unit{Checker: c, types: types.NewPackage(importPath, ""), info: &types.Info{}}
+	u := &unit{Checker: c, isLibrary: isLibrary, types: types.NewPackage(importPath, ""), info: &types.Info{}}
 	config := &types.Config{
 		Importer:         u,
 		Error:            u.noteError,
@@ -199,10 +202,26 @@ func (c *Checker) newUnit(importPath string, isLibrary bool) *unit {
 
 func (u *unit) add(group fileGroup, imports map[string]string) Facts {
 	u.imports, u.problem = imports, group.problem
+	if !u.isLibrary {
+		*u.info = newInfo()
+		defer func() { *u.info = types.Info{} }()
+	}
 	if len(group.files) > 0 {
 		_ = u.checker.Files(group.files) // Errors go to noteError.
 	}
-	return Facts{Problem: u.problem}
+	if u.isLibrary || u.problem != nil {
+		return Facts{Problem: u.problem}
+	}
+	return Facts{Functions: u.functions(group.files)}
+}
+
+func newInfo() types.Info {
+	return types.Info{
+		Types:      map[ast.Expr]types.TypeAndValue{},
+		Defs:       map[*ast.Ident]types.Object{},
+		Uses:       map[*ast.Ident]types.Object{},
+		Selections: map[*ast.SelectorExpr]*types.Selection{},
+	}
 }
 
 // noteError passes over soft errors, such as an unused import, which leave every type known.

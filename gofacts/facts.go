@@ -13,6 +13,60 @@ type Problem struct {
 	Message string
 }
 
+type StepKind int
+
+const (
+	Field StepKind = iota
+	ArrayElement
+	Pointer
+	SliceElement
+	MapElement
+)
+
+type Step struct {
+	Kind  StepKind
+	Name  string // of a field
+	Index *int   // of an array element
+}
+
+type Use string
+
+const (
+	Read    Use = "read"
+	Write   Use = "write"
+	Update  Use = "update"
+	Address Use = "address"
+)
+
+// An Action is a Bind or an Access.
+type Action any
+
+type Bind struct{}
+
+type Access struct {
+	Use  Use
+	Path []Step
+	Text string
+}
+
+type Event struct {
+	Node         int
+	Line, Column int
+	Action       Action
+}
+
+type Variable struct {
+	Name   string
+	Events []Event
+}
+
+type Function struct {
+	At        Position
+	Variables []Variable
+	Next      [][]int
+}
+
 type Facts struct {
-	Problem *Problem
+	Problem   *Problem
+	Functions []Function
 }

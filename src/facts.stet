@@ -1,4 +1,5 @@
 // What the Go side finds in a package. These are plain facts about the code, and Stet judges them.
+import ./history { Access }
 
 // A place in a source file. The column counts bytes, as Go's own tools do.
 pub data Position { file: Text, line: Int, column: Int }
@@ -8,5 +9,18 @@ Position is Ordered
 // The first syntax or type error in some code.
 pub data Problem { at: Position, message: Text }
 
-// Code that has a problem has no other facts.
-pub data Facts { problem: Problem? }
+pub type Action =
+  | bind                  // The variable is declared, or given a fresh value.
+  | access(Access, Text)  // The text is a write's target, as it's spelled in the source.
+
+// What one node of a function does to a variable.
+pub data Event { node: Size, line: Int, column: Int, action: Action }
+
+// A variable that holds a struct or an array.
+pub data Variable { name: Text, events: List<Event> }
+
+// `next` lists, for each node, those that may run right after it. A node has at most one event.
+pub data Function { at: Position, variables: List<Variable>, next: List<List<Size>> }
+
+// Code that has a problem gives no other facts.
+pub data Facts { problem: Problem?, functions: List<Function> }

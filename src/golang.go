@@ -40,9 +40,62 @@ func convertOptional[From, To any](item *From, convert func(From) To) *To {
 }
 
 func convertFacts(facts gofacts.Facts) Facts {
-	return Facts{Problem: convertOptional(facts.Problem, convertProblem)}
+	return Facts{
+		Problem:   convertOptional(facts.Problem, convertProblem),
+		Functions: convertAll(facts.Functions, convertFunction),
+	}
 }
 
 func convertProblem(problem gofacts.Problem) Problem {
 	return Problem{At: Position(problem.At), Message: problem.Message}
+}
+
+func convertFunction(function gofacts.Function) Function {
+	return Function{
+		At:        Position(function.At),
+		Variables: convertAll(function.Variables, convertVariable),
+		Next:      function.Next,
+	}
+}
+
+func convertVariable(variable gofacts.Variable) Variable {
+	return Variable{
+		Name:   variable.Name,
+		Events: convertAll(variable.Events, convertEvent),
+	}
+}
+
+func convertEvent(event gofacts.Event) Event {
+	return Event{
+		Node:   event.Node,
+		Line:   event.Line,
+		Column: event.Column,
+		Action: convertAction(event.Action),
+	}
+}
+
+func convertAction(action gofacts.Action) Action {
+	switch action := action.(type) {
+	case gofacts.Bind:
+		return ActionBind{}
+	case gofacts.Access:
+		return ActionAccess{Access{Use: Use(action.Use), Path: convertAll(action.Path, convertStep)}, action.Text}
+	}
+	panic("unknown action")
+}
+
+func convertStep(step gofacts.Step) Step {
+	switch step.Kind {
+	case gofacts.Field:
+		return StepField{step.Name}
+	case gofacts.ArrayElement:
+		return StepArrayElement{step.Index}
+	case gofacts.Pointer:
+		return StepPointer{}
+	case gofacts.SliceElement:
+		return StepSliceElement{}
+	case gofacts.MapElement:
+		return StepMapElement{}
+	}
+	panic("unknown step")
 }

@@ -1,4 +1,6 @@
 import ./facts { Position, Problem }
+import ./field_path { Step }
+import ./history { Access, Use }
 
 fn source(path: Str, text: Str) -> Source { Source { path, contents: copy text.bytes } }
 
@@ -47,4 +49,56 @@ test "an external test sees the package, with what its own tests add" {
   expect checker.check("a", "x/a", Map()).problem is none
   expect checker.check_tests("a", Map.of_pairs([("x/a", "a")])).problem?.message
     == "undefined: a.Missing"
+}
+
+const truck_type = """
+  package a
+  import "unsafe"
+  type Engine struct \{ Heat int }
+  func (e *Engine) Cool() \{}
+  type Cab struct \{ Seats int }
+  func (c Cab) Size() int \{ return 0 }
+  type Truck struct \{ *Engine; Cab; Fuel int; Wear [4]int; Log []int; Load map[int]int }
+  var _ unsafe.Pointer
+  """
+
+// What a statement does to the parameter `t`.
+fn accesses_in(statement: Str) -> List<Access> {
+  var checker = Checker.new()
+  _ = checker.parse(
+    "a",
+    [source("a/a.go", "{truck_type}\nfunc f(t Truck) \{ {statement} }")],
+    false,
+  )
+  facts = checker.check("a", "a", Map())
+  expect facts.problem is none
+  function = facts.functions.last() else panic("f has a variable")
+  function.variables[0].events.filter_map(event => match event.action {
+    :access(access, _) => copy access
+    else => none
+  })
+}
+
+fn only(use: Use, take path: List<Step>) -> List<Access> { [Access { use, path }] }
+
+test "paths spell out embedded fields and pointers" {
+  expect accesses_in("t.Seats = 2") == only(:write, [:field("Cab"), :field("Seats")])
+  expect accesses_in("t.Heat++") == only(:update, [:field("Engine"), :pointer, :field("Heat")])
+  expect accesses_in("t.Engine = nil") == only(:write, [:field("Engine")])
+  expect accesses_in("t.Wear[1+1] += 1") == only(:update, [:field("Wear"), :array_element(2)])
+  expect accesses_in("t.Log[0] = 1") == only(:write, [:field("Log"), :slice_element])
+  expect accesses_in("_ = t.Load[0]") == only(:read, [:field("Load"), :map_element])
+}
+
+test "a method uses only the field that it belongs to" {
+  expect accesses_in("t.Size()") == only(:read, [:field("Cab")])
+  expect accesses_in("_ = t.Cool") == only(:address, [:field("Engine"), :pointer])
+}
+
+test "an array's length reads nothing, and slicing it takes its address" {
+  expect accesses_in("_ = len(t.Wear)") == []
+  expect accesses_in("_ = t.Wear[:]") == only(:address, [:field("Wear")])
+  expect accesses_in("_ = t.Log[:]") == only(:read, [:field("Log")])
+  expect accesses_in("_ = &t.Wear[0]") == only(:address, [:field("Wear"), :array_element(none)])
+  expect accesses_in("_ = unsafe.Pointer(&t.Fuel)") == only(:address, [])
 }

@@ -1,0 +1,214 @@
+package gofacts
+
+import (
+	"go/ast"
+	"go/constant"
+	"go/token"
+	"go/types"
+	"slices"
+)
+
+// A place is a part of a tracked variable, or storage that's reached through it. A nil place is
+// anything else.
+type place struct {
+	variable *variable
+	path     []Step
+}
+
+func (p *place) then(step Step) *place {
+	if p == nil {
+		return nil
+	}
+	return &place{p.variable, append(slices.Clip(p.path), step)}
+}
+
+// blurred forgets constant indexes, since code that's given &a[0] often uses the whole array.
+func (p *place) blurred() []Step {
+	path := slices.Clone(p.path)
+	for i := range path {
+		path[i].Index = nil
+	}
+	return path
+}
+
+func (l *lowering) read(p *place, at ast.Node) {
+	if p != nil {
+		l.record(p.variable, at, Access{Use: Read, Path: p.path})
+	}
+}
+
+// expose notes that code which isn't followed has the place's address.
+func (l *lowering) expose(p *place, at ast.Node) {
+	if p != nil {
+		l.record(p.variable, at, Access{Use: Address, Path: p.blurred()})
+	}
+}
+
+func (l *lowering) write(p *place, use Use, target ast.Expr) {
+	if p != nil {
+		l.record(p.variable, target, Access{use, p.path, types.ExprString(target)})
+	}
+}
+
+// evaluate records all that it takes to compute some values.
+func (l *lowering) evaluate(expressions ...ast.Expr) {
+	for _, e := range expressions {
+		if e != nil {
+			l.read(l.locate(e), e)
+		}
+	}
+}
+
+// locate records all that it takes to find e, but doesn't read it. If e is no place, it's evaluated.
+func (l *lowering) locate(e ast.Expr) *place {
+	if known := l.info.Types[e]; known.Value != nil || known.IsType() {
+		return nil // The length of an array is a constant, and reads nothing.
+	}
+
+	switch e := e.(type) {
+	case *ast.ParenExpr:
+		return l.locate(e.X)
+	case *ast.Ident:
+		return l.locateName(e)
+	case *ast.SelectorExpr:
+		return l.locateSelection(e)
+	case *ast.IndexExpr:
+		return l.locateElement(e)
+	case *ast.StarExpr:
+		return l.locateTarget(e.X)
+	case *ast.UnaryExpr:
+		if e.Op == token.AND {
+			l.expose(l.locate(e.X), e)
+		} else {
+			l.evaluate(e.X)
+		}
+	case *ast.SliceExpr:
+		l.evaluate(e.Low, e.High, e.Max)
+		if is[*types.Slice](l.typeOf(e.X)) || is[*types.Basic](l.typeOf(e.X)) {
+			l.evaluate(e.X)
+		} else {
+			l.expose(l.locate(e.X), e)
+		}
+	case *ast.CallExpr:
+		l.call(e)
+	case *ast.FuncLit:
+		l.isUnsupported = true
+	case *ast.BinaryExpr:
+		l.evaluate(e.X, e.Y)
+	case *ast.TypeAssertExpr:
+		l.evaluate(e.X)
+	case *ast.CompositeLit:
+		l.evaluate(e.Elts...)
+	case *ast.KeyValueExpr:
+		l.evaluate(e.Key, e.Value)
+	}
+	return nil
+}
+
+func (l *lowering) locateName(name *ast.Ident) *place {
+	object := l.info.ObjectOf(name)
+	if v := l.tracked[object]; v != nil {
+		return &place{variable: v}
+	}
+	if object == nil {
+		// The type checker may skip names next to a type that it couldn't work out, as with cgo.
+		for _, v := range l.variables {
+			if v.Name == name.Name {
+				l.expose(&place{variable: v}, name)
+			}
+		}
+	}
+	return nil
+}
+
+func (l *lowering) locateSelection(e *ast.SelectorExpr) *place {
+	selection := l.info.Selections[e]
+	switch {
+	case selection == nil: // X is a package, or its type is unknown.
+		l.expose(l.locate(e.X), e)
+	case selection.Kind() == types.FieldVal:
+		return l.locateFields(e.X, selection.Index(), false)
+	case selection.Kind() == types.MethodVal && hasPointerReceiver(selection.Obj()):
+		l.expose(l.locateReceiver(e), e)
+	case selection.Kind() == types.MethodVal:
+		l.read(l.locateReceiver(e), e)
+	}
+	return nil
+}
+
+// locateReceiver finds the value that a method belongs to, which may be an embedded field.
+func (l *lowering) locateReceiver(method *ast.SelectorExpr) *place {
+	indexes := l.info.Selections[method].Index()
+	return l.locateFields(method.X, indexes[:len(indexes)-1], true)
+}
+
+// locateFields follows fields by their indexes, and any pointers between them.
+func (l *lowering) locateFields(base ast.Expr, indexes []int, followsLastPointer bool) *place {
+	var p *place
+	t, isPointer := withoutPointer(l.typeOf(base))
+	if isPointer {
+		p = l.locateTarget(base)
+	} else {
+		p = l.locate(base)
+	}
+
+	for i, index := range indexes {
+		field := t.Underlying().(*types.Struct).Field(index)
+		p = p.then(Step{Kind: Field, Name: field.Name()})
+		t, isPointer = withoutPointer(field.Type())
+		if isPointer && (followsLastPointer || i < len(indexes)-1) {
+			p = p.then(Step{Kind: Pointer})
+		}
+	}
+	return p
+}
+
+// locateTarget finds what a pointer points to.
+func (l *lowering) locateTarget(pointer ast.Expr) *place {
+	if e, ok := ast.Unparen(pointer).(*ast.UnaryExpr); ok && e.Op == token.AND {
+		return l.locate(e.X)
+	}
+	return l.locate(pointer).then(Step{Kind: Pointer})
+}
+
+func (l *lowering) locateElement(e *ast.IndexExpr) *place {
+	l.evaluate(e.Index)
+	switch l.typeOf(e.X).Underlying().(type) {
+	case *types.Array:
+		return l.locate(e.X).then(l.arrayElement(e.Index))
+	case *types.Pointer:
+		return l.locateTarget(e.X).then(l.arrayElement(e.Index))
+	case *types.Slice:
+		return l.locate(e.X).then(Step{Kind: SliceElement})
+	case *types.Map:
+		return l.locate(e.X).then(Step{Kind: MapElement})
+	case *types.Basic:
+		l.evaluate(e.X)
+	default: // A type parameter could be any of those.
+		l.expose(l.locate(e.X), e)
+	}
+	return nil
+}
+
+func (l *lowering) arrayElement(index ast.Expr) Step {
+	step := Step{Kind: ArrayElement}
+	if value := l.info.Types[index].Value; value != nil && value.Kind() == constant.Int {
+		if exact, fits := constant.Int64Val(value); fits {
+			known := int(exact)
+			step.Index = &known
+		}
+	}
+	return step
+}
+
+func (l *lowering) call(e *ast.CallExpr) {
+	if l.info.Types[e.Fun].IsType() && types.Identical(l.typeOf(e), types.Typ[types.UnsafePointer]) {
+		// Pointer arithmetic can get from one field to the others.
+		if p := l.locateTarget(e.Args[0]); p != nil {
+			l.expose(&place{variable: p.variable}, e)
+		}
+		return
+	}
+	l.evaluate(e.Fun)
+	l.evaluate(e.Args...)
+}

@@ -1,0 +1,37 @@
+package gofacts
+
+import (
+	"go/ast"
+	"go/types"
+)
+
+// typeOf never returns nil. A type that the checker couldn't work out is Invalid.
+func (u *unit) typeOf(e ast.Expr) types.Type {
+	if t := u.info.TypeOf(e); t != nil {
+		return t
+	}
+	return types.Typ[types.Invalid]
+}
+
+// is reports whether t is known, and has an underlying type of this kind.
+func is[Kind types.Type](t types.Type) bool {
+	_, ok := t.Underlying().(Kind)
+	return ok && t.Underlying() != types.Typ[types.Invalid]
+}
+
+// hasParts reports whether t is a struct or an array, whose parts are copied with it.
+func hasParts(t types.Type) bool {
+	return is[*types.Struct](t) || is[*types.Array](t)
+}
+
+func withoutPointer(t types.Type) (target types.Type, isPointer bool) {
+	if pointer, ok := t.Underlying().(*types.Pointer); ok {
+		return pointer.Elem(), true
+	}
+	return t, false
+}
+
+func hasPointerReceiver(method types.Object) bool {
+	receiver := method.Type().(*types.Signature).Recv()
+	return receiver != nil && is[*types.Pointer](receiver.Type())
+}
