@@ -38,10 +38,22 @@ const (
 	Address Use = "address"
 )
 
+type Holder string
+
+const (
+	Receiver  Holder = "receiver"
+	Parameter Holder = "parameter"
+)
+
+type Origin struct {
+	Holder   Holder
+	Original string
+}
+
 // An Action is a Bind or an Access.
 type Action any
 
-type Bind struct{}
+type Bind struct{ Origin *Origin }
 
 type Access struct {
 	Use  Use

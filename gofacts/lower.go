@@ -29,8 +29,8 @@ func (u *unit) functions(files []*ast.File) []Function {
 			if !ok || function.Body == nil {
 				continue
 			}
-			l.parameters(function.Recv)
-			l.parameters(function.Type.Params)
+			l.parameters(function.Recv, Origin{Holder: Receiver, Original: function.Name.Name})
+			l.parameters(function.Type.Params, Origin{Holder: Parameter, Original: function.Name.Name})
 			l.statement(function.Body)
 			if len(l.variables) > 0 && !l.isUnsupported {
 				functions = append(functions, l.finish(function.Name))
@@ -49,14 +49,14 @@ func (l *lowering) finish(name ast.Node) Function {
 }
 
 // Named results aren't tracked, since the caller reads them.
-func (l *lowering) parameters(list *ast.FieldList) {
+func (l *lowering) parameters(list *ast.FieldList, origin Origin) {
 	if list == nil {
 		return
 	}
 	for _, field := range list.List {
 		for _, name := range field.Names {
 			if v := l.track(l.info.Defs[name]); v != nil {
-				l.record(v, name, Bind{})
+				l.record(v, name, Bind{&origin})
 			}
 		}
 	}

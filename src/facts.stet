@@ -9,8 +9,17 @@ Position is Ordered
 // The first syntax or type error in some code.
 pub data Problem { at: Position, message: Text }
 
+// Where the original of a copy is.
+pub type Holder = receiver | parameter
+
+// How a variable came to be a copy.
+pub data Origin {
+  holder: Holder,
+  original: Text,  // the name of the function, for a receiver or a parameter
+}
+
 pub type Action =
-  | bind                  // The variable is declared, or given a fresh value.
+  | bind(Origin?)         // The variable is declared or given a fresh value, which may be a copy.
   | access(Access, Text)  // The text is a write's target, as it's spelled in the source.
 
 // What one node of a function does to a variable.

@@ -77,11 +77,18 @@ func convertEvent(event gofacts.Event) Event {
 func convertAction(action gofacts.Action) Action {
 	switch action := action.(type) {
 	case gofacts.Bind:
-		return ActionBind{}
+		return ActionBind{convertOptional(action.Origin, convertOrigin)}
 	case gofacts.Access:
 		return ActionAccess{Access{Use: Use(action.Use), Path: convertAll(action.Path, convertStep)}, action.Text}
 	}
 	panic("unknown action")
+}
+
+func convertOrigin(origin gofacts.Origin) Origin {
+	return Origin{
+		Holder:   Holder(origin.Holder),
+		Original: origin.Original,
+	}
 }
 
 func convertStep(step gofacts.Step) Step {
