@@ -64,6 +64,7 @@ type Access struct {
 type Event struct {
 	Node         int
 	Line, Column int
+	IsDelayed    bool
 	Action       Action
 }
 

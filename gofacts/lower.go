@@ -2,46 +2,86 @@ package gofacts
 
 import (
 	"go/ast"
+	"go/token"
 	"go/types"
 )
 
 // A lowering turns one function into a graph of nodes, with an event for each use of a variable.
 type lowering struct {
 	*unit
-	next          [][]int
-	current       int // the node that ran last
-	variables     []*variable
-	tracked       map[types.Object]*variable
-	isUnsupported bool
+	next      [][]int
+	current   int // the node that ran last
+	variables []*variable
+	tracked   map[types.Object]*variable
+	carried   map[ast.Expr]bool // the reads that are part of an update
+	body      *body
 }
 
 type variable struct {
 	Variable
+	owner *body // Any other body that uses the variable is a closure.
 }
 
-// functions describes each function that has a variable to track.
+// functions describes each function that has a variable to track. A function literal counts as
+// part of the declaration that it's in.
 func (u *unit) functions(files []*ast.File) []Function {
 	var functions []Function
 	for _, file := range files {
 		for _, declaration := range file.Decls {
-			l := &lowering{unit: u, next: [][]int{nil}, tracked: map[types.Object]*variable{}}
-			function, ok := declaration.(*ast.FuncDecl)
-			if !ok || function.Body == nil {
-				continue
+			l := u.newLowering()
+			at := declaration.Pos()
+			switch declaration := declaration.(type) {
+			case *ast.GenDecl:
+				l.initializers(declaration)
+			case *ast.FuncDecl:
+				at = declaration.Name.Pos()
+				l.function(declaration.Name.Name, declaration.Recv, declaration.Type, declaration.Body)
 			}
-			l.parameters(function.Recv, Origin{Holder: Receiver, Original: function.Name.Name})
-			l.parameters(function.Type.Params, Origin{Holder: Parameter, Original: function.Name.Name})
-			l.statement(function.Body)
-			if len(l.variables) > 0 && !l.isUnsupported {
-				functions = append(functions, l.finish(function.Name))
+			if len(l.variables) > 0 {
+				functions = append(functions, l.finish(at))
 			}
 		}
 	}
 	return functions
 }
 
-func (l *lowering) finish(name ast.Node) Function {
-	function := Function{At: l.position(name.Pos()), Next: l.next}
+func (u *unit) newLowering() *lowering {
+	return &lowering{
+		unit:    u,
+		next:    [][]int{nil},
+		tracked: map[types.Object]*variable{},
+		carried: map[ast.Expr]bool{},
+	}
+}
+
+// Any code may read a package's variables, so only the function literals in their values matter.
+func (l *lowering) initializers(declaration *ast.GenDecl) {
+	for _, spec := range declaration.Specs {
+		if spec, ok := spec.(*ast.ValueSpec); ok {
+			l.evaluate(spec.Values...)
+		}
+	}
+}
+
+func (l *lowering) function(name string, receiver *ast.FieldList, signature *ast.FuncType, code *ast.BlockStmt) {
+	if code == nil {
+		return
+	}
+	l.body = &body{labels: map[string]int{}}
+	l.parameters(receiver, Origin{Holder: Receiver, Original: name})
+	l.parameters(signature.Params, Origin{Holder: Parameter, Original: name})
+	l.statements(code)
+}
+
+// A closure is a side branch that never comes back. What it does to outer variables is delayed.
+func (l *lowering) closure(literal *ast.FuncLit) {
+	outer, fork := l.body, l.current
+	l.function("the function literal", nil, literal.Type, literal.Body)
+	l.body, l.current = outer, fork
+}
+
+func (l *lowering) finish(at token.Pos) Function {
+	function := Function{At: l.position(at), Next: l.next}
 	for _, v := range l.variables {
 		function.Variables = append(function.Variables, v.Variable)
 	}
@@ -67,7 +107,7 @@ func (l *lowering) track(object types.Object) *variable {
 	if object == nil || object.Name() == "_" || !hasParts(object.Type()) {
 		return nil
 	}
-	v := &variable{Variable: Variable{Name: object.Name()}}
+	v := &variable{Variable: Variable{Name: object.Name()}, owner: l.body}
 	l.variables = append(l.variables, v)
 	l.tracked[object] = v
 	return v
@@ -77,7 +117,7 @@ func (l *lowering) track(object types.Object) *variable {
 func (l *lowering) record(v *variable, at ast.Node, action Action) {
 	l.flowTo(l.newNode())
 	position := l.position(at.Pos())
-	v.Events = append(v.Events, Event{l.current, position.Line, position.Column, action})
+	v.Events = append(v.Events, Event{l.current, position.Line, position.Column, v.owner != l.body, action})
 }
 
 func (l *lowering) newNode() int {
@@ -85,7 +125,11 @@ func (l *lowering) newNode() int {
 	return len(l.next) - 1
 }
 
-func (l *lowering) flowTo(node int) {
+func (l *lowering) mayFlowTo(node int) {
 	l.next[l.current] = append(l.next[l.current], node)
+}
+
+func (l *lowering) flowTo(node int) {
+	l.mayFlowTo(node)
 	l.current = node
 }

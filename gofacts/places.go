@@ -53,8 +53,11 @@ func (l *lowering) write(p *place, use Use, target ast.Expr) {
 // evaluate records all that it takes to compute some values.
 func (l *lowering) evaluate(expressions ...ast.Expr) {
 	for _, e := range expressions {
-		if e != nil {
-			l.read(l.locate(e), e)
+		if e == nil {
+			continue
+		}
+		if p := l.locate(e); !l.carried[e] {
+			l.read(p, e)
 		}
 	}
 }
@@ -92,7 +95,7 @@ func (l *lowering) locate(e ast.Expr) *place {
 	case *ast.CallExpr:
 		l.call(e)
 	case *ast.FuncLit:
-		l.isUnsupported = true
+		l.closure(e)
 	case *ast.BinaryExpr:
 		l.evaluate(e.X, e.Y)
 	case *ast.TypeAssertExpr:

@@ -3,34 +3,208 @@ package gofacts
 import (
 	"go/ast"
 	"go/token"
+	"go/types"
+	"slices"
 )
 
-func (l *lowering) statement(s ast.Stmt) {
+// A body is the code of one function, apart from the function literals inside it.
+type body struct {
+	labels    map[string]int // the node at each label
+	enclosing []target       // innermost last
+}
+
+// A target is a statement that break can leave.
+type target struct {
+	label  string
+	done   int
+	next   int // where continue goes in a loop, or fallthrough in a switch
+	isLoop bool
+}
+
+func (l *lowering) statements(list ...ast.Stmt) {
+	for _, s := range list {
+		l.statement(s, "")
+	}
+}
+
+// statement takes a nil s for a part that's left out.
+func (l *lowering) statement(s ast.Stmt, label string) {
 	switch s := s.(type) {
 	case *ast.BlockStmt:
-		for _, inner := range s.List {
-			l.statement(inner)
-		}
+		l.statements(s.List...)
 	case *ast.ExprStmt:
 		l.evaluate(s.X)
+		if l.builtinName(s.X) == "panic" {
+			l.stop()
+		}
+	case *ast.SendStmt:
+		l.evaluate(s.Chan, s.Value)
 	case *ast.IncDecStmt:
 		l.write(l.locate(s.X), Update, s.X)
 	case *ast.AssignStmt:
-		use := Update
-		if s.Tok == token.ASSIGN || s.Tok == token.DEFINE {
-			use = Write
-		}
-		l.evaluate(s.Rhs...)
-		targets := make([]*place, len(s.Lhs))
-		for i, target := range s.Lhs {
-			targets[i] = l.locate(target)
-		}
-		for i, target := range s.Lhs {
-			l.write(targets[i], use, target)
-		}
+		l.assignment(s)
+	case *ast.DeclStmt:
+		l.declaration(s.Decl.(*ast.GenDecl))
+	case *ast.GoStmt:
+		l.evaluate(s.Call)
+	case *ast.DeferStmt:
+		l.evaluate(s.Call)
 	case *ast.ReturnStmt:
 		l.evaluate(s.Results...)
-	default:
-		l.isUnsupported = true
+		l.stop()
+	case *ast.LabeledStmt:
+		l.flowTo(l.labelNode(s.Label.Name))
+		l.statement(s.Stmt, s.Label.Name)
+	case *ast.BranchStmt:
+		l.flowTo(l.destination(s))
+		l.stop()
+	case *ast.IfStmt:
+		l.ifStatement(s)
+	case *ast.ForStmt:
+		l.forStatement(s, label)
+	case *ast.RangeStmt:
+		l.rangeStatement(s, label)
+	case *ast.SwitchStmt:
+		l.statements(s.Init)
+		l.evaluate(s.Tag)
+		l.cases(s.Body, label)
+	case *ast.TypeSwitchStmt:
+		l.statements(s.Init)
+		l.evaluate(switchedValue(s))
+		l.cases(s.Body, label)
+	case *ast.SelectStmt:
+		l.selectStatement(s, label)
 	}
+}
+
+// stop ends the current path. What follows is only reached by a jump.
+func (l *lowering) stop() {
+	l.current = l.newNode()
+}
+
+func (l *lowering) labelNode(name string) int {
+	if _, ok := l.body.labels[name]; !ok {
+		l.body.labels[name] = l.newNode()
+	}
+	return l.body.labels[name]
+}
+
+func (l *lowering) destination(jump *ast.BranchStmt) int {
+	if jump.Tok == token.GOTO {
+		return l.labelNode(jump.Label.Name)
+	}
+	for _, around := range slices.Backward(l.body.enclosing) {
+		switch {
+		case jump.Label != nil && jump.Label.Name != around.label:
+		case jump.Tok == token.BREAK:
+			return around.done
+		case jump.Tok == token.FALLTHROUGH || around.isLoop:
+			return around.next
+		}
+	}
+	panic("the type checker accepted a jump that has no target")
+}
+
+func (l *lowering) inside(around target, list ...ast.Stmt) {
+	l.body.enclosing = append(l.body.enclosing, around)
+	l.statements(list...)
+	l.body.enclosing = l.body.enclosing[:len(l.body.enclosing)-1]
+}
+
+func (l *lowering) ifStatement(s *ast.IfStmt) {
+	l.statements(s.Init)
+	l.evaluate(s.Cond)
+	fork, done := l.current, l.newNode()
+	for _, branch := range []ast.Stmt{s.Body, s.Else} {
+		l.current = fork
+		l.statements(branch)
+		l.flowTo(done)
+	}
+}
+
+func (l *lowering) forStatement(s *ast.ForStmt, label string) {
+	l.statements(s.Init)
+	head := l.newNode()
+	loop := target{label: label, done: l.newNode(), next: l.newNode(), isLoop: true}
+	l.flowTo(head)
+	if s.Cond != nil {
+		l.evaluate(s.Cond)
+		l.mayFlowTo(loop.done)
+	}
+	l.inside(loop, s.Body)
+	l.flowTo(loop.next)
+	l.statements(s.Post)
+	l.flowTo(head)
+	l.current = loop.done
+}
+
+func (l *lowering) rangeStatement(s *ast.RangeStmt, label string) {
+	if is[*types.Array](l.typeOf(s.X)) && isBlank(s.Value) {
+		l.locate(s.X) // Only its length is used.
+	} else {
+		l.evaluate(s.X)
+	}
+	loop := target{label: label, done: l.newNode(), next: l.newNode(), isLoop: true}
+	l.flowTo(loop.next)
+	l.mayFlowTo(loop.done)
+	l.store([]ast.Expr{s.Key, s.Value})
+	l.inside(loop, s.Body)
+	l.flowTo(loop.next)
+	l.current = loop.done
+}
+
+// cases evaluates every case before any is chosen. That may add reads, and never hides one.
+func (l *lowering) cases(block *ast.BlockStmt, label string) {
+	hasDefault := false
+	for _, clause := range block.List {
+		values := clause.(*ast.CaseClause).List
+		hasDefault = hasDefault || values == nil
+		l.evaluate(values...)
+	}
+	fork, done := l.current, l.newNode()
+	if !hasDefault {
+		l.mayFlowTo(done)
+	}
+
+	start := l.newNode()
+	for _, clause := range block.List {
+		following := l.newNode()
+		l.current = fork
+		l.flowTo(start)
+		l.inside(target{label: label, done: done, next: following}, clause.(*ast.CaseClause).Body...)
+		l.flowTo(done)
+		start = following
+	}
+	l.current = done
+}
+
+func switchedValue(s *ast.TypeSwitchStmt) ast.Expr {
+	if assignment, ok := s.Assign.(*ast.AssignStmt); ok {
+		return ast.Unparen(assignment.Rhs[0]).(*ast.TypeAssertExpr).X
+	}
+	return ast.Unparen(s.Assign.(*ast.ExprStmt).X).(*ast.TypeAssertExpr).X
+}
+
+// A select evaluates all of its channels and sent values, whichever case it then chooses.
+func (l *lowering) selectStatement(s *ast.SelectStmt, label string) {
+	for _, clause := range s.Body.List {
+		communication := clause.(*ast.CommClause).Comm
+		if receive, ok := communication.(*ast.AssignStmt); ok {
+			l.evaluate(receive.Rhs...)
+		} else {
+			l.statements(communication)
+		}
+	}
+
+	fork, done := l.current, l.newNode()
+	for _, clause := range s.Body.List {
+		clause := clause.(*ast.CommClause)
+		l.current = fork
+		if receive, ok := clause.Comm.(*ast.AssignStmt); ok {
+			l.store(receive.Lhs)
+		}
+		l.inside(target{label: label, done: done}, clause.Body...)
+		l.flowTo(done)
+	}
+	l.current = done
 }

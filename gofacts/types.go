@@ -35,3 +35,13 @@ func hasPointerReceiver(method types.Object) bool {
 	receiver := method.Type().(*types.Signature).Recv()
 	return receiver != nil && is[*types.Pointer](receiver.Type())
 }
+
+// builtinName is the name of the built-in function that e calls, or else empty.
+func (u *unit) builtinName(e ast.Expr) string {
+	if call, ok := ast.Unparen(e).(*ast.CallExpr); ok {
+		if name, ok := ast.Unparen(call.Fun).(*ast.Ident); ok && u.info.Types[name].IsBuiltin() {
+			return name.Name
+		}
+	}
+	return ""
+}

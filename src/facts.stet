@@ -22,8 +22,8 @@ pub type Action =
   | bind(Origin?)         // The variable is declared or given a fresh value, which may be a copy.
   | access(Access, Text)  // The text is a write's target, as it's spelled in the source.
 
-// What one node of a function does to a variable.
-pub data Event { node: Size, line: Int, column: Int, action: Action }
+// What one node of a function does to a variable. It's delayed if it may run at any later time.
+pub data Event { node: Size, line: Int, column: Int, is_delayed: Bool, action: Action }
 
 // A variable that holds a struct or an array.
 pub data Variable { name: Text, events: List<Event> }

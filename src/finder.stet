@@ -18,6 +18,7 @@ fn nodes_of(function: Function, variable: Variable) -> List<Node> {
   var nodes = List.filled(function.next.size, Node {})
   for event in variable.events {
     edit node = nodes[event.node]
+    node.is_delayed = event.is_delayed
     match event.action {
       :bind(_) => node.binds = true
       :access(access, _) => node.accesses = [access]

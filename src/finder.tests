@@ -1,6 +1,7 @@
 import ./golang { Checker, Source }
 
 const fleet: [u8] = embed "../testdata/fleet.go"
+const flow: [u8] = embed "../testdata/flow.go"
 const receivers: [u8] = embed "../testdata/receivers.go"
 
 fn reported_lines(code: [u8]) -> List<Int> {
@@ -31,3 +32,5 @@ fn marked_lines(code: [u8]) -> List<Int> {
 test "writes to value receivers and parameters" {
   expect reported_lines(receivers) == marked_lines(receivers)
 }
+
+test "branches, loops, jumps and closures" { expect reported_lines(flow) == marked_lines(flow) }

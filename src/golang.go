@@ -67,10 +67,11 @@ func convertVariable(variable gofacts.Variable) Variable {
 
 func convertEvent(event gofacts.Event) Event {
 	return Event{
-		Node:   event.Node,
-		Line:   event.Line,
-		Column: event.Column,
-		Action: convertAction(event.Action),
+		Node:      event.Node,
+		Line:      event.Line,
+		Column:    event.Column,
+		IsDelayed: event.IsDelayed,
+		Action:    convertAction(event.Action),
 	}
 }
 
