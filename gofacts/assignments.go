@@ -6,25 +6,55 @@ import (
 	"go/types"
 )
 
+// An assigned is what one side of an assignment gives to the other.
+type assigned struct {
+	target ast.Expr // may be nil
+	value  ast.Expr // nil unless the target has a value of its own
+	origin *Origin
+}
+
 func (l *lowering) declaration(declaration *ast.GenDecl) {
 	for _, spec := range declaration.Specs {
 		if spec, ok := spec.(*ast.ValueSpec); ok {
-			l.evaluate(spec.Values...)
+			l.store(l.evaluateFor(namesOf(spec), spec.Values)...)
 		}
 	}
 }
 
-func (l *lowering) assignment(s *ast.AssignStmt) {
-	isUpdate := s.Tok != token.ASSIGN && s.Tok != token.DEFINE
-	if len(s.Lhs) == 1 && l.markCarried(s.Rhs[0], types.ExprString(s.Lhs[0])) {
-		isUpdate = true
+func namesOf(spec *ast.ValueSpec) []ast.Expr {
+	names := make([]ast.Expr, len(spec.Names))
+	for i, name := range spec.Names {
+		names[i] = name
 	}
-	l.evaluate(s.Rhs...)
-	if isUpdate {
+	return names
+}
+
+func (l *lowering) assignment(s *ast.AssignStmt) {
+	isCarried := len(s.Lhs) == 1 && l.markCarried(s.Rhs[0], types.ExprString(s.Lhs[0]))
+	if isCarried || s.Tok != token.ASSIGN && s.Tok != token.DEFINE {
+		l.evaluate(s.Rhs...)
 		l.write(l.locate(s.Lhs[0]), Update, s.Lhs[0])
 	} else {
-		l.store(s.Lhs)
+		l.store(l.evaluateFor(s.Lhs, s.Rhs)...)
 	}
+}
+
+// evaluateFor evaluates the values of an assignment. There may be fewer than there are targets, as
+// in `t, ok := fleet[id]`.
+func (l *lowering) evaluateFor(targets, values []ast.Expr) []assigned {
+	pairs := make([]assigned, len(targets))
+	for i, target := range targets {
+		pairs[i].target = target
+		if i >= len(values) {
+			continue
+		}
+		pairs[i].value = values[i]
+		l.evaluate(values[i])
+		if hasParts(l.typeOf(target)) {
+			pairs[i].origin = l.originOf(values[i])
+		}
+	}
+	return pairs
 }
 
 // markCarried looks for the target of an assignment in a value such as `max(t.Fuel-1, 0)`, where all
@@ -59,17 +89,43 @@ func (l *lowering) markCarried(value ast.Expr, target string) bool {
 	return isFound
 }
 
-// store finds all of its targets before it writes to any, as Go does. A target may be nil.
-func (l *lowering) store(targets []ast.Expr) {
-	places := make([]*place, len(targets))
-	for i, target := range targets {
-		if !isBlank(target) {
-			places[i] = l.locate(target)
+// store finds all of its targets before it writes to any, as Go does.
+func (l *lowering) store(pairs ...assigned) {
+	places := make([]*place, len(pairs))
+	for i, pair := range pairs {
+		if !isBlank(pair.target) {
+			places[i] = l.locate(pair.target)
 		}
 	}
-	for i, target := range targets {
-		l.write(places[i], Write, target)
+	for i, pair := range pairs {
+		if v := l.boundBy(pair); v != nil {
+			l.record(v, pair.target, Bind{pair.origin})
+		} else {
+			l.write(places[i], Write, pair.target)
+		}
 	}
+}
+
+// boundBy returns the variable that an assignment declares or reuses for another value. It's nil if
+// the assignment is meant to change the value that's there, as `t = t.Refueled()` is.
+func (l *lowering) boundBy(pair assigned) *variable {
+	name, ok := ast.Unparen(pair.target).(*ast.Ident)
+	if !ok {
+		return nil
+	}
+	if declared := l.info.Defs[name]; declared != nil {
+		return l.track(declared)
+	}
+
+	v := l.tracked[l.info.Uses[name]]
+	if v == nil || v.standsIn {
+		return nil
+	}
+	_, isLiteral := pair.value.(*ast.CompositeLit)
+	if pair.origin == nil && pair.value != nil && (isLiteral || mentions(pair.value, v.Name)) {
+		return nil
+	}
+	return v
 }
 
 func isBlank(e ast.Expr) bool {

@@ -43,11 +43,22 @@ type Holder string
 const (
 	Receiver  Holder = "receiver"
 	Parameter Holder = "parameter"
+	Memory    Holder = "memory"
+	Map       Holder = "map"
+	Interface Holder = "interface"
+	Elsewhere Holder = "elsewhere"
 )
 
+type Loop struct {
+	Collection string
+	Key        string
+}
+
 type Origin struct {
-	Holder   Holder
-	Original string
+	Holder       Holder
+	Original     string
+	IsRepeatable bool
+	Loop         *Loop
 }
 
 // An Action is a Bind or an Access.

@@ -20,6 +20,10 @@ type lowering struct {
 type variable struct {
 	Variable
 	owner *body // Any other body that uses the variable is a closure.
+
+	// A receiver, a parameter or a loop's variable stands in for one original throughout, so
+	// assigning to all of it is a write like any other.
+	standsIn bool
 }
 
 // functions describes each function that has a variable to track. A function literal counts as
@@ -96,6 +100,7 @@ func (l *lowering) parameters(list *ast.FieldList, origin Origin) {
 	for _, field := range list.List {
 		for _, name := range field.Names {
 			if v := l.track(l.info.Defs[name]); v != nil {
+				v.standsIn = true
 				l.record(v, name, Bind{&origin})
 			}
 		}

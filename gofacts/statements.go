@@ -19,6 +19,7 @@ type target struct {
 	done   int
 	next   int // where continue goes in a loop, or fallthrough in a switch
 	isLoop bool
+	key    string // the name that a repair would give to a loop's index
 }
 
 func (l *lowering) statements(list ...ast.Stmt) {
@@ -67,11 +68,12 @@ func (l *lowering) statement(s ast.Stmt, label string) {
 	case *ast.SwitchStmt:
 		l.statements(s.Init)
 		l.evaluate(s.Tag)
-		l.cases(s.Body, label)
+		l.cases(s.Body, label, nil)
 	case *ast.TypeSwitchStmt:
 		l.statements(s.Init)
-		l.evaluate(switchedValue(s))
-		l.cases(s.Body, label)
+		value := switchedValue(s)
+		l.evaluate(value)
+		l.cases(s.Body, label, &Origin{Holder: Interface, Original: types.ExprString(value)})
 	case *ast.SelectStmt:
 		l.selectStatement(s, label)
 	}
@@ -147,14 +149,25 @@ func (l *lowering) rangeStatement(s *ast.RangeStmt, label string) {
 	loop := target{label: label, done: l.newNode(), next: l.newNode(), isLoop: true}
 	l.flowTo(loop.next)
 	l.mayFlowTo(loop.done)
-	l.store([]ast.Expr{s.Key, s.Value})
+	first, second := l.loopOrigins(s)
+	if second != nil {
+		loop.key = second.Loop.Key
+	}
+	declared := len(l.variables)
+	l.store(assigned{target: s.Key, origin: first}, assigned{target: s.Value, origin: second})
+	if s.Tok == token.DEFINE {
+		for _, v := range l.variables[declared:] {
+			v.standsIn = true
+		}
+	}
 	l.inside(loop, s.Body)
 	l.flowTo(loop.next)
 	l.current = loop.done
 }
 
 // cases evaluates every case before any is chosen. That may add reads, and never hides one.
-func (l *lowering) cases(block *ast.BlockStmt, label string) {
+// A type switch gives the origin of the variable that each of its clauses declares.
+func (l *lowering) cases(block *ast.BlockStmt, label string, origin *Origin) {
 	hasDefault := false
 	for _, clause := range block.List {
 		values := clause.(*ast.CaseClause).List
@@ -171,6 +184,9 @@ func (l *lowering) cases(block *ast.BlockStmt, label string) {
 		following := l.newNode()
 		l.current = fork
 		l.flowTo(start)
+		if v := l.track(l.info.Implicits[clause]); v != nil {
+			l.record(v, clause, Bind{origin})
+		}
 		l.inside(target{label: label, done: done, next: following}, clause.(*ast.CaseClause).Body...)
 		l.flowTo(done)
 		start = following
@@ -187,23 +203,21 @@ func switchedValue(s *ast.TypeSwitchStmt) ast.Expr {
 
 // A select evaluates all of its channels and sent values, whichever case it then chooses.
 func (l *lowering) selectStatement(s *ast.SelectStmt, label string) {
-	for _, clause := range s.Body.List {
+	received := make([][]assigned, len(s.Body.List))
+	for i, clause := range s.Body.List {
 		communication := clause.(*ast.CommClause).Comm
 		if receive, ok := communication.(*ast.AssignStmt); ok {
-			l.evaluate(receive.Rhs...)
+			received[i] = l.evaluateFor(receive.Lhs, receive.Rhs)
 		} else {
 			l.statements(communication)
 		}
 	}
 
 	fork, done := l.current, l.newNode()
-	for _, clause := range s.Body.List {
-		clause := clause.(*ast.CommClause)
+	for i, clause := range s.Body.List {
 		l.current = fork
-		if receive, ok := clause.Comm.(*ast.AssignStmt); ok {
-			l.store(receive.Lhs)
-		}
-		l.inside(target{label: label, done: done}, clause.Body...)
+		l.store(received[i]...)
+		l.inside(target{label: label, done: done}, clause.(*ast.CommClause).Body...)
 		l.flowTo(done)
 	}
 	l.current = done

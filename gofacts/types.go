@@ -45,3 +45,18 @@ func (u *unit) builtinName(e ast.Expr) string {
 	}
 	return ""
 }
+
+// coreType is t's underlying type. For a type parameter such as `S ~[]Truck`, it's the constraint's.
+func coreType(t types.Type) types.Type {
+	switch under := t.Underlying().(type) {
+	case *types.Interface:
+		if under.NumEmbeddeds() == 1 {
+			return coreType(under.EmbeddedType(0))
+		}
+	case *types.Union:
+		if under.Len() == 1 {
+			return coreType(under.Term(0).Type())
+		}
+	}
+	return t.Underlying()
+}

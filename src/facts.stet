@@ -10,12 +10,24 @@ Position is Ordered
 pub data Problem { at: Position, message: Text }
 
 // Where the original of a copy is.
-pub type Holder = receiver | parameter
+pub type Holder =
+  | receiver
+  | parameter
+  | memory  // somewhere that has an address: a variable, a field, a slice or a pointer's target
+  | map     // an element of a map, which can be assigned but has no address
+  | interface
+  | elsewhere  // out of reach, as what a channel or an iterator yields is
+
+// A range statement. `key` is its name for the index or key, or else a name that's free.
+pub data Loop { collection: Text, key: Text }
 
 // How a variable came to be a copy.
 pub data Origin {
   holder: Holder,
-  original: Text,  // the name of the function, for a receiver or a parameter
+  // an expression such as `trucks[i]`, or the function of a receiver or a parameter
+  original: Text,
+  is_repeatable: Bool,  // Evaluating `original` again has no effects.
+  range: Loop?,
 }
 
 pub type Action =

@@ -1,6 +1,7 @@
 import ./golang { Checker, Source }
 
 const fleet: [u8] = embed "../testdata/fleet.go"
+const copies: [u8] = embed "../testdata/copies.go"
 const flow: [u8] = embed "../testdata/flow.go"
 const receivers: [u8] = embed "../testdata/receivers.go"
 
@@ -34,3 +35,7 @@ test "writes to value receivers and parameters" {
 }
 
 test "branches, loops, jumps and closures" { expect reported_lines(flow) == marked_lines(flow) }
+
+test "copies made by loops and assignments" {
+  expect reported_lines(copies) == marked_lines(copies)
+}

@@ -87,8 +87,10 @@ func convertAction(action gofacts.Action) Action {
 
 func convertOrigin(origin gofacts.Origin) Origin {
 	return Origin{
-		Holder:   Holder(origin.Holder),
-		Original: origin.Original,
+		Holder:       Holder(origin.Holder),
+		Original:     origin.Original,
+		IsRepeatable: origin.IsRepeatable,
+		Range:        (*Loop)(origin.Loop),
 	}
 }
 

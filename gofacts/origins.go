@@ -1,0 +1,131 @@
+package gofacts
+
+import (
+	"fmt"
+	"go/ast"
+	"go/token"
+	"go/types"
+	"slices"
+)
+
+// originOf says where the original is if assigning e makes a copy. It's nil for a fresh value.
+func (l *lowering) originOf(e ast.Expr) *Origin {
+	e = ast.Unparen(e)
+	origin := &Origin{Original: types.ExprString(e), IsRepeatable: l.isRepeatable(e)}
+	assertion, isAssertion := e.(*ast.TypeAssertExpr)
+	switch known := l.info.Types[e]; {
+	case known.Addressable():
+		origin.Holder = Memory
+	case known.Assignable():
+		origin.Holder = Map
+	case isAssertion:
+		origin.Holder, origin.Original = Interface, types.ExprString(assertion.X)
+	case l.isStored(e):
+		origin.Holder = Elsewhere
+	default:
+		return nil
+	}
+	return origin
+}
+
+// isStored reports whether e is a value that's kept somewhere, or a part of one.
+func (u *unit) isStored(e ast.Expr) bool {
+	if u.info.Types[e].Assignable() {
+		return true
+	}
+	switch e := e.(type) {
+	case *ast.ParenExpr:
+		return u.isStored(e.X)
+	case *ast.SelectorExpr:
+		return u.isStored(e.X)
+	case *ast.IndexExpr:
+		return u.isStored(e.X)
+	case *ast.UnaryExpr:
+		return e.Op == token.ARROW
+	case *ast.TypeAssertExpr:
+		return true
+	}
+	return false
+}
+
+// isRepeatable reports whether a repair can spell e out a second time, without repeating an effect.
+func (l *lowering) isRepeatable(e ast.Expr) bool {
+	isRepeatable := true
+	ast.Inspect(e, func(node ast.Node) bool {
+		switch node := node.(type) {
+		case *ast.CallExpr:
+			if !l.info.Types[node.Fun].IsType() && l.builtinName(node) != "len" {
+				isRepeatable = false
+			}
+		case *ast.UnaryExpr:
+			if node.Op == token.ARROW {
+				isRepeatable = false
+			}
+		case *ast.CompositeLit:
+			isRepeatable = false
+		}
+		return isRepeatable
+	})
+	return isRepeatable
+}
+
+// loopOrigins describes what a range statement copies into its first and second variables.
+func (l *lowering) loopOrigins(s *ast.RangeStmt) (first, second *Origin) {
+	collection := ast.Unparen(s.X)
+	yielded := &Origin{Holder: Elsewhere, Loop: &Loop{Collection: types.ExprString(collection)}}
+	if isBlank(s.Value) {
+		return yielded, nil
+	}
+
+	element := &Origin{Holder: Memory, IsRepeatable: l.isRepeatable(collection)}
+	keyNames := []string{"i", "j", "k"}
+	switch coreType(l.typeOf(collection)).(type) {
+	case *types.Slice, *types.Pointer:
+	case *types.Array:
+		if !l.info.Types[collection].Addressable() {
+			return yielded, yielded
+		}
+	case *types.Map:
+		element.Holder, keyNames = Map, []string{"key"}
+	default:
+		return yielded, yielded
+	}
+	if _, isLiteral := collection.(*ast.CompositeLit); isLiteral {
+		return yielded, yielded
+	}
+
+	key := l.keyName(s, keyNames)
+	element.Loop = &Loop{Collection: yielded.Loop.Collection, Key: key}
+	switch collection.(type) {
+	case *ast.StarExpr, *ast.UnaryExpr:
+		collection = &ast.ParenExpr{X: collection}
+	}
+	element.Original = fmt.Sprintf("%s[%s]", types.ExprString(collection), key)
+	return yielded, element
+}
+
+// keyName is the loop's own name for its index or key, or else one that's free to be used.
+func (l *lowering) keyName(s *ast.RangeStmt, choices []string) string {
+	if name, ok := s.Key.(*ast.Ident); ok && !isBlank(name) {
+		return name.Name
+	}
+	for n := 0; ; n++ {
+		name := fmt.Sprint(choices[0], n+1)
+		if n < len(choices) {
+			name = choices[n]
+		}
+		isTaken := slices.ContainsFunc(l.body.enclosing, func(around target) bool { return around.key == name })
+		if !isTaken && !mentions(s, name) {
+			return name
+		}
+	}
+}
+
+func mentions(code ast.Node, name string) bool {
+	for node := range ast.Preorder(code) {
+		if found, ok := node.(*ast.Ident); ok && found.Name == name {
+			return true
+		}
+	}
+	return false
+}
