@@ -49,9 +49,9 @@ func (l *lowering) evaluateFor(targets, values []ast.Expr) []assigned {
 			continue
 		}
 		pairs[i].value = values[i]
-		l.evaluate(values[i])
+		link := l.evaluateOriginal(values[i])
 		if hasParts(l.typeOf(target)) {
-			pairs[i].origin = l.originOf(values[i])
+			pairs[i].origin = l.originOf(values[i], target, link)
 		}
 	}
 	return pairs

@@ -54,11 +54,18 @@ type Loop struct {
 	Key        string
 }
 
+type Link struct {
+	Variable int
+	Path     []Step
+	Node     int
+}
+
 type Origin struct {
 	Holder       Holder
 	Original     string
 	IsRepeatable bool
 	Loop         *Loop
+	TakenFrom    *Link
 }
 
 // An Action is a Bind or an Access.
@@ -80,8 +87,10 @@ type Event struct {
 }
 
 type Variable struct {
-	Name   string
-	Events []Event
+	Name      string
+	TypeName  string
+	Events    []Event
+	WholeUses []int
 }
 
 type Function struct {

@@ -4,6 +4,7 @@ import (
 	"go/ast"
 	"go/token"
 	"go/types"
+	"slices"
 )
 
 // A lowering turns one function into a graph of nodes, with an event for each use of a variable.
@@ -19,6 +20,7 @@ type lowering struct {
 
 type variable struct {
 	Variable
+	index int
 	owner *body // Any other body that uses the variable is a closure.
 
 	// A receiver, a parameter or a loop's variable stands in for one original throughout, so
@@ -87,6 +89,8 @@ func (l *lowering) closure(literal *ast.FuncLit) {
 func (l *lowering) finish(at token.Pos) Function {
 	function := Function{At: l.position(at), Next: l.next}
 	for _, v := range l.variables {
+		slices.Sort(v.WholeUses)
+		v.WholeUses = slices.Compact(v.WholeUses)
 		function.Variables = append(function.Variables, v.Variable)
 	}
 	return function
@@ -112,7 +116,7 @@ func (l *lowering) track(object types.Object) *variable {
 	if object == nil || object.Name() == "_" || !hasParts(object.Type()) {
 		return nil
 	}
-	v := &variable{Variable: Variable{Name: object.Name()}, owner: l.body}
+	v := &variable{Variable: Variable{Name: object.Name(), TypeName: l.typeName(object.Type())}, index: len(l.variables), owner: l.body}
 	l.variables = append(l.variables, v)
 	l.tracked[object] = v
 	return v
@@ -123,6 +127,11 @@ func (l *lowering) record(v *variable, at ast.Node, action Action) {
 	l.flowTo(l.newNode())
 	position := l.position(at.Pos())
 	v.Events = append(v.Events, Event{l.current, position.Line, position.Column, v.owner != l.body, action})
+	if _, isName := at.(*ast.Ident); isName {
+		if _, isAccess := action.(Access); isAccess {
+			v.WholeUses = append(v.WholeUses, position.Line)
+		}
+	}
 }
 
 func (l *lowering) newNode() int {

@@ -8,10 +8,20 @@ import (
 	"slices"
 )
 
+// evaluateOriginal evaluates a value that may be copied, and says which variable it's in, if any.
+func (l *lowering) evaluateOriginal(e ast.Expr) *Link {
+	p := l.locate(e)
+	if p == nil {
+		return nil
+	}
+	l.read(p, e)
+	return &Link{p.variable.index, p.path, l.current}
+}
+
 // originOf says where the original is if assigning e makes a copy. It's nil for a fresh value.
-func (l *lowering) originOf(e ast.Expr) *Origin {
+func (l *lowering) originOf(e, target ast.Expr, link *Link) *Origin {
 	e = ast.Unparen(e)
-	origin := &Origin{Original: types.ExprString(e), IsRepeatable: l.isRepeatable(e)}
+	origin := &Origin{Original: types.ExprString(e), IsRepeatable: l.isRepeatable(e, target), TakenFrom: link}
 	assertion, isAssertion := e.(*ast.TypeAssertExpr)
 	switch known := l.info.Types[e]; {
 	case known.Addressable():
@@ -48,8 +58,12 @@ func (u *unit) isStored(e ast.Expr) bool {
 	return false
 }
 
-// isRepeatable reports whether a repair can spell e out a second time, without repeating an effect.
-func (l *lowering) isRepeatable(e ast.Expr) bool {
+// isRepeatable reports whether a repair can spell e out a second time, without repeating an effect or
+// meeting a name that the copy has taken over.
+func (l *lowering) isRepeatable(e, target ast.Expr) bool {
+	if name, ok := target.(*ast.Ident); ok && mentions(e, name.Name) {
+		return false
+	}
 	isRepeatable := true
 	ast.Inspect(e, func(node ast.Node) bool {
 		switch node := node.(type) {
@@ -70,20 +84,24 @@ func (l *lowering) isRepeatable(e ast.Expr) bool {
 }
 
 // loopOrigins describes what a range statement copies into its first and second variables.
-func (l *lowering) loopOrigins(s *ast.RangeStmt) (first, second *Origin) {
+func (l *lowering) loopOrigins(s *ast.RangeStmt, link *Link) (first, second *Origin) {
 	collection := ast.Unparen(s.X)
 	yielded := &Origin{Holder: Elsewhere, Loop: &Loop{Collection: types.ExprString(collection)}}
 	if isBlank(s.Value) {
 		return yielded, nil
 	}
 
-	element := &Origin{Holder: Memory, IsRepeatable: l.isRepeatable(collection)}
+	element := &Origin{Holder: Memory, IsRepeatable: l.isRepeatable(collection, s.Value)}
 	keyNames := []string{"i", "j", "k"}
 	switch coreType(l.typeOf(collection)).(type) {
 	case *types.Slice, *types.Pointer:
 	case *types.Array:
 		if !l.info.Types[collection].Addressable() {
 			return yielded, yielded
+		}
+		if link != nil {
+			path := append(slices.Clip(link.Path), Step{Kind: ArrayElement})
+			element.TakenFrom = &Link{link.Variable, path, link.Node}
 		}
 	case *types.Map:
 		element.Holder, keyNames = Map, []string{"key"}
@@ -121,11 +139,18 @@ func (l *lowering) keyName(s *ast.RangeStmt, choices []string) string {
 	}
 }
 
+// mentions reports whether code has the name, other than after a dot.
 func mentions(code ast.Node, name string) bool {
-	for node := range ast.Preorder(code) {
-		if found, ok := node.(*ast.Ident); ok && found.Name == name {
-			return true
+	isFound := false
+	ast.Inspect(code, func(node ast.Node) bool {
+		switch node := node.(type) {
+		case *ast.Ident:
+			isFound = isFound || node.Name == name
+		case *ast.SelectorExpr:
+			isFound = isFound || mentions(node.X, name)
+			return false
 		}
-	}
-	return false
+		return !isFound
+	})
+	return isFound
 }

@@ -141,15 +141,16 @@ func (l *lowering) forStatement(s *ast.ForStmt, label string) {
 }
 
 func (l *lowering) rangeStatement(s *ast.RangeStmt, label string) {
+	var link *Link
 	if is[*types.Array](l.typeOf(s.X)) && isBlank(s.Value) {
 		l.locate(s.X) // Only its length is used.
 	} else {
-		l.evaluate(s.X)
+		link = l.evaluateOriginal(s.X)
 	}
 	loop := target{label: label, done: l.newNode(), next: l.newNode(), isLoop: true}
 	l.flowTo(loop.next)
 	l.mayFlowTo(loop.done)
-	first, second := l.loopOrigins(s)
+	first, second := l.loopOrigins(s, link)
 	if second != nil {
 		loop.key = second.Loop.Key
 	}

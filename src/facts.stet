@@ -1,4 +1,5 @@
 // What the Go side finds in a package. These are plain facts about the code, and Stet judges them.
+import ./field_path { Step }
 import ./history { Access }
 
 // A place in a source file. The column counts bytes, as Go's own tools do.
@@ -21,13 +22,17 @@ pub type Holder =
 // A range statement. `key` is its name for the index or key, or else a name that's free.
 pub data Loop { collection: Text, key: Text }
 
+// The part of another of the function's variables that a node reads.
+pub data Link { variable: Size, path: List<Step>, node: Size }
+
 // How a variable came to be a copy.
 pub data Origin {
   holder: Holder,
   // an expression such as `trucks[i]`, or the function of a receiver or a parameter
   original: Text,
-  is_repeatable: Bool,  // Evaluating `original` again has no effects.
+  is_repeatable: Bool,  // Evaluating `original` again has no effects, and the copy doesn't hide it.
   range: Loop?,
+  taken_from: Link?,
 }
 
 pub type Action =
@@ -38,7 +43,12 @@ pub type Action =
 pub data Event { node: Size, line: Int, column: Int, is_delayed: Bool, action: Action }
 
 // A variable that holds a struct or an array.
-pub data Variable { name: Text, events: List<Event> }
+pub data Variable {
+  name: Text,
+  type_name: Text,
+  events: List<Event>,
+  whole_uses: List<Int>,  // the lines where its name stands alone, as in `print(t)`
+}
 
 // `next` lists, for each node, those that may run right after it. A node has at most one event.
 pub data Function { at: Position, variables: List<Variable>, next: List<List<Size>> }

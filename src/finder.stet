@@ -1,14 +1,18 @@
 // Finds the lost writes in a function, and the copies that they landed on.
-import ./facts { Event, Function, Origin, Position, Variable }
+import ./facts { Event, Function, Link, Origin, Position, Variable }
+import ./field_path { Step, is_shared }
 import ./history { Flow, History, Node }
+import ./repairs { Copying }
 
 // `target` is what was written to, such as `t.Fuel`.
 pub data LostWrite { at: Position, target: Text }
 
-pub data Copying { at: Position, origin: Origin }
-
-// The lost writes to one variable, and each place where it may have become the copy that lost them.
-pub data Finding { variable: Text, writes: List<LostWrite>, copyings: List<Copying> }
+// The lost writes to one variable.
+pub data Finding {
+  writes: List<LostWrite>,
+  copyings: List<Copying>,        // each place where it may have become the copy that lost them
+  outer_copyings: List<Copying>,  // the same for its originals, if they're in copies too
+}
 
 fn position_of(function: Function, event: Event) -> Position {
   Position { file: function.at.file, line: event.line, column: event.column }
@@ -47,30 +51,63 @@ fn copyings_before(
   var copyings = List<Copying>()
   for event in variable.events {
     if bindings[event.node] and event.action is :bind(some(origin)) {
-      copyings.push(Copying { at: position_of(function, event), origin })
+      copyings.push(Copying {
+        at: position_of(function, event),
+        variable: variable.name,
+        type_name: variable.type_name,
+        origin,
+        is_only_value: variable.events.count(other => other.action is :bind(_)) == 1,
+        is_of_whole_copy: origin.taken_from is some(link)
+          and link.path.is_empty()
+          and may_be_copy(function.variables[link.variable]),
+        whole_uses: variable.whole_uses,
+      })
     }
   }
 
   copyings
 }
 
-fn finding_for(function: Function, flow: Flow, variable: Variable) -> Finding? {
-  if not variable.events.any(event => event.action is :bind(some(_))) { return none }
+fn may_be_copy(variable: Variable) -> Bool {
+  variable.events.any(event => event.action is :bind(some(_)))
+}
 
-  history = History(flow, nodes_of(function, variable))
-  var finding = Finding { variable: variable.name, writes: [], copyings: [] }
-  for event in variable.events {
-    target = lost_target(history, event) else continue
-    copyings = copyings_before(function, variable, history, event.node)
-    if copyings.is_empty() { continue }  // A fresh value has no original that was meant.
-    finding.writes.push(LostWrite { at: position_of(function, event), target })
-    for copying in copyings { _ = finding.copyings.push_unique(copying) }
+// A repair only gets a write as far as the original, so this follows originals out through any
+// copies that they're in, as `t.Tires[i]` is in `t`.
+fn outer_copyings(function: Function, flow: Flow, inner: [Copying]) -> List<Copying> {
+  var found = copy inner, done = 0
+  while done < found.size {
+    if found[done].origin.taken_from is some(link) and not is_shared(link.path) {
+      outer = function.variables[link.variable]
+      history = History(flow, nodes_of(function, outer))
+      for copying in copyings_before(function, outer, history, link.node) {
+        _ = found.push_unique(copying)
+      }
+    }
+
+    done += 1
   }
 
-  if finding.writes.is_empty() { return none }
-  finding.writes.sort_by(write => write.at)
-  finding.copyings.sort_by(copying => copying.at)
-  finding
+  found.split_off(inner.size)
+}
+
+fn finding_for(function: Function, flow: Flow, variable: Variable) -> Finding? {
+  if not may_be_copy(variable) { return none }
+
+  history = History(flow, nodes_of(function, variable))
+  var writes = List<LostWrite>(), copyings = List<Copying>()
+  for event in variable.events {
+    target = lost_target(history, event) else continue
+    before = copyings_before(function, variable, history, event.node)
+    if before.is_empty() { continue }  // A fresh value has no original that was meant.
+    writes.push(LostWrite { at: position_of(function, event), target })
+    for copying in before { _ = copyings.push_unique(copying) }
+  }
+
+  if writes.is_empty() { return none }
+  writes.sort_by(write => write.at)
+  copyings.sort_by(copying => copying.at)
+  Finding { writes, outer_copyings: outer_copyings(function, flow, copyings), copyings }
 }
 
 pub fn findings_in(function: Function) -> List<Finding> {

@@ -60,8 +60,10 @@ func convertFunction(function gofacts.Function) Function {
 
 func convertVariable(variable gofacts.Variable) Variable {
 	return Variable{
-		Name:   variable.Name,
-		Events: convertAll(variable.Events, convertEvent),
+		Name:      variable.Name,
+		TypeName:  variable.TypeName,
+		Events:    convertAll(variable.Events, convertEvent),
+		WholeUses: variable.WholeUses,
 	}
 }
 
@@ -91,7 +93,12 @@ func convertOrigin(origin gofacts.Origin) Origin {
 		Original:     origin.Original,
 		IsRepeatable: origin.IsRepeatable,
 		Range:        (*Loop)(origin.Loop),
+		TakenFrom:    convertOptional(origin.TakenFrom, convertLink),
 	}
+}
+
+func convertLink(link gofacts.Link) Link {
+	return Link{Variable: link.Variable, Path: convertAll(link.Path, convertStep), Node: link.Node}
 }
 
 func convertStep(step gofacts.Step) Step {

@@ -67,17 +67,16 @@ fn History.sees(self, reader: Size, at: Size, written: [Step], later: [Bool]) ->
   )
 }
 
-// Whether any node but `ignoring` may read what node `at` writes to `written`. Updates don't count.
-pub fn History.is_read(self, at: Size, written: [Step], ignoring: Size? = none) -> Bool {
+// Whether any node may read what node `at` writes to `written`. Updates don't count.
+pub fn History.is_read(self, at: Size, written: [Step]) -> Bool {
   require at < @nodes.size
 
-  claim result == any reader in 0..@nodes.size {
-    reader != ignoring and @sees(reader, at, written, @connected(@flow.next, at))
-  }
+  claim result
+    == any reader in 0..@nodes.size { @sees(reader, at, written, @connected(@flow.next, at)) }
 
   later = @connected(@flow.next, at)
   for reader in 0..@nodes.size {
-    if reader != ignoring and @sees(reader, at, written, later) { return true }
+    if @sees(reader, at, written, later) { return true }
   }
 
   false

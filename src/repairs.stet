@@ -1,0 +1,101 @@
+// Chooses the repair that fits a copy, and puts both into words.
+import ./facts { Holder, Origin, Position }
+
+pub type Repair =
+  | pointer_receiver
+  | pointer_parameter
+  | take_address
+  | store_back
+  | assert_pointer
+  | hold_pointers
+  | drop_copy
+
+// One place where a variable becomes a copy.
+pub data Copying {
+  at: Position,
+  variable: Text,
+  type_name: Text,
+  origin: Origin,
+  is_only_value: Bool,  // The variable is given no other value, so it could be a pointer instead.
+  is_of_whole_copy: Bool,  // The original is all of a variable that's a copy too, as in `t := t`.
+  whole_uses: List<Int>,  // the lines that use the variable, and not just a part of it
+}
+
+table choose(holder: Holder, is_only_value: Bool, is_of_whole_copy: Bool) -> Repair {
+  :receiver  | _     | _     => :pointer_receiver
+  :parameter | _     | _     => :pointer_parameter
+  :memory    | true  | true  => :drop_copy
+  :memory    | true  | false => :take_address
+  :memory    | false | _     => :store_back
+  :map       | _     | _     => :store_back
+  :interface | _     | _     => :assert_pointer
+  :elsewhere | _     | _     => :hold_pointers
+}
+
+pub fn Copying.repair(self) -> Repair {
+  // Go allows neither of the first two otherwise.
+  claim if result is :take_address { @origin.holder is :memory }
+  claim if result is :store_back { @origin.holder is :memory | :map }
+  claim (result is :pointer_receiver) == (@origin.holder is :receiver)
+
+  choose(@origin.holder, @is_only_value, @is_of_whole_copy)
+}
+
+// Finishes the words "t is a copy of".
+pub fn Copying.original(self) -> Text {
+  if @origin.range is some(range) { return "an element of {range.collection}" }
+
+  match @origin.holder {
+    :receiver => "the {@type_name} that {@origin.original} is called on"
+    :parameter => "the {@type_name} that's passed to {@origin.original}"
+    :interface => "the {@type_name} in {@origin.original}"
+    :memory | :map | :elsewhere => @origin.original
+  }
+}
+
+fn Copying.advice_to_take_address(self) -> Text {
+  original = @origin.original
+  range = @origin.range else {
+    pointer = if original.strip_prefix("*") is some(target) { "{target}" } else { "&{original}" }
+    return "point at the original: {@variable} := {pointer}"
+  }
+
+  if not @origin.is_repeatable {
+    return "keep {range.collection} in a variable, loop over it by index, and point {@variable} at each element"
+  }
+
+  "loop by index, and point at each element: for {range.key} := range {range.collection} \{ {@variable} := &{original}"
+}
+
+fn Copying.advice_to_store_back(self) -> Text {
+  if not @origin.is_repeatable {
+    return "store {@variable} back where it came from, after the change"
+  }
+
+  store = "store it back after the change: {@origin.original} = {@variable}"
+  range = @origin.range else return store
+  "loop with {range.key}, {@variable}, and {store}"
+}
+
+// A use such as `print(t)` may still compile once t is a pointer, and mean something else.
+fn Copying.reminder(self) -> Text {
+  if @whole_uses.is_empty() { return "" }
+  lines = if @whole_uses.size == 1 { "line" } else { "lines" }
+  " (then write *{@variable} on {lines} {@whole_uses.map(line => "{line}").join(", ")})"
+}
+
+pub fn Copying.advice(self) -> Text {
+  original = @origin.original
+  pointer = "*{@type_name}"
+  match @repair() {
+    :pointer_receiver =>
+      "use a pointer receiver: func ({@variable} {pointer}) {original}{@reminder()}"
+    :pointer_parameter => "pass a pointer to the original: {@variable} {pointer}{@reminder()}"
+    :take_address => "{@advice_to_take_address()}{@reminder()}"
+    :store_back => @advice_to_store_back()
+    :assert_pointer => "put a {pointer} in {original}, and assert that type{@reminder()}"
+    :hold_pointers =>
+      "get a {pointer} from {@origin.range?.collection else original}, in place of a copy"
+    :drop_copy => "drop this copy, and write to {original} itself"
+  }
+}

@@ -1,0 +1,74 @@
+import ./samples
+
+// The advice for the only finding in some declarations, with that for outer copies after it.
+fn advice_for_code(code: Str) -> List<Text> {
+  [finding] = samples.findings_of("package fleet\n{code}") else panic("expected one finding")
+  (finding.copyings + finding.outer_copyings).map(copying => copying.advice())
+}
+
+fn advice_for(body: Str) -> List<Text> {
+  parameters = "all []Truck, m map[int]Truck, p *Truck, x any, c chan Truck, list func() []Truck"
+  advice_for_code("func f({parameters}, ps *[]Truck) \{ {body} }")
+}
+
+test "a receiver or a parameter becomes a pointer" {
+  expect advice_for_code("func (t Truck) Drive() \{ t.Fuel-- }")
+    == ["use a pointer receiver: func (t *Truck) Drive"]
+
+  expect advice_for_code("type Box[T any] struct\{ v T }\nfunc (b Box[U]) Put(v U) \{ b.v = v }")
+    == ["use a pointer receiver: func (b *Box[U]) Put"]
+
+  expect advice_for_code("func drain(t Truck) \{\nuse(t)\nt = Truck\{} }")
+    == ["pass a pointer to the original: t *Truck (then write *t on lines 3, 4)"]
+}
+
+test advice_for {
+  `t := all[0]; t.Fuel--`              => ["point at the original: t := &all[0]"]
+  `t := *p; t.Fuel--`                  => ["point at the original: t := p"]
+  `t := m[1]; t.Fuel--`                => ["store it back after the change: m[1] = t"]
+  `t := m[<-make(chan int)]; t.Fuel--` => ["store t back where it came from, after the change"]
+  `s := m[1].Spare; s.Wear++`          => ["get a *Tire from m[1].Spare, in place of a copy"]
+  `t := x.(Truck); t.Fuel--`           => ["put a *Truck in x, and assert that type"]
+  `for t := range c { t.Fuel-- }`      => ["get a *Truck from c, in place of a copy"]
+}
+
+test "a loop uses its own key, or a name that's free" {
+  by_index = "loop by index, and point at each element: for"
+  expect advice_for(`for n, t := range all { t.Fuel = n }`)
+    == ["{by_index} n := range all \{ t := &all[n]"]
+
+  expect advice_for(`i := 0; for _, t := range *ps { t.Fuel = i }`)
+    == ["{by_index} j := range *ps \{ t := &(*ps)[j]"]
+
+  expect advice_for(`for _, t := range m { t.Fuel-- }`)
+    == ["loop with key, t, and store it back after the change: m[key] = t"]
+
+  expect advice_for(`for _, t := range list() { t.Fuel-- }`)
+    == ["keep list() in a variable, loop over it by index, and point t at each element"]
+}
+
+test "a variable that has several values is stored back" {
+  expect advice_for(`t := all[0]; if x == nil { t = m[1] }; t.Fuel--`)
+    == ["store it back after the change: all[0] = t", "store it back after the change: m[1] = t"]
+}
+
+test "an original that the copy's name hides isn't spelled out" {
+  expect advice_for(`t := m; { t := t[1]; t.Fuel-- }`)
+    == ["store t back where it came from, after the change"]
+}
+
+test "an original that's inside another copy needs that one repaired too" {
+  by_index = "loop by index, and point at each element: for"
+  outer = "{by_index} i := range all \{ t := &all[i]"
+  expect advice_for(`for _, t := range all { for _, w := range t.Tires { w.Wear++ } }`)
+    == ["{by_index} j := range t.Tires \{ w := &t.Tires[j]", outer]
+
+  expect advice_for(`for _, t := range all { for _, w := range t.Trailers { w.Wear++ } }`)
+    == ["{by_index} j := range t.Trailers \{ w := &t.Trailers[j]"]
+
+  expect advice_for(`t := m[1]; w := t.Towed.Spare; w.Wear++`)
+    == ["point at the original: w := &t.Towed.Spare"]
+
+  expect advice_for(`t := m[1]; { t := t; t.Fuel-- }`)
+    == ["drop this copy, and write to t itself", "store it back after the change: m[1] = t"]
+}
