@@ -240,8 +240,12 @@ func (u *unit) Import(path string) (*types.Package, error) {
 	if !isFound {
 		return nil, errors.New("its source wasn't found")
 	}
-	if imported := u.folders[name].types; imported != nil {
-		return imported, nil
+	imported, isParsed := u.folders[name]
+	if !isParsed {
+		return nil, errors.New("its source couldn't be read")
+	}
+	if imported.types != nil {
+		return imported.types, nil
 	}
 	return nil, errors.New("it has no files for this system, or is in an import cycle")
 }

@@ -1,0 +1,80 @@
+import file_details
+import system { FakeDisk }
+import ./workspace { Installation }
+
+with Fs, Disk, FileInfo, FileControl = FakeDisk.new()
+
+fn loaded(files: [(Text, Text)]) -> Loader {
+  for (path, text) in files { Disk.write_file(path, text) }
+  go = Installation { standard_library: "/go/src", module_cache: "/cache" }
+  var loader = Loader(disk.workspace_of(go, disk.module_of("/sim/app")), Map())
+  loader.load("/sim/app")
+  loader
+}
+
+fn messages(loader: Loader) -> List<Text> {
+  loader.troubles.map(trouble => match trouble {
+    :invalid(problem) => problem.message
+    :unreadable(e) => "{e}"
+  })
+}
+
+test "imports are found in the module, the workspace, the standard library and the cache" {
+  loader = loaded([
+    ("/go.work", "use ./sim\nuse ./ui"),
+    ("/sim/go.mod", "module sim\nrequire x.io/geo v1.0.0"),
+    (
+      "/sim/app/a.go",
+      "package app\nimport (\"sim/fleet\"; \"x.io/geo\"; \"ui\")\nvar _ = fleet.N + geo.N + ui.N",
+    ),
+    ("/sim/fleet/f.go", "package fleet\nimport \"math\"\nconst N = math.Pi"),
+    ("/ui/go.mod", "module ui"),
+    ("/ui/u.go", "package ui\nconst N = 1"),
+    ("/go/src/math/m.go", "package math\nconst Pi = 3\nfunc f() \{ not checked }"),
+    ("/cache/x.io/geo@v1.0.0/g.go", "package geo\nconst N = 2"),
+  ])
+
+  expect messages(loader) == []
+  expect loader.files == ["/sim/fleet/f.go", "/ui/u.go", "/sim/app/a.go"]
+}
+
+test "a test may import a package that imports the tested one" {
+  loader = loaded([
+    ("/sim/go.mod", "module sim"),
+    ("/sim/app/a.go", "package app\ntype T struct\{}"),
+    ("/sim/app/a_test.go", "package app_test\nimport (\"sim/app\"; \"sim/b\")\nvar _ app.T = b.V"),
+    ("/sim/b/b.go", "package b\nimport \"sim/app\"\nvar V app.T"),
+  ])
+
+  expect messages(loader) == []
+}
+
+test "an import cycle is a trouble" {
+  loader = loaded([
+    ("/sim/go.mod", "module sim"),
+    ("/sim/app/a.go", "package app\nimport _ \"sim/b\""),
+    ("/sim/b/b.go", "package b\nimport _ \"sim/app\""),
+  ])
+
+  expect messages(loader)
+    == ["could not import sim/app (it has no files for this system, or is in an import cycle)"]
+}
+
+const importing_b: List<(Text, Text)> = [
+  ("/sim/go.mod", "module sim"),
+  ("/sim/app/a.go", "package app\nimport _ \"sim/b\""),
+]
+
+test "a file that can't be looked up is a trouble" {
+  Disk.write_file("/sim/b/b.go", "package b")
+  Disk.denied = ["/sim/b/b.go"]
+  expect messages(loaded(importing_b))
+    == ["\"/sim/b/b.go\": access is denied", "could not import sim/b (its source wasn't found)"]
+}
+
+test "a file that can't be read is a trouble" {
+  Disk.write_file("/sim/b/b.go", "package b")
+  file_details.chmod("/sim/b/b.go", 0)
+  expect messages(loaded(importing_b))
+    == ["\"/sim/b/b.go\": access is denied", "could not import sim/b (its source couldn't be read)"]
+}
