@@ -3,5 +3,9 @@ stet 55 sha384:26ddffcae810c9e652173bd82c143449b901fbec22662ef3d37be99e9c436ea6b
 // All that this program may access. If its code needs more, stet check says what to add.
 limits src/main.stet
   may run nothing
+  // A go.mod may be in any folder above the code, and may name any folder as a replacement.
+  may read anything
+  only src/disk may use files
+  only src/disk may use system.any_path
 
 foreign src/golang sandboxed

@@ -69,3 +69,8 @@ pub fn workspace_of(go: Installation, module: Text?) -> Workspace {
 
   Workspace(go, [read_listing(folder, "go.mod")], none)
 }
+
+// The source of the standard library, if Go is installed in this folder.
+pub fn standard_library_in(root: Str) -> Text? {
+  if is_folder(join(root, "src/runtime")) { real_path(join(root, "src")) } else { none }
+}

@@ -6,7 +6,7 @@ import ./golang { Checker }
 import ./workspace { Location, Workspace }
 
 // Why some code wasn't checked.
-pub type Trouble = invalid(facts.Problem) | unreadable(io.Error)
+pub type Trouble = invalid(facts.Problem) | unreadable(io.Error) | nothing_checked(Text)
 
 pub type Loader {
   pub readonly workspace: Workspace,

@@ -16,6 +16,7 @@ fn messages(loader: Loader) -> List<Text> {
   loader.troubles.map(trouble => match trouble {
     :invalid(problem) => problem.message
     :unreadable(e) => "{e}"
+    :nothing_checked(operand) => operand
   })
 }
 

@@ -1,0 +1,99 @@
+// These tests run the real main, and the real Go parser, on a simulated disk.
+import server/scenarios { CommandResult, run_command, write_file }
+
+const truck = "package sim\n\ntype Truck struct\{ Fuel int }\n"
+const drive = "package sim\n\nfunc (t Truck) Drive() \{\n\tt.Fuel--\n}\n"
+
+const drive_report = """
+  sim/drive.go:4:2: lost write to t.Fuel
+    sim/drive.go:3:7: t is a copy of the Truck that Drive is called on
+    repair: use a pointer receiver: func (t *Truck) Drive
+
+  """
+
+fn with_files(files: [(Str, Str)], scene: fn(), settings: [Str] = ["PATH=/bin:/go/bin"]) {
+  installed = [("/go/bin/go", ""), ("/go/src/runtime/runtime.go", "package runtime")]
+  scenarios.run(main, autostart: false, settings: settings, () => {
+    for (path, text) in installed { write_file(path, text) }
+    for (path, text) in files { write_file(path, text) }
+    scene()
+  })
+}
+
+test "a lost write is reported with its copy and its repair" with scenarios {
+  with_files([("go.mod", "module x"), ("sim/truck.go", truck), ("sim/drive.go", drive)], () => {
+    for operands in ["", "sim", "./...", "sim/drive.go", "sim/drive.go . sim"] {
+      expect run_command(operands) == CommandResult { exit_code: 1, stdout: drive_report }
+    }
+
+    expect run_command("sim/truck.go") == CommandResult {}
+  })
+}
+
+test "a package with an error is named, and the others are still checked" with scenarios {
+  files = [("sim/truck.go", truck), ("sim/drive.go", drive), ("bad/a.go", "package a\nvar x = y")]
+  with_files(files, () => {
+    expect run_command("") == CommandResult {
+      exit_code: 2,
+      stdout: drive_report,
+      stderr: "bad/a.go:2:9: not checked: undefined: y\n",
+    }
+  })
+}
+
+test "outside a module, the files that are named make up the package" with scenarios {
+  with_files([("sim/truck.go", truck), ("sim/drive.go", drive), ("sim/z.go", "junk")], () => {
+    expect run_command("sim/truck.go sim/drive.go")
+      == CommandResult { exit_code: 1, stdout: drive_report }
+  })
+}
+
+test "hidden, vendored and testdata folders are only searched if they're named" with scenarios {
+  folder = each(".git", "_old", "vendor", "testdata")
+  with_files(
+    [("truck.go", truck), ("{folder}/a/truck.go", truck), ("{folder}/a/drive.go", drive)],
+    () => {
+      expect run_command("") == CommandResult {}
+      expect run_command(folder).exit_code == 1
+    },
+  )
+}
+
+test "a path with nothing to check isn't called clean" with scenarios {
+  with_files([("docs/a.txt", "text"), ("a_plan9.go", truck)], () => {
+    for operand in ["docs", "docs/a.txt", "a_plan9.go"] {
+      stderr = "lostwrite: {operand}: no Go files for this system were checked\n"
+      expect run_command(operand) == CommandResult { exit_code: 2, stderr }
+    }
+
+    expect run_command("missing")
+      == CommandResult { exit_code: 2, stderr: "lostwrite: missing: no such file or folder\n" }
+  })
+}
+
+test "without Go's source, it says what to set" with scenarios {
+  with_files([("truck.go", truck)], settings: ["PATH=/go/bin", "GOROOT=/nowhere"], scene: () => {
+    stderr = "lostwrite: can't find Go's standard library, so set GOROOT\n"
+    expect run_command("") == CommandResult { exit_code: 2, stderr }
+  })
+}
+
+test "downloaded modules are found by each of Go's settings" with scenarios {
+  setting = each("GOMODCACHE=/me/go/pkg/mod", "GOPATH=/me/go:/other", "HOME=/me")
+  files = [
+    ("go.mod", "module x\nrequire y.io/sim v1.0.0"),
+    ("a.go", "package a\nimport \"y.io/sim\"\nfunc f(t sim.Truck) \{ t.Fuel-- }"),
+    ("/me/go/pkg/mod/y.io/sim@v1.0.0/truck.go", truck),
+  ]
+
+  with_files(files, settings: ["GOROOT=/go", setting], scene: () => {
+    expect run_command("").stdout
+      .ends_with("repair: pass a pointer to the original: t *sim.Truck\n")
+  })
+}
+
+test "a file's name can't control the terminal" with scenarios {
+  with_files([("truck.go", truck), ("\x1b[2J.go", drive)], () => {
+    expect run_command("").stdout.starts_with("\u{fffd}[2J.go:4:2: lost write")
+  })
+}

@@ -1,0 +1,84 @@
+// Looks for lost writes in the files and folders that the user named.
+import ./disk
+import ./finder { Finding }
+import ./folders
+import ./loader { Loader, Trouble }
+import ./workspace { Installation, Workspace }
+
+pub data Survey { findings: List<Finding> = [], troubles: List<Trouble> = [] }
+
+// The work in one workspace.
+type Batch {
+  workspace: Workspace,
+  packages: Map<Text, List<Text>> = Map(),  // the files of each package, by folder
+  requested: Set<Text> = Set(),             // the files to report on
+}
+
+fn Survey.add_trouble(edit self, take trouble: Trouble) { _ = @troubles.push_unique(trouble) }
+
+// The Go files in a folder and those below it.
+fn Survey.files_below(edit self, top: Str) -> List<Text> {
+  var files = List<Text>()
+  for folder in disk.folders_in(top, e => @add_trouble(:unreadable(e))) {
+    files.append(disk.go_files(folder)) catch e { @add_trouble(:unreadable(e)) }
+  }
+
+  files
+}
+
+// A folder is searched all the way down, so `./...` means the same as `.`.
+fn Survey.files_named(edit self, operand: Str) -> List<Text> {
+  path = disk.real_path(operand.trim_suffix("/..."))
+  if disk.is_folder(path) { return @files_below(path) }
+  if path.ends_with(".go") { [path] } else { [] }
+}
+
+// In a module, a file is checked with the rest of its package. Outside one, the files that were
+// named make up the package, as they do for `go vet`.
+fn add_package(edit batches: List<Batch>, go: Installation, folder: Str, named: [Text]) {
+  module = disk.module_of(folder)
+  files = if module is none { copy named } else { disk.go_files(folder) }
+  workspace = disk.workspace_of(go, module)
+  if not batches.any(batch => batch.workspace == workspace) { batches.push(Batch { workspace }) }
+  edit batch = batches.first_where(each => each.workspace == workspace) else panic("it was added")
+  batch.packages[folder] = files
+  batch.requested.extend(named)
+}
+
+// Returns the files that this system's build uses.
+fn Survey.search(edit self, batch: Batch) -> List<Text> {
+  var loader = Loader(batch.workspace, batch.packages)
+  for folder, _ in batch.packages { loader.load(folder) }
+  for at, function in loader.functions {
+    if batch.requested.has(at.file) { @findings.append(finder.findings_in(function)) }
+  }
+
+  for trouble in loader.troubles { @add_trouble(trouble) }
+  loader.files
+}
+
+pub fn run(go: Installation, operands: [Text]) -> Survey {
+  var survey = Survey {}, named = Map<Text, List<Text>>()
+  for operand in operands {
+    files = survey.files_named(operand) catch e {
+      survey.add_trouble(:unreadable(e))
+      continue
+    }
+
+    named[operand] = files
+  }
+
+  var batches = List<Batch>(), built = Set<Text>()
+  all_files = Set.of(named.values().flat_map(files => files)).keys()
+  for folder, files in all_files.group_by(file => folders.parent(file)) {
+    add_package(edit batches, go, folder, files) catch e { survey.add_trouble(:unreadable(e)) }
+  }
+
+  for batch in batches { built.extend(survey.search(batch)) }
+  for operand, files in named {
+    if not files.any(file => built.has(file)) { survey.add_trouble(:nothing_checked(operand)) }
+  }
+
+  survey.findings.sort_by(finding => finding.writes[0].at)
+  survey
+}
