@@ -114,7 +114,11 @@ func (l *lowering) boundBy(pair assigned) *variable {
 		return nil
 	}
 	if declared := l.info.Defs[name]; declared != nil {
-		return l.track(declared)
+		v := l.track(declared)
+		if v != nil {
+			v.isDeclaredAsCopy = pair.origin != nil
+		}
+		return v
 	}
 
 	v := l.tracked[l.info.Uses[name]]
@@ -122,8 +126,10 @@ func (l *lowering) boundBy(pair assigned) *variable {
 		return nil
 	}
 	_, isLiteral := pair.value.(*ast.CompositeLit)
-	if pair.origin == nil && pair.value != nil && (isLiteral || mentions(pair.value, v.Name)) {
-		return nil
+	if pair.origin == nil && pair.value != nil {
+		if isLiteral && v.isDeclaredAsCopy || mentions(pair.value, v.Name) {
+			return nil
+		}
 	}
 	return v
 }

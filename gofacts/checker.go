@@ -185,6 +185,9 @@ type unit struct {
 	checker   *types.Checker
 	imports   map[string]string
 	problem   *Problem
+
+	// With package unsafe or C, code can get from the address of one field to the others.
+	isUnsafe bool
 }
 
 func (c *Checker) newUnit(importPath string, isLibrary bool) *unit {
@@ -202,6 +205,8 @@ func (c *Checker) newUnit(importPath string, isLibrary bool) *unit {
 
 func (u *unit) add(group fileGroup, imports map[string]string) Facts {
 	u.imports, u.problem = imports, group.problem
+	imported := importsOf(group.files)
+	u.isUnsafe = u.isUnsafe || slices.Contains(imported, "unsafe") || slices.Contains(imported, "C")
 	if !u.isLibrary {
 		*u.info = newInfo()
 		defer func() { *u.info = types.Info{} }()
@@ -226,8 +231,10 @@ func newInfo() types.Info {
 }
 
 // noteError passes over soft errors, such as an unused import, which leave every type known.
+// It also passes over errors that only follow from an unknown type, as each of C's types is.
 func (u *unit) noteError(err error) {
-	if found := err.(types.Error); !found.Soft && u.problem == nil {
+	found := err.(types.Error)
+	if u.problem == nil && !found.Soft && !strings.Contains(found.Msg, " invalid type") {
 		u.problem = problemAt(u.position(found.Pos), found.Msg)
 	}
 }

@@ -25,7 +25,8 @@ type variable struct {
 
 	// A receiver, a parameter or a loop's variable stands in for one original throughout, so
 	// assigning to all of it is a write like any other.
-	standsIn bool
+	standsIn         bool
+	isDeclaredAsCopy bool
 }
 
 // functions describes each function that has a variable to track. A function literal counts as

@@ -22,6 +22,10 @@ func (p *place) then(step Step) *place {
 	return &place{p.variable, append(slices.Clip(p.path), step)}
 }
 
+func (p *place) isShared() bool {
+	return slices.ContainsFunc(p.path, func(step Step) bool { return step.Kind != Field && step.Kind != ArrayElement })
+}
+
 // blurred forgets constant indexes, since code that's given &a[0] often uses the whole array.
 func (p *place) blurred() []Step {
 	path := slices.Clone(p.path)
@@ -39,9 +43,13 @@ func (l *lowering) read(p *place, at ast.Node) {
 
 // expose notes that code which isn't followed has the place's address.
 func (l *lowering) expose(p *place, at ast.Node) {
-	if p != nil {
-		l.record(p.variable, at, Access{Use: Address, Path: p.blurred()})
+	if p == nil {
+		return
 	}
+	if l.isUnsafe && !p.isShared() {
+		p = &place{variable: p.variable}
+	}
+	l.record(p.variable, at, Access{Use: Address, Path: p.blurred()})
 }
 
 func (l *lowering) write(p *place, use Use, target ast.Expr) {
@@ -205,13 +213,6 @@ func (l *lowering) arrayElement(index ast.Expr) Step {
 }
 
 func (l *lowering) call(e *ast.CallExpr) {
-	if l.info.Types[e.Fun].IsType() && types.Identical(l.typeOf(e), types.Typ[types.UnsafePointer]) {
-		// Pointer arithmetic can get from one field to the others.
-		if p := l.locateTarget(e.Args[0]); p != nil {
-			l.expose(&place{variable: p.variable}, e)
-		}
-		return
-	}
 	l.evaluate(e.Fun)
 	l.evaluate(e.Args...)
 }

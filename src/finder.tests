@@ -2,6 +2,7 @@ import ./samples
 
 const copies: [u8] = embed "../testdata/copies.go"
 const flow: [u8] = embed "../testdata/flow.go"
+const foreign_code: [u8] = embed "../testdata/unsafe.go"
 const receivers: [u8] = embed "../testdata/receivers.go"
 
 fn reported_lines(code: [u8]) -> List<Int> {
@@ -21,4 +22,8 @@ test "branches, loops, jumps and closures" { expect reported_lines(flow) == mark
 
 test "copies made by loops and assignments" {
   expect reported_lines(copies) == marked_lines(copies)
+}
+
+test "code that uses unsafe or C" {
+  expect reported_lines(foreign_code) == marked_lines(foreign_code)
 }

@@ -53,13 +53,11 @@ test "an external test sees the package, with what its own tests add" {
 
 const truck_type = """
   package a
-  import "unsafe"
   type Engine struct \{ Heat int }
   func (e *Engine) Cool() \{}
   type Cab struct \{ Seats int }
   func (c Cab) Size() int \{ return 0 }
   type Truck struct \{ *Engine; Cab; Fuel int; Wear [4]int; Log []int; Load map[int]int }
-  var _ unsafe.Pointer
   """
 
 // What a statement does to the parameter `t`.
@@ -100,5 +98,4 @@ test "an array's length reads nothing, and slicing it takes its address" {
   expect accesses_in("_ = t.Wear[:]") == only(:address, [:field("Wear")])
   expect accesses_in("_ = t.Log[:]") == only(:read, [:field("Log")])
   expect accesses_in("_ = &t.Wear[0]") == only(:address, [:field("Wear"), :array_element(none)])
-  expect accesses_in("_ = unsafe.Pointer(&t.Fuel)") == only(:address, [])
 }

@@ -87,6 +87,17 @@ func reusedVariables(trucks []Truck, byName map[string]Truck) {
 	t = t.Refueled() // lost
 }
 
+func replacedByALiteral(byName map[string]Truck) {
+	t := byName["a"]
+	use(t)
+	t = Truck{} // lost
+
+	var cursor Truck
+	cursor = byName["a"]
+	use(cursor)
+	cursor = Truck{}
+}
+
 func newTruck() Truck { return Truck{Fuel: 100} }
 
 func freshValuesHaveNoOriginal(trucks []Truck) {
