@@ -49,6 +49,11 @@ func (l *lowering) evaluateFor(targets, values []ast.Expr) []assigned {
 			continue
 		}
 		pairs[i].value = values[i]
+		name, _ := target.(*ast.Ident)
+		if declared := l.info.Defs[name]; declared != nil && is[*types.Pointer](declared.Type()) && is[*types.Pointer](l.typeOf(values[i])) {
+			l.pointers[declared] = l.locateOwnTarget(values[i])
+			continue
+		}
 		link := l.evaluateOriginal(values[i])
 		if hasParts(l.typeOf(target)) {
 			pairs[i].origin = l.originOf(values[i], target, link)
@@ -93,7 +98,7 @@ func (l *lowering) markCarried(value ast.Expr, target string) bool {
 func (l *lowering) store(pairs ...assigned) {
 	places := make([]*place, len(pairs))
 	for i, pair := range pairs {
-		if !isBlank(pair.target) {
+		if name, _ := pair.target.(*ast.Ident); !isBlank(pair.target) && l.info.Defs[name] == nil {
 			places[i] = l.locate(pair.target)
 		}
 	}

@@ -14,7 +14,8 @@ type lowering struct {
 	current   int // the node that ran last
 	variables []*variable
 	tracked   map[types.Object]*variable
-	carried   map[ast.Expr]bool // the reads that are part of an update
+	pointers  map[types.Object]*place // what each pointer variable that's followed points to
+	carried   map[ast.Expr]bool       // the reads that are part of an update
 	body      *body
 }
 
@@ -54,10 +55,11 @@ func (u *unit) functions(files []*ast.File) []Function {
 
 func (u *unit) newLowering() *lowering {
 	return &lowering{
-		unit:    u,
-		next:    [][]int{nil},
-		tracked: map[types.Object]*variable{},
-		carried: map[ast.Expr]bool{},
+		unit:     u,
+		next:     [][]int{nil},
+		tracked:  map[types.Object]*variable{},
+		pointers: map[types.Object]*place{},
+		carried:  map[ast.Expr]bool{},
 	}
 }
 
@@ -128,7 +130,7 @@ func (l *lowering) record(v *variable, at ast.Node, action Action) {
 	l.flowTo(l.newNode())
 	position := l.position(at.Pos())
 	v.Events = append(v.Events, Event{l.current, position.Line, position.Column, v.owner != l.body, action})
-	if _, isName := at.(*ast.Ident); isName {
+	if name, isName := at.(*ast.Ident); isName && name.Name == v.Name {
 		if _, isAccess := action.(Access); isAccess {
 			v.WholeUses = append(v.WholeUses, position.Line)
 		}

@@ -105,7 +105,9 @@ func (l *lowering) locate(e ast.Expr) *place {
 	case *ast.FuncLit:
 		l.closure(e)
 	case *ast.BinaryExpr:
-		l.evaluate(e.X, e.Y)
+		if l.knownTarget(e.X) == nil || !l.info.Types[e.Y].IsNil() {
+			l.evaluate(e.X, e.Y)
+		}
 	case *ast.TypeAssertExpr:
 		l.evaluate(e.X)
 	case *ast.CompositeLit:
@@ -121,6 +123,8 @@ func (l *lowering) locateName(name *ast.Ident) *place {
 	if v := l.tracked[object]; v != nil {
 		return &place{variable: v}
 	}
+	// Any use of a pointer but following it, such as storing or changing it, loses track of it.
+	l.expose(l.pointers[object], name)
 	if object == nil {
 		// The type checker may skip names next to a type that it couldn't work out, as with cgo.
 		for _, v := range l.variables {
@@ -179,7 +183,30 @@ func (l *lowering) locateTarget(pointer ast.Expr) *place {
 	if e, ok := ast.Unparen(pointer).(*ast.UnaryExpr); ok && e.Op == token.AND {
 		return l.locate(e.X)
 	}
+	if p := l.knownTarget(pointer); p != nil {
+		return p
+	}
 	return l.locate(pointer).then(Step{Kind: Pointer})
+}
+
+// knownTarget is what e points to, if e is a pointer variable that's followed.
+func (l *lowering) knownTarget(e ast.Expr) *place {
+	name, _ := ast.Unparen(e).(*ast.Ident)
+	return l.pointers[l.info.Uses[name]]
+}
+
+// locateOwnTarget evaluates a pointer, and returns its target if that's inside a tracked variable.
+// The caller has to account for what's then done with it.
+func (l *lowering) locateOwnTarget(pointer ast.Expr) *place {
+	return l.ownPlace(l.locateTarget(pointer), pointer)
+}
+
+func (l *lowering) ownPlace(p *place, at ast.Node) *place {
+	if p != nil && p.isShared() {
+		l.read(p, at)
+		return nil
+	}
+	return p
 }
 
 func (l *lowering) locateElement(e *ast.IndexExpr) *place {

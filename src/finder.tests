@@ -3,6 +3,7 @@ import ./samples
 const copies: [u8] = embed "../testdata/copies.go"
 const flow: [u8] = embed "../testdata/flow.go"
 const foreign_code: [u8] = embed "../testdata/unsafe.go"
+const pointers: [u8] = embed "../testdata/pointers.go"
 const receivers: [u8] = embed "../testdata/receivers.go"
 
 fn reported_lines(code: [u8]) -> List<Int> {
@@ -27,3 +28,5 @@ test "copies made by loops and assignments" {
 test "code that uses unsafe or C" {
   expect reported_lines(foreign_code) == marked_lines(foreign_code)
 }
+
+test "local pointers into a copy" { expect reported_lines(pointers) == marked_lines(pointers) }
