@@ -4,6 +4,7 @@ import (
 	"go/ast"
 	"go/token"
 	"go/types"
+	"slices"
 )
 
 // An assigned is what one side of an assignment gives to the other.
@@ -42,6 +43,7 @@ func (l *lowering) assignment(s *ast.AssignStmt) {
 // evaluateFor evaluates the values of an assignment. There may be fewer than there are targets, as
 // in `t, ok := fleet[id]`.
 func (l *lowering) evaluateFor(targets, values []ast.Expr) []assigned {
+	l.noteResults(values, !slices.ContainsFunc(targets, func(target ast.Expr) bool { return !isBlank(target) }))
 	pairs := make([]assigned, len(targets))
 	for i, target := range targets {
 		pairs[i].target = target

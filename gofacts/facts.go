@@ -68,7 +68,7 @@ type Origin struct {
 	TakenFrom    *Link
 }
 
-// An Action is a Bind or an Access.
+// An Action is a Bind, an Access or a Call.
 type Action any
 
 type Bind struct{ Origin *Origin }
@@ -79,6 +79,14 @@ type Access struct {
 	Text string
 }
 
+type Call struct {
+	Callee      Position
+	Parameter   int
+	Path        []Step
+	Text        string
+	IsForEffect bool
+}
+
 type Event struct {
 	Node         int
 	Line, Column int
@@ -87,10 +95,11 @@ type Event struct {
 }
 
 type Variable struct {
-	Name      string
-	TypeName  string
-	Events    []Event
-	WholeUses []int
+	Name        string
+	TypeName    string
+	Events      []Event
+	WholeUses   []int
+	PointedToBy *int
 }
 
 type Function struct {

@@ -15,7 +15,8 @@ type lowering struct {
 	variables []*variable
 	tracked   map[types.Object]*variable
 	pointers  map[types.Object]*place // what each pointer variable that's followed points to
-	carried   map[ast.Expr]bool       // the reads that are part of an update
+	timings   map[*ast.CallExpr]timing
+	carried   map[ast.Expr]bool // the reads that are part of an update
 	body      *body
 }
 
@@ -43,6 +44,7 @@ func (u *unit) functions(files []*ast.File) []Function {
 				l.initializers(declaration)
 			case *ast.FuncDecl:
 				at = declaration.Name.Pos()
+				l.pointerParameters(declaration)
 				l.function(declaration.Name.Name, declaration.Recv, declaration.Type, declaration.Body)
 			}
 			if len(l.variables) > 0 {
@@ -59,6 +61,8 @@ func (u *unit) newLowering() *lowering {
 		next:     [][]int{nil},
 		tracked:  map[types.Object]*variable{},
 		pointers: map[types.Object]*place{},
+		timings:  map[*ast.CallExpr]timing{},
+		body:     newBody(),
 		carried:  map[ast.Expr]bool{},
 	}
 }
@@ -76,7 +80,6 @@ func (l *lowering) function(name string, receiver *ast.FieldList, signature *ast
 	if code == nil {
 		return
 	}
-	l.body = &body{labels: map[string]int{}}
 	l.parameters(receiver, Origin{Holder: Receiver, Original: name})
 	l.parameters(signature.Params, Origin{Holder: Parameter, Original: name})
 	l.statements(code)
@@ -85,6 +88,7 @@ func (l *lowering) function(name string, receiver *ast.FieldList, signature *ast
 // A closure is a side branch that never comes back. What it does to outer variables is delayed.
 func (l *lowering) closure(literal *ast.FuncLit) {
 	outer, fork := l.body, l.current
+	l.body = newBody()
 	l.function("the function literal", nil, literal.Type, literal.Body)
 	l.body, l.current = outer, fork
 }
@@ -114,13 +118,37 @@ func (l *lowering) parameters(list *ast.FieldList, origin Origin) {
 	}
 }
 
+// pointerParameters tracks what each pointer parameter points to, which may be a caller's copy.
+func (l *lowering) pointerParameters(function *ast.FuncDecl) {
+	declared, ok := l.info.Defs[function.Name].(*types.Func)
+	if !ok {
+		return
+	}
+	signature := declared.Signature()
+	for number := range signature.Params().Len() + 1 {
+		pointer := signature.Recv()
+		if number > 0 {
+			pointer = signature.Params().At(number - 1)
+		}
+		if pointer != nil && is[*types.Pointer](pointer.Type()) {
+			target := l.addVariable(Variable{Name: pointer.Name(), PointedToBy: &number})
+			l.pointers[pointer] = &place{variable: target}
+		}
+	}
+}
+
+func (l *lowering) addVariable(described Variable) *variable {
+	v := &variable{Variable: described, index: len(l.variables), owner: l.body}
+	l.variables = append(l.variables, v)
+	return v
+}
+
 // track starts to follow a variable that has just been declared, if it holds a struct or an array.
 func (l *lowering) track(object types.Object) *variable {
 	if object == nil || object.Name() == "_" || !hasParts(object.Type()) {
 		return nil
 	}
-	v := &variable{Variable: Variable{Name: object.Name(), TypeName: l.typeName(object.Type())}, index: len(l.variables), owner: l.body}
-	l.variables = append(l.variables, v)
+	v := l.addVariable(Variable{Name: object.Name(), TypeName: l.typeName(object.Type())})
 	l.tracked[object] = v
 	return v
 }

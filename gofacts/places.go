@@ -238,8 +238,3 @@ func (l *lowering) arrayElement(index ast.Expr) Step {
 	}
 	return step
 }
-
-func (l *lowering) call(e *ast.CallExpr) {
-	l.evaluate(e.Fun)
-	l.evaluate(e.Args...)
-}

@@ -13,6 +13,10 @@ type body struct {
 	enclosing []target       // innermost last
 }
 
+func newBody() *body {
+	return &body{labels: map[string]int{}}
+}
+
 // A target is a statement that break can leave.
 type target struct {
 	label  string
@@ -34,6 +38,7 @@ func (l *lowering) statement(s ast.Stmt, label string) {
 	case *ast.BlockStmt:
 		l.statements(s.List...)
 	case *ast.ExprStmt:
+		l.setTiming(s.X, timing{isForEffect: true})
 		l.evaluate(s.X)
 		if l.builtinName(s.X) == "panic" {
 			l.stop()
@@ -47,10 +52,13 @@ func (l *lowering) statement(s ast.Stmt, label string) {
 	case *ast.DeclStmt:
 		l.declaration(s.Decl.(*ast.GenDecl))
 	case *ast.GoStmt:
+		l.setTiming(s.Call, timing{isForEffect: true, isDelayed: true})
 		l.evaluate(s.Call)
 	case *ast.DeferStmt:
+		l.setTiming(s.Call, timing{isForEffect: true, isDelayed: true})
 		l.evaluate(s.Call)
 	case *ast.ReturnStmt:
+		l.noteResults(s.Results, false)
 		l.evaluate(s.Results...)
 		l.stop()
 	case *ast.LabeledStmt:

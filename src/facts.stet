@@ -35,19 +35,30 @@ pub data Origin {
   taken_from: Link?,
 }
 
+// A call that's given the address of a part of a variable.
+pub data Call {
+  callee: Position,  // where its name is declared
+  parameter: Size,   // 0 for the receiver, and then from 1
+  path: List<Step>,
+  text: Text,           // the callee, as it's spelled in the source
+  is_for_effect: Bool,  // Its results are dropped, or it only returns an error.
+}
+
 pub type Action =
   | bind(Origin?)         // The variable is declared or given a fresh value, which may be a copy.
   | access(Access, Text)  // The text is a write's target, as it's spelled in the source.
+  | call(Call)
 
 // What one node of a function does to a variable. It's delayed if it may run at any later time.
 pub data Event { node: Size, line: Int, column: Int, is_delayed: Bool, action: Action }
 
-// A variable that holds a struct or an array.
+// A variable that holds a struct or an array, or else the target of a pointer parameter.
 pub data Variable {
   name: Text,
   type_name: Text,
   events: List<Event>,
   whole_uses: List<Int>,  // the lines where its name stands alone, as in `print(t)`
+  pointed_to_by: Size?,   // that parameter's number, as in Call
 }
 
 // `next` lists, for each node, those that may run right after it. A node has at most one event.

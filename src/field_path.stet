@@ -23,6 +23,29 @@ pub fn is_shared(path: [Step]) -> Bool {
   path.any(step => leaves_variable(step))
 }
 
+// The path as far as it stays inside the variable.
+pub fn own_part(path: [Step]) -> List<Step> {
+  claim result.is_prefix_of(path) and not is_shared(result)
+  claim if not is_shared(path) { result == path }
+
+  copy path[..path.find_where(step => leaves_variable(step)) else path.size]
+}
+
+// Writes a path as Go would, with `_` for an index that isn't known.
+pub fn spell(variable: Str, path: [Step]) -> Text {
+  var text: Text = variable
+  for step in path {
+    match step {
+      :field(name) => text.add(".{name}")
+      :array_element(some(index)) => text.add("[{index}]")
+      :array_element(none) | :slice_element | :map_element => text.add("[_]")
+      :pointer => text = "(*{text})"
+    }
+  }
+
+  text
+}
+
 fn are_apart(a: Step, b: Step) -> Bool {
   match (a, b) {
     (:field(first), :field(second)) => first != second

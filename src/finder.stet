@@ -1,7 +1,8 @@
 // Finds the lost writes in a function, and the copies that they landed on.
-import ./facts { Event, Function, Link, Origin, Position, Variable }
-import ./field_path { Step, is_shared }
-import ./history { Flow, History, Node }
+import ./callees { Callees }
+import ./facts { Event, Function, Position, Variable }
+import ./field_path { is_shared, spell }
+import ./history { Flow, History }
 import ./repairs { Copying }
 
 // `target` is what was written to, such as `t.Fuel`.
@@ -18,25 +19,18 @@ fn position_of(function: Function, event: Event) -> Position {
   Position { file: function.at.file, line: event.line, column: event.column }
 }
 
-fn nodes_of(function: Function, variable: Variable) -> List<Node> {
-  var nodes = List.filled(function.next.size, Node {})
-  for event in variable.events {
-    edit node = nodes[event.node]
-    node.is_delayed = event.is_delayed
-    match event.action {
-      :bind(_) => node.binds = true
-      :access(access, _) => node.accesses = [access]
-    }
-  }
-
-  nodes
-}
-
 // What the event writes to, if that's lost.
-fn lost_target(history: History, event: Event) -> Text? {
+fn lost_target(variable: Variable, history: History, event: Event) -> Text? {
+  lost = history.nodes[event.node].accesses.filter(access => history.is_lost(event.node, access))
+  if lost.is_empty() { return none }
+
   match event.action {
-    :bind(_) => none
-    :access(access, target) => if history.is_lost(event.node, access) { target } else { none }
+    :bind(_) => panic("a binding has no accesses")
+    :access(_, target) => target
+    :call(call) => {
+      targets = Set.of(lost.map(access => spell(variable.name, access.path))).keys()
+      "{targets.join(", ")} in the call to {call.text}"
+    }
   }
 }
 
@@ -74,12 +68,17 @@ fn may_be_copy(variable: Variable) -> Bool {
 
 // A repair only gets a write as far as the original, so this follows originals out through any
 // copies that they're in, as `t.Tires[i]` is in `t`.
-fn outer_copyings(function: Function, flow: Flow, inner: [Copying]) -> List<Copying> {
+fn outer_copyings(
+  function: Function,
+  flow: Flow,
+  inner: [Copying],
+  edit callees: Callees,
+) -> List<Copying> {
   var found = copy inner, done = 0
   while done < found.size {
     if found[done].origin.taken_from is some(link) and not is_shared(link.path) {
       outer = function.variables[link.variable]
-      history = History(flow, nodes_of(function, outer))
+      history = History(flow, callees.nodes_of(function, outer))
       for copying in copyings_before(function, outer, history, link.node) {
         _ = found.push_unique(copying)
       }
@@ -91,13 +90,18 @@ fn outer_copyings(function: Function, flow: Flow, inner: [Copying]) -> List<Copy
   found.split_off(inner.size)
 }
 
-fn finding_for(function: Function, flow: Flow, variable: Variable) -> Finding? {
+fn finding_for(
+  function: Function,
+  flow: Flow,
+  variable: Variable,
+  edit callees: Callees,
+) -> Finding? {
   if not may_be_copy(variable) { return none }
 
-  history = History(flow, nodes_of(function, variable))
+  history = History(flow, callees.nodes_of(function, variable))
   var writes = List<LostWrite>(), copyings = List<Copying>()
   for event in variable.events {
-    target = lost_target(history, event) else continue
+    target = lost_target(variable, history, event) else continue
     before = copyings_before(function, variable, history, event.node)
     if before.is_empty() { continue }  // A fresh value has no original that was meant.
     writes.push(LostWrite { at: position_of(function, event), target })
@@ -107,10 +111,14 @@ fn finding_for(function: Function, flow: Flow, variable: Variable) -> Finding? {
   if writes.is_empty() { return none }
   writes.sort_by(write => write.at)
   copyings.sort_by(copying => copying.at)
-  Finding { writes, outer_copyings: outer_copyings(function, flow, copyings), copyings }
+  Finding {
+    writes,
+    outer_copyings: outer_copyings(function, flow, copyings, edit callees),
+    copyings,
+  }
 }
 
-pub fn findings_in(function: Function) -> List<Finding> {
+pub fn findings_in(function: Function, edit callees: Callees) -> List<Finding> {
   flow = Flow(function.next)
-  function.variables.filter_map(variable => finding_for(function, flow, variable))
+  function.variables.filter_map(variable => finding_for(function, flow, variable, edit callees))
 }

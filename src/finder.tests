@@ -1,5 +1,6 @@
 import ./samples
 
+const calls: [u8] = embed "../testdata/calls.go"
 const copies: [u8] = embed "../testdata/copies.go"
 const flow: [u8] = embed "../testdata/flow.go"
 const foreign_code: [u8] = embed "../testdata/unsafe.go"
@@ -30,3 +31,10 @@ test "code that uses unsafe or C" {
 }
 
 test "local pointers into a copy" { expect reported_lines(pointers) == marked_lines(pointers) }
+
+test "calls that are given a copy's address" { expect reported_lines(calls) == marked_lines(calls) }
+
+test "a call's report names the fields that it loses" {
+  expect samples.findings_of(calls)[0].writes[0].target
+    == "t.Fuel, t.Tires[_].Wear in the call to t.Drive"
+}

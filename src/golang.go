@@ -60,10 +60,11 @@ func convertFunction(function gofacts.Function) Function {
 
 func convertVariable(variable gofacts.Variable) Variable {
 	return Variable{
-		Name:      variable.Name,
-		TypeName:  variable.TypeName,
-		Events:    convertAll(variable.Events, convertEvent),
-		WholeUses: variable.WholeUses,
+		Name:        variable.Name,
+		TypeName:    variable.TypeName,
+		Events:      convertAll(variable.Events, convertEvent),
+		WholeUses:   variable.WholeUses,
+		PointedToBy: variable.PointedToBy,
 	}
 }
 
@@ -83,6 +84,14 @@ func convertAction(action gofacts.Action) Action {
 		return ActionBind{convertOptional(action.Origin, convertOrigin)}
 	case gofacts.Access:
 		return ActionAccess{Access{Use: Use(action.Use), Path: convertAll(action.Path, convertStep)}, action.Text}
+	case gofacts.Call:
+		return ActionCall{Call{
+			Callee:      Position(action.Callee),
+			Parameter:   action.Parameter,
+			Path:        convertAll(action.Path, convertStep),
+			Text:        action.Text,
+			IsForEffect: action.IsForEffect,
+		}}
 	}
 	panic("unknown action")
 }

@@ -31,7 +31,8 @@ pub data Node {
   is_delayed: Bool = false,
 }
 
-pub type History { flow: read Flow, nodes: List<Node> } where nodes.size == flow.next.size
+pub type History { flow: read Flow, pub readonly nodes: List<Node> }
+  where nodes.size == flow.next.size
 
 pub fn History.new(flow: Flow, take nodes: List<Node>) -> History { History { flow, nodes } }
 

@@ -1,4 +1,5 @@
 // Looks for lost writes in the files and folders that the user named.
+import ./callees { Callees }
 import ./disk
 import ./finder { Finding }
 import ./folders
@@ -49,8 +50,9 @@ fn add_package(edit batches: List<Batch>, go: Installation, folder: Str, named: 
 fn Survey.search(edit self, batch: Batch) -> List<Text> {
   var loader = Loader(batch.workspace, batch.packages)
   for folder, _ in batch.packages { loader.load(folder) }
+  var callees = Callees(loader.functions)
   for at, function in loader.functions {
-    if batch.requested.has(at.file) { @findings.append(finder.findings_in(function)) }
+    if batch.requested.has(at.file) { @findings.append(finder.findings_in(function, edit callees)) }
   }
 
   for trouble in loader.troubles { @add_trouble(trouble) }

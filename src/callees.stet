@@ -1,0 +1,83 @@
+// Works out what a call does to a variable whose address it's given, from the callee's own code.
+import ./facts { Call, Function, Position, Variable }
+import ./field_path { is_shared, own_part }
+import ./history { Access, Flow, History, Node }
+
+// All that can be said of code that isn't followed.
+const unknown_effects: List<Access> = [Access { use: :address, path: [] }]
+
+// The functions that can be followed, and what each is known to do through a pointer parameter.
+pub type Callees {
+  functions: read Map<Position, Function>,
+  known: Map<(Position, Size), List<Access>> = Map(),
+}
+
+pub fn Callees.new(functions: Map<Position, Function>) -> Callees { Callees { functions } }
+
+// What each of a function's nodes does to one of its variables.
+pub fn Callees.nodes_of(edit self, function: Function, variable: Variable) -> List<Node> {
+  var nodes = List.filled(function.next.size, Node {})
+  for event in variable.events {
+    nodes[event.node] = Node {
+      is_delayed: event.is_delayed,
+      binds: event.action is :bind(_),
+      accesses: match event.action {
+        :bind(_) => []
+        :access(access, _) => [access]
+        :call(call) => @accesses_of(call)
+      },
+    }
+  }
+
+  nodes
+}
+
+fn Callees.accesses_of(edit self, call: Call) -> List<Access> {
+  @effects(call.callee, call.parameter).map(effect => Access {
+    use: if effect.use is :address or call.is_for_effect { effect.use } else { :read },
+    path: call.path + effect.path,
+  })
+}
+
+fn Callees.effects(edit self, callee: Position, parameter: Size) -> List<Access> {
+  key = (callee, parameter)
+  if @known.get(key) is some(effects) { return effects }
+
+  @known[key] = unknown_effects  // A recursive call gets this.
+  function = @functions.get(callee) else return unknown_effects
+  target = function.variables.first_where(variable => variable.pointed_to_by == parameter)
+    else return unknown_effects
+
+  // A function that ignores its pointer is a stub, or is there to count as a use.
+  if target.events.is_empty() { return unknown_effects }
+
+  flow = Flow(function.next)
+  history = History(flow, @nodes_of(function, target))
+  var effects = Set<Access>()
+  for event in target.events {
+    for access in history.nodes[event.node].accesses {
+      effects.add(as_caller_sees_it(history, event.node, access))
+    }
+  }
+
+  @known[key] = effects.keys()
+  effects.keys()
+}
+
+// A write only stays a write if the callee doesn't read it, which leaves that to the caller.
+fn as_caller_sees_it(history: History, at: Size, access: Access) -> Access {
+  require at < history.nodes.size
+
+  claim if result.use is :write | :update {
+    result == access and not is_shared(access.path) and not history.is_read(at, access.path)
+  }
+
+  path = own_part(access.path)
+  if history.nodes[at].is_delayed { return Access { use: :address, path } }
+  if is_shared(access.path) { return Access { use: :read, path } }
+  if access.use is :write | :update and history.is_read(at, path) {
+    return Access { use: :read, path }
+  }
+
+  access
+}
