@@ -167,6 +167,7 @@ func (c *Checker) CheckTests(name string, imports map[string]string) Facts {
 	f.types = u.types
 	more := c.newUnit(u.types.Path()+"_test", false).add(external, imports)
 	more.Functions = append(facts.Functions, more.Functions...)
+	more.Reliances = append(facts.Reliances, more.Reliances...)
 	return more
 }
 
@@ -217,7 +218,7 @@ func (u *unit) add(group fileGroup, imports map[string]string) Facts {
 	if u.isLibrary || u.problem != nil {
 		return Facts{Problem: u.problem}
 	}
-	return Facts{Functions: u.functions(group.files)}
+	return Facts{Functions: u.functions(group.files), Reliances: u.reliances(group.files)}
 }
 
 func newInfo() types.Info {
@@ -225,6 +226,7 @@ func newInfo() types.Info {
 		Types:      map[ast.Expr]types.TypeAndValue{},
 		Defs:       map[*ast.Ident]types.Object{},
 		Uses:       map[*ast.Ident]types.Object{},
+		Instances:  map[*ast.Ident]types.Instance{},
 		Implicits:  map[ast.Node]types.Object{},
 		Selections: map[*ast.SelectorExpr]*types.Selection{},
 	}

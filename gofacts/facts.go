@@ -108,7 +108,26 @@ type Function struct {
 	Next      [][]int
 }
 
+type RelianceKind string
+
+const (
+	Assignment   RelianceKind = "assignment"
+	Comparison   RelianceKind = "comparison"
+	Assertion    RelianceKind = "assertion"
+	TypeArgument RelianceKind = "type_argument"
+	NoAddress    RelianceKind = "no_address"
+)
+
+type Reliance struct {
+	At       Position
+	Kind     RelianceKind
+	Text     string
+	From, To string
+	Methods  []Position
+}
+
 type Facts struct {
 	Problem   *Problem
 	Functions []Function
+	Reliances []Reliance
 }

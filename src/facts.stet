@@ -64,5 +64,22 @@ pub data Variable {
 // `next` lists, for each node, those that may run right after it. A node has at most one event.
 pub data Function { at: Position, variables: List<Variable>, next: List<List<Size>> }
 
+pub type RelianceKind =
+  | assignment  // to an interface, which includes passing, returning, sending and converting
+  | comparison
+  | assertion
+  | type_argument
+  | no_address  // The method is used on a value that has no address, such as a map's element.
+
+// Code that only compiles while some methods have value receivers.
+pub data Reliance {
+  at: Position,
+  kind: RelianceKind,
+  text: Text,
+  from: Text,               // the type that has the methods
+  to: Text,                 // the type that needs them
+  methods: List<Position>,  // where their names are declared
+}
+
 // Code that has a problem gives no other facts.
-pub data Facts { problem: Problem?, functions: List<Function> }
+pub data Facts { problem: Problem?, functions: List<Function>, reliances: List<Reliance> }

@@ -47,6 +47,7 @@ fn copyings_before(
     if bindings[event.node] and event.action is :bind(some(origin)) {
       copyings.push(Copying {
         at: position_of(function, event),
+        function: function.at,
         variable: variable.name,
         type_name: variable.type_name,
         origin,

@@ -43,11 +43,23 @@ func convertFacts(facts gofacts.Facts) Facts {
 	return Facts{
 		Problem:   convertOptional(facts.Problem, convertProblem),
 		Functions: convertAll(facts.Functions, convertFunction),
+		Reliances: convertAll(facts.Reliances, convertReliance),
 	}
 }
 
 func convertProblem(problem gofacts.Problem) Problem {
 	return Problem{At: Position(problem.At), Message: problem.Message}
+}
+
+func convertReliance(reliance gofacts.Reliance) Reliance {
+	return Reliance{
+		At:      Position(reliance.At),
+		Kind:    RelianceKind(reliance.Kind),
+		Text:    reliance.Text,
+		From:    reliance.From,
+		To:      reliance.To,
+		Methods: convertAll(reliance.Methods, func(at gofacts.Position) Position { return Position(at) }),
+	}
 }
 
 func convertFunction(function gofacts.Function) Function {

@@ -13,6 +13,7 @@ pub type Repair =
 // One place where a variable becomes a copy.
 pub data Copying {
   at: Position,
+  function: Position,  // where the name of the function that it's in is declared
   variable: Text,
   type_name: Text,
   origin: Origin,
