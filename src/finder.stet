@@ -15,6 +15,10 @@ pub data Finding {
   outer_copyings: List<Copying>,  // the same for its originals, if they're in copies too
 }
 
+pub fn Finding.suggests_pointer_receiver(self) -> Bool {
+  (@copyings + @outer_copyings).any(copying => copying.repair() is :pointer_receiver)
+}
+
 fn position_of(function: Function, event: Event) -> Position {
   Position { file: function.at.file, line: event.line, column: event.column }
 }

@@ -1,7 +1,7 @@
 // Type-checks the packages of one workspace, each after those that it imports.
 import io
 import ./disk
-import ./facts { Facts, Function, Position }
+import ./facts { Facts, Function, Position, Reliance }
 import ./golang { Checker }
 import ./workspace { Location, Workspace }
 
@@ -11,6 +11,7 @@ pub type Trouble = invalid(facts.Problem) | unreadable(io.Error) | nothing_check
 pub type Loader {
   pub readonly workspace: Workspace,
   pub readonly functions: Map<Position, Function> = Map(),
+  pub readonly reliances: List<Reliance> = [],
   pub readonly files: List<Text> = [],  // those that were used, apart from libraries'
   pub readonly troubles: List<Trouble> = [],
   checker: Checker,
@@ -62,6 +63,7 @@ fn Loader.check_imports(edit self, import_paths: [Text], importer: Location) -> 
 
 fn Loader.keep(edit self, take found: Facts) {
   if found.problem is some(problem) { @troubles.push(:invalid(problem)) }
+  @reliances.append(take found.reliances)
   for function in take found.functions { @functions.put(copy function.at, function) }
 }
 

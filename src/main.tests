@@ -8,6 +8,7 @@ const drive_report = """
   sim/drive.go:4:2: lost write to t.Fuel
     sim/drive.go:3:7: t is a copy of the Truck that Drive is called on
     repair: use a pointer receiver: func (t *Truck) Drive
+    that breaks no interface assignment in the code that was checked
 
   """
 
@@ -95,5 +96,73 @@ test "downloaded modules are found by each of Go's settings" with scenarios {
 test "a file's name can't control the terminal" with scenarios {
   with_files([("truck.go", truck), ("\x1b[2J.go", drive)], () => {
     expect run_command("").stdout.starts_with("\u{fffd}[2J.go:4:2: lost write")
+  })
+}
+
+test "a pointer receiver comes with what it breaks anywhere in the module, tests too"
+    with scenarios {
+  user = "import \"x/sim\"\nvar _ interface\{ Drive() } = sim.Truck\{}"
+  files = [
+    ("go.mod", "module x"),
+    ("sim/truck.go", truck),
+    ("sim/drive.go", drive),
+    ("sim/sim_test.go", "package sim_test\n{user}"),
+    ("app/app.go", "package app\n{user}"),
+    ("other/go.mod", "module other"),
+    ("other/other.go", "not in this module"),
+  ]
+
+  stdout = """
+    sim/drive.go:4:2: lost write to t.Fuel
+      sim/drive.go:3:7: t is a copy of the Truck that Drive is called on
+      repair: use a pointer receiver: func (t *Truck) Drive
+      that would break:
+        app/app.go:3:30: sim.Truck\{}, of type sim.Truck, is assigned to interface\{Drive()}
+        sim/sim_test.go:3:30: sim.Truck\{}, of type sim.Truck, is assigned to interface\{Drive()}
+
+    """
+
+  with_files(files, () => {
+    expect run_command("sim/drive.go") == CommandResult { exit_code: 1, stdout }
+  })
+}
+
+test "it also comes with what it breaks in another module that was searched" with scenarios {
+  files = [
+    ("sim/go.mod", "module x/sim"),
+    ("sim/truck.go", truck),
+    ("sim/drive.go", drive),
+    ("app/go.mod", "module app\nrequire x/sim v0.0.0\nreplace x/sim => ../sim"),
+    ("app/app.go", "package app\nimport \"x/sim\"\nvar _ interface\{ Drive() } = sim.Truck\{}"),
+  ]
+
+  with_files(files, () => {
+    expect run_command("").stdout.contains("that would break:\n    app/app.go:3:30:")
+  })
+}
+
+test "a copy of a part of a receiver needs the receiver repaired too" with scenarios {
+  code = """
+    package sim
+    type Truck struct\{ Tires [4]struct\{ Wear int } }
+    func (t Truck) Drive() \{
+    \tfor _, tire := range t.Tires \{ tire.Wear++ }
+    }
+    var _ = Truck.Drive
+    """
+
+  stdout = """
+    a.go:4:33: lost write to tire.Wear
+      a.go:4:9: tire is a copy of an element of t.Tires
+      repair: loop by index, and point at each element: for i := range t.Tires \{ tire := &t.Tires[i]
+      a.go:3:7: t is itself a copy of the Truck that Drive is called on
+      so unless t is returned or stored back, also use a pointer receiver: func (t *Truck) Drive
+      that would break:
+        a.go:6:9: Truck.Drive is used with no Truck to take the address of
+
+    """
+
+  with_files([("a.go", code)], () => {
+    expect run_command("") == CommandResult { exit_code: 1, stdout }
   })
 }

@@ -1,6 +1,7 @@
 // Puts a survey into words. Lines begin with FILE:LINE:COLUMN, which editors can jump to.
 import printf
-import ./facts { Position }
+import ./breakage
+import ./facts { Position, Reliance }
 import ./finder { Finding }
 import ./folders
 import ./loader { Trouble }
@@ -14,22 +15,31 @@ fn Report.place(self, at: Position) -> Text {
   "{folders.below(@working_folder, at.file) else at.file}:{at.line}:{at.column}"
 }
 
-fn Report.copying_lines(self, copying: Copying, is_outer: Bool) -> List<Text> {
-  start = "  {@place(copying.at)}: {copying.variable} is"
-  if is_outer {
-    [
-      "{start} itself a copy of {copying.original()}",
-      "  and, unless {copying.variable} is returned or stored back: {copying.advice()}",
-    ]
-  } else {
-    ["{start} a copy of {copying.original()}", "  repair: {copying.advice()}"]
+fn Report.breakage_lines(self, copying: Copying, reliances: [Reliance]) -> List<Text> {
+  if copying.repair() is not :pointer_receiver { return [] }
+  broken = breakage.broken_by(copying.function, reliances)
+  if broken.is_empty() {
+    return ["  that breaks no interface assignment in the code that was checked"]
   }
+
+  ["  that would break:"] + broken.map(each => "    {@place(each.at)}: {breakage.describe(each)}")
 }
 
-fn Report.finding_lines(self, finding: Finding) -> List<Text> {
-  finding.writes.map(write => "{@place(write.at)}: lost write to {write.target}")
-    + finding.copyings.flat_map(copying => @copying_lines(copying, false))
-    + finding.outer_copyings.flat_map(copying => @copying_lines(copying, true))
+fn Report.finding_lines(self, finding: Finding, reliances: [Reliance]) -> List<Text> {
+  var lines = finding.writes.map(write => "{@place(write.at)}: lost write to {write.target}")
+  for copying in finding.copyings {
+    lines.push("  {@place(copying.at)}: {copying.variable} is a copy of {copying.original()}")
+    lines.push("  repair: {copying.advice()}")
+    lines.append(@breakage_lines(copying, reliances))
+  }
+
+  for outer in finding.outer_copyings {
+    lines.push("  {@place(outer.at)}: {outer.variable} is itself a copy of {outer.original()}")
+    lines.push("  so unless {outer.variable} is returned or stored back, also {outer.advice()}")
+    lines.append(@breakage_lines(outer, reliances))
+  }
+
+  lines
 }
 
 // The lines quote other people's code and file names, which mustn't control the terminal.
@@ -38,7 +48,8 @@ fn printable(lines: [Text]) -> Text {
 }
 
 pub fn Report.findings(self, survey: Survey) -> Text {
-  survey.findings.map(finding => printable(@finding_lines(finding))).join("\n")
+  reliances = survey.reliances.keys()
+  survey.findings.map(finding => printable(@finding_lines(finding, reliances))).join("\n")
 }
 
 pub fn Report.trouble(self, trouble: Trouble) -> Text {

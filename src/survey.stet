@@ -1,12 +1,17 @@
 // Looks for lost writes in the files and folders that the user named.
 import ./callees { Callees }
 import ./disk
+import ./facts { Reliance }
 import ./finder { Finding }
 import ./folders
 import ./loader { Loader, Trouble }
 import ./workspace { Installation, Workspace }
 
-pub data Survey { findings: List<Finding> = [], troubles: List<Trouble> = [] }
+pub data Survey {
+  findings: List<Finding> = [],
+  reliances: Set<Reliance> = Set(),
+  troubles: List<Trouble> = [],
+}
 
 // The work in one workspace.
 type Batch {
@@ -46,15 +51,37 @@ fn add_package(edit batches: List<Batch>, go: Installation, folder: Str, named: 
   batch.requested.extend(named)
 }
 
+// Loads every package of the workspace's modules, whether or not it was asked for.
+fn Survey.load_all(edit self, edit loader: Loader) {
+  for module in copy loader.workspace.modules {
+    for folder in Set.of(@files_below(module.folder).map(file => folders.parent(file))) {
+      if disk.module_of(folder) == module.folder { loader.load(folder) }
+    }
+  }
+}
+
+fn findings_in(loader: Loader, files: Set<Text>) -> List<Finding> {
+  var callees = Callees(loader.functions), findings = List<Finding>()
+  for at, function in loader.functions {
+    if files.has(at.file) { findings.append(finder.findings_in(function, edit callees)) }
+  }
+
+  findings
+}
+
 // Returns the files that this system's build uses.
 fn Survey.search(edit self, batch: Batch) -> List<Text> {
   var loader = Loader(batch.workspace, batch.packages)
   for folder, _ in batch.packages { loader.load(folder) }
-  var callees = Callees(loader.functions)
-  for at, function in loader.functions {
-    if batch.requested.has(at.file) { @findings.append(finder.findings_in(function, edit callees)) }
+  findings = findings_in(loader, batch.requested)
+
+  // What a pointer receiver breaks may be in any package that can import its type.
+  if findings.any(finding => finding.suggests_pointer_receiver()) {
+    @load_all(edit loader) catch e { @add_trouble(:unreadable(e)) }
   }
 
+  @findings.append(findings)
+  @reliances.extend(loader.reliances)
   for trouble in loader.troubles { @add_trouble(trouble) }
   loader.files
 }
