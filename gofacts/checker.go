@@ -34,6 +34,7 @@ type Parsed struct {
 type Checker struct {
 	positions *token.FileSet
 	folders   map[string]*folder
+	getters   map[*types.Func]bool
 }
 
 type folder struct {
@@ -49,7 +50,7 @@ type fileGroup struct {
 }
 
 func NewChecker() *Checker {
-	return &Checker{positions: token.NewFileSet(), folders: map[string]*folder{}}
+	return &Checker{positions: token.NewFileSet(), folders: map[string]*folder{}, getters: map[*types.Func]bool{}}
 }
 
 func (c *Checker) Parse(name string, sources []Source, isLibrary bool) Parsed {
@@ -218,6 +219,7 @@ func (u *unit) add(group fileGroup, imports map[string]string) Facts {
 	if u.isLibrary || u.problem != nil {
 		return Facts{Problem: u.problem}
 	}
+	u.noteGetters(group.files)
 	return Facts{Functions: u.functions(group.files), Reliances: u.reliances(group.files)}
 }
 

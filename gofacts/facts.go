@@ -46,6 +46,7 @@ const (
 	Memory    Holder = "memory"
 	Map       Holder = "map"
 	Interface Holder = "interface"
+	Getter    Holder = "getter"
 	Elsewhere Holder = "elsewhere"
 )
 

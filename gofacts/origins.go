@@ -23,6 +23,7 @@ func (l *lowering) originOf(e, target ast.Expr, link *Link) *Origin {
 	e = ast.Unparen(e)
 	origin := &Origin{Original: types.ExprString(e), IsRepeatable: l.isRepeatable(e, target), TakenFrom: link}
 	assertion, isAssertion := e.(*ast.TypeAssertExpr)
+	call, isCall := e.(*ast.CallExpr)
 	switch known := l.info.Types[e]; {
 	case known.Addressable():
 		origin.Holder = Memory
@@ -30,6 +31,8 @@ func (l *lowering) originOf(e, target ast.Expr, link *Link) *Origin {
 		origin.Holder = Map
 	case isAssertion:
 		origin.Holder, origin.Original = Interface, types.ExprString(assertion.X)
+	case isCall && l.getters[l.callee(call)]:
+		origin.Holder, origin.Original = Getter, types.ExprString(call.Fun)
 	case l.isStored(e):
 		origin.Holder = Elsewhere
 	default:

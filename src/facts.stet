@@ -17,6 +17,7 @@ pub type Holder =
   | memory  // somewhere that has an address: a variable, a field, a slice or a pointer's target
   | map     // an element of a map, which can be assigned but has no address
   | interface
+  | getter     // behind a function that returns a copy of it
   | elsewhere  // out of reach, as what a channel or an iterator yields is
 
 // A range statement. `key` is its name for the index or key, or else a name that's free.
@@ -28,7 +29,7 @@ pub data Link { variable: Size, path: List<Step>, node: Size }
 // How a variable came to be a copy.
 pub data Origin {
   holder: Holder,
-  // an expression such as `trucks[i]`, or the function of a receiver or a parameter
+  // an expression such as `trucks[i]`, or a function's name
   original: Text,
   is_repeatable: Bool,  // Evaluating `original` again has no effects, and the copy doesn't hide it.
   range: Loop?,

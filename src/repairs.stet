@@ -7,6 +7,7 @@ pub type Repair =
   | take_address
   | store_back
   | assert_pointer
+  | return_pointer
   | hold_pointers
   | drop_copy
 
@@ -30,6 +31,7 @@ table choose(holder: Holder, is_only_value: Bool, is_of_whole_copy: Bool) -> Rep
   :memory    | false | _     => :store_back
   :map       | _     | _     => :store_back
   :interface | _     | _     => :assert_pointer
+  :getter    | _     | _     => :return_pointer
   :elsewhere | _     | _     => :hold_pointers
 }
 
@@ -50,6 +52,7 @@ pub fn Copying.original(self) -> Text {
     :receiver => "the {@type_name} that {@origin.original} is called on"
     :parameter => "the {@type_name} that's passed to {@origin.original}"
     :interface => "the {@type_name} in {@origin.original}"
+    :getter => "the {@type_name} that {@origin.original} looks up"
     :memory | :map | :elsewhere => @origin.original
   }
 }
@@ -78,6 +81,13 @@ fn Copying.advice_to_store_back(self) -> Text {
   "loop with {range.key}, {@variable}, and {store}"
 }
 
+fn Copying.advice_to_hold_pointers(self) -> Text {
+  range = @origin.range
+    else return "put pointers in the map, interface or channel that {@origin.original} comes from, and write through those"
+
+  "have {range.collection} give pointers to the originals, of type *{@type_name}"
+}
+
 // A use such as `print(t)` may still compile once t is a pointer, and mean something else.
 fn Copying.reminder(self) -> Text {
   if @whole_uses.is_empty() { return "" }
@@ -95,8 +105,8 @@ pub fn Copying.advice(self) -> Text {
     :take_address => "{@advice_to_take_address()}{@reminder()}"
     :store_back => @advice_to_store_back()
     :assert_pointer => "put a {pointer} in {original}, and assert that type{@reminder()}"
-    :hold_pointers =>
-      "get a {pointer} from {@origin.range?.collection else original}, in place of a copy"
+    :hold_pointers => @advice_to_hold_pointers()
+    :return_pointer => "store {@variable} back after the change, or have {original} return a {pointer} to the original"
     :drop_copy => "drop this copy, and write to {original} itself"
   }
 }

@@ -27,9 +27,9 @@ test advice_for {
   `t := *p; t.Fuel--`                  => ["point at the original: t := p"]
   `t := m[1]; t.Fuel--`                => ["store it back after the change: m[1] = t"]
   `t := m[<-make(chan int)]; t.Fuel--` => ["store t back where it came from, after the change"]
-  `s := m[1].Spare; s.Wear++`          => ["get a *Tire from m[1].Spare, in place of a copy"]
+  `s := m[1].Spare; s.Wear++`          => ["put pointers in the map, interface or channel that m[1].Spare comes from, and write through those"]
   `t := x.(Truck); t.Fuel--`           => ["put a *Truck in x, and assert that type"]
-  `for t := range c { t.Fuel-- }`      => ["get a *Truck from c, in place of a copy"]
+  `for t := range c { t.Fuel-- }`      => ["have c give pointers to the originals, of type *Truck"]
 }
 
 test "a loop uses its own key, or a name that's free" {
@@ -71,4 +71,10 @@ test "an original that's inside another copy needs that one repaired too" {
 
   expect advice_for(`t := m[1]; { t := t; t.Fuel-- }`)
     == ["drop this copy, and write to t itself", "store it back after the change: m[1] = t"]
+}
+
+test "a getter's result is stored back, or becomes a pointer" {
+  code = `func first(all []Truck) Truck { return all[0] }; func f() { t := first(nil); t.Fuel-- }`
+  expect advice_for_code(code)
+    == ["store t back after the change, or have first return a *Truck to the original"]
 }

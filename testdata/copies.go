@@ -127,3 +127,36 @@ func generic[Trucks ~[]Truck](trucks Trucks) {
 		t.Fuel-- // lost
 	}
 }
+
+type Depot struct {
+	trucks []Truck
+	byName map[string]Truck
+}
+
+func (d *Depot) First() Truck { return d.trucks[0] }
+
+func (d *Depot) Named(name string) (Truck, bool) {
+	t, ok := d.byName[name]
+	return t, ok
+}
+
+func (d *Depot) Emptiest() Truck {
+	for _, t := range d.trucks {
+		if t.Fuel == 0 {
+			return t
+		}
+	}
+	return Truck{}
+}
+
+func getters(d *Depot) {
+	first := d.First()
+	first.Fuel-- // lost
+	if named, ok := d.Named("a"); ok {
+		named.Fuel-- // lost
+	}
+	emptiest := d.Emptiest()
+	emptiest.Fuel++ // lost
+	derived := d.First().Refueled()
+	derived.Fuel--
+}
