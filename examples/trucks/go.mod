@@ -1,0 +1,3 @@
+module trucks
+
+go 1.23

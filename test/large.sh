@@ -1,0 +1,30 @@
+#!/bin/sh
+# Runs the built program on a lot of real code, and on very long functions and chains of calls.
+set -eu
+
+expect_exit() {
+  expected_code=$1
+  shift
+  code=0
+  "$@" > out 2> err || code=$?
+  [ "$code" = "$expected_code" ] || { echo "$*: exit code $code: $(cat err)"; exit 1; }
+}
+
+# What's found in Go's own source depends on its version, but every package has to be checked.
+source=$(go env GOROOT)/src
+"$PROGRAM" "$source/cmd" "$source/net" "$source/reflect" "$source/runtime" > out 2> err || test $? = 1
+test ! -s err
+
+size=5000
+awk -v size=$size 'BEGIN {
+  print "package large\ntype T struct{ A, B int }"
+  print "func oneCopy(t T) {\nfor {"
+  for (i = 0; i < size; i++) print "if t.B > " i " { t.A++ }"
+  print "}\n}\nfunc manyCopies(all []T) {"
+  for (i = 0; i < size; i++) print "for _, t := range all { t.A++ }"
+  print "}\nfunc (t *T) m0() { t.A++ }"
+  for (i = 1; i <= size; i++) print "func (t *T) m" i "() { t.m" i - 1 "(); t.m" i - 1 "() }"
+  print "func longChain(t T) { t.m" size "() }"
+}' > large.go
+expect_exit 1 "$PROGRAM" large.go
+test "$(grep -c ': lost write to ' out)" = $((2 * size + 1))
