@@ -12,6 +12,7 @@ import (
 	"go/token"
 	"go/types"
 	"io"
+	"maps"
 	"path"
 	"slices"
 	"strconv"
@@ -34,14 +35,15 @@ type Parsed struct {
 type Checker struct {
 	positions *token.FileSet
 	folders   map[string]*folder
-	getters   map[*types.Func]bool
+	getters   map[token.Pos]bool // by where their names are declared
 }
 
 type folder struct {
 	isLibrary   bool
 	code, tests fileGroup
 	types       *types.Package // nil until the folder has been checked
-	unit        *unit          // kept from Check until CheckTests
+	importPath  string
+	imports     map[string]string
 }
 
 type fileGroup struct {
@@ -50,7 +52,7 @@ type fileGroup struct {
 }
 
 func NewChecker() *Checker {
-	return &Checker{positions: token.NewFileSet(), folders: map[string]*folder{}, getters: map[*types.Func]bool{}}
+	return &Checker{positions: token.NewFileSet(), folders: map[string]*folder{}, getters: map[token.Pos]bool{}}
 }
 
 func (c *Checker) Parse(name string, sources []Source, isLibrary bool) Parsed {
@@ -130,133 +132,95 @@ func importsOf(files []*ast.File) []string {
 
 func (c *Checker) Check(name, importPath string, imports map[string]string) Facts {
 	f := c.folders[name]
-	u := c.newUnit(importPath, f.isLibrary)
-	facts := u.add(f.code, imports)
+	f.importPath, f.imports = importPath, imports
+	u := c.newUnit(importPath, imports, c.plainPackage)
+	var facts Facts
+	if f.isLibrary {
+		u.declare(f.code.files)
+	} else {
+		facts = u.describe(nil, f.code)
+		f.code.problem = facts.Problem
+	}
 	if len(f.code.files) > 0 {
 		f.types = u.types
 	}
-	f.code.files = nil
-	if f.isLibrary {
-		return Facts{}
+
+	// Tests may need the package's declarations to be checked again, but never its bodies.
+	for _, file := range f.code.files {
+		for _, declaration := range file.Decls {
+			if function, ok := declaration.(*ast.FuncDecl); ok {
+				function.Body = nil
+			}
+		}
 	}
-	f.unit, f.code.problem = u, facts.Problem
 	return facts
 }
 
-// CheckTests adds the package's own test files to it, so that its external tests and everything
-// that they import agree on its types.
+func (c *Checker) plainPackage(name string) *types.Package {
+	return c.folders[name].types
+}
+
+// CheckTests follows the go command. A package with its own test files is a second package, which is
+// the one that its external tests see.
 func (c *Checker) CheckTests(name string, imports map[string]string) Facts {
 	f := c.folders[name]
-	u, tests := f.unit, f.tests
-	f.unit, f.tests = nil, fileGroup{}
+	tests := f.tests
+	f.tests = fileGroup{}
 	if f.code.problem != nil {
 		return Facts{} // Check has reported it.
 	}
 
 	internal, external := fileGroup{problem: tests.problem}, fileGroup{}
 	for _, file := range tests.files {
-		if name := file.Name.Name; name != u.types.Name() && strings.HasSuffix(name, "_test") {
+		if name := file.Name.Name; strings.HasSuffix(name, "_test") && (f.types == nil || name != f.types.Name()) {
 			external.files = append(external.files, file)
 		} else {
 			internal.files = append(internal.files, file)
 		}
 	}
-	facts := u.add(internal, imports)
-	if facts.Problem != nil {
+
+	facts, find := Facts{Problem: tests.problem}, c.plainPackage
+	if len(internal.files) > 0 {
+		allImports := map[string]string{}
+		maps.Copy(allImports, f.imports)
+		maps.Copy(allImports, imports)
+		u := c.newUnit(f.importPath, allImports, find)
+		facts = u.describe(f.code.files, internal)
+		find = c.replacing(name, u.types)
+	}
+	if facts.Problem != nil || len(external.files) == 0 {
 		return facts
 	}
-	f.types = u.types
-	more := c.newUnit(u.types.Path()+"_test", false).add(external, imports)
-	more.Functions = append(facts.Functions, more.Functions...)
-	more.Reliances = append(facts.Reliances, more.Reliances...)
-	return more
+	more := c.newUnit(f.importPath+"_test", imports, find).describe(nil, external)
+	return Facts{more.Problem, append(facts.Functions, more.Functions...), append(facts.Reliances, more.Reliances...)}
+}
+
+// replacing finds packages as they are when one is replaced. Those that import it, however
+// indirectly, are checked again, so that all agree on its types.
+func (c *Checker) replacing(replaced string, replacement *types.Package) func(string) *types.Package {
+	known := map[string]*types.Package{replaced: replacement}
+	var find func(string) *types.Package
+	find = func(name string) *types.Package {
+		if found, ok := known[name]; ok {
+			return found
+		}
+		f := c.folders[name]
+		known[name] = f.types
+		for _, imported := range f.imports {
+			if c.folders[imported] != nil && find(imported) != c.plainPackage(imported) {
+				u := c.newUnit(f.importPath, f.imports, find)
+				u.declare(f.code.files)
+				known[name] = u.types
+				break
+			}
+		}
+		return known[name]
+	}
+	return find
 }
 
 // position ignores //line directives, since a repair goes in the file that was read.
 func (c *Checker) position(pos token.Pos) Position {
 	at := c.positions.PositionFor(pos, false)
 	return Position{at.Filename, at.Line, at.Column}
-}
-
-// A unit is one Go package that files can be added to.
-type unit struct {
-	*Checker
-	isLibrary bool
-	types     *types.Package
-	info      *types.Info
-	checker   *types.Checker
-	imports   map[string]string
-	problem   *Problem
-
-	// With package unsafe or C, code can get from the address of one field to the others.
-	isUnsafe bool
-}
-
-func (c *Checker) newUnit(importPath string, isLibrary bool) *unit {
-	u := &unit{Checker: c, isLibrary: isLibrary, types: types.NewPackage(importPath, ""), info: &types.Info{}}
-	config := &types.Config{
-		Importer:         u,
-		Error:            u.noteError,
-		FakeImportC:      true,
-		IgnoreFuncBodies: isLibrary,
-		Sizes:            types.SizesFor("gc", build.Default.GOARCH),
-	}
-	u.checker = types.NewChecker(config, c.positions, u.types, u.info)
-	return u
-}
-
-func (u *unit) add(group fileGroup, imports map[string]string) Facts {
-	u.imports, u.problem = imports, group.problem
-	imported := importsOf(group.files)
-	u.isUnsafe = u.isUnsafe || slices.Contains(imported, "unsafe") || slices.Contains(imported, "C")
-	if !u.isLibrary {
-		*u.info = newInfo()
-		defer func() { *u.info = types.Info{} }()
-	}
-	if len(group.files) > 0 {
-		_ = u.checker.Files(group.files) // Errors go to noteError.
-	}
-	if u.isLibrary || u.problem != nil {
-		return Facts{Problem: u.problem}
-	}
-	u.noteGetters(group.files)
-	return Facts{Functions: u.functions(group.files), Reliances: u.reliances(group.files)}
-}
-
-func newInfo() types.Info {
-	return types.Info{
-		Types:      map[ast.Expr]types.TypeAndValue{},
-		Defs:       map[*ast.Ident]types.Object{},
-		Uses:       map[*ast.Ident]types.Object{},
-		Instances:  map[*ast.Ident]types.Instance{},
-		Implicits:  map[ast.Node]types.Object{},
-		Selections: map[*ast.SelectorExpr]*types.Selection{},
-	}
-}
-
-// noteError passes over soft errors, such as an unused import, which leave every type known.
-// It also passes over errors that only follow from an unknown type, as each of C's types is.
-func (u *unit) noteError(err error) {
-	found := err.(types.Error)
-	if u.problem == nil && !found.Soft && !strings.Contains(found.Msg, " invalid type") {
-		u.problem = problemAt(u.position(found.Pos), found.Msg)
-	}
-}
-
-func (u *unit) Import(path string) (*types.Package, error) {
-	if path == "unsafe" {
-		return types.Unsafe, nil
-	}
-	name, isFound := u.imports[path]
-	if !isFound {
-		return nil, errors.New("its source wasn't found")
-	}
-	imported, isParsed := u.folders[name]
-	if !isParsed {
-		return nil, errors.New("its source couldn't be read")
-	}
-	if imported.types != nil {
-		return imported.types, nil
-	}
-	return nil, errors.New("it has no files for this system, or is in an import cycle")
 }

@@ -16,10 +16,15 @@ func (u *unit) noteGetters(files []*ast.File) {
 			}
 			declared, ok := u.info.Defs[function.Name].(*types.Func)
 			if ok && declared.Signature().Results().Len() > 0 && u.returnsKeptValue(function.Body) {
-				u.getters[declared] = true
+				u.getters[declared.Pos()] = true
 			}
 		}
 	}
+}
+
+func (u *unit) callsGetter(call *ast.CallExpr) bool {
+	callee := u.callee(call)
+	return callee != nil && u.getters[callee.Pos()]
 }
 
 func (u *unit) returnsKeptValue(code *ast.BlockStmt) bool {

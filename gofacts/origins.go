@@ -31,7 +31,7 @@ func (l *lowering) originOf(e, target ast.Expr, link *Link) *Origin {
 		origin.Holder = Map
 	case isAssertion:
 		origin.Holder, origin.Original = Interface, types.ExprString(assertion.X)
-	case isCall && l.getters[l.callee(call)]:
+	case isCall && l.callsGetter(call):
 		origin.Holder, origin.Original = Getter, types.ExprString(call.Fun)
 	case l.isStored(e):
 		origin.Holder = Elsewhere

@@ -99,3 +99,21 @@ test "an array's length reads nothing, and slicing it takes its address" {
   expect accesses_in("_ = t.Log[:]") == only(:read, [:field("Log")])
   expect accesses_in("_ = &t.Wear[0]") == only(:address, [:field("Wear"), :array_element(none)])
 }
+
+test "a test file may give a method to a generic type that's already in use" {
+  code = """
+    package a
+    type Box[T any] struct\{ v T }
+    func (b Box[T]) Get() T \{ return b.v }
+    func init() \{}
+    var Shared Box[int]
+    var _ = Shared.Get()
+    """
+
+  tests = "package a\nfunc (b Box[T]) Put(v T) \{ b.v = v }\nvar _ interface\{ Put(int) } = Shared"
+  var checker = Checker.new()
+  _ = checker.parse("a", [source("a/a.go", code), source("a/a_test.go", tests)], false)
+  expect checker.check("a", "a", Map()).problem is none
+  facts = checker.check_tests("a", Map())
+  expect facts.problem is none and facts.functions.size == 1 and facts.reliances.size == 1
+}

@@ -43,6 +43,8 @@ test "a test may import a package that imports the tested one" {
   loader = loaded([
     ("/sim/go.mod", "module sim"),
     ("/sim/app/a.go", "package app\ntype T struct\{}"),
+    ("/sim/app/export_test.go", "package app\nfunc (T) Peek() \{}"),
+    ("/sim/app/b_test.go", "package app_test\nimport \"sim/b\"\nvar _ = b.V.Peek"),
     ("/sim/app/a_test.go", "package app_test\nimport (\"sim/app\"; \"sim/b\")\nvar _ app.T = b.V"),
     ("/sim/b/b.go", "package b\nimport \"sim/app\"\nvar V app.T"),
   ])
