@@ -16,3 +16,13 @@ test overlap {
   [:array_element(0)], [:array_element(none)] => true
   [:array_element(none), :field("Wear")], [:array_element(none), :field("Size")] => false
 }
+
+test own_part {
+  [:field("Cab"), :field("Seats")]             => [:field("Cab"), :field("Seats")]
+  [:field("Engine"), :pointer, :field("Heat")] => [:field("Engine")]
+}
+
+test spell {
+  "t", [:field("Tires"), :array_element(2), :field("Wear")]       => "t.Tires[2].Wear"
+  "t", [:field("Towed"), :pointer, :field("Log"), :slice_element] => "(*t.Towed).Log[_]"
+}

@@ -1,3 +1,5 @@
+import ./callees { Callees }
+import ./golang { Checker, Source }
 import ./samples
 
 const calls: [u8] = embed "../testdata/calls.go"
@@ -37,4 +39,29 @@ test "calls that are given a copy's address" { expect reported_lines(calls) == m
 test "a call's report names the fields that it loses" {
   expect samples.findings_of(calls)[0].writes[0].target
     == "t.Fuel, t.Tires[_].Wear in the call to t.Drive"
+}
+
+const fleet: [u8] = embed "../testdata/fleet.go"
+
+// Most damage is a problem, and the rest makes code that nobody would have thought to write.
+test "damaged code doesn't crash either side" (from: u16, to: u16, size: u8) {
+  for sample in [calls, copies, flow, foreign_code, pointers, receivers] {
+    var contents = copy sample
+    start = Int(to) % sample.size
+    for offset, byte in sample[Int(from) % sample.size..].first_items(Int(size) % 8) {
+      contents.insert(start + offset, byte)
+    }
+
+    var checker = Checker.new()
+    _ = checker.parse(
+      "a",
+      [Source { path: "a.go", contents: copy fleet }, Source { path: "b.go", contents }],
+      false,
+    )
+    facts = checker.check("a", "a", Map())
+    expect (facts.problem is none) == (facts.functions.size > 0)
+    functions = Map.of(facts.functions, function => (function.at, function))
+    var callees = Callees(functions)
+    for function in facts.functions { _ = findings_in(function, edit callees) }
+  }
 }

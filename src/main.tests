@@ -166,3 +166,11 @@ test "a copy of a part of a receiver needs the receiver repaired too" with scena
     expect run_command("") == CommandResult { exit_code: 1, stdout }
   })
 }
+
+test "a folder whose entries can't be looked up isn't called clean" with scenarios {
+  with_files([("sim/truck.go", truck), ("locked/a.go", truck)], () => {
+    scenarios.main_host().edit_disk(disk => disk.denied.push("locked"))
+    expect run_command("")
+      == CommandResult { exit_code: 2, stderr: "lostwrite: /here: access is denied\n" }
+  })
+}

@@ -78,3 +78,16 @@ test "a getter's result is stored back, or becomes a pointer" {
   expect advice_for_code(code)
     == ["store t back after the change, or have first return a *Truck to the original"]
 }
+
+fn original_in(body: Str) -> Text {
+  code =
+    "package fleet\nfunc get() Truck \{ return all[0] }\nvar all []Truck\nfunc f(x any) \{ {body} }"
+  samples.findings_of(code)[0].copyings[0].original()
+}
+
+test original_in {
+  `t := all[0]; t.Fuel--`              => "all[0]"
+  `t := x.(Truck); t.Fuel--`           => "the Truck in x"
+  `t := get(); t.Fuel--`               => "the Truck that get looks up"
+  `func(t Truck) { t.Fuel-- }(all[0])` => "the Truck that's passed to the function literal"
+}

@@ -55,3 +55,11 @@ test "a folder's import path" {
   expect sim("").package_at("/sim").path == "x.io/sim"
   expect sim("").package_at("/sim/fleet").path == "x.io/sim/fleet"
 }
+
+test "the standard library can be searched as a module of its own" {
+  workspace = Workspace(go, [listing("/go/src", "module std")], none)
+  net = workspace.package_at("/go/src/net")
+  expect net.path == "net"
+  expect workspace.candidates("io", net)[0]
+    == Location { path: "io", folder: "/go/src/io", is_library: false }
+}

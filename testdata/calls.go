@@ -133,3 +133,24 @@ func (t Truck) PassedByAMethodExpression() {
 	t.Fuel--
 	(*Truck).show(&t)
 }
+
+func elsewhere(t *Truck)
+
+func (t Truck) PassedToCodeWithNoBody() {
+	t.Fuel--
+	elsewhere(&t)
+}
+
+type Store interface{ Save(*Truck) }
+
+func (t Truck) PassedToAnInterfaceMethod(store Store) {
+	t.Fuel--
+	store.Save(&t)
+}
+
+func logAll(values ...any) { use(values...) }
+
+func (t Truck) PassedAsAnInterface() {
+	t.Fuel--
+	logAll(1, &t)
+}
