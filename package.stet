@@ -8,4 +8,4 @@ limits src/main.stet
   only src/disk may use files
   only src/disk may use system.any_path
 
-foreign src/golang sandboxed
+foreign src/golang sandboxed with GOOS, GOARCH
