@@ -78,3 +78,10 @@ pub proof fn overlap_misses_nothing(written: [Step], other: [Step], cell: [Step]
 
   claim overlap(written, other)
 }
+
+// Using one field says nothing about another field of the same struct.
+pub proof fn other_fields_are_apart(a: [Step], b: [Step], at: Size, first: Text, second: Text) {
+  require at < a.size, at < b.size, a[at] == :field(first), b[at] == :field(second), first != second
+
+  claim not overlap(a, b)
+}

@@ -150,6 +150,7 @@ pub proof fn read_writes_are_kept(
 
   claim not history.is_lost(at, write)
 
+  // The search for later nodes gets to the end of this run.
   walks.reach_misses_nothing(history.flow.next, history.nodes.map(node => node.binds), at, run)
 }
 
