@@ -174,3 +174,16 @@ test "a folder whose entries can't be looked up isn't called clean" with scenari
       == CommandResult { exit_code: 2, stderr: "lostwrite: /here: access is denied\n" }
   })
 }
+
+// Each Go file here has its report beside it.
+const stores = embed "../testdata/stores/"
+
+test "a store is only spelled out where it's safe" with scenarios {
+  (name, code) = each(stores.filter(file => file.0.ends_with(".go")))
+  (_, report) = stores.first_where(file => file.0 == name.replace(".go", ".txt"))
+    else panic("{name} has no report")
+
+  with_files([("fleet.go", code.utf8_lossy())], () => {
+    expect run_command("fleet.go") == CommandResult { exit_code: 1, stdout: report.utf8_lossy() }
+  })
+}
