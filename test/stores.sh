@@ -1,0 +1,24 @@
+#!/bin/sh
+# Checks the stores that are spelled out against Go itself, on random programs. Each is put straight
+# after its write. It has to compile, and to land on the very truck that was copied.
+set -eu
+helper=$(cd "$(dirname "$0")/stores" && pwd)
+go build -o helper "$helper/main.go"
+
+for seed in ${SEEDS:-1 2}; do
+  mkdir -p fleet
+  cd fleet
+  printf 'module fleet\n\ngo 1.23\n' > go.mod
+  cp "$helper/runtime.go.txt" runtime.go
+  ../helper generate "$seed" > random.go
+
+  code=0
+  "$PROGRAM" > report || code=$?
+  test "$code" = 1
+  # Advice that never spelled out a store would pass the rest.
+  test "$(grep -c 'store it back after the change: ' report)" -ge 200
+  ../helper repair random.go report > repaired
+  mv repaired random.go
+  go run -gcflags='-N -l' . || { echo "seed $seed: a store that was spelled out isn't safe"; exit 1; }
+  cd ..
+done

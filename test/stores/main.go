@@ -1,0 +1,132 @@
+// The helper of stores.sh. It writes a random program, or puts a report's stores into one.
+package main
+
+import (
+	"fmt"
+	"math/rand/v2"
+	"os"
+	"regexp"
+	"strconv"
+	"strings"
+)
+
+const functionCount = 1500
+
+// A generator prints one statement on each line. Each function makes a copy and then has just one
+// write, so every copy in its report reaches that write.
+type generator struct {
+	*rand.Rand
+	closings []string // how each open block ends
+}
+
+func (g *generator) pick(choices ...string) string { return choices[g.IntN(len(choices))] }
+
+func (g *generator) open(opening, closing string) {
+	fmt.Println(opening)
+	g.closings = append(g.closings, closing)
+}
+
+func (g *generator) close() {
+	last := len(g.closings) - 1
+	fmt.Println(g.closings[last])
+	g.closings = g.closings[:last]
+}
+
+func (g *generator) original() string {
+	return g.pick("m[i]", "m[i]", "m[j]", "m[0]", "s[i]", "arr[i]", "*p", "d.byID[d.current]", "d.spare",
+		"grid[i][j]", "grid[0][j]", "m[ids[0]]", "m[ids[j]]", "m[key.A]", "s[len(ids)-1]")
+}
+
+// clutter adds the code that comes before, between and after the copy and the write.
+func (g *generator) clutter() {
+	for range g.IntN(4) {
+		switch kind := g.IntN(10); {
+		case kind < 2 && len(g.closings) > 0:
+			g.close()
+		case kind < 4:
+			hiding := g.pick("i := other(i)", "i := other(i)", "j := other(j)", "m := newMap()", "d := newDepot()")
+			g.open(fmt.Sprintf("{ %s; _ = %c", hiding, hiding[0]), "}")
+		}
+	}
+}
+
+func (g *generator) copy() {
+	collection := g.pick("m", "m", "d.byID", "grid[i]", "s", "arr")
+	switch g.IntN(4) {
+	case 0:
+		g.open("{ t := "+g.original()+"; _ = t.ID", "}")
+	case 1:
+		g.open(fmt.Sprintf("for %s, t := range %s { _, _ = i, t.ID", g.pick("_", "i"), collection), "}")
+	default:
+		fmt.Println("t = " + g.original())
+	}
+}
+
+func (g *generator) write() {
+	if g.IntN(4) > 0 {
+		fmt.Println("t.Fuel--")
+	} else {
+		fmt.Printf("for _, %s := range t.Tires {\n%[1]s.Wear++\n}\n", g.pick("tire", "tire", "t"))
+	}
+}
+
+func generate(seed uint64) {
+	g := &generator{Rand: rand.New(rand.NewPCG(seed, 0))}
+	fmt.Println("package main\nvar functions = []func(int, int){")
+	for number := range functionCount {
+		fmt.Printf("f%d,\n", number)
+	}
+	fmt.Println("}")
+	for number := range functionCount {
+		fmt.Printf("func f%d(i, j int) { var t T; _ = t.ID\n", number)
+		g.clutter()
+		g.copy()
+		g.clutter()
+		g.write()
+		g.clutter()
+		for len(g.closings) > 0 {
+			g.close()
+		}
+		fmt.Println("}")
+	}
+}
+
+// repair also makes the repair of an inner copy, since an outer copy's store is advised along with it.
+func repair(program, report string) {
+	lines := strings.Split(program, "\n")
+	position := regexp.MustCompile(`random\.go:(\d+):`)
+	store := regexp.MustCompile(`(?:loop with (\w+), t, and )?store it back after the change: (.*) = t$`)
+	byIndex := regexp.MustCompile(`for \w+ := range t\.Tires \{ \w+ := &t\.Tires\[\w+\]`)
+	var write, copying *string
+	for _, said := range strings.Split(report, "\n") {
+		if match := position.FindStringSubmatch(said); match != nil {
+			copying = &lines[must(strconv.Atoi(match[1]))-1]
+			if strings.Contains(said, "lost write") {
+				write = copying
+			}
+		} else if match := store.FindStringSubmatch(said); match != nil {
+			*write += fmt.Sprintf("; check(%s, t); %[1]s = t", match[2])
+			if match[1] != "" {
+				*copying = strings.Replace(*copying, "for _,", "for "+match[1]+",", 1)
+			}
+		} else if loop := byIndex.FindString(said); loop != "" {
+			*copying = loop
+		}
+	}
+	fmt.Print(strings.Join(lines, "\n"))
+}
+
+func must[T any](value T, err error) T {
+	if err != nil {
+		panic(err)
+	}
+	return value
+}
+
+func main() {
+	if os.Args[1] == "generate" {
+		generate(must(strconv.ParseUint(os.Args[2], 10, 64)))
+	} else {
+		repair(string(must(os.ReadFile(os.Args[2]))), string(must(os.ReadFile(os.Args[3]))))
+	}
+}
