@@ -61,12 +61,27 @@ type Link struct {
 	Node     int
 }
 
+type Span struct{ From, To int }
+
+type Name struct {
+	Text  string
+	Block Span
+	Start int
+}
+
+type Destination struct {
+	Variable Name
+	Key      *Name
+	Names    []Name
+}
+
 type Origin struct {
 	Holder       Holder
 	Original     string
 	IsRepeatable bool
 	Loop         *Loop
 	TakenFrom    *Link
+	Destination  *Destination
 }
 
 // An Action is a Bind, an Access or a Call.
@@ -93,6 +108,7 @@ type Event struct {
 	Line, Column int
 	IsDelayed    bool
 	Action       Action
+	Statement    *Span
 }
 
 type Variable struct {
@@ -107,6 +123,7 @@ type Function struct {
 	At        Position
 	Variables []Variable
 	Next      [][]int
+	Names     []Name
 }
 
 type RelianceKind string

@@ -18,6 +18,7 @@ type lowering struct {
 	timings   map[*ast.CallExpr]timing
 	carried   map[ast.Expr]bool // the reads that are part of an update
 	body      *body
+	spelled   map[string]bool // the names that some store would use
 }
 
 type variable struct {
@@ -48,7 +49,7 @@ func (u *unit) functions(files []*ast.File) []Function {
 				l.function(declaration.Name.Name, declaration.Recv, declaration.Type, declaration.Body)
 			}
 			if len(l.variables) > 0 {
-				functions = append(functions, l.finish(at))
+				functions = append(functions, l.finish(declaration, at))
 			}
 		}
 	}
@@ -64,6 +65,7 @@ func (u *unit) newLowering() *lowering {
 		timings:  map[*ast.CallExpr]timing{},
 		body:     newBody(),
 		carried:  map[ast.Expr]bool{},
+		spelled:  map[string]bool{},
 	}
 }
 
@@ -93,8 +95,8 @@ func (l *lowering) closure(literal *ast.FuncLit) {
 	l.body, l.current = outer, fork
 }
 
-func (l *lowering) finish(at token.Pos) Function {
-	function := Function{At: l.position(at), Next: l.next}
+func (l *lowering) finish(declaration ast.Decl, at token.Pos) Function {
+	function := Function{At: l.position(at), Next: l.next, Names: l.spelledNames(declaration)}
 	for _, v := range l.variables {
 		slices.Sort(v.WholeUses)
 		v.WholeUses = slices.Compact(v.WholeUses)
@@ -157,12 +159,29 @@ func (l *lowering) track(object types.Object) *variable {
 func (l *lowering) record(v *variable, at ast.Node, action Action) {
 	l.flowTo(l.newNode())
 	position := l.position(at.Pos())
-	v.Events = append(v.Events, Event{l.current, position.Line, position.Column, v.owner != l.body, action})
+	v.Events = append(v.Events, Event{l.current, position.Line, position.Column, v.owner != l.body, action, nil})
+	if mayWrite(action) {
+		l.body.writes = append(l.body.writes, eventIndex{v, len(v.Events) - 1})
+	}
 	if name, isName := at.(*ast.Ident); isName && name.Name == v.Name {
 		if _, isAccess := action.(Access); isAccess {
 			v.WholeUses = append(v.WholeUses, position.Line)
 		}
 	}
+}
+
+func mayWrite(action Action) bool {
+	access, _ := action.(Access)
+	call, _ := action.(Call)
+	return access.Use == Write || access.Use == Update || call.IsForEffect
+}
+
+// endStatement tells the latest writes where a store would go.
+func (l *lowering) endStatement(from, to token.Pos) {
+	for _, write := range l.body.writes {
+		write.variable.Events[write.index].Statement = &Span{int(from), int(to)}
+	}
+	l.body.writes = nil
 }
 
 func (l *lowering) newNode() int {

@@ -38,6 +38,7 @@ func (l *lowering) originOf(e, target ast.Expr, link *Link) *Origin {
 	default:
 		return nil
 	}
+	origin.Destination = l.destinationOf(e, target)
 	return origin
 }
 
@@ -117,6 +118,7 @@ func (l *lowering) loopOrigins(s *ast.RangeStmt, link *Link) (first, second *Ori
 
 	key := l.keyName(s, keyNames)
 	element.Loop = &Loop{Collection: yielded.Loop.Collection, Key: key}
+	element.Destination = l.elementDestination(s, key)
 	switch collection.(type) {
 	case *ast.StarExpr, *ast.UnaryExpr:
 		collection = &ast.ParenExpr{X: collection}
@@ -145,15 +147,20 @@ func (l *lowering) keyName(s *ast.RangeStmt, choices []string) string {
 // mentions reports whether code has the name, other than after a dot.
 func mentions(code ast.Node, name string) bool {
 	isFound := false
+	eachName(code, func(other *ast.Ident) { isFound = isFound || other.Name == name })
+	return isFound
+}
+
+// eachName visits the names in some code, other than those after a dot.
+func eachName(code ast.Node, visit func(*ast.Ident)) {
 	ast.Inspect(code, func(node ast.Node) bool {
 		switch node := node.(type) {
 		case *ast.Ident:
-			isFound = isFound || node.Name == name
+			visit(node)
 		case *ast.SelectorExpr:
-			isFound = isFound || mentions(node.X, name)
+			eachName(node.X, visit)
 			return false
 		}
-		return !isFound
+		return true
 	})
-	return isFound
 }

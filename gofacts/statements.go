@@ -11,6 +11,12 @@ import (
 type body struct {
 	labels    map[string]int // the node at each label
 	enclosing []target       // innermost last
+	writes    []eventIndex   // those whose statement hasn't ended yet
+}
+
+type eventIndex struct {
+	variable *variable
+	index    int
 }
 
 func newBody() *body {
@@ -35,6 +41,8 @@ func (l *lowering) statements(list ...ast.Stmt) {
 // statement takes a nil s for a part that's left out.
 func (l *lowering) statement(s ast.Stmt, label string) {
 	switch s := s.(type) {
+	case nil:
+		return
 	case *ast.BlockStmt:
 		l.statements(s.List...)
 	case *ast.ExprStmt:
@@ -85,6 +93,7 @@ func (l *lowering) statement(s ast.Stmt, label string) {
 	case *ast.SelectStmt:
 		l.selectStatement(s, label)
 	}
+	l.endStatement(s.Pos(), s.End())
 }
 
 // stop ends the current path. What follows is only reached by a jump.
@@ -164,6 +173,7 @@ func (l *lowering) rangeStatement(s *ast.RangeStmt, label string) {
 	}
 	declared := len(l.variables)
 	l.store(assigned{target: s.Key, origin: first}, assigned{target: s.Value, origin: second})
+	l.endStatement(s.Body.Lbrace, s.Body.Lbrace+1)
 	if s.Tok == token.DEFINE {
 		for _, v := range l.variables[declared:] {
 			v.standsIn = true
@@ -226,6 +236,7 @@ func (l *lowering) selectStatement(s *ast.SelectStmt, label string) {
 	for i, clause := range s.Body.List {
 		l.current = fork
 		l.store(received[i]...)
+		l.endStatement(clause.Pos(), clause.(*ast.CommClause).Colon)
 		l.inside(target{label: label, done: done}, clause.(*ast.CommClause).Body...)
 		l.flowTo(done)
 	}

@@ -26,6 +26,20 @@ pub data Loop { collection: Text, key: Text }
 // The part of another of the function's variables that a node reads.
 pub data Link { variable: Size, path: List<Step>, node: Size }
 
+// A stretch of source, as offsets in bytes.
+pub data Span { from: Int, to: Int }
+
+// One declaration of a name. It's in scope from `start` to the end of its block. A name from
+// outside the function has a block that holds everything.
+pub data Name { text: Text, block: Span, start: Int }
+
+// What's in the store that would put a copy back, such as `byID[id] = t`.
+pub data Destination {
+  variable: Name,
+  key: Name?,         // of the loop that made the copy, even if the repair has to declare it
+  names: List<Name>,  // the others
+}
+
 // How a variable came to be a copy.
 pub data Origin {
   holder: Holder,
@@ -34,6 +48,7 @@ pub data Origin {
   is_repeatable: Bool,  // Evaluating `original` again has no effects, and the copy doesn't hide it.
   range: Loop?,
   taken_from: Link?,
+  destination: Destination?,  // There's one if the holder is memory or a map.
 }
 
 // A call that's given the address of a part of a variable.
@@ -51,7 +66,14 @@ pub type Action =
   | call(Call)
 
 // What one node of a function does to a variable. It's delayed if it may run at any later time.
-pub data Event { node: Size, line: Int, column: Int, is_delayed: Bool, action: Action }
+pub data Event {
+  node: Size,
+  line: Int,
+  column: Int,
+  is_delayed: Bool,
+  action: Action,
+  statement: Span?,  // the one that it's in, if it may be a write
+}
 
 // A variable that holds a struct or an array, or else the target of a pointer parameter.
 pub data Variable {
@@ -63,7 +85,12 @@ pub data Variable {
 }
 
 // `next` lists, for each node, those that may run right after it. A node has at most one event.
-pub data Function { at: Position, variables: List<Variable>, next: List<List<Size>> }
+pub data Function {
+  at: Position,
+  variables: List<Variable>,
+  next: List<List<Size>>,
+  names: List<Name>,  // the local ones that are spelled like one in a destination
+}
 
 pub type RelianceKind =
   | assignment  // to an interface, which includes passing, returning, sending and converting

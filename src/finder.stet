@@ -1,9 +1,10 @@
 // Finds the lost writes in a function, and the copies that they landed on.
 import ./callees { Callees }
-import ./facts { Event, Function, Position, Variable }
+import ./facts { Event, Function, Position, Span, Variable }
 import ./field_path { is_shared, spell }
 import ./history { Flow, History }
 import ./repairs { Copying }
+import ./stores
 
 // `target` is what was written to, such as `t.Fuel`.
 pub data LostWrite { at: Position, target: Text }
@@ -51,6 +52,7 @@ fn copyings_before(
     if bindings[event.node] and event.action is :bind(some(origin)) {
       copyings.push(Copying {
         at: position_of(function, event),
+        node: event.node,
         function: function.at,
         variable: variable.name,
         type_name: variable.type_name,
@@ -95,6 +97,40 @@ fn outer_copyings(
   found.split_off(inner.size)
 }
 
+// The reported writes that each copying reaches, by its node.
+type Reached = Map<Size, List<Span>>
+
+// An outer copy reaches the writes that the copies taken from it do.
+fn reached_from_outside(
+  function: Function,
+  flow: Flow,
+  inner: [Copying],
+  reached: Reached,
+  edit callees: Callees,
+) -> Reached {
+  var found = Map<Size, List<Span>>()
+  for copying in inner {
+    for outer in outer_copyings(function, flow, [copying], edit callees) {
+      found.get_or_insert(outer.node, []).extend(reached[copying.node])
+    }
+  }
+
+  found
+}
+
+fn judge_stores(
+  function: Function,
+  edit copyings: List<Copying>,
+  reached: Reached,
+  report: [Copying],
+) {
+  for edit copying in copyings {
+    if copying.repair() is :store_back {
+      copying.is_store_safe = stores.is_safe(function, copying, reached[copying.node], report)
+    }
+  }
+}
+
 fn finding_for(
   function: Function,
   flow: Flow,
@@ -104,23 +140,31 @@ fn finding_for(
   if not may_be_copy(variable) { return none }
 
   history = History(flow, callees.nodes_of(function, variable))
-  var writes = List<LostWrite>(), copyings = List<Copying>()
+  var writes = List<LostWrite>(), copyings = List<Copying>(), reached = Map<Size, List<Span>>()
   for event in variable.events {
     target = lost_target(variable, history, event) else continue
     before = copyings_before(function, variable, history, event.node)
     if before.is_empty() { continue }  // A fresh value has no original that was meant.
     writes.push(LostWrite { at: position_of(function, event), target })
-    for copying in before { _ = copyings.push_unique(copying) }
+    statement = event.statement else panic("a write is in a statement")
+    for copying in before {
+      if not reached.has(copying.node) { copyings.push(copying) }
+      reached.get_or_insert(copying.node, []).push(statement)
+    }
   }
 
   if writes.is_empty() { return none }
   writes.sort_by(write => write.at)
   copyings.sort_by(copying => copying.at)
-  Finding {
-    writes,
-    outer_copyings: outer_copyings(function, flow, copyings, edit callees),
-    copyings,
+  var outer = outer_copyings(function, flow, copyings, edit callees)
+  report = copyings + outer
+  if outer.any(copying => copying.repair() is :store_back) {
+    from_outside = reached_from_outside(function, flow, copyings, reached, edit callees)
+    judge_stores(function, edit outer, from_outside, report)
   }
+
+  judge_stores(function, edit copyings, reached, report)
+  Finding { writes, copyings, outer_copyings: outer }
 }
 
 pub fn findings_in(function: Function, edit callees: Callees) -> List<Finding> {

@@ -67,7 +67,12 @@ func convertFunction(function gofacts.Function) Function {
 		At:        Position(function.At),
 		Variables: convertAll(function.Variables, convertVariable),
 		Next:      function.Next,
+		Names:     convertAll(function.Names, convertName),
 	}
+}
+
+func convertName(name gofacts.Name) Name {
+	return Name{Text: name.Text, Block: Span(name.Block), Start: name.Start}
 }
 
 func convertVariable(variable gofacts.Variable) Variable {
@@ -87,6 +92,7 @@ func convertEvent(event gofacts.Event) Event {
 		Column:    event.Column,
 		IsDelayed: event.IsDelayed,
 		Action:    convertAction(event.Action),
+		Statement: (*Span)(event.Statement),
 	}
 }
 
@@ -115,6 +121,15 @@ func convertOrigin(origin gofacts.Origin) Origin {
 		IsRepeatable: origin.IsRepeatable,
 		Range:        (*Loop)(origin.Loop),
 		TakenFrom:    convertOptional(origin.TakenFrom, convertLink),
+		Destination:  convertOptional(origin.Destination, convertDestination),
+	}
+}
+
+func convertDestination(destination gofacts.Destination) Destination {
+	return Destination{
+		Variable: convertName(destination.Variable),
+		Key:      convertOptional(destination.Key, convertName),
+		Names:    convertAll(destination.Names, convertName),
 	}
 }
 

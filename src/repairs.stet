@@ -14,6 +14,7 @@ pub type Repair =
 // One place where a variable becomes a copy.
 pub data Copying {
   at: Position,
+  node: Size,
   function: Position,  // where the name of the function that it's in is declared
   variable: Text,
   type_name: Text,
@@ -21,6 +22,7 @@ pub data Copying {
   is_only_value: Bool,  // The variable is given no other value, so it could be a pointer instead.
   is_of_whole_copy: Bool,  // The original is all of a variable that's a copy too, as in `t := t`.
   whole_uses: List<Int>,  // the lines that use the variable, and not just a part of it
+  is_store_safe: Bool = false,  // A store may be spelled out.
 }
 
 table choose(holder: Holder, is_only_value: Bool, is_of_whole_copy: Bool) -> Repair {
@@ -72,7 +74,7 @@ fn Copying.advice_to_take_address(self) -> Text {
 }
 
 fn Copying.advice_to_store_back(self) -> Text {
-  if not @origin.is_repeatable {
+  if not @is_store_safe {
     return "store {@variable} back where it came from, after the change"
   }
 

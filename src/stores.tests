@@ -1,0 +1,66 @@
+import ./samples
+
+const declarations = """
+  package fleet
+  type Key struct \{ A, B int }
+  type Yard struct \{ byID map[int]Truck; first Truck; current, calls int }
+  func (t *Truck) Drain() error \{ t.Fuel = 0; return nil }
+  func (t Truck) Refueled() Truck \{ t.Fuel = 100; return t }
+  const zero = 0
+  var home int
+  func f(m map[int]Truck, all []Truck, p *Truck, y *Yard, k, n int, c bool, x any) (result int)
+  """
+
+// The stores in the reports on a function's body, with `?` for each that isn't spelled out.
+fn stores_in(body: Str) -> Text {
+  findings = samples.findings_of("{declarations} \{ {body}; return }")
+  copyings = findings.flat_map(finding => finding.copyings + finding.outer_copyings)
+  copyings
+    .filter(copying => copying.repair() is :store_back)
+    .map(copying => "{copying.advice().cut_text("after the change: ").1 else "?"}")
+    .join("; ")
+}
+
+test "each name has to mean the same after every write" {
+  expect stores_in(`t := m[k]; { k := 0; use(k) }; t.Fuel--`) == "m[k] = t"
+  expect stores_in(`t := m[k]; { t.Fuel--; k := 0; use(k) }`) == "m[k] = t"
+  expect stores_in(`t := m[k]; t.Name = ""; { k := 0; t.Fuel = k }`) == "?"
+  expect stores_in(`t := m[k]; { m := 0; t.Fuel = m }`) == "?"
+  expect stores_in(`t := m[zero]; const zero = 1; t.Fuel--`) == "?"
+  expect stores_in(`t := m[home]; home := 1; t.Fuel = home`) == "?"
+  expect stores_in(`t := m[len(all)]; len := 1; t.Fuel = len`) == "?"
+  expect stores_in(`t := m[int(k)]; type int bool; t.Fuel--`) == "?"
+  expect stores_in(`t := m[k]; switch k := x.(type) { case int: t.Fuel = k }`) == "?"
+  expect stores_in(`t := m[k]; func(k int) { t.Fuel-- }(1)`) == "?"
+  expect stores_in(`t := y.byID[k]; byID := 0; t.Fuel = byID`) == "y.byID[k] = t"
+  expect stores_in(`t := m[k]; k: for { t.Fuel--; break k }`) == "m[k] = t"
+  expect stores_in(`switch { case c: id := 1; t := m[id]; t.Fuel-- }`) == "m[id] = t"
+}
+
+test "the store goes after the whole of the write's statement" {
+  expect stores_in(`t := m[k]; { k := t.Drain(); use(k) }`) == "?"
+  expect stores_in(`t := m[k]; { k := func() { t.Fuel-- }; k() }`) == "m[k] = t"
+  expect stores_in(`t := m[k]; t.Fuel = func(k int) int { return k }(1)`) == "m[k] = t"
+  expect stores_in(`t := m[k]; for t.Fuel = range 3 { k := 0; use(k) }`) == "m[k] = t"
+  expect stores_in(`t := m[k]; select { case t.Fuel = <-make(chan int): k := 0; use(k) }`)
+    == "m[k] = t"
+}
+
+test "a loop's variables may hide its collection, and its key ends with it" {
+  expect stores_in(`for m, t := range m { t.Fuel = m }`) == "?"
+  expect stores_in(`var t Truck; for _, t = range m { goto done }; return; done: t.Fuel--`) == "?"
+  expect stores_in(`var t Truck; for k, t = range m { goto done }; return; done: t.Fuel--`)
+    == "m[k] = t"
+}
+
+test "the copy's own name has to be visible too" {
+  expect stores_in(`t := m[k]; q := &t; { t := 1; q.Fuel = t }`) == "?"
+  expect stores_in(`t := m[k]; for _, t := range t.Tires { t.Wear++ }`) == "?"
+  expect stores_in(`var w Tire; { t := m[k]; w = t.Spare }; w.Wear++`) == "?; ?"
+  expect stores_in(`t := m[k]; { t := t; { t := t; t.Fuel-- } }`) == "m[k] = t"
+}
+
+test "the index that an inner loop's repair declares may hide a name" {
+  expect stores_in(`i := 0; t := m[i]; for _, w := range t.Tires { w.Wear++ }`) == "?"
+  expect stores_in(`t := m[k]; for _, w := range t.Tires { w.Wear++ }`) == "m[k] = t"
+}
