@@ -1,0 +1,11 @@
+fleet.go:19:2: lost write to t.Fuel
+  fleet.go:16:2: t is a copy of d.byID[d.current]
+  repair: store it back after the change: d.byID[d.current] = t
+
+fleet.go:25:2: lost write to t.Fuel
+  fleet.go:23:2: t is a copy of d.byID[d.current]
+  repair: store t back where it came from, after the change
+
+fleet.go:31:2: lost write to t.Fuel
+  fleet.go:29:2: t is a copy of d.byID[7]
+  repair: store t back where it came from, after the change
