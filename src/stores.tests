@@ -64,3 +64,93 @@ test "the index that an inner loop's repair declares may hide a name" {
   expect stores_in(`i := 0; t := m[i]; for _, w := range t.Tires { w.Wear++ }`) == "?"
   expect stores_in(`t := m[k]; for _, w := range t.Tires { w.Wear++ }`) == "m[k] = t"
 }
+
+// A model of the rules, for functions whose lines may jump anywhere.
+const line_count = 8
+
+type Line = Size where it < line_count
+type Key = k | n
+
+type Deed =
+  | copy_by(Key)
+  | copy_by_inner_key
+  | start_afresh
+  | assign(Key)
+  | assign_inner_key
+  | replace_map
+  | set_element
+  | write
+  | write_with_inner_key
+  | may_jump(Line)
+
+fn code_of(deed: Deed) -> Text {
+  match deed {
+    :copy_by(key) => "t = m[{key.name}]"
+    :copy_by_inner_key => `{ k := 0; t = m[k] }`
+    :start_afresh => `t = Truck{}`
+    :assign(key) => "{key.name}++"
+    :assign_inner_key => `{ k := 0; k++ }`
+    :replace_map => "m = nil"
+    :set_element => `m[-1] = Truck{}`
+    :write => "t.Fuel = 1"
+    :write_with_inner_key => `{ k := 0; t.Fuel = k }`
+    :may_jump(line) => "if c \{ goto L{line} }"
+  }
+}
+
+// What t holds as a run comes to a line, and whether its store would now go elsewhere.
+data Run { line: Size, copied_on: Size?, has_moved: Bool }
+
+fn steps_from(run: Run, deeds: [Deed]) -> List<Run> {
+  next = Run { ..run, line: run.line + 1 }
+  match deeds[run.line] {
+    :copy_by(_) | :copy_by_inner_key => [Run { ..next, copied_on: run.line, has_moved: false }]
+    :start_afresh => [Run { ..next, copied_on: none }]
+    :assign(key) if run.copied_on is some(line) and deeds[line] == :copy_by(key) => [
+      Run { ..next, has_moved: true },
+    ]
+    :replace_map => [Run { ..next, has_moved: true }]
+    :may_jump(line) => [next, Run { ..run, line }]
+    else => [next]
+  }
+}
+
+fn model_stores(deeds: [Deed]) -> Text {
+  var runs: List<Run> = [Run { line: 0, copied_on: none, has_moved: false }], done = 0
+  while done < runs.size {
+    if runs[done].line < deeds.size {
+      for next in steps_from(runs[done], deeds) { _ = runs.push_unique(next) }
+    }
+
+    done += 1
+  }
+
+  writes = runs.filter(run => deeds.get(run.line) is some(:write | :write_with_inner_key))
+  var stores = List<Text>()
+  for line, deed in deeds {
+    reached = writes.filter(run => run.copied_on == line).map(run => run.line)
+    if reached.is_empty() { continue }
+    is_safe = writes
+      .filter(run => reached.has(run.line))
+      .all(
+        run => run.copied_on == line
+          and not run.has_moved
+          and not (deed is :copy_by(:k) and deeds[run.line] is :write_with_inner_key)
+      )
+
+    stores.push(if is_safe and deed is :copy_by(key) { "m[{key.name}] = t" } else { "?" })
+  }
+
+  stores.join("; ")
+}
+
+test "a store is spelled out exactly if it's safe on every run" (
+  first: Deed,
+  key: Key,
+  middle: [Deed; 5],
+) {
+  deeds = [first, Deed.copy_by(key)] + middle[..] + [Deed.write]
+  var body = "var t Truck"
+  for line, deed in deeds { body.add("\nL{line}: {code_of(deed)}") }
+  expect stores_in(body) == model_stores(deeds)
+}

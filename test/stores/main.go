@@ -40,23 +40,39 @@ func (g *generator) original() string {
 // clutter adds the code that comes before, between and after the copy and the write.
 func (g *generator) clutter() {
 	for range g.IntN(4) {
-		switch kind := g.IntN(10); {
+		switch kind := g.IntN(12); {
 		case kind < 2 && len(g.closings) > 0:
 			g.close()
-		case kind < 4:
+		case kind < 3:
 			hiding := g.pick("i := other(i)", "i := other(i)", "j := other(j)", "m := newMap()", "d := newDepot()")
 			g.open(fmt.Sprintf("{ %s; _ = %c", hiding, hiding[0]), "}")
+		case kind < 6:
+			g.open(g.pick("if choose() {", "for range 2 {", "for j := 0; j < 2; j++ {", "for i = range 2 {"), "}")
+		case kind < 7:
+			fmt.Println(g.pick("t = "+g.original(), "t = fresh()", "t = T{}", "t, i = m[i], other(i)"))
+		default:
+			fmt.Println(g.change())
 		}
 	}
 }
 
+// change moves some destinations, and leaves the others where they are.
+func (g *generator) change() string {
+	return g.pick("i = other(i)", "i ^= 1 - i/2", "i, j = j, i", "m = newMap()", "s = newSlice()", "arr = [3]T(newSlice())",
+		"p = newPointer()", "d = newDepot()", "d.byID = newMap()", "d.current = other(d.current)", "d.calls++",
+		"grid[1] = newSlice()", "grid[j] = newSlice()", "ids[0] = other(ids[0])", "ids[1] = other(ids[1])",
+		"key.A = other(key.A)", "key.B++", "s[j].Fuel++", "p.Fuel++")
+}
+
 func (g *generator) copy() {
 	collection := g.pick("m", "m", "d.byID", "grid[i]", "s", "arr")
-	switch g.IntN(4) {
+	switch g.IntN(5) {
 	case 0:
 		g.open("{ t := "+g.original()+"; _ = t.ID", "}")
 	case 1:
 		g.open(fmt.Sprintf("for %s, t := range %s { _, _ = i, t.ID", g.pick("_", "i"), collection), "}")
+	case 2:
+		g.open("for i, t = range "+collection+" {", "}")
 	default:
 		fmt.Println("t = " + g.original())
 	}
@@ -64,7 +80,7 @@ func (g *generator) copy() {
 
 func (g *generator) write() {
 	if g.IntN(4) > 0 {
-		fmt.Println("t.Fuel--")
+		fmt.Println(g.pick("t.Fuel--", "t.Fuel--", "t.Fuel, j = 0, other(j)"))
 	} else {
 		fmt.Printf("for _, %s := range t.Tires {\n%[1]s.Wear++\n}\n", g.pick("tire", "tire", "t"))
 	}
