@@ -34,10 +34,15 @@ func (l *lowering) assignment(s *ast.AssignStmt) {
 	isCarried := len(s.Lhs) == 1 && l.markCarried(s.Rhs[0], types.ExprString(s.Lhs[0]))
 	if isCarried || s.Tok != token.ASSIGN && s.Tok != token.DEFINE {
 		l.evaluate(s.Rhs...)
-		l.write(l.locate(s.Lhs[0]), Update, s.Lhs[0])
+		l.update(s.Lhs[0])
 	} else {
 		l.store(l.evaluateFor(s.Lhs, s.Rhs)...)
 	}
+}
+
+func (l *lowering) update(target ast.Expr) {
+	l.write(l.locate(target), Update, target)
+	l.noteMutation(l.routeTo(target), Revision)
 }
 
 // evaluateFor evaluates the values of an assignment. There may be fewer than there are targets, as
@@ -105,12 +110,28 @@ func (l *lowering) store(pairs ...assigned) {
 		}
 	}
 	for i, pair := range pairs {
+		if isBlank(pair.target) {
+			continue
+		}
 		if v := l.boundBy(pair); v != nil {
 			l.record(v, pair.target, Bind{pair.origin})
 		} else {
 			l.write(places[i], Write, pair.target)
 		}
+		change := pair.change()
+		if name, _ := pair.target.(*ast.Ident); l.info.Defs[name] != nil {
+			change = Replacement // Its name in the value is another variable's.
+		}
+		l.noteMutation(l.routeTo(pair.target), change)
 	}
+}
+
+func (pair assigned) change() Change {
+	name, isName := ast.Unparen(pair.target).(*ast.Ident)
+	if isName && pair.origin == nil && pair.value != nil && mentions(pair.value, name.Name) {
+		return Revision
+	}
+	return Replacement
 }
 
 // boundBy returns the variable that an assignment declares or reuses for another value. It's nil if
@@ -133,10 +154,8 @@ func (l *lowering) boundBy(pair assigned) *variable {
 		return nil
 	}
 	_, isLiteral := pair.value.(*ast.CompositeLit)
-	if pair.origin == nil && pair.value != nil {
-		if isLiteral && v.isDeclaredAsCopy || mentions(pair.value, v.Name) {
-			return nil
-		}
+	if isLiteral && v.isDeclaredAsCopy || pair.change() == Revision {
+		return nil
 	}
 	return v
 }

@@ -8,21 +8,36 @@ import (
 	"sort"
 )
 
-// destinationOf describes the store `original = target`. It's nil unless target is a variable.
-func (l *lowering) destinationOf(original, target ast.Expr) *Destination {
+// destinationOf describes a store of target, given the route that a tracer finds for `original`. It's
+// nil unless target is a variable.
+func (l *lowering) destinationOf(original, target ast.Expr, trace func(*tracer) *route) *Destination {
 	variable, ok := ast.Unparen(target).(*ast.Ident)
 	if !ok {
 		return nil
 	}
-	destination := &Destination{Variable: l.spell(variable)}
+	destination := &Destination{Variable: l.spell(variable), PickedAt: l.current}
 	eachName(original, func(name *ast.Ident) { destination.Names = append(destination.Names, l.spell(name)) })
+
+	t := &tracer{unit: l.unit}
+	if found := trace(t); found != nil {
+		place := l.placeOf(found)
+		destination.Place = &place
+	}
+	for _, index := range t.indexes {
+		destination.Indexes = append(destination.Indexes, l.placeOf(index))
+	}
 	return destination
+}
+
+// copyDestination describes the store `original = target`.
+func (l *lowering) copyDestination(original, target ast.Expr) *Destination {
+	return l.destinationOf(original, target, func(t *tracer) *route { return t.trace(original) })
 }
 
 // elementDestination describes the store of a loop's second variable under `key`. If the loop has no
 // such name, the repair declares it.
 func (l *lowering) elementDestination(s *ast.RangeStmt, key string) *Destination {
-	destination := l.destinationOf(s.X, s.Value)
+	destination := l.destinationOf(s.X, s.Value, func(t *tracer) *route { return t.element(s.X, nil) })
 	if destination == nil {
 		return nil
 	}
@@ -83,4 +98,31 @@ func (l *lowering) spelledNames(declaration ast.Decl) []Name {
 		return true
 	})
 	return names
+}
+
+func (u *unit) placeOf(r *route) Place {
+	return Place{u.nameOf(r.root.Name(), r.root), r.path}
+}
+
+// A mutation is kept for every assignment, since a store that it moves may come later in the source.
+type mutation struct {
+	node   int
+	target *route
+	change Change
+}
+
+func (l *lowering) noteMutation(target *route, change Change) {
+	if target != nil {
+		l.mutations = append(l.mutations, mutation{l.current, target, change})
+	}
+}
+
+func (l *lowering) spelledMutations() []Mutation {
+	var mutations []Mutation
+	for _, s := range l.mutations {
+		if l.spelled[s.target.root.Name()] {
+			mutations = append(mutations, Mutation{s.node, l.placeOf(s.target), s.change})
+		}
+	}
+	return mutations
 }

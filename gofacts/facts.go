@@ -69,10 +69,36 @@ type Name struct {
 	Start int
 }
 
+type Place struct {
+	Name Name
+	Path []Step
+}
+
 type Destination struct {
 	Variable Name
 	Key      *Name
 	Names    []Name
+	Place    *Place
+	Indexes  []Place
+	PickedAt int
+}
+
+type Change string
+
+const (
+	Replacement Change = "replacement"
+	Revision    Change = "revision"
+)
+
+type Mutation struct {
+	Node   int
+	Place  Place
+	Change Change
+}
+
+type Statement struct {
+	Span     Span
+	LastNode int
 }
 
 type Origin struct {
@@ -108,7 +134,7 @@ type Event struct {
 	Line, Column int
 	IsDelayed    bool
 	Action       Action
-	Statement    *Span
+	Statement    *Statement
 }
 
 type Variable struct {
@@ -124,6 +150,7 @@ type Function struct {
 	Variables []Variable
 	Next      [][]int
 	Names     []Name
+	Mutations []Mutation
 }
 
 type RelianceKind string

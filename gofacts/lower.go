@@ -19,6 +19,7 @@ type lowering struct {
 	carried   map[ast.Expr]bool // the reads that are part of an update
 	body      *body
 	spelled   map[string]bool // the names that some store would use
+	mutations []mutation
 }
 
 type variable struct {
@@ -96,7 +97,7 @@ func (l *lowering) closure(literal *ast.FuncLit) {
 }
 
 func (l *lowering) finish(declaration ast.Decl, at token.Pos) Function {
-	function := Function{At: l.position(at), Next: l.next, Names: l.spelledNames(declaration)}
+	function := Function{At: l.position(at), Next: l.next, Names: l.spelledNames(declaration), Mutations: l.spelledMutations()}
 	for _, v := range l.variables {
 		slices.Sort(v.WholeUses)
 		v.WholeUses = slices.Compact(v.WholeUses)
@@ -179,7 +180,7 @@ func mayWrite(action Action) bool {
 // endStatement tells the latest writes where a store would go.
 func (l *lowering) endStatement(from, to token.Pos) {
 	for _, write := range l.body.writes {
-		write.variable.Events[write.index].Statement = &Span{int(from), int(to)}
+		write.variable.Events[write.index].Statement = &Statement{Span{int(from), int(to)}, l.current}
 	}
 	l.body.writes = nil
 }

@@ -38,7 +38,7 @@ func (l *lowering) originOf(e, target ast.Expr, link *Link) *Origin {
 	default:
 		return nil
 	}
-	origin.Destination = l.destinationOf(e, target)
+	origin.Destination = l.copyDestination(e, target)
 	return origin
 }
 

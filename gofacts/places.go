@@ -55,6 +55,8 @@ func (l *lowering) expose(p *place, at ast.Node) {
 func (l *lowering) write(p *place, use Use, target ast.Expr) {
 	if p != nil {
 		l.record(p.variable, target, Access{use, p.path, types.ExprString(target)})
+	} else {
+		l.flowTo(l.newNode()) // It may still move a destination.
 	}
 }
 
@@ -167,15 +169,24 @@ func (l *lowering) locateFields(base ast.Expr, indexes []int, followsLastPointer
 		p = l.locate(base)
 	}
 
-	for i, index := range indexes {
-		field := t.Underlying().(*types.Struct).Field(index)
-		p = p.then(Step{Kind: Field, Name: field.Name()})
-		t, isPointer = withoutPointer(field.Type())
-		if isPointer && (followsLastPointer || i < len(indexes)-1) {
-			p = p.then(Step{Kind: Pointer})
-		}
+	for _, step := range fieldSteps(t, indexes, followsLastPointer) {
+		p = p.then(step)
 	}
 	return p
+}
+
+func fieldSteps(t types.Type, indexes []int, followsLastPointer bool) []Step {
+	var steps []Step
+	for i, index := range indexes {
+		field := t.Underlying().(*types.Struct).Field(index)
+		steps = append(steps, Step{Kind: Field, Name: field.Name()})
+		var isPointer bool
+		t, isPointer = withoutPointer(field.Type())
+		if isPointer && (followsLastPointer || i < len(indexes)-1) {
+			steps = append(steps, Step{Kind: Pointer})
+		}
+	}
+	return steps
 }
 
 // locateTarget finds what a pointer points to.

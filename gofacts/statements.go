@@ -54,7 +54,7 @@ func (l *lowering) statement(s ast.Stmt, label string) {
 	case *ast.SendStmt:
 		l.evaluate(s.Chan, s.Value)
 	case *ast.IncDecStmt:
-		l.write(l.locate(s.X), Update, s.X)
+		l.update(s.X)
 	case *ast.AssignStmt:
 		l.assignment(s)
 	case *ast.DeclStmt:
@@ -68,6 +68,7 @@ func (l *lowering) statement(s ast.Stmt, label string) {
 	case *ast.ReturnStmt:
 		l.noteResults(s.Results, false)
 		l.evaluate(s.Results...)
+		l.endStatement(s.Pos(), s.End())
 		l.stop()
 	case *ast.LabeledStmt:
 		l.flowTo(l.labelNode(s.Label.Name))
@@ -164,10 +165,10 @@ func (l *lowering) rangeStatement(s *ast.RangeStmt, label string) {
 	} else {
 		link = l.evaluateOriginal(s.X)
 	}
+	first, second := l.loopOrigins(s, link)
 	loop := target{label: label, done: l.newNode(), next: l.newNode(), isLoop: true}
 	l.flowTo(loop.next)
 	l.mayFlowTo(loop.done)
-	first, second := l.loopOrigins(s, link)
 	if second != nil {
 		loop.key = second.Loop.Key
 	}
@@ -206,6 +207,7 @@ func (l *lowering) cases(block *ast.BlockStmt, label string, origin *Origin) {
 		if v := l.track(l.info.Implicits[clause]); v != nil {
 			l.record(v, clause, Bind{origin})
 		}
+		l.noteMutation(routeFrom(l.info.Implicits[clause]), Replacement)
 		l.inside(target{label: label, done: done, next: following}, clause.(*ast.CaseClause).Body...)
 		l.flowTo(done)
 		start = following

@@ -18,6 +18,8 @@ type unit struct {
 	find    func(folder string) *types.Package
 	problem *Problem
 
+	constants map[string]int // the number that a route gives each index or key
+
 	// With package unsafe or C, code can get from the address of one field to the others.
 	isUnsafe bool
 }
@@ -50,6 +52,7 @@ func (u *unit) describe(described []*ast.File, group fileGroup) Facts {
 
 	imported := importsOf(files)
 	u.isUnsafe = slices.Contains(imported, "unsafe") || slices.Contains(imported, "C")
+	u.constants = map[string]int{}
 	u.noteGetters(group.files)
 	return Facts{Functions: u.functions(group.files), Reliances: u.reliances(group.files)}
 }

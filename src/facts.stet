@@ -33,12 +33,28 @@ pub data Span { from: Int, to: Int }
 // outside the function has a block that holds everything.
 pub data Name { text: Text, block: Span, start: Int }
 
+// Storage that's reached from a name of any type. Here a slice or a map is a pointer to an array,
+// whose constant indexes are numbered only to tell them apart.
+pub data Place { name: Name, path: List<Step> }
+
 // What's in the store that would put a copy back, such as `byID[id] = t`.
 pub data Destination {
   variable: Name,
-  key: Name?,         // of the loop that made the copy, even if the repair has to declare it
-  names: List<Name>,  // the others
+  key: Name?,            // of the loop that made the copy, even if the repair has to declare it
+  names: List<Name>,     // the others
+  place: Place?,         // It's none if the address is computed.
+  indexes: List<Place>,  // what its indexes and keys are worked out from, apart from the loop's key
+  picked_at: Size,       // the node after which those were evaluated
 }
+
+pub type Change =
+  | replacement
+  | revision  // The new value is made from the old, as in `id++` or `t = t.Refueled()`.
+
+// What a node assigns to.
+pub data Mutation { node: Size, place: Place, change: Change }
+
+pub data Statement { span: Span, last_node: Size }
 
 // How a variable came to be a copy.
 pub data Origin {
@@ -72,7 +88,7 @@ pub data Event {
   column: Int,
   is_delayed: Bool,
   action: Action,
-  statement: Span?,  // the one that it's in, if it may be a write
+  statement: Statement?,  // the one that it's in, if it may be a write
 }
 
 // A variable that holds a struct or an array, or else the target of a pointer parameter.
@@ -89,7 +105,8 @@ pub data Function {
   at: Position,
   variables: List<Variable>,
   next: List<List<Size>>,
-  names: List<Name>,  // the local ones that are spelled like one in a destination
+  names: List<Name>,          // the local ones that are spelled like one in a destination
+  mutations: List<Mutation>,  // of the names that are spelled so
 }
 
 pub type RelianceKind =

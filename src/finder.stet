@@ -1,10 +1,10 @@
 // Finds the lost writes in a function, and the copies that they landed on.
 import ./callees { Callees }
-import ./facts { Event, Function, Position, Span, Variable }
+import ./facts { Event, Function, Position, Variable }
 import ./field_path { is_shared, spell }
 import ./history { Flow, History }
 import ./repairs { Copying }
-import ./stores
+import ./stores { Write }
 
 // `target` is what was written to, such as `t.Fuel`.
 pub data LostWrite { at: Position, target: Text }
@@ -98,7 +98,7 @@ fn outer_copyings(
 }
 
 // The reported writes that each copying reaches, by its node.
-type Reached = Map<Size, List<Span>>
+type Reached = Map<Size, List<Write>>
 
 // An outer copy reaches the writes that the copies taken from it do.
 fn reached_from_outside(
@@ -108,7 +108,7 @@ fn reached_from_outside(
   reached: Reached,
   edit callees: Callees,
 ) -> Reached {
-  var found = Map<Size, List<Span>>()
+  var found = Map<Size, List<Write>>()
   for copying in inner {
     for outer in outer_copyings(function, flow, [copying], edit callees) {
       found.get_or_insert(outer.node, []).extend(reached[copying.node])
@@ -120,13 +120,14 @@ fn reached_from_outside(
 
 fn judge_stores(
   function: Function,
+  flow: Flow,
   edit copyings: List<Copying>,
   reached: Reached,
   report: [Copying],
 ) {
   for edit copying in copyings {
     if copying.repair() is :store_back {
-      copying.is_store_safe = stores.is_safe(function, copying, reached[copying.node], report)
+      copying.is_store_safe = stores.is_safe(function, flow, copying, reached[copying.node], report)
     }
   }
 }
@@ -140,7 +141,7 @@ fn finding_for(
   if not may_be_copy(variable) { return none }
 
   history = History(flow, callees.nodes_of(function, variable))
-  var writes = List<LostWrite>(), copyings = List<Copying>(), reached = Map<Size, List<Span>>()
+  var writes = List<LostWrite>(), copyings = List<Copying>(), reached = Map<Size, List<Write>>()
   for event in variable.events {
     target = lost_target(variable, history, event) else continue
     before = copyings_before(function, variable, history, event.node)
@@ -149,7 +150,7 @@ fn finding_for(
     statement = event.statement else panic("a write is in a statement")
     for copying in before {
       if not reached.has(copying.node) { copyings.push(copying) }
-      reached.get_or_insert(copying.node, []).push(statement)
+      reached.get_or_insert(copying.node, []).push(Write { node: event.node, statement })
     }
   }
 
@@ -160,10 +161,10 @@ fn finding_for(
   report = copyings + outer
   if outer.any(copying => copying.repair() is :store_back) {
     from_outside = reached_from_outside(function, flow, copyings, reached, edit callees)
-    judge_stores(function, edit outer, from_outside, report)
+    judge_stores(function, flow, edit outer, from_outside, report)
   }
 
-  judge_stores(function, edit copyings, reached, report)
+  judge_stores(function, flow, edit copyings, reached, report)
   Finding { writes, copyings, outer_copyings: outer }
 }
 

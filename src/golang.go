@@ -68,7 +68,16 @@ func convertFunction(function gofacts.Function) Function {
 		Variables: convertAll(function.Variables, convertVariable),
 		Next:      function.Next,
 		Names:     convertAll(function.Names, convertName),
+		Mutations: convertAll(function.Mutations, convertMutation),
 	}
+}
+
+func convertMutation(mutation gofacts.Mutation) Mutation {
+	return Mutation{Node: mutation.Node, Place: convertPlace(mutation.Place), Change: Change(mutation.Change)}
+}
+
+func convertPlace(place gofacts.Place) Place {
+	return Place{Name: convertName(place.Name), Path: convertAll(place.Path, convertStep)}
 }
 
 func convertName(name gofacts.Name) Name {
@@ -92,8 +101,12 @@ func convertEvent(event gofacts.Event) Event {
 		Column:    event.Column,
 		IsDelayed: event.IsDelayed,
 		Action:    convertAction(event.Action),
-		Statement: (*Span)(event.Statement),
+		Statement: convertOptional(event.Statement, convertStatement),
 	}
+}
+
+func convertStatement(statement gofacts.Statement) Statement {
+	return Statement{Span: Span(statement.Span), LastNode: statement.LastNode}
 }
 
 func convertAction(action gofacts.Action) Action {
@@ -130,6 +143,9 @@ func convertDestination(destination gofacts.Destination) Destination {
 		Variable: convertName(destination.Variable),
 		Key:      convertOptional(destination.Key, convertName),
 		Names:    convertAll(destination.Names, convertName),
+		Place:    convertOptional(destination.Place, convertPlace),
+		Indexes:  convertAll(destination.Indexes, convertPlace),
+		PickedAt: destination.PickedAt,
 	}
 }
 

@@ -15,6 +15,18 @@ pub fn Flow.new(take next: List<List<Size>>) -> Flow {
   Flow { previous: walks.reversed(next), next }
 }
 
+// Says for each node whether it may run after `first` last did, and no later than `last`.
+pub fn Flow.between(self, first: Size, last: Size) -> List<Bool> {
+  require first < @next.size, last < @next.size
+
+  var stops = List.filled(@next.size, false)
+  stops[first] = true
+  var earlier = walks.reach(@previous, stops, last)
+  earlier[last] = true
+  earlier[first] = false
+  earlier
+}
+
 pub type Use =
   | read
   | write

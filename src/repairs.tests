@@ -49,6 +49,9 @@ test "a loop uses its own key, or a name that's free" {
 
 test "a variable that has several values is stored back" {
   expect advice_for(`t := all[0]; if x == nil { t = m[1] }; t.Fuel--`)
+    == List.filled(2, "store t back where it came from, after the change")
+
+  expect advice_for(`t := all[0]; t.Fuel--; t = m[1]; t.Fuel--`)
     == ["store it back after the change: all[0] = t", "store it back after the change: m[1] = t"]
 }
 

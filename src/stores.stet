@@ -1,7 +1,12 @@
 // Decides whether a store such as `byID[id] = t`, put straight after a write, would land where the
 // copy came from.
-import ./facts { Function, Name, Span }
+import ./facts { Destination, Function, Mutation, Name, Place, Span, Statement }
+import ./field_path { Step, is_shared, overlap }
+import ./history { Flow }
 import ./repairs { Copying }
+
+// A reported write. The store would follow its statement.
+pub data Write { node: Size, statement: Statement }
 
 fn holds(outer: Span, inner: Span) -> Bool { outer.from <= inner.from and inner.to <= outer.to }
 
@@ -39,16 +44,80 @@ fn is_dropped(name: Name, report: [Copying]) -> Bool {
   )
 }
 
-// `writes` are the reported ones that the copy reaches. `report` has every copy in the same report,
-// since their repairs are made together.
-pub fn is_safe(function: Function, copying: Copying, writes: [Span], report: [Copying]) -> Bool {
-  if not copying.origin.is_repeatable { return false }
-  destination = copying.origin.destination else panic("only memory or a map is stored to")
-
+fn has_visible_names(
+  function: Function,
+  destination: Destination,
+  writes: [Write],
+  report: [Copying],
+) -> Bool {
+  statements = writes.map(write => write.statement.span)
   var names = copy destination.names
   if destination.key is some(key) { names.push(key) }
   variable = destination.variable
   rivals = namesakes(variable, function, report).filter(other => not is_dropped(other, report))
-  is_visible(variable, rivals, writes)
-    and names.all(name => is_visible(name, namesakes(name, function, report), writes))
+  is_visible(variable, rivals, statements)
+    and names.all(name => is_visible(name, namesakes(name, function, report), statements))
+}
+
+type Role = copied_value | original | index
+
+// A place that the store relies on to be as it was after node `since`.
+data Part { role: Role, place: Place, since: Size }
+
+// A loop evaluates its collection once, but has a new key for each copy.
+fn parts_of(destination: Destination, copied_at: Size) -> List<Part> {
+  since = destination.picked_at
+  var parts = destination.indexes.map(place => Part { role: :index, place, since })
+  if destination.place is some(place) { parts.push(Part { role: :original, place, since }) }
+  if destination.key is some(name) {
+    parts.push(Part { role: :index, place: Place { name, path: [] }, since: copied_at })
+  }
+
+  variable = Place { name: destination.variable, path: [] }
+  parts.push(Part { role: :copied_value, place: variable, since: copied_at })
+  parts
+}
+
+// What's left of `path` once `other` has ended.
+fn beyond(path: [Step], other: [Step]) -> [Step] { path[min(path.size, other.size)..] }
+
+fn Part.is_disturbed_by(self, mutation: Mutation) -> Bool {
+  target = mutation.place
+  if target.name != @place.name or not overlap(target.path, @place.path) { return false }
+
+  match @role {
+    :copied_value => target.path.is_empty() and mutation.change is not :revision
+    // Assigning the original, or a struct around it, leaves it where it is.
+    :original => beyond(@place.path, target.path).any(step => step is not :field(_))
+    :index => not is_shared(beyond(target.path, @place.path))
+  }
+}
+
+fn Part.lasts_until(self, writes: [Write], function: Function, flow: Flow) -> Bool {
+  threats = function.mutations.filter(mutation => @is_disturbed_by(mutation))
+  threats.is_empty() or writes.all(write => {
+    meanwhile = flow.between(@since, write.statement.last_node)
+
+    // A lost write such as `t = Truck{}` is the very change that's to be stored.
+    not threats.any(
+      threat => meanwhile[threat.node]
+        and not (@role is :copied_value and threat.node == write.node)
+    )
+  })
+}
+
+// `writes` are the reported ones that the copy reaches. `report` has every copy in the same report,
+// since their repairs are made together.
+pub fn is_safe(
+  function: Function,
+  flow: Flow,
+  copying: Copying,
+  writes: [Write],
+  report: [Copying],
+) -> Bool {
+  if not copying.origin.is_repeatable { return false }
+  destination = copying.origin.destination else panic("only memory or a map is stored to")
+
+  parts_of(destination, copying.node).all(part => part.lasts_until(writes, function, flow))
+    and has_visible_names(function, destination, writes, report)
 }

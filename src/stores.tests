@@ -65,6 +65,95 @@ test "the index that an inner loop's repair declares may hide a name" {
   expect stores_in(`t := m[k]; for _, w := range t.Tires { w.Wear++ }`) == "m[k] = t"
 }
 
+test "the variable can't hold a value from elsewhere" {
+  expect stores_in(`t := m[k]; if c { t = Truck{} }; t.Fuel--`) == "?"
+  expect stores_in(`t := m[k]; if c { t = m[k] }; t.Fuel--`) == "?; ?"
+  expect stores_in(`for k, t := range m { if c { t = m[0] }; t.Fuel = k }`) == "?"
+  expect stores_in(`t := m[k]; t.Fuel, t = 0, m[n]`) == "?"
+  expect stores_in(`switch t := x.(type) { case Truck: if c { t = m[k] }; t.Fuel-- }`) == "?"
+  expect stores_in(`t := *p; { t := t.Refueled(); if c { t = m[k] }; t.Fuel-- }`) == "?"
+  expect stores_in(`t := m[k]; t = t.Refueled(); t.Fuel--`) == "m[k] = t"
+  expect stores_in(`t := m[k]; use(t); t = Truck{}`) == "m[k] = t"
+  expect stores_in(`t := m[k]; if c { t = m[n]; use(t); return }; t.Fuel--`) == "m[k] = t"
+}
+
+// Whether the store of a copy is still spelled out after a change.
+fn survives(original: Str, change: Str) -> Bool {
+  locals = """
+    var key Key; var ids []int; var name []byte; var cells [2]Truck; var grid [][]Truck
+    var byKey map[Key]Truck; var byName map[string]Truck; var byPointer map[*Truck]Truck
+    var yards map[string]*Yard; var outer struct\{ *Yard }; var t Truck
+    """
+
+  stores = stores_in("{locals}; t = {original}; {change}; t.Fuel--")
+  expect stores == "?" or stores == "{original} = t"
+  stores != "?"
+}
+
+test survives {
+  "m[k]", "k, n = n, k"                           => false
+  "m[k]", "n++; m[n] = *p; m[k] = *p"             => true
+  "m[k]", `for k = range 3 {}`                    => false
+  "m[k]", `select { case k = <-make(chan int): }` => false
+  "m[k]", "k, fresh := 1, 2; use(fresh)"          => false
+  "m[-k + n]", "k--"                              => false
+  "m[home]", "home++"                             => false
+  "m[int(int8(k))]", "k++"                        => false
+  "m[ids[0]]", "ids[1]++"                         => true
+  "m[ids[0]]", "ids[k]++"                         => false
+  "m[ids[k]]", "k++"                              => false
+  "m[len(m)]", "m[0] = *p"                        => false
+  "m[p.Heat]", "p.Engine = nil"                   => false
+  "all[len(all) - 1]", "all[0] = *p"              => true
+  "all[len(all) - 1]", "all = all[1:]"            => false
+  "all[k:][0]", "k++"                             => false
+  "cells[k]", "cells[n] = *p"                     => true
+  "cells[:][k]", "cells[n] = *p"                  => true
+  "cells[len(cells) - 1]", "cells[0] = *p"        => true
+  "cells[k]", `cells = [2]Truck{}`                => false
+  "grid[0][k]", "grid[1] = nil; grid[0][n] = *p"  => true
+  "grid[0][k]", "grid[n] = nil"                   => false
+  "byKey[key]", "key.B++"                         => false
+  "m[key.A]", "key.B++"                           => true
+  "m[key.A]", `key = Key{}`                       => false
+  "byName[string(name)]", "name[0]++"             => false
+  "byPointer[p]", "p.Fuel++"                      => true
+  "*p", "p = p.Towed"                             => false
+  "*p", "p.Towed = nil"                           => true
+  "*p.Towed", `*p = Truck{}`                      => false
+  "y.first", "y = nil"                            => false
+  "y.first", `*y = Yard{}`                        => true
+  "outer.first", "outer.Yard = nil"               => false
+  "outer.byID[k]", "outer.Yard.byID = nil"        => false
+  "x.(*Yard).first", "x = nil"                    => false
+  `yards["a"].first`, `yards["b"] = nil`          => true
+  `yards["a"].first`, `yards["a"] = nil`          => false
+}
+
+test "all of a statement's assignments come after its copy, and before its store" {
+  expect stores_in(`var t Truck; t, k = m[k], n; t.Fuel--`) == "?"
+  expect stores_in(`var t Truck; k, t = n, m[k]; t.Fuel--`) == "?"
+  expect stores_in(`t := m[k]; t.Fuel, k = 0, n`) == "?"
+  expect stores_in(`k++; t := m[k]; t.Fuel--; k++`) == "m[k] = t"
+  expect stores_in(`t := m[k]; k++; _ = t.Drain()`) == "?"
+}
+
+test "a loop keeps to the collection that it began with" {
+  expect stores_in(`for k, t := range m { t.Fuel = k; m = nil }`) == "?"
+  expect stores_in(`for k, t := range m { t.Fuel = k; m = nil; break }`) == "m[k] = t"
+  expect stores_in(`for k, t := range m { k++; t.Fuel-- }`) == "?"
+  expect stores_in(`for k, t := range m { t.Fuel--; k++; m[k] = *p }`) == "m[k] = t"
+  expect stores_in(`for range 2 { for _, t := range m { t.Fuel-- }; m = nil }`) == "m[key] = t"
+  expect stores_in(`var t Truck; for k, t = range all[k:] { t.Fuel-- }`) == "?"
+}
+
+test "an outer copy is judged at the inner one's writes" {
+  expect stores_in(`t := m[k]; w := t.Spare; k++; w.Wear++`) == "?"
+  expect stores_in(`t := m[k]; w := t.Spare; t = m[n]; w.Wear++`) == "?"
+  expect stores_in(`t := m[k]; w := t.Spare; w.Wear++; k++; w = p.Spare; w.Size++`)
+    == "t.Spare = w; p.Spare = w; m[k] = t"
+}
+
 // A model of the rules, for functions whose lines may jump anywhere.
 const line_count = 8
 

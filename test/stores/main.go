@@ -12,8 +12,7 @@ import (
 
 const functionCount = 1500
 
-// A generator prints one statement on each line. Each function makes a copy and then has just one
-// write, so every copy in its report reaches that write.
+// A generator prints one statement on each line. Each function makes a copy, and then writes to it.
 type generator struct {
 	*rand.Rand
 	closings []string // how each open block ends
@@ -47,7 +46,7 @@ func (g *generator) clutter() {
 			hiding := g.pick("i := other(i)", "i := other(i)", "j := other(j)", "m := newMap()", "d := newDepot()")
 			g.open(fmt.Sprintf("{ %s; _ = %c", hiding, hiding[0]), "}")
 		case kind < 6:
-			g.open(g.pick("if choose() {", "for range 2 {", "for j := 0; j < 2; j++ {", "for i = range 2 {"), "}")
+			g.open(g.pick("if choose() {", "for range 2 {", "for j, n := 0, 0; n < 2; j, n = other(j), n+1 {", "for i = range 2 {"), "}")
 		case kind < 7:
 			fmt.Println(g.pick("t = "+g.original(), "t = fresh()", "t = T{}", "t, i = m[i], other(i)"))
 		default:
@@ -107,21 +106,29 @@ func generate(seed uint64) {
 	}
 }
 
+var (
+	position = regexp.MustCompile(`random\.go:(\d+):`)
+	store    = regexp.MustCompile(`(?:loop with (\w+), t, and )?store it back after the change: (.*) = t$`)
+	byIndex  = regexp.MustCompile(`for \w+ := range t\.Tires \{ \w+ := &t\.Tires\[\w+\]`)
+)
+
 // repair also makes the repair of an inner copy, since an outer copy's store is advised along with it.
-func repair(program, report string) {
-	lines := strings.Split(program, "\n")
-	position := regexp.MustCompile(`random\.go:(\d+):`)
-	store := regexp.MustCompile(`(?:loop with (\w+), t, and )?store it back after the change: (.*) = t$`)
-	byIndex := regexp.MustCompile(`for \w+ := range t\.Tires \{ \w+ := &t\.Tires\[\w+\]`)
-	var write, copying *string
-	for _, said := range strings.Split(report, "\n") {
+func repair(lines []string, finding string) {
+	if strings.Count(finding, "lost write") > 1 && strings.Count(finding, "is a copy of") > 1 {
+		return // It doesn't say which copy reaches which write. src/stores.tests has a model for these.
+	}
+	var writes []*string
+	var copying *string
+	for _, said := range strings.Split(finding, "\n") {
 		if match := position.FindStringSubmatch(said); match != nil {
 			copying = &lines[must(strconv.Atoi(match[1]))-1]
 			if strings.Contains(said, "lost write") {
-				write = copying
+				writes = append(writes, copying)
 			}
 		} else if match := store.FindStringSubmatch(said); match != nil {
-			*write += fmt.Sprintf("; check(%s, t); %[1]s = t", match[2])
+			for _, write := range writes {
+				*write = withStore(*write, match[2])
+			}
 			if match[1] != "" {
 				*copying = strings.Replace(*copying, "for _,", "for "+match[1]+",", 1)
 			}
@@ -129,7 +136,14 @@ func repair(program, report string) {
 			*copying = loop
 		}
 	}
-	fmt.Print(strings.Join(lines, "\n"))
+}
+
+// A write to all of t changes its ID too, so the truck that was copied is the one that it held before.
+func withStore(write, destination string) string {
+	if strings.HasPrefix(write, "t =") || strings.HasPrefix(write, "t,") {
+		return fmt.Sprintf("{ copied := t; %s; check(%s, copied); %[2]s = t }", write, destination)
+	}
+	return fmt.Sprintf("%s; check(%s, t); %[2]s = t", write, destination)
 }
 
 func must[T any](value T, err error) T {
@@ -142,7 +156,11 @@ func must[T any](value T, err error) T {
 func main() {
 	if os.Args[1] == "generate" {
 		generate(must(strconv.ParseUint(os.Args[2], 10, 64)))
-	} else {
-		repair(string(must(os.ReadFile(os.Args[2]))), string(must(os.ReadFile(os.Args[3]))))
+		return
 	}
+	lines := strings.Split(string(must(os.ReadFile(os.Args[2]))), "\n")
+	for _, finding := range strings.Split(string(must(os.ReadFile(os.Args[3]))), "\n\n") {
+		repair(lines, finding)
+	}
+	fmt.Print(strings.Join(lines, "\n"))
 }

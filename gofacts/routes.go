@@ -1,0 +1,165 @@
+package gofacts
+
+import (
+	"go/ast"
+	"go/token"
+	"go/types"
+	"slices"
+)
+
+// A route leads from any variable, tracked or not, to some storage. It's nil for a value that's
+// computed.
+type route struct {
+	root types.Object
+	path []Step
+}
+
+func routeFrom(root types.Object) *route {
+	if root == nil {
+		return nil
+	}
+	return &route{root: root}
+}
+
+func (r *route) then(step Step) *route {
+	if r == nil {
+		return nil
+	}
+	return &route{r.root, append(slices.Clip(r.path), step)}
+}
+
+func (u *unit) routeTo(e ast.Expr) *route {
+	return (&tracer{unit: u}).trace(e)
+}
+
+// A tracer finds an expression's route, and the routes to the values that it reads on the way.
+type tracer struct {
+	*unit
+	indexes []*route
+}
+
+func (t *tracer) readRoute(r *route) {
+	if r != nil {
+		t.indexes = append(t.indexes, r)
+	}
+}
+
+func (t *tracer) read(values ...ast.Expr) {
+	for _, e := range values {
+		t.readRoute(t.trace(e))
+	}
+}
+
+func (t *tracer) trace(e ast.Expr) *route {
+	if t.info.Types[e].Value != nil {
+		return nil
+	}
+
+	switch e := e.(type) {
+	case *ast.Ident:
+		return routeFrom(t.info.ObjectOf(e))
+	case *ast.ParenExpr:
+		return t.trace(e.X)
+	case *ast.TypeAssertExpr:
+		return t.trace(e.X)
+	case *ast.StarExpr:
+		return t.target(e.X)
+	case *ast.SelectorExpr:
+		return t.field(e)
+	case *ast.IndexExpr:
+		t.read(e.Index)
+		return t.element(e.X, t.constantNumber(e.Index))
+	case *ast.SliceExpr:
+		t.read(e.Low, e.High, e.Max)
+		return t.trace(e.X)
+	case *ast.CallExpr:
+		return t.call(e)
+	case *ast.UnaryExpr:
+		t.read(e.X)
+	case *ast.BinaryExpr:
+		t.read(e.X, e.Y)
+	}
+	return nil
+}
+
+func (t *tracer) target(pointer ast.Expr) *route {
+	if e, ok := ast.Unparen(pointer).(*ast.UnaryExpr); ok && e.Op == token.AND {
+		return t.trace(e.X)
+	}
+	return t.trace(pointer).then(Step{Kind: Pointer})
+}
+
+// field takes another package's variable for a field of the package.
+func (t *tracer) field(e *ast.SelectorExpr) *route {
+	selection := t.info.Selections[e]
+	if selection == nil || selection.Kind() != types.FieldVal {
+		return t.trace(e.X).then(Step{Kind: Field, Name: e.Sel.Name})
+	}
+
+	var r *route
+	holder, isPointer := withoutPointer(t.typeOf(e.X))
+	if isPointer {
+		r = t.target(e.X)
+	} else {
+		r = t.trace(e.X)
+	}
+	for _, step := range fieldSteps(holder, selection.Index(), false) {
+		r = r.then(step)
+	}
+	return r
+}
+
+// element takes a nil number for an index that isn't known.
+func (t *tracer) element(collection ast.Expr, number *int) *route {
+	if part, ok := ast.Unparen(collection).(*ast.SliceExpr); ok {
+		t.read(part.Low, part.High, part.Max)
+		return t.element(part.X, nil)
+	}
+
+	var elements *route
+	switch coreType(t.typeOf(collection)).(type) {
+	case *types.Array:
+		elements = t.trace(collection)
+	case *types.Pointer:
+		elements = t.target(collection)
+	default:
+		elements = t.trace(collection).then(Step{Kind: Pointer})
+	}
+	return elements.then(Step{Kind: ArrayElement, Index: number})
+}
+
+// call follows len and conversions, which are the only calls that a store repeats.
+func (t *tracer) call(e *ast.CallExpr) *route {
+	isLength := t.builtinName(e) == "len"
+	if len(e.Args) != 1 || !isLength && !t.info.Types[e.Fun].IsType() {
+		return nil
+	}
+
+	argument := e.Args[0]
+	from := coreType(t.typeOf(argument))
+	switch {
+	case isLength && is[*types.Map](from):
+		t.readRoute(t.element(argument, nil))
+	case isLength:
+		t.read(argument)
+	case is[*types.Slice](from) && !is[*types.Slice](coreType(t.typeOf(e))): // as in string(bytes)
+		return t.element(argument, nil)
+	default:
+		return t.trace(argument)
+	}
+	return nil
+}
+
+// constantNumber gives each constant index or key a number of its own.
+func (u *unit) constantNumber(index ast.Expr) *int {
+	value := u.info.Types[index].Value
+	if value == nil {
+		return nil
+	}
+	number, isKnown := u.constants[value.ExactString()]
+	if !isKnown {
+		number = len(u.constants)
+		u.constants[value.ExactString()] = number
+	}
+	return &number
+}
