@@ -154,6 +154,43 @@ test "an outer copy is judged at the inner one's writes" {
     == "t.Spare = w; p.Spare = w; m[k] = t"
 }
 
+test "a closure may assign at any time once it's made" {
+  expect stores_in(`g := func() { k++ }; t := m[k]; g(); t.Fuel--`) == "?"
+  expect stores_in(`t := m[k]; g := func() { t = m[n] }; g(); t.Fuel--`) == "?"
+  expect stores_in(`t := m[k]; g := func() { t = m[n]; t.Miles++ }; g(); t.Fuel--`) == "?; ?"
+  expect stores_in(`t := m[k]; t.Fuel--; func() { k++ }()`) == "m[k] = t"
+  expect stores_in(`func() { k++; t := m[k]; t.Fuel--; k++ }(); k++`) == "m[k] = t"
+  expect stores_in(`for k := range m { t := m[k]; t.Fuel--; func() { k++ }() }`) == "m[k] = t"
+}
+
+test "a write in a closure or a deferred call may come after any later assignment" {
+  expect stores_in(`t := m[k]; g := func() { t.Fuel-- }; k++; g()`) == "?"
+  expect stores_in(`t := m[k]; g := func() { t.Fuel--; k++ }; g(); g()`) == "?"
+  expect stores_in(`t := m[k]; g := func() { t.Fuel-- }; t = m[n]; t.Miles++; g()`) == "?; ?"
+  expect stores_in(`t := m[k]; defer t.Drain(); k++`) == "?"
+  expect stores_in(`t := m[result]; defer func() { t.Fuel-- }(); return 1`) == "?"
+  expect stores_in(`func() { t := m[k]; use(func() { t.Fuel-- }) }(); k++`) == "?"
+  expect stores_in(`k++; t := m[k]; defer t.Drain()`) == "m[k] = t"
+  expect stores_in(`t := m[k]; if c { use(func() { t.Fuel-- }) } else { k++ }`) == "m[k] = t"
+  expect stores_in(`use(func(k int) { k++; t := m[k]; defer t.Drain() })`) == "m[k] = t"
+  expect stores_in(`t := m[k]; t.Miles++; t = m[n]; defer t.Drain()`) == "m[k] = t; m[n] = t"
+}
+
+test "a closure keeps the variables of its own round of a loop" {
+  expect stores_in(`for k, t := range m { go func() { t.Fuel = k }() }`) == "m[k] = t"
+  expect stores_in(`for k := 0; k < n; k++ { t := m[k]; defer t.Drain() }`) == "m[k] = t"
+  expect stores_in(`for ; k < n; k++ { t := m[k]; defer t.Drain() }`) == "?"
+  expect stores_in(`var t Truck; for k := range m { t = m[k]; defer t.Drain() }`) == "?"
+  expect stores_in(`for t := m[k]; c; { t.Fuel-- }`) == "m[k] = t"
+}
+
+test "a goroutine runs alongside the code that follows it" {
+  expect stores_in(`go func() { t := m[k]; t.Fuel-- }(); k++`) == "?"
+  expect stores_in(`for c { go func() { t := m[k]; t.Fuel--; k++ }() }`) == "?"
+  expect stores_in(`k++; go func() { t := m[k]; t.Fuel--; k++ }()`) == "m[k] = t"
+  expect stores_in(`for k := range m { go func() { k++; t := m[k]; t.Fuel-- }() }`) == "m[k] = t"
+}
+
 // A model of the rules, for functions whose lines may jump anywhere.
 const line_count = 8
 
