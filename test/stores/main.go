@@ -39,7 +39,7 @@ func (g *generator) original() string {
 // clutter adds the code that comes before, between and after the copy and the write.
 func (g *generator) clutter() {
 	for range g.IntN(4) {
-		switch kind := g.IntN(12); {
+		switch kind := g.IntN(14); {
 		case kind < 2 && len(g.closings) > 0:
 			g.close()
 		case kind < 3:
@@ -49,6 +49,10 @@ func (g *generator) clutter() {
 			g.open(g.pick("if choose() {", "for range 2 {", "for j, n := 0, 0; n < 2; j, n = other(j), n+1 {", "for i = range 2 {"), "}")
 		case kind < 7:
 			fmt.Println(g.pick("t = "+g.original(), "t = fresh()", "t = T{}", "t, i = m[i], other(i)"))
+		case kind < 8:
+			g.open("later = append(later, func() {", "})")
+		case kind < 9:
+			fmt.Println(g.pick("flush()", "later = append(later, func() { "+g.change()+" })"))
 		default:
 			fmt.Println(g.change())
 		}

@@ -29,6 +29,7 @@ var (
 	grid    [][]T
 	ids     []int
 	key     struct{ A, B int }
+	later   []func()
 	made    int
 	choices uint64
 	wrong   = map[int]bool{} // the lines whose stores went astray
@@ -50,6 +51,15 @@ func choose() bool {
 	return choices>>63 == 0
 }
 
+// flush runs the closures that are waiting.
+func flush() {
+	waiting := later
+	later = nil
+	for _, f := range waiting {
+		f()
+	}
+}
+
 func check(overwritten, stored T) {
 	if overwritten.ID != stored.ID {
 		_, _, line, _ := runtime.Caller(1)
@@ -64,6 +74,9 @@ func main() {
 			grid, ids = [][]T{newSlice(), newSlice(), newSlice()}, []int{0, 1, 2}
 			choices = uint64(run) * 0x9e3779b97f4a7c15
 			f(run%3, run/3%3)
+			for len(later) > 0 {
+				flush()
+			}
 		}
 	}
 	for line := range wrong {
