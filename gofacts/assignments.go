@@ -120,7 +120,7 @@ func (l *lowering) store(pairs ...assigned) {
 		}
 		change := pair.change()
 		if name, _ := pair.target.(*ast.Ident); l.info.Defs[name] != nil {
-			change = Replacement // Its name in the value is another variable's.
+			change = Declaration
 		}
 		l.noteMutation(l.routeTo(pair.target), change)
 	}

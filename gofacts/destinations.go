@@ -117,6 +117,17 @@ func (l *lowering) noteMutation(target *route, change Change) {
 	}
 }
 
+func (l *lowering) noteFields(list *ast.FieldList, change Change) {
+	if list == nil {
+		return
+	}
+	for _, field := range list.List {
+		for _, name := range field.Names {
+			l.noteMutation(l.routeTo(name), change)
+		}
+	}
+}
+
 func (l *lowering) spelledMutations() []Mutation {
 	var mutations []Mutation
 	for _, s := range l.mutations {

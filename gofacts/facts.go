@@ -86,6 +86,8 @@ type Destination struct {
 type Change string
 
 const (
+	Declaration Change = "declaration"
+	Renewal     Change = "renewal"
 	Replacement Change = "replacement"
 	Revision    Change = "revision"
 )
@@ -94,6 +96,11 @@ type Mutation struct {
 	Node   int
 	Place  Place
 	Change Change
+}
+
+type Closure struct {
+	Fork, LastNode int
+	IsGoroutine    bool
 }
 
 type Statement struct {
@@ -151,6 +158,7 @@ type Function struct {
 	Next      [][]int
 	Names     []Name
 	Mutations []Mutation
+	Closures  []Closure
 }
 
 type RelianceKind string

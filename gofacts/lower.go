@@ -20,6 +20,8 @@ type lowering struct {
 	body      *body
 	spelled   map[string]bool // the names that some store would use
 	mutations []mutation
+	closures  []Closure
+	started   ast.Expr // the function that the latest go statement calls
 }
 
 type variable struct {
@@ -83,6 +85,9 @@ func (l *lowering) function(name string, receiver *ast.FieldList, signature *ast
 	if code == nil {
 		return
 	}
+	l.body.results = signature.Results
+	l.noteFields(signature.Params, Declaration)
+	l.noteFields(signature.Results, Declaration)
 	l.parameters(receiver, Origin{Holder: Receiver, Original: name})
 	l.parameters(signature.Params, Origin{Holder: Parameter, Original: name})
 	l.statements(code)
@@ -90,14 +95,24 @@ func (l *lowering) function(name string, receiver *ast.FieldList, signature *ast
 
 // A closure is a side branch that never comes back. What it does to outer variables is delayed.
 func (l *lowering) closure(literal *ast.FuncLit) {
-	outer, fork := l.body, l.current
+	outer := l.body
 	l.body = newBody()
-	l.function("the function literal", nil, literal.Type, literal.Body)
-	l.body, l.current = outer, fork
+	l.sideBranch(literal == l.started, func() { l.function("the function literal", nil, literal.Type, literal.Body) })
+	l.body = outer
+}
+
+func (l *lowering) sideBranch(isGoroutine bool, lower func()) {
+	fork := l.newNode()
+	l.flowTo(fork)
+	l.flowTo(l.newNode())
+	lower()
+	l.closures = append(l.closures, Closure{fork, len(l.next) - 1, isGoroutine})
+	l.current = fork
 }
 
 func (l *lowering) finish(declaration ast.Decl, at token.Pos) Function {
-	function := Function{At: l.position(at), Next: l.next, Names: l.spelledNames(declaration), Mutations: l.spelledMutations()}
+	function := Function{At: l.position(at), Next: l.next, Closures: l.closures}
+	function.Names, function.Mutations = l.spelledNames(declaration), l.spelledMutations()
 	for _, v := range l.variables {
 		slices.Sort(v.WholeUses)
 		v.WholeUses = slices.Compact(v.WholeUses)

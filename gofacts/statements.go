@@ -12,6 +12,7 @@ type body struct {
 	labels    map[string]int // the node at each label
 	enclosing []target       // innermost last
 	writes    []eventIndex   // those whose statement hasn't ended yet
+	results   *ast.FieldList
 }
 
 type eventIndex struct {
@@ -60,15 +61,18 @@ func (l *lowering) statement(s ast.Stmt, label string) {
 	case *ast.DeclStmt:
 		l.declaration(s.Decl.(*ast.GenDecl))
 	case *ast.GoStmt:
-		l.setTiming(s.Call, timing{isForEffect: true, isDelayed: true})
-		l.evaluate(s.Call)
+		l.started = ast.Unparen(s.Call.Fun)
+		l.delayedCall(s, s.Call)
 	case *ast.DeferStmt:
-		l.setTiming(s.Call, timing{isForEffect: true, isDelayed: true})
-		l.evaluate(s.Call)
+		l.delayedCall(s, s.Call)
 	case *ast.ReturnStmt:
 		l.noteResults(s.Results, false)
 		l.evaluate(s.Results...)
 		l.endStatement(s.Pos(), s.End())
+		if len(s.Results) > 0 {
+			l.flowTo(l.newNode())
+			l.noteFields(l.body.results, Replacement)
+		}
 		l.stop()
 	case *ast.LabeledStmt:
 		l.flowTo(l.labelNode(s.Label.Name))
@@ -95,6 +99,13 @@ func (l *lowering) statement(s ast.Stmt, label string) {
 		l.selectStatement(s, label)
 	}
 	l.endStatement(s.Pos(), s.End())
+}
+
+// A store would have to be delayed along with the call, as if both were in a closure.
+func (l *lowering) delayedCall(s ast.Stmt, call *ast.CallExpr) {
+	l.setTiming(call, timing{isForEffect: true, isDelayed: true})
+	l.evaluate(call)
+	l.sideBranch(false, func() { l.endStatement(s.Pos(), s.End()) })
 }
 
 // stop ends the current path. What follows is only reached by a jump.
@@ -153,6 +164,11 @@ func (l *lowering) forStatement(s *ast.ForStmt, label string) {
 	}
 	l.inside(loop, s.Body)
 	l.flowTo(loop.next)
+	if init, ok := s.Init.(*ast.AssignStmt); ok && init.Tok == token.DEFINE {
+		for _, name := range init.Lhs {
+			l.noteMutation(l.routeTo(name), Renewal)
+		}
+	}
 	l.statements(s.Post)
 	l.flowTo(head)
 	l.current = loop.done
@@ -207,7 +223,7 @@ func (l *lowering) cases(block *ast.BlockStmt, label string, origin *Origin) {
 		if v := l.track(l.info.Implicits[clause]); v != nil {
 			l.record(v, clause, Bind{origin})
 		}
-		l.noteMutation(routeFrom(l.info.Implicits[clause]), Replacement)
+		l.noteMutation(routeFrom(l.info.Implicits[clause]), Declaration)
 		l.inside(target{label: label, done: done, next: following}, clause.(*ast.CaseClause).Body...)
 		l.flowTo(done)
 		start = following

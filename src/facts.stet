@@ -1,4 +1,5 @@
 // What the Go side finds in a package. These are plain facts about the code, and Stet judges them.
+import ./closures { Closure }
 import ./field_path { Step }
 import ./history { Access }
 
@@ -48,6 +49,8 @@ pub data Destination {
 }
 
 pub type Change =
+  | declaration
+  | renewal  // The next round of a `for` gets a new variable, with the same value.
   | replacement
   | revision  // The new value is made from the old, as in `id++` or `t = t.Refueled()`.
 
@@ -107,6 +110,7 @@ pub data Function {
   next: List<List<Size>>,
   names: List<Name>,          // the local ones that are spelled like one in a destination
   mutations: List<Mutation>,  // of the names that are spelled so
+  closures: List<Closure>,
 }
 
 pub type RelianceKind =

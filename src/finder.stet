@@ -1,5 +1,6 @@
 // Finds the lost writes in a function, and the copies that they landed on.
 import ./callees { Callees }
+import ./closures
 import ./facts { Event, Function, Position, Variable }
 import ./field_path { is_shared, spell }
 import ./history { Flow, History }
@@ -100,6 +101,24 @@ fn outer_copyings(
 // The reported writes that each copying reaches, by its node.
 type Reached = Map<Size, List<Write>>
 
+// Adds the writes that a copy only reaches because a closure runs out of order.
+fn add_overtaken(
+  edit reached: Reached,
+  writes: [Write],
+  function: Function,
+  flow: Flow,
+  variable: Variable,
+) {
+  declared = variable.events[0].node
+  for write in writes {
+    last = write.statement.last_node
+    overtakes = closures.out_of_order(function.closures, flow, declared, last, [declared])
+    for node, edit found in reached {
+      if overtakes[node] { _ = found.push_unique(write) }
+    }
+  }
+}
+
 // An outer copy reaches the writes that the copies taken from it do.
 fn reached_from_outside(
   function: Function,
@@ -141,22 +160,29 @@ fn finding_for(
   if not may_be_copy(variable) { return none }
 
   history = History(flow, callees.nodes_of(function, variable))
-  var writes = List<LostWrite>(), copyings = List<Copying>(), reached = Map<Size, List<Write>>()
+  var writes = List<LostWrite>(), copyings = List<Copying>()
+  var sites = List<Write>(), reached = Map<Size, List<Write>>()
   for event in variable.events {
     target = lost_target(variable, history, event) else continue
     before = copyings_before(function, variable, history, event.node)
     if before.is_empty() { continue }  // A fresh value has no original that was meant.
     writes.push(LostWrite { at: position_of(function, event), target })
-    statement = event.statement else panic("a write is in a statement")
+    write = Write {
+      node: event.node,
+      statement: event.statement else panic("a write is in a statement"),
+    }
+
+    sites.push(write)
     for copying in before {
       if not reached.has(copying.node) { copyings.push(copying) }
-      reached.get_or_insert(copying.node, []).push(Write { node: event.node, statement })
+      reached.get_or_insert(copying.node, []).push(write)
     }
   }
 
   if writes.is_empty() { return none }
   writes.sort_by(write => write.at)
   copyings.sort_by(copying => copying.at)
+  if copyings.size > 1 { add_overtaken(edit reached, sites, function, flow, variable) }
   var outer = outer_copyings(function, flow, copyings, edit callees)
   report = copyings + outer
   if outer.any(copying => copying.repair() is :store_back) {

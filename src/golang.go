@@ -69,6 +69,7 @@ func convertFunction(function gofacts.Function) Function {
 		Next:      function.Next,
 		Names:     convertAll(function.Names, convertName),
 		Mutations: convertAll(function.Mutations, convertMutation),
+		Closures:  convertAll(function.Closures, func(closure gofacts.Closure) Closure { return Closure(closure) }),
 	}
 }
 

@@ -15,13 +15,31 @@ pub fn Flow.new(take next: List<List<Size>>) -> Flow {
   Flow { previous: walks.reversed(next), next }
 }
 
+fn Flow.marking(self, nodes: [Size]) -> List<Bool> {
+  var marks = List.filled(@next.size, false)
+  for node in nodes { marks[node] = true }
+  marks
+}
+
+// Says for each node whether it may run after `at`, with none of `stops` in between.
+pub fn Flow.after(self, at: Size, stops: [Size]) -> List<Bool> {
+  require at < @next.size
+
+  walks.reach(@next, @marking(stops), at)
+}
+
+// Says for each node whether it may run before `at`, with none of `stops` in between.
+pub fn Flow.before(self, at: Size, stops: [Size]) -> List<Bool> {
+  require at < @next.size
+
+  walks.reach(@previous, @marking(stops), at)
+}
+
 // Says for each node whether it may run after `first` last did, and no later than `last`.
 pub fn Flow.between(self, first: Size, last: Size) -> List<Bool> {
   require first < @next.size, last < @next.size
 
-  var stops = List.filled(@next.size, false)
-  stops[first] = true
-  var earlier = walks.reach(@previous, stops, last)
+  var earlier = @before(last, [first])
   earlier[last] = true
   earlier[first] = false
   earlier

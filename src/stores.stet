@@ -1,5 +1,6 @@
 // Decides whether a store such as `byID[id] = t`, put straight after a write, would land where the
 // copy came from.
+import ./closures
 import ./facts { Destination, Function, Mutation, Name, Place, Span, Statement }
 import ./field_path { Step, is_shared, overlap }
 import ./history { Flow }
@@ -83,7 +84,7 @@ fn beyond(path: [Step], other: [Step]) -> [Step] { path[min(path.size, other.siz
 
 fn Part.is_disturbed_by(self, mutation: Mutation) -> Bool {
   target = mutation.place
-  if target.name != @place.name or not overlap(target.path, @place.path) { return false }
+  if mutation.change is :renewal or not overlap(target.path, @place.path) { return false }
 
   match @role {
     :copied_value => target.path.is_empty() and mutation.change is not :revision
@@ -94,16 +95,25 @@ fn Part.is_disturbed_by(self, mutation: Mutation) -> Bool {
 }
 
 fn Part.lasts_until(self, writes: [Write], function: Function, flow: Flow) -> Bool {
-  threats = function.mutations.filter(mutation => @is_disturbed_by(mutation))
-  threats.is_empty() or writes.all(write => {
-    meanwhile = flow.between(@since, write.statement.last_node)
+  mutations = function.mutations.filter(mutation => mutation.place.name == @place.name)
+  threats = mutations.filter(mutation => @is_disturbed_by(mutation)).map(mutation => mutation.node)
+  if threats.is_empty() { return true }
 
-    // A lost write such as `t = Truck{}` is the very change that's to be stored.
-    not threats.any(
-      threat => meanwhile[threat.node]
-        and not (@role is :copied_value and threat.node == write.node)
-    )
-  })
+  declarations = mutations
+    .filter(mutation => mutation.change is :declaration | :renewal)
+    .map(mutation => mutation.node)
+  for write in writes {
+    last = write.statement.last_node
+    in_order = flow.between(@since, last)
+    out_of_order = closures.out_of_order(function.closures, flow, @since, last, declarations)
+    for node in threats {
+      // A lost write such as `t = Truck{}` is the very change that's to be stored.
+      if @role is :copied_value and node == write.node { continue }
+      if in_order[node] or out_of_order[node] { return false }
+    }
+  }
+
+  true
 }
 
 // `writes` are the reported ones that the copy reaches. `report` has every copy in the same report,
