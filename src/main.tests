@@ -187,3 +187,31 @@ test "a store is only spelled out where it's safe" with scenarios {
     expect run_command("fleet.go") == CommandResult { exit_code: 1, stdout: report.utf8_lossy() }
   })
 }
+
+test "before Go 1.22, a closure shares a loop's variables with the next round" with scenarios {
+  (language, constraint, is_shared) = each(
+    ("go 1.22", "", false),
+    ("go 1.23.4", "", false),
+    ("go 1.21.9", "", true),
+    ("go 1.9", "", true),
+    ("", "", true),
+    ("go 1.21", "//go:build go1.22", false),
+    ("go 1.23", "//go:build go1.21", true),
+  )
+
+  code = """
+    {constraint}
+
+    package sim
+    func ranged(m map[int]Truck) \{ for k := range m \{ t := m[k]; go func() \{ t.Fuel-- }() } }
+    func counted(m map[int]Truck) \{ for k := 0; ; k++ \{ t := m[k]; go func() \{ t.Fuel-- }() } }
+    func direct(m map[int]Truck) \{ for id, t := range m \{ t.Fuel = id } }
+    """
+
+  files = [("go.mod", "module x\n{language}"), ("sim/truck.go", truck), ("sim/a.go", code)]
+  with_files(files.map(file => (file.0[..], file.1[..])), () => {
+    report = run_command("").stdout
+    expect report.count("m[k] = t") == if is_shared { 0 } else { 2 }
+    expect report.count("m[id] = t") == 1
+  })
+}
