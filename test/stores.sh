@@ -8,7 +8,8 @@ go build -o helper "$helper/main.go"
 for seed in ${SEEDS:-1 2}; do
   mkdir -p fleet
   cd fleet
-  printf 'module fleet\n\ngo 1.23\n' > go.mod
+  # Before Go 1.22, the rounds of a loop share its variables.
+  printf 'module fleet\n\ngo 1.%s\n' $((21 + seed % 2)) > go.mod
   cp "$helper/runtime.go.txt" runtime.go
   ../helper generate "$seed" > random.go
 

@@ -46,7 +46,7 @@ func (g *generator) clutter() {
 			hiding := g.pick("i := other(i)", "i := other(i)", "j := other(j)", "m := newMap()", "d := newDepot()")
 			g.open(fmt.Sprintf("{ %s; _ = %c", hiding, hiding[0]), "}")
 		case kind < 6:
-			g.open(g.pick("if choose() {", "for range 2 {", "for j, n := 0, 0; n < 2; j, n = other(j), n+1 {", "for i = range 2 {"), "}")
+			g.open(g.pick("if choose() {", "for range [2]int{} {", "for j, n := 0, 0; n < 2; j, n = other(j), n+1 {", "for i = range [2]int{} {"), "}")
 		case kind < 7:
 			fmt.Println(g.pick("t = "+g.original(), "t = fresh()", "t = T{}", "t, i = m[i], other(i)"))
 		case kind < 8:
@@ -69,13 +69,16 @@ func (g *generator) change() string {
 
 func (g *generator) copy() {
 	collection := g.pick("m", "m", "d.byID", "grid[i]", "s", "arr")
-	switch g.IntN(5) {
+	switch g.IntN(6) {
 	case 0:
 		g.open("{ t := "+g.original()+"; _ = t.ID", "}")
 	case 1:
 		g.open(fmt.Sprintf("for %s, t := range %s { _, _ = i, t.ID", g.pick("_", "i"), collection), "}")
 	case 2:
 		g.open("for i, t = range "+collection+" {", "}")
+	case 3:
+		g.open("for i := range [2]int{} { t := m[i]; _ = t.ID", "}")
+		g.open("later = append(later, func() {", "})")
 	default:
 		fmt.Println("t = " + g.original())
 	}

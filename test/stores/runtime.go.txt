@@ -69,7 +69,7 @@ func check(overwritten, stored T) {
 
 func main() {
 	for _, f := range functions {
-		for run := range 16 {
+		for run := range [16]int{} {
 			m, s, arr, p, d = newMap(), newSlice(), [3]T(newSlice()), newPointer(), newDepot()
 			grid, ids = [][]T{newSlice(), newSlice(), newSlice()}, []int{0, 1, 2}
 			choices = uint64(run) * 0x9e3779b97f4a7c15
