@@ -12,6 +12,8 @@ type assigned struct {
 	target ast.Expr // may be nil
 	value  ast.Expr // nil unless the target has a value of its own
 	origin *Origin
+
+	isReused bool // It's the same variable each time, even if this declares it.
 }
 
 func (l *lowering) declaration(declaration *ast.GenDecl) {
@@ -119,7 +121,7 @@ func (l *lowering) store(pairs ...assigned) {
 			l.write(places[i], Write, pair.target)
 		}
 		change := pair.change()
-		if name, _ := pair.target.(*ast.Ident); l.info.Defs[name] != nil {
+		if name, _ := pair.target.(*ast.Ident); l.info.Defs[name] != nil && !pair.isReused {
 			change = Declaration
 		}
 		l.noteMutation(l.routeTo(pair.target), change)

@@ -11,6 +11,7 @@ import (
 	"go/scanner"
 	"go/token"
 	"go/types"
+	"go/version"
 	"io"
 	"maps"
 	"path"
@@ -36,6 +37,9 @@ type Checker struct {
 	positions *token.FileSet
 	folders   map[string]*folder
 	getters   map[token.Pos]bool // by where their names are declared
+
+	// the files in which the rounds of a loop share its variables, as they did before Go 1.22
+	oldFiles map[*ast.File]bool
 }
 
 type folder struct {
@@ -52,10 +56,15 @@ type fileGroup struct {
 }
 
 func NewChecker() *Checker {
-	return &Checker{positions: token.NewFileSet(), folders: map[string]*folder{}, getters: map[token.Pos]bool{}}
+	return &Checker{
+		positions: token.NewFileSet(),
+		folders:   map[string]*folder{},
+		getters:   map[token.Pos]bool{},
+		oldFiles:  map[*ast.File]bool{},
+	}
 }
 
-func (c *Checker) Parse(name string, sources []Source, isLibrary bool) Parsed {
+func (c *Checker) Parse(name string, sources []Source, isLibrary bool, goVersion *string) Parsed {
 	files := make([]*ast.File, len(sources))
 	problems := make([]*Problem, len(sources))
 	var running sync.WaitGroup
@@ -76,6 +85,7 @@ func (c *Checker) Parse(name string, sources []Source, isLibrary bool) Parsed {
 		if files[i] == nil {
 			continue
 		}
+		c.oldFiles[files[i]] = isOld(files[i], goVersion)
 		group := &f.code
 		if strings.HasSuffix(source.Path, "_test.go") {
 			group = &f.tests
@@ -88,6 +98,15 @@ func (c *Checker) Parse(name string, sources []Source, isLibrary bool) Parsed {
 	}
 	c.folders[name] = f
 	return Parsed{used, importsOf(f.code.files), importsOf(f.tests.files)}
+}
+
+// A file's build constraint overrides its module's version. With neither, it has the latest.
+func isOld(file *ast.File, moduleVersion *string) bool {
+	language := file.GoVersion
+	if language == "" && moduleVersion != nil {
+		language = "go" + *moduleVersion
+	}
+	return language != "" && version.Compare(language, "go1.22") < 0
 }
 
 // isBuilt applies the file's name and build constraints. A file whose header is malformed is kept,

@@ -22,6 +22,7 @@ type lowering struct {
 	mutations []mutation
 	closures  []Closure
 	started   ast.Expr // the function that the latest go statement calls
+	isOld     bool     // The rounds of a loop share its variables.
 }
 
 type variable struct {
@@ -42,6 +43,7 @@ func (u *unit) functions(files []*ast.File) []Function {
 	for _, file := range files {
 		for _, declaration := range file.Decls {
 			l := u.newLowering()
+			l.isOld = u.oldFiles[file]
 			at := declaration.Pos()
 			switch declaration := declaration.(type) {
 			case *ast.GenDecl:

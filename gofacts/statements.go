@@ -164,7 +164,7 @@ func (l *lowering) forStatement(s *ast.ForStmt, label string) {
 	}
 	l.inside(loop, s.Body)
 	l.flowTo(loop.next)
-	if init, ok := s.Init.(*ast.AssignStmt); ok && init.Tok == token.DEFINE {
+	if init, ok := s.Init.(*ast.AssignStmt); ok && init.Tok == token.DEFINE && !l.isOld {
 		for _, name := range init.Lhs {
 			l.noteMutation(l.routeTo(name), Renewal)
 		}
@@ -189,7 +189,10 @@ func (l *lowering) rangeStatement(s *ast.RangeStmt, label string) {
 		loop.key = second.Loop.Key
 	}
 	declared := len(l.variables)
-	l.store(assigned{target: s.Key, origin: first}, assigned{target: s.Value, origin: second})
+	l.store(
+		assigned{target: s.Key, origin: first, isReused: l.isOld},
+		assigned{target: s.Value, origin: second, isReused: l.isOld},
+	)
 	l.endStatement(s.Body.Lbrace, s.Body.Lbrace+1)
 	if s.Tok == token.DEFINE {
 		for _, v := range l.variables[declared:] {

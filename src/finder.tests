@@ -57,6 +57,7 @@ test "damaged code doesn't crash either side" (from: u16, to: u16, size: u8) {
       "a",
       [Source { path: "a.go", contents: copy fleet }, Source { path: "b.go", contents }],
       false,
+      none,
     )
     facts = checker.check("a", "a", Map())
     expect (facts.problem is none) == (facts.functions.size > 0)

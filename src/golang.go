@@ -10,9 +10,9 @@ func NewChecker() *Checker {
 	return &Checker{gofacts.NewChecker()}
 }
 
-func (c *Checker) Parse(folder string, sources []Source, isLibrary bool) Parsed {
+func (c *Checker) Parse(folder string, sources []Source, isLibrary bool, goVersion *string) Parsed {
 	converted := convertAll(sources, func(source Source) gofacts.Source { return gofacts.Source(source) })
-	return Parsed(c.inner.Parse(folder, converted, isLibrary))
+	return Parsed(c.inner.Parse(folder, converted, isLibrary, goVersion))
 }
 
 func (c *Checker) Check(folder string, importPath string, imports map[string]string) Facts {

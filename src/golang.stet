@@ -16,8 +16,14 @@ pub port Go {
   Checker.new() -> Checker
 
   // Parses those of the sources that this system's build would use. Of a library, only the
-  // declarations matter, so it never has facts.
-  Checker.parse(edit self, folder: Str, sources: [Source], is_library: Bool) -> Parsed
+  // declarations matter, so it never has facts. `go_version` is that of their module.
+  Checker.parse(
+    edit self,
+    folder: Str,
+    sources: [Source],
+    is_library: Bool,
+    go_version: Text?,
+  ) -> Parsed
 
   // Checks a parsed package, without its tests. `imports` gives the folder for each import path
   // that was found. Check those first.

@@ -6,7 +6,7 @@ fn source(path: Str, text: Str) -> Source { Source { path, contents: copy text.b
 
 fn problem_in(text: Str) -> Problem? {
   var checker = Checker.new()
-  _ = checker.parse("a", [source("a/a.go", text)], false)
+  _ = checker.parse("a", [source("a/a.go", text)], false, none)
   checker.check("a", "a", Map()).problem
 }
 
@@ -33,7 +33,7 @@ test "files for another system are left out, and tests' imports are listed apart
     source("a/a_test.go", "package a\nimport \"e\""),
   ]
 
-  expect checker.parse("a", sources, false)
+  expect checker.parse("a", sources, false, none)
     == Parsed { files: ["a/a.go", "a/a_test.go"], imports: ["b"], test_imports: ["e"] }
 }
 
@@ -45,7 +45,7 @@ test "an external test sees the package, with what its own tests add" {
     source("a/a_test.go", "package a_test\nimport \"x/a\"\nvar _ = a.T.Peek\nvar _ = a.Missing"),
   ]
 
-  _ = checker.parse("a", sources, false)
+  _ = checker.parse("a", sources, false, none)
   expect checker.check("a", "x/a", Map()).problem is none
   expect checker.check_tests("a", Map.of_pairs([("x/a", "a")])).problem?.message
     == "undefined: a.Missing"
@@ -67,6 +67,7 @@ fn accesses_in(statement: Str) -> List<Access> {
     "a",
     [source("a/a.go", "{truck_type}\nfunc f(t Truck) \{ {statement} }")],
     false,
+    none,
   )
   facts = checker.check("a", "a", Map())
   expect facts.problem is none
@@ -112,7 +113,7 @@ test "a test file may give a method to a generic type that's already in use" {
 
   tests = "package a\nfunc (b Box[T]) Put(v T) \{ b.v = v }\nvar _ interface\{ Put(int) } = Shared"
   var checker = Checker.new()
-  _ = checker.parse("a", [source("a/a.go", code), source("a/a_test.go", tests)], false)
+  _ = checker.parse("a", [source("a/a.go", code), source("a/a_test.go", tests)], false, none)
   expect checker.check("a", "a", Map()).problem is none
   facts = checker.check_tests("a", Map())
   expect facts.problem is none and facts.functions.size == 1 and facts.reliances.size == 1

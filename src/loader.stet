@@ -78,7 +78,8 @@ fn Loader.check(edit self, package: Location) {
     return
   }
 
-  parsed = @checker.parse(package.folder, sources, package.is_library)
+  go_version = @workspace.go_version_at(package.folder)
+  parsed = @checker.parse(package.folder, sources, package.is_library, go_version)
   imports = @check_imports(parsed.imports, package)
   @keep(@checker.check(package.folder, package.path, imports))
   if not package.is_library {

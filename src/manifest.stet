@@ -10,6 +10,7 @@ pub data Replacement { from: Name, to: Name }
 
 pub data Manifest {
   module_path: Text? = none,
+  go_version: Text = "1.16",  // This is what the go command assumes.
   requirements: List<Name> = [],
   replacements: List<Replacement> = [],
   uses: List<Text> = [],  // the folders of a go.work file's modules
@@ -56,6 +57,7 @@ fn replacement_of(words: [Text]) -> Replacement? {
 fn Manifest.add(edit self, verb: Str, words: [Text]) {
   match (verb, words) {
     ("module", [path]) => @module_path = path
+    ("go", [version]) => @go_version = version
     ("require", [path, version]) => @requirements.push(Name { path, version })
     ("use", [folder]) => @uses.push(folder)
     ("replace", _) => if replacement_of(words) is some(found) { @replacements.push(found) }

@@ -20,6 +20,7 @@ test "single lines, blocks, quotes and comments" {
 
   expect parse(text) == Manifest {
     module_path: "example.com/sim",
+    go_version: "1.23",
     requirements: [
       Name { path: "example.com/a", version: "v1.0.0" },
       Name { path: "example.com/b", version: "v2.0.0+incompatible" },

@@ -13,7 +13,7 @@ pub fn facts_of(code: [u8]) -> Facts {
     Source { path: "sample.go", contents: copy code },
   ]
 
-  _ = checker.parse("fleet", sources, false)
+  _ = checker.parse("fleet", sources, false, none)
   facts = checker.check("fleet", "fleet", Map())
   expect facts.problem is none
   facts

@@ -15,6 +15,7 @@ pub data Location { path: Text, folder: Text, is_library: Bool }
 pub type Workspace {
   pub readonly modules: List<Location>,
   dependencies: List<Location>,
+  go_versions: Map<Text, Text>,  // by the folders of `modules`
   vendor: Text?,
   standard_library: Text,
 }
@@ -76,6 +77,7 @@ pub fn Workspace.new(go: Installation, modules: [Listing], work: Listing?) -> Wo
       is_library: false,
     }),
     dependencies: newest.filter_map((_, name) => locate(name, listings, go.module_cache)),
+    go_versions: Map.of(modules, module => (module.folder, module.manifest.go_version)),
     vendor: listings.first().map(top => join(top.folder, "vendor")),
     standard_library: go.standard_library,
   }
@@ -120,4 +122,10 @@ pub fn Workspace.package_at(self, folder: Str) -> Location {
   }
 
   Location { path: folder, folder, is_library: false }
+}
+
+// The version of the language in one of the user's folders. It's none outside a module.
+pub fn Workspace.go_version_at(self, folder: Str) -> Text? {
+  around = @go_versions.keys().filter(top => below(top, folder) is not none)
+  @go_versions[try around.max_by(top => top.size)]
 }

@@ -63,3 +63,11 @@ test "the standard library can be searched as a module of its own" {
   expect workspace.candidates("io", net)[0]
     == Location { path: "io", folder: "/go/src/io", is_library: false }
 }
+
+test "the nearest module gives the version of Go" {
+  modules = [listing("/sim", "module a\ngo 1.21"), listing("/sim/ui", "module b\ngo 1.23")]
+  workspace = Workspace(go, modules, listing("/", "go 1.24\nuse ./sim\nuse ./sim/ui"))
+  expect workspace.go_version_at("/sim/fleet") == "1.21"
+  expect workspace.go_version_at("/sim/ui") == "1.23"
+  expect workspace.go_version_at("/elsewhere") is none
+}
