@@ -17,10 +17,11 @@ pub fn out_of_order(
   last: Size,
   declarations: [Size],
 ) -> List<Bool> {
-  earlier = flow.before(last, declarations)
-  var found = List.filled(earlier.size, false)
+  var found = List.filled(flow.size(), false)
+  if closures.is_empty() { return found }
 
   // A closure that was made earlier may run now. One that has `first` is the one that's running.
+  earlier = flow.before(last, declarations)
   for closure in closures {
     if earlier[closure.fork] and not closure.has(first) {
       for node in closure.fork + 1..=closure.last_node { found[node] = true }

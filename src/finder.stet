@@ -5,7 +5,7 @@ import ./facts { Event, Function, Position, Variable }
 import ./field_path { is_shared, spell }
 import ./history { Flow, History }
 import ./repairs { Copying }
-import ./stores { Write }
+import ./stores { Judge, Renaming, Write }
 
 // `target` is what was written to, such as `t.Fuel`.
 pub data LostWrite { at: Position, target: Text }
@@ -137,16 +137,10 @@ fn reached_from_outside(
   found
 }
 
-fn judge_stores(
-  function: Function,
-  flow: Flow,
-  edit copyings: List<Copying>,
-  reached: Reached,
-  report: [Copying],
-) {
+fn judge_stores(judge: Judge, edit copyings: List<Copying>, reached: Reached, renaming: Renaming) {
   for edit copying in copyings {
     if copying.repair() is :store_back {
-      copying.is_store_safe = stores.is_safe(function, flow, copying, reached[copying.node], report)
+      copying.is_store_safe = judge.is_safe(copying, reached[copying.node], renaming)
     }
   }
 }
@@ -154,6 +148,7 @@ fn judge_stores(
 fn finding_for(
   function: Function,
   flow: Flow,
+  judge: Judge,
   variable: Variable,
   edit callees: Callees,
 ) -> Finding? {
@@ -184,17 +179,20 @@ fn finding_for(
   copyings.sort_by(copying => copying.at)
   if copyings.size > 1 { add_overtaken(edit reached, sites, function, flow, variable) }
   var outer = outer_copyings(function, flow, copyings, edit callees)
-  report = copyings + outer
+  renaming = Renaming(copyings + outer)
   if outer.any(copying => copying.repair() is :store_back) {
     from_outside = reached_from_outside(function, flow, copyings, reached, edit callees)
-    judge_stores(function, flow, edit outer, from_outside, report)
+    judge_stores(judge, edit outer, from_outside, renaming)
   }
 
-  judge_stores(function, flow, edit copyings, reached, report)
+  judge_stores(judge, edit copyings, reached, renaming)
   Finding { writes, copyings, outer_copyings: outer }
 }
 
 pub fn findings_in(function: Function, edit callees: Callees) -> List<Finding> {
   flow = Flow(function.next)
-  function.variables.filter_map(variable => finding_for(function, flow, variable, edit callees))
+  judge = Judge(function, flow)
+  function.variables.filter_map(
+    variable => finding_for(function, flow, judge, variable, edit callees)
+  )
 }

@@ -15,6 +15,8 @@ pub fn Flow.new(take next: List<List<Size>>) -> Flow {
   Flow { previous: walks.reversed(next), next }
 }
 
+pub fn Flow.size(self) -> Size { @next.size }
+
 fn Flow.marking(self, nodes: [Size]) -> List<Bool> {
   var marks = List.filled(@next.size, false)
   for node in nodes { marks[node] = true }

@@ -9,55 +9,27 @@ import ./repairs { Copying }
 // A reported write. The store would follow its statement.
 pub data Write { node: Size, statement: Statement }
 
-fn holds(outer: Span, inner: Span) -> Bool { outer.from <= inner.from and inner.to <= outer.to }
+// What a report's repairs do to the function's names. They're made together, so one of them may
+// hide a name from another's store.
+pub type Renaming { keys: List<Name>, dropped: List<Name> }
 
-fn is_in_scope(name: Name, after: Span) -> Bool {
-  holds(name.block, after) and name.start <= after.to
-}
-
-// Whether the name means the same after each of the statements, for all that `others` declare.
-fn is_visible(name: Name, others: [Name], statements: [Span]) -> Bool {
-  statements.all(
-    statement => is_in_scope(name, statement)
-      and not others.any(
-        other => other.block.from > name.block.from and is_in_scope(other, statement)
-      )
-  )
-}
-
-// The declarations that are spelled like `name`, with the keys that a report's repairs would add.
-fn namesakes(name: Name, function: Function, report: [Copying]) -> List<Name> {
-  var found = function.names.filter(other => other.text == name.text)
+pub fn Renaming.new(report: [Copying]) -> Renaming {
+  var renaming = Renaming { keys: [], dropped: [] }
   for copying in report {
-    if copying.origin.is_repeatable
-        and copying.origin.destination?.key is some(key)
-        and key.text == name.text {
-      found.push(key)
-    }
+    destination = copying.origin.destination else continue
+    if copying.repair() is :drop_copy { renaming.dropped.push(destination.variable) }
+    if copying.origin.is_repeatable and destination.key is some(key) { renaming.keys.push(key) }
   }
 
-  found
+  renaming
 }
 
-fn is_dropped(name: Name, report: [Copying]) -> Bool {
-  report.any(
-    copying => copying.repair() is :drop_copy and copying.origin.destination?.variable == name
-  )
+fn is_in_scope(name: Name, after: Span) -> Bool {
+  name.block.from <= after.from and name.start <= after.to <= name.block.to
 }
 
-fn has_visible_names(
-  function: Function,
-  destination: Destination,
-  writes: [Write],
-  report: [Copying],
-) -> Bool {
-  statements = writes.map(write => write.statement.span)
-  var names = copy destination.names
-  if destination.key is some(key) { names.push(key) }
-  variable = destination.variable
-  rivals = namesakes(variable, function, report).filter(other => not is_dropped(other, report))
-  is_visible(variable, rivals, statements)
-    and names.all(name => is_visible(name, namesakes(name, function, report), statements))
+fn hides(inner: Name, outer: Name, after: Span) -> Bool {
+  is_in_scope(inner, after) and inner.block.from > outer.block.from and inner.text == outer.text
 }
 
 type Role = copied_value | original | index
@@ -65,50 +37,73 @@ type Role = copied_value | original | index
 // A place that the store relies on to be as it was after node `since`.
 data Part { role: Role, place: Place, since: Size }
 
-// A loop evaluates its collection once, but has a new key for each copy.
+// The variable comes first, since no write has more than one copy that passes that test. A loop
+// evaluates its collection once, but has a new key for each copy.
 fn parts_of(destination: Destination, copied_at: Size) -> List<Part> {
-  since = destination.picked_at
-  var parts = destination.indexes.map(place => Part { role: :index, place, since })
-  if destination.place is some(place) { parts.push(Part { role: :original, place, since }) }
+  variable = Place { name: destination.variable, path: [] }
+  var parts: List<Part> = [Part { role: :copied_value, place: variable, since: copied_at }]
   if destination.key is some(name) {
     parts.push(Part { role: :index, place: Place { name, path: [] }, since: copied_at })
   }
 
-  variable = Place { name: destination.variable, path: [] }
-  parts.push(Part { role: :copied_value, place: variable, since: copied_at })
-  parts
+  since = destination.picked_at
+  if destination.place is some(place) { parts.push(Part { role: :original, place, since }) }
+  parts + destination.indexes.map(place => Part { role: :index, place, since })
 }
 
 // What's left of `path` once `other` has ended.
 fn beyond(path: [Step], other: [Step]) -> [Step] { path[min(path.size, other.size)..] }
 
+// `mutation` is one of the same name.
 fn Part.is_disturbed_by(self, mutation: Mutation) -> Bool {
-  target = mutation.place
-  if mutation.change is :renewal or not overlap(target.path, @place.path) { return false }
-
-  match @role {
-    :copied_value => target.path.is_empty() and mutation.change is not :revision
-    // Assigning the original, or a struct around it, leaves it where it is.
-    :original => beyond(@place.path, target.path).any(step => step is not :field(_))
-    :index => not is_shared(beyond(target.path, @place.path))
+  target = mutation.place.path
+  if @role is :copied_value {
+    return target.is_empty() and mutation.change is :declaration | :replacement
   }
+
+  // A run that declares the name again makes the copy again too, or else has another value.
+  if mutation.change is :declaration | :renewal or not overlap(target, @place.path) { return false }
+  if @role is :index { return not is_shared(beyond(target, @place.path)) }
+
+  // Assigning the original, or a struct around it, leaves it where it is.
+  beyond(@place.path, target).any(step => step is not :field(_))
 }
 
-fn Part.lasts_until(self, writes: [Write], function: Function, flow: Flow) -> Bool {
-  mutations = function.mutations.filter(mutation => mutation.place.name == @place.name)
-  threats = mutations.filter(mutation => @is_disturbed_by(mutation)).map(mutation => mutation.node)
-  if threats.is_empty() { return true }
+// Judges the stores in one function.
+pub type Judge { function: read Function, flow: read Flow, mutations: Map<Name, List<Mutation>> }
 
-  declarations = mutations
-    .filter(mutation => mutation.change is :declaration | :renewal)
-    .map(mutation => mutation.node)
+pub fn Judge.new(function: Function, flow: Flow) -> Judge {
+  Judge { function, flow, mutations: function.mutations.group_by(mutation => mutation.place.name) }
+}
+
+fn Judge.is_visible(self, name: Name, after: Span, keys: [Name], dropped: [Name]) -> Bool {
+  is_in_scope(name, after)
+    and not keys.any(key => hides(key, name, after))
+    and not @function.names.any(other => hides(other, name, after) and not dropped.has(other))
+}
+
+fn Judge.can_spell(self, destination: Destination, after: Span, renaming: Renaming) -> Bool {
+  @is_visible(destination.variable, after, renaming.keys, renaming.dropped)
+    and destination.names.all(name => @is_visible(name, after, renaming.keys, []))
+    and (destination.key is not some(key) or @is_visible(key, after, renaming.keys, []))
+}
+
+fn Judge.is_undisturbed(self, part: Part, writes: [Write]) -> Bool {
+  mutations = @mutations.get(part.place.name) else return true
+  var threats = List<Size>(), declarations = List<Size>()
+  for mutation in mutations {
+    if part.is_disturbed_by(mutation) { threats.push(mutation.node) }
+    if mutation.change is :declaration | :renewal { declarations.push(mutation.node) }
+  }
+
+  if threats.is_empty() { return true }
   for write in writes {
     last = write.statement.last_node
-    in_order = flow.between(@since, last)
-    out_of_order = closures.out_of_order(function.closures, flow, @since, last, declarations)
+    in_order = @flow.between(part.since, last)
+    out_of_order = closures.out_of_order(@function.closures, @flow, part.since, last, declarations)
     for node in threats {
       // A lost write such as `t = Truck{}` is the very change that's to be stored.
-      if @role is :copied_value and node == write.node { continue }
+      if part.role is :copied_value and node == write.node { continue }
       if in_order[node] or out_of_order[node] { return false }
     }
   }
@@ -116,18 +111,11 @@ fn Part.lasts_until(self, writes: [Write], function: Function, flow: Flow) -> Bo
   true
 }
 
-// `writes` are the reported ones that the copy reaches. `report` has every copy in the same report,
-// since their repairs are made together.
-pub fn is_safe(
-  function: Function,
-  flow: Flow,
-  copying: Copying,
-  writes: [Write],
-  report: [Copying],
-) -> Bool {
+// `writes` are the reported ones that the copy reaches.
+pub fn Judge.is_safe(self, copying: Copying, writes: [Write], renaming: Renaming) -> Bool {
   if not copying.origin.is_repeatable { return false }
   destination = copying.origin.destination else panic("only memory or a map is stored to")
 
-  parts_of(destination, copying.node).all(part => part.lasts_until(writes, function, flow))
-    and has_visible_names(function, destination, writes, report)
+  parts_of(destination, copying.node).all(part => @is_undisturbed(part, writes))
+    and writes.all(write => @can_spell(destination, write.statement.span, renaming))
 }

@@ -28,3 +28,16 @@ awk -v size=$size 'BEGIN {
 }' > large.go
 expect_exit 1 "$PROGRAM" large.go
 test "$(grep -c ': lost write to ' out)" = $((2 * size + 1))
+
+# One variable is reused for many copies. Each store is safe, unless an earlier copy may still be there.
+awk -v size=$size 'BEGIN {
+  print "package large\ntype T struct{ A, B int }"
+  print "func inTurn(m map[int]T, k int) {\nvar t T"
+  for (i = 0; i < size; i++) print "k++; t = m[k]; t.A++"
+  print "}\nfunc perhaps(m map[int]T, k int) {\nvar t T"
+  for (i = 0; i < size / 5; i++) print "if k > " i " { t = m[k] }; t.A = 1"
+  print "}"
+}' > stores.go
+expect_exit 1 "$PROGRAM" stores.go
+test "$(grep -c 'after the change: m\[k\] = t$' out)" = $size
+test "$(grep -c 'store t back where it came from' out)" = $((size / 5))
