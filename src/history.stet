@@ -6,6 +6,7 @@ import ./walks
 // Which of a function's nodes may run right after which.
 pub type Flow { next: List<List<Size>>, previous: List<List<Size>> }
   claim walks.is_graph(@next) and walks.is_graph(@previous) and @previous.size == @next.size
+  claim walks.is_reversed(@next, @previous)
 
 pub fn Flow.new(take next: List<List<Size>>) -> Flow {
   require next.all(targets => targets.all(target => target < next.size))
@@ -18,6 +19,9 @@ pub fn Flow.new(take next: List<List<Size>>) -> Flow {
 pub fn Flow.size(self) -> Size { @next.size }
 
 fn Flow.marking(self, nodes: [Size]) -> List<Bool> {
+  claim result.size == @next.size
+  claim every node in 0..@next.size { result[node] == nodes.has(node) }
+
   var marks = List.filled(@next.size, false)
   for node in nodes { marks[node] = true }
   marks
@@ -41,10 +45,34 @@ pub fn Flow.before(self, at: Size, stops: [Size]) -> List<Bool> {
 pub fn Flow.between(self, first: Size, last: Size) -> List<Bool> {
   require first < @next.size, last < @next.size
 
-  var earlier = @before(last, [first])
+  claim result.size == @next.size
+  claim every start: Size, run: List<Size> {
+    if @leads(start, run, last, first) { result[start] }
+  }
+
+  stops = @marking([first])
+  var earlier = walks.reach(@previous, stops, last)
+  prove every start: Size, run: List<Size> {
+    if @leads(start, run, last, first) { earlier[start] }
+  } by {
+    if @leads(start, run, last, first) {
+      walks.reach_goes_back(@next, @previous, stops, start, run)
+    }
+  }
+
   earlier[last] = true
   earlier[first] = false
   earlier
+}
+
+// Whether the function may get from `start` to `last` through the nodes of `run`, and not
+// `avoided`.
+pub spec fn Flow.leads(self, start: Size, run: [Size], last: Size, avoided: Size) -> Bool {
+  start < @next.size
+    and start != avoided
+    and not run.has(avoided)
+    and walks.is_walk(@next, List.filled(@next.size, false), start, run)
+    and run[run.size - 1] == last
 }
 
 pub type Use =

@@ -88,16 +88,40 @@ fn Judge.can_spell(self, destination: Destination, after: Span, renaming: Renami
     and (destination.key is not some(key) or @is_visible(key, after, renaming.keys, []))
 }
 
+spec fn Judge.mutations_of(self, name: Name) -> [Mutation] { @mutations.get(name) else [] }
+
+// Whether every run from `node` to a store after another write goes through node `since`.
+spec fn Judge.never_gets_between(self, node: Size, since: Size, write: Write) -> Bool {
+  node == write.node
+    or every run: List<Size> { not @flow.leads(node, run, write.statement.last_node, since) }
+}
+
 fn Judge.is_undisturbed(self, part: Part, writes: [Write]) -> Bool {
+  claim if result {
+    every write in writes {
+      every mutation in @mutations_of(part.place.name) {
+        if part.is_disturbed_by(mutation) { @never_gets_between(mutation.node, part.since, write) }
+      }
+    }
+  }
+
   mutations = @mutations.get(part.place.name) else return true
   var threats = List<Size>(), declarations = List<Size>()
-  for mutation in mutations {
+  for at, mutation in mutations {
+    invariant every done in mutations[..at] {
+      if part.is_disturbed_by(done) { threats.has(done.node) }
+    }
+
     if part.is_disturbed_by(mutation) { threats.push(mutation.node) }
     if mutation.change is :declaration | :renewal { declarations.push(mutation.node) }
   }
 
   if threats.is_empty() { return true }
-  for write in writes {
+  for at, write in writes {
+    invariant every done in writes[..at] {
+      every node in threats { @never_gets_between(node, part.since, done) }
+    }
+
     last = write.statement.last_node
     in_order = @flow.between(part.since, last)
     out_of_order = closures.out_of_order(@function.closures, @flow, part.since, last, declarations)
@@ -113,6 +137,45 @@ fn Judge.is_undisturbed(self, part: Part, writes: [Write]) -> Bool {
 
 // `writes` are the reported ones that the copy reaches.
 pub fn Judge.is_safe(self, copying: Copying, writes: [Write], renaming: Renaming) -> Bool {
+  // The variable isn't declared or given another value between the copy and a write.
+  claim if result and copying.origin.destination is some(store) {
+    every write in writes {
+      every other in @mutations_of(store.variable) {
+        if other.place.path.is_empty() and other.change is :declaration | :replacement {
+          @never_gets_between(other.node, copying.node, write)
+        }
+      }
+    }
+  }
+
+  // No index or key, nor anything that holds one, is assigned between its evaluation and a write.
+  claim if result and copying.origin.destination is some(store) {
+    every write in writes {
+      every key in store.indexes {
+        every other in @mutations_of(key.name) {
+          if other.place.path.is_prefix_of(key.path) and other.change is :replacement | :revision {
+            @never_gets_between(other.node, store.picked_at, write)
+          }
+        }
+      }
+    }
+  }
+
+  // Nor is a pointer or a collection that the original is in.
+  claim if result and copying.origin.destination is some(store) and store.place is some(original) {
+    every write in writes {
+      every other in @mutations_of(original.name) {
+        if other.place.path.is_prefix_of(original.path)
+            and other.change is :replacement | :revision
+            and any at in other.place.path.size..original.path.size {
+              original.path[at] is :pointer | :array_element(_)
+            } {
+          @never_gets_between(other.node, store.picked_at, write)
+        }
+      }
+    }
+  }
+
   if not copying.origin.is_repeatable { return false }
   destination = copying.origin.destination else panic("only memory or a map is stored to")
 

@@ -55,11 +55,35 @@ pub proof fn reach_misses_nothing(edges: [List<Size>], stops: [Bool], start: Siz
   claim reach(edges, stops, start)[walk[walk.size - 1]]
 }
 
+// Whether `back` has each of the edges, turned around.
+pub spec fn is_reversed(edges: [List<Size>], back: [List<Size>]) -> Bool {
+  every node in 0..edges.size {
+    every target in edges[node] { target < back.size and back[target].has(node) }
+  }
+}
+
+// A search backward from the end of a walk gets to its start.
+pub proof fn reach_goes_back(
+  edges: [List<Size>],
+  back: [List<Size>],
+  stops: [Bool],
+  start: Size,
+  walk: [Size],
+) {
+  require is_graph(edges), is_graph(back), back.size == edges.size, is_reversed(edges, back)
+  require stops.size == edges.size, start < edges.size, is_walk(edges, stops, start, walk)
+
+  claim reach(back, stops, walk[walk.size - 1])[start]
+
+  if walk.size > 1 { reach_goes_back(edges, back, stops, walk[0], walk[1..]) }
+}
+
 // The same graph, with every edge turned around.
 pub fn reversed(edges: [List<Size>]) -> List<List<Size>> {
   proved require is_graph(edges)
 
   claim result.size == edges.size and is_graph(result)
+  claim is_reversed(edges, result)
 
   var sources = List.filled(edges.size, List<Size>())
   for node, targets in edges {
