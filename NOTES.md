@@ -1,8 +1,9 @@
 # Notes
 
 ## Open questions about the spec
-- **Does `t.Fuel -= 1` read `t.Fuel`?** We say that it reads an earlier write, so of several updates in a row only the last is reported. But updates in a loop that only feed each other are all reported, since otherwise a loop that burns a copy's fuel would never be found.
-- **Is a parameter a copy?** The spec names loops, assignments and methods. A struct that's passed by value loses writes just as a receiver does, so we report it too.
+- **Does overwriting the original move it?** We say no. After `t := m[k]; m[k] = other`, or after a struct around the original is assigned, the store still lands where the copy came from, so it's spelled out.
+- **What if the lost write is itself `t = Truck{}`?** We take that for the change that's to be stored, so its store is spelled out. At a later write, t holds a value from elsewhere.
+- **Are two copies of the same place one copy?** We say no, so neither store is spelled out after `t := m[k]; if c { t = m[k] }`.
 
 ## Rules that must always hold
 1. A write through a pointer, a map element or a slice element inside the copy is never called lost.
@@ -12,19 +13,30 @@
 5. A suggested pointer receiver comes with every interface assignment that it would break, and with nothing that it wouldn't.
 6. Code that couldn't be checked is never passed off as clean.
 7. The tool only reads. It changes no file, runs no program and uses no network.
+8. A store that's spelled out compiles and overwrites only the copy's own original, within the limit in README.md.
+9. A store that's safe by the rules below is spelled out.
 
 ## Other rules
 **What's a copy**
 - Arrays are treated as structs are.
+- A value parameter is a copy, as a value receiver is.
 - A fresh value, such as a literal or a constructor's result, has no original, so writes to it aren't reported. A function's result is a copy if the function may return a field, an element or a package's variable.
 - Assigning to all of a receiver, a parameter or a loop's variable is a write. For another variable it's a write if the new value is made from the old one, or is a literal that replaces the copy it was declared with. Otherwise the variable is just being reused.
 
 **When it stays quiet**
+- An update such as `t.Fuel -= 1` reads an earlier write, so of several in a row only the last is reported. But updates that only feed each other, as in a loop, are all lost.
 - Passing the whole copy by value, even to one of its own methods, reads all of it.
 - A pointer into the copy is followed through local variables, and into functions in the user's own modules. If it's stored, or given to the standard library, a downloaded module, an interface's method, a recursive call or a function that ignores it, what it points to counts as read. In a package that imports unsafe or C, the whole variable does.
 - A closure, or a call made by `go` or `defer`, may run at any time. So its reads keep any write, and any read keeps its writes.
 - A call's writes are only reported if its results are dropped, or it only returns an error. Otherwise the copy may be there on purpose, as when a scanner peeks.
 - A write that's overwritten before the field is read isn't reported. An index that isn't a constant may be any element.
+
+**When a store is spelled out**
+- A store is judged straight after the statement of each reported write that the copy can reach. That goes for a loop's store too, and an outer copy reaches the writes that the copies taken from it do. If it's unsafe at any, or would repeat a call, the advice is `store t back where it came from, after the change`.
+- It's unsafe if the variable may hold another copy, or a fresh or zero value. A value that's made from the old one, as in `t = t.Refueled()`, is still the same copy.
+- It's unsafe if one of its names, including the copy's, is out of scope or hidden. The report's other repairs count: an index that one declares may hide a name, and a copy that one drops no longer hides the outer copy.
+- It's unsafe if an index, key, pointer or collection that picks the destination may have been assigned since the copy was made, or for a loop's collection, since the loop began. Changing another element or an unrelated field doesn't count. Two indexes may be the same unless both are constants.
+- A closure, or a call made by `go` or `defer`, may run at any time once it's made. Each round of a loop has its own variables, unless go.mod or a build constraint asks for a Go before 1.22.
 
 **Reports**
 - A call is reported for each field that it loses, even if it changes others that are read.
