@@ -130,9 +130,9 @@ func (l *lowering) noteFields(list *ast.FieldList, change Change) {
 
 func (l *lowering) spelledMutations() []Mutation {
 	var mutations []Mutation
-	for _, s := range l.mutations {
-		if l.spelled[s.target.root.Name()] {
-			mutations = append(mutations, Mutation{s.node, l.placeOf(s.target), s.change})
+	for _, m := range l.mutations {
+		if l.spelled[m.target.root.Name()] {
+			mutations = append(mutations, Mutation{m.node, l.placeOf(m.target), m.change})
 		}
 	}
 	return mutations

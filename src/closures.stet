@@ -28,7 +28,8 @@ pub fn out_of_order(
     }
   }
 
-  // If `last` is put off, or is in a goroutine, what follows its closure may overtake it.
+  // If `last` is put off, or is in a goroutine, what follows its closure may overtake it. So may a
+  // goroutine's own code, if it can be started twice.
   around = closures.filter(closure => closure.has(last))
   is_put_off = around.any(closure => not closure.has(first))
   for closure in around {

@@ -52,6 +52,8 @@ pub fn Flow.between(self, first: Size, last: Size) -> List<Bool> {
 
   stops = @marking([first])
   var earlier = walks.reach(@previous, stops, last)
+
+  // The search backward gets to the start of each such run.
   prove every start: Size, run: List<Size> {
     if @leads(start, run, last, first) { earlier[start] }
   } by {
