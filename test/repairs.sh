@@ -1,0 +1,31 @@
+#!/bin/sh
+# Checks the repairs against Go itself, on random programs. Once they're made as printed, a program
+# has to compile and see what it did before, and each lost write has to arrive in its original.
+set -eu
+helper=$(cd "$(dirname "$0")/repairs" && pwd)
+go build -o helper "$helper/main.go" "$helper/generate.go"
+mkdir -p fleet
+cd fleet
+cp "$helper/runtime.go.txt" runtime.go
+
+for seed in ${SEEDS:-1 2}; do
+  # Before Go 1.22, the rounds of a loop share its variables.
+  printf 'module fleet\n\ngo 1.%s\n' $((21 + seed % 2)) > go.mod
+  ../helper generate "$seed" > random.go
+  go run -gcflags='-N -l' . lost > before
+
+  code=0
+  "$PROGRAM" random.go > report || code=$?
+  test "$code" = 1
+  test "$(grep -c ': lost write to ' report)" = "$(wc -l < before)"
+  # Vaguer advice would pass the rest.
+  for words in 'repair: point at' 'also point at' 'repair: loop by index' 'also loop by index' \
+    'keep .* in a variable' 'also store it back' 'also use a pointer receiver' 'also pass a pointer'; do
+    test "$(grep -c "$words" report)" -ge 20 || { echo "seed $seed: too few say '$words'"; exit 1; }
+  done
+
+  ../helper repair random.go report > repaired
+  mv repaired random.go
+  go run -gcflags='-N -l' . arrived > after || { echo "seed $seed: a repair doesn't work"; exit 1; }
+  diff before after || { echo "seed $seed: a repair changes what the program sees"; exit 1; }
+done

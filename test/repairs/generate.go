@@ -1,0 +1,128 @@
+// The helper of repairs.sh. It writes a random program, or makes a report's repairs in one.
+package main
+
+import (
+	"fmt"
+	"math/rand/v2"
+	"strings"
+)
+
+const functionCount = 1200
+
+var typeNames = []string{"Depot", "Truck", "Tire"}
+
+// A generator prints one statement on each line. Each function takes a chain of copies, each from the
+// one before, and loses a write to the last.
+type generator struct {
+	*rand.Rand
+	name   string // of the latest copy, if there's one yet
+	level  int    // the index of its type's name
+	copies int
+	blocks int // how many are open
+}
+
+func (g *generator) pick(choices ...string) string { return choices[g.IntN(len(choices))] }
+
+// say prints a line, with the latest copy's name for each $.
+func (g *generator) say(format string, values ...any) {
+	line := strings.ReplaceAll(fmt.Sprintf(format, values...), "$", g.name)
+	g.blocks += strings.Count(line, "{") - strings.Count(line, "}")
+	fmt.Println(line)
+}
+
+func (g *generator) newName() string {
+	g.copies++
+	return fmt.Sprint("v", g.copies)
+}
+
+func (g *generator) assign(original string) {
+	name := g.newName()
+	switch g.IntN(6) {
+	case 0:
+		g.say("var %s %s", name, typeNames[g.level])
+		g.say("%s = %s", name, original)
+	case 1:
+		g.say("var %s = %s", name, original)
+	default:
+		g.say("%s := %s", name, original)
+	}
+	g.name = name
+}
+
+func (g *generator) loop(collection string) {
+	name := g.newName()
+	g.say("for %s, %s := range %s {", g.pick("_", "_", "n"), name, collection)
+	g.say("_ = n")
+	g.name = name
+}
+
+func (g *generator) firstCopy() {
+	if g.IntN(2) == 0 {
+		g.assign(g.pick("all[k]", "pair[k]", "byID[k]", "grid[k][1]", "*p", "yard.One", "(*yard).Arr[k]", "nextYard().One"))
+	} else {
+		g.loop(g.pick("all", "all[k:]", "pair", "&pair", "grid[k]", "yard.Arr", "yard.Map", "nextYard().Slice"))
+	}
+}
+
+func (g *generator) innerCopy() {
+	g.level++
+	switch g.IntN(5) {
+	case 0, 1:
+		g.assign(g.pick("$.One", "$.One", "$.Arr[k]", "$.Parts.Arr[1]", "$.Slice[k]", "$.Map[0]"))
+	case 2, 3:
+		g.loop(g.pick("$.Arr", "$.Arr", "$.Slice", "$.Map"))
+	default:
+		g.say("row%d := $.Arr", g.level)
+		g.loop(fmt.Sprint("row", g.level))
+	}
+}
+
+// use comes after each copy. It notices if that's of something else, or has become a pointer.
+func (g *generator) use() {
+	g.say("see($.ID)")
+	if g.IntN(3) == 0 {
+		g.say("seeType($)")
+	}
+}
+
+func (g *generator) write() {
+	g.say("willWrite($.ID)")
+	g.say(g.pick("$.N++", "$.N = $.N + 1", "$.Bump()", "$ = $.Bumped()"))
+}
+
+func (g *generator) function(number int) {
+	switch g.IntN(6) {
+	case 0:
+		g.say("func f%d() { all[1].m%[1]d() }", number)
+		g.name = g.newName()
+		g.say("func ($ Depot) m%d() {", number)
+	case 1:
+		g.say("func f%d() { g%[1]d(all[1]) }", number)
+		g.name = g.newName()
+		g.say("func g%d($ Depot) {", number)
+	default:
+		g.say("func f%d() {", number)
+		g.firstCopy()
+	}
+	g.use()
+	for g.level < len(typeNames)-1 && g.IntN(3) > 0 {
+		g.innerCopy()
+		g.use()
+	}
+	g.write()
+	for g.blocks > 0 {
+		g.say("}")
+	}
+}
+
+func generate(seed uint64) {
+	random := rand.New(rand.NewPCG(seed, 0))
+	fmt.Println("package main\nvar n int\nvar functions = []func(){")
+	for number := range functionCount {
+		fmt.Printf("f%d,\n", number)
+	}
+	fmt.Println("}")
+	for number := range functionCount {
+		(&generator{Rand: random}).function(number)
+	}
+}

@@ -1,0 +1,130 @@
+// The fixed part of each random program. Every depot, truck and tire has an ID of its own, and counts
+// in N the writes that have arrived in it.
+package main
+
+import (
+	"fmt"
+	"os"
+	"reflect"
+)
+
+type Tire struct{ ID, N int }
+
+type Parts[T any] struct {
+	One   T
+	Arr   [2]T
+	Slice []T
+	Map   map[int]T // It has one key, so that a loop over it has one order.
+}
+
+type Truck struct {
+	ID, N int
+	Parts[Tire]
+}
+
+type Depot struct {
+	ID, N int
+	Parts[Truck]
+}
+
+func (t *Tire) Bump()         { t.N++ }
+func (t *Truck) Bump()        { t.N++ }
+func (d *Depot) Bump()        { d.N++ }
+func (t Tire) Bumped() Tire   { t.N++; return t }
+func (t Truck) Bumped() Truck { t.N++; return t }
+func (d Depot) Bumped() Depot { d.N++; return d }
+
+var (
+	all, others []Depot
+	pair        [2]Depot
+	byID        map[int]Depot
+	grid        [][]Depot
+	p           *Depot
+	yard, annex *Parts[Depot]
+	k           int
+
+	made      int
+	seen      []any
+	written   map[int]int // by ID
+	isSkipped bool        // The report left some repair to the reader.
+)
+
+func newID() int {
+	made++
+	return made
+}
+
+func newParts[T any](fresh func() T) Parts[T] {
+	return Parts[T]{fresh(), [2]T{fresh(), fresh()}, []T{fresh(), fresh()}, map[int]T{0: fresh()}}
+}
+
+func newTire() Tire     { return Tire{ID: newID()} }
+func newTruck() Truck   { return Truck{ID: newID(), Parts: newParts(newTire)} }
+func newDepot() Depot   { return Depot{ID: newID(), Parts: newParts(newTruck)} }
+func newSlice() []Depot { return []Depot{newDepot(), newDepot()} }
+
+func reset() {
+	made, seen, written, isSkipped, k = 0, nil, map[int]int{}, false, 0
+	all, others, pair, p = newSlice(), newSlice(), [2]Depot(newSlice()), &newSlice()[0]
+	byID, grid = map[int]Depot{0: newDepot(), 1: newDepot()}, [][]Depot{newSlice(), newSlice()}
+	first, second := newParts(newDepot), newParts(newDepot)
+	yard, annex = &first, &second
+}
+
+// nextYard gives another answer if a repair calls it again.
+func nextYard() *Parts[Depot] {
+	yard, annex = annex, yard
+	return yard
+}
+
+func see(id int)        { seen = append(seen, id) }
+func seeType(value any) { seen = append(seen, reflect.TypeOf(value)) }
+func willWrite(id int)  { written[id]++ }
+
+// countStrays counts the things that don't have as many writes as are expected.
+func countStrays(v reflect.Value, expected map[int]int) int {
+	strays := 0
+	switch v.Kind() {
+	case reflect.Pointer, reflect.Interface:
+		strays = countStrays(v.Elem(), expected)
+	case reflect.Array, reflect.Slice:
+		for i := 0; i < v.Len(); i++ {
+			strays += countStrays(v.Index(i), expected)
+		}
+	case reflect.Map:
+		for _, key := range v.MapKeys() {
+			strays += countStrays(v.MapIndex(key), expected)
+		}
+	case reflect.Struct:
+		if v.Field(0).Kind() == reflect.Int {
+			id := int(v.Field(0).Int())
+			if int(v.Field(1).Int()) != expected[id] {
+				strays++
+			}
+			delete(expected, id)
+		}
+		for i := 0; i < v.NumField(); i++ {
+			strays += countStrays(v.Field(i), expected)
+		}
+	}
+	return strays
+}
+
+// The argument says whether each write should arrive in its original, or none should arrive anywhere.
+func main() {
+	code := 0
+	for number, f := range functions {
+		reset()
+		f()
+		fmt.Printf("f%d saw %v, and wrote to %v\n", number, seen, written)
+		if os.Args[1] == "lost" {
+			clear(written)
+		}
+		world := reflect.ValueOf([]any{all, others, pair, byID, grid, p, yard, annex})
+		if !isSkipped && (countStrays(world, written) > 0 || len(written) > 0) {
+			fmt.Fprintf(os.Stderr, "f%d: a write isn't where it should be\n", number)
+			code = 1
+		}
+	}
+	os.Exit(code)
+}
