@@ -181,10 +181,17 @@ func (l *lowering) record(v *variable, at ast.Node, action Action) {
 	if mayWrite(action) {
 		l.body.writes = append(l.body.writes, eventIndex{v, len(v.Events) - 1})
 	}
-	if name, isName := at.(*ast.Ident); isName && name.Name == v.Name {
-		if _, isAccess := action.(Access); isAccess {
-			v.WholeUses = append(v.WholeUses, position.Line)
-		}
+	if _, isAccess := action.(Access); isAccess {
+		l.noteWholeUse(at)
+	}
+}
+
+// noteWholeUse does nothing unless the code is just the name of a tracked variable.
+func (l *lowering) noteWholeUse(code ast.Node) {
+	e, _ := code.(ast.Expr)
+	name, _ := ast.Unparen(e).(*ast.Ident)
+	if v := l.tracked[l.info.Uses[name]]; v != nil {
+		v.WholeUses = append(v.WholeUses, l.position(name.Pos()).Line)
 	}
 }
 

@@ -91,7 +91,7 @@ func (l *lowering) locate(e ast.Expr) *place {
 		return l.locateTarget(e.X)
 	case *ast.UnaryExpr:
 		if e.Op == token.AND {
-			l.expose(l.locate(e.X), e)
+			l.expose(l.locateTarget(e), e)
 		} else {
 			l.evaluate(e.X)
 		}
@@ -192,6 +192,7 @@ func fieldSteps(t types.Type, indexes []int, followsLastPointer bool) []Step {
 // locateTarget finds what a pointer points to.
 func (l *lowering) locateTarget(pointer ast.Expr) *place {
 	if e, ok := ast.Unparen(pointer).(*ast.UnaryExpr); ok && e.Op == token.AND {
+		l.noteWholeUse(e.X)
 		return l.locate(e.X)
 	}
 	if p := l.knownTarget(pointer); p != nil {

@@ -99,7 +99,7 @@ pub data Variable {
   name: Text,
   type_name: Text,
   events: List<Event>,
-  whole_uses: List<Int>,  // the lines where its name stands alone, as in `print(t)`
+  whole_uses: List<Int>,  // the lines where its name stands alone, as in `print(t)` or `&t`
   pointed_to_by: Size?,   // that parameter's number, as in Call
 }
 

@@ -32,6 +32,12 @@ test advice_for {
   `for t := range c { t.Fuel-- }`      => ["have c give pointers to the originals, of type *Truck"]
 }
 
+test "a pointer comes with each line that has the copy's name alone" {
+  use = each("use((t))", "q := &t; use(q.Fuel)", "use(&t)", "(t) = Truck\{}")
+  expect advice_for("t := all[0]\n{use}\nw := t.Spare; w.Wear++").last()
+    == "point at the original: t := &all[0] (then write *t on line 3)"
+}
+
 test "a loop uses its own key, or a name that's free" {
   by_index = "loop by index, and point at each element: for"
   expect advice_for(`for n, t := range all { t.Fuel = n }`)

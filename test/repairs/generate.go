@@ -81,13 +81,13 @@ func (g *generator) innerCopy() {
 func (g *generator) use() {
 	g.say("see($.ID)")
 	if g.IntN(3) == 0 {
-		g.say("seeType($)")
+		g.say(g.pick("seeType($)", "seeType(($))"))
 	}
 }
 
 func (g *generator) write() {
 	g.say("willWrite($.ID)")
-	g.say(g.pick("$.N++", "$.N = $.N + 1", "$.Bump()", "$ = $.Bumped()"))
+	g.say(g.pick("$.N++", "$.N = $.N + 1", "$.Bump()", "$ = $.Bumped()", "q := &$; q.N++", "bump"+typeNames[g.level]+"(&$)"))
 }
 
 func (g *generator) function(number int) {

@@ -34,6 +34,10 @@ func (t Tire) Bumped() Tire   { t.N++; return t }
 func (t Truck) Bumped() Truck { t.N++; return t }
 func (d Depot) Bumped() Depot { d.N++; return d }
 
+func bumpTire(t *Tire)   { t.N++ }
+func bumpTruck(t *Truck) { t.N++ }
+func bumpDepot(d *Depot) { d.N++ }
+
 var (
 	all, others []Depot
 	pair        [2]Depot
