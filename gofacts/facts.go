@@ -53,6 +53,7 @@ const (
 type Loop struct {
 	Collection string
 	Key        string
+	IsArray    bool
 }
 
 type Link struct {

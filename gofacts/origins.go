@@ -117,7 +117,7 @@ func (l *lowering) loopOrigins(s *ast.RangeStmt, link *Link) (first, second *Ori
 	}
 
 	key := l.keyName(s, keyNames)
-	element.Loop = &Loop{Collection: yielded.Loop.Collection, Key: key}
+	element.Loop = &Loop{Collection: yielded.Loop.Collection, Key: key, IsArray: is[*types.Array](coreType(l.typeOf(collection)))}
 	element.Destination = l.elementDestination(s, key)
 	switch collection.(type) {
 	case *ast.StarExpr, *ast.UnaryExpr:

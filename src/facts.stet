@@ -22,7 +22,7 @@ pub type Holder =
   | elsewhere  // out of reach, as what a channel or an iterator yields is
 
 // A range statement. `key` is its name for the index or key, or else a name that's free.
-pub data Loop { collection: Text, key: Text }
+pub data Loop { collection: Text, key: Text, is_array: Bool }
 
 // The part of another of the function's variables that a node reads.
 pub data Link { variable: Size, path: List<Step>, node: Size }

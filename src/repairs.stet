@@ -59,15 +59,17 @@ pub fn Copying.original(self) -> Text {
   }
 }
 
+fn address_of(place: Str) -> Text {
+  if place.strip_prefix("*") is some(pointer) { "{pointer}" } else { "&{place}" }
+}
+
 fn Copying.advice_to_take_address(self) -> Text {
   original = @origin.original
-  range = @origin.range else {
-    pointer = if original.strip_prefix("*") is some(target) { "{target}" } else { "&{original}" }
-    return "point at the original: {@variable} := {pointer}"
-  }
-
+  range = @origin.range else return "point at the original: {@variable} := {address_of(original)}"
   if not @origin.is_repeatable {
-    return "keep {range.collection} in a variable, loop over it by index, and point {@variable} at each element"
+    // A variable that held the array itself would be one more copy.
+    kept = if range.is_array { address_of(range.collection) } else { range.collection }
+    return "keep {kept} in a variable, loop over it by index, and point {@variable} at each element"
   }
 
   "loop by index, and point at each element: for {range.key} := range {range.collection} \{ {@variable} := &{original}"

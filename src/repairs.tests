@@ -53,6 +53,15 @@ test "a loop uses its own key, or a name that's free" {
     == ["keep list() in a variable, loop over it by index, and point t at each element"]
 }
 
+test "an array that can't be spelled again is kept by its address" {
+  rest = "in a variable, loop over it by index, and point w at each element"
+  expect advice_for(`for _, w := range list()[0].Tires { w.Wear++ }`)
+    == ["keep &list()[0].Tires {rest}"]
+
+  expect advice_for(`var get func() *[2]Tire; for _, w := range *get() { w.Wear++ }`)
+    == ["keep get() {rest}"]
+}
+
 test "a variable that has several values is stored back" {
   expect advice_for(`t := all[0]; if x == nil { t = m[1] }; t.Fuel--`)
     == List.filled(2, "store t back where it came from, after the change")

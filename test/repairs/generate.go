@@ -60,7 +60,7 @@ func (g *generator) firstCopy() {
 	if g.IntN(2) == 0 {
 		g.assign(g.pick("all[k]", "pair[k]", "byID[k]", "grid[k][1]", "*p", "yard.One", "(*yard).Arr[k]", "nextYard().One"))
 	} else {
-		g.loop(g.pick("all", "all[k:]", "pair", "&pair", "grid[k]", "yard.Arr", "yard.Map", "nextYard().Slice"))
+		g.loop(g.pick("all", "all[k:]", "pair", "&pair", "grid[k]", "yard.Arr", "yard.Map", "nextYard().Slice", "nextYard().Arr"))
 	}
 }
 
