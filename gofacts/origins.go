@@ -18,6 +18,38 @@ func (l *lowering) evaluateOriginal(e ast.Expr) *Link {
 	return &Link{p.variable.index, p.path, l.current}
 }
 
+// evaluateCollection does the same for what a loop ranges over. The elements of `t.Tires[:]` and of
+// `&t.Tires` are in t, as those of `t.Tires` are. It's nil for any other slice, and for a map.
+func (l *lowering) evaluateCollection(e ast.Expr) *Link {
+	whole := e
+	part, isPart := ast.Unparen(e).(*ast.SliceExpr)
+	if isPart {
+		whole = part.X
+	}
+	t, isPointer := withoutPointer(l.typeOf(whole))
+	if !is[*types.Array](t) {
+		l.evaluate(e)
+		return nil
+	}
+	if !isPart && !isPointer {
+		return l.evaluateOriginal(e)
+	}
+
+	if isPart {
+		l.evaluate(part.Low, part.High, part.Max)
+	}
+	locate := l.locate
+	if isPointer {
+		locate = l.locateTarget
+	}
+	array := locate(whole)
+	if array == nil {
+		return nil
+	}
+	l.expose(array, e)
+	return &Link{array.variable.index, array.path, l.current}
+}
+
 // originOf says where the original is if assigning e makes a copy. It's nil for a fresh value.
 func (l *lowering) originOf(e, target ast.Expr, link *Link) *Origin {
 	e = ast.Unparen(e)
@@ -103,10 +135,6 @@ func (l *lowering) loopOrigins(s *ast.RangeStmt, link *Link) (first, second *Ori
 		if !l.info.Types[collection].Addressable() {
 			return yielded, yielded
 		}
-		if link != nil {
-			path := append(slices.Clip(link.Path), Step{Kind: ArrayElement})
-			element.TakenFrom = &Link{link.Variable, path, link.Node}
-		}
 	case *types.Map:
 		element.Holder, keyNames = Map, []string{"key"}
 	default:
@@ -116,6 +144,10 @@ func (l *lowering) loopOrigins(s *ast.RangeStmt, link *Link) (first, second *Ori
 		return yielded, yielded
 	}
 
+	if link != nil {
+		path := append(slices.Clip(link.Path), Step{Kind: ArrayElement})
+		element.TakenFrom = &Link{link.Variable, path, link.Node}
+	}
 	key := l.keyName(s, keyNames)
 	element.Loop = &Loop{Collection: yielded.Loop.Collection, Key: key, IsArray: is[*types.Array](coreType(l.typeOf(collection)))}
 	element.Destination = l.elementDestination(s, key)

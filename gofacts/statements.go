@@ -179,7 +179,7 @@ func (l *lowering) rangeStatement(s *ast.RangeStmt, label string) {
 	if is[*types.Array](l.typeOf(s.X)) && isBlank(s.Value) {
 		l.locate(s.X) // Only its length is used.
 	} else {
-		link = l.evaluateOriginal(s.X)
+		link = l.evaluateCollection(s.X)
 	}
 	first, second := l.loopOrigins(s, link)
 	loop := target{label: label, done: l.newNode(), next: l.newNode(), isLoop: true}

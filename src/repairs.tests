@@ -91,6 +91,13 @@ test "an original that's inside another copy needs that one repaired too" {
     == ["drop this copy, and write to t itself", "store it back after the change: m[1] = t"]
 }
 
+test "so does one that a loop gets to by a slice of an array, or by its address" {
+  tires = each("t.Tires[:]", "(t.Tires[1:])", "&t.Tires", "q", "q[:2]")
+  advice = advice_for("t := m[1]; q := &t.Tires; for _, w := range {tires} \{ w.Wear++ }")
+  expect advice[1..] == ["store it back after the change: m[1] = t"]
+  expect advice_for(`t := m[1]; for _, w := range t.Towed.Tires[:] { w.Wear++ }`).size == 1
+}
+
 test "a getter's result is stored back, or becomes a pointer" {
   code = `func first(all []Truck) Truck { return all[0] }; func f() { t := first(nil); t.Fuel-- }`
   expect advice_for_code(code)

@@ -70,7 +70,7 @@ func (g *generator) innerCopy() {
 	case 0, 1:
 		g.assign(g.pick("$.One", "$.One", "$.Arr[k]", "$.Parts.Arr[1]", "$.Slice[k]", "$.Map[0]"))
 	case 2, 3:
-		g.loop(g.pick("$.Arr", "$.Arr", "$.Slice", "$.Map"))
+		g.loop(g.pick("$.Arr", "$.Arr", "$.Arr[:]", "&$.Arr", "$.Slice", "$.Map"))
 	default:
 		g.say("row%d := $.Arr", g.level)
 		g.loop(fmt.Sprint("row", g.level))
