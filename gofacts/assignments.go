@@ -36,15 +36,24 @@ func (l *lowering) assignment(s *ast.AssignStmt) {
 	isCarried := len(s.Lhs) == 1 && l.markCarried(s.Rhs[0], types.ExprString(s.Lhs[0]))
 	if isCarried || s.Tok != token.ASSIGN && s.Tok != token.DEFINE {
 		l.evaluate(s.Rhs...)
-		l.update(s.Lhs[0])
+		l.update(s.Lhs[0], l.revision(s.Lhs[0], s.Rhs[0]))
 	} else {
 		l.store(l.evaluateFor(s.Lhs, s.Rhs)...)
 	}
 }
 
-func (l *lowering) update(target ast.Expr) {
+func (l *lowering) update(target ast.Expr, change Change) {
 	l.write(l.locate(target), Update, target)
-	l.noteMutation(l.routeTo(target), Revision)
+	l.noteMutation(l.routeTo(target), change)
+}
+
+// revision takes a value that's made from the target's old one.
+func (u *unit) revision(target, value ast.Expr) Change {
+	call, _ := ast.Unparen(value).(*ast.CallExpr)
+	if u.builtinName(value) == "append" && types.ExprString(call.Args[0]) == types.ExprString(target) {
+		return Extension
+	}
+	return Revision
 }
 
 // evaluateFor evaluates the values of an assignment. There may be fewer than there are targets, as
@@ -120,7 +129,7 @@ func (l *lowering) store(pairs ...assigned) {
 		} else {
 			l.write(places[i], Write, pair.target)
 		}
-		change := pair.change()
+		change := l.changeBy(pair)
 		if name, _ := pair.target.(*ast.Ident); l.info.Defs[name] != nil && !pair.isReused {
 			change = Declaration
 		}
@@ -128,10 +137,10 @@ func (l *lowering) store(pairs ...assigned) {
 	}
 }
 
-func (pair assigned) change() Change {
+func (u *unit) changeBy(pair assigned) Change {
 	name, isName := ast.Unparen(pair.target).(*ast.Ident)
 	if isName && pair.origin == nil && pair.value != nil && mentions(pair.value, name.Name) {
-		return Revision
+		return u.revision(name, pair.value)
 	}
 	return Replacement
 }
@@ -156,7 +165,7 @@ func (l *lowering) boundBy(pair assigned) *variable {
 		return nil
 	}
 	_, isLiteral := pair.value.(*ast.CompositeLit)
-	if isLiteral && v.isDeclaredAsCopy || pair.change() == Revision {
+	if isLiteral && v.isDeclaredAsCopy || l.changeBy(pair) == Revision {
 		return nil
 	}
 	return v

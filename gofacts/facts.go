@@ -91,6 +91,7 @@ const (
 	Renewal     Change = "renewal"
 	Replacement Change = "replacement"
 	Revision    Change = "revision"
+	Extension   Change = "extension"
 )
 
 type Mutation struct {

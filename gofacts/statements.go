@@ -55,7 +55,7 @@ func (l *lowering) statement(s ast.Stmt, label string) {
 	case *ast.SendStmt:
 		l.evaluate(s.Chan, s.Value)
 	case *ast.IncDecStmt:
-		l.update(s.X)
+		l.update(s.X, Revision)
 	case *ast.AssignStmt:
 		l.assignment(s)
 	case *ast.DeclStmt:

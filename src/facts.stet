@@ -52,7 +52,8 @@ pub type Change =
   | declaration
   | renewal  // The next round of a `for` gets a new variable, with the same value.
   | replacement
-  | revision  // The new value is made from the old, as in `id++` or `t = t.Refueled()`.
+  | revision   // The new value is made from the old, as in `id++` or `t = t.Refueled()`.
+  | extension  // a revision that leaves a slice's elements at their indexes: `s = append(s, t)`
 
 // What a node assigns to.
 pub data Mutation { node: Size, place: Place, change: Change }

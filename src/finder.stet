@@ -137,10 +137,14 @@ fn reached_from_outside(
   found
 }
 
-fn judge_stores(judge: Judge, edit copyings: List<Copying>, reached: Reached, renaming: Renaming) {
+fn judge_repairs(judge: Judge, edit copyings: List<Copying>, reached: Reached, renaming: Renaming) {
   for edit copying in copyings {
     if copying.repair() is :store_back {
       copying.is_store_safe = judge.is_safe(copying, reached[copying.node], renaming)
+    }
+
+    if copying.repair() is :take_address and copying.origin.range is not none {
+      copying.is_index_safe = judge.can_index(copying)
     }
   }
 }
@@ -180,12 +184,9 @@ fn finding_for(
   if copyings.size > 1 { add_overtaken(edit reached, sites, function, flow, variable) }
   var outer = outer_copyings(function, flow, copyings, edit callees)
   renaming = Renaming(copyings + outer)
-  if outer.any(copying => copying.repair() is :store_back) {
-    from_outside = reached_from_outside(function, flow, copyings, reached, edit callees)
-    judge_stores(judge, edit outer, from_outside, renaming)
-  }
-
-  judge_stores(judge, edit copyings, reached, renaming)
+  from_outside = reached_from_outside(function, flow, copyings, reached, edit callees)
+  judge_repairs(judge, edit outer, from_outside, renaming)
+  judge_repairs(judge, edit copyings, reached, renaming)
   Finding { writes, copyings, outer_copyings: outer }
 }
 

@@ -23,6 +23,7 @@ pub data Copying {
   is_of_whole_copy: Bool,  // The original is all of a variable that's a copy too, as in `t := t`.
   whole_uses: List<Int>,  // the lines that use the variable, and not just a part of it
   is_store_safe: Bool = false,  // A store may be spelled out.
+  is_index_safe: Bool = false,  // A loop's collection may be spelled again in each round.
 }
 
 table choose(holder: Holder, is_only_value: Bool, is_of_whole_copy: Bool) -> Repair {
@@ -66,7 +67,7 @@ fn address_of(place: Str) -> Text {
 fn Copying.advice_to_take_address(self) -> Text {
   original = @origin.original
   range = @origin.range else return "point at the original: {@variable} := {address_of(original)}"
-  if not @origin.is_repeatable {
+  if not @is_index_safe {
     // A variable that held the array itself would be one more copy.
     kept = if range.is_array { address_of(range.collection) } else { range.collection }
     return "keep {kept} in a variable, loop over it by index, and point {@variable} at each element"

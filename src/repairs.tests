@@ -53,6 +53,32 @@ test "a loop uses its own key, or a name that's free" {
     == ["keep list() in a variable, loop over it by index, and point t at each element"]
 }
 
+// Whether a loop's repair spells its collection again. Otherwise that's to be kept in a variable.
+fn is_indexed(header: Str, body: Str) -> Bool {
+  locals = "var k int; var grid [][]Truck; var yard struct\{ all []Truck }"
+  advice = advice_for("{locals}; for {header} \{ t.Fuel--; {body} }")[0]
+  expect advice.starts_with("loop by index") or advice.starts_with("keep ")
+  advice.starts_with("loop by index")
+}
+
+test is_indexed {
+  "_, t := range all", "all = all[1:]"                        => false
+  "_, t := range all", "all = nil; break"                     => true
+  "_, t := range all", "all[0] = *p"                          => true
+  "_, t := range all", "all = append(all, *p)"                => true
+  "k, t := range all", "all = append(all[:k], all[k+1:]...)"  => false
+  "k, t := range all", "k++"                                  => true
+  "all, t := range all", ""                                   => false
+  "_, t := range yard.all", "yard.all = append(yard.all, *p)" => true
+  "_, t := range yard.all", "yard.all = append(all, *p)"      => false
+  "_, t := range *ps", "ps = &all"                            => false
+  "_, t := range grid[k]", "k++"                              => false
+  "_, t := range grid[k]", `defer func() { k++ }()`           => false
+  "k, t := range grid[k]", ""                                 => false
+  "_, t := range grid[0]", "grid[1] = nil"                    => true
+  "_, t := range grid[len(all)]", "all = append(all, *p)"     => false
+}
+
 test "an array that can't be spelled again is kept by its address" {
   rest = "in a variable, loop over it by index, and point w at each element"
   expect advice_for(`for _, w := range list()[0].Tires { w.Wear++ }`)

@@ -1,5 +1,5 @@
 // Decides whether a store such as `byID[id] = t`, put straight after a write, would land where the
-// copy came from.
+// copy came from, and whether a loop's `&trucks[i]` would be the element that it copied.
 import ./closures
 import ./facts { Destination, Function, Mutation, Name, Place, Span, Statement }
 import ./field_path { Step, is_shared, overlap }
@@ -32,10 +32,18 @@ fn hides(inner: Name, outer: Name, after: Span) -> Bool {
   is_in_scope(inner, after) and inner.block.from > outer.block.from and inner.text == outer.text
 }
 
-type Role = copied_value | original | index
+type Role = copied_value | original | looped_element | index
 
 // A place that the store relies on to be as it was after node `since`.
 data Part { role: Role, place: Place, since: Size }
+
+// The parts that say where the original is.
+fn picking_parts(destination: Destination, role: Role) -> List<Part> {
+  since = destination.picked_at
+  var parts = List<Part>()
+  if destination.place is some(place) { parts.push(Part { role, place, since }) }
+  parts + destination.indexes.map(place => Part { role: :index, place, since })
+}
 
 // The variable comes first, since no write has more than one copy that passes that test. A loop
 // evaluates its collection once, but has a new key for each copy.
@@ -46,9 +54,7 @@ fn parts_of(destination: Destination, copied_at: Size) -> List<Part> {
     parts.push(Part { role: :index, place: Place { name, path: [] }, since: copied_at })
   }
 
-  since = destination.picked_at
-  if destination.place is some(place) { parts.push(Part { role: :original, place, since }) }
-  parts + destination.indexes.map(place => Part { role: :index, place, since })
+  parts + picking_parts(destination, :original)
 }
 
 // What's left of `path` once `other` has ended.
@@ -64,6 +70,7 @@ fn Part.is_disturbed_by(self, mutation: Mutation) -> Bool {
   // A run that declares the name again makes the copy again too, or else has another value.
   if mutation.change is :declaration | :renewal or not overlap(target, @place.path) { return false }
   if @role is :index { return not is_shared(beyond(target, @place.path)) }
+  if @role is :looped_element and mutation.change is :extension { return false }
 
   // Assigning the original, or a struct around it, leaves it where it is.
   beyond(@place.path, target).any(step => step is not :field(_))
@@ -153,7 +160,8 @@ pub fn Judge.is_safe(self, copying: Copying, writes: [Write], renaming: Renaming
     every write in writes {
       every key in store.indexes {
         every other in @mutations_of(key.name) {
-          if other.place.path.is_prefix_of(key.path) and other.change is :replacement | :revision {
+          if other.place.path.is_prefix_of(key.path)
+              and other.change is :replacement | :revision | :extension {
             @never_gets_between(other.node, store.picked_at, write)
           }
         }
@@ -166,7 +174,7 @@ pub fn Judge.is_safe(self, copying: Copying, writes: [Write], renaming: Renaming
     every write in writes {
       every other in @mutations_of(original.name) {
         if other.place.path.is_prefix_of(original.path)
-            and other.change is :replacement | :revision
+            and other.change is :replacement | :revision | :extension
             and any at in other.place.path.size..original.path.size {
               original.path[at] is :pointer | :array_element(_)
             } {
@@ -181,4 +189,19 @@ pub fn Judge.is_safe(self, copying: Copying, writes: [Write], renaming: Renaming
 
   parts_of(destination, copying.node).all(part => @is_undisturbed(part, writes))
     and writes.all(write => @can_spell(destination, write.statement.span, renaming))
+}
+
+// Whether each round of a loop would find the element that it copies by spelling its collection
+// again, at the top of its body.
+pub fn Judge.can_index(self, copying: Copying) -> Bool {
+  if not copying.origin.is_repeatable { return false }
+  destination = copying.origin.destination else panic("an element in memory has a destination")
+  key = destination.key else panic("a loop has a key")
+  top = Write {
+    node: copying.node,
+    statement: Statement { span: key.block, last_node: copying.node },
+  }
+
+  destination.names.all(name => name.text != key.text)
+    and picking_parts(destination, :looped_element).all(part => @is_undisturbed(part, [top]))
 }

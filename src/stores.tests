@@ -106,6 +106,7 @@ test survives {
   "m[p.Heat]", "p.Engine = nil"                   => false
   "all[len(all) - 1]", "all[0] = *p"              => true
   "all[len(all) - 1]", "all = all[1:]"            => false
+  "all[k]", "all = append(all, *p)"               => false
   "all[k:][0]", "k++"                             => false
   "cells[k]", "cells[n] = *p"                     => true
   "cells[:][k]", "cells[n] = *p"                  => true

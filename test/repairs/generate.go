@@ -51,8 +51,8 @@ func (g *generator) assign(original string) {
 
 func (g *generator) loop(collection string) {
 	name := g.newName()
-	g.say("for %s, %s := range %s {", g.pick("_", "_", "n"), name, collection)
-	g.say("_ = n")
+	g.say("for %s, %s := range %s {", g.pick("_", "_", "_", "n", "n", "k"), name, collection)
+	g.say("_, _ = n, k")
 	g.name = name
 }
 
@@ -85,7 +85,15 @@ func (g *generator) use() {
 	}
 }
 
+// clutter may make the code that was copied from mean something else.
+func (g *generator) clutter() {
+	if g.IntN(4) == 0 {
+		g.say(g.pick("k = 1 - k", "all, others = others, all", "yard, annex = annex, yard", "grid[0], grid[1] = grid[1], grid[0]"))
+	}
+}
+
 func (g *generator) write() {
+	g.clutter()
 	g.say("willWrite($.ID)")
 	g.say(g.pick("$.N++", "$.N = $.N + 1", "$.Bump()", "$ = $.Bumped()", "q := &$; q.N++", "bump"+typeNames[g.level]+"(&$)"))
 }
@@ -111,6 +119,7 @@ func (g *generator) function(number int) {
 	}
 	g.write()
 	for g.blocks > 0 {
+		g.clutter()
 		g.say("}")
 	}
 }
