@@ -145,6 +145,7 @@ fn judge_repairs(judge: Judge, edit copyings: List<Copying>, reached: Reached, r
 
     if copying.repair() is :take_address and copying.origin.range is not none {
       copying.is_index_safe = judge.can_index(copying)
+      copying.is_redeclared = judge.is_redeclared(copying, renaming)
     }
   }
 }

@@ -24,6 +24,7 @@ pub data Copying {
   whole_uses: List<Int>,  // the lines that use the variable, and not just a part of it
   is_store_safe: Bool = false,  // A store may be spelled out.
   is_index_safe: Bool = false,  // A loop's collection may be spelled again in each round.
+  is_redeclared: Bool = false,  // A loop's body declares the same name, outside any inner block.
 }
 
 table choose(holder: Holder, is_only_value: Bool, is_of_whole_copy: Bool) -> Repair {
@@ -93,11 +94,21 @@ fn Copying.advice_to_hold_pointers(self) -> Text {
   "have {range.collection} give pointers to the originals, of type *{@type_name}"
 }
 
-// A use such as `print(t)` may still compile once t is a pointer, and mean something else.
+// What else it takes to make the variable a pointer.
 fn Copying.reminder(self) -> Text {
-  if @whole_uses.is_empty() { return "" }
-  lines = if @whole_uses.size == 1 { "line" } else { "lines" }
-  " (then write *{@variable} on {lines} {@whole_uses.map(line => "{line}").join(", ")})"
+  var jobs = List<Text>()
+
+  // A use such as `print(t)` may still compile once t is a pointer, and mean something else.
+  if not @whole_uses.is_empty() {
+    lines = if @whole_uses.size == 1 { "line" } else { "lines" }
+    jobs.push("write *{@variable} on {lines} {@whole_uses.map(line => "{line}").join(", ")}")
+  }
+
+  if @is_redeclared {
+    jobs.push("put the rest of the loop's body in a block, since it declares another {@variable}")
+  }
+
+  if jobs.is_empty() { "" } else { " (then {jobs.join(", and ")})" }
 }
 
 pub fn Copying.advice(self) -> Text {

@@ -53,6 +53,21 @@ test "a loop uses its own key, or a name that's free" {
     == ["keep list() in a variable, loop over it by index, and point t at each element"]
 }
 
+test "a loop's body needs a block of its own if it declares the copy's name" {
+  by_index = "loop by index, and point at each element: for i := range all \{ t := &all[i]"
+  block = "put the rest of the loop's body in a block, since it declares another t"
+  expect advice_for(`for _, t := range all { t.Fuel--; t := 1; use(t) }`)
+    == ["{by_index} (then {block})"]
+
+  expect advice_for(`for _, t := range all { use(t); t := t.Spare; t.Wear++ }`).last()
+    == "{by_index} (then write *t on line 2, and {block})"
+
+  expect advice_for(`for _, t := range all { t.Fuel--; { t := 1; use(t) }}`) == [by_index]
+  expect advice_for(`t := 1; use(t); for _, t := range all { t.Fuel-- }`) == [by_index]
+  expect advice_for(`for _, t := range all { t := t; t.Fuel-- }`).last()
+    == "{by_index} (then write *t on line 2)"
+}
+
 // Whether a loop's repair spells its collection again. Otherwise that's to be kept in a variable.
 fn is_indexed(header: Str, body: Str) -> Bool {
   locals = "var k int; var grid [][]Truck; var yard struct\{ all []Truck }"

@@ -205,3 +205,16 @@ pub fn Judge.can_index(self, copying: Copying) -> Bool {
   destination.names.all(name => name.text != key.text)
     and picking_parts(destination, :looped_element).all(part => @is_undisturbed(part, [top]))
 }
+
+// Whether a loop's variable would clash with another name if it were declared inside the body,
+// which is the only other block that ends where the loop does.
+pub fn Judge.is_redeclared(self, copying: Copying, renaming: Renaming) -> Bool {
+  destination = copying.origin.destination else panic("an element in memory has a destination")
+  own = destination.variable
+  @function.names.any(
+    other => other.block.to == own.block.to
+      and other.block.from > own.block.from
+      and other.text == own.text
+      and not renaming.dropped.has(other)
+  )
+}

@@ -15,10 +15,11 @@ var typeNames = []string{"Depot", "Truck", "Tire"}
 // one before, and loses a write to the last.
 type generator struct {
 	*rand.Rand
-	name   string // of the latest copy, if there's one yet
-	level  int    // the index of its type's name
-	copies int
-	blocks int // how many are open
+	name    string // of the latest copy, if there's one yet
+	level   int    // the index of its type's name
+	isLoops bool   // It's a loop's variable, which the body may declare again.
+	copies  int
+	blocks  int // how many are open
 }
 
 func (g *generator) pick(choices ...string) string { return choices[g.IntN(len(choices))] }
@@ -35,25 +36,38 @@ func (g *generator) newName() string {
 	return fmt.Sprint("v", g.copies)
 }
 
+// nextName may hide the latest copy.
+func (g *generator) nextName() string {
+	if g.name != "" && g.IntN(4) == 0 {
+		return g.name
+	}
+	return g.newName()
+}
+
 func (g *generator) assign(original string) {
-	name := g.newName()
-	switch g.IntN(6) {
-	case 0:
+	name := g.nextName()
+	switch kind := g.IntN(6); {
+	case name == g.name:
+		if !g.isLoops {
+			g.say("{")
+		}
+		g.say("$ := %s", original)
+	case kind == 0:
 		g.say("var %s %s", name, typeNames[g.level])
 		g.say("%s = %s", name, original)
-	case 1:
+	case kind == 1:
 		g.say("var %s = %s", name, original)
 	default:
 		g.say("%s := %s", name, original)
 	}
-	g.name = name
+	g.name, g.isLoops = name, false
 }
 
 func (g *generator) loop(collection string) {
-	name := g.newName()
+	name := g.nextName()
 	g.say("for %s, %s := range %s {", g.pick("_", "_", "_", "n", "n", "k"), name, collection)
 	g.say("_, _ = n, k")
-	g.name = name
+	g.name, g.isLoops = name, true
 }
 
 func (g *generator) firstCopy() {

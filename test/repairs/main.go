@@ -19,7 +19,7 @@ type editor struct {
 var (
 	position  = regexp.MustCompile(`^ *random\.go:(\d+):`)
 	advice    = regexp.MustCompile(`^  (?:repair: |so unless \w+ is returned or stored back, also )(.*?)(?: \((then .*)\))?$`)
-	reminder  = regexp.MustCompile(`^then write \*(\w+) on lines? ([\d, ]+)$`)
+	reminder  = regexp.MustCompile(`write \*(\w+) on lines? (\d+(?:, \d+)*)`)
 	loopsKey  = regexp.MustCompile(`^for (\w+),`)
 	parameter = regexp.MustCompile(`\(\w+ Depot\)`)
 )
@@ -54,9 +54,25 @@ func (e *editor) repair(words string) {
 	panic("unknown repair: " + words)
 }
 
+func (e *editor) wrapBody() {
+	end := e.copying
+	for depth := 1; depth > 0; {
+		end++
+		depth += strings.Count(e.lines[end], "{") - strings.Count(e.lines[end], "}")
+	}
+	e.lines[e.copying] += "; {"
+	e.lines[end] += "}"
+}
+
 // remind puts off the stars until the other repairs are made, since those may rewrite their lines.
 func (e *editor) remind(words string) {
+	if strings.Contains(words, "put the rest of the loop's body in a block") {
+		e.wrapBody()
+	}
 	said := reminder.FindStringSubmatch(words)
+	if said == nil {
+		return
+	}
 	alone := regexp.MustCompile(`\b` + said[1] + `($|[);]| [={])`)
 	for _, line := range strings.Split(said[2], ", ") {
 		text := &e.lines[must(strconv.Atoi(line))-1]
@@ -73,9 +89,7 @@ func (e *editor) follow(finding string) {
 			}
 		} else if said := advice.FindStringSubmatch(line); said != nil {
 			e.repair(said[1])
-			if said[2] != "" {
-				e.remind(said[2])
-			}
+			e.remind(said[2])
 		}
 	}
 	for _, star := range e.stars {
