@@ -43,10 +43,11 @@ fn lost_target(variable: Variable, history: History, event: Event) -> Text? {
 // The places where the variable may have become the copy that it is at a node.
 fn copyings_before(
   function: Function,
-  variable: Variable,
+  number: Size,
   history: History,
   node: Size,
 ) -> List<Copying> {
+  variable = function.variables[number]
   bindings = history.bindings(node)
   var copyings = List<Copying>()
   for event in variable.events {
@@ -56,6 +57,7 @@ fn copyings_before(
         node: event.node,
         function: function.at,
         variable: variable.name,
+        number,
         type_name: variable.type_name,
         origin,
         is_only_value: variable.events.count(other => other.action is :bind(_)) == 1,
@@ -87,7 +89,7 @@ fn outer_copyings(
     if found[done].origin.taken_from is some(link) and not is_shared(link.path) {
       outer = function.variables[link.variable]
       history = History(flow, callees.nodes_of(function, outer))
-      for copying in copyings_before(function, outer, history, link.node) {
+      for copying in copyings_before(function, link.variable, history, link.node) {
         _ = found.push_unique(copying)
       }
     }
@@ -154,9 +156,10 @@ fn finding_for(
   function: Function,
   flow: Flow,
   judge: Judge,
-  variable: Variable,
+  number: Size,
   edit callees: Callees,
 ) -> Finding? {
+  variable = function.variables[number]
   if not may_be_copy(variable) { return none }
 
   history = History(flow, callees.nodes_of(function, variable))
@@ -164,7 +167,7 @@ fn finding_for(
   var sites = List<Write>(), reached = Map<Size, List<Write>>()
   for event in variable.events {
     target = lost_target(variable, history, event) else continue
-    before = copyings_before(function, variable, history, event.node)
+    before = copyings_before(function, number, history, event.node)
     if before.is_empty() { continue }  // A fresh value has no original that was meant.
     writes.push(LostWrite { at: position_of(function, event), target })
     write = Write {
@@ -194,7 +197,12 @@ fn finding_for(
 pub fn findings_in(function: Function, edit callees: Callees) -> List<Finding> {
   flow = Flow(function.next)
   judge = Judge(function, flow)
-  function.variables.filter_map(
-    variable => finding_for(function, flow, judge, variable, edit callees)
-  )
+  var findings = List<Finding>()
+  for number in 0..function.variables.size {
+    if finding_for(function, flow, judge, number, edit callees) is some(finding) {
+      findings.push(finding)
+    }
+  }
+
+  findings
 }

@@ -17,6 +17,7 @@ pub data Copying {
   node: Size,
   function: Position,  // where the name of the function that it's in is declared
   variable: Text,
+  number: Size,  // its index in the function's variables
   type_name: Text,
   origin: Origin,
   is_only_value: Bool,  // The variable is given no other value, so it could be a pointer instead.
@@ -94,15 +95,54 @@ fn Copying.advice_to_hold_pointers(self) -> Text {
   "have {range.collection} give pointers to the originals, of type *{@type_name}"
 }
 
+// Where a report's repairs put a variable's name alone, by the variable's number. They're made
+// together, so it takes over the uses of a copy of it that's dropped, and a store may assign to it.
+pub type NewUses { lines: Map<Size, List<Int>>, stored_to: Set<Size> }
+
+// The number of the variable that's named as the whole original, as t is in `u := t`.
+fn Copying.named_original(self) -> Size? {
+  if @is_of_whole_copy and not @origin.original.starts_with("*") {
+    @origin.taken_from?.variable
+  } else {
+    none
+  }
+}
+
+pub fn NewUses.new(report: [Copying]) -> NewUses {
+  var heirs = Map<Size, Size>(), found = NewUses { lines: Map(), stored_to: Set() }
+  for copying in report {
+    if copying.repair() is :drop_copy and copying.named_original() is some(original) {
+      heirs[copying.number] = original
+    }
+  }
+
+  for copying in report {
+    // This ends, since a copy that's dropped is declared after its original.
+    var heir = copying.named_original() else continue
+    while heirs.get(heir) is some(next) { heir = next }
+
+    if copying.repair() is :drop_copy {
+      found.lines.get_or_insert(heir, []).extend(copying.whole_uses)
+    }
+
+    if copying.is_store_safe { found.stored_to.add(heir) }
+  }
+
+  found
+}
+
 // What else it takes to make the variable a pointer.
-fn Copying.reminder(self) -> Text {
+fn Copying.reminder(self, added: NewUses) -> Text {
   var jobs = List<Text>()
 
   // A use such as `print(t)` may still compile once t is a pointer, and mean something else.
-  if not @whole_uses.is_empty() {
-    lines = if @whole_uses.size == 1 { "line" } else { "lines" }
-    jobs.push("write *{@variable} on {lines} {@whole_uses.map(line => "{line}").join(", ")}")
+  uses = Set.of(@whole_uses + (added.lines.get(@number) else [])).keys().sorted()
+  if not uses.is_empty() {
+    lines = if uses.size == 1 { "line" } else { "lines" }
+    jobs.push("write *{@variable} on {lines} {uses.map(line => "{line}").join(", ")}")
   }
+
+  if added.stored_to.has(@number) { jobs.push("write *{@variable} in the store") }
 
   if @is_redeclared {
     jobs.push("put the rest of the loop's body in a block, since it declares another {@variable}")
@@ -111,16 +151,16 @@ fn Copying.reminder(self) -> Text {
   if jobs.is_empty() { "" } else { " (then {jobs.join(", and ")})" }
 }
 
-pub fn Copying.advice(self) -> Text {
+pub fn Copying.advice(self, added: NewUses) -> Text {
   original = @origin.original
   pointer = "*{@type_name}"
   match @repair() {
     :pointer_receiver =>
-      "use a pointer receiver: func ({@variable} {pointer}) {original}{@reminder()}"
-    :pointer_parameter => "pass a pointer to the original: {@variable} {pointer}{@reminder()}"
-    :take_address => "{@advice_to_take_address()}{@reminder()}"
+      "use a pointer receiver: func ({@variable} {pointer}) {original}{@reminder(added)}"
+    :pointer_parameter => "pass a pointer to the original: {@variable} {pointer}{@reminder(added)}"
+    :take_address => "{@advice_to_take_address()}{@reminder(added)}"
     :store_back => @advice_to_store_back()
-    :assert_pointer => "put a {pointer} in {original}, and assert that type{@reminder()}"
+    :assert_pointer => "put a {pointer} in {original}, and assert that type{@reminder(added)}"
     :hold_pointers => @advice_to_hold_pointers()
     :return_pointer => "store {@variable} back after the change, or have {original} return a {pointer} to the original"
     :drop_copy => "drop this copy, and write to {original} itself"

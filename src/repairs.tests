@@ -3,7 +3,8 @@ import ./samples
 // The advice for the only finding in some declarations, with that for outer copies after it.
 fn advice_for_code(code: Str) -> List<Text> {
   [finding] = samples.findings_of("package fleet\n{code}") else panic("expected one finding")
-  (finding.copyings + finding.outer_copyings).map(copying => copying.advice())
+  report = finding.copyings + finding.outer_copyings
+  report.map(copying => copying.advice(NewUses(report)))
 }
 
 fn advice_for(body: Str) -> List<Text> {
@@ -137,6 +138,14 @@ test "so does one that a loop gets to by a slice of an array, or by its address"
   advice = advice_for("t := m[1]; q := &t.Tires; for _, w := range {tires} \{ w.Wear++ }")
   expect advice[1..] == ["store it back after the change: m[1] = t"]
   expect advice_for(`t := m[1]; for _, w := range t.Towed.Tires[:] { w.Wear++ }`).size == 1
+}
+
+test "a pointer comes with the uses that the report's other repairs give it" {
+  point = "point at the original: t := &all[0] (then write *t on"
+  expect advice_for("t := all[0]; u := t; v := u\nuse(v); v.Fuel--").last() == "{point} lines 2, 3)"
+  expect advice_for("t := all[0]; q := &t; u := *q\nuse(u); u.Fuel--").last() == "{point} line 2)"
+  expect advice_for(`t := all[0]; var u Truck; u = t; u.Fuel--`)
+    == ["store it back after the change: t = u", "{point} line 2, and write *t in the store)"]
 }
 
 test "a getter's result is stored back, or becomes a pointer" {

@@ -5,7 +5,7 @@ import ./facts { Position, Reliance }
 import ./finder { Finding }
 import ./folders
 import ./loader { Trouble }
-import ./repairs { Copying }
+import ./repairs { Copying, NewUses }
 import ./survey { Survey }
 
 // Paths below the working folder are shown from there.
@@ -27,15 +27,18 @@ fn Report.breakage_lines(self, copying: Copying, reliances: [Reliance]) -> List<
 
 fn Report.finding_lines(self, finding: Finding, reliances: [Reliance]) -> List<Text> {
   var lines = finding.writes.map(write => "{@place(write.at)}: lost write to {write.target}")
+  added = NewUses(finding.copyings + finding.outer_copyings)
   for copying in finding.copyings {
     lines.push("  {@place(copying.at)}: {copying.variable} is a copy of {copying.original()}")
-    lines.push("  repair: {copying.advice()}")
+    lines.push("  repair: {copying.advice(added)}")
     lines.append(@breakage_lines(copying, reliances))
   }
 
   for outer in finding.outer_copyings {
     lines.push("  {@place(outer.at)}: {outer.variable} is itself a copy of {outer.original()}")
-    lines.push("  so unless {outer.variable} is returned or stored back, also {outer.advice()}")
+    lines.push(
+      "  so unless {outer.variable} is returned or stored back, also {outer.advice(added)}"
+    )
     lines.append(@breakage_lines(outer, reliances))
   }
 

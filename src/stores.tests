@@ -1,3 +1,4 @@
+import ./repairs { NewUses }
 import ./samples
 
 const declarations = """
@@ -17,7 +18,7 @@ fn stores_in(body: Str) -> Text {
   copyings = findings.flat_map(finding => finding.copyings + finding.outer_copyings)
   copyings
     .filter(copying => copying.repair() is :store_back)
-    .map(copying => "{copying.advice().cut_text("after the change: ").1 else "?"}")
+    .map(copying => "{copying.advice(NewUses([])).cut_text("after the change: ").1 else "?"}")
     .join("; ")
 }
 

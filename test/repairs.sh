@@ -20,7 +20,8 @@ for seed in ${SEEDS:-1 2}; do
   test "$(grep -c ': lost write to ' report)" = "$(wc -l < before)"
   # Vaguer advice would pass the rest.
   for words in 'repair: point at' 'also point at' 'repair: loop by index' 'also loop by index' \
-    'keep .* in a variable' 'also store it back' 'also use a pointer receiver' 'also pass a pointer'; do
+    'keep .* in a variable' 'drop this copy' 'also store it back' 'also use a pointer receiver' \
+    'also pass a pointer'; do
     test "$(grep -c "$words" report)" -ge 20 || { echo "seed $seed: too few say '$words'"; exit 1; }
   done
 

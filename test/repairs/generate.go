@@ -79,6 +79,10 @@ func (g *generator) firstCopy() {
 }
 
 func (g *generator) innerCopy() {
+	if g.level == len(typeNames)-1 || g.IntN(4) == 0 {
+		g.assign("$")
+		return
+	}
 	g.level++
 	switch g.IntN(5) {
 	case 0, 1:
@@ -127,7 +131,7 @@ func (g *generator) function(number int) {
 		g.firstCopy()
 	}
 	g.use()
-	for g.level < len(typeNames)-1 && g.IntN(3) > 0 {
+	for g.copies < 5 && g.IntN(3) > 0 {
 		g.innerCopy()
 		g.use()
 	}

@@ -11,15 +11,17 @@ import (
 // An editor makes the repairs of one finding. It only knows what the report says, and adds no lines.
 type editor struct {
 	lines   []string
-	write   int // the index of the lost write's line
-	copying int // the same for the copy that's being repaired
+	write   int    // the index of the lost write's line
+	copying int    // the same for the copy that's being repaired
+	stores  string // They follow the write.
 	stars   []func()
 }
 
 var (
 	position  = regexp.MustCompile(`^ *random\.go:(\d+):`)
 	advice    = regexp.MustCompile(`^  (?:repair: |so unless \w+ is returned or stored back, also )(.*?)(?: \((then .*)\))?$`)
-	reminder  = regexp.MustCompile(`write \*(\w+) on lines? (\d+(?:, \d+)*)`)
+	reminder  = regexp.MustCompile(`write \*(\w+) (?:in the store|on lines? (\d+(?:, \d+)*))`)
+	declared  = regexp.MustCompile(`(\w+) :?= `)
 	loopsKey  = regexp.MustCompile(`^for (\w+),`)
 	parameter = regexp.MustCompile(`\(\w+ Depot\)`)
 )
@@ -39,9 +41,10 @@ var repairs = map[string]func(e *editor, said []string){
 	},
 	`(?:loop with (\w+), \w+, and )?store it back after the change: (.*)`: func(e *editor, said []string) {
 		e.lines[e.copying] = strings.Replace(e.lines[e.copying], "for _,", "for "+said[1]+",", 1)
-		e.lines[e.write] += "; " + said[2]
+		e.stores += "; " + said[2]
 	},
-	`store \w+ back where it came from, after the change`: func(e *editor, _ []string) { e.lines[e.write] += "; isSkipped = true" },
+	`drop this copy, and write to (\w+) itself`:           func(e *editor, said []string) { e.drop(said[1]) },
+	`store \w+ back where it came from, after the change`: func(e *editor, _ []string) { e.stores += "; isSkipped = true" },
 }
 
 func (e *editor) repair(words string) {
@@ -52,6 +55,20 @@ func (e *editor) repair(words string) {
 		}
 	}
 	panic("unknown repair: " + words)
+}
+
+// drop takes out a copy, and gives its uses the original's name, until its own is declared again.
+func (e *editor) drop(original string) {
+	name := declared.FindStringSubmatch(e.lines[e.copying])[1]
+	e.lines[e.copying] = ""
+	use := regexp.MustCompile(`\b` + name + `($|[.);]| =)`)
+	for line := e.copying; line <= e.write; line++ {
+		e.lines[line] = use.ReplaceAllString(e.lines[line], original+"$1")
+		if strings.Contains(e.lines[line], name+" :=") {
+			return
+		}
+	}
+	e.stores = use.ReplaceAllString(e.stores, original+"$1")
 }
 
 func (e *editor) wrapBody() {
@@ -69,14 +86,18 @@ func (e *editor) remind(words string) {
 	if strings.Contains(words, "put the rest of the loop's body in a block") {
 		e.wrapBody()
 	}
-	said := reminder.FindStringSubmatch(words)
-	if said == nil {
-		return
-	}
-	alone := regexp.MustCompile(`\b` + said[1] + `($|[);]| [={])`)
-	for _, line := range strings.Split(said[2], ", ") {
-		text := &e.lines[must(strconv.Atoi(line))-1]
-		e.stars = append(e.stars, func() { *text = alone.ReplaceAllString(*text, "*$0") })
+	for _, said := range reminder.FindAllStringSubmatch(words, -1) {
+		alone := regexp.MustCompile(`\b` + said[1] + `($|[);]| [={])`)
+		texts := []*string{&e.stores}
+		if said[2] != "" {
+			texts = nil
+			for _, line := range strings.Split(said[2], ", ") {
+				texts = append(texts, &e.lines[must(strconv.Atoi(line))-1])
+			}
+		}
+		for _, text := range texts {
+			e.stars = append(e.stars, func() { *text = alone.ReplaceAllString(*text, "*$0") })
+		}
 	}
 }
 
@@ -95,6 +116,7 @@ func (e *editor) follow(finding string) {
 	for _, star := range e.stars {
 		star()
 	}
+	e.lines[e.write] += e.stores
 }
 
 func must[T any](value T, err error) T {
