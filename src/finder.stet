@@ -121,22 +121,23 @@ fn add_overtaken(
   }
 }
 
-// An outer copy reaches the writes that the copies taken from it do.
-fn reached_from_outside(
+// An outer copy reaches the writes that the copies taken from it do. It may have lost writes of its
+// own too, if the variable is later given a copy of itself, as by `u := t; t = u`.
+fn with_outer_copies(
+  own: Reached,
   function: Function,
   flow: Flow,
   inner: [Copying],
-  reached: Reached,
   edit callees: Callees,
 ) -> Reached {
-  var found = Map<Size, List<Write>>()
+  var reached = copy own
   for copying in inner {
     for outer in outer_copyings(function, flow, [copying], edit callees) {
-      found.get_or_insert(outer.node, []).extend(reached[copying.node])
+      reached.get_or_insert(outer.node, []).extend(own[copying.node])
     }
   }
 
-  found
+  reached
 }
 
 fn judge_repairs(judge: Judge, edit copyings: List<Copying>, reached: Reached, renaming: Renaming) {
@@ -188,8 +189,8 @@ fn finding_for(
   if copyings.size > 1 { add_overtaken(edit reached, sites, function, flow, variable) }
   var outer = outer_copyings(function, flow, copyings, edit callees)
   renaming = Renaming(copyings + outer)
-  from_outside = reached_from_outside(function, flow, copyings, reached, edit callees)
-  judge_repairs(judge, edit outer, from_outside, renaming)
+  reached = with_outer_copies(reached, function, flow, copyings, edit callees)
+  judge_repairs(judge, edit outer, reached, renaming)
   judge_repairs(judge, edit copyings, reached, renaming)
   Finding { writes, copyings, outer_copyings: outer }
 }

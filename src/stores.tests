@@ -156,6 +156,11 @@ test "an outer copy is judged at the inner one's writes" {
     == "t.Spare = w; p.Spare = w; m[k] = t"
 }
 
+test "so is a copy that has lost writes of its own too" {
+  expect stores_in(`t := m[k]; if c { t.Miles++; return }; w := t; k++; t = w; t.Fuel--`)
+    == "?; w = t"
+}
+
 test "a closure may assign at any time once it's made" {
   expect stores_in(`g := func() { k++ }; t := m[k]; g(); t.Fuel--`) == "?"
   expect stores_in(`t := m[k]; g := func() { t = m[n] }; g(); t.Fuel--`) == "?"
