@@ -6,7 +6,7 @@ import ./walks
 // Which of a function's nodes may run right after which.
 pub type Flow { next: List<List<Size>>, previous: List<List<Size>> }
   claim walks.is_graph(@next) and walks.is_graph(@previous) and @previous.size == @next.size
-  claim walks.is_reversed(@next, @previous)
+  claim walks.is_reversed(@next, @previous) and walks.is_reversed(@previous, @next)
 
 pub fn Flow.new(take next: List<List<Size>>) -> Flow {
   require next.all(targets => targets.all(target => target < next.size))

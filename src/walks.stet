@@ -16,6 +16,16 @@ pub spec fn is_walk(edges: [List<Size>], stops: [Bool], start: Size, walk: [Size
     }
 }
 
+pub spec data Walk { nodes: List<Size> }
+
+// Whether some walk from `start`, of any length, ends at `end`.
+pub spec fn leads(edges: [List<Size>], stops: [Bool], start: Size, end: Size) -> Bool {
+  opaque
+  is_graph(edges) and stops.size == edges.size and start < edges.size and any walk: Walk {
+    is_walk(edges, stops, start, walk.nodes) and walk.nodes[walk.nodes.size - 1] == end
+  }
+}
+
 spec fn has_all(reached: [Bool], nodes: [Size]) -> Bool {
   every node in nodes { reached[node] }
 }
@@ -26,12 +36,17 @@ pub fn reach(edges: [List<Size>], stops: [Bool], start: Size) -> List<Bool> {
   proved require is_graph(edges), stops.size == edges.size, start < edges.size
 
   claim result.size == edges.size
+  claim every node in 0..edges.size { result[node] == leads(edges, stops, start, node) }
   claim has_all(result, edges[start])
   claim every node in 0..edges.size {
     if result[node] and not stops[node] { has_all(result, edges[node]) }
   }
 
   var reached = List.filled(edges.size, false), waiting = copy edges[start]
+  prove every node in waiting { leads(edges, stops, start, node) } by {
+    walk_leads(edges, stops, start, Walk { nodes: [node] })
+  }
+
   while waiting.pop() is some(node) {
     invariant every target in edges[start] { reached[target] or waiting.has(target) }
     invariant every done in 0..edges.size {
@@ -40,12 +55,120 @@ pub fn reach(edges: [List<Size>], stops: [Bool], start: Size) -> List<Bool> {
       }
     }
 
+    invariant every found in waiting { leads(edges, stops, start, found) }
+    invariant every found in 0..edges.size {
+      if reached[found] { leads(edges, stops, start, found) }
+    }
+
     if reached[node] { continue }
     reached[node] = true
-    if not stops[node] { waiting.extend(edges[node]) }
+    if not stops[node] {
+      prove every target in edges[node] { leads(edges, stops, start, target) } by {
+        leads_on(edges, stops, start, node, target)
+      }
+
+      waiting.extend(edges[node])
+    }
+  }
+
+  prove every node in 0..edges.size {
+    if leads(edges, stops, start, node) { reached[node] }
+  } by {
+    closed_has_ends(edges, stops, start, reached, node)
   }
 
   reached
+}
+
+pub proof fn walk_leads(edges: [List<Size>], stops: [Bool], start: Size, walk: Walk) {
+  require is_graph(edges), stops.size == edges.size, start < edges.size
+  require is_walk(edges, stops, start, walk.nodes)
+
+  claim leads(edges, stops, start, walk.nodes[walk.nodes.size - 1])
+}
+
+proof fn leads_on(edges: [List<Size>], stops: [Bool], start: Size, node: Size, target: Size) {
+  require node < edges.size,
+    leads(edges, stops, start, node),
+    not stops[node],
+    edges[node].has(target)
+
+  claim leads(edges, stops, start, target)
+
+  prove every walk: Walk {
+    if is_walk(edges, stops, start, walk.nodes) and walk.nodes[walk.nodes.size - 1] == node {
+      leads(edges, stops, start, target)
+    }
+  } by {
+    walk_leads(edges, stops, start, Walk { nodes: walk.nodes + [target] })
+  }
+}
+
+proof fn closed_has_ends(
+  edges: [List<Size>],
+  stops: [Bool],
+  start: Size,
+  reached: [Bool],
+  end: Size,
+) {
+  require leads(edges, stops, start, end),
+    reached.size == edges.size,
+    has_all(reached, edges[start])
+  require every node in 0..edges.size {
+    if reached[node] and not stops[node] { has_all(reached, edges[node]) }
+  }
+
+  claim end < edges.size and reached[end]
+
+  prove every walk: Walk {
+    if is_walk(edges, stops, start, walk.nodes) { reached[walk.nodes[walk.nodes.size - 1]] }
+  } by {
+    prove every at in 0..walk.nodes.size { reached[walk.nodes[at]] }
+  }
+}
+
+// A walk in one graph, taken backward, is one in the other.
+pub proof fn leads_back(
+  edges: [List<Size>],
+  back: [List<Size>],
+  stops: [Bool],
+  start: Size,
+  end: Size,
+) {
+  require is_graph(back),
+    back.size == edges.size,
+    is_reversed(edges, back),
+    leads(edges, stops, start, end)
+
+  claim leads(back, stops, end, start)
+
+  prove every walk: Walk {
+    if is_walk(edges, stops, start, walk.nodes) and walk.nodes[walk.nodes.size - 1] == end {
+      leads(back, stops, end, start)
+    }
+  } by {
+    walk_leads_back(edges, back, stops, start, walk.nodes)
+  }
+}
+
+proof fn walk_leads_back(
+  edges: [List<Size>],
+  back: [List<Size>],
+  stops: [Bool],
+  start: Size,
+  walk: [Size],
+) {
+  require is_graph(edges), is_graph(back), back.size == edges.size, is_reversed(edges, back)
+  require stops.size == edges.size, start < edges.size, is_walk(edges, stops, start, walk)
+
+  claim leads(back, stops, walk[walk.size - 1], start)
+
+  if walk.size > 1 {
+    walk_leads_back(edges, back, stops, walk[0], walk[1..])
+    leads_on(back, stops, walk[walk.size - 1], walk[0], start)
+  } else {
+    walk_leads(back, stops, walk[0], Walk { nodes: [start] })
+  }
 }
 
 pub proof fn reach_misses_nothing(edges: [List<Size>], stops: [Bool], start: Size, walk: [Size]) {
@@ -83,7 +206,7 @@ pub fn reversed(edges: [List<Size>]) -> List<List<Size>> {
   proved require is_graph(edges)
 
   claim result.size == edges.size and is_graph(result)
-  claim is_reversed(edges, result)
+  claim is_reversed(edges, result) and is_reversed(result, edges)
 
   var sources = List.filled(edges.size, List<Size>())
   for node, targets in edges {
