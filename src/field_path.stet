@@ -57,6 +57,13 @@ fn are_apart(a: Step, b: Step) -> Bool {
 // Whether two paths from one variable may have storage in common, or one may lead through the
 // other.
 pub fn overlap(a: [Step], b: [Step]) -> Bool {
+  // They only miss each other by different fields, or different constant indexes.
+  claim result == every at in 0..min(a.size, b.size) {
+    a[at] == b[at]
+      or not (a[at] is :field(_) and b[at] is :field(_)
+        or a[at] is :array_element(some(_)) and b[at] is :array_element(some(_)))
+  }
+
   for at in 0..min(a.size, b.size) {
     if are_apart(a[at], b[at]) { return false }
   }

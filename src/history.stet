@@ -4,7 +4,7 @@ import ./field_path { Step, is_shared, overlap }
 import ./walks
 
 // Which of a function's nodes may run right after which.
-pub type Flow { next: List<List<Size>>, previous: List<List<Size>> }
+pub type Flow { pub readonly next: List<List<Size>>, previous: List<List<Size>> }
   claim walks.is_graph(@next) and walks.is_graph(@previous) and @previous.size == @next.size
   claim walks.is_reversed(@next, @previous) and walks.is_reversed(@previous, @next)
 
@@ -17,6 +17,26 @@ pub fn Flow.new(take next: List<List<Size>>) -> Flow {
 }
 
 pub fn Flow.size(self) -> Size { @next.size }
+
+// Says for each node whether it may run before `at`, with no node that's marked in between.
+fn Flow.search_back(self, stops: [Bool], at: Size) -> List<Bool> {
+  proved require stops.size == @next.size, at < @next.size
+
+  claim result.size == @next.size
+  claim every node in 0..@next.size { result[node] == walks.leads(@next, stops, node, at) }
+
+  prove every node in 0..@next.size {
+    walks.leads(@previous, stops, at, node) == walks.leads(@next, stops, node, at)
+  } by {
+    if walks.leads(@previous, stops, at, node) {
+      walks.leads_back(@previous, @next, stops, at, node)
+    }
+
+    if walks.leads(@next, stops, node, at) { walks.leads_back(@next, @previous, stops, node, at) }
+  }
+
+  walks.reach(@previous, stops, at)
+}
 
 fn Flow.marking(self, nodes: [Size]) -> List<Bool> {
   claim result.size == @next.size
@@ -93,7 +113,7 @@ pub data Node {
   is_delayed: Bool = false,
 }
 
-pub type History { flow: read Flow, pub readonly nodes: List<Node> }
+pub type History { pub readonly flow: read Flow, pub readonly nodes: List<Node> }
   where nodes.size == flow.next.size
 
 pub fn History.new(flow: Flow, take nodes: List<Node>) -> History { History { flow, nodes } }
@@ -110,12 +130,29 @@ fn Access.exposes(self, written: [Step]) -> Bool {
 
 fn Access.updates(self, written: [Step]) -> Bool { @use is :update and overlap(written, @path) }
 
-// Says for each node whether `edges` lead to it from `at` while the variable is still the same
-// copy.
-fn History.connected(self, edges: [List<Size>], at: Size) -> List<Bool> {
-  proved require walks.is_graph(edges), edges.size == @nodes.size, at < @nodes.size
+// Whether the function may get from node `at` to node `other` with the same copy throughout.
+pub spec fn History.leads(self, at: Size, other: Size) -> Bool {
+  walks.leads(@flow.next, @nodes.map(node => node.binds), at, other)
+}
 
-  walks.reach(edges, @nodes.map(node => node.binds), at)
+// Says for each node whether it may run after `at`, while the variable is still the same copy.
+fn History.later(self, at: Size) -> List<Bool> {
+  proved require at < @nodes.size
+
+  claim result.size == @nodes.size
+  claim every node in 0..@nodes.size { result[node] == @leads(at, node) }
+
+  walks.reach(@flow.next, @nodes.map(node => node.binds), at)
+}
+
+// The same for the nodes that may run before it.
+fn History.earlier(self, at: Size) -> List<Bool> {
+  proved require at < @nodes.size
+
+  claim result.size == @nodes.size
+  claim every node in 0..@nodes.size { result[node] == @leads(node, at) }
+
+  @flow.search_back(@nodes.map(node => node.binds), at)
 }
 
 fn History.is_unordered(self, a: Size, b: Size) -> Bool {
@@ -134,10 +171,9 @@ fn History.sees(self, reader: Size, at: Size, written: [Step], later: [Bool]) ->
 pub fn History.is_read(self, at: Size, written: [Step]) -> Bool {
   require at < @nodes.size
 
-  claim result
-    == any reader in 0..@nodes.size { @sees(reader, at, written, @connected(@flow.next, at)) }
+  claim result == any reader in 0..@nodes.size { @sees(reader, at, written, @later(at)) }
 
-  later = @connected(@flow.next, at)
+  later = @later(at)
   for reader in 0..@nodes.size {
     if @sees(reader, at, written, later) { return true }
   }
@@ -150,8 +186,16 @@ pub fn History.is_read(self, at: Size, written: [Step]) -> Bool {
 fn History.is_passed_on(self, at: Size, write: Access) -> Bool {
   require at < @nodes.size
 
-  later = @connected(@flow.next, at)
-  earlier = @connected(@flow.previous, at)
+  claim result == any index, node in @nodes {
+    timing = @timing(index, at)
+    index != at
+      and timing.may_be_after
+      and not (write.use is :update and timing.may_be_before)
+      and any other in node.accesses { other.updates(write.path) }
+  }
+
+  later = @later(at)
+  earlier = @earlier(at)
   for index, node in @nodes {
     if index == at or not node.accesses.any(access => access.updates(write.path)) { continue }
     may_follow = later[index] or @is_unordered(at, index)
@@ -162,9 +206,43 @@ fn History.is_passed_on(self, at: Size, write: Access) -> Bool {
   false
 }
 
+// When another access may happen, compared with a write. If either is delayed, any order may.
+pub spec data Timing { is_same_node: Bool, may_be_after: Bool, may_be_before: Bool }
+
+// The rule for when one access keeps a write from being lost, as NOTES.md gives it.
+pub spec fn keeps(other: Access, write: Access, timing: Timing) -> Bool {
+  if not overlap(write.path, other.path) { return false }
+  if is_shared(other.path) and timing.may_be_after { return true }
+
+  match other.use {
+    :read => timing.may_be_after
+    :write => false
+    :address => not is_shared(other.path)
+    :update => timing.may_be_after
+      and not timing.is_same_node
+      and not (write.use is :update and timing.may_be_before)
+  }
+}
+
+pub spec fn History.timing(self, other: Size, at: Size) -> Timing {
+  is_delayed = @nodes[at].is_delayed or @nodes[other].is_delayed
+  Timing {
+    is_same_node: other == at,
+    may_be_after: is_delayed or @leads(at, other),
+    may_be_before: is_delayed or @leads(other, at),
+  }
+}
+
 // Whether `access`, which node `at` makes, is a write that dies with the variable.
 pub fn History.is_lost(self, at: Size, access: Access) -> Bool {
   require at < @nodes.size
+
+  claim result
+    == (access.use is :write | :update
+      and not is_shared(access.path)
+      and every index, node in @nodes {
+        every other in node.accesses { not keeps(other, access, @timing(index, at)) }
+      })
 
   access.use is :write | :update
     and not is_shared(access.path)
@@ -176,7 +254,10 @@ pub fn History.is_lost(self, at: Size, access: Access) -> Bool {
 pub fn History.bindings(self, at: Size) -> List<Bool> {
   require at < @nodes.size
 
-  var earlier = @connected(@flow.previous, at)
+  claim result.size == @nodes.size
+  claim every index, node in @nodes { result[index] == (node.binds and @leads(index, at)) }
+
+  var earlier = @earlier(at)
   for index, node in @nodes {
     if not node.binds { earlier[index] = false }
   }
@@ -213,7 +294,9 @@ pub proof fn read_writes_are_kept(
   claim not history.is_lost(at, write)
 
   // The search for later nodes gets to the end of this run.
-  walks.reach_misses_nothing(history.flow.next, history.nodes.map(node => node.binds), at, run)
+  walks.walk_leads(history.flow.next, history.nodes.map(node => node.binds), at, walks.Walk {
+    nodes: run,
+  })
 }
 
 // **Reads at any time.** Nor is it lost if its address is taken anywhere, or if it's read anywhere
@@ -242,6 +325,23 @@ pub proof fn untouched_writes_are_lost(history: History, at: Size, write: Access
       not overlap(write.path, other.path)
         or other.use is :write and not is_shared(other.path)
         or index == at and other == write
+    }
+  }
+
+  claim history.is_lost(at, write)
+}
+
+// **After the last use.** It's lost too if the function does use that part, but only earlier, on
+// another branch or in another copy, so that no run from the write gets there.
+pub proof fn last_writes_are_lost(history: History, at: Size, write: Access) {
+  require at < history.nodes.size, write.use is :write | :update, not is_shared(write.path)
+  require not history.nodes[at].is_delayed
+  require every index, node in history.nodes {
+    every other in node.accesses {
+      not overlap(write.path, other.path)
+        or other.use is :write and not is_shared(other.path)
+        or index == at and other == write
+        or other.use is not :address and not node.is_delayed and not history.leads(at, index)
     }
   }
 

@@ -171,13 +171,6 @@ proof fn walk_leads_back(
   }
 }
 
-pub proof fn reach_misses_nothing(edges: [List<Size>], stops: [Bool], start: Size, walk: [Size]) {
-  require is_graph(edges), stops.size == edges.size, start < edges.size
-  require is_walk(edges, stops, start, walk)
-
-  claim reach(edges, stops, start)[walk[walk.size - 1]]
-}
-
 // Whether `back` has each of the edges, turned around.
 pub spec fn is_reversed(edges: [List<Size>], back: [List<Size>]) -> Bool {
   every node in 0..edges.size {
