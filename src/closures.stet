@@ -1,12 +1,48 @@
 // A closure is a dead end in the flow graph, but it may run at any time once it's made. This finds
 // the orders of events that the graph therefore doesn't show.
 import ./history { Flow }
+import ./walks { leads_around }
 
 // A function literal, or a call made by `go` or `defer`. It's made at node `fork`, and its own
 // nodes are the ones after that, as far as `last_node`.
 pub data Closure { fork: Size, last_node: Size, is_goroutine: Bool }
 
 fn Closure.has(self, node: Size) -> Bool { @fork < node <= @last_node }
+
+// The arguments of `out_of_order`, for the rules that it follows.
+pub spec data Order {
+  closures: List<Closure>,
+  next: List<List<Size>>,
+  first: Size,
+  last: Size,
+  declarations: List<Size>,
+}
+
+spec fn Order.leads(self, from: Size, to: Size) -> Bool {
+  leads_around(@next, @declarations, from, to)
+}
+
+spec fn Order.is_put_off(self) -> Bool {
+  any closure in @closures { closure.has(@last) and not closure.has(@first) }
+}
+
+// Whether the node is in a closure that has been made by the time of `last`.
+spec fn Order.may_run_late(self, closure: Closure, node: Size) -> Bool {
+  closure.has(node) and not closure.has(@first) and @leads(closure.fork, @last)
+}
+
+// Whether the node may run while a closure that has `last` is still waiting.
+spec fn Order.may_run_early(self, closure: Closure, node: Size) -> Bool {
+  @leads(closure.fork, node)
+    and (@is_put_off()
+      or closure.is_goroutine and (not closure.has(node) or @leads(closure.fork, closure.fork)))
+}
+
+pub spec fn Order.may_put_between(self, node: Size) -> Bool {
+  not @declarations.has(node) and any closure in @closures {
+    @may_run_late(closure, node) or closure.has(@last) and @may_run_early(closure, node)
+  }
+}
 
 // Says for each node whether a closure may let it run between `first` and `last`. It only follows
 // one variable, and at each of `declarations` its name passes to a new one.
@@ -17,14 +53,32 @@ pub fn out_of_order(
   last: Size,
   declarations: [Size],
 ) -> List<Bool> {
+  claim result.size == flow.next.size
+  claim every node in 0..flow.next.size {
+    result[node]
+      == Order { closures, next: flow.next, first, last, declarations }.may_put_between(node)
+  }
+
+  spec order = Order { closures, next: flow.next, first, last, declarations }
   var found = List.filled(flow.size(), false)
   if closures.is_empty() { return found }
 
   // A closure that was made earlier may run now. One that has `first` is the one that's running.
   earlier = flow.before(last, declarations)
-  for closure in closures {
+  for at, closure in closures {
+    invariant every node in 0..found.size {
+      found[node] == any done in closures[..at] { order.may_run_late(done, node) }
+    }
+
     if earlier[closure.fork] and not closure.has(first) {
-      for node in closure.fork + 1..=closure.last_node { found[node] = true }
+      spec before = found
+      for node in closure.fork + 1..closure.last_node + 1 {
+        invariant every other in 0..found.size {
+          found[other] == (before[other] or closure.fork < other < node)
+        }
+
+        found[node] = true
+      }
     }
   }
 
@@ -32,15 +86,34 @@ pub fn out_of_order(
   // goroutine's own code, if it can be started twice.
   around = closures.filter(closure => closure.has(last))
   is_put_off = around.any(closure => not closure.has(first))
-  for closure in around {
+  prove is_put_off == order.is_put_off()
+  spec late = found
+  for at, closure in around {
+    invariant every node in 0..found.size {
+      found[node] == (late[node] or any done in around[..at] { order.may_run_early(done, node) })
+    }
+
     if not is_put_off and not closure.is_goroutine { continue }
     later = flow.after(closure.fork, declarations)
     may_overtake_itself = is_put_off or later[closure.fork]
+    spec before = found
     for node, is_later in later {
+      invariant every other in 0..found.size {
+        found[other] == (before[other] or other < node and order.may_run_early(closure, other))
+      }
+
       if is_later and (may_overtake_itself or not closure.has(node)) { found[node] = true }
     }
   }
 
-  for node in declarations { found[node] = false }
+  spec either = found
+  for at, node in declarations {
+    invariant every other in 0..found.size {
+      found[other] == (either[other] and not declarations[..at].has(other))
+    }
+
+    found[node] = false
+  }
+
   found
 }

@@ -41,6 +41,7 @@ fn Flow.search_back(self, stops: [Bool], at: Size) -> List<Bool> {
 fn Flow.marking(self, nodes: [Size]) -> List<Bool> {
   claim result.size == @next.size
   claim every node in 0..@next.size { result[node] == nodes.has(node) }
+  claim result == walks.marks(@next.size, nodes)
 
   var marks = List.filled(@next.size, false)
   for node in nodes { marks[node] = true }
@@ -51,6 +52,9 @@ fn Flow.marking(self, nodes: [Size]) -> List<Bool> {
 pub fn Flow.after(self, at: Size, stops: [Size]) -> List<Bool> {
   require at < @next.size
 
+  claim result.size == @next.size
+  claim every node in 0..@next.size { result[node] == walks.leads_around(@next, stops, at, node) }
+
   walks.reach(@next, @marking(stops), at)
 }
 
@@ -58,7 +62,10 @@ pub fn Flow.after(self, at: Size, stops: [Size]) -> List<Bool> {
 pub fn Flow.before(self, at: Size, stops: [Size]) -> List<Bool> {
   require at < @next.size
 
-  walks.reach(@previous, @marking(stops), at)
+  claim result.size == @next.size
+  claim every node in 0..@next.size { result[node] == walks.leads_around(@next, stops, node, at) }
+
+  @search_back(@marking(stops), at)
 }
 
 // Says for each node whether it may run after `first` last did, and no later than `last`.
@@ -66,20 +73,20 @@ pub fn Flow.between(self, first: Size, last: Size) -> List<Bool> {
   require first < @next.size, last < @next.size
 
   claim result.size == @next.size
+  claim every node in 0..@next.size {
+    result[node]
+      == (node != first and (node == last or walks.leads_around(@next, [first], node, last)))
+  }
+
   claim every start: Size, run: List<Size> {
     if @leads(start, run, last, first) { result[start] }
   }
 
-  stops = @marking([first])
-  var earlier = walks.reach(@previous, stops, last)
-
-  // The search backward gets to the start of each such run.
+  var earlier = @before(last, [first])
   prove every start: Size, run: List<Size> {
     if @leads(start, run, last, first) { earlier[start] }
   } by {
-    if @leads(start, run, last, first) {
-      walks.reach_goes_back(@next, @previous, stops, start, run)
-    }
+    walks.walk_leads(@next, walks.marks(@next.size, [first]), start, walks.Walk { nodes: run })
   }
 
   earlier[last] = true

@@ -5,17 +5,22 @@ import ./facts { Destination, Function, Mutation, Name, Place, Span, Statement }
 import ./field_path { Step, is_shared, overlap }
 import ./history { Flow }
 import ./repairs { Copying }
+import ./store_rules as rules
 
 // A reported write. The store would follow its statement.
 pub data Write { node: Size, statement: Statement }
 
 // What a report's repairs do to the function's names. They're made together, so one of them may
 // hide a name from another's store.
-pub type Renaming { keys: List<Name>, dropped: List<Name> }
+pub type Renaming { pub readonly keys: List<Name>, pub readonly dropped: List<Name> }
 
 pub fn Renaming.new(report: [Copying]) -> Renaming {
+  claim rules.is_renaming_of(result, report)
+
   var renaming = Renaming { keys: [], dropped: [] }
-  for copying in report {
+  for at, copying in report {
+    invariant rules.is_renaming_of(renaming, report[..at])
+
     destination = copying.origin.destination else continue
     if copying.repair() is :drop_copy { renaming.dropped.push(destination.variable) }
     if copying.origin.is_repeatable and destination.key is some(key) { renaming.keys.push(key) }
@@ -62,6 +67,10 @@ fn beyond(path: [Step], other: [Step]) -> [Step] { path[min(path.size, other.siz
 
 // `mutation` is one of the same name.
 fn Part.is_disturbed_by(self, mutation: Mutation) -> Bool {
+  claim if @role is :copied_value { result == rules.replaces_variable(mutation) }
+  claim if @role is :index { result == rules.changes_index(mutation, @place) }
+  claim if @role is :original { result == rules.moves_original(mutation, @place) }
+
   target = mutation.place.path
   if @role is :copied_value {
     return target.is_empty() and mutation.change is :declaration | :replacement
@@ -77,19 +86,35 @@ fn Part.is_disturbed_by(self, mutation: Mutation) -> Bool {
 }
 
 // Judges the stores in one function.
-pub type Judge { function: read Function, flow: read Flow, mutations: Map<Name, List<Mutation>> }
+pub type Judge {
+  pub readonly function: read Function,
+  flow: read Flow,
+  mutations: Map<Name, List<Mutation>>,
+}
+  claim @flow.next == @function.next
+  claim every name: Name {
+    (@mutations.get(name) else []) == rules.mutations_of(@function, name)
+  }
 
 pub fn Judge.new(function: Function, flow: Flow) -> Judge {
+  proved require flow.next == function.next
+
+  claim result.function == function
+
   Judge { function, flow, mutations: function.mutations.group_by(mutation => mutation.place.name) }
 }
 
 fn Judge.is_visible(self, name: Name, after: Span, keys: [Name], dropped: [Name]) -> Bool {
+  claim result == rules.is_visible(@function, name, after, keys, dropped)
+
   is_in_scope(name, after)
     and not keys.any(key => hides(key, name, after))
     and not @function.names.any(other => hides(other, name, after) and not dropped.has(other))
 }
 
 fn Judge.can_spell(self, destination: Destination, after: Span, renaming: Renaming) -> Bool {
+  claim result == rules.has_visible_names(@function, destination, after, renaming)
+
   @is_visible(destination.variable, after, renaming.keys, renaming.dropped)
     and destination.names.all(name => @is_visible(name, after, renaming.keys, []))
     and (destination.key is not some(key) or @is_visible(key, after, renaming.keys, []))
@@ -103,7 +128,19 @@ spec fn Judge.never_gets_between(self, node: Size, since: Size, write: Write) ->
     or every run: List<Size> { not @flow.leads(node, run, write.statement.last_node, since) }
 }
 
+spec fn Judge.is_kept(self, part: Part, write: Write) -> Bool {
+  every mutation in rules.mutations_of(@function, part.place.name) {
+    if part.is_disturbed_by(mutation) { @stays_clear(part, mutation.node, write) }
+  }
+}
+
+spec fn Judge.stays_clear(self, part: Part, node: Size, write: Write) -> Bool {
+  part.role is :copied_value and node == write.node
+    or not rules.may_come_between(@function, part.place.name, node, part.since, write)
+}
+
 fn Judge.is_undisturbed(self, part: Part, writes: [Write]) -> Bool {
+  claim result == every write in writes { @is_kept(part, write) }
   claim if result {
     every write in writes {
       every mutation in @mutations_of(part.place.name) {
@@ -113,20 +150,27 @@ fn Judge.is_undisturbed(self, part: Part, writes: [Write]) -> Bool {
   }
 
   mutations = @mutations.get(part.place.name) else return true
-  var threats = List<Size>(), declarations = List<Size>()
-  for at, mutation in mutations {
-    invariant every done in mutations[..at] {
-      if part.is_disturbed_by(done) { threats.has(done.node) }
-    }
+  threats =
+    mutations.filter(mutation => part.is_disturbed_by(mutation)).map(mutation => mutation.node)
+  if threats.is_empty() { return true }
 
-    if part.is_disturbed_by(mutation) { threats.push(mutation.node) }
-    if mutation.change is :declaration | :renewal { declarations.push(mutation.node) }
+  declarations = mutations
+    .filter(mutation => mutation.change is :declaration | :renewal)
+    .map(mutation => mutation.node)
+  prove declarations == rules.declarations_of(@function, part.place.name)
+  prove every mutation in mutations {
+    if part.is_disturbed_by(mutation) { threats.has(mutation.node) }
   }
 
-  if threats.is_empty() { return true }
+  prove every node in threats {
+    any mutation in mutations { part.is_disturbed_by(mutation) and mutation.node == node }
+  }
+
   for at, write in writes {
     invariant every done in writes[..at] {
-      every node in threats { @never_gets_between(node, part.since, done) }
+      every node in threats {
+        @never_gets_between(node, part.since, done) and @stays_clear(part, node, done)
+      }
     }
 
     last = write.statement.last_node
@@ -144,6 +188,13 @@ fn Judge.is_undisturbed(self, part: Part, writes: [Write]) -> Bool {
 
 // `writes` are the reported ones that the copy reaches.
 pub fn Judge.is_safe(self, copying: Copying, writes: [Write], renaming: Renaming) -> Bool {
+  claim result
+    == (copying.origin.is_repeatable
+      and copying.origin.destination is some(store)
+      and every write in writes {
+        rules.is_safe_after(@function, store, copying.node, write, renaming)
+      })
+
   // The variable isn't declared or given another value between the copy and a write.
   claim if result and copying.origin.destination is some(store) {
     every write in writes {

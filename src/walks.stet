@@ -26,6 +26,15 @@ pub spec fn leads(edges: [List<Size>], stops: [Bool], start: Size, end: Size) ->
   }
 }
 
+// The same, with none of the nodes in `avoided` on the way.
+pub spec fn leads_around(edges: [List<Size>], avoided: [Size], start: Size, end: Size) -> Bool {
+  leads(edges, marks(edges.size, avoided), start, end)
+}
+
+pub spec fn marks(count: Int, nodes: [Size]) -> [Bool] {
+  range_list(0, count).map(node => nodes.has(node))
+}
+
 spec fn has_all(reached: [Bool], nodes: [Size]) -> Bool {
   every node in nodes { reached[node] }
 }
@@ -176,22 +185,6 @@ pub spec fn is_reversed(edges: [List<Size>], back: [List<Size>]) -> Bool {
   every node in 0..edges.size {
     every target in edges[node] { target < back.size and back[target].has(node) }
   }
-}
-
-// A search backward from the end of a walk gets to its start.
-pub proof fn reach_goes_back(
-  edges: [List<Size>],
-  back: [List<Size>],
-  stops: [Bool],
-  start: Size,
-  walk: [Size],
-) {
-  require is_graph(edges), is_graph(back), back.size == edges.size, is_reversed(edges, back)
-  require stops.size == edges.size, start < edges.size, is_walk(edges, stops, start, walk)
-
-  claim reach(back, stops, walk[walk.size - 1])[start]
-
-  if walk.size > 1 { reach_goes_back(edges, back, stops, walk[0], walk[1..]) }
 }
 
 // The same graph, with every edge turned around.

@@ -1,0 +1,163 @@
+// When a store is safe, as NOTES.md has it. Only claims use this, and stores.stet is proved to
+// agree.
+import ./closures { Order }
+import ./facts { Destination, Function, Mutation, Name, Place, Span }
+import ./field_path { is_shared, overlap }
+import ./repairs { Copying }
+import ./stores { Renaming, Write }
+import ./walks
+
+// Whether `renaming` has just the names that the report's repairs declare, and those that they
+// drop.
+pub spec fn is_renaming_of(renaming: Renaming, report: [Copying]) -> Bool {
+  every name: Name {
+    renaming.keys.has(name) == any copying in report { declares(copying, name) }
+      and renaming.dropped.has(name) == any copying in report { drops(copying, name) }
+  }
+}
+
+pub spec fn declares(copying: Copying, name: Name) -> Bool {
+  copying.origin.is_repeatable and copying.origin.destination is some(store) and store.key == name
+}
+
+pub spec fn drops(copying: Copying, name: Name) -> Bool {
+  copying.repair() is :drop_copy
+    and copying.origin.destination is some(store)
+    and store.variable == name
+}
+
+spec fn is_in_scope(name: Name, statement: Span) -> Bool {
+  name.block.from <= statement.from and name.start <= statement.to and statement.to <= name.block.to
+}
+
+// Whether the name, written after a statement, would still mean this declaration.
+pub spec fn is_visible(
+  function: Function,
+  name: Name,
+  statement: Span,
+  keys: [Name],
+  dropped: [Name],
+) -> Bool {
+  is_in_scope(name, statement) and every other: Name {
+    if keys.has(other) or function.names.has(other) and not dropped.has(other) {
+      other.text != name.text
+        or other.block.from <= name.block.from
+        or not is_in_scope(other, statement)
+    }
+  }
+}
+
+pub spec fn has_visible_names(
+  function: Function,
+  store: Destination,
+  statement: Span,
+  renaming: Renaming,
+) -> Bool {
+  is_visible(function, store.variable, statement, renaming.keys, renaming.dropped)
+    and every name in store.names { is_visible(function, name, statement, renaming.keys, []) }
+    and (store.key is not some(key) or is_visible(function, key, statement, renaming.keys, []))
+}
+
+pub spec fn mutations_of(function: Function, name: Name) -> [Mutation] {
+  function.mutations.filter(mutation => mutation.place.name == name)
+}
+
+pub spec fn declarations_of(function: Function, name: Name) -> [Size] {
+  mutations_of(function, name)
+    .filter(mutation => mutation.change is :declaration | :renewal)
+    .map(mutation => mutation.node)
+}
+
+// Whether a node that assigns to `name` may run after `since` last did, and before a store that
+// follows the write.
+pub spec fn may_come_between(
+  function: Function,
+  name: Name,
+  node: Size,
+  since: Size,
+  write: Write,
+) -> Bool {
+  last = write.statement.last_node
+  order = Order {
+    closures: function.closures,
+    next: function.next,
+    first: since,
+    last,
+    declarations: declarations_of(function, name),
+  }
+
+  node != since and (node == last or walks.leads_around(function.next, [since], node, last))
+    or order.may_put_between(node)
+}
+
+// The three tests below take a mutation of the same name as their place.
+
+pub spec fn replaces_variable(mutation: Mutation) -> Bool {
+  mutation.place.path.is_empty() and mutation.change is :declaration | :replacement
+}
+
+spec fn assigns_near(mutation: Mutation, place: Place) -> Bool {
+  mutation.change is :replacement | :revision | :extension
+    and overlap(mutation.place.path, place.path)
+}
+
+// It assigns the index, something that holds it or a part of it, and not just what it points to.
+pub spec fn changes_index(mutation: Mutation, index: Place) -> Bool {
+  target = mutation.place.path
+  assigns_near(mutation, index)
+    and (target.size <= index.path.size or not is_shared(target[index.path.size..]))
+}
+
+// It assigns a pointer or a collection that the original is in.
+pub spec fn moves_original(mutation: Mutation, original: Place) -> Bool {
+  assigns_near(mutation, original) and any at in mutation.place.path.size..original.path.size {
+    original.path[at] is not :field(_)
+  }
+}
+
+pub spec fn is_same_copy(function: Function, variable: Name, since: Size, write: Write) -> Bool {
+  every mutation in mutations_of(function, variable) {
+    if replaces_variable(mutation) and mutation.node != write.node {
+      not may_come_between(function, variable, mutation.node, since, write)
+    }
+  }
+}
+
+pub spec fn is_same_index(function: Function, index: Place, since: Size, write: Write) -> Bool {
+  every mutation in mutations_of(function, index.name) {
+    if changes_index(mutation, index) {
+      not may_come_between(function, index.name, mutation.node, since, write)
+    }
+  }
+}
+
+pub spec fn is_same_original(
+  function: Function,
+  original: Place,
+  since: Size,
+  write: Write,
+) -> Bool {
+  every mutation in mutations_of(function, original.name) {
+    if moves_original(mutation, original) {
+      not may_come_between(function, original.name, mutation.node, since, write)
+    }
+  }
+}
+
+// Whether the copy that's made at node `copied_at` can be stored straight after a write.
+pub spec fn is_safe_after(
+  function: Function,
+  store: Destination,
+  copied_at: Size,
+  write: Write,
+  renaming: Renaming,
+) -> Bool {
+  opaque
+  has_visible_names(function, store, write.statement.span, renaming)
+    and is_same_copy(function, store.variable, copied_at, write)
+    and (store.key is not some(name)
+      or is_same_index(function, Place { name, path: [] }, copied_at, write))
+    and (store.place is not some(original)
+      or is_same_original(function, original, store.picked_at, write))
+    and every index in store.indexes { is_same_index(function, index, store.picked_at, write) }
+}
