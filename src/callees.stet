@@ -6,16 +6,11 @@ import ./history { Access, Flow, History, Node }
 // All that can be said of code that isn't followed.
 const unknown_effects: List<Access> = [Access { use: :address, path: [] }]
 
-// The functions that can be followed, and what each is known to do through a pointer parameter.
-pub type Callees {
-  functions: read Map<Position, Function>,
-  known: Map<(Position, Size), List<Access>> = Map(),
-}
-
-pub fn Callees.new(functions: Map<Position, Function>) -> Callees { Callees { functions } }
+// What some calls do to the variables whose addresses they're given.
+pub type Effects { of_calls: Map<Call, List<Access>> = Map() }
 
 // What each of a function's nodes does to one of its variables.
-pub fn Callees.nodes_of(edit self, function: Function, variable: Variable) -> List<Node> {
+pub fn Effects.nodes_of(self, function: Function, variable: Variable) -> List<Node> {
   var nodes = List.filled(function.next.size, Node {})
   for event in variable.events {
     nodes[event.node] = Node {
@@ -24,12 +19,37 @@ pub fn Callees.nodes_of(edit self, function: Function, variable: Variable) -> Li
       accesses: match event.action {
         :bind(_) => []
         :access(access, _) => [access]
-        :call(call) => @accesses_of(call)
+        :call(call) => @of_calls.get(call) else panic("the variable's calls were followed")
       },
     }
   }
 
   nodes
+}
+
+// The functions that can be followed, and what each is known to do through a pointer parameter.
+type Callees {
+  functions: read Map<Position, Function>,
+  known: Map<(Position, Size), List<Access>> = Map(),
+}
+
+// Follows each call in these files that's given the address of what may be a copy.
+pub fn follow(functions: Map<Position, Function>, files: Set<Text>) -> Effects {
+  var callees = Callees { functions }, found = Effects {}
+  for at, function in functions {
+    if not files.has(at.file) { continue }
+    for variable in function.variables {
+      if variable.may_be_copy() { callees.add_calls(edit found, variable) }
+    }
+  }
+
+  found
+}
+
+fn Callees.add_calls(edit self, edit found: Effects, variable: Variable) {
+  for event in variable.events {
+    if event.action is :call(call) { found.of_calls[call] = @accesses_of(call) }
+  }
 }
 
 fn Callees.accesses_of(edit self, call: Call) -> List<Access> {
@@ -51,8 +71,10 @@ fn Callees.effects(edit self, callee: Position, parameter: Size) -> List<Access>
   // A function that ignores its pointer is a stub, or is there to count as a use.
   if target.events.is_empty() { return unknown_effects }
 
+  var inner = Effects {}
+  @add_calls(edit inner, target)
   flow = Flow(function.next)
-  history = History(flow, @nodes_of(function, target))
+  history = History(flow, inner.nodes_of(function, target))
   var effects = Set<Access>()
   for event in target.events {
     for access in history.nodes[event.node].accesses {

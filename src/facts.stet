@@ -104,6 +104,8 @@ pub data Variable {
   pointed_to_by: Size?,   // that parameter's number, as in Call
 }
 
+pub fn Variable.may_be_copy(self) -> Bool { @events.any(event => event.action is :bind(some(_))) }
+
 // `next` lists, for each node, those that may run right after it. A node has at most one event.
 pub data Function {
   at: Position,

@@ -1,5 +1,5 @@
 // Finds the lost writes in a function, and the copies that they landed on.
-import ./callees { Callees }
+import ./callees { Effects }
 import ./closures
 import ./facts { Event, Function, Position, Variable }
 import ./field_path { is_shared, spell }
@@ -8,7 +8,7 @@ import ./repairs { Copying }
 import ./stores { Judge, Renaming, Write }
 
 // `target` is what was written to, such as `t.Fuel`.
-pub data LostWrite { at: Position, target: Text }
+pub data LostWrite { at: Position, target: Text, site: Write }
 
 // The lost writes to one variable.
 pub data Finding {
@@ -63,7 +63,7 @@ fn copyings_before(
         is_only_value: variable.events.count(other => other.action is :bind(_)) == 1,
         is_of_whole_copy: origin.taken_from is some(link)
           and link.path.is_empty()
-          and may_be_copy(function.variables[link.variable]),
+          and function.variables[link.variable].may_be_copy(),
         whole_uses: variable.whole_uses,
       })
     }
@@ -72,67 +72,101 @@ fn copyings_before(
   copyings
 }
 
-fn may_be_copy(variable: Variable) -> Bool {
-  variable.events.any(event => event.action is :bind(some(_)))
-}
-
 // A repair only gets a write as far as the original, so this follows originals out through any
-// copies that they're in, as `t.Tires[i]` is in `t`.
-fn outer_copyings(
+// copies that they're in, as `t.Tires[i]` is in `t`. The result begins with `inner`.
+fn with_outer_copyings(
   function: Function,
   flow: Flow,
+  effects: Effects,
   inner: [Copying],
-  edit callees: Callees,
 ) -> List<Copying> {
   var found = copy inner, done = 0
   while done < found.size {
-    if found[done].origin.taken_from is some(link) and not is_shared(link.path) {
-      outer = function.variables[link.variable]
-      history = History(flow, callees.nodes_of(function, outer))
-      for copying in copyings_before(function, link.variable, history, link.node) {
-        _ = found.push_unique(copying)
-      }
+    for copying in sources_of(function, flow, effects, found[done]) {
+      _ = found.push_unique(copying)
     }
 
     done += 1
   }
 
-  found.split_off(inner.size)
+  found
+}
+
+// The places where the variable that holds the original may have become a copy.
+fn sources_of(function: Function, flow: Flow, effects: Effects, inner: Copying) -> List<Copying> {
+  link = inner.origin.taken_from else return []
+  outer = function.variables[link.variable]
+  if is_shared(link.path) or not outer.may_be_copy() { return [] }
+  copyings_before(
+    function,
+    link.variable,
+    History(flow, effects.nodes_of(function, outer)),
+    link.node,
+  )
 }
 
 // The reported writes that each copying reaches, by its node.
 type Reached = Map<Size, List<Write>>
 
+// The lost writes to one variable, and the copies that they land on.
+type Losses { writes: List<LostWrite> = [], copyings: List<Copying> = [], reached: Reached = Map() }
+
+fn Losses.add(edit self, take write: LostWrite, before: [Copying]) {
+  for copying in before {
+    if not @reached.has(copying.node) { @copyings.push(copying) }
+    @reached.get_or_insert(copying.node, []).push(write.site)
+  }
+
+  @writes.push(write)
+}
+
+fn losses_of(function: Function, flow: Flow, effects: Effects, number: Size) -> Losses {
+  variable = function.variables[number]
+  history = History(flow, effects.nodes_of(function, variable))
+  var losses = Losses {}
+  for event in variable.events {
+    target = lost_target(variable, history, event) else continue
+    before = copyings_before(function, number, history, event.node)
+    if before.is_empty() { continue }  // A fresh value has no original that was meant.
+    statement = event.statement else panic("a write is in a statement")
+    site = Write { node: event.node, statement }
+    losses.add(LostWrite { at: position_of(function, event), target, site }, before)
+  }
+
+  losses.writes.sort_by(write => write.at)
+  losses.copyings.sort_by(copying => copying.at)
+  losses
+}
+
 // Adds the writes that a copy only reaches because a closure runs out of order.
 fn add_overtaken(
   edit reached: Reached,
-  writes: [Write],
+  writes: [LostWrite],
   function: Function,
   flow: Flow,
-  variable: Variable,
+  declared: Size,
 ) {
-  declared = variable.events[0].node
   for write in writes {
-    last = write.statement.last_node
+    last = write.site.statement.last_node
     overtakes = closures.out_of_order(function.closures, flow, declared, last, [declared])
     for node, edit found in reached {
-      if overtakes[node] { _ = found.push_unique(write) }
+      if overtakes[node] { _ = found.push_unique(write.site) }
     }
   }
 }
 
 // An outer copy reaches the writes that the copies taken from it do. It may have lost writes of its
 // own too, if the variable is later given a copy of itself, as by `u := t; t = u`.
-fn with_outer_copies(
-  own: Reached,
+fn reached_by_all(
   function: Function,
   flow: Flow,
+  effects: Effects,
   inner: [Copying],
-  edit callees: Callees,
+  own: Reached,
 ) -> Reached {
-  var reached = copy own
+  var reached = Map<Size, List<Write>>()
   for copying in inner {
-    for outer in outer_copyings(function, flow, [copying], edit callees) {
+    for outer in with_outer_copyings(function, flow, effects, [copying]) {
       reached.get_or_insert(outer.node, []).extend(own[copying.node])
     }
   }
@@ -140,8 +174,9 @@ fn with_outer_copies(
   reached
 }
 
-fn judge_repairs(judge: Judge, edit copyings: List<Copying>, reached: Reached, renaming: Renaming) {
-  for edit copying in copyings {
+fn judge_repairs(judge: Judge, edit report: List<Copying>, reached: Reached) {
+  renaming = Renaming(report)
+  for edit copying in report {
     if copying.repair() is :store_back {
       copying.is_store_safe = judge.is_safe(copying, reached[copying.node], renaming)
     }
@@ -157,52 +192,47 @@ fn finding_for(
   function: Function,
   flow: Flow,
   judge: Judge,
+  effects: Effects,
   number: Size,
-  edit callees: Callees,
 ) -> Finding? {
   variable = function.variables[number]
-  if not may_be_copy(variable) { return none }
+  if not variable.may_be_copy() { return none }
 
-  history = History(flow, callees.nodes_of(function, variable))
-  var writes = List<LostWrite>(), copyings = List<Copying>()
-  var sites = List<Write>(), reached = Map<Size, List<Write>>()
-  for event in variable.events {
-    target = lost_target(variable, history, event) else continue
-    before = copyings_before(function, number, history, event.node)
-    if before.is_empty() { continue }  // A fresh value has no original that was meant.
-    writes.push(LostWrite { at: position_of(function, event), target })
-    write = Write {
-      node: event.node,
-      statement: event.statement else panic("a write is in a statement"),
-    }
-
-    sites.push(write)
-    for copying in before {
-      if not reached.has(copying.node) { copyings.push(copying) }
-      reached.get_or_insert(copying.node, []).push(write)
-    }
+  var losses = losses_of(function, flow, effects, number)
+  if losses.writes.is_empty() { return none }
+  if losses.copyings.size > 1 {
+    add_overtaken(edit losses.reached, losses.writes, function, flow, variable.events[0].node)
   }
 
-  if writes.is_empty() { return none }
-  writes.sort_by(write => write.at)
-  copyings.sort_by(copying => copying.at)
-  if copyings.size > 1 { add_overtaken(edit reached, sites, function, flow, variable) }
-  var outer = outer_copyings(function, flow, copyings, edit callees)
-  renaming = Renaming(copyings + outer)
-  reached = with_outer_copies(reached, function, flow, copyings, edit callees)
-  judge_repairs(judge, edit outer, reached, renaming)
-  judge_repairs(judge, edit copyings, reached, renaming)
-  Finding { writes, copyings, outer_copyings: outer }
+  var report = with_outer_copyings(function, flow, effects, losses.copyings)
+  judge_repairs(
+    judge,
+    edit report,
+    reached_by_all(function, flow, effects, losses.copyings, losses.reached),
+  )
+  outer_copyings = report.split_off(losses.copyings.size)
+  Finding { writes: take losses.writes, copyings: report, outer_copyings }
 }
 
-pub fn findings_in(function: Function, edit callees: Callees) -> List<Finding> {
+fn findings_of(function: Function, effects: Effects) -> List<Finding> {
   flow = Flow(function.next)
   judge = Judge(function, flow)
   var findings = List<Finding>()
   for number in 0..function.variables.size {
-    if finding_for(function, flow, judge, number, edit callees) is some(finding) {
+    if finding_for(function, flow, judge, effects, number) is some(finding) {
       findings.push(finding)
     }
+  }
+
+  findings
+}
+
+// Calls are followed into all of the functions, but only those in `files` are reported on.
+pub fn findings_in(functions: Map<Position, Function>, files: Set<Text>) -> List<Finding> {
+  effects = callees.follow(functions, files)
+  var findings = List<Finding>()
+  for at, function in functions {
+    if files.has(at.file) { findings.append(findings_of(function, effects)) }
   }
 
   findings

@@ -1,4 +1,3 @@
-import ./callees { Callees }
 import ./golang { Checker, Source }
 import ./samples
 
@@ -62,7 +61,6 @@ test "damaged code doesn't crash either side" (from: u16, to: u16, size: u8) {
     facts = checker.check("a", "a", Map())
     expect (facts.problem is none) == (facts.functions.size > 0)
     functions = Map.of(facts.functions, function => (function.at, function))
-    var callees = Callees(functions)
-    for function in facts.functions { _ = findings_in(function, edit callees) }
+    _ = findings_in(functions, Set.of(["a.go", "b.go"]))
   }
 }

@@ -1,5 +1,4 @@
 // Helpers for tests that check a piece of Go along with testdata/fleet.go.
-import ./callees { Callees }
 import ./facts { Facts }
 import ./finder { Finding }
 import ./golang { Checker, Source }
@@ -21,8 +20,7 @@ pub fn facts_of(code: [u8]) -> Facts {
 
 pub fn findings_of(code: [u8]) -> List<Finding> {
   functions = Map.of(facts_of(code).functions, function => (function.at, function))
-  var callees = Callees(functions)
-  functions.values().flat_map(function => finder.findings_in(function, edit callees))
+  finder.findings_in(functions, Set.of(["fleet.go", "sample.go"]))
 }
 
 // The numbers of the lines that end with a marker.

@@ -1,5 +1,4 @@
 // Looks for lost writes in the files and folders that the user named.
-import ./callees { Callees }
 import ./disk
 import ./facts { Reliance }
 import ./finder { Finding }
@@ -60,20 +59,11 @@ fn Survey.load_all(edit self, edit loader: Loader) {
   }
 }
 
-fn findings_in(loader: Loader, files: Set<Text>) -> List<Finding> {
-  var callees = Callees(loader.functions), findings = List<Finding>()
-  for at, function in loader.functions {
-    if files.has(at.file) { findings.append(finder.findings_in(function, edit callees)) }
-  }
-
-  findings
-}
-
 // Returns the files that this system's build uses.
 fn Survey.search(edit self, batch: Batch) -> List<Text> {
   var loader = Loader(batch.workspace, batch.packages)
   for folder, _ in batch.packages { loader.load(folder) }
-  findings = findings_in(loader, batch.requested)
+  findings = finder.findings_in(loader.functions, batch.requested)
 
   // What a pointer receiver breaks may be in any package that can import its type.
   if findings.any(finding => finding.suggests_pointer_receiver()) {
