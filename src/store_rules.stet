@@ -62,8 +62,8 @@ pub spec fn mutations_of(function: Function, name: Name) -> [Mutation] {
   function.mutations.filter(mutation => mutation.place.name == name)
 }
 
-pub spec fn declarations_of(function: Function, name: Name) -> [Size] {
-  mutations_of(function, name)
+pub spec fn declaring_nodes(mutations: [Mutation]) -> [Size] {
+  mutations
     .filter(mutation => mutation.change is :declaration | :renewal)
     .map(mutation => mutation.node)
 }
@@ -83,7 +83,7 @@ pub spec fn may_come_between(
     next: function.next,
     first: since,
     last,
-    declarations: declarations_of(function, name),
+    declarations: declaring_nodes(mutations_of(function, name)),
   }
 
   node != since and (node == last or walks.leads_around(function.next, [since], node, last))

@@ -150,14 +150,18 @@ fn Judge.is_undisturbed(self, part: Part, writes: [Write]) -> Bool {
   }
 
   mutations = @mutations.get(part.place.name) else return true
-  threats =
-    mutations.filter(mutation => part.is_disturbed_by(mutation)).map(mutation => mutation.node)
-  if threats.is_empty() { return true }
+  var threats = List<Size>(), declarations = List<Size>()
+  for at, mutation in mutations {
+    invariant threats
+      == mutations[..at].filter(done => part.is_disturbed_by(done)).map(done => done.node)
+    invariant declarations == rules.declaring_nodes(mutations[..at])
 
-  declarations = mutations
-    .filter(mutation => mutation.change is :declaration | :renewal)
-    .map(mutation => mutation.node)
-  prove declarations == rules.declarations_of(@function, part.place.name)
+    if part.is_disturbed_by(mutation) { threats.push(mutation.node) }
+    if mutation.change is :declaration | :renewal { declarations.push(mutation.node) }
+  }
+
+  if threats.is_empty() { return true }
+  prove declarations == rules.declaring_nodes(rules.mutations_of(@function, part.place.name))
   prove every mutation in mutations {
     if part.is_disturbed_by(mutation) { threats.has(mutation.node) }
   }
