@@ -21,8 +21,15 @@ pub fn Finding.suggests_pointer_receiver(self) -> Bool {
   (@copyings + @outer_copyings).any(copying => copying.repair() is :pointer_receiver)
 }
 
-fn position_of(function: Function, event: Event) -> Position {
-  Position { file: function.at.file, line: event.line, column: event.column }
+// The work on one function.
+type Search { function: read Function, flow: read Flow, effects: read Effects }
+
+fn Search.position_of(self, event: Event) -> Position {
+  Position { file: @function.at.file, line: event.line, column: event.column }
+}
+
+fn Search.history_of(self, variable: Variable) -> History {
+  History(@flow, @effects.nodes_of(@function, variable))
 }
 
 // What the event writes to, if that's lost.
@@ -41,21 +48,16 @@ fn lost_target(variable: Variable, history: History, event: Event) -> Text? {
 }
 
 // The places where the variable may have become the copy that it is at a node.
-fn copyings_before(
-  function: Function,
-  number: Size,
-  history: History,
-  node: Size,
-) -> List<Copying> {
-  variable = function.variables[number]
+fn Search.copyings_before(self, number: Size, history: History, node: Size) -> List<Copying> {
+  variable = @function.variables[number]
   bindings = history.bindings(node)
   var copyings = List<Copying>()
   for event in variable.events {
     if bindings[event.node] and event.action is :bind(some(origin)) {
       copyings.push(Copying {
-        at: position_of(function, event),
+        at: @position_of(event),
         node: event.node,
-        function: function.at,
+        function: @function.at,
         variable: variable.name,
         number,
         type_name: variable.type_name,
@@ -63,7 +65,7 @@ fn copyings_before(
         is_only_value: variable.events.count(other => other.action is :bind(_)) == 1,
         is_of_whole_copy: origin.taken_from is some(link)
           and link.path.is_empty()
-          and function.variables[link.variable].may_be_copy(),
+          and @function.variables[link.variable].may_be_copy(),
         whole_uses: variable.whole_uses,
       })
     }
@@ -74,17 +76,10 @@ fn copyings_before(
 
 // A repair only gets a write as far as the original, so this follows originals out through any
 // copies that they're in, as `t.Tires[i]` is in `t`. The result begins with `inner`.
-fn with_outer_copyings(
-  function: Function,
-  flow: Flow,
-  effects: Effects,
-  inner: [Copying],
-) -> List<Copying> {
+fn Search.with_outer_copyings(self, inner: [Copying]) -> List<Copying> {
   var found = copy inner, done = 0
   while done < found.size {
-    for copying in sources_of(function, flow, effects, found[done]) {
-      _ = found.push_unique(copying)
-    }
+    for copying in @sources_of(found[done]) { _ = found.push_unique(copying) }
 
     done += 1
   }
@@ -93,16 +88,11 @@ fn with_outer_copyings(
 }
 
 // The places where the variable that holds the original may have become a copy.
-fn sources_of(function: Function, flow: Flow, effects: Effects, inner: Copying) -> List<Copying> {
+fn Search.sources_of(self, inner: Copying) -> List<Copying> {
   link = inner.origin.taken_from else return []
-  outer = function.variables[link.variable]
+  outer = @function.variables[link.variable]
   if is_shared(link.path) or not outer.may_be_copy() { return [] }
-  copyings_before(
-    function,
-    link.variable,
-    History(flow, effects.nodes_of(function, outer)),
-    link.node,
-  )
+  @copyings_before(link.variable, @history_of(outer), link.node)
 }
 
 // The reported writes that each copying reaches, by its node.
@@ -120,17 +110,17 @@ fn Losses.add(edit self, take write: LostWrite, before: [Copying]) {
   @writes.push(write)
 }
 
-fn losses_of(function: Function, flow: Flow, effects: Effects, number: Size) -> Losses {
-  variable = function.variables[number]
-  history = History(flow, effects.nodes_of(function, variable))
+fn Search.losses_of(self, number: Size) -> Losses {
+  variable = @function.variables[number]
+  history = @history_of(variable)
   var losses = Losses {}
   for event in variable.events {
     target = lost_target(variable, history, event) else continue
-    before = copyings_before(function, number, history, event.node)
+    before = @copyings_before(number, history, event.node)
     if before.is_empty() { continue }  // A fresh value has no original that was meant.
     statement = event.statement else panic("a write is in a statement")
     site = Write { node: event.node, statement }
-    losses.add(LostWrite { at: position_of(function, event), target, site }, before)
+    losses.add(LostWrite { at: @position_of(event), target, site }, before)
   }
 
   losses.writes.sort_by(write => write.at)
@@ -139,16 +129,10 @@ fn losses_of(function: Function, flow: Flow, effects: Effects, number: Size) -> 
 }
 
 // Adds the writes that a copy only reaches because a closure runs out of order.
-fn add_overtaken(
-  edit reached: Reached,
-  writes: [LostWrite],
-  function: Function,
-  flow: Flow,
-  declared: Size,
-) {
+fn Search.add_overtaken(self, edit reached: Reached, writes: [LostWrite], declared: Size) {
   for write in writes {
     last = write.site.statement.last_node
-    overtakes = closures.out_of_order(function.closures, flow, declared, last, [declared])
+    overtakes = closures.out_of_order(@function.closures, @flow, declared, last, [declared])
     for node, edit found in reached {
       if overtakes[node] { _ = found.push_unique(write.site) }
     }
@@ -157,16 +141,10 @@ fn add_overtaken(
 
 // An outer copy reaches the writes that the copies taken from it do. It may have lost writes of its
 // own too, if the variable is later given a copy of itself, as by `u := t; t = u`.
-fn reached_by_all(
-  function: Function,
-  flow: Flow,
-  effects: Effects,
-  inner: [Copying],
-  own: Reached,
-) -> Reached {
+fn Search.reached_by_all(self, inner: [Copying], own: Reached) -> Reached {
   var reached = Map<Size, List<Write>>()
   for copying in inner {
-    for outer in with_outer_copyings(function, flow, effects, [copying]) {
+    for outer in @with_outer_copyings([copying]) {
       reached.get_or_insert(outer.node, []).extend(own[copying.node])
     }
   }
@@ -188,28 +166,18 @@ fn judge_repairs(judge: Judge, edit report: List<Copying>, reached: Reached) {
   }
 }
 
-fn finding_for(
-  function: Function,
-  flow: Flow,
-  judge: Judge,
-  effects: Effects,
-  number: Size,
-) -> Finding? {
-  variable = function.variables[number]
+fn Search.finding_for(self, judge: Judge, number: Size) -> Finding? {
+  variable = @function.variables[number]
   if not variable.may_be_copy() { return none }
 
-  var losses = losses_of(function, flow, effects, number)
+  var losses = @losses_of(number)
   if losses.writes.is_empty() { return none }
   if losses.copyings.size > 1 {
-    add_overtaken(edit losses.reached, losses.writes, function, flow, variable.events[0].node)
+    @add_overtaken(edit losses.reached, losses.writes, variable.events[0].node)
   }
 
-  var report = with_outer_copyings(function, flow, effects, losses.copyings)
-  judge_repairs(
-    judge,
-    edit report,
-    reached_by_all(function, flow, effects, losses.copyings, losses.reached),
-  )
+  var report = @with_outer_copyings(losses.copyings)
+  judge_repairs(judge, edit report, @reached_by_all(losses.copyings, losses.reached))
   outer_copyings = report.split_off(losses.copyings.size)
   Finding { writes: take losses.writes, copyings: report, outer_copyings }
 }
@@ -217,11 +185,10 @@ fn finding_for(
 fn findings_of(function: Function, effects: Effects) -> List<Finding> {
   flow = Flow(function.next)
   judge = Judge(function, flow)
+  search = Search { function, flow, effects }
   var findings = List<Finding>()
   for number in 0..function.variables.size {
-    if finding_for(function, flow, judge, effects, number) is some(finding) {
-      findings.push(finding)
-    }
+    if search.finding_for(judge, number) is some(finding) { findings.push(finding) }
   }
 
   findings
