@@ -1,5 +1,5 @@
 // Works out what a call does to a variable whose address it's given, from the callee's own code.
-import ./facts { Call, Function, Position, Variable }
+import ./facts { Call, Event, Function, Position, Variable }
 import ./field_path { is_shared, own_part }
 import ./history { Access, Flow, History, Node }
 
@@ -9,10 +9,41 @@ const unknown_effects: List<Access> = [Access { use: :address, path: [] }]
 // What some calls do to the variables whose addresses they're given.
 pub type Effects { of_calls: Map<Call, List<Access>> = Map() }
 
+// The accesses that an event makes, itself or by a call.
+pub spec fn Effects.made_by(self, event: Event) -> [Access] {
+  match event.action {
+    :bind(_) => []
+    :access(access, _) => [access]
+    :call(call) => @of_calls.get(call) else []
+  }
+}
+
+// Whether each of the events has a node that does just what it does, and the others do nothing.
+pub spec fn Effects.are_nodes_of(self, nodes: [Node], events: [Event]) -> Bool {
+  every event in events {
+    event.node < nodes.size
+      and nodes[event.node].is_delayed == event.is_delayed
+      and nodes[event.node].binds == (event.action is :bind(_))
+      and nodes[event.node].accesses == @made_by(event)
+  }
+    and every at, node in nodes {
+      node.accesses.is_empty() and not node.binds or any event in events { event.node == at }
+    }
+}
+
 // What each of a function's nodes does to one of its variables.
 pub fn Effects.nodes_of(self, function: Function, variable: Variable) -> List<Node> {
+  require every at in 1..variable.events.size {
+    variable.events[at - 1].node < variable.events[at].node
+  }
+
+  claim result.size == function.next.size and @are_nodes_of(result, variable.events)
+
   var nodes = List.filled(function.next.size, Node {})
-  for event in variable.events {
+  for at, event in variable.events {
+    invariant @are_nodes_of(nodes, variable.events[..at])
+    invariant every done in variable.events[..at] { done.node <= variable.events[at - 1].node }
+
     nodes[event.node] = Node {
       is_delayed: event.is_delayed,
       binds: event.action is :bind(_),

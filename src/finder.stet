@@ -3,9 +3,11 @@ import ./callees { Effects }
 import ./closures
 import ./facts { Event, Function, Position, Variable }
 import ./field_path { is_shared, spell }
+import ./finding_rules as rules
 import ./history { Flow, History }
 import ./repairs { Copying }
 import ./stores { Judge, Renaming, Write }
+import ./write_rules { Subject, is_copy_at }
 
 // `target` is what was written to, such as `t.Fuel`.
 pub data LostWrite { at: Position, target: Text, site: Write }
@@ -23,17 +25,36 @@ pub fn Finding.suggests_pointer_receiver(self) -> Bool {
 
 // The work on one function.
 type Search { function: read Function, flow: read Flow, effects: read Effects }
+  claim @flow.next == @function.next
+
+spec fn Search.subject(self, variable: Variable) -> Subject {
+  Subject { function: @function, variable, effects: @effects }
+}
+
+spec fn Search.is_history_of(self, history: History, variable: Variable) -> Bool {
+  history.flow.next == @function.next
+    and @effects.are_nodes_of(history.nodes, variable.events)
+    and history.nodes.map(node => node.binds) == write_rules.bindings(@function, variable)
+}
 
 fn Search.position_of(self, event: Event) -> Position {
   Position { file: @function.at.file, line: event.line, column: event.column }
 }
 
 fn Search.history_of(self, variable: Variable) -> History {
+  claim @is_history_of(result, variable)
+
   History(@flow, @effects.nodes_of(@function, variable))
 }
 
 // What the event writes to, if that's lost.
-fn lost_target(variable: Variable, history: History, event: Event) -> Text? {
+fn Search.lost_target(self, variable: Variable, history: History, event: Event) -> Text? {
+  proved require @is_history_of(history, variable), variable.events.has(event)
+
+  claim (result is not none)
+    == any write in @effects.made_by(event) { @subject(variable).is_lost(event, write) }
+  claim if result is some(target) and event.action is :access(_, text) { target == text }
+
   lost = history.nodes[event.node].accesses.filter(access => history.is_lost(event.node, access))
   if lost.is_empty() { return none }
 
@@ -49,6 +70,13 @@ fn lost_target(variable: Variable, history: History, event: Event) -> Text? {
 
 // The places where the variable may have become the copy that it is at a node.
 fn Search.copyings_before(self, number: Size, history: History, node: Size) -> List<Copying> {
+  proved require number < @function.variables.size,
+    @is_history_of(history, @function.variables[number])
+
+  claim result.is_empty() == not any binding in @function.variables[number].events {
+    is_copy_at(@function, @function.variables[number], binding, node)
+  }
+
   variable = @function.variables[number]
   bindings = history.bindings(node)
   var copyings = List<Copying>()
@@ -102,6 +130,8 @@ type Reached = Map<Size, List<Write>>
 type Losses { writes: List<LostWrite> = [], copyings: List<Copying> = [], reached: Reached = Map() }
 
 fn Losses.add(edit self, take write: LostWrite, before: [Copying]) {
+  claim @writes == old @writes + [old write]
+
   for copying in before {
     if not @reached.has(copying.node) { @copyings.push(copying) }
     @reached.get_or_insert(copying.node, []).push(write.site)
@@ -111,11 +141,19 @@ fn Losses.add(edit self, take write: LostWrite, before: [Copying]) {
 }
 
 fn Search.losses_of(self, number: Size) -> Losses {
+  claim rules.are_writes_of(
+    result.writes,
+    @subject(@function.variables[number]),
+    @function.variables[number].events,
+  )
+
   variable = @function.variables[number]
   history = @history_of(variable)
   var losses = Losses {}
-  for event in variable.events {
-    target = lost_target(variable, history, event) else continue
+  for at, event in variable.events {
+    invariant rules.are_writes_of(losses.writes, @subject(variable), variable.events[..at])
+
+    target = @lost_target(variable, history, event) else continue
     before = @copyings_before(number, history, event.node)
     if before.is_empty() { continue }  // A fresh value has no original that was meant.
     statement = event.statement else panic("a write is in a statement")
@@ -167,6 +205,9 @@ fn judge_repairs(judge: Judge, edit report: List<Copying>, reached: Reached) {
 }
 
 fn Search.finding_for(self, judge: Judge, number: Size) -> Finding? {
+  claim (result is not none) == rules.needs_finding(@function, @effects, number)
+  claim if result is some(finding) { rules.is_finding(finding, @function, @effects, number) }
+
   variable = @function.variables[number]
   if not variable.may_be_copy() { return none }
 
@@ -183,6 +224,16 @@ fn Search.finding_for(self, judge: Judge, number: Size) -> Finding? {
 }
 
 fn findings_of(function: Function, effects: Effects) -> List<Finding> {
+  claim every finding in result {
+    any number: Size { rules.is_finding(finding, function, effects, number) }
+  }
+
+  claim every number: Size {
+    if rules.needs_finding(function, effects, number) {
+      any finding in result { rules.is_finding(finding, function, effects, number) }
+    }
+  }
+
   flow = Flow(function.next)
   judge = Judge(function, flow)
   search = Search { function, flow, effects }
@@ -196,6 +247,27 @@ fn findings_of(function: Function, effects: Effects) -> List<Finding> {
 
 // Calls are followed into all of the functions, but only those in `files` are reported on.
 pub fn findings_in(functions: Map<Position, Function>, files: Set<Text>) -> List<Finding> {
+  // Every finding is the right one for some variable.
+  claim every finding in result {
+    any at, function in functions {
+      files.has(at.file) and any number: Size {
+        rules.is_finding(finding, function, callees.follow(functions, files), number)
+      }
+    }
+  }
+
+  // Every variable that loses a write has its finding.
+  claim every at, function in functions {
+    every number: Size {
+      if files.has(at.file)
+          and rules.needs_finding(function, callees.follow(functions, files), number) {
+        any finding in result {
+          rules.is_finding(finding, function, callees.follow(functions, files), number)
+        }
+      }
+    }
+  }
+
   effects = callees.follow(functions, files)
   var findings = List<Finding>()
   for at, function in functions {
