@@ -3,7 +3,7 @@ import ./callees { Effects }
 import ./closures
 import ./facts { Event, Function, Position, Variable }
 import ./field_path { is_shared, spell }
-import ./finding_rules as rules
+import ./finding_rules as rules { Binding, has_binding, is_true_to, binding_of }
 import ./history { Flow, History }
 import ./repairs { Copying }
 import ./stores { Judge, Renaming, Write }
@@ -77,10 +77,21 @@ fn Search.copyings_before(self, number: Size, history: History, node: Size) -> L
     is_copy_at(@function, @function.variables[number], binding, node)
   }
 
+  claim every copying in result { is_true_to(copying, @function) }
+  claim every binding: Binding {
+    has_binding(result, binding) == binding.reaches(@function, number, node)
+  }
+
   variable = @function.variables[number]
   bindings = history.bindings(node)
   var copyings = List<Copying>()
-  for event in variable.events {
+  for at, event in variable.events {
+    invariant every done in variable.events[..at] {
+      if bindings[done.node] and done.action is :bind(some(made)) {
+        has_binding(copyings, Binding { number, node: done.node, origin: made })
+      }
+    }
+
     if bindings[event.node] and event.action is :bind(some(origin)) {
       copyings.push(Copying {
         at: @position_of(event),
@@ -105,18 +116,84 @@ fn Search.copyings_before(self, number: Size, history: History, node: Size) -> L
 // A repair only gets a write as far as the original, so this follows originals out through any
 // copies that they're in, as `t.Tires[i]` is in `t`. The result begins with `inner`.
 fn Search.with_outer_copyings(self, inner: [Copying]) -> List<Copying> {
-  var found = copy inner, done = 0
-  while done < found.size {
-    for copying in @sources_of(found[done]) { _ = found.push_unique(copying) }
+  claim inner.is_prefix_of(result) and rules.has_outer_copyings(result, inner, @function)
+  claim every copying in result { inner.has(copying) or is_true_to(copying, @function) }
 
+  var found = copy inner, done = 0
+  prove every copying in inner {
+    binding_of(copying).is_within(@function, binding_of(copying))
+  } by {
+    rules.is_within_itself(@function, binding_of(copying))
+  }
+
+  while done < found.size {
+    invariant done <= found.size and inner.is_prefix_of(found)
+    invariant every copying in found { inner.has(copying) or is_true_to(copying, @function) }
+    invariant every outer in found {
+      any copying in inner { binding_of(copying).is_within(@function, binding_of(outer)) }
+    }
+
+    invariant every copying in found[..done] {
+      every next: Binding {
+        if binding_of(copying).is_taken_from(@function, next) { has_binding(found, next) }
+      }
+    }
+
+    sources = @sources_of(found[done])
+    prove every outer in sources {
+      any copying in inner { binding_of(copying).is_within(@function, binding_of(outer)) }
+    } by {
+      prove every copying in inner {
+        if binding_of(copying).is_within(@function, binding_of(found[done])) {
+          binding_of(copying).is_within(@function, binding_of(outer))
+        }
+      } by {
+        rules.is_within_next(
+          @function,
+          binding_of(copying),
+          binding_of(found[done]),
+          binding_of(outer),
+        )
+      }
+    }
+
+    spec before = found
+    add_new(edit found, sources)
+    prove every next: Binding {
+      has_binding(found, next) == (has_binding(before, next) or has_binding(sources, next))
+    }
+
+    prove found[..done + 1] == before[..done] + [before[done]]
     done += 1
+  }
+
+  prove every copying in inner {
+    every binding: Binding {
+      if binding_of(copying).is_within(@function, binding) { has_binding(found, binding) }
+    }
+  } by {
+    rules.has_all_around(@function, found, binding_of(copying), binding)
   }
 
   found
 }
 
+fn add_new(edit found: List<Copying>, more: [Copying]) {
+  claim (old found).is_prefix_of(found)
+  claim every copying: Copying {
+    found.has(copying) == ((old found).has(copying) or more.has(copying))
+  }
+
+  for copying in more { _ = found.push_unique(copying) }
+}
+
 // The places where the variable that holds the original may have become a copy.
 fn Search.sources_of(self, inner: Copying) -> List<Copying> {
+  claim every copying in result { is_true_to(copying, @function) }
+  claim every binding: Binding {
+    has_binding(result, binding) == binding_of(inner).is_taken_from(@function, binding)
+  }
+
   link = inner.origin.taken_from else return []
   outer = @function.variables[link.variable]
   if is_shared(link.path) or not outer.may_be_copy() { return [] }
@@ -129,8 +206,19 @@ type Reached = Map<Size, List<Write>>
 // The lost writes to one variable, and the copies that they land on.
 type Losses { writes: List<LostWrite> = [], copyings: List<Copying> = [], reached: Reached = Map() }
 
+spec fn Losses.has_each_key(self) -> Bool {
+  every node: Size {
+    @reached.has(node) == any copying in @copyings { copying.node == node }
+  }
+}
+
 fn Losses.add(edit self, take write: LostWrite, before: [Copying]) {
-  claim @writes == old @writes + [old write]
+  proved require @has_each_key()
+
+  claim @writes == old @writes + [old write] and @has_each_key()
+  claim (old @copyings).is_prefix_of(@copyings)
+  claim every copying in @copyings { (old @copyings).has(copying) or before.has(copying) }
+  claim every copying in before { @reached.has(copying.node) }
 
   for copying in before {
     if not @reached.has(copying.node) { @copyings.push(copying) }
@@ -146,12 +234,15 @@ fn Search.losses_of(self, number: Size) -> Losses {
     @subject(@function.variables[number]),
     @function.variables[number].events,
   )
+  claim rules.are_copyings_for(result.copyings, result.writes, @function, number)
 
   variable = @function.variables[number]
   history = @history_of(variable)
   var losses = Losses {}
   for at, event in variable.events {
     invariant rules.are_writes_of(losses.writes, @subject(variable), variable.events[..at])
+    invariant rules.are_copyings_for(losses.copyings, losses.writes, @function, number)
+    invariant losses.has_each_key()
 
     target = @lost_target(variable, history, event) else continue
     before = @copyings_before(number, history, event.node)
@@ -191,6 +282,16 @@ fn Search.reached_by_all(self, inner: [Copying], own: Reached) -> Reached {
 }
 
 fn judge_repairs(judge: Judge, edit report: List<Copying>, reached: Reached) {
+  claim report.size == (old report).size
+  claim every at, copying in report {
+    copying == Copying {
+      ..(old report)[at],
+      is_store_safe: copying.is_store_safe,
+      is_index_safe: copying.is_index_safe,
+      is_redeclared: copying.is_redeclared,
+    }
+  }
+
   renaming = Renaming(report)
   for edit copying in report {
     if copying.repair() is :store_back {

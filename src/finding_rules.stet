@@ -1,13 +1,17 @@
 // What a finding has to say. Only claims use this, and finder.stet is proved to agree.
 import ./callees { Effects }
-import ./facts { Event, Function }
+import ./facts { Event, Function, Origin, Position }
+import ./field_path { is_shared }
 import ./finder { Finding, LostWrite }
+import ./repairs { Copying }
 import ./write_rules { Subject }
 
+spec fn is_at(at: Position, function: Function, event: Event) -> Bool {
+  at.file == function.at.file and at.line == event.line and at.column == event.column
+}
+
 pub spec fn is_about(write: LostWrite, function: Function, event: Event) -> Bool {
-  write.at.file == function.at.file
-    and write.at.line == event.line
-    and write.at.column == event.column
+  is_at(write.at, function, event)
     and write.site.node == event.node
     and event.statement == write.site.statement
     and (event.action is not :access(_, target) or write.target == target)
@@ -27,6 +31,128 @@ pub spec fn are_writes_of(writes: [LostWrite], subject: Subject, events: [Event]
     }
 }
 
+// A node that makes the variable with this number a copy of an original.
+pub spec data Binding { number: Size, node: Size, origin: Origin }
+
+pub spec fn binding_of(copying: Copying) -> Binding {
+  Binding { number: copying.number, node: copying.node, origin: copying.origin }
+}
+
+spec fn Binding.is_made_by(self, event: Event) -> Bool {
+  event.node == @node and event.action is :bind(some(origin)) and origin == @origin
+}
+
+// Whether the variable with that number may still be this copy at a node.
+pub spec fn Binding.reaches(self, function: Function, number: Size, node: Size) -> Bool {
+  @number == number
+    and number < function.variables.size
+    and any event in function.variables[number].events { @is_made_by(event) }
+    and write_rules.leads(function, function.variables[number], @node, node)
+}
+
+// Whether the original of this copy is a part of that one, and not just reached through it.
+pub spec fn Binding.is_taken_from(self, function: Function, outer: Binding) -> Bool {
+  opaque
+  @origin.taken_from is some(link)
+    and not is_shared(link.path)
+    and outer.reaches(function, link.variable, link.node)
+}
+
+pub spec data Chain { bindings: List<Binding> }
+
+pub spec fn Chain.joins(self, function: Function, inner: Binding, outer: Binding) -> Bool {
+  @bindings.size > 0
+    and @bindings[0] == inner
+    and @bindings[@bindings.size - 1] == outer
+    and every at in 1..@bindings.size { @bindings[at - 1].is_taken_from(function, @bindings[at]) }
+}
+
+// Whether this copy is that one, or is taken from it through any number of others.
+pub spec fn Binding.is_within(self, function: Function, outer: Binding) -> Bool {
+  opaque
+  any chain: Chain { chain.joins(function, self, outer) }
+}
+
+// Whether the copying names a copy that the function makes, and says where.
+pub spec fn is_true_to(copying: Copying, function: Function) -> Bool {
+  opaque
+  copying.number < function.variables.size
+    and copying.function == function.at
+    and copying.variable == function.variables[copying.number].name
+    and any event in function.variables[copying.number].events {
+      binding_of(copying).is_made_by(event) and is_at(copying.at, function, event)
+    }
+}
+
+pub spec fn has_binding(copyings: [Copying], binding: Binding) -> Bool {
+  any copying in copyings { binding_of(copying) == binding }
+}
+
+// Whether these are the copies of a variable that the writes may land on.
+pub spec fn are_copyings_for(
+  copyings: [Copying],
+  writes: [LostWrite],
+  function: Function,
+  number: Size,
+) -> Bool {
+  every copying in copyings {
+    is_true_to(copying, function) and any write in writes {
+      binding_of(copying).reaches(function, number, write.site.node)
+    }
+  }
+    and every write in writes {
+      every binding: Binding {
+        if binding.reaches(function, number, write.site.node) {
+          any copying in copyings { copying.node == binding.node }
+        }
+      }
+    }
+}
+
+// Whether the report has each copy that one of `inner` is within, and no other.
+pub spec fn has_outer_copyings(report: [Copying], inner: [Copying], function: Function) -> Bool {
+  every binding: Binding {
+    has_binding(report, binding)
+      == any copying in inner { binding_of(copying).is_within(function, binding) }
+  }
+}
+
+pub proof fn is_within_itself(function: Function, binding: Binding) {
+  claim binding.is_within(function, binding)
+
+  prove Chain { bindings: [binding] }.joins(function, binding, binding)
+}
+
+pub proof fn is_within_next(function: Function, inner: Binding, middle: Binding, outer: Binding) {
+  require inner.is_within(function, middle), middle.is_taken_from(function, outer)
+
+  claim inner.is_within(function, outer)
+
+  prove every chain: Chain {
+    if chain.joins(function, inner, middle) { inner.is_within(function, outer) }
+  } by {
+    prove Chain { bindings: chain.bindings + [outer] }.joins(function, inner, outer)
+  }
+}
+
+// A list that has what each of its copies is taken from has all that they're within.
+pub proof fn has_all_around(function: Function, found: [Copying], inner: Binding, outer: Binding) {
+  require has_binding(found, inner), inner.is_within(function, outer)
+  require every copying in found {
+    every next: Binding {
+      if binding_of(copying).is_taken_from(function, next) { has_binding(found, next) }
+    }
+  }
+
+  claim has_binding(found, outer)
+
+  prove every chain: Chain {
+    if chain.joins(function, inner, outer) { has_binding(found, outer) }
+  } by {
+    prove every at in 0..chain.bindings.size { has_binding(found, chain.bindings[at]) }
+  }
+}
+
 // Whether this is the finding for the function's variable with that number.
 pub spec fn is_finding(
   finding: Finding,
@@ -35,13 +161,15 @@ pub spec fn is_finding(
   number: Size,
 ) -> Bool {
   opaque
-  number < function.variables.size
-    and finding.writes.size > 0
-    and are_writes_of(
-      finding.writes,
-      Subject { function, variable: function.variables[number], effects },
-      function.variables[number].events,
-    )
+  if number >= function.variables.size { return false }
+  variable = function.variables[number]
+  report = finding.copyings + finding.outer_copyings
+
+  finding.writes.size > 0
+    and are_writes_of(finding.writes, Subject { function, variable, effects }, variable.events)
+    and are_copyings_for(finding.copyings, finding.writes, function, number)
+    and has_outer_copyings(report, finding.copyings, function)
+    and every copying in report { is_true_to(copying, function) }
 }
 
 pub spec fn needs_finding(function: Function, effects: Effects, number: Size) -> Bool {
