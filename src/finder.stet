@@ -6,6 +6,7 @@ import ./field_path { is_shared, spell }
 import ./finding_rules as rules { Binding, has_binding, is_true_to, binding_of }
 import ./history { Flow, History }
 import ./repairs { Copying }
+import ./store_rules
 import ./stores { Judge, Renaming, Write }
 import ./write_rules { Subject, is_copy_at }
 
@@ -65,6 +66,14 @@ fn Search.lost_target(self, variable: Variable, history: History, event: Event) 
       targets = Set.of(lost.map(access => spell(variable.name, access.path))).keys()
       "{targets.join(", ")} in the call to {call.text}"
     }
+  }
+}
+
+// Whether the variable with this number may still be, at node `at`, a copy that's made at `made`.
+spec fn Search.is_copy_at(self, number: Size, made: Size, at: Size) -> Bool {
+  opaque
+  any binding: Binding {
+    binding.node == made and binding.reaches(@function, number, at)
   }
 }
 
@@ -203,6 +212,14 @@ fn Search.sources_of(self, inner: Copying) -> List<Copying> {
 // The reported writes that each copying reaches, by its node.
 type Reached = Map<Size, List<Write>>
 
+spec fn lists(reached: Reached, node: Size, write: Write) -> Bool {
+  reached.get(node) is some(writes) and writes.has(write)
+}
+
+spec fn has_site(writes: [LostWrite], site: Write) -> Bool {
+  any write in writes { write.site == site }
+}
+
 // The lost writes to one variable, and the copies that they land on.
 type Losses { writes: List<LostWrite> = [], copyings: List<Copying> = [], reached: Reached = Map() }
 
@@ -219,6 +236,11 @@ fn Losses.add(edit self, take write: LostWrite, before: [Copying]) {
   claim (old @copyings).is_prefix_of(@copyings)
   claim every copying in @copyings { (old @copyings).has(copying) or before.has(copying) }
   claim every copying in before { @reached.has(copying.node) }
+  claim every node: Size, site: Write {
+    lists(@reached, node, site)
+      == (lists(old @reached, node, site)
+        or site == (old write).site and any copying in before { copying.node == node })
+  }
 
   for copying in before {
     if not @reached.has(copying.node) { @copyings.push(copying) }
@@ -228,13 +250,24 @@ fn Losses.add(edit self, take write: LostWrite, before: [Copying]) {
   @writes.push(write)
 }
 
-fn Search.losses_of(self, number: Size) -> Losses {
+spec fn Search.lists_writes_in_order(self, losses: Losses, number: Size) -> Bool {
+  every node: Size, site: Write {
+    lists(losses.reached, node, site)
+      == (has_site(losses.writes, site) and @is_copy_at(number, node, site.node))
+  }
+    and every write in losses.writes {
+      any node: Size { @is_copy_at(number, node, write.site.node) }
+    }
+}
+
+fn Search.losses_in_order(self, number: Size) -> Losses {
   claim rules.are_writes_of(
     result.writes,
     @subject(@function.variables[number]),
     @function.variables[number].events,
   )
   claim rules.are_copyings_for(result.copyings, result.writes, @function, number)
+  claim result.has_each_key() and @lists_writes_in_order(result, number)
 
   variable = @function.variables[number]
   history = @history_of(variable)
@@ -242,13 +275,19 @@ fn Search.losses_of(self, number: Size) -> Losses {
   for at, event in variable.events {
     invariant rules.are_writes_of(losses.writes, @subject(variable), variable.events[..at])
     invariant rules.are_copyings_for(losses.copyings, losses.writes, @function, number)
-    invariant losses.has_each_key()
+    invariant losses.has_each_key() and @lists_writes_in_order(losses, number)
 
     target = @lost_target(variable, history, event) else continue
     before = @copyings_before(number, history, event.node)
     if before.is_empty() { continue }  // A fresh value has no original that was meant.
     statement = event.statement else panic("a write is in a statement")
     site = Write { node: event.node, statement }
+    prove every copying in before { binding_of(copying).reaches(@function, number, event.node) }
+    prove every node: Size {
+      @is_copy_at(number, node, event.node) == any copying in before { copying.node == node }
+    }
+
+    prove @is_copy_at(number, before[0].node, event.node)
     losses.add(LostWrite { at: @position_of(event), target, site }, before)
   }
 
@@ -259,29 +298,126 @@ fn Search.losses_of(self, number: Size) -> Losses {
 
 // Adds the writes that a copy only reaches because a closure runs out of order.
 fn Search.add_overtaken(self, edit reached: Reached, writes: [LostWrite], declared: Size) {
-  for write in writes {
+  claim every node: Size { reached.has(node) == (old reached).has(node) }
+  claim every node: Size, site: Write {
+    lists(reached, node, site)
+      == (lists(old reached, node, site)
+        or reached.has(node)
+          and has_site(writes, site)
+          and rules.may_overtake(@function, declared, node, site))
+  }
+
+  for at, write in writes {
+    invariant every node: Size { reached.has(node) == (old reached).has(node) }
+    invariant every node: Size, site: Write {
+      lists(reached, node, site)
+        == (lists(old reached, node, site)
+          or reached.has(node)
+            and has_site(writes[..at], site)
+            and rules.may_overtake(@function, declared, node, site))
+    }
+
     last = write.site.statement.last_node
     overtakes = closures.out_of_order(@function.closures, @flow, declared, last, [declared])
-    for node, edit found in reached {
-      if overtakes[node] { _ = found.push_unique(write.site) }
+    add_to_marked(edit reached, overtakes, write.site)
+  }
+}
+
+fn add_to_marked(edit reached: Reached, marks: [Bool], write: Write) {
+  claim every node: Size { reached.has(node) == (old reached).has(node) }
+  claim every node, _ in reached { node < marks.size }
+  claim every node: Size, site: Write {
+    lists(reached, node, site)
+      == (lists(old reached, node, site) or site == write and reached.has(node) and marks[node])
+  }
+
+  for node, edit found in reached {
+    if marks[node] { _ = found.push_unique(write) }
+  }
+}
+
+fn Search.losses_of(self, number: Size) -> Losses {
+  claim rules.are_writes_of(
+    result.writes,
+    @subject(@function.variables[number]),
+    @function.variables[number].events,
+  )
+  claim rules.are_copyings_for(result.copyings, result.writes, @function, number)
+  claim every copying in result.copyings {
+    every site: Write {
+      lists(result.reached, copying.node, site)
+        == (has_site(result.writes, site) and rules.lands_on(@function, number, copying.node, site))
     }
   }
+
+  var losses = @losses_in_order(number)
+  variable = @function.variables[number]
+  prove every copying in losses.copyings {
+    every at: Size {
+      @is_copy_at(number, copying.node, at)
+        == write_rules.leads(@function, variable, copying.node, at)
+    }
+  } by {
+    prove binding_of(copying).reaches(@function, number, at)
+      == write_rules.leads(@function, variable, copying.node, at)
+  }
+
+  // A lone copy reaches all of the writes already.
+  if losses.copyings.size > 1 {
+    @add_overtaken(edit losses.reached, losses.writes, variable.events[0].node)
+  } else {
+    prove every write in losses.writes {
+      any node: Size { lists(losses.reached, node, write.site) }
+    }
+
+    prove every write in losses.writes {
+      every copying in losses.copyings { lists(losses.reached, copying.node, write.site) }
+    }
+  }
+
+  losses
 }
 
 // An outer copy reaches the writes that the copies taken from it do. It may have lost writes of its
 // own too, if the variable is later given a copy of itself, as by `u := t; t = u`.
 fn Search.reached_by_all(self, inner: [Copying], own: Reached) -> Reached {
-  var reached = Map<Size, List<Write>>()
-  for copying in inner {
-    for outer in @with_outer_copyings([copying]) {
-      reached.get_or_insert(outer.node, []).extend(own[copying.node])
+  claim every node: Size, site: Write {
+    lists(result, node, site) == any copying in inner {
+      lists(own, copying.node, site) and binding_of(copying).is_within_node(@function, node)
     }
+  }
+
+  var reached = Map<Size, List<Write>>()
+  for at, copying in inner {
+    invariant every node: Size, site: Write {
+      lists(reached, node, site) == any done in inner[..at] {
+        lists(own, done.node, site) and binding_of(done).is_within_node(@function, node)
+      }
+    }
+
+    around = @with_outer_copyings([copying])
+    prove every node: Size {
+      binding_of(copying).is_within_node(@function, node)
+        == any outer in around { outer.node == node }
+    }
+
+    add_to_each(edit reached, around, own[copying.node])
   }
 
   reached
 }
 
-fn judge_repairs(judge: Judge, edit report: List<Copying>, reached: Reached) {
+fn add_to_each(edit reached: Reached, copyings: [Copying], writes: [Write]) {
+  claim every node: Size, site: Write {
+    lists(reached, node, site)
+      == (lists(old reached, node, site)
+        or writes.has(site) and any copying in copyings { copying.node == node })
+  }
+
+  for copying in copyings { reached.get_or_insert(copying.node, []).extend(writes) }
+}
+
+fn judge_repairs(judge: Judge, edit report: List<Copying>, reached: Reached, renaming: Renaming) {
   claim report.size == (old report).size
   claim every at, copying in report {
     copying == Copying {
@@ -292,7 +428,19 @@ fn judge_repairs(judge: Judge, edit report: List<Copying>, reached: Reached) {
     }
   }
 
-  renaming = Renaming(report)
+  claim every copying in report {
+    if copying.repair() is :store_back {
+      copying.is_store_safe
+        == (copying.origin.is_repeatable
+          and copying.origin.destination is some(store)
+          and every site: Write {
+            if lists(reached, copying.node, site) {
+              store_rules.is_safe_after(judge.function, store, copying.node, site, renaming)
+            }
+          })
+    }
+  }
+
   for edit copying in report {
     if copying.repair() is :store_back {
       copying.is_store_safe = judge.is_safe(copying, reached[copying.node], renaming)
@@ -306,6 +454,8 @@ fn judge_repairs(judge: Judge, edit report: List<Copying>, reached: Reached) {
 }
 
 fn Search.finding_for(self, judge: Judge, number: Size) -> Finding? {
+  proved require judge.function == @function
+
   claim (result is not none) == rules.needs_finding(@function, @effects, number)
   claim if result is some(finding) { rules.is_finding(finding, @function, @effects, number) }
 
@@ -314,13 +464,28 @@ fn Search.finding_for(self, judge: Judge, number: Size) -> Finding? {
 
   var losses = @losses_of(number)
   if losses.writes.is_empty() { return none }
-  if losses.copyings.size > 1 {
-    @add_overtaken(edit losses.reached, losses.writes, variable.events[0].node)
+
+  reached = @reached_by_all(losses.copyings, losses.reached)
+  spec inner = losses.copyings.map(copying => binding_of(copying))
+  prove every node: Size, site: Write {
+    lists(reached, node, site)
+      == (has_site(losses.writes, site) and rules.is_reached(@function, number, inner, node, site))
   }
 
   var report = @with_outer_copyings(losses.copyings)
-  judge_repairs(judge, edit report, @reached_by_all(losses.copyings, losses.reached))
+  renaming = Renaming(report)
+  judge_repairs(judge, edit report, reached, renaming)
+  prove store_rules.is_renaming_of(renaming, report)
+  spec whole = report
   outer_copyings = report.split_off(losses.copyings.size)
+  prove report + outer_copyings == whole
+  prove report.map(copying => binding_of(copying)) == inner
+  prove rules.has_right_stores(
+    Finding { writes: losses.writes, copyings: report, outer_copyings },
+    @function,
+    number,
+    renaming,
+  )
   Finding { writes: take losses.writes, copyings: report, outer_copyings }
 }
 

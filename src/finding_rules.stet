@@ -1,9 +1,12 @@
 // What a finding has to say. Only claims use this, and finder.stet is proved to agree.
 import ./callees { Effects }
+import ./closures { Order }
 import ./facts { Event, Function, Origin, Position }
 import ./field_path { is_shared }
 import ./finder { Finding, LostWrite }
 import ./repairs { Copying }
+import ./store_rules
+import ./stores { Renaming, Write }
 import ./write_rules { Subject }
 
 spec fn is_at(at: Position, function: Function, event: Event) -> Bool {
@@ -153,6 +156,66 @@ pub proof fn has_all_around(function: Function, found: [Copying], inner: Binding
   }
 }
 
+// Whether a closure may let `node` run before a write, once its variable has been declared.
+pub spec fn may_overtake(function: Function, declared: Size, node: Size, write: Write) -> Bool {
+  opaque
+  Order {
+    closures: function.closures,
+    next: function.next,
+    first: declared,
+    last: write.statement.last_node,
+    declarations: [declared],
+  }.may_put_between(node)
+}
+
+// Whether the copy that's made at `node` may be the one that a write to its own variable lands on.
+pub spec fn lands_on(function: Function, number: Size, node: Size, write: Write) -> Bool {
+  if number >= function.variables.size { return false }
+  variable = function.variables[number]
+  write_rules.leads(function, variable, node, write.node)
+    or variable.events.first() is some(first) and may_overtake(function, first.node, node, write)
+}
+
+pub spec fn Binding.is_within_node(self, function: Function, node: Size) -> Bool {
+  any outer: Binding { outer.node == node and @is_within(function, outer) }
+}
+
+// Whether the write may land on the copy that's made at `node`, or on one of `inner` within it.
+pub spec fn is_reached(
+  function: Function,
+  number: Size,
+  inner: [Binding],
+  node: Size,
+  write: Write,
+) -> Bool {
+  any binding in inner {
+    lands_on(function, number, binding.node, write) and binding.is_within_node(function, node)
+  }
+}
+
+// Whether the stores that are spelled out are just those that are safe after every one of the
+// finding's writes that their copies reach.
+pub spec fn has_right_stores(
+  finding: Finding,
+  function: Function,
+  number: Size,
+  renaming: Renaming,
+) -> Bool {
+  inner = finding.copyings.map(copying => binding_of(copying))
+  every copying in finding.copyings + finding.outer_copyings {
+    if copying.repair() is :store_back {
+      copying.is_store_safe
+        == (copying.origin.is_repeatable
+          and copying.origin.destination is some(store)
+          and every write in finding.writes {
+            if is_reached(function, number, inner, copying.node, write.site) {
+              store_rules.is_safe_after(function, store, copying.node, write.site, renaming)
+            }
+          })
+    }
+  }
+}
+
 // Whether this is the finding for the function's variable with that number.
 pub spec fn is_finding(
   finding: Finding,
@@ -170,6 +233,10 @@ pub spec fn is_finding(
     and are_copyings_for(finding.copyings, finding.writes, function, number)
     and has_outer_copyings(report, finding.copyings, function)
     and every copying in report { is_true_to(copying, function) }
+    and any renaming: Renaming {
+      store_rules.is_renaming_of(renaming, report)
+        and has_right_stores(finding, function, number, renaming)
+    }
 }
 
 pub spec fn needs_finding(function: Function, effects: Effects, number: Size) -> Bool {
