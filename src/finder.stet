@@ -20,8 +20,10 @@ pub data Finding {
   outer_copyings: List<Copying>,  // the same for its originals, if they're in copies too
 }
 
+pub fn Finding.all_copyings(self) -> List<Copying> { @copyings + @outer_copyings }
+
 pub fn Finding.suggests_pointer_receiver(self) -> Bool {
-  (@copyings + @outer_copyings).any(copying => copying.repair() is :pointer_receiver)
+  @all_copyings().any(copying => copying.repair() is :pointer_receiver)
 }
 
 // The work on one function.

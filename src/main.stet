@@ -43,6 +43,24 @@ fn module_cache() -> Text? {
 }
 
 fn run(options: Options) -> u8 {
+  // All that it prints is the survey's report.
+  claim before io.write_stdout(text) {
+    any survey.run returned found {
+      any disk.real_path returned working_folder {
+        text == report.printable(Report { working_folder }.lines(found)).bytes
+      }
+    }
+  }
+
+  claim io.write_stdout.calls.size <= 1
+  claim never uses Stdout except [io.write_stdout]
+
+  // Unless it exits with 2, it has printed that, and the exit code is the survey's.
+  claim if succeeds and result != 2 {
+    io.write_stdout returned _
+      and any survey.run returned found { result == report.exit_code(found) }
+  }
+
   working_folder = disk.real_path(".")
   library = standard_library(working_folder)
     else return io.report(2, "lostwrite: can't find Go's standard library, so set GOROOT")
@@ -53,7 +71,7 @@ fn run(options: Options) -> u8 {
     survey.run(Installation { standard_library: library, module_cache: module_cache() }, operands)
 
   words = Report { working_folder }
-  io.write_stdout(words.findings(found)) catch e {
+  io.write_stdout(report.printable(words.lines(found))) catch e {
     return io.report(2, "lostwrite: output was lost: {e}")
   }
 

@@ -72,6 +72,16 @@ test "a path with nothing to check isn't called clean" with scenarios {
   })
 }
 
+test "findings are in order of position, with a blank line between them" with scenarios {
+  with_files(
+    [("b/truck.go", truck), ("b/drive.go", drive), ("a/truck.go", truck), ("a/drive.go", drive)],
+    () => {
+      stdout = "{drive_report.replace("sim/", "a/")}\n{drive_report.replace("sim/", "b/")}"
+      expect run_command("b a") == CommandResult { exit_code: 1, stdout }
+    },
+  )
+}
+
 test "without Go's source, it says what to set" with scenarios {
   with_files([("truck.go", truck)], settings: ["PATH=/go/bin", "GOROOT=/nowhere"], scene: () => {
     stderr = "lostwrite: can't find Go's standard library, so set GOROOT\n"

@@ -152,6 +152,14 @@ fn Copying.reminder(self, added: NewUses) -> Text {
 }
 
 pub fn Copying.advice(self, added: NewUses) -> Text {
+  claim if @repair() is :store_back {
+    if @is_store_safe {
+      result.ends_with("store it back after the change: {@origin.original} = {@variable}")
+    } else {
+      result == "store {@variable} back where it came from, after the change"
+    }
+  }
+
   original = @origin.original
   pointer = "*{@type_name}"
   match @repair() {

@@ -3,7 +3,7 @@ import ./samples
 // The advice for the only finding in some declarations, with that for outer copies after it.
 fn advice_for_code(code: Str) -> List<Text> {
   [finding] = samples.findings_of("package fleet\n{code}") else panic("expected one finding")
-  report = finding.copyings + finding.outer_copyings
+  report = finding.all_copyings()
   report.map(copying => copying.advice(NewUses(report)))
 }
 

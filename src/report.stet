@@ -2,7 +2,7 @@
 import printf
 import ./breakage
 import ./facts { Position, Reliance }
-import ./finder { Finding }
+import ./finder { Finding, LostWrite }
 import ./folders
 import ./loader { Trouble }
 import ./repairs { Copying, NewUses }
@@ -25,34 +25,93 @@ fn Report.breakage_lines(self, copying: Copying, reliances: [Reliance]) -> List<
   ["  that would break:"] + broken.map(each => "    {@place(each.at)}: {breakage.describe(each)}")
 }
 
-fn Report.finding_lines(self, finding: Finding, reliances: [Reliance]) -> List<Text> {
-  var lines = finding.writes.map(write => "{@place(write.at)}: lost write to {write.target}")
-  added = NewUses(finding.copyings + finding.outer_copyings)
-  for copying in finding.copyings {
-    lines.push("  {@place(copying.at)}: {copying.variable} is a copy of {copying.original()}")
-    lines.push("  repair: {copying.advice(added)}")
-    lines.append(@breakage_lines(copying, reliances))
+fn Report.write_line(self, write: LostWrite) -> Text {
+  "{@place(write.at)}: lost write to {write.target}"
+}
+
+// The lines that say where a copy was made, and how to repair it.
+fn Report.copying_lines(
+  self,
+  copying: Copying,
+  is_outer: Bool,
+  added: NewUses,
+  reliances: [Reliance],
+) -> List<Text> {
+  claim every line in result { line.starts_with("  ") }
+  claim result.size >= 2 and result[1].ends_with(copying.advice(added))
+
+  Copying { at, variable, .. } = copying
+  lines: List<Text> = if is_outer {
+    [
+      "  {@place(at)}: {variable} is itself a copy of {copying.original()}",
+      "  so unless {variable} is returned or stored back, also {copying.advice(added)}",
+    ]
+  } else {
+    [
+      "  {@place(at)}: {variable} is a copy of {copying.original()}",
+      "  repair: {copying.advice(added)}",
+    ]
   }
 
-  for outer in finding.outer_copyings {
-    lines.push("  {@place(outer.at)}: {outer.variable} is itself a copy of {outer.original()}")
-    lines.push(
-      "  so unless {outer.variable} is returned or stored back, also {outer.advice(added)}"
-    )
-    lines.append(@breakage_lines(outer, reliances))
+  lines + @breakage_lines(copying, reliances)
+}
+
+fn Report.finding_lines(self, finding: Finding, reliances: [Reliance]) -> List<Text> {
+  claim every write in finding.writes { result.has(@write_line(write)) }
+  claim every line in result {
+    line.starts_with("  ") or any write in finding.writes { line == @write_line(write) }
+  }
+
+  claim every copying in finding.all_copyings() {
+    any line in result {
+      line.ends_with(copying.advice(NewUses(finding.all_copyings())))
+    }
+  }
+
+  report = finding.all_copyings()
+  added = NewUses(report)
+  var lines = finding.writes.map(write => @write_line(write))
+  for at, copying in report {
+    lines.append(@copying_lines(copying, at >= finding.copyings.size, added, reliances))
+  }
+
+  lines
+}
+
+pub fn Report.lines(self, survey: Survey) -> List<Text> {
+  // Each lost write has its line, and every other line is blank or indented.
+  claim every finding in survey.findings {
+    every write in finding.writes { result.has(@write_line(write)) }
+  }
+
+  claim every line in result {
+    line.is_empty() or line.starts_with("  ") or any finding in survey.findings {
+      any write in finding.writes { line == @write_line(write) }
+    }
+  }
+
+  // Each copy has its advice.
+  claim every finding in survey.findings {
+    every copying in finding.all_copyings() {
+      any line in result {
+        line.ends_with(copying.advice(NewUses(finding.all_copyings())))
+      }
+    }
+  }
+
+  reliances = survey.reliances.keys()
+  var lines = List<Text>()
+  for at, finding in survey.findings {
+    if at > 0 { lines.push("") }
+    lines.append(@finding_lines(finding, reliances))
   }
 
   lines
 }
 
 // The lines quote other people's code and file names, which mustn't control the terminal.
-fn printable(lines: [Text]) -> Text {
+pub fn printable(lines: [Text]) -> Text {
   lines.map(line => "{printf.replace_control_chars(line)}\n").join("")
-}
-
-pub fn Report.findings(self, survey: Survey) -> Text {
-  reliances = survey.reliances.keys()
-  survey.findings.map(finding => printable(@finding_lines(finding, reliances))).join("\n")
 }
 
 pub fn Report.trouble(self, trouble: Trouble) -> Text {

@@ -15,7 +15,7 @@ const declarations = """
 // The stores in the reports on a function's body, with `?` for each that isn't spelled out.
 fn stores_in(body: Str) -> Text {
   findings = samples.findings_of("{declarations} \{ {body}; return }")
-  copyings = findings.flat_map(finding => finding.copyings + finding.outer_copyings)
+  copyings = findings.flat_map(finding => finding.all_copyings())
   copyings
     .filter(copying => copying.repair() is :store_back)
     .map(copying => "{copying.advice(NewUses([])).cut_text("after the change: ").1 else "?"}")

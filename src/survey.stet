@@ -59,8 +59,20 @@ fn Survey.load_all(edit self, edit loader: Loader) {
   }
 }
 
+// Whether the survey has every finding that the finder has given, and no other.
+spec fn has_what_was_found(survey: Survey) -> Bool {
+  every finder.findings_in returned found {
+    every finding in found { survey.findings.has(finding) }
+  }
+    and every finding in survey.findings {
+      any finder.findings_in returned found { found.has(finding) }
+    }
+}
+
 // Returns the files that this system's build uses.
 fn Survey.search(edit self, batch: Batch) -> List<Text> {
+  claim any finder.findings_in(_, files) returned _ { files == batch.requested }
+
   var loader = Loader(batch.workspace, batch.packages)
   for folder, _ in batch.packages { loader.load(folder) }
   findings = finder.findings_in(loader.functions, batch.requested)
@@ -77,6 +89,8 @@ fn Survey.search(edit self, batch: Batch) -> List<Text> {
 }
 
 pub fn run(go: Installation, operands: [Text]) -> Survey {
+  claim has_what_was_found(result)
+
   var survey = Survey {}, named = Map<Text, List<Text>>()
   for operand in operands {
     files = survey.files_named(operand) catch e {
