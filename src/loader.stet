@@ -21,6 +21,16 @@ pub type Loader {
   untested: Map<Text, List<Text>> = Map(),  // the imports of the tests that are still unchecked
 }
 
+// Whether these have each problem that Go's checker has found, in the calls that a claim is about.
+pub spec fn has_every_problem(troubles: [Trouble]) -> Bool {
+  every Checker.check returned found {
+    found.problem is not some(problem) or troubles.has(:invalid(problem))
+  }
+    and every Checker.check_tests returned found {
+      found.problem is not some(problem) or troubles.has(:invalid(problem))
+    }
+}
+
 // `wanted` gives the files in each folder that will be passed to `load`.
 pub fn Loader.new(take workspace: Workspace, take wanted: Map<Text, List<Text>>) -> Loader {
   Loader { workspace, checker: Checker.new(), wanted }
@@ -51,6 +61,8 @@ fn Loader.find(edit self, import_path: Str, importer: Location) -> Location? {
 
 // Returns the folder of each import that was found. The type checker reports the others.
 fn Loader.check_imports(edit self, import_paths: [Text], importer: Location) -> Map<Text, Text> {
+  claim (old @troubles).is_prefix_of(@troubles) and has_every_problem(@troubles)
+
   var found = Map<Text, Text>()
   for path in import_paths {
     imported = @find(path, importer) else continue
@@ -68,6 +80,8 @@ fn Loader.keep(edit self, take found: Facts) {
 }
 
 fn Loader.check(edit self, package: Location) {
+  claim (old @troubles).is_prefix_of(@troubles) and has_every_problem(@troubles)
+
   if @started.has(package.folder) { return }
   @started.add(package.folder)
 
@@ -90,6 +104,8 @@ fn Loader.check(edit self, package: Location) {
 
 // Checks one of the user's packages, with its tests.
 pub fn Loader.load(edit self, folder: Str) {
+  claim (old @troubles).is_prefix_of(@troubles) and has_every_problem(@troubles)
+
   package = @workspace.package_at(folder)
   @check(package)
   test_imports = @untested.swap_remove(folder) else return

@@ -61,6 +61,12 @@ fn run(options: Options) -> u8 {
       and any survey.run returned found { result == report.exit_code(found) }
   }
 
+  claim if succeeds and result == 2 {
+    standard_library returned none
+      or io.write_stdout failed _
+      or any survey.run returned found { found.troubles.size > 0 }
+  }
+
   working_folder = disk.real_path(".")
   library = standard_library(working_folder)
     else return io.report(2, "lostwrite: can't find Go's standard library, so set GOROOT")

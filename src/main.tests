@@ -185,6 +185,25 @@ test "a folder whose entries can't be looked up isn't called clean" with scenari
   })
 }
 
+test "a go.mod that can't be read is a trouble, and the rest is still checked" with scenarios {
+  with_files(
+    [
+      ("sim/truck.go", truck),
+      ("sim/drive.go", drive),
+      ("app/go.mod", "module app"),
+      ("app/a.go", truck),
+      ("app/go.work", "use .\nuse ./gone"),
+    ],
+    () => {
+      expect run_command("") == CommandResult {
+        exit_code: 2,
+        stdout: drive_report,
+        stderr: "lostwrite: /here/app/gone/go.mod: no such file or folder\n",
+      }
+    },
+  )
+}
+
 // Each Go file here has its report beside it.
 const stores = embed "../testdata/stores/"
 

@@ -3,7 +3,7 @@ import ./disk
 import ./facts { Reliance }
 import ./finder { Finding }
 import ./folders
-import ./loader { Loader, Trouble }
+import ./loader { Loader, Trouble, has_every_problem }
 import ./workspace { Installation, Workspace }
 
 pub data Survey {
@@ -23,6 +23,8 @@ fn Survey.add_trouble(edit self, take trouble: Trouble) { _ = @troubles.push_uni
 
 // The Go files in a folder and those below it.
 fn Survey.files_below(edit self, top: Str) -> List<Text> {
+  claim @findings == old @findings and (old @troubles).is_prefix_of(@troubles)
+
   var files = List<Text>()
   for folder in disk.folders_in(top, e => @add_trouble(:unreadable(e))) {
     files.append(disk.go_files(folder)) catch e { @add_trouble(:unreadable(e)) }
@@ -52,6 +54,9 @@ fn add_package(edit batches: List<Batch>, go: Installation, folder: Str, named: 
 
 // Loads every package of the workspace's modules, whether or not it was asked for.
 fn Survey.load_all(edit self, edit loader: Loader) {
+  claim @findings == old @findings and (old @troubles).is_prefix_of(@troubles)
+  claim (old loader.troubles).is_prefix_of(loader.troubles) and has_every_problem(loader.troubles)
+
   for module in copy loader.workspace.modules {
     for folder in Set.of(@files_below(module.folder).map(file => folders.parent(file))) {
       if disk.module_of(folder) == module.folder { loader.load(folder) }
@@ -72,6 +77,8 @@ spec fn has_what_was_found(survey: Survey) -> Bool {
 // Returns the files that this system's build uses.
 fn Survey.search(edit self, batch: Batch) -> List<Text> {
   claim any finder.findings_in(_, files) returned _ { files == batch.requested }
+  claim every finder.findings_in returned found { @findings == old @findings + found }
+  claim (old @troubles).is_prefix_of(@troubles) and has_every_problem(@troubles)
 
   var loader = Loader(batch.workspace, batch.packages)
   for folder, _ in batch.packages { loader.load(folder) }
@@ -84,12 +91,22 @@ fn Survey.search(edit self, batch: Batch) -> List<Text> {
 
   @findings.append(findings)
   @reliances.extend(loader.reliances)
-  for trouble in loader.troubles { @add_trouble(trouble) }
+  prove has_every_problem(loader.troubles)
+  for at, trouble in loader.troubles {
+    invariant (old @troubles).is_prefix_of(@troubles)
+    invariant every done in loader.troubles[..at] { @troubles.has(done) }
+
+    @add_trouble(trouble)
+  }
+
   loader.files
 }
 
 pub fn run(go: Installation, operands: [Text]) -> Survey {
-  claim has_what_was_found(result)
+  claim has_what_was_found(result) and has_every_problem(result.troubles)
+
+  // It's never clean for want of looking.
+  claim if operands.size > 0 and result.troubles.is_empty() { finder.findings_in called }
 
   var survey = Survey {}, named = Map<Text, List<Text>>()
   for operand in operands {
@@ -107,7 +124,16 @@ pub fn run(go: Installation, operands: [Text]) -> Survey {
     add_package(edit batches, go, folder, files) catch e { survey.add_trouble(:unreadable(e)) }
   }
 
-  for batch in batches { built.extend(survey.search(batch)) }
+  prove if operands.size > 0 { named.size > 0 or survey.troubles.size > 0 }
+  spec had_trouble = survey.troubles.size > 0
+  for batch in batches {
+    invariant has_what_was_found(survey) and has_every_problem(survey.troubles)
+    invariant built.is_empty() or finder.findings_in called
+    invariant if had_trouble { survey.troubles.size > 0 }
+
+    built.extend(survey.search(batch))
+  }
+
   for operand, files in named {
     if not files.any(file => built.has(file)) { survey.add_trouble(:nothing_checked(operand)) }
   }
