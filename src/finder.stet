@@ -443,6 +443,8 @@ fn judge_repairs(judge: Judge, edit report: List<Copying>, reached: Reached, ren
     }
   }
 
+  claim every copying in report { rules.has_right_loop(copying, judge.function) }
+
   for edit copying in report {
     if copying.repair() is :store_back {
       copying.is_store_safe = judge.is_safe(copying, reached[copying.node], renaming)

@@ -216,6 +216,13 @@ pub spec fn has_right_stores(
   }
 }
 
+// Whether a loop's repair spells its collection again just if that's safe.
+pub spec fn has_right_loop(copying: Copying, function: Function) -> Bool {
+  copying.repair() is not :take_address
+    or copying.origin.range is none
+    or copying.is_index_safe == store_rules.may_index(function, copying)
+}
+
 // Whether this is the finding for the function's variable with that number.
 pub spec fn is_finding(
   finding: Finding,
@@ -232,7 +239,9 @@ pub spec fn is_finding(
     and are_writes_of(finding.writes, Subject { function, variable, effects }, variable.events)
     and are_copyings_for(finding.copyings, finding.writes, function, number)
     and has_outer_copyings(report, finding.copyings, function)
-    and every copying in report { is_true_to(copying, function) }
+    and every copying in report {
+      is_true_to(copying, function) and has_right_loop(copying, function)
+    }
     and any renaming: Renaming {
       store_rules.is_renaming_of(renaming, report)
         and has_right_stores(finding, function, number, renaming)

@@ -1,7 +1,7 @@
 // When a store is safe, as NOTES.md has it. Only claims use this, and stores.stet is proved to
 // agree.
 import ./closures { Order }
-import ./facts { Destination, Function, Mutation, Name, Place, Span }
+import ./facts { Destination, Function, Mutation, Name, Place, Span, Statement }
 import ./field_path { is_shared, overlap }
 import ./repairs { Copying }
 import ./stores { Renaming, Write }
@@ -160,4 +160,26 @@ pub spec fn is_safe_after(
     and (store.place is not some(original)
       or is_same_original(function, original, store.picked_at, write))
     and every index in store.indexes { is_same_index(function, index, store.picked_at, write) }
+}
+
+// Whether each round of a loop, which makes its copy at node `copied_at`, finds the same collection
+// by spelling it again. Appending leaves the elements at their indexes.
+pub spec fn is_same_collection(function: Function, element: Destination, copied_at: Size) -> Bool {
+  opaque
+  key = element.key else return false
+  top = Write { node: copied_at, statement: Statement { span: key.block, last_node: copied_at } }
+
+  every name in element.names { name.text != key.text }
+    and every index in element.indexes { is_same_index(function, index, element.picked_at, top) }
+    and (element.place is not some(place) or every mutation in mutations_of(function, place.name) {
+      if moves_original(mutation, place) and mutation.change is not :extension {
+        not may_come_between(function, place.name, mutation.node, element.picked_at, top)
+      }
+    })
+}
+
+pub spec fn may_index(function: Function, copying: Copying) -> Bool {
+  copying.origin.is_repeatable
+    and copying.origin.destination is some(element)
+    and is_same_collection(function, element, copying.node)
 }

@@ -70,6 +70,9 @@ fn Part.is_disturbed_by(self, mutation: Mutation) -> Bool {
   claim if @role is :copied_value { result == rules.replaces_variable(mutation) }
   claim if @role is :index { result == rules.changes_index(mutation, @place) }
   claim if @role is :original { result == rules.moves_original(mutation, @place) }
+  claim if @role is :looped_element {
+    result == (rules.moves_original(mutation, @place) and mutation.change is not :extension)
+  }
 
   target = mutation.place.path
   if @role is :copied_value {
@@ -249,6 +252,8 @@ pub fn Judge.is_safe(self, copying: Copying, writes: [Write], renaming: Renaming
 // Whether each round of a loop would find the element that it copies by spelling its collection
 // again, at the top of its body.
 pub fn Judge.can_index(self, copying: Copying) -> Bool {
+  claim result == rules.may_index(@function, copying)
+
   if not copying.origin.is_repeatable { return false }
   destination = copying.origin.destination else panic("an element in memory has a destination")
   key = destination.key else panic("a loop has a key")
