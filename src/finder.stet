@@ -8,7 +8,7 @@ import ./history { Flow, History }
 import ./repairs { Copying }
 import ./store_rules
 import ./stores { Judge, Renaming, Write }
-import ./write_rules { Subject, is_copy_at }
+import ./write_rules { Subject, counts_at }
 
 // `target` is what was written to, such as `t.Fuel`.
 pub data LostWrite { at: Position, target: Text, site: Write }
@@ -71,30 +71,62 @@ fn Search.lost_target(self, variable: Variable, history: History, event: Event) 
   }
 }
 
-// Whether the variable with this number may still be, at node `at`, a copy that's made at `made`.
-spec fn Search.is_copy_at(self, number: Size, made: Size, at: Size) -> Bool {
+// Says for each node whether a copy that's made there counts at `node`, whose statement ends at
+// `last`.
+fn Search.bindings_at(
+  self,
+  variable: Variable,
+  history: History,
+  node: Size,
+  last: Size,
+) -> List<Bool> {
+  proved require @is_history_of(history, variable)
+
+  claim every event in variable.events {
+    if event.action is :bind(_) {
+      result[event.node] == counts_at(@function, variable, event.node, node, last)
+    }
+  }
+
+  in_order = history.bindings(node)
+  if variable.events.any(event => in_order[event.node] and event.action is :bind(some(_))) {
+    return in_order
+  }
+
+  // A closure may make the copy, or the write may be put off until it has been made.
+  declared = variable.events[0].node
+  closures.out_of_order(@function.closures, @flow, declared, last, [declared])
+}
+
+// Whether the write may land on a copy that's made at `made`, of the variable with this number.
+spec fn Search.is_copy_at(self, number: Size, made: Size, write: Write) -> Bool {
   opaque
   any binding: Binding {
-    binding.node == made and binding.reaches(@function, number, at)
+    binding.node == made
+      and binding.reaches(@function, number, write.node, write.statement.last_node)
   }
 }
 
 // The places where the variable may have become the copy that it is at a node.
-fn Search.copyings_before(self, number: Size, history: History, node: Size) -> List<Copying> {
+fn Search.copyings_before(
+  self,
+  number: Size,
+  history: History,
+  node: Size,
+  last: Size,
+) -> List<Copying> {
   proved require number < @function.variables.size,
     @is_history_of(history, @function.variables[number])
 
-  claim result.is_empty() == not any binding in @function.variables[number].events {
-    is_copy_at(@function, @function.variables[number], binding, node)
-  }
-
+  claim result.is_empty()
+    == not write_rules.may_be_copy_at(@function, @function.variables[number], node, last)
   claim every copying in result { is_true_to(copying, @function) }
   claim every binding: Binding {
-    has_binding(result, binding) == binding.reaches(@function, number, node)
+    has_binding(result, binding) == binding.reaches(@function, number, node, last)
   }
 
   variable = @function.variables[number]
-  bindings = history.bindings(node)
+  bindings = @bindings_at(variable, history, node, last)
   var copyings = List<Copying>()
   for at, event in variable.events {
     invariant every done in variable.events[..at] {
@@ -208,7 +240,7 @@ fn Search.sources_of(self, inner: Copying) -> List<Copying> {
   link = inner.origin.taken_from else return []
   outer = @function.variables[link.variable]
   if is_shared(link.path) or not outer.may_be_copy() { return [] }
-  @copyings_before(link.variable, @history_of(outer), link.node)
+  @copyings_before(link.variable, @history_of(outer), link.node, link.node)
 }
 
 // The reported writes that each copying reaches, by its node.
@@ -255,10 +287,10 @@ fn Losses.add(edit self, take write: LostWrite, before: [Copying]) {
 spec fn Search.lists_writes_in_order(self, losses: Losses, number: Size) -> Bool {
   every node: Size, site: Write {
     lists(losses.reached, node, site)
-      == (has_site(losses.writes, site) and @is_copy_at(number, node, site.node))
+      == (has_site(losses.writes, site) and @is_copy_at(number, node, site))
   }
     and every write in losses.writes {
-      any node: Size { @is_copy_at(number, node, write.site.node) }
+      any node: Size { @is_copy_at(number, node, write.site) }
     }
 }
 
@@ -280,16 +312,19 @@ fn Search.losses_in_order(self, number: Size) -> Losses {
     invariant losses.has_each_key() and @lists_writes_in_order(losses, number)
 
     target = @lost_target(variable, history, event) else continue
-    before = @copyings_before(number, history, event.node)
-    if before.is_empty() { continue }  // A fresh value has no original that was meant.
     statement = event.statement else panic("a write is in a statement")
+    before = @copyings_before(number, history, event.node, statement.last_node)
+    if before.is_empty() { continue }  // A fresh value has no original that was meant.
     site = Write { node: event.node, statement }
-    prove every copying in before { binding_of(copying).reaches(@function, number, event.node) }
-    prove every node: Size {
-      @is_copy_at(number, node, event.node) == any copying in before { copying.node == node }
+    prove every copying in before {
+      binding_of(copying).reaches(@function, number, event.node, statement.last_node)
     }
 
-    prove @is_copy_at(number, before[0].node, event.node)
+    prove every node: Size {
+      @is_copy_at(number, node, site) == any copying in before { copying.node == node }
+    }
+
+    prove @is_copy_at(number, before[0].node, site)
     losses.add(LostWrite { at: @position_of(event), target, site }, before)
   }
 
@@ -306,7 +341,7 @@ fn Search.add_overtaken(self, edit reached: Reached, writes: [LostWrite], declar
       == (lists(old reached, node, site)
         or reached.has(node)
           and has_site(writes, site)
-          and rules.may_overtake(@function, declared, node, site))
+          and write_rules.may_overtake(@function, declared, node, site.statement.last_node))
   }
 
   for at, write in writes {
@@ -316,7 +351,7 @@ fn Search.add_overtaken(self, edit reached: Reached, writes: [LostWrite], declar
         == (lists(old reached, node, site)
           or reached.has(node)
             and has_site(writes[..at], site)
-            and rules.may_overtake(@function, declared, node, site))
+            and write_rules.may_overtake(@function, declared, node, site.statement.last_node))
     }
 
     last = write.site.statement.last_node
@@ -355,13 +390,23 @@ fn Search.losses_of(self, number: Size) -> Losses {
   var losses = @losses_in_order(number)
   variable = @function.variables[number]
   prove every copying in losses.copyings {
-    every at: Size {
-      @is_copy_at(number, copying.node, at)
-        == write_rules.leads(@function, variable, copying.node, at)
+    every site: Write {
+      @is_copy_at(number, copying.node, site)
+        == counts_at(@function, variable, copying.node, site.node, site.statement.last_node)
     }
   } by {
-    prove binding_of(copying).reaches(@function, number, at)
-      == write_rules.leads(@function, variable, copying.node, at)
+    prove binding_of(copying).reaches(@function, number, site.node, site.statement.last_node)
+      == counts_at(@function, variable, copying.node, site.node, site.statement.last_node)
+  }
+
+  prove every copying in losses.copyings {
+    every site: Write {
+      if @is_copy_at(number, copying.node, site) {
+        rules.lands_on(@function, number, copying.node, site)
+      } else {
+        not write_rules.leads(@function, variable, copying.node, site.node)
+      }
+    }
   }
 
   // A lone copy reaches all of the writes already.

@@ -1,6 +1,5 @@
 // What a finding has to say. Only claims use this, and finder.stet is proved to agree.
 import ./callees { Effects }
-import ./closures { Order }
 import ./facts { Event, Function, Origin, Position }
 import ./field_path { is_shared }
 import ./finder { Finding, LostWrite }
@@ -45,12 +44,19 @@ spec fn Binding.is_made_by(self, event: Event) -> Bool {
   event.node == @node and event.action is :bind(some(origin)) and origin == @origin
 }
 
-// Whether the variable with that number may still be this copy at a node.
-pub spec fn Binding.reaches(self, function: Function, number: Size, node: Size) -> Bool {
+// Whether the variable with that number may still be this copy at a node, whose statement ends at
+// `last`.
+pub spec fn Binding.reaches(
+  self,
+  function: Function,
+  number: Size,
+  node: Size,
+  last: Size,
+) -> Bool {
   @number == number
     and number < function.variables.size
     and any event in function.variables[number].events { @is_made_by(event) }
-    and write_rules.leads(function, function.variables[number], @node, node)
+    and write_rules.counts_at(function, function.variables[number], @node, node, last)
 }
 
 // Whether the original of this copy is a part of that one, and not just reached through it.
@@ -58,7 +64,7 @@ pub spec fn Binding.is_taken_from(self, function: Function, outer: Binding) -> B
   opaque
   @origin.taken_from is some(link)
     and not is_shared(link.path)
-    and outer.reaches(function, link.variable, link.node)
+    and outer.reaches(function, link.variable, link.node, link.node)
 }
 
 pub spec data Chain { bindings: List<Binding> }
@@ -100,12 +106,12 @@ pub spec fn are_copyings_for(
 ) -> Bool {
   every copying in copyings {
     is_true_to(copying, function) and any write in writes {
-      binding_of(copying).reaches(function, number, write.site.node)
+      binding_of(copying).reaches(function, number, write.site.node, write.site.statement.last_node)
     }
   }
     and every write in writes {
       every binding: Binding {
-        if binding.reaches(function, number, write.site.node) {
+        if binding.reaches(function, number, write.site.node, write.site.statement.last_node) {
           any copying in copyings { copying.node == binding.node }
         }
       }
@@ -156,24 +162,13 @@ pub proof fn has_all_around(function: Function, found: [Copying], inner: Binding
   }
 }
 
-// Whether a closure may let `node` run before a write, once its variable has been declared.
-pub spec fn may_overtake(function: Function, declared: Size, node: Size, write: Write) -> Bool {
-  opaque
-  Order {
-    closures: function.closures,
-    next: function.next,
-    first: declared,
-    last: write.statement.last_node,
-    declarations: [declared],
-  }.may_put_between(node)
-}
-
 // Whether the copy that's made at `node` may be the one that a write to its own variable lands on.
 pub spec fn lands_on(function: Function, number: Size, node: Size, write: Write) -> Bool {
   if number >= function.variables.size { return false }
   variable = function.variables[number]
   write_rules.leads(function, variable, node, write.node)
-    or variable.events.first() is some(first) and may_overtake(function, first.node, node, write)
+    or variable.events.first() is some(first)
+      and write_rules.may_overtake(function, first.node, node, write.statement.last_node)
 }
 
 pub spec fn Binding.is_within_node(self, function: Function, node: Size) -> Bool {

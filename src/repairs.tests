@@ -140,6 +140,11 @@ test "so does one that a loop gets to by a slice of an array, or by its address"
   expect advice_for(`t := m[1]; for _, w := range t.Towed.Tires[:] { w.Wear++ }`).size == 1
 }
 
+test "so does one in a variable that a closure makes a copy" {
+  expect advice_for(`var t Truck; use(func() { t = m[1] }); w := t.Spare; w.Wear++`)
+    == ["point at the original: w := &t.Spare", "store t back where it came from, after the change"]
+}
+
 test "a pointer comes with the uses that the report's other repairs give it" {
   point = "point at the original: t := &all[0] (then write *t on"
   expect advice_for("t := all[0]; u := t; v := u\nuse(v); v.Fuel--").last() == "{point} lines 2, 3)"

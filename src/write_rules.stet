@@ -1,6 +1,7 @@
 // Which writes have to be reported, in terms of what the Go side found. Only claims use this, and
 // finder.stet is proved to agree.
 import ./callees { Effects }
+import ./closures { Order }
 import ./facts { Event, Function, Variable }
 import ./field_path { is_shared, overlap }
 import ./history { Access, Timing, keeps }
@@ -19,9 +20,41 @@ pub spec fn leads(function: Function, variable: Variable, from: Size, to: Size) 
   walks.leads(function.next, bindings(function, variable), from, to)
 }
 
-// Whether the variable may still be the copy that `binding` made of an original, at a node.
-pub spec fn is_copy_at(function: Function, variable: Variable, binding: Event, node: Size) -> Bool {
-  binding.action is :bind(some(_)) and leads(function, variable, binding.node, node)
+// Whether a closure may let `node` run before `last`, once its variable has been declared.
+pub spec fn may_overtake(function: Function, declared: Size, node: Size, last: Size) -> Bool {
+  opaque
+  Order {
+    closures: function.closures,
+    next: function.next,
+    first: declared,
+    last,
+    declarations: [declared],
+  }.may_put_between(node)
+}
+
+// Whether a copy that's made at node `made` counts at node `at`, whose statement ends at `last`.
+// One that only a closure can get there counts if no other does.
+pub spec fn counts_at(
+  function: Function,
+  variable: Variable,
+  made: Size,
+  at: Size,
+  last: Size,
+) -> Bool {
+  opaque
+  if any event in variable.events {
+    event.action is :bind(some(_)) and leads(function, variable, event.node, at)
+  } {
+    leads(function, variable, made, at)
+  } else {
+    variable.events.first() is some(first) and may_overtake(function, first.node, made, last)
+  }
+}
+
+pub spec fn may_be_copy_at(function: Function, variable: Variable, at: Size, last: Size) -> Bool {
+  any event in variable.events {
+    event.action is :bind(some(_)) and counts_at(function, variable, event.node, at, last)
+  }
 }
 
 pub spec fn Subject.timing(self, other: Event, write: Event) -> Timing {
@@ -43,7 +76,7 @@ pub spec fn Subject.is_lost(self, event: Event, write: Access) -> Bool {
 pub spec fn Subject.must_report(self, event: Event) -> Bool {
   opaque
   any write in @effects.made_by(event) { @is_lost(event, write) }
-    and any binding in @variable.events { is_copy_at(@function, @variable, binding, event.node) }
+    and may_be_copy_at(@function, @variable, event.node, event.statement?.last_node else event.node)
 }
 
 // **Rule 1.** A write through a pointer, a slice element or a map element isn't reported.
@@ -78,8 +111,8 @@ pub proof fn last_writes_are_reported(
   event: Event,
   write: Access,
 ) {
-  require subject.variable.events.has(binding),
-    is_copy_at(subject.function, subject.variable, binding, event.node)
+  require subject.variable.events.has(binding), binding.action is :bind(some(_))
+  require leads(subject.function, subject.variable, binding.node, event.node)
   require subject.effects.made_by(event).has(write), not event.is_delayed
   require write.use is :write | :update, not is_shared(write.path)
   require every other in subject.variable.events {

@@ -111,3 +111,32 @@ func (t Truck) Closures() {
 var refuel = func(t Truck) {
 	t.Fuel = 100 // lost
 }
+
+func copiedInClosure(all []Truck) {
+	var t Truck
+	use(func() { t = all[0] })
+	t.Fuel-- // lost
+}
+
+func copiedAfterClosure(all []Truck) {
+	var t Truck
+	drain := func() {
+		t.Fuel-- // lost
+	}
+	t = all[0]
+	drain()
+}
+
+func copiedAfterDefer(all []Truck) {
+	var t Truck
+	defer t.Empty() // lost
+	t = all[0]
+}
+
+func (t *Truck) Empty() { t.Fuel = 0 }
+
+func copiedTooLate(all []Truck) {
+	var t Truck
+	t.Fuel = 1
+	use(func() { t = all[0] })
+}
