@@ -41,7 +41,6 @@ pub fn Effects.nodes_of(self, function: Function, variable: Variable) -> List<No
 
   var nodes = List.filled(function.next.size, Node {})
   for at, event in variable.events {
-    invariant @are_nodes_of(nodes, variable.events[..at])
     invariant every done in variable.events[..at] { done.node <= variable.events[at - 1].node }
 
     nodes[event.node] = Node {

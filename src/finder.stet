@@ -1,4 +1,5 @@
-// Finds the lost writes in a function, and the copies that they landed on.
+// Finds the lost writes in a function, and the copies that they landed on. The claims of
+// `findings_in`, at the end, say what it has to find, and the others here lead up to those.
 import ./callees { Effects }
 import ./closures
 import ./facts { Event, Function, Position, Variable }
@@ -170,12 +171,12 @@ fn Search.with_outer_copyings(self, inner: [Copying]) -> List<Copying> {
   }
 
   while done < found.size {
-    invariant done <= found.size and inner.is_prefix_of(found)
     invariant every copying in found { inner.has(copying) or is_true_to(copying, @function) }
     invariant every outer in found {
       any copying in inner { binding_of(copying).is_within(@function, binding_of(outer)) }
     }
 
+    // What the finished ones are taken from has been found. At the end, that's true of all.
     invariant every copying in found[..done] {
       every next: Binding {
         if binding_of(copying).is_taken_from(@function, next) { has_binding(found, next) }
@@ -206,7 +207,6 @@ fn Search.with_outer_copyings(self, inner: [Copying]) -> List<Copying> {
       has_binding(found, next) == (has_binding(before, next) or has_binding(sources, next))
     }
 
-    prove found[..done + 1] == before[..done] + [before[done]]
     done += 1
   }
 
@@ -284,7 +284,8 @@ fn Losses.add(edit self, take write: LostWrite, before: [Copying]) {
   @writes.push(write)
 }
 
-spec fn Search.lists_writes_in_order(self, losses: Losses, number: Size) -> Bool {
+// Whether each copy is listed with just the writes that it counts at, and each write has a copy.
+spec fn Search.lists_counted_writes(self, losses: Losses, number: Size) -> Bool {
   every node: Size, site: Write {
     lists(losses.reached, node, site)
       == (has_site(losses.writes, site) and @is_copy_at(number, node, site))
@@ -294,14 +295,14 @@ spec fn Search.lists_writes_in_order(self, losses: Losses, number: Size) -> Bool
     }
 }
 
-fn Search.losses_in_order(self, number: Size) -> Losses {
+fn Search.counted_losses(self, number: Size) -> Losses {
   claim rules.are_writes_of(
     result.writes,
     @subject(@function.variables[number]),
     @function.variables[number].events,
   )
   claim rules.are_copyings_for(result.copyings, result.writes, @function, number)
-  claim result.has_each_key() and @lists_writes_in_order(result, number)
+  claim result.has_each_key() and @lists_counted_writes(result, number)
 
   variable = @function.variables[number]
   history = @history_of(variable)
@@ -309,7 +310,7 @@ fn Search.losses_in_order(self, number: Size) -> Losses {
   for at, event in variable.events {
     invariant rules.are_writes_of(losses.writes, @subject(variable), variable.events[..at])
     invariant rules.are_copyings_for(losses.copyings, losses.writes, @function, number)
-    invariant losses.has_each_key() and @lists_writes_in_order(losses, number)
+    invariant losses.has_each_key() and @lists_counted_writes(losses, number)
 
     target = @lost_target(variable, history, event) else continue
     statement = event.statement else panic("a write is in a statement")
@@ -344,16 +345,7 @@ fn Search.add_overtaken(self, edit reached: Reached, writes: [LostWrite], declar
           and write_rules.may_overtake(@function, declared, node, site.statement.last_node))
   }
 
-  for at, write in writes {
-    invariant every node: Size { reached.has(node) == (old reached).has(node) }
-    invariant every node: Size, site: Write {
-      lists(reached, node, site)
-        == (lists(old reached, node, site)
-          or reached.has(node)
-            and has_site(writes[..at], site)
-            and write_rules.may_overtake(@function, declared, node, site.statement.last_node))
-    }
-
+  for write in writes {
     last = write.site.statement.last_node
     overtakes = closures.out_of_order(@function.closures, @flow, declared, last, [declared])
     add_to_marked(edit reached, overtakes, write.site)
@@ -373,6 +365,7 @@ fn add_to_marked(edit reached: Reached, marks: [Bool], write: Write) {
   }
 }
 
+// The losses, with each copy reaching all the writes that may land on it.
 fn Search.losses_of(self, number: Size) -> Losses {
   claim rules.are_writes_of(
     result.writes,
@@ -387,18 +380,10 @@ fn Search.losses_of(self, number: Size) -> Losses {
     }
   }
 
-  var losses = @losses_in_order(number)
+  var losses = @counted_losses(number)
   variable = @function.variables[number]
-  prove every copying in losses.copyings {
-    every site: Write {
-      @is_copy_at(number, copying.node, site)
-        == counts_at(@function, variable, copying.node, site.node, site.statement.last_node)
-    }
-  } by {
-    prove binding_of(copying).reaches(@function, number, site.node, site.statement.last_node)
-      == counts_at(@function, variable, copying.node, site.node, site.statement.last_node)
-  }
 
+  // So far each copy has all the writes that it reaches in order, and none that it can't reach.
   prove every copying in losses.copyings {
     every site: Write {
       if @is_copy_at(number, copying.node, site) {
@@ -415,10 +400,6 @@ fn Search.losses_of(self, number: Size) -> Losses {
   } else {
     prove every write in losses.writes {
       any node: Size { lists(losses.reached, node, write.site) }
-    }
-
-    prove every write in losses.writes {
-      every copying in losses.copyings { lists(losses.reached, copying.node, write.site) }
     }
   }
 
@@ -443,11 +424,6 @@ fn Search.reached_by_all(self, inner: [Copying], own: Reached) -> Reached {
     }
 
     around = @with_outer_copyings([copying])
-    prove every node: Size {
-      binding_of(copying).is_within_node(@function, node)
-        == any outer in around { outer.node == node }
-    }
-
     add_to_each(edit reached, around, own[copying.node])
   }
 
@@ -524,6 +500,8 @@ fn Search.finding_for(self, judge: Judge, number: Size) -> Finding? {
   var report = @with_outer_copyings(losses.copyings)
   renaming = Renaming(report)
   judge_repairs(judge, edit report, reached, renaming)
+
+  // Judging the copies and splitting their list changes nothing that the rules look at.
   prove store_rules.is_renaming_of(renaming, report)
   spec whole = report
   outer_copyings = report.split_off(losses.copyings.size)
@@ -535,6 +513,7 @@ fn Search.finding_for(self, judge: Judge, number: Size) -> Finding? {
     number,
     renaming,
   )
+
   Finding { writes: take losses.writes, copyings: report, outer_copyings }
 }
 

@@ -31,8 +31,6 @@ fn Flow.search_back(self, stops: [Bool], at: Size) -> List<Bool> {
     if walks.leads(@previous, stops, at, node) {
       walks.leads_back(@previous, @next, stops, at, node)
     }
-
-    if walks.leads(@next, stops, node, at) { walks.leads_back(@next, @previous, stops, node, at) }
   }
 
   walks.reach(@previous, stops, at)

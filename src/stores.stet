@@ -18,9 +18,7 @@ pub fn Renaming.new(report: [Copying]) -> Renaming {
   claim rules.is_renaming_of(result, report)
 
   var renaming = Renaming { keys: [], dropped: [] }
-  for at, copying in report {
-    invariant rules.is_renaming_of(renaming, report[..at])
-
+  for copying in report {
     destination = copying.origin.destination else continue
     if copying.repair() is :drop_copy { renaming.dropped.push(destination.variable) }
     if copying.origin.is_repeatable and destination.key is some(key) { renaming.keys.push(key) }

@@ -125,11 +125,9 @@ pub fn run(go: Installation, operands: [Text]) -> Survey {
   }
 
   prove if operands.size > 0 { named.size > 0 or survey.troubles.size > 0 }
-  spec had_trouble = survey.troubles.size > 0
   for batch in batches {
     invariant has_what_was_found(survey) and has_every_problem(survey.troubles)
     invariant built.is_empty() or finder.findings_in called
-    invariant if had_trouble { survey.troubles.size > 0 }
 
     built.extend(survey.search(batch))
   }

@@ -128,12 +128,6 @@ proof fn closed_has_ends(
   }
 
   claim end < edges.size and reached[end]
-
-  prove every walk: Walk {
-    if is_walk(edges, stops, start, walk.nodes) { reached[walk.nodes[walk.nodes.size - 1]] }
-  } by {
-    prove every at in 0..walk.nodes.size { reached[walk.nodes[at]] }
-  }
 }
 
 // A walk in one graph, taken backward, is one in the other.
