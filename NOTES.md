@@ -4,6 +4,8 @@
 - **Does overwriting the original move it?** We say no. After `t := m[k]; m[k] = other`, or after a struct around the original is assigned, the store still lands where the copy came from, so it's spelled out.
 - **What if the lost write is itself `t = Truck{}`?** We take that for the change that's to be stored, so its store is spelled out. At a later write, t holds a value from elsewhere.
 - **Are two copies of the same place one copy?** We say no, so neither store is spelled out after `t := m[k]; if c { t = m[k] }`.
+- **Is an element of `s` inside t, after `s := t.Tires[:]`?** It is, but slices aren't followed, so rule 4's warning is only given if a loop ranges over `t.Tires[:]` itself, or over a pointer to the array.
+- **May a loop by index append to its collection?** We say yes, since the elements keep their indexes. But if an append moves the slice between taking a pointer and writing through it, that write stays in the old array. The same goes for `t := &all[i]` outside a loop.
 
 ## Rules that must always hold
 1. A write through a pointer, a map element or a slice element inside the copy is never called lost.
@@ -15,6 +17,7 @@
 7. The tool only reads. It changes no file, runs no program and uses no network.
 8. A store that's spelled out compiles and overwrites only the copy's own original, within the limit in README.md.
 9. A store that's safe by the rules below is spelled out.
+10. Once a report's repairs are made as printed, the write arrives in the original, within the same limit.
 
 ## Other rules
 **What's a copy**
@@ -22,6 +25,7 @@
 - A value parameter is a copy, as a value receiver is.
 - A fresh value, such as a literal or a constructor's result, has no original, so writes to it aren't reported. A function's result is a copy if the function may return a field, an element or a package's variable.
 - Assigning to all of a receiver, a parameter or a loop's variable is a write. For another variable it's a write if the new value is made from the old one, or is a literal that replaces the copy it was declared with. Otherwise the variable is just being reused.
+- A write may land on a copy that a closure makes, or that's made while the write's own closure or deferred call is waiting. Such a copy is only named if no other reaches the write.
 
 **When it stays quiet**
 - An update such as `t.Fuel -= 1` reads an earlier write, so of several in a row only the last is reported. But updates that only feed each other, as in a loop, are all lost.
@@ -37,6 +41,10 @@
 - It's unsafe if one of its names, including the copy's, is out of scope or hidden. The report's other repairs count: an index that one declares may hide a name, and a copy that one drops no longer hides the outer copy.
 - It's unsafe if an index, key, pointer or collection that picks the destination may have been assigned since the copy was made, or for a loop's collection, since the loop began. Changing another element or an unrelated field doesn't count. Two indexes may be the same unless both are constants.
 - A closure, or a call made by `go` or `defer`, may run at any time once it's made. Each round of a loop has its own variables, unless go.mod or a build constraint asks for a Go before 1.22.
+
+**When a copy becomes a pointer**
+- The advice lists the lines that need a star: those with the name alone, as in `use(t)` or `&t`, and those of a copy of it that's dropped. It also says if a store needs one, and if a loop's body declares the same name.
+- A loop's collection is only spelled again if that repeats no call, the loop's variables don't hide it, and nothing that picks it may be assigned before a later round, other than by appending to it. Otherwise the advice is to keep it in a variable, or its address if it's an array.
 
 **Reports**
 - A call is reported for each field that it loses, even if it changes others that are read.
