@@ -19,6 +19,13 @@ test "a syntax error, a type error and a missing import are problems" {
     == "could not import b (its source wasn't found)"
 }
 
+test "so is an error that Go's checker can carry on from, or that only quotes an unknown type" {
+  code =
+    "package a\ntype T struct\{ N int }\nfunc f(all *[]T) \{ for _, t := range all \{ t.N-- } }"
+  expect problem_in(code)?.message == "cannot range over all (variable of type *[]T)"
+  expect problem_in("package a\nvar n int = \"an invalid type\"")?.at.line == 2
+}
+
 test "an unused variable and a call to C are not problems" {
   expect problem_in("package a\nfunc f() \{ x := 1 }") is none
   expect problem_in("package a\nimport \"C\"\nfunc f() \{ C.abort() }") is none
