@@ -16,7 +16,11 @@ func (u *unit) typeOf(e ast.Expr) types.Type {
 // is reports whether t is known, and has an underlying type of this kind.
 func is[Kind types.Type](t types.Type) bool {
 	_, ok := t.Underlying().(Kind)
-	return ok && t.Underlying() != types.Typ[types.Invalid]
+	return ok && !isUnknown(t)
+}
+
+func isUnknown(t types.Type) bool {
+	return t.Underlying() == types.Typ[types.Invalid]
 }
 
 // hasParts reports whether t is a struct or an array, whose parts are copied with it.

@@ -4,7 +4,9 @@ import (
 	"errors"
 	"go/ast"
 	"go/build"
+	"go/token"
 	"go/types"
+	"regexp"
 	"slices"
 	"strings"
 )
@@ -18,6 +20,7 @@ type unit struct {
 	find    func(folder string) *types.Package
 	problem *Problem
 
+	described []*ast.File    // the files that an earlier unit has checked
 	constants map[string]int // the number that a route gives each index or key
 
 	// With package unsafe or C, code can get from the address of one field to the others.
@@ -35,7 +38,7 @@ func (u *unit) declare(files []*ast.File) {
 
 // describe checks a group of files along with some that have been described already.
 func (u *unit) describe(described []*ast.File, group fileGroup) Facts {
-	u.problem = group.problem
+	u.described, u.problem = described, group.problem
 	u.info = &types.Info{
 		Types:      map[ast.Expr]types.TypeAndValue{},
 		Defs:       map[*ast.Ident]types.Object{},
@@ -68,13 +71,42 @@ func (u *unit) check(files []*ast.File, skipsBodies bool) {
 	_ = types.NewChecker(config, u.positions, u.types, u.info).Files(files) // Errors go to noteError.
 }
 
-// noteError passes over soft errors, such as an unused import, which leave every type known.
-// It also passes over errors that only follow from an unknown type, as each of C's types is.
+var (
+	unused = regexp.MustCompile(`^declared and not used|(declared|imported|imported as \S+) and not used$`)
+	quoted = regexp.MustCompile("`[^`]*`|" + `"(\\.|[^"\\])*"`)
+)
+
+// noteError passes over an unused variable, label or import, which leaves every type known. It also
+// passes over errors that only follow from an unknown type, as each of C's types is.
 func (u *unit) noteError(err error) {
 	found := err.(types.Error)
-	if u.problem == nil && !found.Soft && !strings.Contains(found.Msg, " invalid type") {
+	words := quoted.ReplaceAllString(found.Msg, `""`)
+	if u.problem != nil || unused.MatchString(words) || strings.Contains(words, " invalid type") {
+		return
+	}
+	if !found.Soft || !u.wasDescribed(found.Pos) && !u.pointsToUnknownType(found.Pos) {
 		u.problem = problemAt(u.position(found.Pos), found.Msg)
 	}
+}
+
+// Such code has lost its bodies, which init and a generic function have to have.
+func (u *unit) wasDescribed(at token.Pos) bool {
+	return slices.ContainsFunc(u.described, func(file *ast.File) bool {
+		return file.FileStart <= at && at <= file.FileEnd
+	})
+}
+
+// A loop may range over such a pointer, since it may be to one of C's arrays.
+func (u *unit) pointsToUnknownType(at token.Pos) bool {
+	if u.info == nil {
+		return false
+	}
+	for e, known := range u.info.Types {
+		if target, isPointer := withoutPointer(known.Type); isPointer && e.Pos() == at && isUnknown(target) {
+			return true
+		}
+	}
+	return false
 }
 
 func (u *unit) Import(path string) (*types.Package, error) {

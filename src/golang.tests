@@ -31,6 +31,18 @@ test "an unused variable and a call to C are not problems" {
   expect problem_in("package a\nimport \"C\"\nfunc f() \{ C.abort() }") is none
 }
 
+test "nor is anything else that's unused, or a loop over what may be one of C's arrays" {
+  code = each(
+    `import "unsafe"`,
+    `import raw "unsafe"`,
+    `func f() { end: }`,
+    `func f(x any) { switch y := x.(type) {} }`,
+    `import "C"; type Row C.row; func f(row *Row) { for range row {} }`,
+  )
+
+  expect problem_in("package a\n{code}") is none
+}
+
 test "files for another system are left out, and tests' imports are listed apart" {
   var checker = Checker.new()
   sources = [
