@@ -63,6 +63,20 @@ test "an import cycle is a trouble" {
     == ["could not import sim/app (it has no files for this system, or is in an import cycle)"]
 }
 
+test "a type from a module that a library needs, but that wasn't downloaded, is a trouble" {
+  loader = loaded([
+    ("/sim/go.mod", "module sim\nrequire x.io/depot v1.0.0\nrequire x.io/core v1.0.0"),
+    (
+      "/sim/app/a.go",
+      "package app\nimport \"x.io/depot\"\nfunc f() \{ for _, t := range depot.All \{ t.Fuel-- } }",
+    ),
+    ("/cache/x.io/depot@v1.0.0/d.go", "package depot\nimport \"x.io/core\"\nvar All []core.Truck"),
+  ])
+
+  cause = "/cache/x.io/depot@v1.0.0/d.go:2:8: could not import x.io/core (its source wasn't found)"
+  expect messages(loader) == ["the type of t isn't known, because of {cause}"]
+}
+
 const importing_b: List<(Text, Text)> = [
   ("/sim/go.mod", "module sim"),
   ("/sim/app/a.go", "package app\nimport _ \"sim/b\""),
