@@ -77,6 +77,63 @@ test "a type from a module that a library needs, but that wasn't downloaded, is 
   expect messages(loader) == ["the type of t isn't known, because of {cause}"]
 }
 
+const core = "package core\ntype Truck struct\{ Fuel int }\ntype Vehicle interface\{ Drive() }"
+
+const depot = """
+  package depot
+  import "x.io/core"
+  type Truck = core.Truck
+  type Lorry core.Truck
+  type Bay struct\{ core.Truck; Next core.Vehicle; Size int }
+  type Convoy []core.Vehicle
+  var All []core.Truck
+  func Park(core.Vehicle) \{}
+  func Count() int
+  """
+
+// Loads some code that gets to core's types through depot, or through a package that uses depot.
+fn loaded_with_core(core_code: Str, code: Str) -> Loader {
+  loaded([
+    ("/sim/go.mod", "module sim\nrequire x.io/depot v1.0.0\nrequire x.io/core v1.0.0"),
+    ("/sim/app/a.go", "package app\ntype Bike struct\{}\nfunc (Bike) Drive() \{}"),
+    ("/sim/app/b.go", "package app\n{code}"),
+    ("/sim/yard/y.go", "package yard\nimport \"x.io/depot\"\ntype Yard struct\{ depot.Bay }"),
+    ("/cache/x.io/depot@v1.0.0/d.go", depot),
+    ("/cache/x.io/core@v1.0.0/c.go", core_code),
+  ])
+}
+
+const damaged_cores: List<Text> = [
+  "//go:build ignore\n\n{core}",
+  "package core",
+  "package core\nimport \"x.io/gone\"\ntype Truck gone.Truck\ntype Vehicle gone.Vehicle",
+  "package core\ntype Truck = 1\ntype Vehicle = 2",
+]
+
+test "whatever is wrong with a library, code is either a trouble or is seen in full" {
+  code = each(
+    `import "x.io/depot"; func f() { for _, t := range depot.All { t.Fuel-- } }`,
+    `import "x.io/depot"; func f(t depot.Truck) { t.Fuel-- }`,
+    `import "x.io/depot"; func f(t depot.Lorry) { t.Fuel-- }`,
+    `import "x.io/depot"; func f(b depot.Bay) { b.Fuel-- }`,
+    `import "x.io/depot"; func f() { depot.Park(Bike{}) }`,
+    `import "x.io/depot"; var _ = depot.Bay{Next: Bike{}}`,
+    `import "x.io/depot"; var _ = depot.Convoy{Bike{}}`,
+    `import "sim/yard"; func f(y yard.Yard) { y.Fuel-- }`,
+  )
+
+  whole = loaded_with_core(core, code)
+  expect messages(whole) == []
+  damaged = loaded_with_core(each(damaged_cores), code)
+  expect damaged.troubles.size > 0
+    or damaged.functions == whole.functions and damaged.reliances == whole.reliances
+}
+
+test "a library's error is no trouble to code that needs none of its unknown types" {
+  code = `import "x.io/depot"; func f(b depot.Bay) { b.Size = depot.Count() }`
+  expect messages(loaded_with_core(each(damaged_cores), code)) == []
+}
+
 const importing_b: List<(Text, Text)> = [
   ("/sim/go.mod", "module sim"),
   ("/sim/app/a.go", "package app\nimport _ \"sim/b\""),
