@@ -4,6 +4,7 @@ package gofacts
 
 import (
 	"bytes"
+	"cmp"
 	"errors"
 	"go/ast"
 	"go/build"
@@ -48,6 +49,8 @@ type folder struct {
 	types       *types.Package // nil until the folder has been checked
 	importPath  string
 	imports     map[string]string
+
+	libraryProblem *Problem // the first in this library, or in one that's imported, however indirectly
 }
 
 type fileGroup struct {
@@ -156,9 +159,10 @@ func (c *Checker) Check(name, importPath string, imports map[string]string) Fact
 	var facts Facts
 	if f.isLibrary {
 		u.declare(f.code.files)
+		f.libraryProblem = cmp.Or(u.libraryProblem, f.code.problem, u.problem)
 	} else {
 		facts = u.describe(nil, f.code)
-		f.code.problem = facts.Problem
+		f.code.problem, f.libraryProblem = facts.Problem, u.libraryProblem
 	}
 	if len(f.code.files) > 0 {
 		f.types = u.types

@@ -23,6 +23,29 @@ func isUnknown(t types.Type) bool {
 	return t.Underlying() == types.Typ[types.Invalid]
 }
 
+// needsUnknown also looks at the types that t is made of. A struct's fields count as they're named.
+func needsUnknown(t types.Type, seen map[types.Type]bool) bool {
+	if seen[t] {
+		return false
+	}
+	seen[t] = true
+	switch under := t.Underlying().(type) {
+	case *types.Map:
+		return needsUnknown(under.Key(), seen) || needsUnknown(under.Elem(), seen)
+	case interface{ Elem() types.Type }:
+		return needsUnknown(under.Elem(), seen)
+	case *types.Signature:
+		return needsUnknown(under.Params(), seen) || needsUnknown(under.Results(), seen)
+	case *types.Tuple:
+		for i := range under.Len() {
+			if needsUnknown(under.At(i).Type(), seen) {
+				return true
+			}
+		}
+	}
+	return isUnknown(t)
+}
+
 // hasParts reports whether t is a struct or an array, whose parts are copied with it.
 func hasParts(t types.Type) bool {
 	return is[*types.Struct](t) || is[*types.Array](t)

@@ -1,7 +1,9 @@
 package gofacts
 
 import (
+	"cmp"
 	"errors"
+	"fmt"
 	"go/ast"
 	"go/build"
 	"go/token"
@@ -19,6 +21,8 @@ type unit struct {
 	imports map[string]string // the folder for each import path
 	find    func(folder string) *types.Package
 	problem *Problem
+
+	libraryProblem *Problem // the first in a library that's imported, however indirectly
 
 	described []*ast.File    // the files that an earlier unit has checked
 	constants map[string]int // the number that a route gives each index or key
@@ -49,6 +53,9 @@ func (u *unit) describe(described []*ast.File, group fileGroup) Facts {
 	}
 	files := slices.Concat(described, group.files)
 	u.check(files, false)
+	if u.problem == nil && u.libraryProblem != nil {
+		u.problem = u.unknownTypeIn(group.files)
+	}
 	if u.problem != nil {
 		return Facts{Problem: u.problem}
 	}
@@ -109,6 +116,37 @@ func (u *unit) pointsToUnknownType(at token.Pos) bool {
 	return false
 }
 
+// unknownTypeIn looks for a type that a library's problem has hidden. The checker says nothing of those.
+func (u *unit) unknownTypeIn(files []*ast.File) *Problem {
+	for _, file := range files {
+		for node := range ast.Preorder(file) {
+			if name := u.unknownName(node); name != nil {
+				at := u.libraryProblem.At
+				return problemAt(u.position(name.Pos()), fmt.Sprintf("the type of %s isn't known, because of %s:%d:%d: %s",
+					name.Name, at.File, at.Line, at.Column, u.libraryProblem.Message))
+			}
+		}
+	}
+	return nil
+}
+
+func (u *unit) unknownName(node ast.Node) *ast.Ident {
+	switch node := node.(type) {
+	case *ast.SelectorExpr:
+		if u.info.Uses[node.Sel] == nil {
+			return node.Sel
+		}
+	case *ast.Ident:
+		switch object := u.info.ObjectOf(node).(type) {
+		case *types.Var, *types.Func, *types.TypeName:
+			if needsUnknown(object.Type(), map[types.Type]bool{}) {
+				return node
+			}
+		}
+	}
+	return nil
+}
+
 func (u *unit) Import(path string) (*types.Package, error) {
 	if path == "unsafe" {
 		return types.Unsafe, nil
@@ -120,6 +158,7 @@ func (u *unit) Import(path string) (*types.Package, error) {
 	if u.folders[name] == nil {
 		return nil, errors.New("its source couldn't be read")
 	}
+	u.libraryProblem = cmp.Or(u.libraryProblem, u.folders[name].libraryProblem)
 	if imported := u.find(name); imported != nil {
 		return imported, nil
 	}
