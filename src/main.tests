@@ -1,4 +1,5 @@
 // These tests run the real main, and the real Go parser, on a simulated disk.
+import file_details
 import server/scenarios { CommandResult, run_command, write_file }
 
 const truck = "package sim\n\ntype Truck struct\{ Fuel int }\n"
@@ -148,6 +149,36 @@ test "it also comes with what it breaks in another module that was searched" wit
 
   with_files(files, () => {
     expect run_command("").stdout.contains("that would break:\n    app/app.go:3:30:")
+  })
+}
+
+test "it does so when the other code gets to the package through a link" with scenarios {
+  (manifests, import_path, operands) = each(
+    (
+      `sim/go.mod: module x/sim; app/go.mod: module app|require x/sim v0.0.0|replace x/sim => ../link`,
+      "x/sim",
+      "sim app",
+    ),
+    (
+      `sim/go.mod: module x/sim; app/go.mod: module app; go.work: use ./link|use ./app`,
+      "x/sim",
+      "sim",
+    ),
+    (`go.mod: module x`, "x/link", "sim"),
+  )
+
+  user = "package app\nimport \"{import_path}\"\nvar _ interface\{ Drive() } = sim.Truck\{}"
+  with_files([("sim/truck.go", truck), ("sim/drive.go", drive), ("app/app.go", user)], () => {
+    for manifest in manifests.split(';') {
+      (path, text) = manifest.trim().cut(':')
+      write_file(path, (text else "").replace("|", "\n"))
+    }
+
+    scenarios.main_host().edit_disk(disk => {
+      with Fs, Disk, FileInfo, FileControl = edit disk { file_details.make_symlink("sim", "link") }
+    })
+
+    expect run_command(operands).stdout.contains("that would break:\n    app/app.go:3:30:")
   })
 }
 
