@@ -51,6 +51,6 @@
 - If the original is inside another copy, the report gives that one's repair too.
 - What a pointer receiver breaks is looked for in the whole module or go.work, with its tests, and in any other module that's searched. Besides assignments, the list has comparisons, type assertions, type arguments, and calls on values with no address. It can't have a value that only meets the interface at run time, such as an `any` that fmt tests for a String method.
 - A package with a syntax error, a type error or a missing import isn't searched, and its first error is printed. An error in a test file only leaves out tests. An unused variable, label or import is no obstacle. An error inside the standard library or a downloaded module, such as an import that wasn't downloaded, only counts for a package that needs a type which it leaves unknown.
-- Folders named vendor or testdata, or whose names begin with `.` or `_`, are only searched if they're named. Links to folders aren't followed.
+- Folders named vendor or testdata, or whose names begin with `.` or `_`, are only searched if they're named. A search doesn't follow links to folders, though an import does.
 - A file in a module is checked with the rest of its package. Outside a module, the files that are named make up the package, and only the standard library can be imported.
 - A path that has no Go file to check is an error.

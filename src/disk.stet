@@ -61,7 +61,10 @@ pub fn workspace_of(go: Installation, module: Text?) -> Workspace {
   folder = module else return Workspace(go, [], none)
   if find_upward(folder, "go.work") is some(top) {
     work = read_listing(top, "go.work")
-    members = work.manifest.uses.map(used => join(top, used))
+    members = work.manifest.uses
+      .map(used => join(top, used))
+      .map(member => if is_folder(member) { real_path(member) } else { member })
+
     if members.has(folder) {
       return Workspace(go, members.map(member => read_listing(member, "go.mod")), work)
     }

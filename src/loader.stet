@@ -50,10 +50,17 @@ fn Loader.files_in(edit self, folder: Str) -> List<Text> {
 fn Loader.find(edit self, import_path: Str, importer: Location) -> Location? {
   for candidate in @workspace.candidates(import_path, importer) {
     if @files_in(candidate.folder).is_empty() { continue }
-    return Location {
-      ..candidate,
-      is_library: candidate.is_library and not @wanted.has(candidate.folder),
+    if candidate.is_library {
+      return Location { ..candidate, is_library: not @wanted.has(candidate.folder) }
     }
+
+    // A method is known by its position, so the user's folders each have to have one name.
+    folder = disk.real_path(candidate.folder) catch e {
+      @troubles.push(:unreadable(e))
+      continue
+    }
+
+    return Location { ..candidate, folder }
   }
 
   none
