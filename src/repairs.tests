@@ -33,6 +33,37 @@ test advice_for {
   `for t := range c { t.Fuel-- }`      => ["have c give pointers to the originals, of type *Truck"]
 }
 
+test "an original is spelled in full, on one line" {
+  expect advice_for(`var yard map[Tire][]Truck; t := yard[Tire{1, 2}][0]; t.Fuel--`)
+    == ["point at the original: t := &yard[Tire\{1, 2}][0]"]
+
+  search = "func(t Truck) bool \{\nif t.Fuel > 0 \{\nreturn true\n}\nreturn false\n}"
+  expect advice_for("var find func(any) int; t := all[find({search})]; t.Fuel--") == [
+    `point at the original: t := &all[find(func(t Truck) bool { if t.Fuel > 0 { return true }; return false })]`,
+  ]
+
+  expect advice_for("var named map[string]Truck; t := named[\"a\tb\"+`c\nd`]; t.Fuel--")
+    == [`store it back after the change: named["a\tb" + "c\nd"] = t`]
+}
+
+// Whether the store of `t := yard[key]` is spelled out, with some code before the write.
+fn is_stored(key: Str, between: Str) -> Bool {
+  locals = "type Spot struct\{ a, b int }; var yard map[any]Truck; var a, b int"
+  [advice] = advice_for("{locals}; t := yard[{key}]; {between}; t.Fuel--") else panic("one copy")
+  advice == "store it back after the change: yard[{key}] = t"
+}
+
+test is_stored {
+  `Spot{a, b}`, ""         => true
+  `Spot{a: a, b: b}`, ""   => true
+  `[2]Spot{1: {a, 0}}`, "" => true
+  `Spot{a: a}`, "b++"      => true
+  `Spot{a: b}`, "b++"      => false
+  `[1]Spot{{a, b}}`, "a++" => false
+  `&Spot{a, b}`, ""        => false
+  `[1]*Spot{{a, b}}`, ""   => false
+}
+
 test "a pointer comes with each line that has the copy's name alone" {
   use = each("use((t))", "q := &t; use(q.Fuel)", "use(&t)", "(t) = Truck\{}")
   expect advice_for("t := all[0]\n{use}\nw := t.Spare; w.Wear++").last()
