@@ -71,11 +71,22 @@ func (g *generator) loop(collection string) {
 }
 
 func (g *generator) firstCopy() {
+	spell := strings.NewReplacer("[k", "["+g.index()).Replace
 	if g.IntN(2) == 0 {
-		g.assign(g.pick("all[k]", "pair[k]", "byID[k]", "grid[k][1]", "*p", "yard.One", "(*yard).Arr[k]", "nextYard().One"))
+		g.assign(spell(g.pick("all[k]", "pair[k]", "byID[k]", "grid[k][1]", "*p", "yard.One", "(*yard).Arr[k]", "nextYard().One")))
 	} else {
-		g.loop(g.pick("all", "all[k:]", "pair", "&pair", "grid[k]", "yard.Arr", "yard.Map", "nextYard().Slice", "nextYard().Arr"))
+		g.loop(spell(g.pick("all", "all[k:]", "pair", "&pair", "grid[k]", "yard.Arr", "yard.Map", "nextYard().Slice", "nextYard().Arr")))
 	}
+}
+
+// index is some way to write k, which a repair has to spell so that it means the same.
+func (g *generator) index() string {
+	if g.IntN(2) == 0 {
+		return "k"
+	}
+	return g.pick("Tire{k, 0}.ID", "Tire{N: k}.N", "[...]int{0, 1}[k]", "map[int]int{1: 1}[k]", "struct{ A, B int }{B: k}.B",
+		"k*len(\"\t\")", "k*len(`\t`)", "k*int('\t'-8)", "- -k", "func() int { if k > 0 { return k }; return 0 }()",
+		"func() (n int) { switch { case k > 0: n++; default: }; return }()")
 }
 
 func (g *generator) innerCopy() {

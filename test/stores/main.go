@@ -33,7 +33,8 @@ func (g *generator) close() {
 
 func (g *generator) original() string {
 	return g.pick("m[i]", "m[i]", "m[j]", "m[0]", "s[i]", "arr[i]", "*p", "d.byID[d.current]", "d.spare",
-		"grid[i][j]", "grid[0][j]", "m[ids[0]]", "m[ids[j]]", "m[key.A]", "s[len(ids)-1]")
+		"grid[i][j]", "grid[0][j]", "m[ids[0]]", "m[ids[j]]", "m[key.A]", "s[len(ids)-1]",
+		"m[T{ID: i}.ID]", "m[[2]int{i, j}[1]]")
 }
 
 // clutter adds the code that comes before, between and after the copy and the write.
