@@ -33,7 +33,7 @@ func namesOf(spec *ast.ValueSpec) []ast.Expr {
 }
 
 func (l *lowering) assignment(s *ast.AssignStmt) {
-	isCarried := len(s.Lhs) == 1 && l.markCarried(s.Rhs[0], types.ExprString(s.Lhs[0]))
+	isCarried := len(s.Lhs) == 1 && l.markCarried(s.Rhs[0], codeOf(s.Lhs[0]))
 	if isCarried || s.Tok != token.ASSIGN && s.Tok != token.DEFINE {
 		l.evaluate(s.Rhs...)
 		l.update(s.Lhs[0], l.revision(s.Lhs[0], s.Rhs[0]))
@@ -50,7 +50,7 @@ func (l *lowering) update(target ast.Expr, change Change) {
 // revision takes a value that's made from the target's old one.
 func (u *unit) revision(target, value ast.Expr) Change {
 	call, _ := ast.Unparen(value).(*ast.CallExpr)
-	if u.builtinName(value) == "append" && types.ExprString(call.Args[0]) == types.ExprString(target) {
+	if u.builtinName(value) == "append" && codeOf(call.Args[0]) == codeOf(target) {
 		return Extension
 	}
 	return Revision
@@ -86,7 +86,7 @@ func (l *lowering) markCarried(value ast.Expr, target string) bool {
 	var operands []ast.Expr
 	switch e := value.(type) {
 	case *ast.SelectorExpr, *ast.IndexExpr, *ast.StarExpr:
-		if types.ExprString(e) == target {
+		if codeOf(e) == target {
 			l.carried[e] = true
 			return true
 		}

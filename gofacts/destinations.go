@@ -16,7 +16,12 @@ func (l *lowering) destinationOf(original, target ast.Expr, trace func(*tracer) 
 		return nil
 	}
 	destination := &Destination{Variable: l.spell(variable), PickedAt: l.current}
-	eachName(original, func(name *ast.Ident) { destination.Names = append(destination.Names, l.spell(name)) })
+	eachName(original, func(name *ast.Ident) {
+		// No name can hide a field's, as in `Spot{x: x}`.
+		if field, ok := l.info.Uses[name].(*types.Var); !ok || !field.IsField() {
+			destination.Names = append(destination.Names, l.spell(name))
+		}
+	})
 
 	t := &tracer{unit: l.unit}
 	if found := trace(t); found != nil {

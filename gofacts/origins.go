@@ -53,20 +53,20 @@ func (l *lowering) evaluateCollection(e ast.Expr) *Link {
 // originOf says where the original is if assigning e makes a copy. It's nil for a fresh value.
 func (l *lowering) originOf(e, target ast.Expr, link *Link) *Origin {
 	e = ast.Unparen(e)
-	origin := &Origin{Original: types.ExprString(e), IsRepeatable: l.isRepeatable(e, target), TakenFrom: link}
+	origin := &Origin{IsRepeatable: l.isRepeatable(e, target), TakenFrom: link}
 	assertion, isAssertion := e.(*ast.TypeAssertExpr)
 	call, isCall := e.(*ast.CallExpr)
 	switch known := l.info.Types[e]; {
 	case known.Addressable():
-		origin.Holder = Memory
+		origin.Holder, origin.Original = Memory, codeOf(e)
 	case known.Assignable():
-		origin.Holder = Map
+		origin.Holder, origin.Original = Map, codeOf(e)
 	case isAssertion:
 		origin.Holder, origin.Original = Interface, types.ExprString(assertion.X)
 	case isCall && l.callsGetter(call):
 		origin.Holder, origin.Original = Getter, types.ExprString(call.Fun)
 	case l.isStored(e):
-		origin.Holder = Elsewhere
+		origin.Holder, origin.Original = Elsewhere, types.ExprString(e)
 	default:
 		return nil
 	}
@@ -94,8 +94,8 @@ func (u *unit) isStored(e ast.Expr) bool {
 	return false
 }
 
-// isRepeatable reports whether a repair can spell e out a second time, without repeating an effect or
-// meeting a name that the copy has taken over.
+// isRepeatable reports whether a repair can spell e out a second time, without repeating an effect,
+// getting new storage or meeting a name that the copy has taken over.
 func (l *lowering) isRepeatable(e, target ast.Expr) bool {
 	if name, ok := target.(*ast.Ident); ok && mentions(e, name.Name) {
 		return false
@@ -108,11 +108,14 @@ func (l *lowering) isRepeatable(e, target ast.Expr) bool {
 				isRepeatable = false
 			}
 		case *ast.UnaryExpr:
-			if node.Op == token.ARROW {
+			_, isOfLiteral := ast.Unparen(node.X).(*ast.CompositeLit)
+			if node.Op == token.ARROW || node.Op == token.AND && isOfLiteral {
 				isRepeatable = false
 			}
 		case *ast.CompositeLit:
-			isRepeatable = false
+			if !hasParts(l.typeOf(node)) {
+				isRepeatable = false
+			}
 		}
 		return isRepeatable
 	})
@@ -149,13 +152,13 @@ func (l *lowering) loopOrigins(s *ast.RangeStmt, link *Link) (first, second *Ori
 		element.TakenFrom = &Link{link.Variable, path, link.Node}
 	}
 	key := l.keyName(s, keyNames)
-	element.Loop = &Loop{Collection: yielded.Loop.Collection, Key: key, IsArray: is[*types.Array](coreType(l.typeOf(collection)))}
+	element.Loop = &Loop{Collection: codeOf(collection), Key: key, IsArray: is[*types.Array](coreType(l.typeOf(collection)))}
 	element.Destination = l.elementDestination(s, key)
 	switch collection.(type) {
 	case *ast.StarExpr, *ast.UnaryExpr:
 		collection = &ast.ParenExpr{X: collection}
 	}
-	element.Original = fmt.Sprintf("%s[%s]", types.ExprString(collection), key)
+	element.Original = fmt.Sprintf("%s[%s]", codeOf(collection), key)
 	return yielded, element
 }
 

@@ -78,6 +78,10 @@ func (t *tracer) trace(e ast.Expr) *route {
 		t.read(e.X)
 	case *ast.BinaryExpr:
 		t.read(e.X, e.Y)
+	case *ast.CompositeLit:
+		t.read(e.Elts...)
+	case *ast.KeyValueExpr:
+		t.read(e.Value) // Only a map's keys aren't constant, and a store doesn't repeat a map's literal.
 	}
 	return nil
 }
