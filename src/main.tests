@@ -104,6 +104,13 @@ test "downloaded modules are found by each of Go's settings" with scenarios {
   })
 }
 
+test "a type is spelled as its file imports it" with scenarios {
+  code = "package app\nimport corev1 \"x/sim\"\nfunc f(t corev1.Truck) \{ t.Fuel-- }"
+  with_files([("go.mod", "module x"), ("sim/truck.go", truck), ("app/a.go", code)], () => {
+    expect run_command("").stdout.ends_with("pass a pointer to the original: t *corev1.Truck\n")
+  })
+}
+
 test "a file's name can't control the terminal" with scenarios {
   with_files([("truck.go", truck), ("\x1b[2J.go", drive)], () => {
     expect run_command("").stdout.starts_with("\u{fffd}[2J.go:4:2: lost write")
