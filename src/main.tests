@@ -111,6 +111,31 @@ test "a type is spelled as its file imports it" with scenarios {
   })
 }
 
+test "however a parameter's type is written, its repair only adds a star" with scenarios {
+  (imported, prefix) = each(
+    (`"x/sim"`, "sim."),
+    (`v1 "x/sim"`, "v1."),
+    (`. "x/sim"`, ""),
+    (`(_ "x/sim"; v2 "x/sim")`, "v2."),
+  )
+
+  form = each("@Truck", "@Lorry", "@Box[@Truck]", "[2]@Truck", "struct\{@Truck}", "Own")
+  written = form.replace("@", prefix)
+  types = "package sim\ntype Lorry = van\ntype van struct\{}\ntype Box[T any] struct\{ V T }"
+  code = """
+    package app
+    import {imported}
+    type Own = {prefix}Truck
+    func f(t {written}) \{ t = *new({written}) }
+    """
+
+  other_file = "package app\nimport other \"x/sim\"\nvar _ other.Truck"
+  files = [("sim/truck.go", truck[..]), ("sim/types.go", types), ("app/a.go", code[..])]
+  with_files(files + [("app/b.go", other_file[..]), ("go.mod", "module x")], () => {
+    expect run_command("").stdout.contains("pass a pointer to the original: t *{written} (then")
+  })
+}
+
 test "a file's name can't control the terminal" with scenarios {
   with_files([("truck.go", truck), ("\x1b[2J.go", drive)], () => {
     expect run_command("").stdout.starts_with("\u{fffd}[2J.go:4:2: lost write")
