@@ -10,6 +10,7 @@ import (
 // A lowering turns one function into a graph of nodes, with an event for each use of a variable.
 type lowering struct {
 	*unit
+	file      *ast.File
 	next      [][]int
 	current   int // the node that ran last
 	variables []*variable
@@ -42,8 +43,7 @@ func (u *unit) functions(files []*ast.File) []Function {
 	var functions []Function
 	for _, file := range files {
 		for _, declaration := range file.Decls {
-			l := u.newLowering()
-			l.isOld = u.oldFiles[file]
+			l := u.newLowering(file)
 			at := declaration.Pos()
 			switch declaration := declaration.(type) {
 			case *ast.GenDecl:
@@ -61,9 +61,11 @@ func (u *unit) functions(files []*ast.File) []Function {
 	return functions
 }
 
-func (u *unit) newLowering() *lowering {
+func (u *unit) newLowering(file *ast.File) *lowering {
 	return &lowering{
 		unit:     u,
+		file:     file,
+		isOld:    u.oldFiles[file],
 		next:     [][]int{nil},
 		tracked:  map[types.Object]*variable{},
 		pointers: map[types.Object]*place{},
@@ -168,7 +170,7 @@ func (l *lowering) track(object types.Object) *variable {
 	if object == nil || object.Name() == "_" || !hasParts(object.Type()) {
 		return nil
 	}
-	v := l.addVariable(Variable{Name: object.Name(), TypeName: l.typeName(object.Type())})
+	v := l.addVariable(Variable{Name: object.Name(), TypeName: l.typeName(object.Type(), l.file)})
 	l.tracked[object] = v
 	return v
 }

@@ -9,12 +9,14 @@ import (
 // A relianceSearch finds the code that only compiles because some method has a value receiver.
 type relianceSearch struct {
 	*unit
+	file  *ast.File
 	found []Reliance
 }
 
 func (u *unit) reliances(files []*ast.File) []Reliance {
 	s := &relianceSearch{unit: u}
 	for _, file := range files {
+		s.file = file
 		s.search(file, nil)
 	}
 	return s.found
@@ -105,7 +107,7 @@ func (s *relianceSearch) note(kind RelianceKind, at ast.Expr, from, to types.Typ
 func (s *relianceSearch) add(kind RelianceKind, at ast.Expr, from, to types.Type, methods []Position) {
 	if len(methods) > 0 {
 		s.found = append(s.found, Reliance{
-			s.position(at.Pos()), kind, types.ExprString(at), s.typeName(from), s.typeName(to), methods,
+			s.position(at.Pos()), kind, types.ExprString(at), s.typeName(from, s.file), s.typeName(to, s.file), methods,
 		})
 	}
 }

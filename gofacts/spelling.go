@@ -11,6 +11,25 @@ import (
 	"unicode"
 )
 
+// typeName spells a type as the file's own code would.
+func (u *unit) typeName(t types.Type, file *ast.File) string {
+	return types.TypeString(t, func(other *types.Package) string {
+		if other == u.types {
+			return ""
+		}
+		for _, spec := range file.Imports {
+			switch name := u.info.PkgNameOf(spec); {
+			case name == nil || name.Imported() != other || name.Name() == "_":
+			case name.Name() == ".":
+				return ""
+			default:
+				return name.Name()
+			}
+		}
+		return other.Name()
+	})
+}
+
 // codeOf spells e on one line, as code that means the same. types.ExprString is only good for messages.
 func codeOf(e ast.Expr) string {
 	code := types.ExprString(e)

@@ -87,13 +87,3 @@ func coreType(t types.Type) types.Type {
 	}
 	return t.Underlying()
 }
-
-// typeName spells a type as the package's own code would.
-func (u *unit) typeName(t types.Type) string {
-	return types.TypeString(t, func(other *types.Package) string {
-		if other == u.types {
-			return ""
-		}
-		return other.Name()
-	})
-}
