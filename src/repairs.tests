@@ -148,6 +148,15 @@ test "an original that the copy's name hides isn't spelled out" {
     == ["store t back where it came from, after the change"]
 }
 
+test "a copy isn't dropped if its original's name may be hidden where it's used" {
+  expect advice_for(`t := m[1]; lead := t; for _, t := range all { lead.Fuel -= t.Fuel }`)[0]
+    == "point at the original: lead := &t"
+
+  elsewhere = each(`{ t := 1; use(t) }; lead := t`, `lead := t; { u := 1; use(u) }`)
+  expect advice_for("t := m[1]; {elsewhere}; lead.Fuel--")[0]
+    == "drop this copy, and write to t itself"
+}
+
 test "an original that's inside another copy needs that one repaired too" {
   by_index = "loop by index, and point at each element: for"
   outer = "{by_index} i := range all \{ t := &all[i]"
