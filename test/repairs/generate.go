@@ -121,7 +121,17 @@ func (g *generator) clutter() {
 	}
 }
 
+// hide may give an earlier copy's name to something else, which the repairs mustn't then write to.
+func (g *generator) hide() {
+	if name := fmt.Sprint("v", 1+g.IntN(g.copies)); name != g.name && g.IntN(4) == 0 {
+		g.say("{")
+		g.say("%s := %s{}", name, typeNames[g.level])
+		g.say("see(%s.ID)", name)
+	}
+}
+
 func (g *generator) write() {
+	g.hide()
 	g.clutter()
 	g.say("willWrite($.ID)")
 	g.say(g.pick("$.N++", "$.N = $.N + 1", "$.Bump()", "$ = $.Bumped()", "q := &$; q.N++", "bump"+typeNames[g.level]+"(&$)"))
