@@ -44,6 +44,7 @@
 
 **When a copy becomes a pointer**
 - The advice lists the lines that need a star: those with the name alone, as in `use(t)` or `&t`, and those of a copy of it that's dropped. It also says if a store needs one, and if a loop's body declares the same name.
+- A copy of all of another copy is dropped. But if the other's name is declared again within its scope, it becomes a pointer instead.
 - A loop's collection is only spelled again if that repeats no call, the loop's variables don't hide it, and nothing that picks it may be assigned before a later round, other than by appending to it. Otherwise the advice is to keep it in a variable, or its address if it's an array.
 
 **Reports**

@@ -149,6 +149,8 @@ fn Search.copyings_before(
         is_of_whole_copy: origin.taken_from is some(link)
           and link.path.is_empty()
           and @function.variables[link.variable].may_be_copy(),
+        is_original_hidden: origin.destination is some(destination)
+          and stores.is_original_hidden(@function, destination),
         whole_uses: variable.whole_uses,
       })
     }

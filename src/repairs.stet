@@ -22,13 +22,14 @@ pub data Copying {
   origin: Origin,
   is_only_value: Bool,  // The variable is given no other value, so it could be a pointer instead.
   is_of_whole_copy: Bool,  // The original is all of a variable that's a copy too, as in `t := t`.
+  is_original_hidden: Bool,  // A name in the original is declared again in the variable's scope.
   whole_uses: List<Int>,  // the lines that use the variable, and not just a part of it
   is_store_safe: Bool = false,  // A store may be spelled out.
   is_index_safe: Bool = false,  // A loop's collection may be spelled again in each round.
   is_redeclared: Bool = false,  // A loop's body declares the same name, outside any inner block.
 }
 
-table choose(holder: Holder, is_only_value: Bool, is_of_whole_copy: Bool) -> Repair {
+table choose(holder: Holder, is_only_value: Bool, can_be_dropped: Bool) -> Repair {
   :receiver  | _     | _     => :pointer_receiver
   :parameter | _     | _     => :pointer_parameter
   :memory    | true  | true  => :drop_copy
@@ -46,7 +47,7 @@ pub fn Copying.repair(self) -> Repair {
   claim if result is :store_back { @origin.holder is :memory | :map }
   claim (result is :pointer_receiver) == (@origin.holder is :receiver)
 
-  choose(@origin.holder, @is_only_value, @is_of_whole_copy)
+  choose(@origin.holder, @is_only_value, @is_of_whole_copy and not @is_original_hidden)
 }
 
 // Finishes the words "t is a copy of".

@@ -35,6 +35,20 @@ fn hides(inner: Name, outer: Name, after: Span) -> Bool {
   is_in_scope(inner, after) and inner.block.from > outer.block.from and inner.text == outer.text
 }
 
+// Whether the original may mean something else at a use of its copy. In `t := t` it's only the copy
+// that hides it.
+pub fn is_original_hidden(function: Function, destination: Destination) -> Bool {
+  own = destination.variable
+  destination.names.any(
+    name => name.text != own.text
+      and function.names.any(
+        other => other.text == name.text
+          and own.start < other.start
+          and other.block.to <= own.block.to
+      )
+  )
+}
+
 type Role = copied_value | original | looped_element | index
 
 // A place that the store relies on to be as it was after node `since`.
