@@ -126,6 +126,29 @@ test is_indexed {
   "_, t := range grid[len(all)]", "all = append(all, *p)"     => false
 }
 
+// Whether some copy's advice is to make the change while its original is still in place.
+fn is_hurried(body: Str) -> Bool {
+  words = "make the change before the original is replaced, or moved by an append"
+  advice_for(body).any(advice => advice.contains(words))
+}
+
+test is_hurried {
+  `t := all[0]; all = append(all, *p); t.Fuel--`               => true
+  `t := all[0]; t.Fuel--; all = append(all, *p)`               => false
+  `t := all[0]; for { t.Fuel--; all = append(all, *p) }`       => true
+  `t := all[0]; *ps = append(*ps, *p); t.Fuel--`               => false
+  `t := all[0]; all = all[1:]; t.Fuel--`                       => false
+  `t := *p; p = p.Towed; t.Fuel--`                             => false
+  `t := *p; p.Log = append(p.Log, ""); t.Fuel--`               => false
+  `t := all[0]; w := t.Spare; all = append(all, *p); w.Wear++` => true
+  `for _, t := range all { all = append(all, *p); t.Fuel-- }`  => true
+  `for _, t := range all { t.Fuel--; all = append(all, *p) }`  => false
+  `t := all[0]; last := t; t = all[1]; last.Fuel--`            => true
+  `t := all[0]; last := t; last.Fuel--; t = all[1]`            => false
+  `t := all[0]; w := t.Spare; t = all[1]; w.Wear++`            => true
+  `t := all[0]; w := t.Trailers[0]; t = all[1]; w.Wear++`      => false
+}
+
 test "an array that can't be spelled again is kept by its address" {
   rest = "in a variable, loop over it by index, and point w at each element"
   expect advice_for(`for _, w := range list()[0].Tires { w.Wear++ }`)
