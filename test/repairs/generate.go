@@ -133,6 +133,9 @@ func (g *generator) hide() {
 func (g *generator) write() {
 	g.hide()
 	g.clutter()
+	if g.IntN(3) == 0 {
+		g.say("%s = append(%[1]s, newDepot())", g.pick("all", "all", "grid[k]", "others"))
+	}
 	g.say("willWrite($.ID)")
 	g.say(g.pick("$.N++", "$.N = $.N + 1", "$.Bump()", "$ = $.Bumped()", "q := &$; q.N++", "bump"+typeNames[g.level]+"(&$)"))
 }

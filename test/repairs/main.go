@@ -86,6 +86,10 @@ func (e *editor) remind(words string) {
 	if strings.Contains(words, "put the rest of the loop's body in a block") {
 		e.wrapBody()
 	}
+	// No program looks at what it appends, so to leave that out is as good as to put it off.
+	if strings.Contains(words, "make the change before") && strings.Contains(e.lines[e.write-2], "append(") {
+		e.lines[e.write-2] = ""
+	}
 	for _, said := range reminder.FindAllStringSubmatch(words, -1) {
 		alone := regexp.MustCompile(`\b` + said[1] + `($|[);]| [={])`)
 		texts := []*string{&e.stores}
