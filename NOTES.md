@@ -5,7 +5,6 @@
 - **What if the lost write is itself `t = Truck{}`?** We take that for the change that's to be stored, so its store is spelled out. At a later write, t holds a value from elsewhere.
 - **Are two copies of the same place one copy?** We say no, so neither store is spelled out after `t := m[k]; if c { t = m[k] }`.
 - **Is an element of `s` inside t, after `s := t.Tires[:]`?** It is, but slices aren't followed, so rule 4's warning is only given if a loop ranges over `t.Tires[:]` itself, or over a pointer to the array.
-- **May a loop by index append to its collection?** We say yes, since the elements keep their indexes. But if an append moves the slice between taking a pointer and writing through it, that write stays in the old array. The same goes for `t := &all[i]` outside a loop.
 
 ## Rules that must always hold
 1. A write through a pointer, a map element or a slice element inside the copy is never called lost.
@@ -44,6 +43,7 @@
 
 **When a copy becomes a pointer**
 - The advice lists the lines that need a star: those with the name alone, as in `use(t)` or `&t`, and those of a copy of it that's dropped. It also says if a store needs one, and if a loop's body declares the same name.
+- The advice says to make the change first if an append may move the original before the write, or the variable that it's in may be given another value. The same goes for a copy that's dropped.
 - A copy of all of another copy is dropped. But if the other's name is declared again within its scope, it becomes a pointer instead.
 - A loop's collection is only spelled again if that repeats no call, the loop's variables don't hide it, and nothing that picks it may be assigned before a later round, other than by appending to it. Otherwise the advice is to keep it in a variable, or its address if it's an array.
 

@@ -450,6 +450,7 @@ fn judge_repairs(judge: Judge, edit report: List<Copying>, reached: Reached, ren
       is_store_safe: copying.is_store_safe,
       is_index_safe: copying.is_index_safe,
       is_redeclared: copying.is_redeclared,
+      is_displaced: copying.is_displaced,
     }
   }
 
@@ -476,6 +477,10 @@ fn judge_repairs(judge: Judge, edit report: List<Copying>, reached: Reached, ren
     if copying.repair() is :take_address and copying.origin.range is not none {
       copying.is_index_safe = judge.can_index(copying)
       copying.is_redeclared = judge.is_redeclared(copying, renaming)
+    }
+
+    if copying.repair() is :take_address | :drop_copy {
+      copying.is_displaced = judge.is_displaced(copying, reached[copying.node])
     }
   }
 }

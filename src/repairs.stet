@@ -27,6 +27,7 @@ pub data Copying {
   is_store_safe: Bool = false,  // A store may be spelled out.
   is_index_safe: Bool = false,  // A loop's collection may be spelled again in each round.
   is_redeclared: Bool = false,  // A loop's body declares the same name, outside any inner block.
+  is_displaced: Bool = false,  // The original may be replaced or moved before a write.
 }
 
 table choose(holder: Holder, is_only_value: Bool, can_be_dropped: Bool) -> Repair {
@@ -132,6 +133,8 @@ pub fn NewUses.new(report: [Copying]) -> NewUses {
   found
 }
 
+const before_it_goes = "make the change before the original is replaced, or moved by an append"
+
 // What else it takes to make the variable a pointer.
 fn Copying.reminder(self, added: NewUses) -> Text {
   var jobs = List<Text>()
@@ -148,6 +151,8 @@ fn Copying.reminder(self, added: NewUses) -> Text {
   if @is_redeclared {
     jobs.push("put the rest of the loop's body in a block, since it declares another {@variable}")
   }
+
+  if @is_displaced { jobs.push(before_it_goes) }
 
   if jobs.is_empty() { "" } else { " (then {jobs.join(", and ")})" }
 }
@@ -172,6 +177,9 @@ pub fn Copying.advice(self, added: NewUses) -> Text {
     :assert_pointer => "put a {pointer} in {original}, and assert that type{@reminder(added)}"
     :hold_pointers => @advice_to_hold_pointers()
     :return_pointer => "store {@variable} back after the change, or have {original} return a {pointer} to the original"
-    :drop_copy => "drop this copy, and write to {original} itself"
+    :drop_copy => {
+      reminder = if @is_displaced { " (then {before_it_goes})" } else { "" }
+      "drop this copy, and write to {original} itself{reminder}"
+    }
   }
 }

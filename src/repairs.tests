@@ -204,8 +204,10 @@ test "so does one that a loop gets to by a slice of an array, or by its address"
 }
 
 test "so does one in a variable that a closure makes a copy" {
-  expect advice_for(`var t Truck; use(func() { t = m[1] }); w := t.Spare; w.Wear++`)
-    == ["point at the original: w := &t.Spare", "store t back where it came from, after the change"]
+  expect advice_for(`var t Truck; use(func() { t = m[1] }); w := t.Spare; w.Wear++`) == [
+    "point at the original: w := &t.Spare (then {before_it_goes})",
+    "store t back where it came from, after the change",
+  ]
 }
 
 test "a pointer comes with the uses that the report's other repairs give it" {

@@ -49,7 +49,7 @@ pub fn is_original_hidden(function: Function, destination: Destination) -> Bool 
   )
 }
 
-type Role = copied_value | original | looped_element | index
+type Role = copied_value | original | looped_element | pointed_at | index
 
 // A place that the store relies on to be as it was after node `since`.
 data Part { role: Role, place: Place, since: Size }
@@ -94,6 +94,14 @@ fn Part.is_disturbed_by(self, mutation: Mutation) -> Bool {
   // A run that declares the name again makes the copy again too, or else has another value.
   if mutation.change is :declaration | :renewal or not overlap(target, @place.path) { return false }
   if @role is :index { return not is_shared(beyond(target, @place.path)) }
+  if @role is :pointed_at {
+    if is_shared(@place.path) {
+      return mutation.change is :extension and is_shared(beyond(@place.path, target))
+    }
+
+    return target.is_empty() and mutation.change is :replacement
+  }
+
   if @role is :looped_element and mutation.change is :extension { return false }
 
   // Assigning the original, or a struct around it, leaves it where it is.
@@ -276,6 +284,18 @@ pub fn Judge.can_index(self, copying: Copying) -> Bool {
 
   destination.names.all(name => name.text != key.text)
     and picking_parts(destination, :looped_element).all(part => @is_undisturbed(part, [top]))
+}
+
+// Whether a pointer to the original may be to something else by the time of a write, since an
+// append has moved its slice, or the variable that it's in has another value.
+pub fn Judge.is_displaced(self, copying: Copying, writes: [Write]) -> Bool {
+  destination = copying.origin.destination else panic("a copy of memory has a destination")
+  place = destination.place else return false
+
+  // A collection that's kept in a variable is left behind by an append in an earlier round, too.
+  is_kept = copying.origin.range is not none and not copying.is_index_safe
+  since = if is_kept { destination.picked_at } else { copying.node }
+  not @is_undisturbed(Part { role: :pointed_at, place, since }, writes)
 }
 
 // Whether a loop's variable would clash with another name if it were declared inside the body,

@@ -20,6 +20,8 @@ type generator struct {
 	isLoops bool   // It's a loop's variable, which the body may declare again.
 	copies  int
 	blocks  int // how many are open
+
+	isFirstCopyOwn bool // It isn't a receiver or a parameter.
 }
 
 func (g *generator) pick(choices ...string) string { return choices[g.IntN(len(choices))] }
@@ -71,6 +73,7 @@ func (g *generator) loop(collection string) {
 }
 
 func (g *generator) firstCopy() {
+	g.isFirstCopyOwn = true
 	spell := strings.NewReplacer("[k", "["+g.index()).Replace
 	if g.IntN(2) == 0 {
 		g.assign(spell(g.pick("all[k]", "pair[k]", "byID[k]", "grid[k][1]", "*p", "yard.One", "(*yard).Arr[k]", "nextYard().One")))
@@ -133,8 +136,9 @@ func (g *generator) hide() {
 func (g *generator) write() {
 	g.hide()
 	g.clutter()
-	if g.IntN(3) == 0 {
-		g.say("%s = append(%[1]s, newDepot())", g.pick("all", "all", "grid[k]", "others"))
+	// Only the function that made the first copy can tell which slice that came from.
+	if g.isFirstCopyOwn && g.IntN(3) == 0 {
+		g.say("%s = append(%[1]s, newDepot())", g.pick("all", "grid[k]"))
 	}
 	g.say("willWrite($.ID)")
 	g.say(g.pick("$.N++", "$.N = $.N + 1", "$.Bump()", "$ = $.Bumped()", "q := &$; q.N++", "bump"+typeNames[g.level]+"(&$)"))
