@@ -160,3 +160,23 @@ func getters(d *Depot) {
 	derived := d.First().Refueled()
 	derived.Fuel--
 }
+
+func (d *Depot) Default() Truck { return d.First() }
+
+func (d *Depot) Lookup(name string) (t Truck, ok bool) {
+	t, ok = d.byName[name]
+	return
+}
+
+func (d *Depot) Last() (int, Truck) { return len(d.trucks) - 1, d.trucks[len(d.trucks)-1] }
+
+func otherGetters(d *Depot) {
+	passedOn := d.Default()
+	passedOn.Fuel-- // lost
+	named, _ := d.Lookup("a")
+	named.Fuel-- // lost
+	_, second := d.Last()
+	second.Fuel-- // lost
+	part := d.First().Spare
+	part.Wear++ // lost
+}
