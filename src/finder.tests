@@ -64,3 +64,60 @@ test "damaged code doesn't crash either side" (from: u16, to: u16, size: u8) {
     _ = findings_in(functions, Set.of(["a.go", "b.go"]))
   }
 }
+
+// Whether a write to the result of `get`, which has this body, is reported.
+fn is_getter(body: Str) -> Bool {
+  code = """
+    package fleet
+    type Depot struct\{ cur Truck; all []Truck; byID map[int]Truck }
+    var spare Truck
+    func (d *Depot) get() (n int, named Truck) \{ {body} }
+    func (d *Depot) first() Truck \{ return d.all[0] }
+    func (d *Depot) pair() (Truck, Truck) \{ return Truck\{}, d.cur }
+    func (d *Depot) later(n int) Truck \{ if n > 0 \{ return d.later(n - 1) }; return d.first() }
+    func built() Truck \{ t := Truck\{}; return t }
+    func f(d *Depot) \{ _, t := d.get(); t.Fuel-- }
+    """
+
+  reported_lines(code).size > 0
+}
+
+test "a result is a copy if its value is kept, whichever way that gets to the return" {
+  (value, is_kept) = each(
+    ("d.cur", true),
+    ("(d.all[0])", true),
+    ("d.byID[1]", true),
+    ("*d.cur.Towed", true),
+    ("spare", true),
+    ("d.first()", true),
+    ("d.later(2)", true),
+    ("Truck\{}", false),
+    ("built()", false),
+    ("Truck\{Fuel: d.cur.Fuel}", false),
+  )
+
+  way = each(
+    "return 0, @",
+    "t := @; return 0, t",
+    "var t = @; return 0, t",
+    "_, t := 0, @; return 0, t",
+    "named = @; return",
+    "n, named = 1, @; return n, named",
+    "var a, b Truck; for n > 0 \{ b = a; a = @ }; return 0, b",
+    "func() \{ named = @ }(); return",
+  )
+
+  expect is_getter(way.replace("@", value)) == is_kept
+}
+
+test is_getter {
+  `t := d.byID[n]; t.Miles = n; return 0, t`             => true
+  `t := spare; t.Miles = n; return 0, t`                 => false
+  `t := d.cur; t.Tires[n].Wear++; return 0, t`           => false
+  `_, t := d.pair(); return 0, t`                        => true
+  `t, _ := d.pair(); return 0, t`                        => false
+  `return d.get()`                                       => false
+  `for _, named = range d.all {}; return`                => true
+  `t := d.cur; return t.Fuel, Truck{}`                   => false
+  `use(func() (int, Truck) { return 0, d.cur }); return` => false
+}
