@@ -22,7 +22,7 @@
 **What's a copy**
 - Arrays are treated as structs are.
 - A value parameter is a copy, as a value receiver is.
-- A fresh value, such as a literal or a constructor's result, has no original, so writes to it aren't reported. A function's result is a copy if the function may return a field, an element or a package's variable.
+- A fresh value, such as a literal or a constructor's result, has no original, so writes to it aren't reported. A function's result, or a part of it, is a copy if the function may return a field, an element, a package's variable or another such result. One that it changes on the way is fresh, unless it's an element. So are the results of the standard library, downloaded modules, interfaces and function values, which aren't looked into.
 - Assigning to all of a receiver, a parameter or a loop's variable is a write. For another variable it's a write if the new value is made from the old one, or is a literal that replaces the copy it was declared with. Otherwise the variable is just being reused.
 - A write may land on a copy that a closure makes, or that's made while the write's own closure or deferred call is waiting. Such a copy is only named if no other reaches the write.
 

@@ -63,7 +63,10 @@ func (l *lowering) evaluateFor(targets, values []ast.Expr) []assigned {
 	pairs := make([]assigned, len(targets))
 	for i, target := range targets {
 		pairs[i].target = target
-		if i >= len(values) {
+		if value, number := valueFor(i, values); i >= len(values) {
+			if value != nil && hasParts(l.typeOf(target)) {
+				pairs[i].origin = l.originOf(value, number, target, nil)
+			}
 			continue
 		}
 		pairs[i].value = values[i]
@@ -74,10 +77,22 @@ func (l *lowering) evaluateFor(targets, values []ast.Expr) []assigned {
 		}
 		link := l.evaluateOriginal(values[i])
 		if hasParts(l.typeOf(target)) {
-			pairs[i].origin = l.originOf(values[i], target, link)
+			pairs[i].origin = l.originOf(values[i], 0, target, link)
 		}
 	}
 	return pairs
+}
+
+// valueFor finds what gives the target with this index its value, and which of its values that is.
+// It's nil if there are none.
+func valueFor(index int, values []ast.Expr) (value ast.Expr, number int) {
+	switch {
+	case len(values) == 1:
+		return values[0], index
+	case index < len(values):
+		return values[index], 0
+	}
+	return nil, 0
 }
 
 // markCarried looks for the target of an assignment in a value such as `max(t.Fuel-1, 0)`, where all

@@ -37,7 +37,7 @@ type Parsed struct {
 type Checker struct {
 	positions *token.FileSet
 	folders   map[string]*folder
-	getters   map[token.Pos]bool // by where their names are declared
+	kept      map[token.Pos]bool // the variables and results that may be copies of something that's kept
 
 	// the files in which the rounds of a loop share its variables, as they did before Go 1.22
 	oldFiles map[*ast.File]bool
@@ -62,7 +62,7 @@ func NewChecker() *Checker {
 	return &Checker{
 		positions: token.NewFileSet(),
 		folders:   map[string]*folder{},
-		getters:   map[token.Pos]bool{},
+		kept:      map[token.Pos]bool{},
 		oldFiles:  map[*ast.File]bool{},
 	}
 }

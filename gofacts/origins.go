@@ -51,11 +51,12 @@ func (l *lowering) evaluateCollection(e ast.Expr) *Link {
 }
 
 // originOf says where the original is if assigning e makes a copy. It's nil for a fresh value.
-func (l *lowering) originOf(e, target ast.Expr, link *Link) *Origin {
+// If e gives several values, the number says which.
+func (l *lowering) originOf(e ast.Expr, number int, target ast.Expr, link *Link) *Origin {
 	e = ast.Unparen(e)
 	origin := &Origin{IsRepeatable: l.isRepeatable(e, target), TakenFrom: link}
 	assertion, isAssertion := e.(*ast.TypeAssertExpr)
-	call, isCall := e.(*ast.CallExpr)
+	call, result := l.resultBehind(e, number)
 	switch known := l.info.Types[e]; {
 	case known.Addressable():
 		origin.Holder, origin.Original = Memory, codeOf(e)
@@ -63,10 +64,10 @@ func (l *lowering) originOf(e, target ast.Expr, link *Link) *Origin {
 		origin.Holder, origin.Original = Map, codeOf(e)
 	case isAssertion:
 		origin.Holder, origin.Original = Interface, types.ExprString(assertion.X)
-	case isCall && l.callsGetter(call):
-		origin.Holder, origin.Original = Getter, types.ExprString(call.Fun)
 	case l.isStored(e):
 		origin.Holder, origin.Original = Elsewhere, types.ExprString(e)
+	case result != nil && l.kept[result.Pos()]:
+		origin.Holder, origin.Original = Getter, types.ExprString(call.Fun)
 	default:
 		return nil
 	}
