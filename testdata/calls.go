@@ -154,3 +154,18 @@ func (t Truck) PassedAsAnInterface() {
 	t.Fuel--
 	logAll(1, &t)
 }
+
+func errorsThatAreUsedAtOnce(trucks []Truck) (errs []error) {
+	for _, t := range trucks {
+		if t.Refuel() != nil { // lost
+			return nil
+		}
+	}
+	for _, t := range trucks {
+		errs = append(errs, t.Refuel()) // lost
+	}
+	return errs
+}
+
+// Go may read t before the call or after it, and its compiler does so after.
+func (t Truck) ReadInTheSameStatement() (Truck, error) { return t, t.Refuel() }
