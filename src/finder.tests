@@ -121,3 +121,49 @@ test is_getter {
   `t := d.cur; return t.Fuel, Truck{}`                   => false
   `use(func() (int, Truck) { return 0, d.cur }); return` => false
 }
+
+// Statements that use a value of type error, with @ in its place.
+const error_uses: List<Text> = [
+  "use(@)",
+  "err := (@); use(err)",
+  "_, err := 1, @; use(err)",
+  "var _ = []error\{@}",
+  "errs <- @",
+  "go use(@)",
+  "defer use(@)",
+  "if @ != nil \{ k++ }",
+  "if k > 0 \{} else if @ == nil \{ k++ }",
+  "for @ != nil \{ use() }",
+  "for range []error\{@} \{ k++ }",
+  "switch @ \{ default: k++ }",
+  "switch \{ case @ != nil: k++ }",
+  "switch @.(type) \{ default: k++ }",
+  "select \{ case errs <- @: k++ }",
+  "select \{ case _ = <-find(@): k++ }",
+]
+
+fn findings_with_refuel(statement: Str) -> List<Finding> {
+  samples.findings_of("""
+    package fleet
+    func (t *Truck) Refuel() error \{ t.Fuel = 100; return nil }
+    func find(error) chan int
+    func f(m map[int]Truck, k int, errs chan error) \{ t := m[k]; {statement} }
+    """)
+}
+
+test "a call that only gives an error loses its writes wherever it stands" {
+  [finding] = findings_with_refuel(each(error_uses).replace("@", "t.Refuel()"))
+    else panic("expected one finding")
+
+  // A store could follow at once, before the rest of the statement changes its key.
+  expect finding.copyings[0].is_store_safe
+}
+
+test "but not if the same expression reads them, on either side of the call" {
+  value = each(
+    "func(any, error) error \{ return nil }(t.Fuel, t.Refuel())",
+    "func(error, any) error \{ return nil }(t.Refuel(), t)",
+  )
+
+  expect findings_with_refuel(each(error_uses).replace("@", value)).is_empty()
+}
