@@ -31,7 +31,7 @@
 - Passing the whole copy by value, even to one of its own methods, reads all of it.
 - A pointer into the copy is followed through local variables, and into functions in the user's own modules. If it's stored, or given to the standard library, a downloaded module, an interface's method, a recursive call or a function that ignores it, what it points to counts as read. In a package that imports unsafe or C, the whole variable does.
 - A closure, or a call made by `go` or `defer`, may run at any time. So its reads keep any write, and any read keeps its writes.
-- A call's writes are only reported if its results are dropped, or it only returns an error. Otherwise the copy may be there on purpose, as when a scanner peeks.
+- A call's writes are only reported if its results are dropped, or it only returns an error. Otherwise the copy may be there on purpose, as when a scanner peeks. Nor are they if the same expression has already read the copy, since in `return t, t.Load()` Go may read it after the call.
 - A write that's overwritten before the field is read isn't reported. An index that isn't a constant may be any element.
 
 **When a store is spelled out**

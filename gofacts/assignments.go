@@ -59,7 +59,9 @@ func (u *unit) revision(target, value ast.Expr) Change {
 // evaluateFor evaluates the values of an assignment. There may be fewer than there are targets, as
 // in `t, ok := fleet[id]`.
 func (l *lowering) evaluateFor(targets, values []ast.Expr) []assigned {
-	l.noteResults(values, !slices.ContainsFunc(targets, func(target ast.Expr) bool { return !isBlank(target) }))
+	if len(values) == 1 && !slices.ContainsFunc(targets, func(target ast.Expr) bool { return !isBlank(target) }) {
+		l.setTiming(values[0], timing{areResultsDropped: true})
+	}
 	pairs := make([]assigned, len(targets))
 	for i, target := range targets {
 		pairs[i].target = target

@@ -8,8 +8,8 @@ import (
 
 // A timing says when a call runs, and why it's made.
 type timing struct {
-	isForEffect bool // Its results are dropped, or it only returns an error.
-	isDelayed   bool // It's made by go or defer.
+	areResultsDropped bool
+	isDelayed         bool // It's made by go or defer.
 }
 
 // An operand is a pointer into a tracked variable that's passed to a known function.
@@ -26,6 +26,7 @@ func (l *lowering) call(e *ast.CallExpr) {
 		return
 	}
 
+	firstNode := len(l.next)
 	operands := l.operands(e, callee)
 	for i, given := range operands {
 		// The callee could write through one of two pointers, and read through the other.
@@ -41,7 +42,7 @@ func (l *lowering) call(e *ast.CallExpr) {
 			Parameter:   given.parameter,
 			Path:        given.blurred(),
 			Text:        types.ExprString(e.Fun),
-			IsForEffect: l.timings[e].isForEffect,
+			IsForEffect: l.isForEffect(e, given.variable, firstNode),
 		})
 		if l.timings[e].isDelayed {
 			given.variable.Events[len(given.variable.Events)-1].IsDelayed = true
@@ -104,10 +105,23 @@ func (l *lowering) setTiming(e ast.Expr, when timing) {
 	}
 }
 
-// noteResults takes the values of an assignment or a return. A call whose result is wanted may be
-// made on a copy on purpose, to leave the original as it is.
-func (l *lowering) noteResults(values []ast.Expr, areDropped bool) {
-	if len(values) == 1 && (areDropped || l.typeOf(values[0]) == types.Universe.Lookup("error").Type()) {
-		l.setTiming(values[0], timing{isForEffect: true})
+// isForEffect reports whether a call's writes to v are its point. One whose result is wanted may be made
+// on a copy on purpose, to leave the original as it is. The call's own nodes begin at firstNode.
+func (l *lowering) isForEffect(call *ast.CallExpr, v *variable, firstNode int) bool {
+	if l.timings[call].areResultsDropped {
+		return true
 	}
+	if l.typeOf(call) != types.Universe.Lookup("error").Type() {
+		return false
+	}
+	// In `return t, t.Load()`, Go may read t after the call.
+	for _, event := range slices.Backward(v.Events) {
+		if event.Node < l.body.firstNode {
+			break
+		}
+		if _, isAccess := event.Action.(Access); isAccess && event.Node < firstNode {
+			return false
+		}
+	}
+	return true
 }

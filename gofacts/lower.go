@@ -89,7 +89,7 @@ func (l *lowering) function(name string, receiver *ast.FieldList, signature *ast
 	if code == nil {
 		return
 	}
-	l.body.results = signature.Results
+	l.body.results, l.body.firstNode = signature.Results, len(l.next)
 	l.noteFields(signature.Params, Declaration)
 	l.noteFields(signature.Results, Declaration)
 	l.parameters(receiver, Origin{Holder: Receiver, Original: name})
@@ -208,7 +208,7 @@ func (l *lowering) endStatement(from, to token.Pos) {
 	for _, write := range l.body.writes {
 		write.variable.Events[write.index].Statement = &Statement{Span{int(from), int(to)}, l.current}
 	}
-	l.body.writes = nil
+	l.body.writes, l.body.firstNode = nil, len(l.next)
 }
 
 func (l *lowering) newNode() int {

@@ -12,6 +12,7 @@ type body struct {
 	labels    map[string]int // the node at each label
 	enclosing []target       // innermost last
 	writes    []eventIndex   // those whose statement hasn't ended yet
+	firstNode int            // of the statement that has begun
 	results   *ast.FieldList
 }
 
@@ -47,7 +48,7 @@ func (l *lowering) statement(s ast.Stmt, label string) {
 	case *ast.BlockStmt:
 		l.statements(s.List...)
 	case *ast.ExprStmt:
-		l.setTiming(s.X, timing{isForEffect: true})
+		l.setTiming(s.X, timing{areResultsDropped: true})
 		l.evaluate(s.X)
 		if l.builtinName(s.X) == "panic" {
 			l.stop()
@@ -66,7 +67,6 @@ func (l *lowering) statement(s ast.Stmt, label string) {
 	case *ast.DeferStmt:
 		l.delayedCall(s, s.Call)
 	case *ast.ReturnStmt:
-		l.noteResults(s.Results, false)
 		l.evaluate(s.Results...)
 		l.endStatement(s.Pos(), s.End())
 		if len(s.Results) > 0 {
@@ -88,12 +88,12 @@ func (l *lowering) statement(s ast.Stmt, label string) {
 		l.rangeStatement(s, label)
 	case *ast.SwitchStmt:
 		l.statements(s.Init)
-		l.evaluate(s.Tag)
+		l.header(s.Tag)
 		l.cases(s.Body, label, nil)
 	case *ast.TypeSwitchStmt:
 		l.statements(s.Init)
 		value := switchedValue(s)
-		l.evaluate(value)
+		l.header(value)
 		l.cases(s.Body, label, &Origin{Holder: Interface, Original: types.ExprString(value)})
 	case *ast.SelectStmt:
 		l.selectStatement(s, label)
@@ -101,9 +101,19 @@ func (l *lowering) statement(s ast.Stmt, label string) {
 	l.endStatement(s.Pos(), s.End())
 }
 
+// header evaluates conditions and the like. A store would follow each, as if it were a statement.
+func (l *lowering) header(expressions ...ast.Expr) {
+	for _, e := range expressions {
+		if e != nil {
+			l.evaluate(e)
+			l.endStatement(e.Pos(), e.End())
+		}
+	}
+}
+
 // A store would have to be delayed along with the call, as if both were in a closure.
 func (l *lowering) delayedCall(s ast.Stmt, call *ast.CallExpr) {
-	l.setTiming(call, timing{isForEffect: true, isDelayed: true})
+	l.setTiming(call, timing{areResultsDropped: true, isDelayed: true})
 	l.evaluate(call)
 	l.sideBranch(false, func() { l.endStatement(s.Pos(), s.End()) })
 }
@@ -144,7 +154,7 @@ func (l *lowering) inside(around target, list ...ast.Stmt) {
 
 func (l *lowering) ifStatement(s *ast.IfStmt) {
 	l.statements(s.Init)
-	l.evaluate(s.Cond)
+	l.header(s.Cond)
 	fork, done := l.current, l.newNode()
 	for _, branch := range []ast.Stmt{s.Body, s.Else} {
 		l.current = fork
@@ -159,7 +169,7 @@ func (l *lowering) forStatement(s *ast.ForStmt, label string) {
 	loop := target{label: label, done: l.newNode(), next: l.newNode(), isLoop: true}
 	l.flowTo(head)
 	if s.Cond != nil {
-		l.evaluate(s.Cond)
+		l.header(s.Cond)
 		l.mayFlowTo(loop.done)
 	}
 	l.inside(loop, s.Body)
@@ -181,6 +191,7 @@ func (l *lowering) rangeStatement(s *ast.RangeStmt, label string) {
 	} else {
 		link = l.evaluateCollection(s.X)
 	}
+	l.endStatement(s.X.Pos(), s.X.End())
 	first, second := l.loopOrigins(s, link)
 	loop := target{label: label, done: l.newNode(), next: l.newNode(), isLoop: true}
 	l.flowTo(loop.next)
@@ -211,7 +222,7 @@ func (l *lowering) cases(block *ast.BlockStmt, label string, origin *Origin) {
 	for _, clause := range block.List {
 		values := clause.(*ast.CaseClause).List
 		hasDefault = hasDefault || values == nil
-		l.evaluate(values...)
+		l.header(values...)
 	}
 	fork, done := l.current, l.newNode()
 	if !hasDefault {
@@ -248,6 +259,7 @@ func (l *lowering) selectStatement(s *ast.SelectStmt, label string) {
 		communication := clause.(*ast.CommClause).Comm
 		if receive, ok := communication.(*ast.AssignStmt); ok {
 			received[i] = l.evaluateFor(receive.Lhs, receive.Rhs)
+			l.endStatement(receive.Pos(), receive.End())
 		} else {
 			l.statements(communication)
 		}
