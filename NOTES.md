@@ -1,10 +1,15 @@
 # Notes
 
 ## Open questions about the spec
-- **Does overwriting the original move it?** We say no. After `t := m[k]; m[k] = other`, or after a struct around the original is assigned, the store still lands where the copy came from, so it's spelled out.
+- **Does overwriting the original move it?** We say no. After `t := m[k]; m[k] = other`, or after a struct around the original is assigned, the store still lands where the copy came from, so it's spelled out. That can do harm if the original is a variable that has moved on: after `last = t; t = next; last.Fuel--`, the stores `t = last` and `next = t` put one truck over another. The alternative is not to spell out a store once that variable has another value.
 - **What if the lost write is itself `t = Truck{}`?** We take that for the change that's to be stored, so its store is spelled out. At a later write, t holds a value from elsewhere.
 - **Are two copies of the same place one copy?** We say no, so neither store is spelled out after `t := m[k]; if c { t = m[k] }`.
 - **Is an element of `s` inside t, after `s := t.Tires[:]`?** It is, but slices aren't followed, so rule 4's warning is only given if a loop ranges over `t.Tires[:]` itself, or over a pointer to the array.
+- **Should a pointer receiver's report look at its callers?** It doesn't. If `for _, t := range fleet { t.Drive() }` calls a value receiver, the loop is only reported on the next run, once Drive takes a pointer. The same goes for a parameter.
+- **Should a call be reported if only some of its writes are lost?** We say yes. But then the copy is often there on purpose. In Go's own SHA-384, `h := initState` has two words that are never read, and the repair `h := &initState` would corrupt later hashes.
+- **Does a value method read all of the copy?** We say yes, so `t.Fuel--; log(t.Name())` isn't reported. The alternative is to follow it, as a pointer method is.
+- **Is a copy that isn't a variable of its own worth following?** We say no. So nothing is reported for a copy in a fresh value, as in `job.Truck = all[i]; job.Truck.Fuel--`, in a named result, or made by a conversion such as `Lorry(all[i])`.
+- **Is code that uses C's structs checked?** Their types aren't known, so writes to their copies are passed over, and the exit code can be 0. The alternative is to call every package that imports C unchecked.
 
 ## Rules that must always hold
 1. A write through a pointer, a map element or a slice element inside the copy is never called lost.
@@ -22,7 +27,7 @@
 **What's a copy**
 - Arrays are treated as structs are.
 - A value parameter is a copy, as a value receiver is.
-- A fresh value, such as a literal or a constructor's result, has no original, so writes to it aren't reported. A function's result, or a part of it, is a copy if the function may return a field, an element, a package's variable or another such result. One that it changes on the way is fresh, unless it's an element. So are the results of the standard library, downloaded modules, interfaces and function values, which aren't looked into.
+- A fresh value, such as a literal or a constructor's result, has no original, so writes to it aren't reported. A function's result, or a part of it, is a copy if the function may return a field, an element, a package's variable or another such result. If the function changes that value on the way, it's fresh, unless it's an element. Results from the standard library, downloaded modules, interfaces and function values always count as fresh.
 - Assigning to all of a receiver, a parameter or a loop's variable is a write. For another variable it's a write if the new value is made from the old one, or is a literal that replaces the copy it was declared with. Otherwise the variable is just being reused.
 - A write may land on a copy that a closure makes, or that's made while the write's own closure or deferred call is waiting. Such a copy is only named if no other reaches the write.
 
@@ -35,7 +40,7 @@
 - A write that's overwritten before the field is read isn't reported. An index that isn't a constant may be any element.
 
 **When a store is spelled out**
-- A store is judged straight after the statement of each reported write that the copy can reach. That goes for a loop's store too, and an outer copy reaches the writes that the copies taken from it do. If it's unsafe at any, or would repeat a call, the advice is `store t back where it came from, after the change`.
+- A store is judged straight after the statement of each reported write that the copy can reach. That goes for a loop's store too, and an outer copy reaches the writes that the copies taken from it do. If it's unsafe at any, or would repeat a call or a literal that makes new storage, such as `&Spot{}`, the advice is `store t back where it came from, after the change`.
 - It's unsafe if the variable may hold another copy, or a fresh or zero value. A value that's made from the old one, as in `t = t.Refueled()`, is still the same copy.
 - It's unsafe if one of its names, including the copy's, is out of scope or hidden. The report's other repairs count: an index that one declares may hide a name, and a copy that one drops no longer hides the outer copy.
 - It's unsafe if an index, key, pointer or collection that picks the destination may have been assigned since the copy was made, or for a loop's collection, since the loop began. Changing another element or an unrelated field doesn't count. Two indexes may be the same unless both are constants.
@@ -45,7 +50,7 @@
 - The advice lists the lines that need a star: those with the name alone, as in `use(t)` or `&t`, and those of a copy of it that's dropped. It also says if a store needs one, and if a loop's body declares the same name.
 - The advice says to make the change first if an append may move the original before the write, or the variable that it's in may be given another value. The same goes for a copy that's dropped.
 - A copy of all of another copy is dropped. But if the other's name is declared again within its scope, it becomes a pointer instead.
-- A loop's collection is only spelled again if that repeats no call, the loop's variables don't hide it, and nothing that picks it may be assigned before a later round, other than by appending to it. Otherwise the advice is to keep it in a variable, or its address if it's an array.
+- A loop's collection is only spelled again if that repeats no call or such literal, the loop's variables don't hide it, and nothing that picks it may be assigned before a later round, other than by appending to it. Otherwise the advice is to keep it in a variable, or its address if it's an array.
 
 **Reports**
 - A call is reported for each field that it loses, even if it changes others that are read.
@@ -54,4 +59,5 @@
 - A package with a syntax error, a type error or a missing import isn't searched, and its first error is printed. An error in a test file only leaves out tests. An unused variable, label or import is no obstacle. An error inside the standard library or a downloaded module, such as an import that wasn't downloaded, only counts for a package that needs a type which it leaves unknown.
 - Folders named vendor or testdata, or whose names begin with `.` or `_`, are only searched if they're named. A search doesn't follow links to folders, though an import does.
 - A file in a module is checked with the rest of its package. Outside a module, the files that are named make up the package, and only the standard library can be imported.
+- cgo is taken to be on, whatever CGO_ENABLED says, so files marked `!cgo` are left out.
 - A path that has no Go file to check is an error.
