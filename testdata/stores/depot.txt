@@ -1,6 +1,6 @@
 fleet.go:19:2: lost write to t.Fuel
   fleet.go:16:2: t is a copy of d.byID[d.current]
-  repair: store it back after the change: d.byID[d.current] = t
+  repair: store t back where it came from, after the change (but the original may have been changed or removed by then)
 
 fleet.go:25:2: lost write to t.Fuel
   fleet.go:23:2: t is a copy of d.byID[d.current]
