@@ -12,13 +12,20 @@ const declarations = """
   func f(m map[int]Truck, all []Truck, p *Truck, y *Yard, k, n int, c bool, x any) (result int)
   """
 
-// The stores in the reports on a function's body, with `?` for each that isn't spelled out.
+const warning = "(but the original may have been changed or removed by then)"
+
+fn store_in(advice: Str) -> Text {
+  if advice.ends_with(warning) { "!" } else { advice.cut_text("after the change: ").1 else "?" }
+}
+
+// The stores in the reports on a function's body, with `?` for each that isn't spelled out, or `!`
+// if that comes with the warning.
 fn stores_in(body: Str) -> Text {
   findings = samples.findings_of("{declarations} \{ {body}; return }")
   copyings = findings.flat_map(finding => finding.all_copyings())
   copyings
     .filter(copying => copying.repair() is :store_back)
-    .map(copying => "{copying.advice(NewUses([])).cut_text("after the change: ").1 else "?"}")
+    .map(copying => store_in(copying.advice(NewUses([]))))
     .join("; ")
 }
 
@@ -212,6 +219,8 @@ type Deed =
   | assign_inner_key
   | replace_map
   | set_element
+  | delete_element
+  | set_elsewhere
   | write
   | write_with_inner_key
   | may_jump(Line)
@@ -225,19 +234,39 @@ fn code_of(deed: Deed) -> Text {
     :assign_inner_key => `{ k := 0; k++ }`
     :replace_map => "m = nil"
     :set_element => `m[-1] = Truck{}`
+    :delete_element => "delete(m, n)"
+    :set_elsewhere => `y.byID[k] = Truck{}`
     :write => "t.Fuel = 1"
     :write_with_inner_key => `{ k := 0; t.Fuel = k }`
     :may_jump(line) => "if c \{ goto L{line} }"
   }
 }
 
+// The original of the latest copy that a line has made.
+type Original = not_copied | intact | overwritten
+
 // What t holds as a run comes to a line, and whether its store would now go elsewhere.
-data Run { line: Size, copied_on: Size?, has_moved: Bool }
+data Run {
+  line: Size = 0,
+  copied_on: Size? = none,
+  has_moved: Bool = false,
+  originals: [Original; line_count] = [:not_copied; line_count],
+}
 
 fn steps_from(run: Run, deeds: [Deed]) -> List<Run> {
-  next = Run { ..run, line: run.line + 1 }
+  var next = Run { ..run, line: run.line + 1 }
   match deeds[run.line] {
-    :copy_by(_) | :copy_by_inner_key => [Run { ..next, copied_on: run.line, has_moved: false }]
+    :copy_by(_) | :copy_by_inner_key => {
+      next.originals[run.line] = :intact
+      [Run { ..next, copied_on: run.line, has_moved: false }]
+    }
+    :set_element | :delete_element => {
+      for edit original in next.originals {
+        if original is :intact { original = :overwritten }
+      }
+
+      [next]
+    }
     :start_afresh => [Run { ..next, copied_on: none }]
     :assign(key) if run.copied_on is some(line) and deeds[line] == :copy_by(key) => [
       Run { ..next, has_moved: true },
@@ -249,7 +278,7 @@ fn steps_from(run: Run, deeds: [Deed]) -> List<Run> {
 }
 
 fn model_stores(deeds: [Deed]) -> Text {
-  var runs: List<Run> = [Run { line: 0, copied_on: none, has_moved: false }], done = 0
+  var runs: List<Run> = [Run {}], done = 0
   while done < runs.size {
     if runs[done].line < deeds.size {
       for next in steps_from(runs[done], deeds) { _ = runs.push_unique(next) }
@@ -263,6 +292,11 @@ fn model_stores(deeds: [Deed]) -> Text {
   for line, deed in deeds {
     reached = writes.filter(run => run.copied_on == line).map(run => run.line)
     if reached.is_empty() { continue }
+    if writes.any(run => reached.has(run.line) and run.originals[line] is :overwritten) {
+      stores.push("!")
+      continue
+    }
+
     is_safe = writes
       .filter(run => reached.has(run.line))
       .all(

@@ -1,6 +1,7 @@
 #!/bin/sh
 # Checks the stores that are spelled out against Go itself, on random programs. Each is put straight
-# after its write. It has to compile, and to land on the very truck that was copied.
+# after its write. It has to compile, and to land on the very truck that was copied, which has to be
+# there still, and unchanged.
 set -eu
 helper=$(cd "$(dirname "$0")/stores" && pwd)
 go build -o helper "$helper/main.go"

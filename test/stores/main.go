@@ -60,12 +60,30 @@ func (g *generator) clutter() {
 	}
 }
 
-// change moves some destinations, and leaves the others where they are.
+// change moves or overwrites some originals, and leaves the others as they are.
 func (g *generator) change() string {
+	if g.IntN(3) == 0 {
+		return g.overwrite()
+	}
 	return g.pick("i = other(i)", "i ^= 1 - i/2", "i, j = j, i", "m = newMap()", "s = newSlice()", "arr = [3]T(newSlice())",
 		"p = newPointer()", "d = newDepot()", "d.byID = newMap()", "d.current = other(d.current)", "d.calls++",
 		"grid[1] = newSlice()", "grid[j] = newSlice()", "ids[0] = other(ids[0])", "ids[1] = other(ids[1])",
 		"key.A = other(key.A)", "key.B++", "s[j].Fuel++", "p.Fuel++")
+}
+
+func (g *generator) overwrite() string {
+	inMemory := g.pick("s[i]", "s[j]", "s[0]", "arr[i]", "arr[j]", "arr[1]", "*p", "d.spare", "grid[i][j]")
+	anywhere := g.pick(inMemory, g.original())
+	slice := g.pick("s", "s", "arr[:]", "grid[i]")
+	return g.pick(
+		anywhere+" = fresh()",
+		anywhere+" = t",
+		fmt.Sprintf("%s, %s = %[2]s, %[1]s", anywhere, g.pick("t", g.original())),
+		"("+inMemory+").Miles++",
+		g.pick("*d = *newDepot()", "clear(ids[1:])", "copy(ids, []int{2, 0})"),
+		g.pick("delete(m, i)", "delete(m, 0)", "delete(d.byID, j)", "clear(m)"),
+		fmt.Sprintf(g.pick("clear(%s)", "copy(%s[j:], newSlice())", "_ = append(%s[:j], fresh())"), slice),
+	)
 }
 
 func (g *generator) copy() {

@@ -11,6 +11,7 @@ type Tire struct{ Wear int }
 
 type T struct {
 	ID, Fuel int
+	Miles    int // This only changes in originals.
 	Tires    [2]Tire
 }
 
@@ -61,7 +62,7 @@ func flush() {
 }
 
 func check(overwritten, stored T) {
-	if overwritten.ID != stored.ID {
+	if overwritten.ID != stored.ID || overwritten.Miles != stored.Miles {
 		_, _, line, _ := runtime.Caller(1)
 		wrong[line] = true
 	}
@@ -80,7 +81,7 @@ func main() {
 		}
 	}
 	for line := range wrong {
-		fmt.Printf("random.go:%d overwrites another truck\n", line)
+		fmt.Printf("random.go:%d overwrites another truck, undoes a change or brings back a truck\n", line)
 	}
 	os.Exit(min(len(wrong), 1))
 }
