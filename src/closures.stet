@@ -9,7 +9,7 @@ pub data Closure { fork: Size, last_node: Size, is_goroutine: Bool }
 
 fn Closure.has(self, node: Size) -> Bool { @fork < node <= @last_node }
 
-// The arguments of `out_of_order`, for the rules that it follows.
+// The arguments of `out_of_order`, with one of its `lasts`, for the rules that it follows.
 pub spec data Order {
   closures: List<Closure>,
   next: List<List<Size>>,
@@ -38,36 +38,41 @@ spec fn Order.may_run_early(self, closure: Closure, node: Size) -> Bool {
       or closure.is_goroutine and (not closure.has(node) or @leads(closure.fork, closure.fork)))
 }
 
-pub spec fn Order.may_put_between(self, node: Size) -> Bool {
-  not @declarations.has(node) and any closure in @closures {
-    @may_run_late(closure, node) or closure.has(@last) and @may_run_early(closure, node)
-  }
+spec fn Order.may_overtake(self, node: Size) -> Bool {
+  any closure in @closures { closure.has(@last) and @may_run_early(closure, node) }
 }
 
-// Says for each node whether a closure may let it run between `first` and `last`. It only follows
-// one variable, and at each of `declarations` its name passes to a new one.
+pub spec fn Order.may_put_between(self, node: Size) -> Bool {
+  not @declarations.has(node)
+    and (@may_overtake(node) or any closure in @closures { @may_run_late(closure, node) })
+}
+
+// Says for each node whether a closure may let it run between `first` and one of `lasts`. It only
+// follows one variable, and at each of `declarations` its name passes to a new one.
 pub fn out_of_order(
   closures: [Closure],
   flow: Flow,
   first: Size,
-  last: Size,
+  lasts: [Size],
   declarations: [Size],
 ) -> List<Bool> {
   claim result.size == flow.next.size
   claim every node in 0..flow.next.size {
-    result[node]
-      == Order { closures, next: flow.next, first, last, declarations }.may_put_between(node)
+    result[node] == any last in lasts {
+      Order { closures, next: flow.next, first, last, declarations }.may_put_between(node)
+    }
   }
 
-  spec order = Order { closures, next: flow.next, first, last, declarations }
   var found = List.filled(flow.size(), false)
   if closures.is_empty() { return found }
 
   // A closure that was made earlier may run now. One that has `first` is the one that's running.
-  earlier = flow.before(last, declarations)
+  earlier = flow.before(lasts, declarations)
   for at, closure in closures {
     invariant every node in 0..found.size {
-      found[node] == any done in closures[..at] { order.may_run_late(done, node) }
+      found[node] == any done in closures[..at] {
+        done.has(node) and not done.has(first) and earlier[done.fork]
+      }
     }
 
     if earlier[closure.fork] and not closure.has(first) {
@@ -82,15 +87,58 @@ pub fn out_of_order(
     }
   }
 
-  // If `last` is put off, or is in a goroutine, what follows its closure may overtake it. So may a
-  // goroutine's own code, if it can be started twice.
+  spec late = found
+  for at, last in lasts {
+    invariant found.size == flow.next.size
+    invariant every node in 0..found.size {
+      found[node]
+        == (late[node] or any done in lasts[..at] {
+          Order { closures, next: flow.next, first, last: done, declarations }.may_overtake(node)
+        })
+    }
+
+    add_overtaking(edit found, closures, flow, first, last, declarations)
+  }
+
+  spec either = found
+  for at, node in declarations {
+    invariant every other in 0..found.size {
+      found[other] == (either[other] and not declarations[..at].has(other))
+    }
+
+    found[node] = false
+  }
+
+  found
+}
+
+// If `last` is put off, or is in a goroutine, what follows its closure may overtake it. So may a
+// goroutine's own code, if it can be started twice.
+fn add_overtaking(
+  edit found: List<Bool>,
+  closures: [Closure],
+  flow: Flow,
+  first: Size,
+  last: Size,
+  declarations: [Size],
+) {
+  proved require found.size == flow.next.size
+
+  claim found.size == flow.next.size
+  claim every node in 0..found.size {
+    found[node]
+      == ((old found)[node]
+        or Order { closures, next: flow.next, first, last, declarations }.may_overtake(node))
+  }
+
+  spec order = Order { closures, next: flow.next, first, last, declarations }
   around = closures.filter(closure => closure.has(last))
   is_put_off = around.any(closure => not closure.has(first))
   prove is_put_off == order.is_put_off()
-  spec late = found
   for at, closure in around {
     invariant every node in 0..found.size {
-      found[node] == (late[node] or any done in around[..at] { order.may_run_early(done, node) })
+      found[node]
+        == ((old found)[node] or any done in around[..at] { order.may_run_early(done, node) })
     }
 
     if not is_put_off and not closure.is_goroutine { continue }
@@ -105,15 +153,4 @@ pub fn out_of_order(
       if is_later and (may_overtake_itself or not closure.has(node)) { found[node] = true }
     }
   }
-
-  spec either = found
-  for at, node in declarations {
-    invariant every other in 0..found.size {
-      found[other] == (either[other] and not declarations[..at].has(other))
-    }
-
-    found[node] = false
-  }
-
-  found
 }

@@ -96,7 +96,7 @@ fn Search.bindings_at(
 
   // A closure may make the copy, or the write may be put off until it has been made.
   declared = variable.events[0].node
-  closures.out_of_order(@function.closures, @flow, declared, last, [declared])
+  closures.out_of_order(@function.closures, @flow, declared, [last], [declared])
 }
 
 // Whether the write may land on a copy that's made at `made`, of the variable with this number.
@@ -349,7 +349,7 @@ fn Search.add_overtaken(self, edit reached: Reached, writes: [LostWrite], declar
 
   for write in writes {
     last = write.site.statement.last_node
-    overtakes = closures.out_of_order(@function.closures, @flow, declared, last, [declared])
+    overtakes = closures.out_of_order(@function.closures, @flow, declared, [last], [declared])
     add_to_marked(edit reached, overtakes, write.site)
   }
 }

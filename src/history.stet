@@ -18,22 +18,27 @@ pub fn Flow.new(take next: List<List<Size>>) -> Flow {
 
 pub fn Flow.size(self) -> Size { @next.size }
 
-// Says for each node whether it may run before `at`, with no node that's marked in between.
-fn Flow.search_back(self, stops: [Bool], at: Size) -> List<Bool> {
-  proved require stops.size == @next.size, at < @next.size
+// Says for each node whether it may run before one of `ends`, with no node that's marked in
+// between.
+fn Flow.search_back(self, stops: [Bool], ends: [Size]) -> List<Bool> {
+  proved require stops.size == @next.size, every end in ends { end < @next.size }
 
   claim result.size == @next.size
-  claim every node in 0..@next.size { result[node] == walks.leads(@next, stops, node, at) }
+  claim every node in 0..@next.size {
+    result[node] == any end in ends { walks.leads(@next, stops, node, end) }
+  }
 
-  prove every node in 0..@next.size {
-    walks.leads(@previous, stops, at, node) == walks.leads(@next, stops, node, at)
+  prove every end in ends {
+    every node in 0..@next.size {
+      walks.leads(@previous, stops, end, node) == walks.leads(@next, stops, node, end)
+    }
   } by {
-    if walks.leads(@previous, stops, at, node) {
-      walks.leads_back(@previous, @next, stops, at, node)
+    if walks.leads(@previous, stops, end, node) {
+      walks.leads_back(@previous, @next, stops, end, node)
     }
   }
 
-  walks.reach(@previous, stops, at)
+  walks.reach(@previous, stops, ends)
 }
 
 fn Flow.marking(self, nodes: [Size]) -> List<Bool> {
@@ -53,41 +58,48 @@ pub fn Flow.after(self, at: Size, stops: [Size]) -> List<Bool> {
   claim result.size == @next.size
   claim every node in 0..@next.size { result[node] == walks.leads_around(@next, stops, at, node) }
 
-  walks.reach(@next, @marking(stops), at)
+  walks.reach(@next, @marking(stops), [at])
 }
 
-// Says for each node whether it may run before `at`, with none of `stops` in between.
-pub fn Flow.before(self, at: Size, stops: [Size]) -> List<Bool> {
-  require at < @next.size
-
-  claim result.size == @next.size
-  claim every node in 0..@next.size { result[node] == walks.leads_around(@next, stops, node, at) }
-
-  @search_back(@marking(stops), at)
-}
-
-// Says for each node whether it may run after `first` last did, and no later than `last`.
-pub fn Flow.between(self, first: Size, last: Size) -> List<Bool> {
-  require first < @next.size, last < @next.size
+// Says for each node whether it may run before one of `ends`, with none of `stops` in between.
+pub fn Flow.before(self, ends: [Size], stops: [Size]) -> List<Bool> {
+  require ends.all(end => end < @next.size)
 
   claim result.size == @next.size
   claim every node in 0..@next.size {
-    result[node]
-      == (node != first and (node == last or walks.leads_around(@next, [first], node, last)))
+    result[node] == any end in ends { walks.leads_around(@next, stops, node, end) }
   }
 
-  claim every start: Size, run: List<Size> {
-    if @leads(start, run, last, first) { result[start] }
+  @search_back(@marking(stops), ends)
+}
+
+// Says for each node whether it may run after `first` last did, and no later than one of `lasts`.
+pub fn Flow.between(self, first: Size, lasts: [Size]) -> List<Bool> {
+  require first < @next.size, lasts.all(last => last < @next.size)
+
+  claim result.size == @next.size
+  claim every node in 0..@next.size {
+    result[node] == any last in lasts {
+      node != first and (node == last or walks.leads_around(@next, [first], node, last))
+    }
   }
 
-  var earlier = @before(last, [first])
-  prove every start: Size, run: List<Size> {
-    if @leads(start, run, last, first) { earlier[start] }
+  claim every last in lasts {
+    every start: Size, run: List<Size> {
+      if @leads(start, run, last, first) { result[start] }
+    }
+  }
+
+  var earlier = @before(lasts, [first])
+  prove every last in lasts {
+    every start: Size, run: List<Size> {
+      if @leads(start, run, last, first) { earlier[start] }
+    }
   } by {
     walks.walk_leads(@next, walks.marks(@next.size, [first]), start, walks.Walk { nodes: run })
   }
 
-  earlier[last] = true
+  for last in lasts { earlier[last] = true }
   earlier[first] = false
   earlier
 }
@@ -147,7 +159,7 @@ fn History.later(self, at: Size) -> List<Bool> {
   claim result.size == @nodes.size
   claim every node in 0..@nodes.size { result[node] == @leads(at, node) }
 
-  walks.reach(@flow.next, @nodes.map(node => node.binds), at)
+  walks.reach(@flow.next, @nodes.map(node => node.binds), [at])
 }
 
 // The same for the nodes that may run before it.
@@ -157,7 +169,7 @@ fn History.earlier(self, at: Size) -> List<Bool> {
   claim result.size == @nodes.size
   claim every node in 0..@nodes.size { result[node] == @leads(node, at) }
 
-  @flow.search_back(@nodes.map(node => node.binds), at)
+  @flow.search_back(@nodes.map(node => node.binds), [at])
 }
 
 fn History.is_unordered(self, a: Size, b: Size) -> Bool {

@@ -201,8 +201,9 @@ fn Judge.is_undisturbed(self, part: Part, writes: [Write]) -> Bool {
     }
 
     last = write.statement.last_node
-    in_order = @flow.between(part.since, last)
-    out_of_order = closures.out_of_order(@function.closures, @flow, part.since, last, declarations)
+    in_order = @flow.between(part.since, [last])
+    out_of_order =
+      closures.out_of_order(@function.closures, @flow, part.since, [last], declarations)
     for node in threats {
       // A lost write such as `t = Truck{}` is the very change that's to be stored.
       if part.role is :copied_value and node == write.node { continue }

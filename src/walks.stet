@@ -39,40 +39,61 @@ spec fn has_all(reached: [Bool], nodes: [Size]) -> Bool {
   every node in nodes { reached[node] }
 }
 
-// Says for each node whether a walk from `start` ends there. So `start` itself is only reached if
-// it's on a cycle.
-pub fn reach(edges: [List<Size>], stops: [Bool], start: Size) -> List<Bool> {
-  proved require is_graph(edges), stops.size == edges.size, start < edges.size
+spec fn leads_from_any(edges: [List<Size>], stops: [Bool], starts: [Size], end: Size) -> Bool {
+  any start in starts { leads(edges, stops, start, end) }
+}
+
+// Says for each node whether a walk from one of `starts` ends there. So a lone start is only
+// reached itself if it's on a cycle.
+pub fn reach(edges: [List<Size>], stops: [Bool], starts: [Size]) -> List<Bool> {
+  proved require is_graph(edges), stops.size == edges.size
+  proved require every start in starts { start < edges.size }
 
   claim result.size == edges.size
-  claim every node in 0..edges.size { result[node] == leads(edges, stops, start, node) }
-  claim has_all(result, edges[start])
+  claim every node in 0..edges.size { result[node] == leads_from_any(edges, stops, starts, node) }
+  claim every start in starts { has_all(result, edges[start]) }
   claim every node in 0..edges.size {
     if result[node] and not stops[node] { has_all(result, edges[node]) }
   }
 
-  var reached = List.filled(edges.size, false), waiting = copy edges[start]
-  prove every node in waiting { leads(edges, stops, start, node) } by {
-    walk_leads(edges, stops, start, Walk { nodes: [node] })
+  var reached = List.filled(edges.size, false), waiting = List<Size>()
+  for at, start in starts {
+    invariant every found in waiting { leads_from_any(edges, stops, starts, found) }
+    invariant every done in starts[..at] {
+      every target in edges[done] { waiting.has(target) }
+    }
+
+    prove every node in edges[start] { leads(edges, stops, start, node) } by {
+      walk_leads(edges, stops, start, Walk { nodes: [node] })
+    }
+
+    waiting.extend(edges[start])
   }
 
   while waiting.pop() is some(node) {
-    invariant every target in edges[start] { reached[target] or waiting.has(target) }
+    invariant every start in starts {
+      every target in edges[start] { reached[target] or waiting.has(target) }
+    }
+
     invariant every done in 0..edges.size {
       if reached[done] and not stops[done] {
         every target in edges[done] { reached[target] or waiting.has(target) }
       }
     }
 
-    invariant every found in waiting { leads(edges, stops, start, found) }
+    invariant every found in waiting { leads_from_any(edges, stops, starts, found) }
     invariant every found in 0..edges.size {
-      if reached[found] { leads(edges, stops, start, found) }
+      if reached[found] { leads_from_any(edges, stops, starts, found) }
     }
 
     if reached[node] { continue }
     reached[node] = true
     if not stops[node] {
-      prove every target in edges[node] { leads(edges, stops, start, target) } by {
+      prove every start in starts {
+        every target in edges[node] {
+          if leads(edges, stops, start, node) { leads(edges, stops, start, target) }
+        }
+      } by {
         leads_on(edges, stops, start, node, target)
       }
 
@@ -80,8 +101,10 @@ pub fn reach(edges: [List<Size>], stops: [Bool], start: Size) -> List<Bool> {
     }
   }
 
-  prove every node in 0..edges.size {
-    if leads(edges, stops, start, node) { reached[node] }
+  prove every start in starts {
+    every node in 0..edges.size {
+      if leads(edges, stops, start, node) { reached[node] }
+    }
   } by {
     closed_has_ends(edges, stops, start, reached, node)
   }
