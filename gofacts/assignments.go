@@ -150,8 +150,18 @@ func (l *lowering) store(pairs ...assigned) {
 		if name, _ := pair.target.(*ast.Ident); l.info.Defs[name] != nil && !pair.isReused {
 			change = Declaration
 		}
-		l.noteMutation(l.routeTo(pair.target), change)
+		l.noteStore(l.routeTo(pair.target), change, l.storedBy(pair, pairs))
 	}
+}
+
+// storedBy returns the tracked variable that's a pair's whole value. It's nil in a swap such as
+// `t, all[0] = all[0], t`, since what's stored isn't what the variable then holds.
+func (l *lowering) storedBy(pair assigned, statement []assigned) types.Object {
+	v := l.localVariable(pair.value)
+	if l.tracked[v] == nil || slices.ContainsFunc(statement, func(other assigned) bool { return l.localVariable(other.target) == v }) {
+		return nil
+	}
+	return v
 }
 
 func (u *unit) changeBy(pair assigned) Change {

@@ -114,11 +114,16 @@ type mutation struct {
 	node   int
 	target *route
 	change Change
+	stored types.Object // may be nil
 }
 
 func (l *lowering) noteMutation(target *route, change Change) {
+	l.noteStore(target, change, nil)
+}
+
+func (l *lowering) noteStore(target *route, change Change, stored types.Object) {
 	if target != nil {
-		l.mutations = append(l.mutations, mutation{l.current, target, change})
+		l.mutations = append(l.mutations, mutation{l.current, target, change, stored})
 	}
 }
 
@@ -137,8 +142,17 @@ func (l *lowering) spelledMutations() []Mutation {
 	var mutations []Mutation
 	for _, m := range l.mutations {
 		if l.spelled[m.target.root.Name()] {
-			mutations = append(mutations, Mutation{m.node, l.placeOf(m.target), m.change})
+			mutations = append(mutations, l.describeMutation(m))
 		}
 	}
 	return mutations
+}
+
+func (u *unit) describeMutation(m mutation) Mutation {
+	described := Mutation{Node: m.node, Place: u.placeOf(m.target), Change: m.change}
+	if m.stored != nil {
+		name := u.nameOf(m.stored.Name(), m.stored)
+		described.Stored = &name
+	}
+	return described
 }

@@ -98,6 +98,7 @@ type Mutation struct {
 	Node   int
 	Place  Place
 	Change Change
+	Stored *Name
 }
 
 type Closure struct {

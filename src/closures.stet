@@ -47,6 +47,63 @@ pub spec fn Order.may_put_between(self, node: Size) -> Bool {
     and (@may_overtake(node) or any closure in @closures { @may_run_late(closure, node) })
 }
 
+// If `first` is in a closure, that may run before anything that follows its making.
+spec fn Order.may_follow_first(self, node: Size) -> Bool {
+  @leads(@first, node) or any closure in @closures {
+    closure.has(@first) and not closure.has(node) and @leads(closure.fork, node)
+  }
+}
+
+// Whether the node is in a closure along with `first`, which may run any number of times by `last`.
+spec fn Order.may_run_again(self, node: Size) -> Bool {
+  any closure in @closures {
+    closure.has(@first) and closure.has(node) and not closure.has(@last)
+  }
+}
+
+pub spec fn Order.has_between(self, node: Size) -> Bool {
+  opaque
+  node != @first
+      and @may_follow_first(node)
+      and (node == @last or leads_around(@next, [@first], node, @last))
+    or @may_run_again(node)
+    or @may_put_between(node)
+}
+
+// Says for each node whether it may run between `first` and one of `lasts`, in order or not. Unlike
+// `Flow.between`, it leaves out the runs that get to those without `first` having run at all.
+pub fn between(
+  closures: [Closure],
+  flow: Flow,
+  first: Size,
+  lasts: [Size],
+  declarations: [Size],
+) -> List<Bool> {
+  claim result.size == flow.next.size
+  claim every node in 0..flow.next.size {
+    result[node] == any last in lasts {
+      Order { closures, next: flow.next, first, last, declarations }.has_between(node)
+    }
+  }
+
+  var found = out_of_order(closures, flow, first, lasts, declarations)
+  var follows = flow.after(first, declarations)
+  for closure in closures.filter(closure => closure.has(first)) {
+    later = flow.after(closure.fork, declarations)
+    may_run_again = lasts.any(last => not closure.has(last))
+    for node, is_later in later {
+      if closure.has(node) and may_run_again { found[node] = true }
+      if not closure.has(node) and is_later { follows[node] = true }
+    }
+  }
+
+  for node, precedes in flow.between(first, lasts) {
+    if precedes and follows[node] { found[node] = true }
+  }
+
+  found
+}
+
 // Says for each node whether a closure may let it run between `first` and one of `lasts`. It only
 // follows one variable, and at each of `declarations` its name passes to a new one.
 pub fn out_of_order(

@@ -56,7 +56,12 @@ pub type Change =
   | extension  // a revision that leaves a slice's elements at their indexes: `s = append(s, t)`
 
 // What a node assigns to.
-pub data Mutation { node: Size, place: Place, change: Change }
+pub data Mutation {
+  node: Size,
+  place: Place,
+  change: Change,
+  stored: Name?,  // the variable that's the whole value, unless the statement assigns to that too
+}
 
 pub data Statement { span: Span, last_node: Size }
 

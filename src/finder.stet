@@ -447,6 +447,7 @@ fn judge_repairs(judge: Judge, edit report: List<Copying>, reached: Reached, ren
   claim every at, copying in report {
     copying == Copying {
       ..(old report)[at],
+      is_overwritten: copying.is_overwritten,
       is_store_safe: copying.is_store_safe,
       is_index_safe: copying.is_index_safe,
       is_redeclared: copying.is_redeclared,
@@ -457,7 +458,8 @@ fn judge_repairs(judge: Judge, edit report: List<Copying>, reached: Reached, ren
   claim every copying in report {
     if copying.repair() is :store_back {
       copying.is_store_safe
-        == (copying.origin.is_repeatable
+        == (not copying.is_overwritten
+          and copying.origin.is_repeatable
           and copying.origin.destination is some(store)
           and every site: Write {
             if lists(reached, copying.node, site) {
@@ -467,11 +469,23 @@ fn judge_repairs(judge: Judge, edit report: List<Copying>, reached: Reached, ren
     }
   }
 
+  claim every copying in report {
+    if copying.repair() is :store_back {
+      copying.is_overwritten == any site: Write {
+        lists(reached, copying.node, site)
+          and store_rules.may_be_overwritten(judge.function, copying.origin, copying.node, site)
+      }
+    }
+  }
+
   claim every copying in report { rules.has_right_loop(copying, judge.function) }
 
   for edit copying in report {
     if copying.repair() is :store_back {
-      copying.is_store_safe = judge.is_safe(copying, reached[copying.node], renaming)
+      writes = reached[copying.node]
+      copying.is_overwritten = judge.is_overwritten(copying, writes)
+      copying.is_store_safe =
+        not copying.is_overwritten and judge.is_safe(copying, writes, renaming)
     }
 
     if copying.repair() is :take_address and copying.origin.range is not none {
@@ -514,6 +528,11 @@ fn Search.finding_for(self, judge: Judge, number: Size) -> Finding? {
   outer_copyings = report.split_off(losses.copyings.size)
   prove report + outer_copyings == whole
   prove report.map(copying => binding_of(copying)) == inner
+  prove rules.has_right_warnings(
+    Finding { writes: losses.writes, copyings: report, outer_copyings },
+    @function,
+    number,
+  )
   prove rules.has_right_stores(
     Finding { writes: losses.writes, copyings: report, outer_copyings },
     @function,

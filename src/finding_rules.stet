@@ -188,8 +188,22 @@ pub spec fn is_reached(
   }
 }
 
-// Whether the stores that are spelled out are just those that are safe after every one of the
-// finding's writes that their copies reach.
+// Whether an original is called overwritten just if it may be, before one of the finding's writes
+// that its copy reaches.
+pub spec fn has_right_warnings(finding: Finding, function: Function, number: Size) -> Bool {
+  inner = finding.copyings.map(copying => binding_of(copying))
+  every copying in finding.copyings + finding.outer_copyings {
+    if copying.repair() is :store_back {
+      copying.is_overwritten == any write in finding.writes {
+        is_reached(function, number, inner, copying.node, write.site)
+          and store_rules.may_be_overwritten(function, copying.origin, copying.node, write.site)
+      }
+    }
+  }
+}
+
+// Whether the stores that are spelled out are just those whose originals aren't overwritten, and
+// that are safe after every one of the finding's writes that their copies reach.
 pub spec fn has_right_stores(
   finding: Finding,
   function: Function,
@@ -200,7 +214,8 @@ pub spec fn has_right_stores(
   every copying in finding.copyings + finding.outer_copyings {
     if copying.repair() is :store_back {
       copying.is_store_safe
-        == (copying.origin.is_repeatable
+        == (not copying.is_overwritten
+          and copying.origin.is_repeatable
           and copying.origin.destination is some(store)
           and every write in finding.writes {
             if is_reached(function, number, inner, copying.node, write.site) {
@@ -237,6 +252,7 @@ pub spec fn is_finding(
     and every copying in report {
       is_true_to(copying, function) and has_right_loop(copying, function)
     }
+    and has_right_warnings(finding, function, number)
     and any renaming: Renaming {
       store_rules.is_renaming_of(renaming, report)
         and has_right_stores(finding, function, number, renaming)

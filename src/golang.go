@@ -74,7 +74,12 @@ func convertFunction(function gofacts.Function) Function {
 }
 
 func convertMutation(mutation gofacts.Mutation) Mutation {
-	return Mutation{Node: mutation.Node, Place: convertPlace(mutation.Place), Change: Change(mutation.Change)}
+	return Mutation{
+		Node:   mutation.Node,
+		Place:  convertPlace(mutation.Place),
+		Change: Change(mutation.Change),
+		Stored: convertOptional(mutation.Stored, convertName),
+	}
 }
 
 func convertPlace(place gofacts.Place) Place {

@@ -24,6 +24,7 @@ pub data Copying {
   is_of_whole_copy: Bool,  // The original is all of a variable that's a copy too, as in `t := t`.
   is_original_hidden: Bool,  // A name in the original is declared again in the variable's scope.
   whole_uses: List<Int>,  // the lines that use the variable, and not just a part of it
+  is_overwritten: Bool = false,  // The original may be assigned before a write.
   is_store_safe: Bool = false,  // A store may be spelled out.
   is_index_safe: Bool = false,  // A loop's collection may be spelled again in each round.
   is_redeclared: Bool = false,  // A loop's body declares the same name, outside any inner block.
@@ -80,9 +81,12 @@ fn Copying.advice_to_take_address(self) -> Text {
   "loop by index, and point at each element: for {range.key} := range {range.collection} \{ {@variable} := &{original}"
 }
 
+const may_be_gone = "but the original may have been changed or removed by then"
+
 fn Copying.advice_to_store_back(self) -> Text {
   if not @is_store_safe {
-    return "store {@variable} back where it came from, after the change"
+    vague = "store {@variable} back where it came from, after the change"
+    return if @is_overwritten { "{vague} ({may_be_gone})" } else { vague }
   }
 
   store = "store it back after the change: {@origin.original} = {@variable}"
@@ -161,6 +165,8 @@ pub fn Copying.advice(self, added: NewUses) -> Text {
   claim if @repair() is :store_back {
     if @is_store_safe {
       result.ends_with("store it back after the change: {@origin.original} = {@variable}")
+    } else if @is_overwritten {
+      result == "store {@variable} back where it came from, after the change ({may_be_gone})"
     } else {
       result == "store {@variable} back where it came from, after the change"
     }

@@ -1,7 +1,7 @@
 // When a store is safe, as NOTES.md has it. Only claims use this, and stores.stet is proved to
 // agree.
 import ./closures { Order }
-import ./facts { Destination, Function, Mutation, Name, Place, Span, Statement }
+import ./facts { Destination, Function, Mutation, Name, Origin, Place, Span, Statement }
 import ./field_path { is_shared, overlap }
 import ./repairs { Copying }
 import ./stores { Renaming, Write }
@@ -78,13 +78,7 @@ pub spec fn may_come_between(
   write: Write,
 ) -> Bool {
   last = write.statement.last_node
-  order = Order {
-    closures: function.closures,
-    next: function.next,
-    first: since,
-    last,
-    declarations: declaring_nodes(mutations_of(function, name)),
-  }
+  order = order_of(function, since, last, declaring_nodes(mutations_of(function, name)))
 
   node != since and (node == last or walks.leads_around(function.next, [since], node, last))
     or order.may_put_between(node)
@@ -160,6 +154,74 @@ pub spec fn is_safe_after(
     and (store.place is not some(original)
       or is_same_original(function, original, store.picked_at, write))
     and every index in store.indexes { is_same_index(function, index, store.picked_at, write) }
+}
+
+// It assigns the original, a part of it, or a struct or an array around it.
+pub spec fn overwrites(mutation: Mutation, original: Place) -> Bool {
+  target = mutation.place.path
+  assigns_near(mutation, original)
+    and if target.size <= original.path.size {
+      not is_shared(original.path[target.size..])
+    } else {
+      not is_shared(target[original.path.size..])
+    }
+}
+
+spec fn order_of(function: Function, first: Size, last: Size, declarations: [Size]) -> Order {
+  Order { closures: function.closures, next: function.next, first, last, declarations }
+}
+
+// Whether the variable may hold something else at node `at` than the copy that's made at
+// `copied_at`.
+pub spec fn may_hold_another(
+  function: Function,
+  variable: Name,
+  copied_at: Size,
+  at: Size,
+) -> Bool {
+  opaque
+  any mutation in mutations_of(function, variable) {
+    replaces_variable(mutation)
+      and (mutation.node != copied_at or mutation.change is :declaration)
+      and order_of(function, copied_at, at, []).has_between(mutation.node)
+  }
+}
+
+// Whether a node may run after the original is read, and before its variable gets the copy.
+pub spec fn is_during_copy(
+  function: Function,
+  origin: Origin,
+  copied_at: Size,
+  node: Size,
+) -> Bool {
+  origin.range is none
+    and origin.destination is some(store)
+    and node != store.picked_at
+    and (node == copied_at or walks.leads_around(function.next, [store.picked_at], node, copied_at))
+}
+
+// Whether the original may be assigned between the making of a copy, at node `copied_at`, and the
+// end of the write's statement. Storing the copy itself doesn't count.
+pub spec fn may_be_overwritten(
+  function: Function,
+  origin: Origin,
+  copied_at: Size,
+  write: Write,
+) -> Bool {
+  opaque
+  store = origin.destination else return false
+  original = store.place else return false
+  mutations = mutations_of(function, original.name)
+  order = order_of(function, copied_at, write.statement.last_node, declaring_nodes(mutations))
+
+  any mutation in mutations {
+    overwrites(mutation, original)
+      and (is_during_copy(function, origin, copied_at, mutation.node)
+        or order.has_between(mutation.node)
+          and (mutation.stored != store.variable
+            or mutation.place.path.size != original.path.size
+            or may_hold_another(function, store.variable, copied_at, mutation.node)))
+  }
 }
 
 // Whether each round of a loop, which makes its copy at node `copied_at`, finds the same collection

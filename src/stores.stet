@@ -1,5 +1,6 @@
 // Decides whether a store such as `byID[id] = t`, put straight after a write, would land where the
-// copy came from, and whether a loop's `&trucks[i]` would be the element that it copied.
+// copy came from, whether the original would still be there, and whether a loop's `&trucks[i]`
+// would be the element that it copied.
 import ./closures
 import ./facts { Destination, Function, Mutation, Name, Place, Span, Statement }
 import ./field_path { Step, is_shared, overlap }
@@ -268,6 +269,70 @@ pub fn Judge.is_safe(self, copying: Copying, writes: [Write], renaming: Renaming
 
   parts_of(destination, copying.node).all(part => @is_undisturbed(part, writes))
     and writes.all(write => @can_spell(destination, write.statement.span, renaming))
+}
+
+// `mutation` is one of the same name.
+fn overwrites(mutation: Mutation, original: Place) -> Bool {
+  claim result == rules.overwrites(mutation, original)
+
+  target = mutation.place.path
+  mutation.change is :replacement | :revision | :extension
+    and overlap(target, original.path)
+    and not is_shared(beyond(original.path, target))
+    and not is_shared(beyond(target, original.path))
+}
+
+// Whether the variable may have stopped being the copy that's made at a node, by one of `stores`.
+fn Judge.may_hold_another(self, variable: Name, copied_at: Size, stores: [Size]) -> Bool {
+  claim result == any store in stores {
+    rules.may_hold_another(@function, variable, copied_at, store)
+  }
+
+  between = closures.between(@function.closures, @flow, copied_at, stores, [])
+  mutations = @mutations.get(variable) else return false
+
+  // If the copy declares its variable, a closure from an earlier round has another.
+  mutations.any(
+    mutation => between[mutation.node]
+      and mutation.place.path.is_empty()
+      and (mutation.change is :declaration
+        or mutation.change is :replacement and mutation.node != copied_at)
+  )
+}
+
+// Whether the original may be assigned between the making of the copy and one of the writes.
+pub fn Judge.is_overwritten(self, copying: Copying, writes: [Write]) -> Bool {
+  require writes.size > 0
+
+  claim result == any write in writes {
+    rules.may_be_overwritten(@function, copying.origin, copying.node, write)
+  }
+
+  destination = copying.origin.destination else panic("a copy of memory or a map has a destination")
+  original = destination.place else return false
+  mutations = @mutations.get(original.name) else return false
+  threats = mutations.filter(mutation => overwrites(mutation, original))
+  if threats.is_empty() { return false }
+
+  // In `m[k], t = other, m[k]`, the original is read before either is assigned.
+  if copying.origin.range is none {
+    meanwhile = @flow.between(destination.picked_at, [copying.node])
+    if threats.any(threat => meanwhile[threat.node]) { return true }
+  }
+
+  lasts = writes.map(write => write.statement.last_node)
+  declarations = mutations
+    .filter(mutation => mutation.change is :declaration | :renewal)
+    .map(mutation => mutation.node)
+  between = closures.between(@function.closures, @flow, copying.node, lasts, declarations)
+  met = threats.filter(threat => between[threat.node])
+
+  // Storing the copy itself does no harm.
+  are_stores = met.all(
+    threat => threat.stored == destination.variable and threat.place.path.size == original.path.size
+  )
+  not are_stores
+    or @may_hold_another(destination.variable, copying.node, met.map(store => store.node))
 }
 
 // Whether each round of a loop would find the element that it copies by spelling its collection

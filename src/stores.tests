@@ -85,8 +85,10 @@ test "the variable can't hold a value from elsewhere" {
   expect stores_in(`t := m[k]; if c { t = m[n]; use(t); return }; t.Fuel--`) == "m[k] = t"
 }
 
-// Whether the store of a copy is still spelled out after a change.
-fn survives(original: Str, change: Str) -> Bool {
+type Fate = spelled | moved | overwritten
+
+// What a change does to the store of a copy.
+fn fate_of(original: Str, change: Str) -> Fate {
   locals = """
     var key Key; var ids []int; var name []byte; var cells [2]Truck; var grid [][]Truck
     var byKey map[Key]Truck; var byName map[string]Truck; var byPointer map[*Truck]Truck
@@ -94,49 +96,113 @@ fn survives(original: Str, change: Str) -> Bool {
     """
 
   stores = stores_in("{locals}; t = {original}; {change}; t.Fuel--")
-  expect stores == "?" or stores == "{original} = t"
-  stores != "?"
+  if stores == "?" { return :moved }
+  if stores == "!" { return :overwritten }
+  expect stores == "{original} = t"
+  :spelled
 }
 
-test survives {
-  "m[k]", "k, n = n, k"                           => false
-  "m[k]", "n++; m[n] = *p; m[k] = *p"             => true
-  "m[k]", `for k = range 3 {}`                    => false
-  "m[k]", `select { case k = <-make(chan int): }` => false
-  "m[k]", "k, fresh := 1, 2; use(fresh)"          => false
-  "m[-k + n]", "k--"                              => false
-  "m[home]", "home++"                             => false
-  "m[int(int8(k))]", "k++"                        => false
-  "m[ids[0]]", "ids[1]++"                         => true
-  "m[ids[0]]", "ids[k]++"                         => false
-  "m[ids[k]]", "k++"                              => false
-  "m[len(m)]", "m[0] = *p"                        => false
-  "m[p.Heat]", "p.Engine = nil"                   => false
-  "all[len(all) - 1]", "all[0] = *p"              => true
-  "all[len(all) - 1]", "all = all[1:]"            => false
-  "all[k]", "all = append(all, *p)"               => false
-  "all[k:][0]", "k++"                             => false
-  "cells[k]", "cells[n] = *p"                     => true
-  "cells[:][k]", "cells[n] = *p"                  => true
-  "cells[len(cells) - 1]", "cells[0] = *p"        => true
-  "cells[k]", `cells = [2]Truck{}`                => false
-  "grid[0][k]", "grid[1] = nil; grid[0][n] = *p"  => true
-  "grid[0][k]", "grid[n] = nil"                   => false
-  "byKey[key]", "key.B++"                         => false
-  "m[key.A]", "key.B++"                           => true
-  "m[key.A]", `key = Key{}`                       => false
-  "byName[string(name)]", "name[0]++"             => false
-  "byPointer[p]", "p.Fuel++"                      => true
-  "*p", "p = p.Towed"                             => false
-  "*p", "p.Towed = nil"                           => true
-  "*p.Towed", `*p = Truck{}`                      => false
-  "y.first", "y = nil"                            => false
-  "y.first", `*y = Yard{}`                        => true
-  "outer.first", "outer.Yard = nil"               => false
-  "outer.byID[k]", "outer.Yard.byID = nil"        => false
-  "x.(*Yard).first", "x = nil"                    => false
-  `yards["a"].first`, `yards["b"] = nil`          => true
-  `yards["a"].first`, `yards["a"] = nil`          => false
+test fate_of {
+  "m[k]", "k, n = n, k"                           => :moved
+  "m[k]", "n++; m[n] = *p; m[k] = *p"             => :overwritten
+  "m[k]", `for k = range 3 {}`                    => :moved
+  "m[k]", `select { case k = <-make(chan int): }` => :moved
+  "m[k]", "k, fresh := 1, 2; use(fresh)"          => :moved
+  "m[-k + n]", "k--"                              => :moved
+  "m[home]", "home++"                             => :moved
+  "m[int(int8(k))]", "k++"                        => :moved
+  "m[ids[0]]", "ids[1]++"                         => :spelled
+  "m[ids[0]]", "ids[k]++"                         => :moved
+  "m[ids[k]]", "k++"                              => :moved
+  "m[len(m)]", "m[0] = *p"                        => :overwritten
+  "all[len(m)]", "m[0] = *p"                      => :moved
+  "m[p.Heat]", "p.Engine = nil"                   => :moved
+  "all[len(all) - 1]", "all[0] = *p"              => :overwritten
+  "all[len(all) - 1]", "all = all[1:]"            => :moved
+  "all[k]", "all = append(all, *p)"               => :moved
+  "all[k:][0]", "k++"                             => :moved
+  "cells[k]", "cells[n] = *p"                     => :overwritten
+  "cells[:][k]", "cells[n] = *p"                  => :overwritten
+  "cells[len(cells) - 1]", "cells[0] = *p"        => :spelled
+  "m[len(all)]", "all[0] = *p"                    => :spelled
+  "cells[k]", `cells = [2]Truck{}`                => :overwritten
+  "grid[0][k]", "grid[1] = nil; grid[0][n] = *p"  => :overwritten
+  "grid[0][k]", "grid[n] = nil"                   => :moved
+  "byKey[key]", "key.B++"                         => :moved
+  "m[key.A]", "key.B++"                           => :spelled
+  "m[key.A]", `key = Key{}`                       => :moved
+  "byName[string(name)]", "name[0]++"             => :moved
+  "byPointer[p]", "p.Fuel++"                      => :spelled
+  "*p", "p = p.Towed"                             => :moved
+  "*p", "p.Towed = nil"                           => :overwritten
+  "*p.Towed", `*p = Truck{}`                      => :moved
+  "y.first", "y = nil"                            => :moved
+  "y.first", `*y = Yard{}`                        => :overwritten
+  "outer.first", "outer.Yard = nil"               => :moved
+  "outer.byID[k]", "outer.Yard.byID = nil"        => :moved
+  "x.(*Yard).first", "x = nil"                    => :moved
+  `yards["a"].first`, `yards["b"] = nil`          => :spelled
+  `yards["a"].first`, `yards["a"] = nil`          => :moved
+  "m[k]", "n++; y.byID[k] = *p"                   => :spelled
+  "m[0]", "m[1] = *p"                             => :spelled
+  "m[0]", "m[zero] = *p"                          => :overwritten
+  "cells[0]", "cells[1] = *p"                     => :spelled
+  "grid[0][k]", "grid[1] = nil; grid[1][k] = *p"  => :spelled
+  "all[k]", "all[n].Tires[0].Wear++"              => :overwritten
+  "all[k]", `all[k].Log = append(all[k].Log, "")` => :overwritten
+  "all[k]", `all[k].Log[0] = ""; all[k].Heat++`   => :spelled
+  "all[k]", "for _, all[n] = range m \{}"         => :overwritten
+  "y.first", "y.calls++"                          => :spelled
+  "outer.first", "outer.Yard.first.Seats = 2"     => :overwritten
+  "m[k]", "m[k] = t; m[n] = (t)"                  => :spelled
+  "m[k]", "m[k] = t.Refueled()"                   => :overwritten
+  "m[k]", "\{ t := Truck\{}; m[k] = t }"          => :overwritten
+  "y.first", "*y = Yard\{first: t}"               => :overwritten
+}
+
+test "an overwritten original has its warning, whatever else is wrong with the store" {
+  expect stores_in(`t := m[k]; k++; m[k] = *p; t.Fuel--`) == "!"
+  expect stores_in(`t := m[<-make(chan int)]; m[0] = *p; t.Fuel--`) == "!"
+  expect stores_in(`var t Truck; if c { t = m[k]; m[k] = *p }; t.Fuel--`) == "!"
+}
+
+test "only what comes between the copy and a write overwrites it" {
+  expect stores_in(`m[k] = *p; t := m[k]; t.Fuel--; m[k] = *p`) == "m[k] = t"
+  expect stores_in(`var t Truck; m[k] = *p; if c { t = m[k] } else { m[k] = *p }; t.Fuel--`) == "?"
+  expect stores_in(`t := m[k]; for c { t.Fuel--; m[k] = *p }`) == "!"
+  expect stores_in(`t := m[k]; t.Fuel, m[k] = 0, *p`) == "!"
+  expect stores_in(`var t Truck; m[k], t = *p, m[k]; t.Fuel--`) == "!"
+  expect stores_in(`var t Truck; t, m[k] = m[k], t; t.Fuel--`) == "!"
+  expect stores_in(`t := m[k]; w := t.Spare; m[k] = *p; w.Wear++`) == "!"
+  expect stores_in(`var t Truck; for c { var u Truck; u.Miles++; t = u }; t.Fuel--`) == "?"
+}
+
+test "a store only counts if the variable may no longer be the copy" {
+  expect stores_in(`t := m[k]; if c { t = all[0] }; m[k] = t; t.Fuel--`) == "!; ?"
+  expect stores_in(`var t Truck; if c { t = m[k] }; m[k] = t; t.Fuel--`) == "?"
+  expect stores_in(`var t Truck; defer func() { m[k] = t }(); t = m[k]; w := t.Spare; w.Wear++`)
+    == "m[k] = t"
+
+  // The closure of an earlier round stores that round's truck.
+  expect stores_in(`for k, t := range m { use(func() { m[0] = t }); w := t.Spare; w.Wear = k }`)
+    == "!"
+}
+
+test "a copy in a field of its own original is a change to that" {
+  expect stores_in(
+    `var boxes []struct{ V any }; b := boxes[0]; b = boxes[1]; boxes[1].V = b; b.V = 1`
+  ) == "!"
+}
+
+test "a closure may overwrite the original, make the copy or put off the write" {
+  expect stores_in(`g := func() { m[k] = *p }; t := m[k]; g(); t.Fuel--`) == "!"
+  expect stores_in(`t := m[k]; t.Fuel--; func() { m[k] = *p }()`) == "m[k] = t"
+  expect stores_in(`t := m[k]; defer t.Drain(); m[k] = *p`) == "!"
+  expect stores_in(`var t Truck; func() { t = m[k]; m[k] = *p }(); t.Fuel--`) == "!"
+  expect stores_in(`var t Truck; func() { t = m[k] }(); m[k] = *p; t.Fuel--`) == "!"
+  expect stores_in(`var t Truck; m[k] = *p; func() { t = m[k] }(); t.Fuel--`) == "?"
+  expect stores_in(`func() { m[k] = *p; t := m[k]; t.Fuel--; m[k] = *p }(); m[k] = *p`)
+    == "m[k] = t"
 }
 
 test "all of a statement's assignments come after its copy, and before its store" {
