@@ -47,6 +47,24 @@ func (l *lowering) update(target ast.Expr, change Change) {
 	l.noteMutation(l.routeTo(target), change)
 }
 
+// assignElements notes what a built-in function assigns in the collection that it's given.
+func (l *lowering) assignElements(call *ast.CallExpr) {
+	var key *int
+	switch l.builtinName(call) {
+	case "clear", "copy":
+	case "delete":
+		key = l.constantNumber(call.Args[len(call.Args)-1]) // One call may give both arguments.
+	case "append":
+		if _, isPart := ast.Unparen(call.Args[0]).(*ast.SliceExpr); !isPart {
+			return
+		}
+	default:
+		return
+	}
+	l.flowTo(l.newNode())
+	l.noteMutation((&tracer{unit: l.unit}).element(call.Args[0], key), Replacement)
+}
+
 // revision takes a value that's made from the target's old one.
 func (u *unit) revision(target, value ast.Expr) Change {
 	call, _ := ast.Unparen(value).(*ast.CallExpr)

@@ -23,6 +23,9 @@ func (l *lowering) call(e *ast.CallExpr) {
 	if callee == nil {
 		l.evaluate(e.Fun)
 		l.evaluate(e.Args...)
+		if !l.timings[e].isDelayed {
+			l.assignElements(e)
+		}
 		return
 	}
 

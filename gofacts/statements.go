@@ -115,7 +115,10 @@ func (l *lowering) header(expressions ...ast.Expr) {
 func (l *lowering) delayedCall(s ast.Stmt, call *ast.CallExpr) {
 	l.setTiming(call, timing{areResultsDropped: true, isDelayed: true})
 	l.evaluate(call)
-	l.sideBranch(false, func() { l.endStatement(s.Pos(), s.End()) })
+	l.sideBranch(false, func() {
+		l.assignElements(call)
+		l.endStatement(s.Pos(), s.End())
+	})
 }
 
 // stop ends the current path. What follows is only reached by a jump.

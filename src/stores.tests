@@ -160,6 +160,27 @@ test fate_of {
   "y.first", "*y = Yard\{first: t}"               => :overwritten
 }
 
+test "delete assigns its key, and clear, copy and an append to a part assign every element" {
+  expect fate_of("m[0]", "delete(m, k)") == :overwritten
+  expect fate_of("m[0]", "delete(m, 1); delete(y.byID, 0)") == :spelled
+  expect fate_of("m[0]", "delete(func() (map[int]Truck, int) \{ return nil, 0 }())") == :spelled
+  expect fate_of("all[0]", "clear(all[1:])") == :overwritten
+  expect fate_of("cells[0]", "use(copy(cells[:], all))") == :overwritten
+  expect fate_of("all[0]", "copy(cells[:], all)") == :spelled
+  expect fate_of("all[0]", "clear(all[0].Tires[:])") == :overwritten
+  expect fate_of("all[0]", "clear(all[0].Trailers); delete(all[0].Cargo, `a`)") == :spelled
+  expect fate_of("all[0]", "use(append((all[:k]), *p))") == :overwritten
+  expect fate_of("all[0]", "use(append(all, all[:k]...))") == :spelled
+  expect fate_of("m[0]", "clear := use; clear(m)") == :spelled
+}
+
+test "those may also move an original, or be put off" {
+  expect fate_of("m[ids[0]]", "copy(ids, ids[1:])") == :moved
+  expect fate_of(`yards["a"].first`, `delete(yards, "a")`) == :moved
+  expect stores_in(`defer delete(m, k); t := m[k]; t.Fuel--`) == "!"
+  expect stores_in(`t := m[k]; t.Fuel--; go clear(m)`) == "m[k] = t"
+}
+
 test "an overwritten original has its warning, whatever else is wrong with the store" {
   expect stores_in(`t := m[k]; k++; m[k] = *p; t.Fuel--`) == "!"
   expect stores_in(`t := m[<-make(chan int)]; m[0] = *p; t.Fuel--`) == "!"

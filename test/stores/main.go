@@ -133,9 +133,10 @@ func generate(seed uint64) {
 }
 
 var (
-	position = regexp.MustCompile(`random\.go:(\d+):`)
-	store    = regexp.MustCompile(`(?:loop with (\w+), t, and )?store it back after the change: (.*) = t$`)
-	byIndex  = regexp.MustCompile(`for \w+ := range t\.Tires \{ \w+ := &t\.Tires\[\w+\]`)
+	position   = regexp.MustCompile(`random\.go:(\d+):`)
+	store      = regexp.MustCompile(`(?:loop with (\w+), t, and )?store it back after the change: (.*) = t$`)
+	wholeWrite = regexp.MustCompile(`^t( =|,)|, t = `)
+	byIndex    = regexp.MustCompile(`for \w+ := range t\.Tires \{ \w+ := &t\.Tires\[\w+\]`)
 )
 
 // repair also makes the repair of an inner copy, since an outer copy's store is advised along with it.
@@ -166,7 +167,7 @@ func repair(lines []string, finding string) {
 
 // A write to all of t changes its ID too, so the truck that was copied is the one that it held before.
 func withStore(write, destination string) string {
-	if strings.HasPrefix(write, "t =") || strings.HasPrefix(write, "t,") {
+	if wholeWrite.MatchString(write) {
 		return fmt.Sprintf("{ copied := t; %s; check(%s, copied); %[2]s = t }", write, destination)
 	}
 	return fmt.Sprintf("%s; check(%s, t); %[2]s = t", write, destination)
