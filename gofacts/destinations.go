@@ -150,6 +150,9 @@ func (l *lowering) spelledMutations() []Mutation {
 
 func (u *unit) describeMutation(m mutation) Mutation {
 	described := Mutation{Node: m.node, Place: u.placeOf(m.target), Change: m.change}
+	for _, s := range m.target.subscripts {
+		described.Subscripts = append(described.Subscripts, Subscript{s.depth, u.nameOf(s.name.Name(), s.name)})
+	}
 	if m.stored != nil {
 		name := u.nameOf(m.stored.Name(), m.stored)
 		described.Stored = &name

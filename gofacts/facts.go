@@ -94,11 +94,17 @@ const (
 	Extension   Change = "extension"
 )
 
+type Subscript struct {
+	Depth int
+	Name  Name
+}
+
 type Mutation struct {
-	Node   int
-	Place  Place
-	Change Change
-	Stored *Name
+	Node       int
+	Place      Place
+	Subscripts []Subscript
+	Change     Change
+	Stored     *Name
 }
 
 type Closure struct {

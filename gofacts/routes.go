@@ -10,8 +10,14 @@ import (
 // A route leads from any variable, tracked or not, to some storage. It's nil for a value that's
 // computed.
 type route struct {
-	root types.Object
-	path []Step
+	root       types.Object
+	path       []Step
+	subscripts []subscript
+}
+
+type subscript struct {
+	depth int
+	name  *types.Var
 }
 
 func routeFrom(root types.Object) *route {
@@ -25,7 +31,7 @@ func (r *route) then(step Step) *route {
 	if r == nil {
 		return nil
 	}
-	return &route{r.root, append(slices.Clip(r.path), step)}
+	return &route{r.root, append(slices.Clip(r.path), step), r.subscripts}
 }
 
 func (u *unit) routeTo(e ast.Expr) *route {
@@ -68,7 +74,7 @@ func (t *tracer) trace(e ast.Expr) *route {
 		return t.field(e)
 	case *ast.IndexExpr:
 		t.read(e.Index)
-		return t.element(e.X, t.constantNumber(e.Index))
+		return t.indexed(e)
 	case *ast.SliceExpr:
 		t.read(e.Low, e.High, e.Max)
 		return t.trace(e.X)
@@ -109,6 +115,15 @@ func (t *tracer) field(e *ast.SelectorExpr) *route {
 	}
 	for _, step := range fieldSteps(holder, selection.Index(), false) {
 		r = r.then(step)
+	}
+	return r
+}
+
+func (t *tracer) indexed(e *ast.IndexExpr) *route {
+	r := t.element(e.X, t.constantNumber(e.Index))
+	_, isShifted := ast.Unparen(e.X).(*ast.SliceExpr)
+	if name := t.localVariable(e.Index); r != nil && name != nil && !isShifted {
+		r.subscripts = append(slices.Clip(r.subscripts), subscript{len(r.path), name})
 	}
 	return r
 }

@@ -55,10 +55,14 @@ pub type Change =
   | revision   // The new value is made from the old, as in `id++` or `t = t.Refueled()`.
   | extension  // a revision that leaves a slice's elements at their indexes: `s = append(s, t)`
 
+// An index or a key that's just a name. `depth` is the size of the path to its element.
+pub data Subscript { depth: Size, name: Name }
+
 // What a node assigns to.
 pub data Mutation {
   node: Size,
   place: Place,
+  subscripts: List<Subscript>,
   change: Change,
   stored: Name?,  // the variable that's the whole value, unless the statement assigns to that too
 }

@@ -75,11 +75,16 @@ func convertFunction(function gofacts.Function) Function {
 
 func convertMutation(mutation gofacts.Mutation) Mutation {
 	return Mutation{
-		Node:   mutation.Node,
-		Place:  convertPlace(mutation.Place),
-		Change: Change(mutation.Change),
-		Stored: convertOptional(mutation.Stored, convertName),
+		Node:       mutation.Node,
+		Place:      convertPlace(mutation.Place),
+		Subscripts: convertAll(mutation.Subscripts, convertSubscript),
+		Change:     Change(mutation.Change),
+		Stored:     convertOptional(mutation.Stored, convertName),
 	}
+}
+
+func convertSubscript(subscript gofacts.Subscript) Subscript {
+	return Subscript{Depth: subscript.Depth, Name: convertName(subscript.Name)}
 }
 
 func convertPlace(place gofacts.Place) Place {

@@ -187,17 +187,29 @@ pub spec fn may_hold_another(
   }
 }
 
-// Whether a node may run after the original is read, and before its variable gets the copy.
-pub spec fn is_during_copy(
-  function: Function,
-  origin: Origin,
-  copied_at: Size,
-  node: Size,
-) -> Bool {
-  origin.range is none
+// Whether a node may run after the original is read, and before its variable gets the copy. A loop
+// reads an array at its start, and any other collection a round at a time.
+spec fn is_during_copy(function: Function, origin: Origin, copied_at: Size, node: Size) -> Bool {
+  (origin.range is not some(range) or range.is_array)
     and origin.destination is some(store)
     and node != store.picked_at
     and (node == copied_at or walks.leads_around(function.next, [store.picked_at], node, copied_at))
+}
+
+// A loop's key, if only the loop itself assigns it from one round to the next.
+pub spec fn steady_key(function: Function, element: Destination, copied_at: Size) -> Name? {
+  opaque
+  key = try element.key
+  order = order_of(function, element.picked_at, copied_at, [])
+  assignments = mutations_of(function, key).count(mutation => order.has_between(mutation.node))
+  if assignments == 1 { key } else { none }
+}
+
+// Whether it keeps to the element of its own round of a loop.
+spec fn is_of_own_round(mutation: Mutation, key: Name?, element: Place) -> Bool {
+  any subscript in mutation.subscripts {
+    key == subscript.name and subscript.depth == element.path.size
+  }
 }
 
 // Whether the original may be assigned between the making of a copy, at node `copied_at`, and the
@@ -217,6 +229,7 @@ pub spec fn may_be_overwritten(
   any mutation in mutations {
     overwrites(mutation, original)
       and (is_during_copy(function, origin, copied_at, mutation.node)
+          and not is_of_own_round(mutation, steady_key(function, store, copied_at), original)
         or order.has_between(mutation.node)
           and (mutation.stored != store.variable
             or mutation.place.path.size != original.path.size

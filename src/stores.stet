@@ -2,7 +2,7 @@
 // copy came from, whether the original would still be there, and whether a loop's `&trucks[i]`
 // would be the element that it copied.
 import ./closures
-import ./facts { Destination, Function, Mutation, Name, Place, Span, Statement }
+import ./facts { Destination, Function, Mutation, Name, Place, Span, Statement, Subscript }
 import ./field_path { Step, is_shared, overlap }
 import ./history { Flow }
 import ./repairs { Copying }
@@ -282,6 +282,10 @@ fn overwrites(mutation: Mutation, original: Place) -> Bool {
     and not is_shared(beyond(target, original.path))
 }
 
+fn is_indexed_by(mutation: Mutation, key: Name?, element: Place) -> Bool {
+  key is some(name) and mutation.subscripts.has(Subscript { depth: element.path.size, name })
+}
+
 // Whether the variable may have stopped being the copy that's made at a node, by one of `stores`.
 fn Judge.may_hold_another(self, variable: Name, copied_at: Size, stores: [Size]) -> Bool {
   claim result == any store in stores {
@@ -300,6 +304,16 @@ fn Judge.may_hold_another(self, variable: Name, copied_at: Size, stores: [Size])
   )
 }
 
+// The key of the loop that makes a copy, unless the loop's body may assign it too.
+fn Judge.steady_key(self, destination: Destination, copied_at: Size) -> Name? {
+  claim result == rules.steady_key(@function, destination, copied_at)
+
+  key = try destination.key
+  mutations = try @mutations.get(key)
+  in_loop = closures.between(@function.closures, @flow, destination.picked_at, [copied_at], [])
+  if mutations.count(mutation => in_loop[mutation.node]) == 1 { key } else { none }
+}
+
 // Whether the original may be assigned between the making of the copy and one of the writes.
 pub fn Judge.is_overwritten(self, copying: Copying, writes: [Write]) -> Bool {
   require writes.size > 0
@@ -314,10 +328,14 @@ pub fn Judge.is_overwritten(self, copying: Copying, writes: [Write]) -> Bool {
   threats = mutations.filter(mutation => overwrites(mutation, original))
   if threats.is_empty() { return false }
 
-  // In `m[k], t = other, m[k]`, the original is read before either is assigned.
-  if copying.origin.range is none {
+  // In `m[k], t = other, m[k]`, the original is read before either is assigned. So is all of an
+  // array before a loop's first round, though no round's own element is a later one's.
+  if copying.origin.range?.is_array else true {
     meanwhile = @flow.between(destination.picked_at, [copying.node])
-    if threats.any(threat => meanwhile[threat.node]) { return true }
+    key = @steady_key(destination, copying.node)
+    if threats.any(threat => meanwhile[threat.node] and not is_indexed_by(threat, key, original)) {
+      return true
+    }
   }
 
   lasts = writes.map(write => write.statement.last_node)

@@ -198,6 +198,24 @@ test "only what comes between the copy and a write overwrites it" {
   expect stores_in(`var t Truck; for c { var u Truck; u.Miles++; t = u }; t.Fuel--`) == "?"
 }
 
+// A loop copies all of an array before its first round, and a slice a round at a time.
+fn store_in_loop(collection: Str, body: Str) -> Text {
+  stores_in("var cells [2]Truck; var t Truck; for k, t = range {collection} \{ {body} }")
+}
+
+test store_in_loop {
+  "cells", "t.Fuel--; cells[1] = *p"            => "!"
+  "cells", "t.Fuel--; cells[n].Tires[k].Wear++" => "!"
+  "cells", "t.Fuel--; cells[1:][k] = *p"        => "!"
+  "cells", "t.Fuel--; k++; cells[k] = *p"       => "!"
+  "cells", "cells[1] = t; t.Fuel--"             => "!"
+  "cells", "cells[k] = t; t.Fuel--"             => "cells[k] = t"
+  "cells", "t.Fuel--; cells[k].Miles++"         => "cells[k] = t"
+  "cells", "t.Fuel--; cells[1] = *p; break"     => "cells[k] = t"
+  "&cells", "t.Fuel--; cells[1] = *p"           => "(&cells)[k] = t"
+  "all", "t.Fuel--; all[1] = *p"                => "all[k] = t"
+}
+
 test "a store only counts if the variable may no longer be the copy" {
   expect stores_in(`t := m[k]; if c { t = all[0] }; m[k] = t; t.Fuel--`) == "!; ?"
   expect stores_in(`var t Truck; if c { t = m[k] }; m[k] = t; t.Fuel--`) == "?"
@@ -365,10 +383,12 @@ fn steps_from(run: Run, deeds: [Deed]) -> List<Run> {
 }
 
 fn model_stores(deeds: [Deed]) -> Text {
-  var runs: List<Run> = [Run {}], done = 0
+  var runs: List<Run> = [Run {}], seen = Set<Run>(), done = 0
   while done < runs.size {
     if runs[done].line < deeds.size {
-      for next in steps_from(runs[done], deeds) { _ = runs.push_unique(next) }
+      for next in steps_from(runs[done], deeds) {
+        if seen.add(next) { runs.push(next) }
+      }
     }
 
     done += 1
