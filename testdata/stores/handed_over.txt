@@ -1,0 +1,9 @@
+fleet.go:14:3: lost write to tire.Wear
+  fleet.go:13:9: tire is a copy of an element of t.Tires
+  repair: loop by index, and point at each element: for i := range t.Tires { tire := &t.Tires[i]
+  fleet.go:11:2: t is itself a copy of byID[id]
+  so unless t is returned or stored back, also store t back where it came from, after the change (but the original may have been changed or removed by then)
+
+fleet.go:21:3: lost write to t.Fuel
+  fleet.go:19:9: t is a copy of an element of trucks
+  repair: loop by index, and point at each element: for i := range trucks { t := &trucks[i] (then make the change before the original is replaced, or moved by an append)
