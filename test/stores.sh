@@ -1,7 +1,7 @@
 #!/bin/sh
 # Checks the stores that are spelled out against Go itself, on random programs. Each is put straight
 # after its write. It has to compile, and to land on the very truck that was copied, which has to be
-# there still, and unchanged.
+# there still, and unchanged. A pointer that comes with no reminder has to reach that truck too.
 set -eu
 helper=$(cd "$(dirname "$0")/stores" && pwd)
 go build -o helper "$helper/main.go"
@@ -21,6 +21,7 @@ for seed in ${SEEDS:-1 2}; do
   test "$(grep -c 'store it back after the change: ' report)" -ge 200
   ../helper repair random.go report > repaired
   mv repaired random.go
-  go run -gcflags='-N -l' . || { echo "seed $seed: a store that was spelled out isn't safe"; exit 1; }
+  test "$(grep -c checkPointer random.go)" -ge 100
+  go run -gcflags='-N -l' . || { echo "seed $seed: a store or a pointer isn't safe"; exit 1; }
   cd ..
 done

@@ -1,4 +1,4 @@
-// The helper of stores.sh. It writes a random program, or puts a report's stores into one.
+// The helper of stores.sh. It writes a random program, or puts a report's stores and pointers into one.
 package main
 
 import (
@@ -10,7 +10,7 @@ import (
 	"strings"
 )
 
-const functionCount = 1500
+const functionCount = 2000
 
 // A generator prints one statement on each line. Each function makes a copy, and then writes to it.
 type generator struct {
@@ -135,6 +135,7 @@ func generate(seed uint64) {
 var (
 	position   = regexp.MustCompile(`random\.go:(\d+):`)
 	store      = regexp.MustCompile(`(?:loop with (\w+), t, and )?store it back after the change: (.*) = t$`)
+	pointer    = regexp.MustCompile(`(?:for (\w+) := range .* \{|point at the original:) t := (.*?)(?: \(then .*\))?$`)
 	wholeWrite = regexp.MustCompile(`^t( =|,)|, t = `)
 	byIndex    = regexp.MustCompile(`for \w+ := range t\.Tires \{ \w+ := &t\.Tires\[\w+\]`)
 )
@@ -156,13 +157,27 @@ func repair(lines []string, finding string) {
 			for _, write := range writes {
 				*write = withStore(*write, match[2])
 			}
-			if match[1] != "" {
-				*copying = strings.Replace(*copying, "for _,", "for "+match[1]+",", 1)
-			}
+			*copying = withKey(*copying, match[1])
 		} else if loop := byIndex.FindString(said); loop != "" {
 			*copying = loop
+		} else if match := pointer.FindStringSubmatch(said); match != nil && !strings.Contains(said, "make the change before") {
+			// The pointer is only watched, since test/repairs.sh writes through it. Two findings may share it.
+			if !strings.Contains(*copying, "pointer") {
+				*copying = withKey(*copying, match[1]) + fmt.Sprintf("; pointer, id := %s, t.ID", match[2])
+			}
+			for _, write := range writes {
+				*write += "; checkPointer(pointer, id)"
+			}
 		}
 	}
+}
+
+// withKey takes no key for a line that isn't a loop.
+func withKey(line, key string) string {
+	if key == "" {
+		return line
+	}
+	return strings.Replace(line, "for _,", "for "+key+",", 1)
 }
 
 // A write to all of t changes its ID too, so the truck that was copied is the one that it held before.

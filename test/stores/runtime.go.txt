@@ -33,7 +33,7 @@ var (
 	later   []func()
 	made    int
 	choices uint64
-	wrong   = map[int]bool{} // the lines whose stores went astray
+	wrong   = map[int]string{} // what went astray, by line
 )
 
 func fresh() T {
@@ -64,7 +64,14 @@ func flush() {
 func check(overwritten, stored T) {
 	if overwritten.ID != stored.ID || overwritten.Miles != stored.Miles {
 		_, _, line, _ := runtime.Caller(1)
-		wrong[line] = true
+		wrong[line] = "overwrites another truck, undoes a change or brings back a truck"
+	}
+}
+
+func checkPointer(pointer *T, copied int) {
+	if pointer.ID != copied {
+		_, _, line, _ := runtime.Caller(1)
+		wrong[line] = "points at another truck"
 	}
 }
 
@@ -80,8 +87,8 @@ func main() {
 			}
 		}
 	}
-	for line := range wrong {
-		fmt.Printf("random.go:%d overwrites another truck, undoes a change or brings back a truck\n", line)
+	for line, harm := range wrong {
+		fmt.Printf("random.go:%d %s\n", line, harm)
 	}
 	os.Exit(min(len(wrong), 1))
 }
