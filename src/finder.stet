@@ -470,10 +470,16 @@ fn judge_repairs(judge: Judge, edit report: List<Copying>, reached: Reached, ren
   }
 
   claim every copying in report {
-    if copying.repair() is :store_back {
+    if copying.repair() is :store_back | :take_address | :drop_copy {
       copying.is_overwritten == any site: Write {
         lists(reached, copying.node, site)
-          and store_rules.may_be_overwritten(judge.function, copying.origin, copying.node, site)
+          and store_rules.may_be_overwritten(
+            judge.function,
+            copying.origin,
+            copying.repair(),
+            copying.node,
+            site,
+          )
       }
     }
   }
@@ -481,9 +487,11 @@ fn judge_repairs(judge: Judge, edit report: List<Copying>, reached: Reached, ren
   claim every copying in report { rules.has_right_loop(copying, judge.function) }
 
   for edit copying in report {
+    if copying.repair() is not :store_back | :take_address | :drop_copy { continue }
+    writes = reached[copying.node]
+    copying.is_overwritten = judge.is_overwritten(copying, writes)
+
     if copying.repair() is :store_back {
-      writes = reached[copying.node]
-      copying.is_overwritten = judge.is_overwritten(copying, writes)
       copying.is_store_safe =
         not copying.is_overwritten and judge.is_safe(copying, writes, renaming)
     }
@@ -494,7 +502,7 @@ fn judge_repairs(judge: Judge, edit report: List<Copying>, reached: Reached, ren
     }
 
     if copying.repair() is :take_address | :drop_copy {
-      copying.is_displaced = judge.is_displaced(copying, reached[copying.node])
+      copying.is_displaced = judge.is_displaced(copying, writes)
     }
   }
 }

@@ -193,10 +193,16 @@ pub spec fn is_reached(
 pub spec fn has_right_warnings(finding: Finding, function: Function, number: Size) -> Bool {
   inner = finding.copyings.map(copying => binding_of(copying))
   every copying in finding.copyings + finding.outer_copyings {
-    if copying.repair() is :store_back {
+    if copying.repair() is :store_back | :take_address | :drop_copy {
       copying.is_overwritten == any write in finding.writes {
         is_reached(function, number, inner, copying.node, write.site)
-          and store_rules.may_be_overwritten(function, copying.origin, copying.node, write.site)
+          and store_rules.may_be_overwritten(
+            function,
+            copying.origin,
+            copying.repair(),
+            copying.node,
+            write.site,
+          )
       }
     }
   }

@@ -24,11 +24,11 @@ pub data Copying {
   is_of_whole_copy: Bool,  // The original is all of a variable that's a copy too, as in `t := t`.
   is_original_hidden: Bool,  // A name in the original is declared again in the variable's scope.
   whole_uses: List<Int>,  // the lines that use the variable, and not just a part of it
-  is_overwritten: Bool = false,  // The original may be assigned before a write.
+  is_overwritten: Bool = false,  // The original, or for a store a part, may be assigned first.
   is_store_safe: Bool = false,  // A store may be spelled out.
   is_index_safe: Bool = false,  // A loop's collection may be spelled again in each round.
   is_redeclared: Bool = false,  // A loop's body declares the same name, outside any inner block.
-  is_displaced: Bool = false,  // The original may be replaced or moved before a write.
+  is_displaced: Bool = false,  // An append may move it first, or its variable be replaced.
 }
 
 table choose(holder: Holder, is_only_value: Bool, can_be_dropped: Bool) -> Repair {
@@ -156,7 +156,7 @@ fn Copying.reminder(self, added: NewUses) -> Text {
     jobs.push("put the rest of the loop's body in a block, since it declares another {@variable}")
   }
 
-  if @is_displaced { jobs.push(before_it_goes) }
+  if @is_displaced or @is_overwritten { jobs.push(before_it_goes) }
 
   if jobs.is_empty() { "" } else { " (then {jobs.join(", and ")})" }
 }
@@ -184,7 +184,7 @@ pub fn Copying.advice(self, added: NewUses) -> Text {
     :hold_pointers => @advice_to_hold_pointers()
     :return_pointer => "store {@variable} back after the change, or have {original} return a {pointer} to the original"
     :drop_copy => {
-      reminder = if @is_displaced { " (then {before_it_goes})" } else { "" }
+      reminder = if @is_displaced or @is_overwritten { " (then {before_it_goes})" } else { "" }
       "drop this copy, and write to {original} itself{reminder}"
     }
   }

@@ -149,6 +149,30 @@ test is_hurried {
   `t := all[0]; w := t.Trailers[0]; t = all[1]; w.Wear++`      => false
 }
 
+test "a pointer comes with the reminder if all of its original may be replaced first" {
+  expect is_hurried(`t := *p; *p = m[0]; t.Fuel--`)
+  expect is_hurried(`w := p.Tires[0]; p.Tires = [4]Tire{}; w.Wear++`)
+  expect is_hurried(`t := all[0]; clear(all); t.Fuel--`)
+  expect is_hurried(`t := all[0]; defer func() { t.Fuel-- }(); all[0] = *p`)
+  expect is_hurried(`t := all[0]; w := t.Spare; all[0] = *p; w.Wear++`)
+  expect is_hurried(`for _, w := range p.Tires { w.Wear++; p.Tires[1] = p.Spare }`)
+  expect is_hurried(`for _, t := range all[len(list()):] { all[0] = *p; t.Fuel-- }`)
+}
+
+test "but not for a part of it, another element, its slice or the copy itself" {
+  expect not is_hurried(`t := all[0]; all[0].Spare = p.Spare; t.Fuel--`)
+  expect not is_hurried(`t := all[0]; all[1] = *p; t.Fuel--`)
+  expect not is_hurried(`w := p.Trailers[0]; *p = m[0]; w.Wear++`)
+  expect not is_hurried(`t := all[0]; all[0] = t; t.Fuel--`)
+  expect not is_hurried(`for i, t := range all { t.Fuel--; all[i+1] = *p }`)
+  expect not is_hurried(`for i, w := range p.Tires { w.Wear++; p.Tires[i] = p.Spare }`)
+}
+
+test "the same goes for a copy that's dropped" {
+  expect is_hurried(`t := m[0]; last := t; t = Truck{Fuel: t.Miles}; use(t); last.Fuel--`)
+  expect not is_hurried(`t := m[0]; last := t; t = last; last.Fuel--`)
+}
+
 test "an array that can't be spelled again is kept by its address" {
   rest = "in a variable, loop over it by index, and point w at each element"
   expect advice_for(`for _, w := range list()[0].Tires { w.Wear++ }`)

@@ -3,7 +3,7 @@
 import ./closures { Order }
 import ./facts { Destination, Function, Mutation, Name, Origin, Place, Span, Statement }
 import ./field_path { is_shared, overlap }
-import ./repairs { Copying }
+import ./repairs { Copying, Repair }
 import ./stores { Renaming, Write }
 import ./walks
 
@@ -156,14 +156,14 @@ pub spec fn is_safe_after(
     and every index in store.indexes { is_same_index(function, index, store.picked_at, write) }
 }
 
-// It assigns the original, a part of it, or a struct or an array around it.
-pub spec fn overwrites(mutation: Mutation, original: Place) -> Bool {
+// It assigns the original, or a struct or an array around it. For a store, a part of it counts too.
+pub spec fn overwrites(mutation: Mutation, original: Place, repair: Repair) -> Bool {
   target = mutation.place.path
   assigns_near(mutation, original)
     and if target.size <= original.path.size {
       not is_shared(original.path[target.size..])
     } else {
-      not is_shared(target[original.path.size..])
+      repair is :store_back and not is_shared(target[original.path.size..])
     }
 }
 
@@ -217,6 +217,7 @@ spec fn is_of_own_round(mutation: Mutation, key: Name?, element: Place) -> Bool 
 pub spec fn may_be_overwritten(
   function: Function,
   origin: Origin,
+  repair: Repair,
   copied_at: Size,
   write: Write,
 ) -> Bool {
@@ -227,7 +228,7 @@ pub spec fn may_be_overwritten(
   order = order_of(function, copied_at, write.statement.last_node, declaring_nodes(mutations))
 
   any mutation in mutations {
-    overwrites(mutation, original)
+    overwrites(mutation, original, repair)
       and (is_during_copy(function, origin, copied_at, mutation.node)
           and not is_of_own_round(mutation, steady_key(function, store, copied_at), original)
         or order.has_between(mutation.node)

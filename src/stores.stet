@@ -5,7 +5,7 @@ import ./closures
 import ./facts { Destination, Function, Mutation, Name, Place, Span, Statement, Subscript }
 import ./field_path { Step, is_shared, overlap }
 import ./history { Flow }
-import ./repairs { Copying }
+import ./repairs { Copying, Repair }
 import ./store_rules as rules
 
 // A reported write. The store would follow its statement.
@@ -100,7 +100,8 @@ fn Part.is_disturbed_by(self, mutation: Mutation) -> Bool {
       return mutation.change is :extension and is_shared(beyond(@place.path, target))
     }
 
-    return target.is_empty() and mutation.change is :replacement
+    // If the original is all of the variable, it may only be given its own copy back.
+    return target.is_empty() and not @place.path.is_empty() and mutation.change is :replacement
   }
 
   if @role is :looped_element and mutation.change is :extension { return false }
@@ -271,15 +272,17 @@ pub fn Judge.is_safe(self, copying: Copying, writes: [Write], renaming: Renaming
     and writes.all(write => @can_spell(destination, write.statement.span, renaming))
 }
 
-// `mutation` is one of the same name.
-fn overwrites(mutation: Mutation, original: Place) -> Bool {
-  claim result == rules.overwrites(mutation, original)
+// `mutation` is one of the same name. A store would undo a change to a part of the original, which
+// a pointer doesn't mind.
+fn overwrites(mutation: Mutation, original: Place, repair: Repair) -> Bool {
+  claim result == rules.overwrites(mutation, original, repair)
 
   target = mutation.place.path
   mutation.change is :replacement | :revision | :extension
     and overlap(target, original.path)
     and not is_shared(beyond(original.path, target))
-    and not is_shared(beyond(target, original.path))
+    and (target.size <= original.path.size
+      or repair is :store_back and not is_shared(beyond(target, original.path)))
 }
 
 fn is_indexed_by(mutation: Mutation, key: Name?, element: Place) -> Bool {
@@ -319,13 +322,13 @@ pub fn Judge.is_overwritten(self, copying: Copying, writes: [Write]) -> Bool {
   require writes.size > 0
 
   claim result == any write in writes {
-    rules.may_be_overwritten(@function, copying.origin, copying.node, write)
+    rules.may_be_overwritten(@function, copying.origin, copying.repair(), copying.node, write)
   }
 
   destination = copying.origin.destination else panic("a copy of memory or a map has a destination")
   original = destination.place else return false
   mutations = @mutations.get(original.name) else return false
-  threats = mutations.filter(mutation => overwrites(mutation, original))
+  threats = mutations.filter(mutation => overwrites(mutation, original, copying.repair()))
   if threats.is_empty() { return false }
 
   // In `m[k], t = other, m[k]`, the original is read before either is assigned. So is all of an
@@ -371,7 +374,7 @@ pub fn Judge.can_index(self, copying: Copying) -> Bool {
 }
 
 // Whether a pointer to the original may be to something else by the time of a write, since an
-// append has moved its slice, or the variable that it's in has another value.
+// append has moved its slice, or the variable that it's a part of has another value.
 pub fn Judge.is_displaced(self, copying: Copying, writes: [Write]) -> Bool {
   destination = copying.origin.destination else panic("a copy of memory has a destination")
   place = destination.place else return false
