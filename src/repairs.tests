@@ -227,6 +227,38 @@ test "so does one that a loop gets to by a slice of an array, or by its address"
   expect advice_for(`t := m[1]; for _, w := range t.Towed.Tires[:] { w.Wear++ }`).size == 1
 }
 
+// The outer copies in the report on a write to w.
+fn outer_copies(body: Str) -> Text {
+  code = "package fleet\nfunc f(t, u Truck, s []Tire, c bool) \{ {body}; w.Wear++ }"
+  [finding] = samples.findings_of(code) else panic("expected one finding")
+  finding.outer_copyings.map(copying => copying.variable).join(" ")
+}
+
+test outer_copies {
+  `s = t.Tires[:]; w := s[0]`                               => "t"
+  `w := t.Tires[1:][0]`                                     => "t"
+  `a := t.Tires[:]; b := (a[1:]); b = b[1:]; w := b[0]`     => "t"
+  `q := &t.Tires; s = q[:]; w := s[0]`                      => "t"
+  `s = t.Tires[:]; q := &s[0]; w := *q`                     => "t"
+  `s = append(t.Tires[:0], Tire{}); w := s[0]`              => "t"
+  `type Set []Tire; set := Set(t.Tires[:]); w := set[0]`    => "t"
+  `pair := [2]Truck{t, u}; all := pair; some := all[:]; w := some[0].Tires[1]` => "all"
+  `if c { s = u.Tires[:] } else if !c { s = t.Tires[:] }; w := s[0]` => "t u"
+  `for a := s; c; a = t.Tires[:] { s = a }; w := s[0]`      => "t"
+  `a := t.Tires[:]; a, s = s, a; w := s[0]`                 => "t"
+  `g := func() { s = t.Tires[:] }; s = nil; g(); w := s[0]` => "t"
+  `func() { v := u; s = v.Tires[:] }(); w := s[0]`          => "v u"
+  `s = t.Trailers[:1]; w := s[0]`                           => ""
+  `s = t.Towed.Tires[:]; w := s[0]`                         => ""
+  `pair := [1]Truck{t}; all := pair; some := all[:]; w := some[0].Trailers[0]` => ""
+  `fresh := Truck{}; s = fresh.Tires[:]; w := s[0]`         => ""
+  `s = append(s, t.Tires[:]...); w := s[0]`                 => ""
+  `s = t.Tires[:]; s = t.Trailers; w := s[0]`               => ""
+  `w := s[0]; s = t.Tires[:]`                               => ""
+  `a := t.Tires[:]; a, s = s, a; w := a[0]`                 => ""
+  `type Rig struct{ *Truck }; rig := Rig{&t}; v := rig; s = v.Tires[:]; w := s[0]` => ""
+}
+
 test "so does one in a variable that a closure makes a copy" {
   expect advice_for(`var t Truck; use(func() { t = m[1] }); w := t.Spare; w.Wear++`) == [
     "point at the original: w := &t.Spare (then {before_it_goes})",

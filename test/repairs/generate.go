@@ -98,15 +98,37 @@ func (g *generator) innerCopy() {
 		return
 	}
 	g.level++
-	switch g.IntN(5) {
+	switch g.IntN(7) {
 	case 0, 1:
 		g.assign(g.pick("$.One", "$.One", "$.Arr[k]", "$.Parts.Arr[1]", "$.Slice[k]", "$.Map[0]"))
 	case 2, 3:
 		g.loop(g.pick("$.Arr", "$.Arr", "$.Arr[:]", "&$.Arr", "$.Slice", "$.Map"))
+	case 4:
+		g.assign(g.slice() + "[0]")
+	case 5:
+		g.loop(g.slice())
 	default:
 		g.say("row%d := $.Arr", g.level)
 		g.loop(fmt.Sprint("row", g.level))
 	}
+}
+
+// slice is some way to get to the elements of the latest copy's array, or now and then of its slice.
+func (g *generator) slice() string {
+	value := g.pick("$.Arr[:]", "$.Arr[:]", "$.Parts.Arr[k:]", "(&$.Arr)[:2]", "$.Slice[:]")
+	for step := range g.IntN(4) {
+		name := fmt.Sprintf("s%d%d", g.level, step)
+		g.say(strings.NewReplacer("@", name, "#", value, "T", typeNames[g.level]).Replace(g.pick(
+			"@ := #",
+			"var @ []T; if k >= 0 { @ = # }",
+			"var @ []T; func() { @ = # }()",
+			"var @, to@ []T; for range [2]int{} { @, to@ = to@, # }",
+			"var to@ *[1]T; to@ = (*[1]T)(#); @ := to@[:]",
+			"@ := append(#[:1])",
+		)))
+		value = name + g.pick("", "", "[:1]")
+	}
+	return strings.ReplaceAll(value, "$", g.name)
 }
 
 // use comes after each copy. It notices if that's of something else, or has become a pointer.
