@@ -149,6 +149,7 @@ func (l *lowering) markCarried(value ast.Expr, target string) bool {
 
 // store finds all of its targets before it writes to any, as Go does.
 func (l *lowering) store(pairs ...assigned) {
+	evaluated := l.now()
 	places := make([]*place, len(pairs))
 	for i, pair := range pairs {
 		if name, _ := pair.target.(*ast.Ident); !isBlank(pair.target) && l.info.Defs[name] == nil {
@@ -169,6 +170,7 @@ func (l *lowering) store(pairs ...assigned) {
 			change = Declaration
 		}
 		l.noteStore(l.routeTo(pair.target), change, l.storedBy(pair, pairs))
+		l.noteReference(pair, evaluated)
 	}
 }
 

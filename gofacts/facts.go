@@ -62,6 +62,8 @@ type Link struct {
 	Node     int
 }
 
+type Container struct{ Variable, Node int }
+
 type Span struct{ From, To int }
 
 type Name struct {
@@ -123,6 +125,7 @@ type Origin struct {
 	IsRepeatable bool
 	Loop         *Loop
 	TakenFrom    *Link
+	Containers   []Container
 	Destination  *Destination
 }
 

@@ -10,20 +10,22 @@ import (
 // A lowering turns one function into a graph of nodes, with an event for each use of a variable.
 type lowering struct {
 	*unit
-	file      *ast.File
-	next      [][]int
-	current   int // the node that ran last
-	variables []*variable
-	tracked   map[types.Object]*variable
-	pointers  map[types.Object]*place // what each pointer variable that's followed points to
-	timings   map[*ast.CallExpr]timing
-	carried   map[ast.Expr]bool // the reads that are part of an update
-	body      *body
-	spelled   map[string]bool // the names that some store would use
-	mutations []mutation
-	closures  []Closure
-	started   ast.Expr // the function that the latest go statement calls
-	isOld     bool     // The rounds of a loop share its variables.
+	file       *ast.File
+	next       [][]int
+	current    int // the node that ran last
+	variables  []*variable
+	tracked    map[types.Object]*variable
+	pointers   map[types.Object]*place // what each pointer variable that's followed points to
+	timings    map[*ast.CallExpr]timing
+	carried    map[ast.Expr]bool // the reads that are part of an update
+	body       *body
+	spelled    map[string]bool // the names that some store would use
+	mutations  []mutation
+	closures   []Closure
+	references map[*types.Var][]*reference
+	sources    map[*Origin]source
+	started    ast.Expr // the function that the latest go statement calls
+	isOld      bool     // The rounds of a loop share its variables.
 }
 
 type variable struct {
@@ -63,16 +65,18 @@ func (u *unit) functions(files []*ast.File) []Function {
 
 func (u *unit) newLowering(file *ast.File) *lowering {
 	return &lowering{
-		unit:     u,
-		file:     file,
-		isOld:    u.oldFiles[file],
-		next:     [][]int{nil},
-		tracked:  map[types.Object]*variable{},
-		pointers: map[types.Object]*place{},
-		timings:  map[*ast.CallExpr]timing{},
-		body:     newBody(),
-		carried:  map[ast.Expr]bool{},
-		spelled:  map[string]bool{},
+		unit:       u,
+		file:       file,
+		isOld:      u.oldFiles[file],
+		next:       [][]int{nil},
+		tracked:    map[types.Object]*variable{},
+		pointers:   map[types.Object]*place{},
+		timings:    map[*ast.CallExpr]timing{},
+		body:       newBody(nil),
+		carried:    map[ast.Expr]bool{},
+		spelled:    map[string]bool{},
+		references: map[*types.Var][]*reference{},
+		sources:    map[*Origin]source{},
 	}
 }
 
@@ -100,7 +104,7 @@ func (l *lowering) function(name string, receiver *ast.FieldList, signature *ast
 // A closure is a side branch that never comes back. What it does to outer variables is delayed.
 func (l *lowering) closure(literal *ast.FuncLit) {
 	outer := l.body
-	l.body = newBody()
+	l.body = newBody(literal)
 	l.sideBranch(literal == l.started, func() { l.function("the function literal", nil, literal.Type, literal.Body) })
 	l.body = outer
 }
@@ -115,6 +119,7 @@ func (l *lowering) sideBranch(isGoroutine bool, lower func()) {
 }
 
 func (l *lowering) finish(declaration ast.Decl, at token.Pos) Function {
+	l.findContainers()
 	function := Function{At: l.position(at), Next: l.next, Closures: l.closures}
 	function.Names, function.Mutations = l.spelledNames(declaration), l.spelledMutations()
 	for _, v := range l.variables {

@@ -14,6 +14,7 @@ type body struct {
 	writes    []eventIndex   // those whose statement hasn't ended yet
 	firstNode int            // of the statement that has begun
 	results   *ast.FieldList
+	literal   *ast.FuncLit // nil for a declaration's own body
 }
 
 type eventIndex struct {
@@ -21,8 +22,13 @@ type eventIndex struct {
 	index    int
 }
 
-func newBody() *body {
-	return &body{labels: map[string]int{}}
+func newBody(literal *ast.FuncLit) *body {
+	return &body{labels: map[string]int{}, literal: literal}
+}
+
+// has takes a position in the same declaration. Inner function literals count too.
+func (b *body) has(at token.Pos) bool {
+	return b.literal == nil || b.literal.Pos() <= at && at < b.literal.End()
 }
 
 // A target is a statement that break can leave.

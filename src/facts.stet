@@ -27,6 +27,9 @@ pub data Loop { collection: Text, key: Text, is_array: Bool }
 // The part of another of the function's variables that a node reads.
 pub data Link { variable: Size, path: List<Step>, node: Size }
 
+// Another of the function's variables, as it is at a node.
+pub data Container { variable: Size, node: Size }
+
 // A stretch of source, as offsets in bytes.
 pub data Span { from: Int, to: Int }
 
@@ -77,6 +80,8 @@ pub data Origin {
   is_repeatable: Bool,  // Evaluating `original` again has no effects, and the copy doesn't hide it.
   range: Loop?,
   taken_from: Link?,
+  // what else the original may be inside, by way of a slice or a pointer in a local variable
+  containers: List<Container>,
   destination: Destination?,  // There's one if the holder is memory or a map.
 }
 

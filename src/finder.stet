@@ -232,17 +232,34 @@ fn add_new(edit found: List<Copying>, more: [Copying]) {
   for copying in more { _ = found.push_unique(copying) }
 }
 
-// The places where the variable that holds the original may have become a copy.
+// The places where a variable that holds the original may have become a copy.
 fn Search.sources_of(self, inner: Copying) -> List<Copying> {
   claim every copying in result { is_true_to(copying, @function) }
   claim every binding: Binding {
     has_binding(result, binding) == binding_of(inner).is_taken_from(@function, binding)
   }
 
-  link = inner.origin.taken_from else return []
-  outer = @function.variables[link.variable]
-  if is_shared(link.path) or not outer.may_be_copy() { return [] }
-  @copyings_before(link.variable, @history_of(outer), link.node, link.node)
+  var sources = List<Copying>()
+  if inner.origin.taken_from is some(link) and not is_shared(link.path) {
+    sources = @copyings_of(link.variable, link.node)
+  }
+
+  for container in inner.origin.containers {
+    sources.append(@copyings_of(container.variable, container.node))
+  }
+
+  sources
+}
+
+fn Search.copyings_of(self, number: Size, node: Size) -> List<Copying> {
+  claim every copying in result { is_true_to(copying, @function) }
+  claim every binding: Binding {
+    has_binding(result, binding) == binding.reaches(@function, number, node, node)
+  }
+
+  variable = @function.variables[number]
+  if not variable.may_be_copy() { return [] }
+  @copyings_before(number, @history_of(variable), node, node)
 }
 
 // The reported writes that each copying reaches, by its node.

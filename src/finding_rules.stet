@@ -59,12 +59,15 @@ pub spec fn Binding.reaches(
     and write_rules.counts_at(function, function.variables[number], @node, node, last)
 }
 
-// Whether the original of this copy is a part of that one, and not just reached through it.
+// Whether the original of this copy may be a part of that one, and not just reached through it.
 pub spec fn Binding.is_taken_from(self, function: Function, outer: Binding) -> Bool {
   opaque
   @origin.taken_from is some(link)
-    and not is_shared(link.path)
-    and outer.reaches(function, link.variable, link.node, link.node)
+      and not is_shared(link.path)
+      and outer.reaches(function, link.variable, link.node, link.node)
+    or any container in @origin.containers {
+      outer.reaches(function, container.variable, container.node, container.node)
+    }
 }
 
 pub spec data Chain { bindings: List<Binding> }

@@ -145,6 +145,7 @@ func convertOrigin(origin gofacts.Origin) Origin {
 		IsRepeatable: origin.IsRepeatable,
 		Range:        (*Loop)(origin.Loop),
 		TakenFrom:    convertOptional(origin.TakenFrom, convertLink),
+		Containers:   convertAll(origin.Containers, func(container gofacts.Container) Container { return Container(container) }),
 		Destination:  convertOptional(origin.Destination, convertDestination),
 	}
 }
