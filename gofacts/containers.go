@@ -10,6 +10,7 @@ import (
 
 // A reference is a value that a local slice or pointer variable is given.
 type reference struct {
+	variable  *types.Var
 	value     ast.Expr // nil if it isn't known
 	evaluated moment
 	assigned  int // the node
@@ -33,7 +34,7 @@ type source struct {
 
 func (l *lowering) noteReference(pair assigned, evaluated moment) {
 	if v := l.localVariable(pair.target); v != nil && isReference(v.Type()) {
-		l.references[v] = append(l.references[v], &reference{pair.value, evaluated, l.current})
+		l.references[v] = append(l.references[v], &reference{v, pair.value, evaluated, l.current})
 	}
 }
 
@@ -42,36 +43,50 @@ func isReference(t types.Type) bool {
 }
 
 func (l *lowering) findContainers() {
-	previous := make([][]int, len(l.next))
+	s := &containerSearch{lowering: l, previous: make([][]int, len(l.next)), assigned: make([]*reference, len(l.next))}
 	for node, targets := range l.next {
 		for _, target := range targets {
-			previous[target] = append(previous[target], node)
+			s.previous[target] = append(s.previous[target], node)
+		}
+	}
+	for _, references := range l.references {
+		for _, given := range references {
+			s.assigned[given.assigned] = given
 		}
 	}
 	for _, v := range l.variables {
 		for _, event := range v.Events {
 			bind, _ := event.Action.(Bind)
 			if from, ok := l.sources[bind.Origin]; ok {
-				s := &containerSearch{lowering: l, previous: previous, origin: bind.Origin, copiedAt: event.Node}
-				s.run(from)
+				s.run(bind.Origin, from, event.Node)
 			}
 		}
 	}
 }
 
-// A containerSearch follows one original back through slices and pointers in local variables, to the
+// A containerSearch follows an original back through slices and pointers in local variables, to the
 // tracked variables that it may be inside.
 type containerSearch struct {
 	*lowering
-	previous [][]int // for each node, those that may run right before it
+	previous [][]int      // for each node, those that may run right before it
+	assigned []*reference // by node
+
+	// These are for the latest original.
 	origin   *Origin
 	copiedAt int
-	position token.Pos // of the original
-	followed map[*reference]bool
+	position token.Pos
+	reached  map[*types.Var][]bool // by node
+	uses     map[referenceUse]bool
 }
 
-func (s *containerSearch) run(from source) {
-	s.position, s.followed = from.code.Pos(), map[*reference]bool{}
+type referenceUse struct {
+	variable   *types.Var
+	isCaptured bool
+}
+
+func (s *containerSearch) run(origin *Origin, from source, copiedAt int) {
+	s.origin, s.copiedAt, s.position = origin, copiedAt, from.code.Pos()
+	s.reached, s.uses = map[*types.Var][]bool{}, map[referenceUse]bool{}
 	if from.isRanged {
 		s.parts(from.code, from.evaluated)
 	} else {
@@ -119,12 +134,7 @@ func (s *containerSearch) parts(e ast.Expr, at moment) {
 	}
 	switch e := ast.Unparen(e).(type) {
 	case *ast.Ident:
-		for _, given := range s.referencesAt(s.localVariable(e), at) {
-			if !s.followed[given] && given.value != nil {
-				s.followed[given] = true
-				s.parts(given.value, given.evaluated)
-			}
-		}
+		s.values(s.localVariable(e), at)
 	case *ast.SliceExpr:
 		s.parts(e.X, at)
 	case *ast.UnaryExpr:
@@ -138,31 +148,42 @@ func (s *containerSearch) parts(e ast.Expr, at moment) {
 	}
 }
 
-// referencesAt finds the values that a variable may hold. A closure may run at any time, so if it captures
-// the variable it sees them all, and what it assigns is seen everywhere.
-func (s *containerSearch) referencesAt(v *types.Var, at moment) []*reference {
-	all := s.references[v]
-	if len(all) == 0 || !at.body.has(v.Pos()) {
-		return all
+// values goes on with each value that a variable may hold. A closure may run at any time, so the order
+// only counts where none has captured the variable.
+func (s *containerSearch) values(v *types.Var, at moment) {
+	if len(s.references[v]) == 0 {
+		return
 	}
-	reached := make([]bool, len(s.next))
-	for waiting := []int{at.node}; len(waiting) > 0; {
-		node := waiting[len(waiting)-1]
-		waiting = waiting[:len(waiting)-1]
-		if !reached[node] && !isAssignedAt(all, node) {
-			waiting = append(waiting, s.previous[node]...)
+	if s.reached[v] == nil {
+		s.reached[v] = make([]bool, len(s.next))
+	}
+	s.walkBack(v, at.node)
+
+	use := referenceUse{v, !at.body.has(v.Pos())}
+	if !s.uses[use] {
+		s.uses[use] = true
+		for _, given := range s.references[v] {
+			if use.isCaptured || !given.evaluated.body.has(v.Pos()) {
+				s.walkBack(v, given.assigned)
+			}
 		}
-		reached[node] = true
 	}
-	return slices.DeleteFunc(slices.Clone(all), func(given *reference) bool {
-		return !reached[given.assigned] && given.evaluated.body.has(v.Pos())
-	})
 }
 
-// isAssignedAt takes references in the order of their nodes.
-func isAssignedAt(references []*reference, node int) bool {
-	_, isFound := slices.BinarySearchFunc(references, node, func(given *reference, node int) int { return given.assigned - node })
-	return isFound
+// walkBack goes on with the latest value that the variable is given, on each way to the end of a node.
+func (s *containerSearch) walkBack(v *types.Var, node int) {
+	reached := s.reached[v]
+	if reached[node] {
+		return
+	}
+	reached[node] = true
+	if given := s.assigned[node]; given == nil || given.variable != v {
+		for _, earlier := range s.previous[node] {
+			s.walkBack(v, earlier)
+		}
+	} else if given.value != nil {
+		s.parts(given.value, given.evaluated)
+	}
 }
 
 // add takes the moment at which the variable was sliced, or its address was taken.

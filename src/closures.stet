@@ -38,13 +38,10 @@ spec fn Order.may_run_early(self, closure: Closure, node: Size) -> Bool {
       or closure.is_goroutine and (not closure.has(node) or @leads(closure.fork, closure.fork)))
 }
 
-spec fn Order.may_overtake(self, node: Size) -> Bool {
-  any closure in @closures { closure.has(@last) and @may_run_early(closure, node) }
-}
-
 pub spec fn Order.may_put_between(self, node: Size) -> Bool {
-  not @declarations.has(node)
-    and (@may_overtake(node) or any closure in @closures { @may_run_late(closure, node) })
+  not @declarations.has(node) and any closure in @closures {
+    @may_run_late(closure, node) or closure.has(@last) and @may_run_early(closure, node)
+  }
 }
 
 // If `first` is in a closure, that may run before anything that follows its making.
@@ -87,9 +84,9 @@ pub fn between(
   }
 
   var found = out_of_order(closures, flow, first, lasts, declarations)
-  var follows = flow.after(first, declarations)
+  var follows = flow.after([first], declarations)
   for closure in closures.filter(closure => closure.has(first)) {
-    later = flow.after(closure.fork, declarations)
+    later = flow.after([closure.fork], declarations)
     may_run_again = lasts.any(last => not closure.has(last))
     for node, is_later in later {
       if closure.has(node) and may_run_again { found[node] = true }
@@ -144,17 +141,41 @@ pub fn out_of_order(
     }
   }
 
+  // If a last is put off, what follows its closures may overtake it.
   spec late = found
-  for at, last in lasts {
-    invariant found.size == flow.next.size
-    invariant every node in 0..found.size {
-      found[node]
-        == (late[node] or any done in lasts[..at] {
-          Order { closures, next: flow.next, first, last: done, declarations }.may_overtake(node)
-        })
+  overtaking = flow.after(put_off_at(closures, first, lasts), declarations)
+  for node, overtakes in overtaking {
+    invariant every other in 0..found.size {
+      found[other] == (late[other] or other < node and overtaking[other])
     }
 
-    add_overtaking(edit found, closures, flow, first, last, declarations)
+    if overtakes { found[node] = true }
+  }
+
+  // So may what follows a goroutine that it's in, and that one's own code if it can be started
+  // twice.
+  spec waiting = found
+  running = closures.filter(
+    closure => closure.is_goroutine and closure.has(first) and lasts.any(last => closure.has(last))
+  )
+  for at, closure in running {
+    invariant every node in 0..found.size {
+      found[node]
+        == (waiting[node]
+          or any done in running[..at] { may_run_beside(flow.next, declarations, done, node) })
+    }
+
+    later = flow.after([closure.fork], declarations)
+    spec before = found
+    for node, is_later in later {
+      invariant every other in 0..found.size {
+        found[other]
+          == (before[other]
+            or other < node and may_run_beside(flow.next, declarations, closure, other))
+      }
+
+      if is_later and (later[closure.fork] or not closure.has(node)) { found[node] = true }
+    }
   }
 
   spec either = found
@@ -169,45 +190,32 @@ pub fn out_of_order(
   found
 }
 
-// If `last` is put off, or is in a goroutine, what follows its closure may overtake it. So may a
-// goroutine's own code, if it can be started twice.
-fn add_overtaking(
-  edit found: List<Bool>,
-  closures: [Closure],
-  flow: Flow,
-  first: Size,
-  last: Size,
+spec fn may_run_beside(
+  next: [List<Size>],
   declarations: [Size],
-) {
-  proved require found.size == flow.next.size
+  closure: Closure,
+  node: Size,
+) -> Bool {
+  leads_around(next, declarations, closure.fork, node)
+    and (not closure.has(node) or leads_around(next, declarations, closure.fork, closure.fork))
+}
 
-  claim found.size == flow.next.size
-  claim every node in 0..found.size {
-    found[node]
-      == ((old found)[node]
-        or Order { closures, next: flow.next, first, last, declarations }.may_overtake(node))
-  }
-
-  spec order = Order { closures, next: flow.next, first, last, declarations }
-  around = closures.filter(closure => closure.has(last))
-  is_put_off = around.any(closure => not closure.has(first))
-  prove is_put_off == order.is_put_off()
-  for at, closure in around {
-    invariant every node in 0..found.size {
-      found[node]
-        == ((old found)[node] or any done in around[..at] { order.may_run_early(done, node) })
-    }
-
-    if not is_put_off and not closure.is_goroutine { continue }
-    later = flow.after(closure.fork, declarations)
-    may_overtake_itself = is_put_off or later[closure.fork]
-    spec before = found
-    for node, is_later in later {
-      invariant every other in 0..found.size {
-        found[other] == (before[other] or other < node and order.may_run_early(closure, other))
-      }
-
-      if is_later and (may_overtake_itself or not closure.has(node)) { found[node] = true }
+// The forks of the closures around each of `lasts` that's in one without `first`.
+fn put_off_at(closures: [Closure], first: Size, lasts: [Size]) -> List<Size> {
+  claim every fork: Size {
+    result.has(fork) == any last in lasts {
+      any closure in closures { closure.has(last) and not closure.has(first) }
+        and any closure in closures { closure.has(last) and closure.fork == fork }
     }
   }
+
+  var forks = List<Size>()
+  for last in lasts {
+    around = closures.filter(closure => closure.has(last))
+    if around.any(closure => not closure.has(first)) {
+      forks.extend(around.map(closure => closure.fork))
+    }
+  }
+
+  forks
 }

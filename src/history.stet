@@ -51,14 +51,16 @@ fn Flow.marking(self, nodes: [Size]) -> List<Bool> {
   marks
 }
 
-// Says for each node whether it may run after `at`, with none of `stops` in between.
-pub fn Flow.after(self, at: Size, stops: [Size]) -> List<Bool> {
-  require at < @next.size
+// Says for each node whether it may run after one of `starts`, with none of `stops` in between.
+pub fn Flow.after(self, starts: [Size], stops: [Size]) -> List<Bool> {
+  require starts.all(start => start < @next.size)
 
   claim result.size == @next.size
-  claim every node in 0..@next.size { result[node] == walks.leads_around(@next, stops, at, node) }
+  claim every node in 0..@next.size {
+    result[node] == any start in starts { walks.leads_around(@next, stops, start, node) }
+  }
 
-  walks.reach(@next, @marking(stops), [at])
+  walks.reach(@next, @marking(stops), starts)
 }
 
 // Says for each node whether it may run before one of `ends`, with none of `stops` in between.

@@ -347,6 +347,7 @@ pub fn Judge.is_overwritten(self, copying: Copying, writes: [Write]) -> Bool {
     .map(mutation => mutation.node)
   between = closures.between(@function.closures, @flow, copying.node, lasts, declarations)
   met = threats.filter(threat => between[threat.node])
+  if met.is_empty() { return false }
 
   // Storing the copy itself does no harm.
   are_stores = met.all(

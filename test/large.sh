@@ -41,3 +41,19 @@ awk -v size=$size 'BEGIN {
 expect_exit 1 "$PROGRAM" stores.go
 test "$(grep -c 'after the change: m\[k\] = t$' out)" = $size
 test "$(grep -c 'store t back where it came from' out)" = $((size / 5))
+
+# Each of those copies is overwritten only at the end, and each loop's slice is cut from the last one's.
+awk -v size=$((size / 5)) 'BEGIN {
+  print "package large\ntype T struct{ A int }\nfunc (t *T) Set() { t.A = 1 }"
+  print "func atOnce(m map[int]T, k int) {\nvar t T"
+  for (i = 0; i < size; i++) print "if k > " i " { t = m[k] }; t.A = 1"
+  print "m[0] = T{}\n}\nfunc putOff(m map[int]T, k int) {\nvar t T"
+  for (i = 0; i < size; i++) print "if k > " i " { t = m[k] }; defer t.Set()"
+  print "m[0] = T{}\n}\nfunc sliced(pair [2]T) {\ns := pair[:]"
+  for (i = 0; i < size; i++) print "s = s[:]; for _, t := range s { t.A++ }"
+  print "}"
+}' > overwrites.go
+expect_exit 1 "$PROGRAM" overwrites.go
+test "$(grep -c 'back where it came from, after the change$' out)" = $((size / 5))
+test "$(grep -c 'may have been changed or removed by then' out)" = $((size / 5))
+test "$(grep -c 'also pass a pointer to the original' out)" = $((size / 5))
