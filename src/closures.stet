@@ -59,12 +59,8 @@ spec fn Order.may_run_again(self, node: Size) -> Bool {
 }
 
 pub spec fn Order.has_between(self, node: Size) -> Bool {
-  opaque
-  node != @first
-      and @may_follow_first(node)
-      and (node == @last or leads_around(@next, [@first], node, @last))
-    or @may_run_again(node)
-    or @may_put_between(node)
+  precedes = node != @first and (node == @last or leads_around(@next, [@first], node, @last))
+  @may_follow_first(node) and precedes or @may_run_again(node) or @may_put_between(node)
 }
 
 // Says for each node whether it may run between `first` and one of `lasts`, in order or not. Unlike
@@ -83,19 +79,53 @@ pub fn between(
     }
   }
 
-  var found = out_of_order(closures, flow, first, lasts, declarations)
-  var follows = flow.after([first], declarations)
-  for closure in closures.filter(closure => closure.has(first)) {
-    later = flow.after([closure.fork], declarations)
-    may_run_again = lasts.any(last => not closure.has(last))
-    for node, is_later in later {
-      if closure.has(node) and may_run_again { found[node] = true }
-      if not closure.has(node) and is_later { follows[node] = true }
+  follows = following(closures, flow, first, declarations)
+  precedes = flow.between(first, lasts)
+  unordered = out_of_order(closures, flow, first, lasts, declarations)
+  rerun =
+    closures.filter(closure => closure.has(first) and lasts.any(last => not closure.has(last)))
+  prove every node in 0..flow.next.size {
+    rerun.any(closure => closure.has(node)) == any last in lasts {
+      Order { closures, next: flow.next, first, last, declarations }.may_run_again(node)
     }
   }
 
-  for node, precedes in flow.between(first, lasts) {
-    if precedes and follows[node] { found[node] = true }
+  List.filled_by(
+    flow.size(),
+    node => follows[node] and precedes[node]
+      or unordered[node]
+      or rerun.any(closure => closure.has(node)),
+  )
+}
+
+// Says for each node whether it may run after `first`.
+fn following(closures: [Closure], flow: Flow, first: Size, declarations: [Size]) -> List<Bool> {
+  claim result.size == flow.next.size
+  claim every node in 0..flow.next.size {
+    result[node]
+      == (leads_around(flow.next, declarations, first, node) or any closure in closures {
+        closure.has(first)
+          and not closure.has(node)
+          and leads_around(flow.next, declarations, closure.fork, node)
+      })
+  }
+
+  var found = flow.after([first], declarations)
+  spec in_order = found
+  for at, closure in closures {
+    invariant found.size == flow.next.size
+    invariant every node in 0..found.size {
+      found[node]
+        == (in_order[node] or any done in closures[..at] {
+          done.has(first)
+            and not done.has(node)
+            and leads_around(flow.next, declarations, done.fork, node)
+        })
+    }
+
+    if not closure.has(first) { continue }
+    later = flow.after([closure.fork], declarations)
+    found = List.filled_by(found.size, node => found[node] or later[node] and not closure.has(node))
   }
 
   found
@@ -143,7 +173,8 @@ pub fn out_of_order(
 
   // If a last is put off, what follows its closures may overtake it.
   spec late = found
-  overtaking = flow.after(put_off_at(closures, first, lasts), declarations)
+  forks = put_off_at(closures, first, lasts)
+  overtaking = flow.after(forks, declarations)
   for node, overtakes in overtaking {
     invariant every other in 0..found.size {
       found[other] == (late[other] or other < node and overtaking[other])
@@ -176,6 +207,44 @@ pub fn out_of_order(
 
       if is_later and (later[closure.fork] or not closure.has(node)) { found[node] = true }
     }
+  }
+
+  prove every node in 0..found.size {
+    late[node] == any last in lasts {
+      any closure in closures {
+        Order { closures, next: flow.next, first, last, declarations }.may_run_late(closure, node)
+      }
+    }
+  }
+
+  prove every last in lasts {
+    every closure in closures {
+      if Order { closures, next: flow.next, first, last, declarations }.is_put_off()
+          and closure.has(last) {
+        forks.has(closure.fork)
+      }
+    }
+  }
+
+  prove every node in 0..found.size {
+    overtaking[node] == any last in lasts {
+      Order { closures, next: flow.next, first, last, declarations }.is_put_off()
+        and any closure in closures {
+          closure.has(last) and leads_around(flow.next, declarations, closure.fork, node)
+        }
+    }
+  }
+
+  prove every node in 0..found.size {
+    (any done in running { may_run_beside(flow.next, declarations, done, node) })
+      == any last in lasts {
+        any closure in closures {
+          closure.has(last)
+            and closure.has(first)
+            and closure.is_goroutine
+            and may_run_beside(flow.next, declarations, closure, node)
+        }
+      }
   }
 
   spec either = found

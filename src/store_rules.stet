@@ -167,7 +167,7 @@ pub spec fn overwrites(mutation: Mutation, original: Place, repair: Repair) -> B
     }
 }
 
-spec fn order_of(function: Function, first: Size, last: Size, declarations: [Size]) -> Order {
+pub spec fn order_of(function: Function, first: Size, last: Size, declarations: [Size]) -> Order {
   Order { closures: function.closures, next: function.next, first, last, declarations }
 }
 
@@ -201,8 +201,13 @@ pub spec fn steady_key(function: Function, element: Destination, copied_at: Size
   opaque
   key = try element.key
   order = order_of(function, element.picked_at, copied_at, [])
-  assignments = mutations_of(function, key).count(mutation => order.has_between(mutation.node))
-  if assignments == 1 { key } else { none }
+  is_steady = every one in mutations_of(function, key) {
+    every other in mutations_of(function, key) {
+      if order.has_between(one.node) and order.has_between(other.node) { one.node == other.node }
+    }
+  }
+
+  if is_steady { key } else { none }
 }
 
 // Whether it keeps to the element of its own round of a loop.

@@ -7,6 +7,7 @@ import ./field_path { Step, is_shared, overlap }
 import ./history { Flow }
 import ./repairs { Copying, Repair }
 import ./store_rules as rules
+import ./walks
 
 // A reported write. The store would follow its statement.
 pub data Write { node: Size, statement: Statement }
@@ -312,9 +313,16 @@ fn Judge.steady_key(self, destination: Destination, copied_at: Size) -> Name? {
   claim result == rules.steady_key(@function, destination, copied_at)
 
   key = try destination.key
-  mutations = try @mutations.get(key)
+  mutations = @mutations.get(key) else return key
   in_loop = closures.between(@function.closures, @flow, destination.picked_at, [copied_at], [])
-  if mutations.count(mutation => in_loop[mutation.node]) == 1 { key } else { none }
+  own = mutations.first_where(mutation => in_loop[mutation.node]) else return key
+  if mutations.all(other => other.node == own.node or not in_loop[other.node]) { key } else { none }
+}
+
+// Whether some run gets from a node to a mutation, with no new variable taking over its name.
+spec fn Judge.may_follow(self, node: Size, mutation: Mutation) -> Bool {
+  declarations = rules.declaring_nodes(@mutations_of(mutation.place.name))
+  walks.leads_around(@function.next, declarations, node, mutation.node)
 }
 
 // Whether the original may be assigned between the making of the copy and one of the writes.
@@ -323,6 +331,20 @@ pub fn Judge.is_overwritten(self, copying: Copying, writes: [Write]) -> Bool {
 
   claim result == any write in writes {
     rules.may_be_overwritten(@function, copying.origin, copying.repair(), copying.node, write)
+  }
+
+  // Otherwise no run goes from the copy to a write by way of putting something else in its place.
+  claim if not result and copying.origin.destination is some(store) and store.place is some(place) {
+    every write in writes {
+      every other in @mutations_of(place.name) {
+        if other.place == place
+            and other.change is :replacement | :revision
+            and other.stored != store.variable
+            and @may_follow(copying.node, other) {
+          @never_gets_between(other.node, copying.node, write)
+        }
+      }
+    }
   }
 
   destination = copying.origin.destination else panic("a copy of memory or a map has a destination")
@@ -347,6 +369,16 @@ pub fn Judge.is_overwritten(self, copying: Copying, writes: [Write]) -> Bool {
     .map(mutation => mutation.node)
   between = closures.between(@function.closures, @flow, copying.node, lasts, declarations)
   met = threats.filter(threat => between[threat.node])
+  prove declarations == rules.declaring_nodes(rules.mutations_of(@function, original.name))
+  prove every threat in met {
+    rules.mutations_of(@function, original.name).has(threat)
+      and rules.overwrites(threat, original, copying.repair())
+      and any write in writes {
+        rules.order_of(@function, copying.node, write.statement.last_node, declarations)
+          .has_between(threat.node)
+      }
+  }
+
   if met.is_empty() { return false }
 
   // Storing the copy itself does no harm.

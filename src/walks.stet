@@ -86,6 +86,8 @@ pub fn reach(edges: [List<Size>], stops: [Bool], starts: [Size]) -> List<Bool> {
       if reached[found] { leads_from_any(edges, stops, starts, found) }
     }
 
+    decreases (reached.count(is_reached => not is_reached), waiting.size)
+
     if reached[node] { continue }
     reached[node] = true
     if not stops[node] {
