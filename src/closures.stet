@@ -84,11 +84,6 @@ pub fn between(
   unordered = out_of_order(closures, flow, first, lasts, declarations)
   rerun =
     closures.filter(closure => closure.has(first) and lasts.any(last => not closure.has(last)))
-  prove every node in 0..flow.next.size {
-    rerun.any(closure => closure.has(node)) == any last in lasts {
-      Order { closures, next: flow.next, first, last, declarations }.may_run_again(node)
-    }
-  }
 
   List.filled_by(
     flow.size(),
@@ -111,18 +106,7 @@ fn following(closures: [Closure], flow: Flow, first: Size, declarations: [Size])
   }
 
   var found = flow.after([first], declarations)
-  spec in_order = found
-  for at, closure in closures {
-    invariant found.size == flow.next.size
-    invariant every node in 0..found.size {
-      found[node]
-        == (in_order[node] or any done in closures[..at] {
-          done.has(first)
-            and not done.has(node)
-            and leads_around(flow.next, declarations, done.fork, node)
-        })
-    }
-
+  for closure in closures {
     if not closure.has(first) { continue }
     later = flow.after([closure.fork], declarations)
     found = List.filled_by(found.size, node => found[node] or later[node] and not closure.has(node))

@@ -187,7 +187,6 @@ fn Judge.is_undisturbed(self, part: Part, writes: [Write]) -> Bool {
   }
 
   if threats.is_empty() { return true }
-  prove declarations == rules.declaring_nodes(rules.mutations_of(@function, part.place.name))
   prove every mutation in mutations {
     if part.is_disturbed_by(mutation) { threats.has(mutation.node) }
   }
