@@ -1,15 +1,9 @@
 # Notes
 
 ## Open questions about the spec
-- **Does overwriting the original move it?** We say no. After `t := m[k]; m[k] = other`, or after a struct around the original is assigned, the store still lands where the copy came from, so it's spelled out. That can do harm if the original is a variable that has moved on: after `last = t; t = next; last.Fuel--`, the stores `t = last` and `next = t` put one truck over another. The alternative is not to spell out a store once that variable has another value.
-- **What if the lost write is itself `t = Truck{}`?** We take that for the change that's to be stored, so its store is spelled out. At a later write, t holds a value from elsewhere.
-- **Are two copies of the same place one copy?** We say no, so neither store is spelled out after `t := m[k]; if c { t = m[k] }`.
-- **Is an element of `s` inside t, after `s := t.Tires[:]`?** It is, but slices aren't followed, so rule 4's warning is only given if a loop ranges over `t.Tires[:]` itself, or over a pointer to the array.
-- **Should a pointer receiver's report look at its callers?** It doesn't. If `for _, t := range fleet { t.Drive() }` calls a value receiver, the loop is only reported on the next run, once Drive takes a pointer. The same goes for a parameter.
-- **Should a call be reported if only some of its writes are lost?** We say yes. But then the copy is often there on purpose. In Go's own SHA-384, `h := initState` has two words that are never read, and the repair `h := &initState` would corrupt later hashes.
-- **Does a value method read all of the copy?** We say yes, so `t.Fuel--; log(t.Name())` isn't reported. The alternative is to follow it, as a pointer method is.
-- **Is a copy that isn't a variable of its own worth following?** We say no. So nothing is reported for a copy in a fresh value, as in `job.Truck = all[i]; job.Truck.Fuel--`, in a named result, or made by a conversion such as `Lorry(all[i])`.
-- **Is code that uses C's structs checked?** Their types aren't known, so writes to their copies are passed over, and the exit code can be 0. The alternative is to call every package that imports C unchecked.
+- **Is an element the same after its slice is cut?** Different constant indexes are taken to differ, and reslicing doesn't count. So `t := all[1]; all = all[1:]; all[0] = other; t.Fuel--` gets a pointer with no reminder, though that then reaches the other truck. We take `all[0]` for another name for the same storage.
+- **Should an inner copy's repair look at the outer copy's original?** It doesn't. After `t := all[0]; w := t.Spare; all[0].Spare = other; w.Wear++`, only a part of t's original is assigned, and w's is assigned by another name. So neither pointer has a reminder, and together they reach the other tire.
+- **Should one report's store count against another's?** It doesn't, since it isn't in the code yet. After `a := m[k]; b := m[k]; a.Fuel--; b.Miles++`, both stores are spelled out, and if both are made, the second undoes the first.
 
 ## Rules that must always hold
 1. A write through a pointer, a map element or a slice element inside the copy is never called lost.
@@ -19,9 +13,10 @@
 5. A suggested pointer receiver comes with every interface assignment that it would break, and with nothing that it wouldn't.
 6. Code that couldn't be checked is never passed off as clean.
 7. The tool only reads. It changes no file, runs no program and uses no network.
-8. A store that's spelled out compiles and overwrites only the copy's own original, within the limit in README.md.
+8. A store that's spelled out compiles and overwrites only the copy's own original, within the limit in README.md. It never overwrites another truck, undoes a change to the original or brings back a deleted one.
 9. A store that's safe by the rules below is spelled out.
 10. Once a report's repairs are made as printed, the write arrives in the original, within the same limit.
+11. A pointer that's suggested with no reminder reaches the truck that was copied, within the same limit.
 
 ## Other rules
 **What's a copy**
@@ -39,22 +34,31 @@
 - A call's writes are only reported if its results are dropped, or it only returns an error. Otherwise the copy may be there on purpose, as when a scanner peeks. Nor are they if the same expression has already read the copy, since in `return t, t.Load()` Go may read it after the call.
 - A write that's overwritten before the field is read isn't reported. An index that isn't a constant may be any element.
 
+**When an original is overwritten**
+- An assignment counts if some run makes it after the copy, and by the end of the statement of a reported write that the copy can reach. That run needn't keep the copy in its variable. The same goes for a loop's copy and an outer copy.
+- Two indexes or keys may be the same, unless they're different constants.
+- `delete(m, k)` assigns `m[k]`. `clear`, `copy` and an `append` to a slice expression assign every element of their first argument, which for an array are parts of it. All of these also count where they change what picks an original.
+- Storing the copy itself, at any index, doesn't count. It does if the variable may hold something else by then, as in a swap.
+- A loop copies all of an array before its first round. So what an earlier round assigns in it counts too, other than by the loop's own key.
+
 **When a store is spelled out**
 - A store is judged straight after the statement of each reported write that the copy can reach. That goes for a loop's store too, and an outer copy reaches the writes that the copies taken from it do. If it's unsafe at any, or would repeat a call or a literal that makes new storage, such as `&Spot{}`, the advice is `store t back where it came from, after the change`.
-- It's unsafe if the variable may hold another copy, or a fresh or zero value. A value that's made from the old one, as in `t = t.Refueled()`, is still the same copy.
+- It's unsafe if the variable may hold another copy, even one of the same place, or a fresh or zero value. A value that's made from the old one, as in `t = t.Refueled()`, is still the same copy. If the lost write is itself `t = Truck{}`, that's the change to be stored, but at a later write t holds a value from elsewhere.
 - It's unsafe if one of its names, including the copy's, is out of scope or hidden. The report's other repairs count: an index that one declares may hide a name, and a copy that one drops no longer hides the outer copy.
-- It's unsafe if an index, key, pointer or collection that picks the destination may have been assigned since the copy was made, or for a loop's collection, since the loop began. Changing another element or an unrelated field doesn't count. Two indexes may be the same unless both are constants.
+- It's unsafe if an index, key, pointer or collection that picks the destination may have been assigned since the copy was made, or for a loop's collection, since the loop began. Changing another element or an unrelated field doesn't count.
+- It's unsafe if the original, a part of it, or a struct or an array around it may be overwritten. Then, whatever else is wrong, the advice ends with `(but the original may have been changed or removed by then)`.
 - A closure, or a call made by `go` or `defer`, may run at any time once it's made. Each round of a loop has its own variables, unless go.mod or a build constraint asks for a Go before 1.22.
 
 **When a copy becomes a pointer**
 - The advice lists the lines that need a star: those with the name alone, as in `use(t)` or `&t`, and those of a copy of it that's dropped. It also says if a store needs one, and if a loop's body declares the same name.
-- The advice says to make the change first if an append may move the original before the write, or the variable that it's in may be given another value. The same goes for a copy that's dropped.
+- The advice says to make the change first if an append may move the original before the write, or if the whole original, or a struct or an array around it, may be overwritten. Assigning only a part of it doesn't count, and nor does reslicing. The same goes for a copy that's dropped.
 - A copy of all of another copy is dropped. But if the other's name is declared again within its scope, it becomes a pointer instead.
 - A loop's collection is only spelled again if that repeats no call or such literal, the loop's variables don't hide it, and nothing that picks it may be assigned before a later round, other than by appending to it. Otherwise the advice is to keep it in a variable, or its address if it's an array.
 
 **Reports**
 - A call is reported for each field that it loses, even if it changes others that are read.
-- If the original is inside another copy, the report gives that one's repair too.
+- If the original is inside another copy, the report gives that one's repair too. So it does for each copy that a local slice or pointer variable may lead into, as after `s := t.Tires[:]`. Such a value is followed through assignments, reslicing, conversions and `append`, and in any order where a closure has captured the variable. A slice of a field that's itself a slice is shared.
+- The report on a receiver or a parameter doesn't look at the callers.
 - What a pointer receiver breaks is looked for in the whole module or go.work, with its tests, and in any other module that's searched. Besides assignments, the list has comparisons, type assertions, type arguments, and calls on values with no address. It can't have a value that only meets the interface at run time, such as an `any` that fmt tests for a String method.
 - A package with a syntax error, a type error or a missing import isn't searched, and its first error is printed. An error in a test file only leaves out tests. An unused variable, label or import is no obstacle. An error inside the standard library or a downloaded module, such as an import that wasn't downloaded, only counts for a package that needs a type which it leaves unknown.
 - Folders named vendor or testdata, or whose names begin with `.` or `_`, are only searched if they're named. A search doesn't follow links to folders, though an import does.

@@ -23,9 +23,17 @@ It exits with 0 if nothing is lost, 1 if something is, and 2 if some code couldn
 
 It reads imports from source, and downloads nothing, so run `go mod download` first. It finds the standard library by GOROOT or the `go` on your PATH, and downloaded modules by GOMODCACHE, GOPATH or HOME. It follows go.mod, go.work and vendor folders. GOOS and GOARCH choose the files, and those that need a custom build tag are left out.
 
+## Limits
 It stays quiet when it can't be sure. NOTES.md lists those cases. Run it again after a repair, since a method that gets a pointer receiver may still be called on a copy.
+- A copy that's there on purpose is reported if any write to it is never read. Its repair would send all of its writes to the original, so it shouldn't be made.
+- Nothing is reported for a copy that's put in a fresh value or a named result, or is made by a conversion.
+- Writes to C's structs, and files marked `!cgo`, aren't checked, and the exit code can still be 0.
 
-A store such as `byID[id] = t` is only spelled out if, put straight after each write that the copy can reach, it would land where the copy came from. Otherwise you're told to store the copy back where it came from. **Only the function's own assignments, and its closures', are looked at.** Changes made by called functions, even built-in ones such as `copy` and `delete`, aren't followed. Nor are those made through another pointer or name for the same storage. So check that none of those changes the copy, or the key or collection, before you use the store. The same limit applies to a loop by index, which spells its collection again in each round, and to the warning that an append may move an original.
+A store such as `byID[id] = t` is only spelled out if, put straight after each write that the copy can reach, it would land where the copy came from and find the original unchanged. Otherwise you're told to store the copy back where it came from, with a warning if the original may have been changed or removed. A pointer comes with a reminder if its original may be replaced or moved before the write.
+
+**Only the function's own assignments, and its closures', are looked at,** along with their calls of `delete`, `clear`, `copy` and `append`. Changes made by other calls aren't followed. Nor are those made through another pointer or name for the same storage, which includes an element's new index once its slice is cut. So check that none of those changes the copy, the original, or the key or collection, before you use a store or a pointer. The same limit applies to a loop by index, which spells its collection again in each round.
+
+A slice of an array inside a copy is only followed through local variables. If it's kept from an earlier round of a loop, the outer copy's store is judged as if it were this round's.
 
 ## How it works
 The Go package in gofacts/ uses go/parser and go/types to turn each function into a flow graph, with the field path of each read and write. It runs in a sandbox, and is handed the sources. The Stet code in src/ finds the packages, judges each write (src/history.stet), follows calls (src/callees.stet), chooses the repairs and decides which stores are safe (src/stores.stet).
@@ -41,7 +49,8 @@ The proofs begin with the flow graphs that the Go side gives, and with what each
 
 **What's said about them**
 - A report names the copies that its writes may land on, and each copy in the same function that their originals are in, however deeply. It names no others. A copy that a closure makes is only named if no other reaches the write.
-- A store is spelled out exactly if it's safe, by the rules in NOTES.md, after each of the report's writes that its copy reaches. That covers names, keys, closures and outer copies. So on no run does an earlier statement replace the variable, or assign one of the destination's indexes, pointers or collections.
+- A store is spelled out exactly if it's safe, by the rules in NOTES.md, after each of the report's writes that its copy reaches. That covers names, keys, closures, outer copies and overwritten originals. So on no run does an earlier statement replace the variable, assign one of the destination's indexes, pointers or collections, or put anything but the copy in the original's place.
+- A store's advice has the warning exactly if the original may be overwritten, by the rules in NOTES.md, before one of those writes. The same is worked out exactly for a pointer and for a copy that's dropped, but printing their reminder is only tested.
 - A loop's repair spells its collection again exactly if that repeats no call, the loop's variables don't hide it, and no assignment can move it before a later round.
 - A repair only takes the address of an original that Go says has one. The list for a pointer receiver has exactly those of the uses found that need that method.
 
@@ -52,13 +61,13 @@ The proofs begin with the flow graphs that the Go side gives, and with what each
 That each node of a flow graph has at most one event for a variable is checked on every call. The tool can't change a file, run a program or use the network. For the Stet code that's checked as it's built, and the Go code runs in a sandbox.
 
 ## What's only tested
-Nothing is proved about the Go code. So these are only tested: which errors stop a package from being checked; building the flow graph, which includes treating a return or a store as a read; telling a copy from a fresh value; finding originals, names, assignments and the uses of interfaces; and spelling an original or a type, and whether it's safe to repeat.
+Nothing is proved about the Go code. So these are only tested: which errors stop a package from being checked; building the flow graph, which includes treating a return or a store as a read; telling a copy from a fresh value; finding originals, the copies that a slice leads into, names, assignments, what built-in functions assign, and the uses of interfaces; and spelling an original or a type, and whether it's safe to repeat.
 
-In Stet, so are following calls, and which fields a call's line lists; finding packages, handing all their functions to the finder, and noticing files that can't be read; the choice between a pointer, a store and dropping the copy; and the words and order of the report. The words include positions, the reminders in parentheses, and printing the troubles and what a pointer receiver breaks.
+In Stet, so are following calls, and which fields a call's line lists; finding packages, handing all their functions to the finder, and noticing files that can't be read; the choice between a pointer, a store and dropping the copy; whether an append may move an original; and the words and order of the report. The words include positions, a pointer's reminders, and printing the troubles and what a pointer receiver breaks.
 - testdata/ has Go files whose lost writes are marked, line by line.
 - test/poison.sh runs random Go programs with each write that was called lost overwritten by garbage, and their output mustn't change.
-- test/repairs.sh makes the repairs as printed in random Go programs, through chains of copies. Each has to compile and see what it did before, and each write has to arrive in its original. The advice for an interface, a getter or a channel, and to store a copy "back where it came from", leaves the code to you, so only its words are tested.
-- test/stores.sh puts the stores that are spelled out into random Go programs, where each has to compile and overwrite the truck that was copied. src/stores.tests compares which are spelled out with a model that tries every run.
+- test/repairs.sh makes the repairs as printed in random Go programs, through chains of copies and slices. Each has to compile and see what it did before, and each write has to arrive in its original. The advice for an interface, a getter or a channel, and to store a copy "back where it came from", leaves the code to you, so only its words are tested.
+- test/stores.sh puts the stores that are spelled out into random Go programs, where each has to compile and overwrite the truck that was copied, unchanged. A pointer with no reminder has to reach that truck too. src/stores.tests compares which stores are spelled out, and which have the warning, with a model that tries every run.
 - test/compiler.sh checks that the lines a pointer receiver is said to break are those that Go's compiler then rejects.
 - test/errors.sh checks that the packages which are said not to be checked are those that Go's compiler rejects.
 - test/large.sh searches much of Go's own source. All of it takes under 20 seconds and about 700 MB on four cores.
