@@ -1,9 +1,9 @@
 # Notes
 
 ## Open questions about the spec
-- **Is an element the same after its slice is cut?** Different constant indexes are taken to differ, and reslicing doesn't count. So `t := all[1]; all = all[1:]; all[0] = other; t.Fuel--` gets a pointer with no reminder, though that then reaches the other truck. We take `all[0]` for another name for the same storage.
-- **Should an inner copy's repair look at the outer copy's original?** It doesn't. After `t := all[0]; w := t.Spare; all[0].Spare = other; w.Wear++`, only a part of t's original is assigned, and w's is assigned by another name. So neither pointer has a reminder, and together they reach the other tire.
-- **Should one report's store count against another's?** It doesn't, since it isn't in the code yet. After `a := m[k]; b := m[k]; a.Fuel--; b.Miles++`, both stores are spelled out, and if both are made, the second undoes the first.
+- **Does a pointer method that ignores its receiver read it?** We say no, as for a value receiver, since the ticket says "a method". It used to count as a stub. The report doesn't name such a call, since it's handed nothing by value.
+- **Should `if t.Fuel > 0 && t.Burn(5)` be reported?** It isn't, since the same expression has already read the field, as in `return t, t.Burn(5)`. Here Go does read it first, so the write is lost. `t.ID > 0 && t.Burn(5)` is reported for an element's copy.
+- **Can a store follow a `case`?** We count a switch's cases as part of its head, so none can. The ticket doesn't name `select`, so a store is still spelled out after `case done <- t.Burn(5):`, though the call is made whichever case is chosen.
 
 ## Rules that must always hold
 1. A write through a pointer, a map element or a slice element inside the copy is never called lost.
@@ -17,6 +17,8 @@
 9. A store that's safe by the rules below is spelled out.
 10. Once a report's repairs are made as printed, the write arrives in the original, within the same limit.
 11. A pointer that's suggested with no reminder reaches the truck that was copied, within the same limit.
+12. A write that a called function may read, at any depth, is never called lost.
+13. Within the rules below, a call that can't read a change never hides it, and the report names that call if it's handed the change by value.
 
 ## Other rules
 **What's a copy**
@@ -28,11 +30,22 @@
 
 **When it stays quiet**
 - An update such as `t.Fuel -= 1` reads an earlier write, so of several in a row only the last is reported. But updates that only feed each other, as in a loop, are all lost.
-- Passing the whole copy by value, even to one of its own methods, reads all of it.
-- A pointer into the copy is followed through local variables, and into functions in the user's own modules. If it's stored, or given to the standard library, a downloaded module, an interface's method, a recursive call or a function that ignores it, what it points to counts as read. In a package that imports unsafe or C, the whole variable does.
+- A pointer into the copy is followed through local variables, and into functions in the user's own modules. If it's stored, or given to the standard library, a downloaded module, an interface's method, a recursive call or a function that ignores that parameter, what it points to counts as read. In a package that imports unsafe or C, the whole variable does.
 - A closure, or a call made by `go` or `defer`, may run at any time. So its reads keep any write, and any read keeps its writes.
-- A call's writes are only reported if its results are dropped, or it only returns an error. Otherwise the copy may be there on purpose, as when a scanner peeks. Nor are they if the same expression has already read the copy, since in `return t, t.Load()` Go may read it after the call.
 - A write that's overwritten before the field is read isn't reported. An index that isn't a constant may be any element.
+
+**What a call reads**
+- A function in the user's own modules that's handed a copy or a part of it by value, as its receiver or an argument, reads the parts that it may read, through further calls and across packages. This also holds inside a function that's given a pointer to the copy.
+- Inside it, returning, storing or comparing a value, assigning it to another variable and letting its address escape read all of that value. An update reads its field, and so does a write through a pointer, slice or map field. The order doesn't matter.
+- A method that ignores its receiver reads none of it. A function that ignores a parameter, or only uses an array's length, is a stub, and reads all of it.
+- All of the value is read by the standard library, a downloaded module, an interface's method, a function value, a recursive call, a function whose body is missing or can't be checked, and a parameter that's variadic, an interface or a type parameter.
+- A method expression, as in `Truck.Name(t)`, is a function value. A call is recursive if its function may lead back to the caller by calls of declared functions.
+- Handing over a pointer field, or what's behind a pointer, slice or map field, reads that field.
+
+**When a call's writes are reported**
+- They are if its results are dropped, or it only returns an error. Otherwise the copy may be there on purpose, as when a scanner peeks.
+- But if every copy that may reach the call is of an element of a slice, an array or a map, by a loop or an index, they're reported whatever is done with its results. So are those of the calls that it makes in turn. A copy that a closure makes may reach it too. A field of an element, a map's key and a copy of an element's copy aren't elements.
+- A write isn't reported if the same expression has already read that part, itself or by handing it to a call, since in `return t, t.Load()` Go may read it after the call. For a copy that isn't an element's, reading any part itself is enough.
 
 **When an original is overwritten**
 - An assignment counts if some run makes it after the copy, and by the end of the statement of a reported write that the copy can reach. That run needn't keep the copy in its variable. The same goes for a loop's copy and an outer copy.
@@ -43,6 +56,7 @@
 
 **When a store is spelled out**
 - A store is judged straight after the statement of each reported write that the copy can reach. That goes for a loop's store too, and an outer copy reaches the writes that the copies taken from it do. If it's unsafe at any, or would repeat a call or a literal that makes new storage, such as `&Spot{}`, the advice is `store t back where it came from, after the change`.
+- It's unsafe if the write or call is in a `return`, or in the head of an `if`, `for` or `switch`, since nothing can follow it there. The statements of a closure in such a place can be followed.
 - It's unsafe if the variable may hold another copy, even one of the same place, or a fresh or zero value. A value that's made from the old one, as in `t = t.Refueled()`, is still the same copy. If the lost write is itself `t = Truck{}`, that's the change to be stored, but at a later write t holds a value from elsewhere.
 - It's unsafe if one of its names, including the copy's, is out of scope or hidden. The report's other repairs count: an index that one declares may hide a name, and a copy that one drops no longer hides the outer copy.
 - It's unsafe if an index, key, pointer or collection that picks the destination may have been assigned since the copy was made, or for a loop's collection, since the loop began. Changing another element or an unrelated field doesn't count.
@@ -57,6 +71,7 @@
 
 **Reports**
 - A call is reported for each field that it loses, even if it changes others that are read.
+- Between its writes and its copies, a report lists each call in that function that may later be handed one of its lost changes by value, once, and in order of position. If the write or the call is in a closure, or the write is made by `go` or `defer`, any order counts.
 - If the original is inside another copy, the report gives that one's repair too. So it does for each copy that a local slice or pointer variable may lead into, as after `s := t.Tires[:]`. Such a value is followed through assignments, reslicing, conversions and `append`, and in any order where a closure has captured the variable. A slice of a field that's itself a slice is shared.
 - The report on a receiver or a parameter doesn't look at the callers.
 - What a pointer receiver breaks is looked for in the whole module or go.work, with its tests, and in any other module that's searched. Besides assignments, the list has comparisons, type assertions, type arguments, and calls on values with no address. It can't have a value that only meets the interface at run time, such as an `any` that fmt tests for a String method.

@@ -33,6 +33,8 @@ A store such as `byID[id] = t` is only spelled out if, put straight after each w
 
 **Only the function's own assignments, and its closures', are looked at,** along with their calls of `delete`, `clear`, `copy` and `append`. Changes made by other calls aren't followed. Nor are those made through another pointer or name for the same storage, which includes an element's new index once its slice is cut. So check that none of those changes the copy, the original, or the key or collection, before you use a store or a pointer. The same limit applies to a loop by index, which spells its collection again in each round.
 
+Each report's repair is judged alone. So where two share an original, make one and run the tool again.
+
 A slice of an array inside a copy is only followed through local variables. If it's kept from an earlier round of a loop, the outer copy's store is judged as if it were this round's.
 
 ## How it works
