@@ -117,6 +117,7 @@ type Closure struct {
 type Statement struct {
 	Span     Span
 	LastNode int
+	HasRoom  bool
 }
 
 type Origin struct {

@@ -211,7 +211,7 @@ func mayWrite(action Action) bool {
 // endStatement tells the latest writes where a store would go.
 func (l *lowering) endStatement(from, to token.Pos) {
 	for _, write := range l.body.writes {
-		write.variable.Events[write.index].Statement = &Statement{Span{int(from), int(to)}, l.current}
+		write.variable.Events[write.index].Statement = &Statement{Span{int(from), int(to)}, l.current, !l.body.isCramped}
 	}
 	l.body.writes, l.body.firstNode = nil, len(l.next)
 }

@@ -13,6 +13,7 @@ type body struct {
 	enclosing []target       // innermost last
 	writes    []eventIndex   // those whose statement hasn't ended yet
 	firstNode int            // of the statement that has begun
+	isCramped bool           // No statement could follow that one.
 	results   *ast.FieldList
 	literal   *ast.FuncLit // nil for a declaration's own body
 }
@@ -74,7 +75,7 @@ func (l *lowering) statement(s ast.Stmt, label string) {
 		l.delayedCall(s, s.Call)
 	case *ast.ReturnStmt:
 		l.evaluate(s.Results...)
-		l.endStatement(s.Pos(), s.End())
+		l.endCramped(s.Pos(), s.End())
 		if len(s.Results) > 0 {
 			l.flowTo(l.newNode())
 			l.noteFields(l.body.results, Replacement)
@@ -93,11 +94,11 @@ func (l *lowering) statement(s ast.Stmt, label string) {
 	case *ast.RangeStmt:
 		l.rangeStatement(s, label)
 	case *ast.SwitchStmt:
-		l.statements(s.Init)
+		l.headStatement(s.Init)
 		l.header(s.Tag)
 		l.cases(s.Body, label, nil)
 	case *ast.TypeSwitchStmt:
-		l.statements(s.Init)
+		l.headStatement(s.Init)
 		value := switchedValue(s)
 		l.header(value)
 		l.cases(s.Body, label, &Origin{Holder: Interface, Original: types.ExprString(value)})
@@ -107,14 +108,29 @@ func (l *lowering) statement(s ast.Stmt, label string) {
 	l.endStatement(s.Pos(), s.End())
 }
 
-// header evaluates conditions and the like. A store would follow each, as if it were a statement.
+// cramped lowers code that no store can follow. A closure in it has a body of its own.
+func (l *lowering) cramped(lower func()) {
+	l.body.isCramped = true
+	lower()
+	l.body.isCramped = false
+}
+
+func (l *lowering) headStatement(s ast.Stmt) {
+	l.cramped(func() { l.statements(s) })
+}
+
+// header evaluates conditions and the like, each as if it were a statement.
 func (l *lowering) header(expressions ...ast.Expr) {
 	for _, e := range expressions {
 		if e != nil {
 			l.evaluate(e)
-			l.endStatement(e.Pos(), e.End())
+			l.endCramped(e.Pos(), e.End())
 		}
 	}
+}
+
+func (l *lowering) endCramped(from, to token.Pos) {
+	l.cramped(func() { l.endStatement(from, to) })
 }
 
 // A store would have to be delayed along with the call, as if both were in a closure.
@@ -162,7 +178,7 @@ func (l *lowering) inside(around target, list ...ast.Stmt) {
 }
 
 func (l *lowering) ifStatement(s *ast.IfStmt) {
-	l.statements(s.Init)
+	l.headStatement(s.Init)
 	l.header(s.Cond)
 	fork, done := l.current, l.newNode()
 	for _, branch := range []ast.Stmt{s.Body, s.Else} {
@@ -173,7 +189,7 @@ func (l *lowering) ifStatement(s *ast.IfStmt) {
 }
 
 func (l *lowering) forStatement(s *ast.ForStmt, label string) {
-	l.statements(s.Init)
+	l.headStatement(s.Init)
 	head := l.newNode()
 	loop := target{label: label, done: l.newNode(), next: l.newNode(), isLoop: true}
 	l.flowTo(head)
@@ -188,7 +204,7 @@ func (l *lowering) forStatement(s *ast.ForStmt, label string) {
 			l.noteMutation(l.routeTo(name), Renewal)
 		}
 	}
-	l.statements(s.Post)
+	l.headStatement(s.Post)
 	l.flowTo(head)
 	l.current = loop.done
 }
@@ -200,7 +216,7 @@ func (l *lowering) rangeStatement(s *ast.RangeStmt, label string) {
 	} else {
 		link = l.evaluateCollection(s.X)
 	}
-	l.endStatement(s.X.Pos(), s.X.End())
+	l.endCramped(s.X.Pos(), s.X.End())
 	first, second := l.loopOrigins(s, link)
 	loop := target{label: label, done: l.newNode(), next: l.newNode(), isLoop: true}
 	l.flowTo(loop.next)
@@ -213,7 +229,7 @@ func (l *lowering) rangeStatement(s *ast.RangeStmt, label string) {
 		assigned{target: s.Key, origin: first, isReused: l.isOld},
 		assigned{target: s.Value, origin: second, isReused: l.isOld},
 	)
-	l.endStatement(s.Body.Lbrace, s.Body.Lbrace+1)
+	l.endCramped(s.Body.Lbrace, s.Body.Lbrace+1)
 	if s.Tok == token.DEFINE {
 		for _, v := range l.variables[declared:] {
 			v.standsIn = true

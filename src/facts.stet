@@ -70,7 +70,11 @@ pub data Mutation {
   stored: Name?,  // the variable that's the whole value, unless the statement assigns to that too
 }
 
-pub data Statement { span: Span, last_node: Size }
+pub data Statement {
+  span: Span,
+  last_node: Size,
+  has_room: Bool = true,  // for a store to follow, as a `return` or the head of an `if` hasn't
+}
 
 // How a variable came to be a copy.
 pub data Origin {

@@ -131,15 +131,21 @@ const error_uses: List<Text> = [
   "errs <- @",
   "go use(@)",
   "defer use(@)",
+  "select \{ case errs <- @: k++ }",
+  "select \{ case _ = <-find(@): k++ }",
+]
+
+// The same, where no store can follow.
+const cramped_uses: List<Text> = [
   "if @ != nil \{ k++ }",
+  "if err := @; err != nil \{ k++ }",
   "if k > 0 \{} else if @ == nil \{ k++ }",
   "for @ != nil \{ use() }",
   "for range []error\{@} \{ k++ }",
   "switch @ \{ default: k++ }",
   "switch \{ case @ != nil: k++ }",
   "switch @.(type) \{ default: k++ }",
-  "select \{ case errs <- @: k++ }",
-  "select \{ case _ = <-find(@): k++ }",
+  "use(func() error \{ return @ })",
 ]
 
 fn findings_with_refuel(statement: Str) -> List<Finding> {
@@ -152,11 +158,13 @@ fn findings_with_refuel(statement: Str) -> List<Finding> {
 }
 
 test "a call that only gives an error loses its writes wherever it stands" {
-  [finding] = findings_with_refuel(each(error_uses).replace("@", "t.Refuel()"))
-    else panic("expected one finding")
+  statement = each(error_uses + cramped_uses)
+  [finding] =
+    findings_with_refuel(statement.replace("@", "t.Refuel()")) else panic("expected one finding")
 
-  // A store could follow at once, before the rest of the statement changes its key.
-  expect finding.copyings[0].is_store_safe
+  // If there's room, a store could follow at once, before the rest of the statement changes its
+  // key.
+  expect finding.copyings[0].is_store_safe == error_uses.has(statement)
 }
 
 test "but not if the same expression reads them, on either side of the call" {
@@ -165,5 +173,5 @@ test "but not if the same expression reads them, on either side of the call" {
     "func(error, any) error \{ return nil }(t.Refuel(), t)",
   )
 
-  expect findings_with_refuel(each(error_uses).replace("@", value)).is_empty()
+  expect findings_with_refuel(each(error_uses + cramped_uses).replace("@", value)).is_empty()
 }

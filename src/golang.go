@@ -117,7 +117,7 @@ func convertEvent(event gofacts.Event) Event {
 }
 
 func convertStatement(statement gofacts.Statement) Statement {
-	return Statement{Span: Span(statement.Span), LastNode: statement.LastNode}
+	return Statement{Span: Span(statement.Span), LastNode: statement.LastNode, HasRoom: statement.HasRoom}
 }
 
 func convertAction(action gofacts.Action) Action {

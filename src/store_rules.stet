@@ -147,7 +147,8 @@ pub spec fn is_safe_after(
   renaming: Renaming,
 ) -> Bool {
   opaque
-  has_visible_names(function, store, write.statement.span, renaming)
+  write.statement.has_room
+    and has_visible_names(function, store, write.statement.span, renaming)
     and is_same_copy(function, store.variable, copied_at, write)
     and (store.key is not some(name)
       or is_same_index(function, Place { name, path: [] }, copied_at, write))

@@ -268,7 +268,8 @@ pub fn Judge.is_safe(self, copying: Copying, writes: [Write], renaming: Renaming
   if not copying.origin.is_repeatable { return false }
   destination = copying.origin.destination else panic("only memory or a map is stored to")
 
-  parts_of(destination, copying.node).all(part => @is_undisturbed(part, writes))
+  writes.all(write => write.statement.has_room)
+    and parts_of(destination, copying.node).all(part => @is_undisturbed(part, writes))
     and writes.all(write => @can_spell(destination, write.statement.span, renaming))
 }
 

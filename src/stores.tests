@@ -49,9 +49,39 @@ test "the store goes after the whole of the write's statement" {
   expect stores_in(`t := m[k]; { k := t.Drain(); use(k) }`) == "?"
   expect stores_in(`t := m[k]; { k := func() { t.Fuel-- }; k() }`) == "m[k] = t"
   expect stores_in(`t := m[k]; t.Fuel = func(k int) int { return k }(1)`) == "m[k] = t"
-  expect stores_in(`t := m[k]; for t.Fuel = range 3 { k := 0; use(k) }`) == "m[k] = t"
   expect stores_in(`t := m[k]; select { case t.Fuel = <-make(chan int): k := 0; use(k) }`)
     == "m[k] = t"
+}
+
+test "no store can follow a write in the head of an if, a for or a switch" {
+  head = each(
+    `if t.Fuel--; c {}`,
+    `if c {} else if t.Fuel--; c {}`,
+    `for t.Fuel--; c; {}`,
+    `for ; c; t.Fuel-- {}`,
+    `for t.Fuel = range 3 { k := 0; use(k) }`,
+    `switch t.Fuel--; k {}`,
+    `switch t.Fuel--; x.(type) {}`,
+    `t.Miles++; if t.Fuel--; c {}`,
+    `w := t.Spare; if w.Wear++; c {}`,
+  )
+
+  expect stores_in("t := m[k]; {head}") == "?"
+  expect stores_in("t := m[k]; m[k] = *p; {head}") == "!"
+}
+
+test "but one can in their bodies, after them, and in a closure that's in a head or a return" {
+  code = each(
+    `if n++; c { t.Fuel-- }`,
+    `for n = 0; c; n++ { t.Fuel-- }`,
+    `switch n++; n { case 0: t.Fuel-- }`,
+    `for range all {}; t.Fuel--`,
+    `if g := func() { t.Fuel-- }; c { g() }`,
+    `return func() int { t.Fuel--; return 0 }()`,
+  )
+
+  expect stores_in("t := m[k]; {code}") == "m[k] = t"
+  expect stores_in(`t := m[k]; if t.Fuel = func() int { return 1 }(); c {}`) == "?"
 }
 
 test "a loop's variables may hide its collection, and its key ends with it" {
