@@ -12,7 +12,7 @@ type timing struct {
 	isDelayed         bool // It's made by go or defer.
 }
 
-// An operand is a pointer into a tracked variable that's passed to a known function.
+// An operand is a part of a tracked variable that's passed to a known function, itself or by address.
 type operand struct {
 	*place
 	parameter int
@@ -29,23 +29,30 @@ func (l *lowering) call(e *ast.CallExpr) {
 		return
 	}
 
-	firstNode := len(l.next)
-	operands := l.operands(e, callee)
-	for i, given := range operands {
+	preceding := l.preceding(e)
+	values, pointers := l.operands(e, callee)
+
+	// Go may copy a value as late as this, once the calls in the other arguments have been made.
+	for _, given := range values {
+		l.record(given.variable, e, Handover{l.position(callee.Pos()), given.parameter, given.path, types.ExprString(e.Fun)})
+	}
+	for _, given := range pointers {
 		// The callee could write through one of two pointers, and read through the other.
-		isAliased := slices.ContainsFunc(operands, func(other operand) bool {
-			return other.variable == given.variable && other.parameter != operands[i].parameter
+		isAliased := slices.ContainsFunc(pointers, func(other operand) bool {
+			return other.variable == given.variable && other.parameter != given.parameter
 		})
 		if isAliased || l.isUnsafe && len(given.path) > 0 {
 			l.expose(given.place, e)
 			continue
 		}
 		l.record(given.variable, e, Call{
+			At:          l.position(e.Pos()),
 			Callee:      l.position(callee.Pos()),
 			Parameter:   given.parameter,
 			Path:        given.blurred(),
 			Text:        types.ExprString(e.Fun),
-			IsForEffect: l.isForEffect(e, given.variable, firstNode),
+			IsForEffect: l.isForEffect(e),
+			Preceding:   preceding,
 		})
 		if l.timings[e].isDelayed {
 			given.variable.Events[len(given.variable.Events)-1].IsDelayed = true
@@ -54,29 +61,43 @@ func (l *lowering) call(e *ast.CallExpr) {
 }
 
 // operands evaluates a call's receiver and arguments, apart from those that it returns.
-func (l *lowering) operands(e *ast.CallExpr, callee *types.Func) []operand {
-	var operands []operand
-	add := func(p *place, parameter int) {
+func (l *lowering) operands(e *ast.CallExpr, callee *types.Func) (values, pointers []operand) {
+	add := func(operands *[]operand, p *place, parameter int) {
 		if p != nil {
-			operands = append(operands, operand{p, parameter})
+			*operands = append(*operands, operand{p, parameter})
 		}
 	}
 
-	if hasPointerReceiver(callee) {
-		method := ast.Unparen(e.Fun).(*ast.SelectorExpr)
-		add(l.ownPlace(l.locateReceiver(method), method), 0)
-	} else {
+	signature := callee.Signature()
+	method, _ := ast.Unparen(e.Fun).(*ast.SelectorExpr)
+	switch {
+	case hasPointerReceiver(callee):
+		add(&pointers, l.ownPlace(l.locateReceiver(method), method), 0)
+	case signature.Recv() != nil && hasParts(signature.Recv().Type()):
+		add(&values, l.ownPlace(l.locateReceiver(method), method), 0)
+	default:
 		l.evaluate(e.Fun)
 	}
-	parameters := callee.Signature().Params()
 	for i, argument := range e.Args {
-		if i < parameters.Len() && is[*types.Pointer](parameters.At(i).Type()) && is[*types.Pointer](l.typeOf(argument)) {
-			add(l.locateOwnTarget(argument), i+1)
-		} else {
+		switch parameter := fixedParameter(signature, i); {
+		case is[*types.Pointer](parameter) && is[*types.Pointer](l.typeOf(argument)):
+			add(&pointers, l.locateOwnTarget(argument), i+1)
+		case hasParts(parameter):
+			l.noteWholeUse(argument)
+			add(&values, l.ownPlace(l.locate(argument), argument), i+1)
+		default:
 			l.evaluate(argument)
 		}
 	}
-	return operands
+	return values, pointers
+}
+
+// fixedParameter is the type of the parameter with this index. It's Invalid for a variadic one.
+func fixedParameter(signature *types.Signature, index int) types.Type {
+	if signature.Variadic() && index >= signature.Params().Len()-1 || index >= signature.Params().Len() {
+		return types.Typ[types.Invalid]
+	}
+	return signature.Params().At(index).Type()
 }
 
 // callee is the declared function or method that e calls, or nil if that isn't known.
@@ -108,23 +129,16 @@ func (l *lowering) setTiming(e ast.Expr, when timing) {
 	}
 }
 
-// isForEffect reports whether a call's writes to v are its point. One whose result is wanted may be made
-// on a copy on purpose, to leave the original as it is. The call's own nodes begin at firstNode.
-func (l *lowering) isForEffect(call *ast.CallExpr, v *variable, firstNode int) bool {
+// isForEffect reports whether a call's writes are its point. One whose result is wanted may be made on
+// a copy on purpose, to leave the original as it is.
+func (l *lowering) isForEffect(call *ast.CallExpr) bool {
+	return l.timings[call].areResultsDropped || l.typeOf(call) == types.Universe.Lookup("error").Type()
+}
+
+// preceding is what has been evaluated so far of the expression that a call is a part of.
+func (l *lowering) preceding(call *ast.CallExpr) Nodes {
 	if l.timings[call].areResultsDropped {
-		return true
+		return Nodes{}
 	}
-	if l.typeOf(call) != types.Universe.Lookup("error").Type() {
-		return false
-	}
-	// In `return t, t.Load()`, Go may read t after the call.
-	for _, event := range slices.Backward(v.Events) {
-		if event.Node < l.body.firstNode {
-			break
-		}
-		if _, isAccess := event.Action.(Access); isAccess && event.Node < firstNode {
-			return false
-		}
-	}
-	return true
+	return Nodes{l.body.firstNode, len(l.next)}
 }

@@ -130,7 +130,7 @@ type Origin struct {
 	Destination  *Destination
 }
 
-// An Action is a Bind, an Access or a Call.
+// An Action is a Bind, an Access, a Call or a Handover.
 type Action any
 
 type Bind struct{ Origin *Origin }
@@ -141,12 +141,23 @@ type Access struct {
 	Text string
 }
 
+type Nodes struct{ From, To int }
+
 type Call struct {
+	At          Position
 	Callee      Position
 	Parameter   int
 	Path        []Step
 	Text        string
 	IsForEffect bool
+	Preceding   Nodes
+}
+
+type Handover struct {
+	Callee    Position
+	Parameter int
+	Path      []Step
+	Text      string
 }
 
 type Event struct {
@@ -158,11 +169,11 @@ type Event struct {
 }
 
 type Variable struct {
-	Name        string
-	TypeName    string
-	Events      []Event
-	WholeUses   []int
-	PointedToBy *int
+	Name      string
+	TypeName  string
+	Events    []Event
+	WholeUses []int
+	Parameter *int
 }
 
 type Function struct {

@@ -52,8 +52,7 @@ func (u *unit) functions(files []*ast.File) []Function {
 				l.initializers(declaration)
 			case *ast.FuncDecl:
 				at = declaration.Name.Pos()
-				l.pointerParameters(declaration)
-				l.function(declaration.Name.Name, declaration.Recv, declaration.Type, declaration.Body)
+				l.declaredFunction(declaration)
 			}
 			if len(l.variables) > 0 {
 				functions = append(functions, l.finish(declaration, at))
@@ -145,21 +144,30 @@ func (l *lowering) parameters(list *ast.FieldList, origin Origin) {
 	}
 }
 
-// pointerParameters tracks what each pointer parameter points to, which may be a caller's copy.
-func (l *lowering) pointerParameters(function *ast.FuncDecl) {
-	declared, ok := l.info.Defs[function.Name].(*types.Func)
-	if !ok {
-		return
-	}
-	signature := declared.Signature()
-	for number := range signature.Params().Len() + 1 {
-		pointer := signature.Recv()
-		if number > 0 {
-			pointer = signature.Params().At(number - 1)
+// declaredFunction also says which variable stands for what a caller passes to each parameter. For a
+// pointer that's its target, which may be the caller's copy.
+func (l *lowering) declaredFunction(function *ast.FuncDecl) {
+	var parameters []*types.Var // by number, so the first is nil unless there's a receiver
+	if declared, ok := l.info.Defs[function.Name].(*types.Func); ok && function.Body != nil {
+		signature := declared.Signature()
+		parameters = append(parameters, signature.Recv())
+		for i := range signature.Params().Len() {
+			parameters = append(parameters, signature.Params().At(i))
 		}
-		if pointer != nil && is[*types.Pointer](pointer.Type()) {
-			target := l.addVariable(Variable{Name: pointer.Name(), PointedToBy: &number})
-			l.pointers[pointer] = &place{variable: target}
+	}
+	for number, parameter := range parameters {
+		switch {
+		case parameter == nil:
+		case is[*types.Pointer](parameter.Type()):
+			l.pointers[parameter] = &place{variable: l.addVariable(Variable{Name: parameter.Name(), Parameter: &number})}
+		case number == 0 && (parameter.Name() == "" || parameter.Name() == "_"):
+			l.addVariable(Variable{Parameter: &number})
+		}
+	}
+	l.function(function.Name.Name, function.Recv, function.Type, function.Body)
+	for number, parameter := range parameters {
+		if v := l.tracked[parameter]; v != nil {
+			v.Parameter = &number
 		}
 	}
 }

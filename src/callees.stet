@@ -1,13 +1,17 @@
-// Works out what a call does to a variable whose address it's given, from the callee's own code.
-import ./facts { Call, Event, Function, Position, Variable }
-import ./field_path { is_shared, own_part }
+// Works out what a call does to a variable that it's given, from the callee's own code.
+import ./facts { Call, Event, Function, Handover, Nodes, Position, Variable }
+import ./field_path { Step, is_shared, overlap, own_part }
 import ./history { Access, Flow, History, Node }
+import ./readers { Readers }
 
 // All that can be said of code that isn't followed.
 const unknown_effects: List<Access> = [Access { use: :address, path: [] }]
 
-// What some calls do to the variables whose addresses they're given.
-pub type Effects { of_calls: Map<Call, List<Access>> = Map() }
+// What some calls do to the variables that they're given.
+pub type Effects {
+  of_calls: Map<Call, List<Access>> = Map(),
+  of_handovers: Map<Handover, List<Access>> = Map(),
+}
 
 // The accesses that an event makes, itself or by a call.
 pub spec fn Effects.made_by(self, event: Event) -> [Access] {
@@ -15,6 +19,7 @@ pub spec fn Effects.made_by(self, event: Event) -> [Access] {
     :bind(_) => []
     :access(access, _) => [access]
     :call(call) => @of_calls.get(call) else []
+    :hand_over(handover) => @of_handovers.get(handover) else []
   }
 }
 
@@ -50,6 +55,7 @@ pub fn Effects.nodes_of(self, function: Function, variable: Variable) -> List<No
         :bind(_) => []
         :access(access, _) => [access]
         :call(call) => @of_calls.get(call) else panic("the variable's calls were followed")
+        :hand_over(handover) => @of_handovers.get(handover) else panic("so were these")
       },
     }
   }
@@ -60,12 +66,13 @@ pub fn Effects.nodes_of(self, function: Function, variable: Variable) -> List<No
 // The functions that can be followed, and what each is known to do through a pointer parameter.
 type Callees {
   functions: read Map<Position, Function>,
+  readers: Readers,
   known: Map<(Position, Size), List<Access>> = Map(),
 }
 
-// Follows each call in these files that's given the address of what may be a copy.
+// Follows each call in these files that's given what may be a copy, or its address.
 pub fn follow(functions: Map<Position, Function>, files: Set<Text>) -> Effects {
-  var callees = Callees { functions }, found = Effects {}
+  var callees = Callees { functions, readers: Readers(functions) }, found = Effects {}
   for at, function in functions {
     if not files.has(at.file) { continue }
     for variable in function.variables {
@@ -78,14 +85,34 @@ pub fn follow(functions: Map<Position, Function>, files: Set<Text>) -> Effects {
 
 fn Callees.add_calls(edit self, edit found: Effects, variable: Variable) {
   for event in variable.events {
-    if event.action is :call(call) { found.of_calls[call] = @accesses_of(call) }
+    if event.action is :call(call) { found.of_calls[call] = @accesses_of(call, variable) }
+    if event.action is :hand_over(handover) {
+      paths = @readers.read_by(event.action)
+      found.of_handovers[handover] = paths.map(path => Access { use: :read, path })
+    }
   }
 }
 
-fn Callees.accesses_of(edit self, call: Call) -> List<Access> {
-  @effects(call.callee, call.parameter).map(effect => Access {
-    use: if effect.use is :address or call.is_for_effect { effect.use } else { :read },
-    path: call.path + effect.path,
+// The parts of a variable that count as read by some nodes of an expression.
+fn Callees.read_during(edit self, nodes: Nodes, variable: Variable) -> List<List<Step>> {
+  first = variable.events.partition_point(event => event.node < nodes.from)
+  var paths = List<List<Step>>()
+  for event in variable.events[first..] {
+    if event.node >= nodes.to { break }
+    if event.action is :access(_, _) { return [[]] }
+    if event.action is :hand_over(_) { paths.append(@readers.read_by(event.action)) }
+  }
+
+  paths
+}
+
+// A write that isn't to be reported counts as a read.
+fn Callees.accesses_of(edit self, call: Call, variable: Variable) -> List<Access> {
+  already_read = @read_during(call.preceding, variable)
+  @effects(call.callee, call.parameter).map(effect => {
+    path = call.path + effect.path
+    is_excused = not call.is_for_effect or already_read.any(other => overlap(other, path))
+    Access { use: if is_excused and effect.use is not :address { :read } else { effect.use }, path }
   })
 }
 
@@ -95,11 +122,7 @@ fn Callees.effects(edit self, callee: Position, parameter: Size) -> List<Access>
 
   @known[key] = unknown_effects  // A recursive call gets this.
   function = @functions.get(callee) else return unknown_effects
-  target = function.variables.first_where(variable => variable.pointed_to_by == parameter)
-    else return unknown_effects
-
-  // A function that ignores its pointer is a stub, or is there to count as a use.
-  if target.events.is_empty() { return unknown_effects }
+  target = readers.received(function, parameter) else return unknown_effects
 
   var inner = Effects {}
   @add_calls(edit inner, target)

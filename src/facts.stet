@@ -89,19 +89,28 @@ pub data Origin {
   destination: Destination?,  // There's one if the holder is memory or a map.
 }
 
+// The nodes from one, up to but not including another.
+pub data Nodes { from: Size, to: Size }
+
 // A call that's given the address of a part of a variable.
 pub data Call {
+  at: Position,
   callee: Position,  // where its name is declared
   parameter: Size,   // 0 for the receiver, and then from 1
   path: List<Step>,
   text: Text,           // the callee, as it's spelled in the source
   is_for_effect: Bool,  // Its results are dropped, or it only returns an error.
+  preceding: Nodes,     // those of the same expression, which Go may put off until after the call
 }
+
+// A call that's handed a part of a variable by value. Its fields are as in Call.
+pub data Handover { callee: Position, parameter: Size, path: List<Step>, text: Text }
 
 pub type Action =
   | bind(Origin?)         // The variable is declared or given a fresh value, which may be a copy.
   | access(Access, Text)  // The text is a write's target, as it's spelled in the source.
   | call(Call)
+  | hand_over(Handover)
 
 // What one node of a function does to a variable. It's delayed if it may run at any later time.
 pub data Event {
@@ -119,7 +128,7 @@ pub data Variable {
   type_name: Text,
   events: List<Event>,
   whole_uses: List<Int>,  // the lines where its name stands alone, as in `print(t)` or `&t`
-  pointed_to_by: Size?,   // that parameter's number, as in Call
+  parameter: Size?,       // the number of the one that it is, or is the target of, as in Call
 }
 
 pub fn Variable.may_be_copy(self) -> Bool { @events.any(event => event.action is :bind(some(_))) }

@@ -64,6 +64,7 @@ fn Search.lost_target(self, variable: Variable, history: History, event: Event) 
 
   match event.action {
     :bind(_) => panic("a binding has no accesses")
+    :hand_over(_) => panic("a call can't write to what it's handed by value")
     :access(_, target) => target
     :call(call) => {
       targets = Set.of(lost.map(access => spell(variable.name, access.path))).keys()

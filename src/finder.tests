@@ -5,6 +5,7 @@ const calls: [u8] = embed "../testdata/calls.go"
 const copies: [u8] = embed "../testdata/copies.go"
 const flow: [u8] = embed "../testdata/flow.go"
 const foreign_code: [u8] = embed "../testdata/unsafe.go"
+const handovers: [u8] = embed "../testdata/handovers.go"
 const pointers: [u8] = embed "../testdata/pointers.go"
 const receivers: [u8] = embed "../testdata/receivers.go"
 
@@ -35,6 +36,10 @@ test "local pointers into a copy" { expect reported_lines(pointers) == marked_li
 
 test "calls that are given a copy's address" { expect reported_lines(calls) == marked_lines(calls) }
 
+test "calls that are handed a copy by value" {
+  expect reported_lines(handovers) == marked_lines(handovers)
+}
+
 test "a call's report names the fields that it loses" {
   expect samples.findings_of(calls)[0].writes[0].target
     == "t.Fuel, t.Tires[_].Wear in the call to t.Drive"
@@ -44,7 +49,7 @@ const fleet: [u8] = embed "../testdata/fleet.go"
 
 // Most damage is a problem, and the rest makes code that nobody would have thought to write.
 test "damaged code doesn't crash either side" (from: u16, to: u16, size: u8) {
-  for sample in [calls, copies, flow, foreign_code, pointers, receivers] {
+  for sample in [calls, copies, flow, foreign_code, handovers, pointers, receivers] {
     var contents = copy sample
     start = Int(to) % sample.size
     for offset, byte in sample[Int(from) % sample.size..].first_items(Int(size) % 8) {

@@ -97,11 +97,11 @@ func convertName(name gofacts.Name) Name {
 
 func convertVariable(variable gofacts.Variable) Variable {
 	return Variable{
-		Name:        variable.Name,
-		TypeName:    variable.TypeName,
-		Events:      convertAll(variable.Events, convertEvent),
-		WholeUses:   variable.WholeUses,
-		PointedToBy: variable.PointedToBy,
+		Name:      variable.Name,
+		TypeName:  variable.TypeName,
+		Events:    convertAll(variable.Events, convertEvent),
+		WholeUses: variable.WholeUses,
+		Parameter: variable.Parameter,
 	}
 }
 
@@ -128,11 +128,20 @@ func convertAction(action gofacts.Action) Action {
 		return ActionAccess{Access{Use: Use(action.Use), Path: convertAll(action.Path, convertStep)}, action.Text}
 	case gofacts.Call:
 		return ActionCall{Call{
+			At:          Position(action.At),
 			Callee:      Position(action.Callee),
 			Parameter:   action.Parameter,
 			Path:        convertAll(action.Path, convertStep),
 			Text:        action.Text,
 			IsForEffect: action.IsForEffect,
+			Preceding:   Nodes(action.Preceding),
+		}}
+	case gofacts.Handover:
+		return ActionHandOver{Handover{
+			Callee:    Position(action.Callee),
+			Parameter: action.Parameter,
+			Path:      convertAll(action.Path, convertStep),
+			Text:      action.Text,
 		}}
 	}
 	panic("unknown action")

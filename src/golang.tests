@@ -93,6 +93,7 @@ fn accesses_in(statement: Str) -> List<Access> {
   function = facts.functions.last() else panic("f has a variable")
   function.variables[0].events.filter_map(event => match event.action {
     :access(access, _) => copy access
+    :hand_over(handover) => Access { use: :read, path: handover.path }
     else => none
   })
 }

@@ -1,0 +1,87 @@
+import ./samples
+
+const helpers = """
+  package fleet
+  var saved Truck
+  type Keeper interface\{ Keep(Truck) }
+  func (t Truck) Label() string \{ return t.Name }
+  func (t Truck) Level() int \{ return t.Fuel }
+  func (t *Truck) Fill() bool \{ t.Fuel = 100; return true }
+  func (t *Truck) Burn() \{ t.Fuel-- }
+  func (t *Truck) Show() \{ use(t.Label()) }
+  func (t *Truck) Watch() \{ use(t) }
+  func wear(w Tire) int \{ return w.Wear }
+  func stub(t Truck) \{}
+  func unnamed(Truck) \{}
+  func pointerStub(t *Truck) \{}
+  func bodiless(t Truck)
+  func boxed(v any) \{ v = nil }
+  func several(ts ...Truck) \{ ts = nil }
+  func generic[T any](v T) \{ v = *new(T) }
+  """
+
+const written: List<Text> = [
+  "Name", "Fuel", "Spare.Wear", "Tires[1].Wear", "Engine", "Log", "Cargo",
+]
+
+// The parts that a function with this body reads of its parameter t, as its caller's report shows.
+fn read_in(body: Str) -> Text {
+  writes = written.map(part => "t.{part} = saved.{part}").join("; ")
+  code = """
+    {helpers}
+    func callee(t Truck, hook func(Truck), keeper Keeper) (result any) \{ {body}; return }
+    func caller(all []Truck) \{ t := all[0]; {writes}; callee(t, nil, nil) }
+    """
+
+  findings =
+    samples.findings_of(code).filter(finding => finding.copyings[0].origin.holder is :memory)
+  lost = findings.flat_map(finding => finding.writes).map(write => write.target)
+  if lost.is_empty() { return "all" }
+  written.filter(part => not lost.has("t.{part}")).join(" ")
+}
+
+test read_in {
+  `use(t.Miles)`                              => ""
+  `use(t.Name, t.Spare)`                      => "Name Spare.Wear"
+  `use(t.Label(), wear(t.Tires[0]))`          => "Name"
+  `use(wear(t.Tires[len(t.Name)]))`           => "Name Tires[1].Wear"
+  `t.Fuel = 1; t.Log = nil`                   => ""
+  `t = Truck{}`                               => ""
+  `t.Fuel--`                                  => "Fuel"
+  `t.Fuel = 1; use(t.Fuel)`                   => "Fuel"
+  `t.Heat = 1; t.Log[0] = ""`                 => "Engine Log"
+  `t.Cargo["sand"] = 1`                       => "Cargo"
+  `w := t.Spare; use(w.Size)`                 => "Spare.Wear"
+  `for _, w := range t.Tires { use(w.Size) }` => "Tires[1].Wear"
+  `use(t.Spare == Tire{})`                    => "Spare.Wear"
+  `use(&t.Fuel, t.Tires[:])`                  => "Fuel Tires[1].Wear"
+  `p := &t; use(p.Fuel)`                      => "Fuel"
+  `return func() int { return t.Level() }`    => "Fuel"
+  `use(t.Fill())`                             => ""
+  `t.Burn(); t.Show()`                        => "Name Fuel"
+}
+
+test "some uses read all of a value" {
+  body = each(
+    `return t`,
+    `saved = t`,
+    `u := t; use(u.Name)`,
+    `result = &t`,
+    `t.Watch()`,
+    `use(t.Label)`,
+    `use(Truck.Label(t))`,
+    `hook(t)`,
+    `keeper.Keep(t)`,
+    `stub(t)`,
+    `unnamed(t)`,
+    `pointerStub(&t)`,
+    `bodiless(t)`,
+    `boxed(t)`,
+    `several(t)`,
+    `generic(t)`,
+    `use(t.Name); callee(t, nil, nil)`,
+    `use()`,
+  )
+
+  expect read_in(body) == "all"
+}
