@@ -34,7 +34,11 @@ func (l *lowering) call(e *ast.CallExpr) {
 
 	// Go may copy a value as late as this, once the calls in the other arguments have been made.
 	for _, given := range values {
-		l.record(given.variable, e, Handover{l.position(callee.Pos()), given.parameter, given.path, types.ExprString(e.Fun)})
+		if l.isRecursive(callee) {
+			l.read(given.place, e)
+		} else {
+			l.record(given.variable, e, Handover{l.position(callee.Pos()), given.parameter, given.path, types.ExprString(e.Fun)})
+		}
 	}
 	for _, given := range pointers {
 		// The callee could write through one of two pointers, and read through the other.

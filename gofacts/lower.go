@@ -11,6 +11,7 @@ import (
 type lowering struct {
 	*unit
 	file       *ast.File
+	circle     *types.Func // the function's, in circles
 	next       [][]int
 	current    int // the node that ran last
 	variables  []*variable
@@ -149,6 +150,7 @@ func (l *lowering) parameters(list *ast.FieldList, origin Origin) {
 func (l *lowering) declaredFunction(function *ast.FuncDecl) {
 	var parameters []*types.Var // by number, so the first is nil unless there's a receiver
 	if declared, ok := l.info.Defs[function.Name].(*types.Func); ok && function.Body != nil {
+		l.circle = l.circles[declared]
 		signature := declared.Signature()
 		parameters = append(parameters, signature.Recv())
 		for i := range signature.Params().Len() {

@@ -27,6 +27,8 @@ type unit struct {
 	described []*ast.File    // the files that an earlier unit has checked
 	constants map[string]int // the number that a route gives each index or key
 
+	circles map[*types.Func]*types.Func // as findCircles gives them
+
 	// With package unsafe or C, code can get from the address of one field to the others.
 	isUnsafe bool
 }
@@ -63,6 +65,7 @@ func (u *unit) describe(described []*ast.File, group fileGroup) Facts {
 	imported := importsOf(files)
 	u.isUnsafe = slices.Contains(imported, "unsafe") || slices.Contains(imported, "C")
 	u.constants = map[string]int{}
+	u.circles = u.findCircles(group.files)
 	u.noteGetters(group.files)
 	return Facts{Functions: u.functions(group.files), Reliances: u.reliances(group.files)}
 }

@@ -85,3 +85,34 @@ test "some uses read all of a value" {
 
   expect read_in(body) == "all"
 }
+
+type Member = Size where it < 5
+
+test "a call is recursive exactly if its function may lead back to the caller" (
+  calls: List<(Member, Member)>,
+) {
+  var leads = [[false; 5]; 5]
+  for (from, to) in calls { leads[from][to] = true }
+  for by in 0..5 {
+    for from in 0..5 {
+      for to in 0..5 {
+        if leads[from][by] and leads[by][to] { leads[from][to] = true }
+      }
+    }
+  }
+
+  var code = "package fleet\nvar all []Truck"
+  for member in 0..5 {
+    code.add("\nfunc f{member}(t Truck) \{ use(t.Name)")
+    for (from, to) in calls {
+      if from != member { continue }
+      marker = if leads[to][from] { "" } else { " // lost" }
+      code.add("\n\{ u := all[0]; u.Fuel--; f{to}(u) }{marker}")
+    }
+
+    code.add("\n}")
+  }
+
+  lines = samples.findings_of(code).map(finding => finding.writes[0].at.line)
+  expect lines == samples.marked_lines(code, "// lost")
+}

@@ -135,3 +135,35 @@ func generics(b Box[Truck]) {
 	b.count++
 	use(b.Count(), countOf(b), countOf[Truck](b))
 }
+
+func walk(t Truck, convoy []Truck) {
+	use(t.Name)
+	for _, next := range convoy {
+		next.Fuel--
+		walk(next, nil)
+	}
+}
+
+// The recursive call isn't handed this copy.
+func (t Truck) CallsARecursiveFunction() {
+	t.Fuel-- // lost
+	walk(t, nil)
+}
+
+func rotate(first, second Truck) {
+	use(first.Name)
+	use(func() { relay(second) })
+}
+
+func relay(t Truck) { restart(t) }
+
+func restart(t Truck) { rotate(t, Truck{}) }
+
+func handedToARecursiveCall(trucks []Truck) {
+	a, b, c := trucks[0], trucks[1], trucks[2]
+	a.Fuel-- // lost
+	b.Fuel--
+	c.Fuel--
+	rotate(a, b)
+	relay(c)
+}
