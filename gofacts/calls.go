@@ -72,23 +72,25 @@ func (l *lowering) operands(e *ast.CallExpr, callee *types.Func) (values, pointe
 		}
 	}
 
-	signature := callee.Signature()
+	parameters := parametersOf(callee)
 	method, _ := ast.Unparen(e.Fun).(*ast.SelectorExpr)
 	switch {
 	case hasPointerReceiver(callee):
 		add(&pointers, l.ownPlace(l.locateReceiver(method), method), 0)
-	case signature.Recv() != nil && hasParts(signature.Recv().Type()):
+	case isPlain(parameters[0]):
 		add(&values, l.ownPlace(l.locateReceiver(method), method), 0)
 	default:
 		l.evaluate(e.Fun)
 	}
 	for i, argument := range e.Args {
-		switch parameter := fixedParameter(signature, i); {
-		case is[*types.Pointer](parameter) && is[*types.Pointer](l.typeOf(argument)):
-			add(&pointers, l.locateOwnTarget(argument), i+1)
-		case hasParts(parameter):
+		switch number := i + 1; {
+		case number >= len(parameters):
+			l.evaluate(argument)
+		case is[*types.Pointer](parameters[number].Type()) && is[*types.Pointer](l.typeOf(argument)):
+			add(&pointers, l.locateOwnTarget(argument), number)
+		case isPlain(parameters[number]):
 			l.noteWholeUse(argument)
-			add(&values, l.ownPlace(l.locate(argument), argument), i+1)
+			add(&values, l.ownPlace(l.locate(argument), argument), number)
 		default:
 			l.evaluate(argument)
 		}
@@ -96,12 +98,26 @@ func (l *lowering) operands(e *ast.CallExpr, callee *types.Func) (values, pointe
 	return values, pointers
 }
 
-// fixedParameter is the type of the parameter with this index. It's Invalid for a variadic one.
-func fixedParameter(signature *types.Signature, index int) types.Type {
-	if signature.Variadic() && index >= signature.Params().Len()-1 || index >= signature.Params().Len() {
-		return types.Typ[types.Invalid]
+// parametersOf lists a function's parameters by number, apart from a variadic one. The first is its
+// receiver, or else nil.
+func parametersOf(function *types.Func) []*types.Var {
+	signature := function.Signature()
+	parameters := []*types.Var{signature.Recv()}
+	for i := range signature.Params().Len() {
+		parameters = append(parameters, signature.Params().At(i))
 	}
-	return signature.Params().At(index).Type()
+	if signature.Variadic() {
+		return parameters[:len(parameters)-1]
+	}
+	return parameters
+}
+
+// isPlain reports whether there's a parameter, and it isn't a pointer, an interface or a type parameter.
+func isPlain(parameter *types.Var) bool {
+	if parameter == nil || isUnknown(parameter.Type()) {
+		return false
+	}
+	return !is[*types.Pointer](parameter.Type()) && !is[*types.Interface](parameter.Type())
 }
 
 // callee is the declared function or method that e calls, or nil if that isn't known.

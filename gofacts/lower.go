@@ -148,22 +148,19 @@ func (l *lowering) parameters(list *ast.FieldList, origin Origin) {
 // declaredFunction also says which variable stands for what a caller passes to each parameter. For a
 // pointer that's its target, which may be the caller's copy.
 func (l *lowering) declaredFunction(function *ast.FuncDecl) {
-	var parameters []*types.Var // by number, so the first is nil unless there's a receiver
+	var parameters []*types.Var
 	if declared, ok := l.info.Defs[function.Name].(*types.Func); ok && function.Body != nil {
-		l.circle = l.circles[declared]
-		signature := declared.Signature()
-		parameters = append(parameters, signature.Recv())
-		for i := range signature.Params().Len() {
-			parameters = append(parameters, signature.Params().At(i))
-		}
+		l.circle, parameters = l.circles[declared], parametersOf(declared)
 	}
 	for number, parameter := range parameters {
 		switch {
 		case parameter == nil:
 		case is[*types.Pointer](parameter.Type()):
 			l.pointers[parameter] = &place{variable: l.addVariable(Variable{Name: parameter.Name(), Parameter: &number})}
-		case number == 0 && (parameter.Name() == "" || parameter.Name() == "_"):
-			l.addVariable(Variable{Parameter: &number})
+		case isPlain(parameter) && (!hasParts(parameter.Type()) || parameter.Name() == "" || parameter.Name() == "_"):
+			// It's never taken for a copy, so it's only tracked for what's read of it.
+			v := l.addVariable(Variable{Name: parameter.Name()})
+			l.tracked[parameter], v.standsIn = v, true
 		}
 	}
 	l.function(function.Name.Name, function.Recv, function.Type, function.Body)

@@ -122,7 +122,8 @@ pub data Event {
   statement: Statement?,  // the one that it's in, if it may be a write
 }
 
-// A variable that holds a struct or an array, or else the target of a pointer parameter.
+// A variable that holds a struct or an array, a parameter, or else the target of a pointer
+// parameter.
 pub data Variable {
   name: Text,
   type_name: Text,

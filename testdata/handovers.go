@@ -167,3 +167,46 @@ func handedToARecursiveCall(trucks []Truck) {
 	rotate(a, b)
 	relay(c)
 }
+
+type Liters int
+
+type Loads []int
+
+type Tanker struct {
+	Fuel, Water Liters
+	Loads, Bags Loads
+}
+
+func (Liters) Unit() string { return "l" }
+
+func (n Liters) IsEmpty() bool { return n == 0 }
+
+func (loads Loads) Kind() string { return "loads" }
+
+func (loads Loads) Empty() { loads[0] = 0 }
+
+func unitOf(n Liters) string { return n.Unit() }
+
+func reset(n Liters) { n = 0 }
+
+func weigh(n Liters) {}
+
+func partsThatAreNotStructs(tankers []Tanker, loads Loads) {
+	for _, t := range tankers {
+		t.Fuel-- // lost
+		t.Water--
+		use(t.Fuel.Unit(), unitOf(t.Fuel), t.Water.IsEmpty())
+	}
+	for _, t := range tankers {
+		t.Fuel-- // lost
+		t.Water--
+		reset(t.Fuel)
+		weigh(t.Water)
+	}
+	for _, t := range tankers {
+		t.Loads = loads // lost
+		t.Bags = loads
+		use(t.Loads.Kind())
+		t.Bags.Empty()
+	}
+}
