@@ -3,7 +3,7 @@
 import ./callees { Effects }
 import ./closures
 import ./facts { Event, Function, Position, Variable }
-import ./field_path { is_shared, spell }
+import ./field_path { is_shared, overlap, spell }
 import ./finding_rules as rules { Binding, has_binding, is_true_to, binding_of }
 import ./history { Flow, History }
 import ./repairs { Copying }
@@ -14,9 +14,13 @@ import ./write_rules { Subject, counts_at }
 // `target` is what was written to, such as `t.Fuel`.
 pub data LostWrite { at: Position, target: Text, site: Write }
 
+// A call that may be handed a lost change by value. `text` is its callee, such as `t.Name`.
+pub data Bystander { at: Position, text: Text }
+
 // The lost writes to one variable.
 pub data Finding {
   writes: List<LostWrite>,
+  bystanders: List<Bystander>,
   copyings: List<Copying>,        // each place where it may have become the copy that lost them
   outer_copyings: List<Copying>,  // the same for its originals, if they're in copies too
 }
@@ -525,6 +529,38 @@ fn judge_repairs(judge: Judge, edit report: List<Copying>, reached: Reached, ren
   }
 }
 
+// Marks the nodes that may hand a call something that's lost by the write at node `at`.
+fn mark_handovers(variable: Variable, history: History, at: Size, edit marks: List<Bool>) {
+  lost = history.nodes[at].accesses.filter(access => history.is_lost(at, access))
+  followers = history.followers(at)
+  for event in variable.events {
+    if event.action is :hand_over(given)
+        and followers[event.node]
+        and lost.any(write => overlap(write.path, given.path)) {
+      marks[event.node] = true
+    }
+  }
+}
+
+fn Search.bystanders_of(self, variable: Variable, writes: [LostWrite]) -> List<Bystander> {
+  if not variable.events.any(event => event.action is :hand_over(_)) { return [] }
+  history = @history_of(variable)
+  var marks = List.filled(history.nodes.size, false)
+  for write in writes {
+    mark_handovers(variable, history, write.site.node, edit marks)
+  }
+
+  // One call may be handed the variable more than once.
+  var found = Set<Bystander>()
+  for event in variable.events {
+    if marks[event.node] and event.action is :hand_over(given) {
+      found.add(Bystander { at: @position_of(event), text: given.text })
+    }
+  }
+
+  found.keys().sorted_by(call => call.at)
+}
+
 fn Search.finding_for(self, judge: Judge, number: Size) -> Finding? {
   proved require judge.function == @function
 
@@ -537,6 +573,7 @@ fn Search.finding_for(self, judge: Judge, number: Size) -> Finding? {
   var losses = @losses_of(number)
   if losses.writes.is_empty() { return none }
 
+  bystanders = @bystanders_of(variable, losses.writes)
   reached = @reached_by_all(losses.copyings, losses.reached)
   spec inner = losses.copyings.map(copying => binding_of(copying))
   prove every node: Size, site: Write {
@@ -555,18 +592,18 @@ fn Search.finding_for(self, judge: Judge, number: Size) -> Finding? {
   prove report + outer_copyings == whole
   prove report.map(copying => binding_of(copying)) == inner
   prove rules.has_right_warnings(
-    Finding { writes: losses.writes, copyings: report, outer_copyings },
+    Finding { writes: losses.writes, bystanders, copyings: report, outer_copyings },
     @function,
     number,
   )
   prove rules.has_right_stores(
-    Finding { writes: losses.writes, copyings: report, outer_copyings },
+    Finding { writes: losses.writes, bystanders, copyings: report, outer_copyings },
     @function,
     number,
     renaming,
   )
 
-  Finding { writes: take losses.writes, copyings: report, outer_copyings }
+  Finding { writes: take losses.writes, bystanders, copyings: report, outer_copyings }
 }
 
 fn findings_of(function: Function, effects: Effects) -> List<Finding> {

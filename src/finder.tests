@@ -180,3 +180,44 @@ test "but not if the same expression reads them, on either side of the call" {
 
   expect findings_with_refuel(each(error_uses + cramped_uses).replace("@", value)).is_empty()
 }
+
+// The calls that are named in the reports on a function's body.
+fn bystanders_in(body: Str) -> Text {
+  findings = samples.findings_of("""
+    package fleet
+    func a(t Truck) bool \{ return t.Name == "" }
+    func b(t Truck) bool \{ return a(t) }
+    func two(t, u Truck, others ...bool) \{ use(t.Name, u.Name) }
+    func (w Tire) IsLarge() bool \{ return w.Size > 20 }
+    func (t Truck) Level() int \{ return t.Fuel }
+    func (t Truck) Next() *Truck \{ return t.Towed }
+    func (t *Truck) Meet(u Truck) \{ use(u.Name) }
+    func (t *Truck) Refuel() error \{ t.Fuel = 100; return nil }
+    func f(all []Truck, c bool) \{ t := all[0]; {body} }
+    """)
+
+  expect findings.size == 1
+  findings[0].bystanders.map(call => call.text).join(" ")
+}
+
+test bystanders_in {
+  `a(t); t.Fuel--; b(t)`                          => "b"
+  `t.Fuel--; a(t); t.Miles++; a(t)`               => "a a"
+  `t.Fuel--; two(t, t, b(t), a(t))`               => "two b a"
+  `t.Fuel--; t.Next().Meet(t)`                    => "t.Next t.Next().Meet"
+  `t.Fuel--; t.Spare.IsLarge()`                   => ""
+  `t.Tires[0].Wear++; t.Tires[1].IsLarge(); t.Tires[0].IsLarge()` => "t.Tires[0].IsLarge"
+  `t.Fuel--; t.Level(); t.Miles++`                => ""
+  `t.Fuel--; t.Miles++; t.Level()`                => "t.Level"
+  `if c { t.Fuel-- } else { a(t) }`               => ""
+  `for c { a(t); t.Fuel-- }`                      => "a"
+  `t.Fuel--; t = all[1]; a(t)`                    => ""
+  `t.Fuel--; t = *new(Truck); t.Miles++; a(t)`    => "a"
+  `t.Fuel--; t = func() Truck { return Truck{} }(); t.Miles++; a(t)` => ""
+  `t.Fuel--; p := &t; p.Next(); t.Meet(all[1])`   => "p.Next"
+  `defer func() { a(t) }(); defer b(t); t.Fuel--` => "a"
+  `use(func() { t.Fuel-- }); a(t)`                => "a"
+  `t.Refuel(); a(t)`                              => "a"
+  `two(t, all[1], b(t), t.Refuel() == nil)`       => "two"
+  `w := t.Spare; w.Wear++; a(t); w.IsLarge()`     => "w.IsLarge"
+}

@@ -178,6 +178,21 @@ fn History.is_unordered(self, a: Size, b: Size) -> Bool {
   @nodes[a].is_delayed or @nodes[b].is_delayed
 }
 
+// Says for each node whether it may find the variable as node `at` leaves it.
+pub fn History.followers(self, at: Size) -> List<Bool> {
+  require at < @nodes.size
+
+  claim result.size == @nodes.size
+  claim every node in 0..@nodes.size { result[node] == @timing(node, at).may_be_after }
+
+  var later = @later(at)
+  for node in 0..@nodes.size {
+    if @is_unordered(at, node) { later[node] = true }
+  }
+
+  later
+}
+
 // Whether node `reader` can see what node `at` writes to `written`. `later` is what follows `at`.
 fn History.sees(self, reader: Size, at: Size, written: [Step], later: [Bool]) -> Bool {
   may_follow = later[reader] or @is_unordered(at, reader)

@@ -267,8 +267,9 @@ test "a go.mod that can't be read is a trouble, and the rest is still checked" w
   )
 }
 
-// Each Go file here has its report beside it.
+// Each Go file in these has its report beside it.
 const stores = embed "../testdata/stores/"
+const calls = embed "../testdata/calls/"
 
 test "a store is only spelled out where it's safe" with scenarios {
   (name, code) = each(stores.filter(file => file.0.ends_with(".go")))
@@ -277,6 +278,92 @@ test "a store is only spelled out where it's safe" with scenarios {
 
   with_files([("fleet.go", code.utf8_lossy())], () => {
     expect run_command("fleet.go") == CommandResult { exit_code: 1, stdout: report.utf8_lossy() }
+  })
+}
+
+test "a call only hides a write that it may read" with scenarios {
+  (name, code) = each(calls.filter(file => file.0.ends_with(".go")))
+  (_, report) = calls.first_where(file => file.0 == name.replace(".go", ".txt"))
+    else panic("{name} has no report")
+
+  with_files([("fleet.go", code.utf8_lossy())], () => {
+    exit_code: u8 = if report.is_empty() { 0 } else { 1 }
+    expect run_command("fleet.go") == CommandResult { exit_code, stdout: report.utf8_lossy() }
+  })
+}
+
+const vehicle = """
+  package vehicle
+
+  type Truck struct\{ ID, Fuel, Miles int }
+
+  func (t Truck) Name() int \{ return t.ID }
+
+  func Label(t Truck) int \{ return t.Name() }
+
+  func (t *Truck) Drive() \{
+  \tt.Fuel--
+  \tprintln(t.Name())
+  }
+  """
+
+const world = """
+  package world
+
+  import "example.com/sim/vehicle"
+
+  func Tick(trucks []vehicle.Truck) \{
+  \tfor _, t := range trucks \{
+  \t\tt.Drive()
+  \t}
+  }
+
+  func Tow(byID map[int]vehicle.Truck, id int) \{
+  \tt := byID[id]
+  \tt.Miles++
+  \tprintln(vehicle.Label(t))
+  }
+  """
+
+test "calls are followed into a package that wasn't named" with scenarios {
+  stdout = """
+    world/world.go:7:3: lost write to t.Fuel in the call to t.Drive
+      world/world.go:6:9: t is a copy of an element of trucks
+      repair: loop by index, and point at each element: for i := range trucks \{ t := &trucks[i]
+
+    world/world.go:13:2: lost write to t.Miles
+      world/world.go:14:10: vehicle.Label is handed the change, but never reads it
+      world/world.go:12:2: t is a copy of byID[id]
+      repair: store it back after the change: byID[id] = t
+
+    """
+
+  manifest = "module example.com/sim\n\ngo 1.23\n"
+  with_files(
+    [("go.mod", manifest), ("vehicle/truck.go", vehicle), ("world/world.go", world)],
+    () => {
+      expect run_command("world") == CommandResult { exit_code: 1, stdout }
+    },
+  )
+}
+
+test "but not into a library, or a package that can't be checked" with scenarios {
+  (path, folder, mistake) = each(
+    ("vehicle", "/go/src/vehicle", ""),
+    ("y.io/vehicle", "/cache/y.io/vehicle@v1.0.0", ""),
+    ("x/vehicle", "vehicle", "\nvar x = y"),
+  )
+
+  files: List<(Text, Text)> = [
+    ("go.mod", "module x\nrequire y.io/vehicle v1.0.0"),
+    ("{folder}/truck.go", "{vehicle}{mistake}"),
+    ("world/world.go", world.replace("example.com/sim/vehicle", path)),
+  ]
+
+  settings = ["GOROOT=/go", "GOMODCACHE=/cache"]
+  with_files(files.map(file => (file.0[..], file.1[..])), settings: settings, scene: () => {
+    result = run_command("world")
+    expect result.stdout == "" and result.exit_code == if mistake.is_empty() { 0 } else { 2 }
   })
 }
 

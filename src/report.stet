@@ -2,7 +2,7 @@
 import printf
 import ./breakage
 import ./facts { Position, Reliance }
-import ./finder { Finding, LostWrite }
+import ./finder { Bystander, Finding, LostWrite }
 import ./folders
 import ./loader { Trouble }
 import ./repairs { Copying, NewUses }
@@ -27,6 +27,10 @@ fn Report.breakage_lines(self, copying: Copying, reliances: [Reliance]) -> List<
 
 fn Report.write_line(self, write: LostWrite) -> Text {
   "{@place(write.at)}: lost write to {write.target}"
+}
+
+fn Report.bystander_line(self, call: Bystander) -> Text {
+  "  {@place(call.at)}: {call.text} is handed the change, but never reads it"
 }
 
 // The lines that say where a copy was made, and how to repair it.
@@ -71,6 +75,7 @@ fn Report.finding_lines(self, finding: Finding, reliances: [Reliance]) -> List<T
   report = finding.all_copyings()
   added = NewUses(report)
   var lines = finding.writes.map(write => @write_line(write))
+  lines.append(finding.bystanders.map(call => @bystander_line(call)))
   for at, copying in report {
     lines.append(@copying_lines(copying, at >= finding.copyings.size, added, reliances))
   }
