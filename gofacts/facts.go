@@ -124,6 +124,7 @@ type Origin struct {
 	Holder       Holder
 	Original     string
 	IsRepeatable bool
+	IsElement    bool
 	Loop         *Loop
 	TakenFrom    *Link
 	Containers   []Container

@@ -211,8 +211,8 @@ func (l *lowering) noteWholeUse(code ast.Node) {
 
 func mayWrite(action Action) bool {
 	access, _ := action.(Access)
-	call, _ := action.(Call)
-	return access.Use == Write || access.Use == Update || call.IsForEffect
+	_, isCall := action.(Call)
+	return access.Use == Write || access.Use == Update || isCall
 }
 
 // endStatement tells the latest writes where a store would go.

@@ -54,7 +54,8 @@ func (l *lowering) evaluateCollection(e ast.Expr) *Link {
 // If e gives several values, the number says which.
 func (l *lowering) originOf(e ast.Expr, number int, target ast.Expr, link *Link) *Origin {
 	e = ast.Unparen(e)
-	origin := &Origin{IsRepeatable: l.isRepeatable(e, target), TakenFrom: link}
+	_, isElement := e.(*ast.IndexExpr)
+	origin := &Origin{IsRepeatable: l.isRepeatable(e, target), IsElement: isElement, TakenFrom: link}
 	assertion, isAssertion := e.(*ast.TypeAssertExpr)
 	call, result := l.resultBehind(e, number)
 	switch known := l.info.Types[e]; {
@@ -132,13 +133,14 @@ func (l *lowering) loopOrigins(s *ast.RangeStmt, link *Link) (first, second *Ori
 		return yielded, nil
 	}
 
-	element := &Origin{Holder: Memory, IsRepeatable: l.isRepeatable(collection, s.Value)}
+	element := &Origin{Holder: Memory, IsRepeatable: l.isRepeatable(collection, s.Value), IsElement: true}
+	outOfReach := &Origin{Holder: Elsewhere, Loop: yielded.Loop, IsElement: true}
 	keyNames := []string{"i", "j", "k"}
 	switch coreType(l.typeOf(collection)).(type) {
 	case *types.Slice, *types.Pointer:
 	case *types.Array:
 		if !l.info.Types[collection].Addressable() {
-			return yielded, yielded
+			return yielded, outOfReach
 		}
 	case *types.Map:
 		element.Holder, keyNames = Map, []string{"key"}
@@ -146,7 +148,7 @@ func (l *lowering) loopOrigins(s *ast.RangeStmt, link *Link) (first, second *Ori
 		return yielded, yielded
 	}
 	if _, isLiteral := collection.(*ast.CompositeLit); isLiteral {
-		return yielded, yielded
+		return yielded, outOfReach
 	}
 
 	if link != nil {

@@ -1,4 +1,5 @@
 // Works out what a call does to a variable that it's given, from the callee's own code.
+import ./elements
 import ./facts { Call, Event, Function, Handover, Nodes, Position, Variable }
 import ./field_path { Step, is_shared, overlap, own_part }
 import ./history { Access, Flow, History, Node }
@@ -64,10 +65,11 @@ pub fn Effects.nodes_of(self, function: Function, variable: Variable) -> List<No
 }
 
 // The functions that can be followed, and what each is known to do through a pointer parameter.
+// That depends on whether it points into an element's copy.
 type Callees {
   functions: read Map<Position, Function>,
   readers: Readers,
-  known: Map<(Position, Size), List<Access>> = Map(),
+  known: Map<(Position, Size, Bool), List<Access>> = Map(),
 }
 
 // Follows each call in these files that's given what may be a copy, or its address.
@@ -76,16 +78,26 @@ pub fn follow(functions: Map<Position, Function>, files: Set<Text>) -> Effects {
   for at, function in functions {
     if not files.has(at.file) { continue }
     for variable in function.variables {
-      if variable.may_be_copy() { callees.add_calls(edit found, variable) }
+      if not variable.may_be_copy() { continue }
+      on_elements = elements.calls_on(function, variable)
+      callees.add_calls(edit found, variable, node => on_elements.has(node))
     }
   }
 
   found
 }
 
-fn Callees.add_calls(edit self, edit found: Effects, variable: Variable) {
+fn Callees.add_calls(
+  edit self,
+  edit found: Effects,
+  variable: Variable,
+  is_element_at: fn(Size) -> Bool,
+) {
   for event in variable.events {
-    if event.action is :call(call) { found.of_calls[call] = @accesses_of(call, variable) }
+    if event.action is :call(call) {
+      found.of_calls[call] = @accesses_of(call, variable, is_element_at(event.node))
+    }
+
     if event.action is :hand_over(handover) {
       paths = @readers.read_by(event.action)
       found.of_handovers[handover] = paths.map(path => Access { use: :read, path })
@@ -94,30 +106,41 @@ fn Callees.add_calls(edit self, edit found: Effects, variable: Variable) {
 }
 
 // The parts of a variable that count as read by some nodes of an expression.
-fn Callees.read_during(edit self, nodes: Nodes, variable: Variable) -> List<List<Step>> {
+fn Callees.read_during(
+  edit self,
+  nodes: Nodes,
+  variable: Variable,
+  is_element: Bool,
+) -> List<List<Step>> {
   first = variable.events.partition_point(event => event.node < nodes.from)
   var paths = List<List<Step>>()
   for event in variable.events[first..] {
     if event.node >= nodes.to { break }
-    if event.action is :access(_, _) { return [[]] }
-    if event.action is :hand_over(_) { paths.append(@readers.read_by(event.action)) }
+    if event.action is :access(_, _) and not is_element { return [[]] }
+    if event.action is not :call(_) { paths.append(@readers.read_by(event.action)) }
   }
 
   paths
 }
 
 // A write that isn't to be reported counts as a read.
-fn Callees.accesses_of(edit self, call: Call, variable: Variable) -> List<Access> {
-  already_read = @read_during(call.preceding, variable)
-  @effects(call.callee, call.parameter).map(effect => {
+fn Callees.accesses_of(
+  edit self,
+  call: Call,
+  variable: Variable,
+  is_element: Bool,
+) -> List<Access> {
+  already_read = @read_during(call.preceding, variable, is_element)
+  may_be_trial = not call.is_for_effect and not is_element
+  @effects(call.callee, call.parameter, is_element).map(effect => {
     path = call.path + effect.path
-    is_excused = not call.is_for_effect or already_read.any(other => overlap(other, path))
+    is_excused = may_be_trial or already_read.any(other => overlap(other, path))
     Access { use: if is_excused and effect.use is not :address { :read } else { effect.use }, path }
   })
 }
 
-fn Callees.effects(edit self, callee: Position, parameter: Size) -> List<Access> {
-  key = (callee, parameter)
+fn Callees.effects(edit self, callee: Position, parameter: Size, is_element: Bool) -> List<Access> {
+  key = (callee, parameter, is_element)
   if @known.get(key) is some(effects) { return effects }
 
   @known[key] = unknown_effects  // A recursive call gets this.
@@ -125,7 +148,7 @@ fn Callees.effects(edit self, callee: Position, parameter: Size) -> List<Access>
   target = readers.received(function, parameter) else return unknown_effects
 
   var inner = Effects {}
-  @add_calls(edit inner, target)
+  @add_calls(edit inner, target, _ => is_element)
   flow = Flow(function.next)
   history = History(flow, inner.nodes_of(function, target))
   var effects = Set<Access>()

@@ -82,6 +82,7 @@ pub data Origin {
   // an expression such as `trucks[i]`, or a function's name
   original: Text,
   is_repeatable: Bool,  // Evaluating `original` again has no effects, and the copy doesn't hide it.
+  is_element: Bool,     // of a slice, an array or a map, which a loop or an index gives
   range: Loop?,
   taken_from: Link?,
   // what else the original may be inside, by way of a slice or a pointer in a local variable

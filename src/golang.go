@@ -152,6 +152,7 @@ func convertOrigin(origin gofacts.Origin) Origin {
 		Holder:       Holder(origin.Holder),
 		Original:     origin.Original,
 		IsRepeatable: origin.IsRepeatable,
+		IsElement:    origin.IsElement,
 		Range:        (*Loop)(origin.Loop),
 		TakenFrom:    convertOptional(origin.TakenFrom, convertLink),
 		Containers:   convertAll(origin.Containers, func(container gofacts.Container) Container { return Container(container) }),

@@ -1,0 +1,36 @@
+// Finds the calls that can only be made on a copy of an element. Such a copy is seldom there on
+// purpose, so using a call's result doesn't excuse its writes.
+import ./closures
+import ./facts { Event, Function, Variable }
+import ./history { Flow }
+
+fn copies_element(event: Event) -> Bool {
+  event.action is :bind(some(origin)) and origin.is_element
+}
+
+fn copies_other(event: Event) -> Bool {
+  event.action is :bind(some(origin)) and not origin.is_element
+}
+
+// The nodes of those calls that are given the variable's address.
+pub fn calls_on(function: Function, variable: Variable) -> Set<Size> {
+  if not variable.events.any(event => copies_element(event)) { return Set() }
+  calls = variable.events.filter(event => event.action is :call(_))
+  others = variable.events.filter(event => copies_other(event)).map(event => event.node)
+  if calls.is_empty() or others.is_empty() { return Set.of(calls.map(call => call.node)) }
+
+  flow = Flow(function.next)
+  bindings = variable.events.filter(event => event.action is :bind(_)).map(event => event.node)
+  in_order = flow.after(others, bindings)
+  declared = variable.events[0].node
+  var found = Set<Size>()
+  for call in calls {
+    if in_order[call.node] { continue }
+    statement = call.statement else panic("a call is in a statement")
+    overtakes =
+      closures.out_of_order(function.closures, flow, declared, [statement.last_node], [declared])
+    if not others.any(other => overtakes[other]) { found.add(call.node) }
+  }
+
+  found
+}
