@@ -116,3 +116,79 @@ test "a call is recursive exactly if its function may lead back to the caller" (
   lines = samples.findings_of(code).map(finding => finding.writes[0].at.line)
   expect lines == samples.marked_lines(code, "// lost")
 }
+
+// A model of the rules, for functions that each only call later ones.
+type Part = name | wear | size
+type Passing = by_value | by_pointer
+type Deed = look_at(Part) | set(Part) | pass_on(Member) | pass_spare | keep
+
+data Callee { passing: Passing, is_method: Bool, deeds: [Deed?; 2] }
+
+table spelled(part: Part) -> Str {
+  :name => "t.Miles"
+  :wear => "t.Spare.Wear"
+  :size => "t.Spare.Size"
+}
+
+fn deeds_of(callees: [Callee], number: Size) -> List<Deed> {
+  callees[number].deeds
+    .filter_map(deed => deed)
+    .filter(deed => deed is not :pass_on(to) or to > number)
+}
+
+fn model_reads(callees: [Callee], number: Size, part: Part) -> Bool {
+  deeds = deeds_of(callees, number)
+  if deeds.is_empty() { return not callees[number].is_method }
+  deeds.any(deed => match deed {
+    :look_at(other) => other == part
+    :set(_) => false
+    :pass_on(to) => model_reads(callees, to, part)
+    :pass_spare => part is :size
+    :keep => true
+  })
+}
+
+// Calls a function with the truck that `value` spells.
+fn call_of(callees: [Callee], number: Size, value: Str) -> Text {
+  if callees[number].is_method { return "{value}.f{number}()" }
+  if callees[number].passing is :by_value { "f{number}({value})" } else { "f{number}(&{value})" }
+}
+
+fn declaration_of(callees: [Callee], number: Size) -> Text {
+  callee = callees[number]
+  (parameter, value) = if callee.passing is :by_value {
+    ("t Truck", "t")
+  } else {
+    ("t *Truck", "(*t)")
+  }
+
+  body = deeds_of(callees, number).map(deed => match deed {
+    :look_at(part) => "use({spelled(part)})"
+    :set(part) => "{spelled(part)} = 1"
+    :pass_on(to) => call_of(callees, to, value)
+    :pass_spare => "t.Spare.IsLarge()"
+    :keep => "all[0] = {value}"
+  })
+
+  head = if callee.is_method { "({parameter}) f{number}()" } else { "f{number}({parameter})" }
+  "func {head} \{ {body.join("; ")} }"
+}
+
+test "a write is reported, with its call, exactly if no function down the line may read it" (
+  callees: [Callee; 5],
+  part: Part,
+) {
+  var code = """
+    package fleet
+    func f() \{ t := all[0]; {spelled(part)}++; hand(t) }
+    func hand(t Truck) \{ {call_of(callees, 0, "t")} }
+    func (w Tire) IsLarge() bool \{ return w.Size > 20 }
+    var all []Truck
+    """
+
+  for number in 0..callees.size { code.add("\n{declaration_of(callees, number)}") }
+  findings = samples.findings_of(code).filter(finding => finding.writes[0].at.line == 2)
+  named = findings.flat_map(finding => finding.bystanders).map(call => call.text)
+  expect named.join(" ") == if model_reads(callees, 0, part) { "" } else { "hand" }
+  expect findings.size == named.size
+}

@@ -29,6 +29,22 @@ awk -v size=$size 'BEGIN {
 expect_exit 1 "$PROGRAM" large.go
 test "$(grep -c ': lost write to ' out)" = $((2 * size + 1))
 
+# Many changes are handed to many calls, and down a long chain. In `mixed`, only some copies are elements.
+awk -v size=$size 'BEGIN {
+  print "package large\ntype T struct{ A, B int }\nfunc (t *T) Try() bool { t.A = 1; return true }"
+  print "func (t T) m0() int { return t.B }"
+  for (i = 1; i <= size; i++) print "func (t T) m" i "() int { return t.m" i - 1 "() + t.m" i - 1 "() }"
+  print "func handed(t T) {\nt.B++"
+  for (i = 0; i < size; i++) print "t.A = " i "; t.m" size "()"
+  print "}\nfunc mixed(all []T, p *T) {\nvar t T"
+  for (i = 0; i < size / 5; i++) print "t = all[0]; println(t.Try()); t = *p; println(t.Try())"
+  print "}"
+}' > calls.go
+expect_exit 1 "$PROGRAM" calls.go
+test "$(grep -c ': lost write to t.A$' out)" = $size
+test "$(grep -c 'is handed the change' out)" = $size
+test "$(grep -c 'in the call to t.Try' out)" = $((size / 5))
+
 # One variable is reused for many copies. Each store is safe, unless an earlier copy may still be there.
 awk -v size=$size 'BEGIN {
   print "package large\ntype T struct{ A, B int }"

@@ -16,6 +16,8 @@ for seed in ${SEEDS:-1 2 3}; do
   test "$code" = 1
   # A finder that reported nothing would pass the comparison.
   test "$(grep -c ': lost write to ' report)" -ge 200
+  test "$(grep -c 'is handed the change' report)" -ge 20
+  test "$(grep -c 'in the call to .*withResult' report)" -ge 20
   ./helper poison plain/random.go report > poisoned/random.go
 
   for version in plain poisoned; do

@@ -49,6 +49,8 @@ func (g *generator) block(s scope, opening, closing string, declared ...string) 
 		switch kind := g.IntN(10); {
 		case kind < 2 && s.depth < 4:
 			g.compound(s)
+		case kind < 3 && s.depth < 3 && g.methods > 0 && g.IntN(2) == 0:
+			s.values = append(slices.Clip(s.values), g.elementInCalls())
 		case kind < 3:
 			s.values = append(slices.Clip(s.values), g.declaration(s))
 		default:
@@ -68,6 +70,15 @@ func (g *generator) declaration(s scope) string {
 	return name
 }
 
+// elementInCalls changes a new copy of an element by a call whose result is used, and hands it on.
+func (g *generator) elementInCalls() string {
+	name := g.name("v")
+	fmt.Printf("%s := all[i]\n", name)
+	fmt.Printf("see(%s.withResult%d())\n", name, g.IntN(g.methods))
+	fmt.Printf("see(%s.byValue%d(Part{}))\n", name, g.IntN(g.methods))
+	return name
+}
+
 func (g *generator) simple(s scope) string {
 	choices := []string{
 		"$v.$f = $n", "$v.$f += $n", "$v.$f++", "$v.A = $v.A + $w.$g", "$v.$f = $w.$g", "$v.$f -= $w.$g",
@@ -80,6 +91,8 @@ func (g *generator) simple(s scope) string {
 	}
 	if g.methods > 0 {
 		choices = append(choices, "$v.m$m(&all[0])", "$v.m$m(&all[1])", g.pick("$v.m$m(&$w)", "defer $v.m$m(&all[0])"))
+		choices = append(choices, "see($v.byValue$m($w.One))", "see(handed$m($v, $w))", "see($v.withResult$m())",
+			g.pick("defer handed$m($v, $w)", "see($w.$g, $v.withResult$m())", "see(with$m($w, $v.withResult$m()))"))
 	}
 	if len(s.loops) > 0 {
 		choices = append(choices, fmt.Sprintf("if choose() == 0 { %s %s }", g.pick("break", "continue"), g.pick(s.loops...)))
@@ -123,6 +136,12 @@ func generate(seed uint64) {
 	for number := range methodCount {
 		g.methods = min(number, 5) // This keeps chains of calls short.
 		g.block(scope{depth: 1}, fmt.Sprintf("func (t *T) m%d(u *T) {", number), "}", "(*t)", "(*u)")
+
+		// These are short, so that they leave some fields unread.
+		g.block(scope{depth: 2}, fmt.Sprintf("func (t *T) withResult%d() (result int) {", number), "t."+g.field()+"++; return }", "(*t)")
+		g.block(scope{depth: 2}, fmt.Sprintf("func (t T) byValue%d(part Part) (result int) {", number), "return part.X }", "t")
+		g.block(scope{depth: 2}, fmt.Sprintf("func handed%d(t, u T) (result int) {", number), "return }", "t", "u")
+		g.block(scope{depth: 2}, fmt.Sprintf("func with%d(t T, n int) (result int) {", number), "return n }", "t")
 	}
 	g.methods = methodCount
 	var names []string

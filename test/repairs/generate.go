@@ -21,6 +21,7 @@ type generator struct {
 	copies  int
 	blocks  int // how many are open
 
+	isElement      bool // The latest copy is of one.
 	isFirstCopyOwn bool // It isn't a receiver or a parameter.
 }
 
@@ -62,14 +63,14 @@ func (g *generator) assign(original string) {
 	default:
 		g.say("%s := %s", name, original)
 	}
-	g.name, g.isLoops = name, false
+	g.name, g.isLoops, g.isElement = name, false, strings.HasSuffix(original, "]")
 }
 
 func (g *generator) loop(collection string) {
 	name := g.nextName()
 	g.say("for %s, %s := range %s {", g.pick("_", "_", "_", "n", "n", "k"), name, collection)
 	g.say("_, _ = n, k")
-	g.name, g.isLoops = name, true
+	g.name, g.isLoops, g.isElement = name, true, true
 }
 
 func (g *generator) firstCopy() {
@@ -163,7 +164,14 @@ func (g *generator) write() {
 		g.say("%s = append(%[1]s, newDepot())", g.pick("all", "grid[k]"))
 	}
 	g.say("willWrite($.ID)")
-	g.say(g.pick("$.N++", "$.N = $.N + 1", "$.Bump()", "$ = $.Bumped()", "q := &$; q.N++", "bump"+typeNames[g.level]+"(&$)"))
+	write := g.pick("$.N++", "$.N = $.N + 1", "$.Bump()", "$ = $.Bumped()", "q := &$; q.N++", "bump"+typeNames[g.level]+"(&$)")
+	if g.isElement && g.IntN(4) == 0 {
+		write = "see($.Tried())"
+	}
+	if !strings.HasPrefix(write, "$ =") { // That would be read.
+		write += g.pick("", "", "; see($.Name())", "; log"+typeNames[g.level]+"($)")
+	}
+	g.say(write)
 }
 
 func (g *generator) function(number int) {

@@ -34,6 +34,17 @@ func (t Tire) Bumped() Tire   { t.N++; return t }
 func (t Truck) Bumped() Truck { t.N++; return t }
 func (d Depot) Bumped() Depot { d.N++; return d }
 
+func (t *Tire) Tried() int  { t.N++; return t.ID }
+func (t *Truck) Tried() int { t.N++; return t.ID }
+func (d *Depot) Tried() int { d.N++; return d.ID }
+func (t Tire) Name() int    { return t.ID }
+func (t Truck) Name() int   { return t.ID }
+func (d Depot) Name() int   { return d.ID }
+
+func logTire(t Tire)   { see(t.Name()) }
+func logTruck(t Truck) { see(t.Name()) }
+func logDepot(d Depot) { see(d.Name()) }
+
 func bumpTire(t *Tire)   { t.N++ }
 func bumpTruck(t *Truck) { t.N++ }
 func bumpDepot(d *Depot) { d.N++ }
