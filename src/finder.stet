@@ -529,36 +529,87 @@ fn judge_repairs(judge: Judge, edit report: List<Copying>, reached: Reached, ren
   }
 }
 
-// Marks the nodes that may hand a call something that's lost by the write at node `at`.
-fn mark_handovers(variable: Variable, history: History, at: Size, edit marks: List<Bool>) {
+// Says for each event whether it may hand a call something that's lost by the write at node `at`.
+fn Search.handovers_after(self, variable: Variable, history: History, at: Size) -> List<Bool> {
+  proved require @is_history_of(history, variable)
+  proved require any event in variable.events { event.node == at }
+
+  claim result.size == variable.events.size
+  claim every index, event in variable.events {
+    result[index] == rules.hands_over_loss(@subject(variable), event, at)
+  }
+
   lost = history.nodes[at].accesses.filter(access => history.is_lost(at, access))
-  followers = history.followers(at)
-  for event in variable.events {
-    if event.action is :hand_over(given)
-        and followers[event.node]
-        and lost.any(write => overlap(write.path, given.path)) {
-      marks[event.node] = true
+  prove every writer in variable.events {
+    if writer.node == at {
+      every write in @effects.made_by(writer) {
+        history.is_lost(at, write) == @subject(variable).is_lost(writer, write)
+      }
     }
   }
-}
 
-fn Search.bystanders_of(self, variable: Variable, writes: [LostWrite]) -> List<Bystander> {
-  if not variable.events.any(event => event.action is :hand_over(_)) { return [] }
-  history = @history_of(variable)
-  var marks = List.filled(history.nodes.size, false)
-  for write in writes {
-    mark_handovers(variable, history, write.site.node, edit marks)
+  followers = history.followers(at)
+  prove every writer in variable.events {
+    every event in variable.events {
+      if writer.node == at {
+        followers[event.node] == @subject(variable).timing(event, writer).may_be_after
+      }
+    }
   }
 
-  // One call may be handed the variable more than once.
+  variable.events.map(
+    event => event.action is :hand_over(given)
+      and followers[event.node]
+      and lost.any(write => overlap(write.path, given.path))
+  )
+}
+
+// The calls that the marked events make. One may be handed the variable more than once.
+fn Search.marked_calls(self, events: [Event], marks: [Bool]) -> List<Bystander> {
+  proved require marks.size == events.size
+
+  claim rules.are_in_order(result)
+  claim every call: Bystander {
+    result.has(call)
+      == any index, event in events { marks[index] and rules.names(call, @function, event) }
+  }
+
   var found = Set<Bystander>()
-  for event in variable.events {
-    if marks[event.node] and event.action is :hand_over(given) {
+  for index, event in events {
+    invariant every call: Bystander {
+      found.has(call)
+        == any done in 0..index { marks[done] and rules.names(call, @function, events[done]) }
+    }
+
+    if marks[index] and event.action is :hand_over(given) {
       found.add(Bystander { at: @position_of(event), text: given.text })
     }
   }
 
   found.keys().sorted_by(call => call.at)
+}
+
+fn Search.bystanders_of(self, variable: Variable, writes: [LostWrite]) -> List<Bystander> {
+  proved require rules.are_writes_of(writes, @subject(variable), variable.events)
+
+  claim rules.are_bystanders_of(result, @subject(variable), writes)
+
+  if not variable.events.any(event => event.action is :hand_over(_)) { return [] }
+  history = @history_of(variable)
+  var marks = List.filled(variable.events.size, false)
+  for at, write in writes {
+    invariant marks.size == variable.events.size
+    invariant every index, event in variable.events {
+      marks[index] == any done in writes[..at] {
+        rules.hands_over_loss(@subject(variable), event, done.site.node)
+      }
+    }
+
+    more = @handovers_after(variable, history, write.site.node)
+    marks = List.filled_by(marks.size, index => marks[index] or more[index])
+  }
+
+  @marked_calls(variable.events, marks)
 }
 
 fn Search.finding_for(self, judge: Judge, number: Size) -> Finding? {
@@ -573,6 +624,7 @@ fn Search.finding_for(self, judge: Judge, number: Size) -> Finding? {
   var losses = @losses_of(number)
   if losses.writes.is_empty() { return none }
 
+  prove rules.needs_finding(@function, @effects, number)
   bystanders = @bystanders_of(variable, losses.writes)
   reached = @reached_by_all(losses.copyings, losses.reached)
   spec inner = losses.copyings.map(copying => binding_of(copying))

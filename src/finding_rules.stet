@@ -1,8 +1,8 @@
 // What a finding has to say. Only claims use this, and finder.stet is proved to agree.
 import ./callees { Effects }
 import ./facts { Event, Function, Origin, Position }
-import ./field_path { is_shared }
-import ./finder { Finding, LostWrite }
+import ./field_path { is_shared, overlap }
+import ./finder { Bystander, Finding, LostWrite }
 import ./repairs { Copying }
 import ./store_rules
 import ./stores { Renaming, Write }
@@ -31,6 +31,42 @@ pub spec fn are_writes_of(writes: [LostWrite], subject: Subject, events: [Event]
         any write in writes { is_about(write, subject.function, event) }
       }
     }
+}
+
+// Whether one event may hand a call something that another, at node `at`, has written and lost.
+pub spec fn hands_over_loss(subject: Subject, event: Event, at: Size) -> Bool {
+  opaque
+  event.action is :hand_over(given) and any other in subject.variable.events {
+    other.node == at
+      and subject.timing(event, other).may_be_after
+      and any write in subject.effects.made_by(other) {
+        subject.is_lost(other, write) and overlap(write.path, given.path)
+      }
+  }
+}
+
+pub spec fn names(call: Bystander, function: Function, event: Event) -> Bool {
+  is_at(call.at, function, event) and event.action is :hand_over(given) and call.text == given.text
+}
+
+// Whether they're in order of position, with none twice.
+pub spec fn are_in_order(calls: [Bystander]) -> Bool {
+  every later in 0..calls.size {
+    every earlier in 0..later {
+      calls[earlier].at <= calls[later].at and calls[earlier] != calls[later]
+    }
+  }
+}
+
+// Whether these are just the calls that may be handed what one of the writes has lost, in order.
+pub spec fn are_bystanders_of(calls: [Bystander], subject: Subject, writes: [LostWrite]) -> Bool {
+  opaque
+  every call: Bystander {
+    calls.has(call) == any event in subject.variable.events {
+      names(call, subject.function, event)
+        and any write in writes { hands_over_loss(subject, event, write.site.node) }
+    }
+  } and are_in_order(calls)
 }
 
 // A node that makes the variable with this number a copy of an original.
@@ -256,6 +292,11 @@ pub spec fn is_finding(
 
   finding.writes.size > 0
     and are_writes_of(finding.writes, Subject { function, variable, effects }, variable.events)
+    and are_bystanders_of(
+      finding.bystanders,
+      Subject { function, variable, effects },
+      finding.writes,
+    )
     and are_copyings_for(finding.copyings, finding.writes, function, number)
     and has_outer_copyings(report, finding.copyings, function)
     and every copying in report {

@@ -62,6 +62,7 @@ fn Report.copying_lines(
 
 fn Report.finding_lines(self, finding: Finding, reliances: [Reliance]) -> List<Text> {
   claim every write in finding.writes { result.has(@write_line(write)) }
+  claim every call in finding.bystanders { result.has(@bystander_line(call)) }
   claim every line in result {
     line.starts_with("  ") or any write in finding.writes { line == @write_line(write) }
   }
@@ -93,6 +94,11 @@ pub fn Report.lines(self, survey: Survey) -> List<Text> {
     line.is_empty() or line.starts_with("  ") or any finding in survey.findings {
       any write in finding.writes { line == @write_line(write) }
     }
+  }
+
+  // Each call that's handed a lost change is named.
+  claim every finding in survey.findings {
+    every call in finding.bystanders { result.has(@bystander_line(call)) }
   }
 
   // Each copy has its advice.
