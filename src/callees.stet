@@ -1,4 +1,5 @@
 // Works out what a call does to a variable that it's given, from the callee's own code.
+import ./call_rules as rules
 import ./elements
 import ./facts { Call, Event, Function, Handover, Nodes, Position, Variable }
 import ./field_path { Step, is_shared, overlap, own_part }
@@ -35,6 +36,16 @@ pub spec fn Effects.are_nodes_of(self, nodes: [Node], events: [Event]) -> Bool {
     and every at, node in nodes {
       node.accesses.is_empty() and not node.binds or any event in events { event.node == at }
     }
+}
+
+// Whether it has the handover, with all that the function may read, at any depth.
+pub spec fn Effects.has_reads_of(
+  self,
+  functions: Map<Position, Function>,
+  handover: Handover,
+) -> Bool {
+  @of_handovers.get(handover) is some(accesses)
+    and rules.are_reads_of(accesses, functions, handover)
 }
 
 // What each of a function's nodes does to one of its variables.
@@ -74,6 +85,16 @@ type Callees {
 
 // Follows each call in these files that's given what may be a copy, or its address.
 pub fn follow(functions: Map<Position, Function>, files: Set<Text>) -> Effects {
+  claim every at, function in functions {
+    every variable in function.variables {
+      every event in variable.events {
+        if files.has(at.file) and variable.may_be_copy() and event.action is :hand_over(handover) {
+          result.has_reads_of(functions, handover)
+        }
+      }
+    }
+  }
+
   var callees = Callees { functions, readers: Readers(functions) }, found = Effects {}
   for at, function in functions {
     if not files.has(at.file) { continue }
@@ -93,16 +114,29 @@ fn Callees.add_calls(
   variable: Variable,
   is_element_at: fn(Size) -> Bool,
 ) {
+  claim @readers.functions == old @readers.functions
+  claim every handover: Handover {
+    if (old found).has_reads_of(@readers.functions, handover) or any event in variable.events {
+      event.action is :hand_over(given) and given == handover
+    } {
+      found.has_reads_of(@readers.functions, handover)
+    }
+  }
+
   for event in variable.events {
     if event.action is :call(call) {
       found.of_calls[call] = @accesses_of(call, variable, is_element_at(event.node))
     }
 
-    if event.action is :hand_over(handover) {
-      paths = @readers.read_by(event.action)
-      found.of_handovers[handover] = paths.map(path => Access { use: :read, path })
-    }
+    if event.action is :hand_over(handover) { found.of_handovers[handover] = @reads_of(handover) }
   }
+}
+
+fn Callees.reads_of(edit self, handover: Handover) -> List<Access> {
+  claim @readers.functions == old @readers.functions
+  claim rules.are_reads_of(result, @readers.functions, handover)
+
+  @readers.read_by(:hand_over(handover)).map(path => Access { use: :read, path })
 }
 
 // The parts of a variable that count as read by some nodes of an expression.
@@ -112,6 +146,8 @@ fn Callees.read_during(
   variable: Variable,
   is_element: Bool,
 ) -> List<List<Step>> {
+  claim @readers.functions == old @readers.functions
+
   first = variable.events.partition_point(event => event.node < nodes.from)
   var paths = List<List<Step>>()
   for event in variable.events[first..] {
@@ -130,6 +166,8 @@ fn Callees.accesses_of(
   variable: Variable,
   is_element: Bool,
 ) -> List<Access> {
+  claim @readers.functions == old @readers.functions
+
   already_read = @read_during(call.preceding, variable, is_element)
   may_be_trial = not call.is_for_effect and not is_element
   @effects(call.callee, call.parameter, is_element).map(effect => {
@@ -140,6 +178,8 @@ fn Callees.accesses_of(
 }
 
 fn Callees.effects(edit self, callee: Position, parameter: Size, is_element: Bool) -> List<Access> {
+  claim @readers.functions == old @readers.functions
+
   key = (callee, parameter, is_element)
   if @known.get(key) is some(effects) { return effects }
 
