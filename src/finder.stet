@@ -598,7 +598,6 @@ fn Search.bystanders_of(self, variable: Variable, writes: [LostWrite]) -> List<B
   history = @history_of(variable)
   var marks = List.filled(variable.events.size, false)
   for at, write in writes {
-    invariant marks.size == variable.events.size
     invariant every index, event in variable.events {
       marks[index] == any done in writes[..at] {
         rules.hands_over_loss(@subject(variable), event, done.site.node)

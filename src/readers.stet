@@ -67,7 +67,6 @@ fn Readers.read_of(edit self, callee: Position, parameter: Size) -> Parts {
 
   var parts = Set<List<Step>>()
   for at, event in variable.events {
-    invariant @functions == old @functions
     invariant every done in variable.events[..at] {
       every path: List<Step>, depth: Int {
         if rules.may_read(@functions, done.action, path, depth) { covers(parts.keys(), path) }
