@@ -1,14 +1,13 @@
 # Notes
 
 ## Open questions about the spec
-- **Does a pointer method that ignores its receiver read it?** We say no, as for a value receiver, since the ticket says "a method". It used to count as a stub. The report doesn't name such a call, since it's handed nothing by value.
-- **Should `if t.Fuel > 0 && t.Burn(5)` be reported?** It isn't, since the same expression has already read the field, as in `return t, t.Burn(5)`. Here Go does read it first, so the write is lost. `t.ID > 0 && t.Burn(5)` is reported for an element's copy.
-- **Can a store follow a `case`?** We count a switch's cases as part of its head, so none can. The ticket doesn't name `select`, so a store is still spelled out after `case done <- t.Burn(5):`, though the call is made whichever case is chosen.
+- **Should a marked copy still be named as another's outer copy?** Say that after a marked `t := trucks[0]` comes `w := t.Spare; w.Wear++`. It's w that loses the write, so w is reported. The report still says that t is itself a copy, and gives t's repair, since rules 4 and 10 ask for both. That repair shouldn't be made if t is there on purpose.
+- **Can a store follow `case t.Fuel = <-levels:`?** We say no, since a `select`'s cases count as its head, though the ticket only speaks of a call there. It used to be spelled out.
 
 ## Rules that must always hold
 1. A write through a pointer, a map element or a slice element inside the copy is never called lost.
 2. A write that's later read, returned or stored back is never called lost.
-3. A write to a copy that nothing can read is reported, whether a loop, an assignment or a value receiver made the copy.
+3. A write to a copy that nothing can read is reported, whether a loop, an assignment or a value receiver made the copy, unless that copy is marked.
 4. The repair fits the copy: it never tells me to take the address of a map element, and it warns me if the original is in a copy too.
 5. A suggested pointer receiver comes with every interface assignment that it would break, and with nothing that it wouldn't.
 6. Code that couldn't be checked is never passed off as clean.
@@ -19,6 +18,7 @@
 11. A pointer that's suggested with no reminder reaches the truck that was copied, within the same limit.
 12. A write that a called function may read, at any depth, is never called lost.
 13. Within the rules below, a call that can't read a change never hides it, and the report names that call if it's handed the change by value.
+14. A marked copy alone never fails my build.
 
 ## Other rules
 **What's a copy**
@@ -26,7 +26,13 @@
 - A value parameter is a copy, as a value receiver is.
 - A fresh value, such as a literal or a constructor's result, has no original, so writes to it aren't reported. A function's result, or a part of it, is a copy if the function may return a field, an element, a package's variable or another such result. If the function changes that value on the way, it's fresh, unless it's an element. Results from the standard library, downloaded modules, interfaces and function values always count as fresh.
 - Assigning to all of a receiver, a parameter or a loop's variable is a write. For another variable it's a write if the new value is made from the old one, or is a literal that replaces the copy it was declared with. Otherwise the variable is just being reused.
-- A write may land on a copy that a closure makes, or that's made while the write's own closure or deferred call is waiting. Such a copy is only named if no other reaches the write.
+- A write may land on a copy that a closure makes, or that's made while the write's own closure or deferred call is waiting. Such a copy is only named if no other unmarked one reaches the write.
+
+**What a marker does**
+- It marks the copies for which a report would give its line. That's the line of the variable's name, even in a statement or a signature of several lines, and the line of the `case` in a type switch. Tabs count as spaces.
+- It marks a copy, and not its variable. A write that may also land on an unmarked copy is reported, for that one alone.
+- It doesn't mark a copy that's taken from the marked one. That one's report names the marked copy as any other outer copy.
+- In every other rule, a marked copy is still a copy. So a marker never causes a write to be reported.
 
 **When it stays quiet**
 - An update such as `t.Fuel -= 1` reads an earlier write, so of several in a row only the last is reported. But updates that only feed each other, as in a loop, are all lost.
@@ -37,7 +43,7 @@
 **What a call reads**
 - A function in the user's own modules that's handed a copy or a part of it by value, as its receiver or an argument, reads the parts that it may read, through further calls and across packages. This also holds inside a function that's given a pointer to the copy.
 - Inside it, returning, storing or comparing a value, assigning it to another variable and letting its address escape read all of that value. An update reads its field, and so does a write through a pointer, slice or map field. The order doesn't matter.
-- A method that ignores its receiver reads none of it. A function that ignores a parameter, or only uses an array's length, is a stub, and reads all of it.
+- A method that ignores its receiver, even a pointer, reads none of it. A function that ignores a parameter, or only uses an array's length, is a stub, and reads all of it.
 - All of the value is read by the standard library, a downloaded module, an interface's method, a function value, a recursive call, a function whose body is missing or can't be checked, and a parameter that's variadic, an interface or a type parameter.
 - A method expression, as in `Truck.Name(t)`, is a function value. A call is recursive if its function may lead back to the caller by calls of declared functions.
 - Handing over a pointer field, or what's behind a pointer, slice or map field, reads that field.
@@ -46,6 +52,7 @@
 - They are if its results are dropped, or it only returns an error. Otherwise the copy may be there on purpose, as when a scanner peeks.
 - But if every copy that may reach the call is of an element of a slice, an array or a map, by a loop or an index, they're reported whatever is done with its results. So are those of the calls that it makes in turn. A copy that a closure makes may reach it too. A field of an element, a map's key and a copy of an element's copy aren't elements.
 - A write isn't reported if the same expression has already read that part, itself or by handing it to a call, since in `return t, t.Load()` Go may read it after the call. For a copy that isn't an element's, reading any part itself is enough.
+- The left side of `&&` or `||` is read before the right side runs, so it excuses no call on that right side, for any kind of copy. What the expression has read outside that left side still does, as in `return t, t.Fuel > 0 && t.Burn(5)`.
 
 **When an original is overwritten**
 - An assignment counts if some run makes it after the copy, and by the end of the statement of a reported write that the copy can reach. That run needn't keep the copy in its variable. The same goes for a loop's copy and an outer copy.
@@ -56,7 +63,7 @@
 
 **When a store is spelled out**
 - A store is judged straight after the statement of each reported write that the copy can reach. That goes for a loop's store too, and an outer copy reaches the writes that the copies taken from it do. If it's unsafe at any, or would repeat a call or a literal that makes new storage, such as `&Spot{}`, the advice is `store t back where it came from, after the change`.
-- It's unsafe if the write or call is in a `return`, or in the head of an `if`, `for` or `switch`, since nothing can follow it there. The statements of a closure in such a place can be followed.
+- It's unsafe if the write or call is in a `return`, or in the head of an `if`, `for`, `switch` or `select`, since nothing can follow it there. The cases of a `switch` or a `select` count as its head. The statements of a closure in such a place can be followed.
 - It's unsafe if the variable may hold another copy, even one of the same place, or a fresh or zero value. A value that's made from the old one, as in `t = t.Refueled()`, is still the same copy. If the lost write is itself `t = Truck{}`, that's the change to be stored, but at a later write t holds a value from elsewhere.
 - It's unsafe if one of its names, including the copy's, is out of scope or hidden. The report's other repairs count: an index that one declares may hide a name, and a copy that one drops no longer hides the outer copy.
 - It's unsafe if an index, key, pointer or collection that picks the destination may have been assigned since the copy was made, or for a loop's collection, since the loop began. Changing another element or an unrelated field doesn't count.
