@@ -278,15 +278,16 @@ func switchedValue(s *ast.TypeSwitchStmt) ast.Expr {
 }
 
 // A select evaluates all of its channels and sent values, whichever case it then chooses.
+// Its cases count as its head.
 func (l *lowering) selectStatement(s *ast.SelectStmt, label string) {
 	received := make([][]assigned, len(s.Body.List))
 	for i, clause := range s.Body.List {
 		communication := clause.(*ast.CommClause).Comm
 		if receive, ok := communication.(*ast.AssignStmt); ok {
 			received[i] = l.evaluateFor(receive.Lhs, receive.Rhs)
-			l.endStatement(receive.Pos(), receive.End())
+			l.endCramped(receive.Pos(), receive.End())
 		} else {
-			l.statements(communication)
+			l.headStatement(communication)
 		}
 	}
 
@@ -294,7 +295,7 @@ func (l *lowering) selectStatement(s *ast.SelectStmt, label string) {
 	for i, clause := range s.Body.List {
 		l.current = fork
 		l.store(received[i]...)
-		l.endStatement(clause.Pos(), clause.(*ast.CommClause).Colon)
+		l.endCramped(clause.Pos(), clause.(*ast.CommClause).Colon)
 		l.inside(target{label: label, done: done}, clause.(*ast.CommClause).Body...)
 		l.flowTo(done)
 	}

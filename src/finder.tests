@@ -136,8 +136,7 @@ const error_uses: List<Text> = [
   "errs <- @",
   "go use(@)",
   "defer use(@)",
-  "select \{ case errs <- @: k++ }",
-  "select \{ case _ = <-find(@): k++ }",
+  "select \{ case <-errs: use(@) }",
 ]
 
 // The same, where no store can follow.
@@ -150,6 +149,10 @@ const cramped_uses: List<Text> = [
   "switch @ \{ default: k++ }",
   "switch \{ case @ != nil: k++ }",
   "switch @.(type) \{ default: k++ }",
+  "select \{ case errs <- @: k++ }",
+  "select \{ case _ = <-find(@): k++ }",
+  "select \{ case <-find(@): k++ }",
+  "select \{ case map[error]int\{}[@] = <-find(nil): k++ }",
   "use(func() error \{ return @ })",
 ]
 

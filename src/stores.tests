@@ -49,11 +49,9 @@ test "the store goes after the whole of the write's statement" {
   expect stores_in(`t := m[k]; { k := t.Drain(); use(k) }`) == "?"
   expect stores_in(`t := m[k]; { k := func() { t.Fuel-- }; k() }`) == "m[k] = t"
   expect stores_in(`t := m[k]; t.Fuel = func(k int) int { return k }(1)`) == "m[k] = t"
-  expect stores_in(`t := m[k]; select { case t.Fuel = <-make(chan int): k := 0; use(k) }`)
-    == "m[k] = t"
 }
 
-test "no store can follow a write in the head of an if, a for or a switch" {
+test "no store can follow a write in the head of an if, a for, a switch or a select" {
   head = each(
     `if t.Fuel--; c {}`,
     `if c {} else if t.Fuel--; c {}`,
@@ -62,6 +60,7 @@ test "no store can follow a write in the head of an if, a for or a switch" {
     `for t.Fuel = range 3 { k := 0; use(k) }`,
     `switch t.Fuel--; k {}`,
     `switch t.Fuel--; x.(type) {}`,
+    `select { case t.Fuel = <-make(chan int): k := 0; use(k) }`,
     `t.Miles++; if t.Fuel--; c {}`,
     `w := t.Spare; if w.Wear++; c {}`,
   )
@@ -75,6 +74,9 @@ test "but one can in their bodies, after them, and in a closure that's in a head
     `if n++; c { t.Fuel-- }`,
     `for n = 0; c; n++ { t.Fuel-- }`,
     `switch n++; n { case 0: t.Fuel-- }`,
+    `select { case n = <-make(chan int): t.Fuel-- }`,
+    `select { case make(chan int) <- n: default: t.Fuel-- }`,
+    `select { case make(chan func()) <- func() { t.Fuel-- }: }`,
     `for range all {}; t.Fuel--`,
     `if g := func() { t.Fuel-- }; c { g() }`,
     `return func() int { t.Fuel--; return 0 }()`,
