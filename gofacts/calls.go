@@ -155,10 +155,27 @@ func (l *lowering) isForEffect(call *ast.CallExpr) bool {
 	return l.timings[call].areResultsDropped || l.typeOf(call) == types.Universe.Lookup("error").Type()
 }
 
-// preceding is what has been evaluated so far of the expression that a call is a part of.
-func (l *lowering) preceding(call *ast.CallExpr) Nodes {
+func (l *lowering) preceding(call *ast.CallExpr) []Nodes {
 	if l.timings[call].areResultsDropped {
-		return Nodes{}
+		return nil
 	}
-	return Nodes{l.body.firstNode, len(l.next)}
+	return l.unordered()
+}
+
+// unordered is what has been evaluated so far of an expression, and that Go may yet put off.
+func (l *lowering) unordered() []Nodes {
+	if l.body.firstNode == len(l.next) {
+		return l.body.outside
+	}
+	return append(slices.Clip(l.body.outside), Nodes{l.body.firstNode, len(l.next)})
+}
+
+// evaluateInOrder takes the sides of && or ||. Go has finished with the left before the right runs.
+func (l *lowering) evaluateInOrder(left, right ast.Expr) {
+	outside, firstNode := l.body.outside, l.body.firstNode
+	before := l.unordered()
+	l.evaluate(left)
+	l.body.outside, l.body.firstNode = before, len(l.next)
+	l.evaluate(right)
+	l.body.outside, l.body.firstNode = outside, firstNode
 }

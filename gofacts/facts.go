@@ -151,7 +151,7 @@ type Call struct {
 	Path        []Step
 	Text        string
 	IsForEffect bool
-	Preceding   Nodes
+	Preceding   []Nodes
 }
 
 type Handover struct {

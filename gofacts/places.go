@@ -107,7 +107,9 @@ func (l *lowering) locate(e ast.Expr) *place {
 	case *ast.FuncLit:
 		l.closure(e)
 	case *ast.BinaryExpr:
-		if l.knownTarget(e.X) == nil || !l.info.Types[e.Y].IsNil() {
+		if e.Op == token.LAND || e.Op == token.LOR {
+			l.evaluateInOrder(e.X, e.Y)
+		} else if l.knownTarget(e.X) == nil || !l.info.Types[e.Y].IsNil() {
 			l.evaluate(e.X, e.Y)
 		}
 	case *ast.TypeAssertExpr:

@@ -12,7 +12,8 @@ type body struct {
 	labels    map[string]int // the node at each label
 	enclosing []target       // innermost last
 	writes    []eventIndex   // those whose statement hasn't ended yet
-	firstNode int            // of the statement that has begun
+	firstNode int            // of the statement that has begun, or of the right side of its && or ||
+	outside   []Nodes        // that statement's earlier nodes, apart from the left sides
 	isCramped bool           // No statement could follow that one.
 	results   *ast.FieldList
 	literal   *ast.FuncLit // nil for a declaration's own body

@@ -142,18 +142,20 @@ fn Callees.reads_of(edit self, handover: Handover) -> List<Access> {
 // The parts of a variable that count as read by some nodes of an expression.
 fn Callees.read_during(
   edit self,
-  nodes: Nodes,
+  stretches: [Nodes],
   variable: Variable,
   is_element: Bool,
 ) -> List<List<Step>> {
   claim @readers.functions == old @readers.functions
 
-  first = variable.events.partition_point(event => event.node < nodes.from)
   var paths = List<List<Step>>()
-  for event in variable.events[first..] {
-    if event.node >= nodes.to { break }
-    if event.action is :access(_, _) and not is_element { return [[]] }
-    if event.action is not :call(_) { paths.append(@readers.read_by(event.action)) }
+  for nodes in stretches {
+    first = variable.events.partition_point(event => event.node < nodes.from)
+    for event in variable.events[first..] {
+      if event.node >= nodes.to { break }
+      if event.action is :access(_, _) and not is_element { return [[]] }
+      if event.action is not :call(_) { paths.append(@readers.read_by(event.action)) }
+    }
   }
 
   paths

@@ -10,6 +10,7 @@ fn is_reported(body: Str) -> Bool {
     func (t *Truck) Haul() \{ t.Drive() }
     func (t *Truck) Split() (Truck, bool) \{ return *t, t.Burn() }
     func (t *Truck) Check() \{ use(t.Burn(), t.Fuel) }
+    func (t *Truck) Try() bool \{ return t.Fuel > 0 && t.Burn() }
     func (t *Truck) Refuel() error \{ t.Fuel = 100; return nil }
     func (t Truck) Label() string \{ return t.Name }
     func (t Truck) Level() int \{ return t.Fuel }
@@ -74,4 +75,40 @@ test is_reported {
   `t := all[0]; use(t.Label(), t.Burn())`      => true
   `t := *p; use(t.Name, t.Refuel())`           => false
   `t := *p; use(t.Label(), t.Refuel())`        => true
+}
+
+test "the left side of && or || excuses no call on its right side" {
+  (copying, call) =
+    each(("t := all[0]", "t.Burn()"), ("t := m[0]", "t.Try()"), ("t := *p", "(t.Refuel() == nil)"))
+
+  (code, is_lost) = each(
+    (`if t.Fuel > 0 && @ {}`, true),
+    (`use(t.Fuel <= 0 || !@)`, true),
+    (`use(t.Level() > 0 && @)`, true),
+    (`use(t.Name != "" && @)`, true),
+    (`use(t.Fuel > 0 && c && @)`, true),
+    (`use(t.Fuel > 0 && (t.Fuel > 9 || @))`, true),
+    (`use(t.Fuel > 0 && (c || c) == @)`, true),
+    (`use(t.Fuel > 0 && @ || c)`, true),
+    (`use(t.Fuel, c && c); use(c && @)`, true),
+    // These read it outside that left side, or after the call.
+    (`use(t, t.Fuel > 0 && @)`, false),
+    (`use(t.Fuel, c && (c || @))`, false),
+    (`use(t.Fuel, @ && c)`, false),
+    (`use(t.Fuel, c && c, @)`, false),
+    (`use(t.Fuel, c && func() bool { return c || c }() == @)`, false),
+    (`use(t.Fuel > 0 && c, @)`, false),
+    (`use(c && t.Fuel > 0 == @)`, false),
+    (`use(c && t.Fuel > 0 == (c || @))`, false),
+    (`use(@ && t.Fuel > 0)`, false),
+    (`use(t.Fuel > 0 && @, t)`, false),
+    (`use(func() bool { return t.Fuel > 0 }() && @)`, false),
+    (`for t.Fuel > 0 && @ {}`, false),
+  )
+
+  expect is_reported("{copying}; {code.replace("@", call)}") == is_lost
+}
+
+test "but using the result still excuses a copy that isn't an element's" {
+  expect not is_reported(`t := *p; if t.Fuel > 0 && t.Burn() {}`)
 }

@@ -101,7 +101,8 @@ pub data Call {
   path: List<Step>,
   text: Text,           // the callee, as it's spelled in the source
   is_for_effect: Bool,  // Its results are dropped, or it only returns an error.
-  preceding: Nodes,     // those of the same expression, which Go may put off until after the call
+  // those of the same expression, which Go may put off until after the call
+  preceding: List<Nodes>,
 }
 
 // A call that's handed a part of a variable by value. Its fields are as in Call.

@@ -134,7 +134,7 @@ func convertAction(action gofacts.Action) Action {
 			Path:        convertAll(action.Path, convertStep),
 			Text:        action.Text,
 			IsForEffect: action.IsForEffect,
-			Preceding:   Nodes(action.Preceding),
+			Preceding:   convertAll(action.Preceding, func(nodes gofacts.Nodes) Nodes { return Nodes(nodes) }),
 		}}
 	case gofacts.Handover:
 		return ActionHandOver{Handover{

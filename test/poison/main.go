@@ -92,7 +92,8 @@ func (g *generator) simple(s scope) string {
 	if g.methods > 0 {
 		choices = append(choices, "$v.m$m(&all[0])", "$v.m$m(&all[1])", g.pick("$v.m$m(&$w)", "defer $v.m$m(&all[0])"))
 		choices = append(choices, "see($v.byValue$m($w.One))", "see(handed$m($v, $w))", "see($v.withResult$m())",
-			g.pick("defer handed$m($v, $w)", "see($w.$g, $v.withResult$m())", "see(with$m($w, $v.withResult$m()))"))
+			g.pick("defer handed$m($v, $w)", "see($w.$g, $v.withResult$m())", "see(with$m($w, $v.withResult$m()))"),
+			g.pick("see($v.$f > 0 && $v.withResult$m() == 0)", "see($w.$g, $v.$f > 5 || $v.withResult$m() == 0)"))
 	}
 	if len(s.loops) > 0 {
 		choices = append(choices, fmt.Sprintf("if choose() == 0 { %s %s }", g.pick("break", "continue"), g.pick(s.loops...)))
