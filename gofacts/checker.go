@@ -41,6 +41,8 @@ type Checker struct {
 
 	// the files in which the rounds of a loop share its variables, as they did before Go 1.22
 	oldFiles map[*ast.File]bool
+
+	markedLines map[*ast.File]map[int]bool
 }
 
 type folder struct {
@@ -60,10 +62,11 @@ type fileGroup struct {
 
 func NewChecker() *Checker {
 	return &Checker{
-		positions: token.NewFileSet(),
-		folders:   map[string]*folder{},
-		kept:      map[token.Pos]bool{},
-		oldFiles:  map[*ast.File]bool{},
+		positions:   token.NewFileSet(),
+		folders:     map[string]*folder{},
+		kept:        map[token.Pos]bool{},
+		oldFiles:    map[*ast.File]bool{},
+		markedLines: map[*ast.File]map[int]bool{},
 	}
 }
 
@@ -89,6 +92,9 @@ func (c *Checker) Parse(name string, sources []Source, isLibrary bool, goVersion
 			continue
 		}
 		c.oldFiles[files[i]] = isOld(files[i], goVersion)
+		if !isLibrary {
+			c.markedLines[files[i]] = markedLines(source.Contents)
+		}
 		group := &f.code
 		if strings.HasSuffix(source.Path, "_test.go") {
 			group = &f.tests

@@ -165,6 +165,7 @@ type Event struct {
 	Node         int
 	Line, Column int
 	IsDelayed    bool
+	IsMarked     bool
 	Action       Action
 	Statement    *Statement
 }

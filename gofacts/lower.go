@@ -191,7 +191,14 @@ func (l *lowering) track(object types.Object) *variable {
 func (l *lowering) record(v *variable, at ast.Node, action Action) {
 	l.flowTo(l.newNode())
 	position := l.position(at.Pos())
-	v.Events = append(v.Events, Event{l.current, position.Line, position.Column, v.owner != l.body, action, nil})
+	v.Events = append(v.Events, Event{
+		Node:      l.current,
+		Line:      position.Line,
+		Column:    position.Column,
+		IsDelayed: v.owner != l.body,
+		IsMarked:  l.markedLines[l.file][position.Line],
+		Action:    action,
+	})
 	if mayWrite(action) {
 		l.body.writes = append(l.body.writes, eventIndex{v, len(v.Events) - 1})
 	}

@@ -120,6 +120,7 @@ pub data Event {
   line: Int,
   column: Int,
   is_delayed: Bool,
+  is_marked: Bool,  // Its line ends with the marker, so any copy that it makes is on purpose.
   action: Action,
   statement: Statement?,  // the one that it's in, if it may be a write
 }

@@ -31,6 +31,14 @@ pub fn Finding.suggests_pointer_receiver(self) -> Bool {
   @all_copyings().any(copying => copying.repair() is :pointer_receiver)
 }
 
+// The copies to look for. A marked one isn't reported for the writes that it loses, but it's still
+// named if another's original is inside it.
+pub type Copies = all | unmarked
+
+fn Copies.has(self, event: Event) -> Bool {
+  event.action is :bind(some(_)) and (self is :all or not event.is_marked)
+}
+
 // The work on one function.
 type Search { function: read Function, flow: read Flow, effects: read Effects }
   claim @flow.next == @function.next
@@ -83,6 +91,7 @@ fn Search.bindings_at(
   self,
   variable: Variable,
   history: History,
+  copies: Copies,
   node: Size,
   last: Size,
 ) -> List<Bool> {
@@ -90,26 +99,24 @@ fn Search.bindings_at(
 
   claim every event in variable.events {
     if event.action is :bind(_) {
-      result[event.node] == counts_at(@function, variable, event.node, node, last)
+      result[event.node] == counts_at(@function, variable, copies, event.node, node, last)
     }
   }
 
   in_order = history.bindings(node)
-  if variable.events.any(event => in_order[event.node] and event.action is :bind(some(_))) {
-    return in_order
-  }
+  if variable.events.any(event => in_order[event.node] and copies.has(event)) { return in_order }
 
   // A closure may make the copy, or the write may be put off until it has been made.
   declared = variable.events[0].node
   closures.out_of_order(@function.closures, @flow, declared, [last], [declared])
 }
 
-// Whether the write may land on a copy that's made at `made`, of the variable with this number.
+// Whether the write may land on an unmarked copy that's made at `made`, of this variable.
 spec fn Search.is_copy_at(self, number: Size, made: Size, write: Write) -> Bool {
   opaque
   any binding: Binding {
     binding.node == made
-      and binding.reaches(@function, number, write.node, write.statement.last_node)
+      and binding.reaches(@function, number, :unmarked, write.node, write.statement.last_node)
   }
 }
 
@@ -118,6 +125,7 @@ fn Search.copyings_before(
   self,
   number: Size,
   history: History,
+  copies: Copies,
   node: Size,
   last: Size,
 ) -> List<Copying> {
@@ -125,23 +133,23 @@ fn Search.copyings_before(
     @is_history_of(history, @function.variables[number])
 
   claim result.is_empty()
-    == not write_rules.may_be_copy_at(@function, @function.variables[number], node, last)
+    == not write_rules.may_be_copy_at(@function, @function.variables[number], copies, node, last)
   claim every copying in result { is_true_to(copying, @function) }
   claim every binding: Binding {
-    has_binding(result, binding) == binding.reaches(@function, number, node, last)
+    has_binding(result, binding) == binding.reaches(@function, number, copies, node, last)
   }
 
   variable = @function.variables[number]
-  bindings = @bindings_at(variable, history, node, last)
+  bindings = @bindings_at(variable, history, copies, node, last)
   var copyings = List<Copying>()
   for at, event in variable.events {
     invariant every done in variable.events[..at] {
-      if bindings[done.node] and done.action is :bind(some(made)) {
+      if bindings[done.node] and copies.has(done) and done.action is :bind(some(made)) {
         has_binding(copyings, Binding { number, node: done.node, origin: made })
       }
     }
 
-    if bindings[event.node] and event.action is :bind(some(origin)) {
+    if bindings[event.node] and copies.has(event) and event.action is :bind(some(origin)) {
       copyings.push(Copying {
         at: @position_of(event),
         node: event.node,
@@ -259,12 +267,12 @@ fn Search.sources_of(self, inner: Copying) -> List<Copying> {
 fn Search.copyings_of(self, number: Size, node: Size) -> List<Copying> {
   claim every copying in result { is_true_to(copying, @function) }
   claim every binding: Binding {
-    has_binding(result, binding) == binding.reaches(@function, number, node, node)
+    has_binding(result, binding) == binding.reaches(@function, number, :all, node, node)
   }
 
   variable = @function.variables[number]
   if not variable.may_be_copy() { return [] }
-  @copyings_before(number, @history_of(variable), node, node)
+  @copyings_before(number, @history_of(variable), :all, node, node)
 }
 
 // The reported writes that each copying reaches, by its node.
@@ -338,11 +346,11 @@ fn Search.counted_losses(self, number: Size) -> Losses {
 
     target = @lost_target(variable, history, event) else continue
     statement = event.statement else panic("a write is in a statement")
-    before = @copyings_before(number, history, event.node, statement.last_node)
-    if before.is_empty() { continue }  // A fresh value has no original that was meant.
+    before = @copyings_before(number, history, :unmarked, event.node, statement.last_node)
+    if before.is_empty() { continue }  // No original was meant, if it's a fresh value or marked.
     site = Write { node: event.node, statement }
     prove every copying in before {
-      binding_of(copying).reaches(@function, number, event.node, statement.last_node)
+      binding_of(copying).reaches(@function, number, :unmarked, event.node, statement.last_node)
     }
 
     prove every node: Size {

@@ -2,7 +2,7 @@
 import ./callees { Effects }
 import ./facts { Event, Function, Origin, Position }
 import ./field_path { is_shared, overlap }
-import ./finder { Bystander, Finding, LostWrite }
+import ./finder { Bystander, Copies, Finding, LostWrite }
 import ./repairs { Copying }
 import ./store_rules
 import ./stores { Renaming, Write }
@@ -80,19 +80,22 @@ spec fn Binding.is_made_by(self, event: Event) -> Bool {
   event.node == @node and event.action is :bind(some(origin)) and origin == @origin
 }
 
-// Whether the variable with that number may still be this copy at a node, whose statement ends at
-// `last`.
+// Whether this is one of those copies, and the variable with that number may still be it at a node,
+// whose statement ends at `last`.
 pub spec fn Binding.reaches(
   self,
   function: Function,
   number: Size,
+  copies: Copies,
   node: Size,
   last: Size,
 ) -> Bool {
   @number == number
     and number < function.variables.size
-    and any event in function.variables[number].events { @is_made_by(event) }
-    and write_rules.counts_at(function, function.variables[number], @node, node, last)
+    and any event in function.variables[number].events {
+      @is_made_by(event) and write_rules.makes(event, copies)
+    }
+    and write_rules.counts_at(function, function.variables[number], copies, @node, node, last)
 }
 
 // Whether the original of this copy may be a part of that one, and not just reached through it.
@@ -100,9 +103,9 @@ pub spec fn Binding.is_taken_from(self, function: Function, outer: Binding) -> B
   opaque
   @origin.taken_from is some(link)
       and not is_shared(link.path)
-      and outer.reaches(function, link.variable, link.node, link.node)
+      and outer.reaches(function, link.variable, :all, link.node, link.node)
     or any container in @origin.containers {
-      outer.reaches(function, container.variable, container.node, container.node)
+      outer.reaches(function, container.variable, :all, container.node, container.node)
     }
 }
 
@@ -136,7 +139,7 @@ pub spec fn has_binding(copyings: [Copying], binding: Binding) -> Bool {
   any copying in copyings { binding_of(copying) == binding }
 }
 
-// Whether these are the copies of a variable that the writes may land on.
+// Whether these are the unmarked copies of a variable that the writes may land on.
 pub spec fn are_copyings_for(
   copyings: [Copying],
   writes: [LostWrite],
@@ -145,12 +148,15 @@ pub spec fn are_copyings_for(
 ) -> Bool {
   every copying in copyings {
     is_true_to(copying, function) and any write in writes {
-      binding_of(copying).reaches(function, number, write.site.node, write.site.statement.last_node)
+      binding_of(copying)
+        .reaches(function, number, :unmarked, write.site.node, write.site.statement.last_node)
     }
   }
     and every write in writes {
       every binding: Binding {
-        if binding.reaches(function, number, write.site.node, write.site.statement.last_node) {
+        if binding.reaches(
+          function, number, :unmarked, write.site.node, write.site.statement.last_node,
+        ) {
           any copying in copyings { copying.node == binding.node }
         }
       }

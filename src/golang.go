@@ -111,6 +111,7 @@ func convertEvent(event gofacts.Event) Event {
 		Line:      event.Line,
 		Column:    event.Column,
 		IsDelayed: event.IsDelayed,
+		IsMarked:  event.IsMarked,
 		Action:    convertAction(event.Action),
 		Statement: convertOptional(event.Statement, convertStatement),
 	}

@@ -270,6 +270,7 @@ test "a go.mod that can't be read is a trouble, and the rest is still checked" w
 // Each Go file in these has its report beside it.
 const stores = embed "../testdata/stores/"
 const calls = embed "../testdata/calls/"
+const markers = embed "../testdata/markers/"
 
 test "a store is only spelled out where it's safe" with scenarios {
   (name, code) = each(stores.filter(file => file.0.ends_with(".go")))
@@ -281,9 +282,9 @@ test "a store is only spelled out where it's safe" with scenarios {
   })
 }
 
-test "a call only hides a write that it may read" with scenarios {
-  (name, code) = each(calls.filter(file => file.0.ends_with(".go")))
-  (_, report) = calls.first_where(file => file.0 == name.replace(".go", ".txt"))
+fn check_each_report(files: [(Str, [u8])]) {
+  (name, code) = each(files.filter(file => file.0.ends_with(".go")))
+  (_, report) = files.first_where(file => file.0 == name.replace(".go", ".txt"))
     else panic("{name} has no report")
 
   with_files([("fleet.go", code.utf8_lossy())], () => {
@@ -291,6 +292,10 @@ test "a call only hides a write that it may read" with scenarios {
     expect run_command("fleet.go") == CommandResult { exit_code, stdout: report.utf8_lossy() }
   })
 }
+
+test "a call only hides a write that it may read" with scenarios { check_each_report(calls) }
+
+test "a marked copy isn't reported" with scenarios { check_each_report(markers) }
 
 const vehicle = """
   package vehicle

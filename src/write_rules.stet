@@ -4,6 +4,7 @@ import ./callees { Effects }
 import ./closures { Order }
 import ./facts { Event, Function, Variable }
 import ./field_path { is_shared, overlap }
+import ./finder { Copies }
 import ./history { Access, Timing, keeps }
 import ./walks
 
@@ -32,18 +33,24 @@ pub spec fn may_overtake(function: Function, declared: Size, node: Size, last: S
   }.may_put_between(node)
 }
 
+// Whether the event makes one of these copies.
+pub spec fn makes(event: Event, copies: Copies) -> Bool {
+  event.action is :bind(some(_)) and not (copies is :unmarked and event.is_marked)
+}
+
 // Whether a copy that's made at node `made` counts at node `at`, whose statement ends at `last`.
-// One that only a closure can get there counts if no other does.
+// One that only a closure can get there counts if no other of these copies does.
 pub spec fn counts_at(
   function: Function,
   variable: Variable,
+  copies: Copies,
   made: Size,
   at: Size,
   last: Size,
 ) -> Bool {
   opaque
   if any event in variable.events {
-    event.action is :bind(some(_)) and leads(function, variable, event.node, at)
+    makes(event, copies) and leads(function, variable, event.node, at)
   } {
     leads(function, variable, made, at)
   } else {
@@ -51,9 +58,15 @@ pub spec fn counts_at(
   }
 }
 
-pub spec fn may_be_copy_at(function: Function, variable: Variable, at: Size, last: Size) -> Bool {
+pub spec fn may_be_copy_at(
+  function: Function,
+  variable: Variable,
+  copies: Copies,
+  at: Size,
+  last: Size,
+) -> Bool {
   any event in variable.events {
-    event.action is :bind(some(_)) and counts_at(function, variable, event.node, at, last)
+    makes(event, copies) and counts_at(function, variable, copies, event.node, at, last)
   }
 }
 
@@ -72,11 +85,17 @@ pub spec fn Subject.is_lost(self, event: Event, write: Access) -> Bool {
   }
 }
 
-// An event has to be reported if it loses a write, while the variable may be a copy.
+// An event has to be reported if it loses a write, while the variable may be an unmarked copy.
 pub spec fn Subject.must_report(self, event: Event) -> Bool {
   opaque
   any write in @effects.made_by(event) { @is_lost(event, write) }
-    and may_be_copy_at(@function, @variable, event.node, event.statement?.last_node else event.node)
+    and may_be_copy_at(
+      @function,
+      @variable,
+      :unmarked,
+      event.node,
+      event.statement?.last_node else event.node,
+    )
 }
 
 // **Rule 1.** A write through a pointer, a slice element or a map element isn't reported.
@@ -103,8 +122,8 @@ pub proof fn read_writes_are_not_reported(
   claim not subject.must_report(event)
 }
 
-// **Rule 3.** A write inside a copy is reported if no run goes on to use that part, whatever has
-// used it before, as long as no closure or address can.
+// **Rule 3.** A write inside an unmarked copy is reported if no run goes on to use that part,
+// whatever has used it before, as long as no closure or address can.
 pub proof fn last_writes_are_reported(
   subject: Subject,
   binding: Event,
@@ -112,6 +131,7 @@ pub proof fn last_writes_are_reported(
   write: Access,
 ) {
   require subject.variable.events.has(binding), binding.action is :bind(some(_))
+  require not binding.is_marked
   require leads(subject.function, subject.variable, binding.node, event.node)
   require subject.effects.made_by(event).has(write), not event.is_delayed
   require write.use is :write | :update, not is_shared(write.path)

@@ -1,0 +1,96 @@
+import ./repairs { Copying }
+import ./samples
+
+const declarations = """
+  package fleet
+  func (t *Truck) Burn() bool \{ t.Fuel--; return true }
+  func first(all []Truck) Truck \{ return all[0] }
+  func f(all []Truck, m map[int]Truck, p *Truck, x any, ch chan Truck, c bool)
+  """
+
+fn source_of(copying: Copying) -> Text {
+  copying.origin.range?.collection else copying.origin.original
+}
+
+// The originals of the copies that are reported in a function's body, and after a `<` those of any
+// outer copies. In the body, `#` is a marker and the end of its line, and `~` is just the end.
+fn originals_in(body: Str) -> Text {
+  code = body.replace("#", "//lostwrite:scratch\n").replace("~", "\n")
+  samples.findings_of("{declarations} \{ {code} }")
+    .flat_map(
+      finding => finding.copyings.map(copying => source_of(copying))
+        + finding.outer_copyings.map(copying => "< {source_of(copying)}")
+    )
+    .join(" ")
+}
+
+test "a marker is a line comment whose first word is just that" {
+  (comment, is_marker) = each(
+    ("//lostwrite:scratch", true),
+    ("// \t lostwrite:scratch\ta reason", true),
+    ("//lostwrite:scratch\r", true),
+    ("/* a trial */ //lostwrite:scratch", true),
+    ("//lostwrite:scratch, a trial", false),
+    ("//lostwrite:scratch//", false),
+    ("//lostwrite: scratch", false),
+    ("//Lostwrite:scratch", false),
+    ("///lostwrite:scratch", false),
+    ("// a trial //lostwrite:scratch", false),
+    ("/*lostwrite:scratch */", false),
+    ("/* //lostwrite:scratch\n*/", false),
+    ("; use(`//lostwrite:scratch\n`)", false),
+    ("//\n//lostwrite:scratch", false),
+  )
+
+  expect originals_in("t := *p {comment}\nt.Fuel--") == if is_marker { "" } else { "*p" }
+}
+
+test "every kind of copy can be marked" {
+  code = each(
+    `var t = *p #@`,
+    `var t Truck; t = m[0] #@`,
+    `if t, ok := m[0]; ok { #@ }`,
+    `t := first(all) #@`,
+    `t := x.(Truck) #@`,
+    `switch t := x.(type) {~ case Truck: #@ }`,
+    `select {~ case t := <-ch: #@ }`,
+    `for _, t := range m { #@ }`,
+    `for t := range ch { #@ }`,
+    `use(func(t Truck) { #@ })`,
+    `var t Truck; func() { t = *p #}(); @`,
+  )
+
+  body = code.replace("@", each("t.Fuel--", "defer t.Burn()", "q := &t; q.Fuel = 0"))
+  expect originals_in(body) == "" and originals_in(body.replace("#", "~")) != ""
+}
+
+test originals_in {
+  // Only the line that a report gives counts.
+  `a, #b := m[0], m[1]; a.Fuel--; b.Fuel--`            => "m[1]"
+  `a,~b := m[0], m[1] #a.Fuel--; b.Fuel--`             => "m[0]"
+  `t := m[~0] #t.Fuel--`                               => "m[0]"
+  `use(func(a, #b Truck) { a.Fuel--; b.Fuel-- })`      => "the function literal"
+  `switch t := x.(type) { #case Truck: t.Fuel-- }`     => "x"
+  `switch t := x.(type) { case Cab: t.Seats-- #case Truck: t.Fuel-- }` => "x"
+  `~//line other.go:1~t := m[0] #t.Fuel--`             => ""
+
+  // It marks a copy, and not its variable.
+  `t := m[0] #t.Fuel--; t = m[1]; t.Fuel--`            => "m[1]"
+  `t := m[0]~t.Fuel--; t = m[1] #t.Fuel--`             => "m[0]"
+  `t := m[0]~t = m[1] #t.Fuel--`                       => ""
+  `t := m[0] #if c { t = m[1] }; t.Fuel--`             => "m[1]"
+  `t := m[0] #func() { t = m[1] }(); t.Fuel--`         => "m[1]"
+  `t := m[0] #defer func() { t.Fuel-- }(); t = m[1]`   => "m[1]"
+  `var t Truck #t = m[1]; t.Fuel--`                    => "m[1]"
+
+  // It's still a copy.
+  `t := m[0] #u := t; u.Fuel--`                        => "t < m[0]"
+  `t := m[0] #func() { t = m[1] }(); u := t; u.Fuel--` => "t < m[0]"
+  `t := m[0] #s := t.Tires[:]; w := s[0]; w.Wear++`    => "s[0] < m[0]"
+  `t := m[0]~if c { t = *p #}; use(t.Burn())`          => ""
+  `t := m[0]~if c { t = m[1] #}; use(t.Burn())`        => "m[0]"
+}
+
+test "a comment doesn't get into the code that a repair spells" {
+  expect originals_in(`t := m[~struct{ n int #}{1}.n]; t.Fuel--`) == `m[struct{ n int }{1}.n]`
+}
