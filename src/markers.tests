@@ -1,3 +1,4 @@
+import random
 import ./repairs { Copying }
 import ./samples
 
@@ -93,4 +94,46 @@ test originals_in {
 
 test "a comment doesn't get into the code that a repair spells" {
   expect originals_in(`t := m[~struct{ n int #}{1}.n]; t.Fuel--`) == `m[struct{ n int }{1}.n]`
+}
+
+const calls: [u8] = embed "../testdata/calls.go"
+const copies: [u8] = embed "../testdata/copies.go"
+const flow: [u8] = embed "../testdata/flow.go"
+const pointers: [u8] = embed "../testdata/pointers.go"
+const receivers: [u8] = embed "../testdata/receivers.go"
+
+// Puts a marker on the chosen lines, by their numbers, in place of any other comment.
+fn with_markers(code: [u8], is_chosen: fn(Int) -> Bool) -> Text {
+  var marked = ""
+  for index, line in code.utf8_lossy().lines() {
+    marked.add(line.cut_text("//").0)
+    marked.add(if is_chosen(index + 1) { " //lostwrite:scratch\n" } else { "\n" })
+  }
+
+  marked
+}
+
+test "with every line marked, nothing is reported" {
+  expect samples.findings_of(
+    with_markers(each(calls, copies, flow, pointers, receivers), _ => true)
+  ).is_empty()
+}
+
+test "markers silence their own copies, hide no other, and add no write" (seed: u64) {
+  var rng = random.new(seed)
+  code = [calls, copies, flow, pointers, receivers][rng.below(5)]
+  is_marked = List.filled_by(code.size, _ => rng.below(3) == 0)
+  before = samples.findings_of(code)
+  after = samples.findings_of(with_markers(code, line => is_marked[line]))
+
+  named = after.flat_map(finding => finding.copyings.map(copying => copying.at))
+  writes = after.flat_map(finding => finding.writes.map(write => write.at))
+  expect named.all(at => not is_marked[at.line])
+  expect writes.all(at => before.any(finding => finding.writes.any(write => write.at == at)))
+  for finding in before {
+    expect finding.copyings.all(copying => is_marked[copying.at.line] or named.has(copying.at))
+    if finding.copyings.all(copying => not is_marked[copying.at.line]) {
+      expect finding.writes.all(write => writes.has(write.at))
+    }
+  }
 }

@@ -73,3 +73,17 @@ expect_exit 1 "$PROGRAM" overwrites.go
 test "$(grep -c 'back where it came from, after the change$' out)" = $((size / 5))
 test "$(grep -c 'may have been changed or removed by then' out)" = $((size / 5))
 test "$(grep -c 'also pass a pointer to the original' out)" = $((size / 5))
+
+# Every other copy is marked, and a call ends a deep condition that keeps reading what it changes.
+awk -v size=$((size / 5)) 'BEGIN {
+  print "package large\ntype T struct{ A int }\nfunc (t *T) Try() bool { t.A = 1; return true }"
+  print "func inTurn(m map[int]T) {\nvar t T"
+  for (i = 0; i < size; i++) print "t = m[0] //lostwrite:scratch\nt.A++\nt = m[1]\nt.A++"
+  print "}\nfunc nested(all []T) bool {\nt := all[0]\nreturn t.A > 0 &&"
+  for (i = 0; i < size; i++) { print "(t.A > " i " ||"; closing = closing ")" }
+  print "t.Try()" closing "\n}"
+}' > markers.go
+expect_exit 1 "$PROGRAM" markers.go
+test "$(grep -c ': lost write to t.A$' out)" = $((size / 5))
+test "$(grep -c 't is a copy of m\[1\]$' out)" = $((size / 5))
+test "$(grep -c 'in the call to t.Try' out)" = 1

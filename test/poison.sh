@@ -24,4 +24,10 @@ for seed in ${SEEDS:-1 2 3}; do
     go run -gcflags='-N -l' "$version/runtime.go" "$version/random.go" > "$version.out"
   done
   diff plain.out poisoned.out || { echo "seed $seed: a write that was called lost is read"; exit 1; }
+
+  # With every copy marked, the same program is clean.
+  sed 's|$| //lostwrite:scratch|' plain/random.go > marked.go
+  mv marked.go plain/random.go
+  "$PROGRAM" plain > report
+  test ! -s report
 done
