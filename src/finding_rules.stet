@@ -321,3 +321,38 @@ pub spec fn needs_finding(function: Function, effects: Effects, number: Size) ->
     Subject { function, variable: function.variables[number], effects }.must_report(event)
   }
 }
+
+// **Rule 14.** Each finding has a copy that loses its writes, and none of those is marked.
+pub proof fn findings_are_about_unmarked_copies(
+  finding: Finding,
+  function: Function,
+  effects: Effects,
+  number: Size,
+) {
+  require is_finding(finding, function, effects, number)
+
+  claim finding.copyings.size > 0
+  claim every copying in finding.copyings {
+    any event in function.variables[number].events {
+      event.node == copying.node and event.action is :bind(some(_)) and not event.is_marked
+    }
+  }
+
+  // The first write lands on some unmarked copy, which the finding has to name.
+  variable = function.variables[number]
+  site = finding.writes[0].site
+  prove write_rules.may_be_copy_at(
+    function, variable, :unmarked, site.node, site.statement.last_node,
+  )
+  prove every event in variable.events {
+    if event.action is :bind(some(origin))
+        and not event.is_marked
+        and write_rules.counts_at(
+          function, variable, :unmarked, event.node, site.node, site.statement.last_node,
+        ) {
+      Binding { number, node: event.node, origin }.reaches(
+        function, number, :unmarked, site.node, site.statement.last_node,
+      )
+    }
+  }
+}

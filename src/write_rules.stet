@@ -148,3 +148,20 @@ pub proof fn last_writes_are_reported(
 
   claim subject.must_report(event)
 }
+
+// **Rule 14.** A write isn't reported if each copy that it may land on is marked.
+pub proof fn writes_to_marked_copies_are_not_reported(subject: Subject, event: Event) {
+  require every other in subject.variable.events {
+    other.action is not :bind(some(_))
+      or other.is_marked
+      or not leads(subject.function, subject.variable, other.node, event.node)
+        and not may_overtake(
+          subject.function,
+          subject.variable.events[0].node,
+          other.node,
+          event.statement?.last_node else event.node,
+        )
+  }
+
+  claim not subject.must_report(event)
+}
