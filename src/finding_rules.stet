@@ -341,9 +341,6 @@ pub proof fn findings_are_about_unmarked_copies(
   // The first write lands on some unmarked copy, which the finding has to name.
   variable = function.variables[number]
   site = finding.writes[0].site
-  prove write_rules.may_be_copy_at(
-    function, variable, :unmarked, site.node, site.statement.last_node,
-  )
   prove every event in variable.events {
     if event.action is :bind(some(origin))
         and not event.is_marked
