@@ -56,30 +56,43 @@ A slice of an array inside a copy is only followed through local variables. If i
 The Go package in gofacts/ uses go/parser and go/types to turn each function into a flow graph, with the field path of each read and write. It runs in a sandbox, and is handed the sources. The Stet code in src/ finds the packages, judges each write (src/history.stet), follows calls (src/callees.stet and src/readers.stet), chooses the repairs and decides which stores are safe (src/stores.stet).
 
 ## What's proved
-The proofs begin with the flow graphs that the Go side gives, and with what each call that's given a pointer is found to do. They hold for all of those, and end at the lines that are printed. The rules are stated apart from the code, in src/write_rules.stet, src/call_rules.stet, src/finding_rules.stet and src/store_rules.stet.
+The proofs take the Go side's account of each function as true: what it reads, writes and copies, in what order, and which copy each original is in. They also take as true what a call does through a pointer. Both are only tested, so a mistake there can still give a wrong report or repair. The rules are stated apart from the code, in src/write_rules.stet, src/call_rules.stet, src/finding_rules.stet and src/store_rules.stet.
 
-**Which writes are reported**
-- A write through a pointer, a slice element or a map element never is.
-- Nor is a write that some run of the function goes on to read, whole or in part, before the variable gets a fresh value. Nor is one whose address is taken, or that a closure reads.
-- Nor is a write that some run goes on to hand by value to a function that may read it, through any number of further calls. That a call is found to read no more than it may is only tested.
-- Nor is a write if each copy that it may land on is marked. Every report is about at least one unmarked copy. Finding the markers is only tested.
-- A write inside an unmarked copy is reported if no run goes on to use that part, whatever used it earlier, unless a closure or an address could.
-- In all cases, updates such as `t.Fuel -= 1` and closures included, the writes that are reported are exactly those that the rules in NOTES.md call lost, given what each call is found to do. A call is reported if it loses any write.
-- A call is taken to be on an element's copy exactly if its variable is sometimes one, and no other copy may reach the call. What follows from that for its writes is only tested.
+**A write is never reported if**
+- it goes through a pointer, a slice or a map that the copy holds.
+- some run goes on to read it, whole or in part, before the variable gets a fresh value. An update such as `t.Fuel -= 1` has its own rule in NOTES.md.
+- a closure reads it, or its address gets to code that isn't followed. Just taking the address, as in `p := &t`, isn't enough.
+- some run goes on to hand it by value to a function that may read it, through any number of further calls. That a call which can't read it doesn't hide it is only tested.
+- each copy that it may land on is marked. Finding the markers is only tested.
 
-**What's said about them**
-- A report names the unmarked copies that its writes may land on, and each copy in the same function that their originals are in, however deeply, marked or not. It names no others. A write is only said to land on a copy that a closure makes if no other unmarked one reaches it.
-- It names exactly the calls that may later be handed one of its lost changes by value, each once, and in order of position.
-- A store is spelled out exactly if it's safe, by the rules in NOTES.md, after each of the report's writes that its copy reaches. That covers room for the store, names, keys, closures, outer copies and overwritten originals. So on no run does an earlier statement replace the variable, assign one of the destination's indexes, pointers or collections, or put anything but the copy in the original's place.
-- A store's advice has the warning exactly if the original may be overwritten, by the rules in NOTES.md, before one of those writes. The same is worked out exactly for a pointer and for a copy that's dropped, but printing their reminder is only tested.
-- A loop's repair spells its collection again exactly if that repeats no call, the loop's variables don't hide it, and no assignment can move it before a later round.
-- A repair only takes the address of an original that Go says has one. The list for a pointer receiver has exactly those of the uses found that need that method.
+**A write is reported if**
+- it's inside an unmarked copy, and no run goes on to use that part, unless a closure or an address could. Earlier uses don't matter.
+- the rules in NOTES.md call it lost, and only then. That covers updates and closures. A call is reported if it loses any write.
 
-**What's printed**
-- Each write that's found has its line, as has each call that's handed one, and each copy has its advice. Every other line is blank or indented, and nothing else goes to standard output.
-- The exit code is 0 only if nothing was found, no trouble was recorded and the report was written. Each error that the Go side hands back is recorded as a trouble.
+Those rules are stricter for a call on an element's copy. It's proved which calls those are, but what that means for their writes is only tested.
 
-That each node of a flow graph has at most one event for a variable is checked on every call. The tool can't change a file, run a program or use the network. For the Stet code that's checked as it's built, and the Go code runs in a sandbox.
+**What a report names**
+- It names just the unmarked copies that its writes may land on, and there's at least one. A copy that a closure makes only counts if no other unmarked one reaches the write.
+- It also names each copy in the same function that their originals are found to be in, however deeply, marked or not. One that's reached by a call is missed, as t is in `w := t.Spare()`.
+- It names just the calls that may later be handed one of its lost changes by value.
+
+**Repairs**
+
+These only allow for the function's own assignments, as "Limits" says. Which kind of repair is given is only tested.
+- A store is spelled out exactly if the rules in NOTES.md call it safe after each write that its copy reaches. So nothing between the copy and the write replaces the variable, changes the index, key, pointer or collection, or puts anything else in the original's place. But a new value that mentions the variable can pass for the same copy, even if it's another truck, as in `t = repo.Get(t.TowedBy)`.
+- The advice to store a copy back has its warning exactly if, by those rules, the original may be overwritten before one of those writes.
+
+The next four decisions are proved, but printing them is only tested.
+- A pointer, or a copy that's dropped, needs a reminder if its whole original may be overwritten before the write.
+- A loop's repair may spell its collection again exactly if that repeats no call, the loop's variables don't hide it, and no assignment but an append can change it before a later round.
+- A repair only takes the address of an original that has one.
+- Of the uses that were found, a pointer receiver breaks just those that need its method. Finding them all is only tested.
+
+**The output**
+- Each lost write has its line, as has each call that's handed one, and each copy has its advice. Every other line is blank or indented, and a search prints nothing else to standard output.
+- A search only exits with 0 if nothing was lost, the report was written, and no code was found that couldn't be checked. No error that the Go side hands back is dropped.
+
+The tool can't change a file, run a program or use the network. For the Stet code that's checked as it's built, and the Go code runs in a sandbox. The proofs need each step of a flow graph to use a variable at most once, which is checked on every call.
 
 ## What's only tested
 Nothing is proved about the Go code. So these are only tested: which errors stop a package from being checked; building the flow graph, which includes treating a return or a store as a read; which lines are marked; what an expression has read before a call, as with `&&`; telling a copy from a fresh value, and an element from another original; which calls are recursive, which parameters can be followed, and which statements a store can follow; finding originals, the copies that a slice leads into, names, assignments, what built-in functions assign, and the uses of interfaces; and spelling an original or a type, and whether it's safe to repeat.
