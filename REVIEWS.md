@@ -81,3 +81,79 @@ I saw each of these. They look deliberate, but could hurt a user.
 - **Some plain lost writes exit with 0:** `func (t Truck) Drive() bool { return t.Burn(5) }`; a write in a recursive method; `c := Rig(trucks[0]); c.Fuel = 1`; and a write to a field of a C struct.
 - **Code can be skipped without a word.** A subfolder whose files all need a custom build tag isn't checked, and the exit code is still 0.
 - **go.mod's `ignore` isn't followed.** Broken Go files in a folder that it names give exit code 2, though `go vet ./...` passes.
+
+## 2027-01-09, at ed68bff
+A second review of the same code, which looks where the first didn't, and doesn't repeat its findings. I tried what a repair does to the code after the write; repairs in Go 1.21; pointers into a copy; and downloaded, replaced and nested modules, against the go command. I also ran the built program on each of the 4,556 files in Go's test and testdata folders, with no crash or hang. Functions of 10,000 lines, a 30 MB table and 1,500 packages with tests each took under 20 s.
+
+The examples use these types:
+
+    type Tire struct{ Wear int }
+    type Truck struct{ ID, Fuel, Miles int; Spare Tire }
+
+### Bugs, worst first
+**1. A pointer with no reminder goes on to read and change another truck.**
+
+    q := []Truck{{ID: 0, Fuel: 10}, {ID: 1, Fuel: 50}}
+    t := q[0]
+    t.Fuel--
+    q[0], q[1] = q[1], q[0]
+    t.Miles += 5
+    fmt.Println(t.ID, t.Miles)
+
+- Right: a store, or a pointer with a warning, since t is still used once its original has been replaced (rule 11). The rule for reminders in NOTES.md only looks as far as the lost write.
+- Seen: `point at the original: t := &q[0]`, with no reminder. Once that's made, truck 1 gets truck 0's miles, the program prints ID 1 instead of 0, and the tool exits with 0.
+
+**2. Before Go 1.22, the repair drops a `t := t` that the loop needs.** Here go.mod says `go 1.21`, and m is a map of trucks 1 and 2.
+
+    for _, t := range m {
+        t := t
+        t.Fuel--
+        jobs = append(jobs, func() { fmt.Println(t.ID) })
+    }
+
+- Right: a repair that leaves each round its own t, or else a warning. That copy is how such code keeps its closures apart, and NOTES.md allows for the older loops (rule 4).
+- Seen: `drop this copy, and write to t itself`, and then `m[key] = t`, with no warning. The jobs printed 1 and 2. Once those repairs are made they print 2 and 2, and the tool exits with 0. It's the same if the loop keeps `&t.ID`.
+
+**3. A nested module's folder is used instead of the version that go.mod requires.** The module ex.test/app requires ex.test/app/api v1.0.0, which is downloaded. Its folder api/ has its own go.mod, and newer code. There's no `replace` or go.work. In v1.0.0 `Send` reads ID and Fuel, and in api/ it only reads ID.
+
+    for _, t := range trucks { t.Fuel = 0; api.Send(t) }
+
+- Right: nothing. Go builds with v1.0.0, which reads the write (rules 2 and 12), and README.md says that go.mod is followed.
+- Seen: `lost write to t.Fuel`, `api.Send is handed the change, but never reads it`, and a repair that would empty the real tanks. If api/ has renamed Send, or has a dependency that app lacks, the exit code is 2, though `go vet` passes.
+
+**4. Importing unsafe in any file of a package hides a copy's writes, if a field's pointer method is called.**
+
+    func (w *Tire) Roll() { w.Wear++ }
+
+    for _, t := range trucks { t.Fuel--; t.Spare.Roll() }
+
+- Right: both writes are lost (rules 3 and 13). NOTES.md has the whole variable count as read where a pointer is stored or isn't followed, but Roll is the user's own, and keeps nothing.
+- Seen: both are reported, until another file of the package imports unsafe or C. Then nothing is, and the exit code is 0.
+
+**5. A call that's given two pointers into one copy hides its writes to those parts.**
+
+    func (t *Truck) Roll(w *Tire) { t.Fuel--; w.Wear++ }
+
+    for _, t := range trucks { t.ID = 0; t.Roll(&t.Spare) }
+
+- Right: three lost writes. Nothing reads them or keeps a pointer, and NOTES.md has no such exception (rules 3 and 13).
+- Seen: nothing, even for t.ID. With a tire from elsewhere, t.ID and t.Fuel are reported. `set(&t.Fuel, &t.Miles)`, which only assigns to both, is missed too.
+
+**6. A tidy module for Go 1.16 can't be checked.** Its go.mod says `go 1.16`, and requires only ex.test/maps, whose `Find` returns a `geo.Spot` from a further module. The code has `var x = maps.Find().X`. Before 1.17, `go mod tidy` doesn't list that further module.
+
+- Right: the package is checked. Both modules are downloaded, and `go vet` passes.
+- Seen: `not checked: … could not import ex.test/geo (its source wasn't found)`, and exit code 2. The package's lost write isn't reported.
+
+**7. Two repairs don't compile as printed** (rules 8 and 10).
+
+- `t := trucks[0]; t, err := refuel(t); return err` gets `t := &trucks[0] (then write *t on line …)`. Go refuses `*t, err :=`. A value receiver gets the same advice. Right: say that the `:=` has to go.
+- `var t Truck; for _, t = range trucks { t.Fuel-- }; return t.ID` gets `loop with i, t, and store it back`. Go refuses `for i, t = range`, and with `:=` the outer t would never be assigned. Right: say that i has to be declared.
+
+### Gaps for the owner to decide
+I saw each of these. They look deliberate, but could hurt a user.
+- **A package that's just named vendor is skipped,** such as internal/vendor, though Go's `./...` has it. Its lost writes exit with 0. A pointer receiver was said to break nothing, and then broke that package's build.
+- **A field that's only read on another system is called lost.** `t := defaults; t.Fuel = 2; apply(t)` fails on Linux if only apply_windows.go reads Fuel, and the repair would change the defaults on both.
+- **A store is spelled out after the lock is released.** `d.mu.Lock(); t := d.m[id]; d.mu.Unlock(); t.Fuel--` gets `d.m[id] = t`, with no warning that it writes to the map unlocked.
+- **A map that's made on first use is lost without a word:** `func (c Cache) Put(k string) { if c.m == nil { c.m = map[string]int{} }; c.m[k] = 1 }`. Storing the element counts as reading c.m.
+- **More plain lost writes to a loop's copy exit with 0:** `t.SetFuel(5)`, where that returns its receiver for chaining; a method that begins with `if t == other` or `if nil == t`, though `t == nil` is followed; `var p *Truck; p = &t; p.Fuel--`; and `copy(t.Plate[:], "AB")` for an array.
+- **A huge nest of structs is slow.** With five levels of eight struct fields, each with a `Reset` that calls its fields', one call on a copy takes 30 s. With six levels I stopped it at 150 s. That's 65,536 fields or more, which few programs have.
