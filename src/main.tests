@@ -271,6 +271,7 @@ test "a go.mod that can't be read is a trouble, and the rest is still checked" w
 const stores = embed "../testdata/stores/"
 const calls = embed "../testdata/calls/"
 const markers = embed "../testdata/markers/"
+const repairs = embed "../testdata/repairs/"
 
 test "a store is only spelled out where it's safe" with scenarios {
   (name, code) = each(stores.filter(file => file.0.ends_with(".go")))
@@ -296,6 +297,10 @@ fn check_each_report(files: [(Str, [u8])]) {
 test "a call only hides a write that it may read" with scenarios { check_each_report(calls) }
 
 test "a marked copy isn't reported" with scenarios { check_each_report(markers) }
+
+test "a repair that may damage working code isn't given, or has a warning" with scenarios {
+  check_each_report(repairs)
+}
 
 const vehicle = """
   package vehicle
