@@ -1,6 +1,7 @@
 #!/bin/sh
 # Checks the repairs against Go itself, on random programs. Once they're made as printed, a program
-# has to compile and see what it did before, and each lost write has to arrive in its original.
+# has to compile, see what it did before and leave the same trucks, and each lost write has to arrive
+# in its original.
 set -eu
 helper=$(cd "$(dirname "$0")/repairs" && pwd)
 go build -o helper "$helper/main.go" "$helper/generate.go"

@@ -7,7 +7,7 @@ import (
 	"strings"
 )
 
-const functionCount = 1200
+const functionCount = 1500
 
 var typeNames = []string{"Depot", "Truck", "Tire"}
 
@@ -138,6 +138,16 @@ func (g *generator) use() {
 	if g.IntN(3) == 0 {
 		g.say(g.pick("seeType($)", "seeType(($))"))
 	}
+	g.reassign()
+}
+
+// reassign may give all of the latest copy a new value, which is then read. Most are something else.
+func (g *generator) reassign() {
+	if g.IntN(10) == 0 {
+		assignment := g.pick("$ = find#($.ID)", "$ = find#($.Name())", "$ = find#(k)", "$, _ = find#($.ID), 0",
+			"q := &$; *q = find#(k)", "$ = $.Checked()", "$ = $.Checked().Checked()")
+		g.say("if k >= 0 { %s }; see($.ID)", strings.ReplaceAll(assignment, "#", typeNames[g.level]))
+	}
 }
 
 // clutter may make the code that was copied from mean something else.
@@ -161,17 +171,26 @@ func (g *generator) write() {
 	g.clutter()
 	// Only the function that made the first copy can tell which slice that came from.
 	if g.isFirstCopyOwn && g.IntN(3) == 0 {
-		g.say("%s = append(%[1]s, newDepot())", g.pick("all", "grid[k]"))
+		g.say("%s = append(%[1]s, Depot{})", g.pick("all", "grid[k]"))
 	}
 	g.say("willWrite($.ID)")
 	write := g.pick("$.N++", "$.N = $.N + 1", "$.Bump()", "$ = $.Bumped()", "q := &$; q.N++", "bump"+typeNames[g.level]+"(&$)")
 	if g.isElement && g.IntN(4) == 0 {
 		write = "see($.Tried())"
 	}
-	if !strings.HasPrefix(write, "$ =") { // That would be read.
-		write += g.pick("", "", "; see($.Name())", "; log"+typeNames[g.level]+"($)")
+	if strings.HasPrefix(write, "$ =") { // Any later use would read that.
+		g.say(write)
+		return
 	}
-	g.say(write)
+	g.say(write + g.pick("", "", "; see($.Name())", "; log"+typeNames[g.level]+"($)"))
+	g.afterWrite()
+}
+
+// afterWrite goes on using the copies, but reads nothing that was written.
+func (g *generator) afterWrite() {
+	if g.IntN(8) == 0 {
+		g.say("$ = find%s($.ID); see($.ID)", typeNames[g.level])
+	}
 }
 
 func (g *generator) function(number int) {

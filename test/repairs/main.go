@@ -61,14 +61,23 @@ func (e *editor) repair(words string) {
 func (e *editor) drop(original string) {
 	name := declared.FindStringSubmatch(e.lines[e.copying])[1]
 	e.lines[e.copying] = ""
-	use := regexp.MustCompile(`\b` + name + `($|[.);]| =)`)
-	for line := e.copying; line <= e.write; line++ {
+	use := regexp.MustCompile(`\b` + name + `($|[.),;]| =)`)
+	for line := e.copying; line < e.end(); line++ {
 		e.lines[line] = use.ReplaceAllString(e.lines[line], original+"$1")
 		if strings.Contains(e.lines[line], name+" :=") {
 			return
 		}
 	}
 	e.stores = use.ReplaceAllString(e.stores, original+"$1")
+}
+
+// end is the index of the line after the write's function.
+func (e *editor) end() int {
+	end := e.write
+	for end < len(e.lines) && !strings.HasPrefix(e.lines[end], "func f") {
+		end++
+	}
+	return end
 }
 
 func (e *editor) wrapBody() {
@@ -91,7 +100,7 @@ func (e *editor) remind(words string) {
 		e.lines[e.write-2] = ""
 	}
 	for _, said := range reminder.FindAllStringSubmatch(words, -1) {
-		alone := regexp.MustCompile(`\b` + said[1] + `($|[);]| [={])`)
+		alone := regexp.MustCompile(`\b` + said[1] + `($|[),;]| [={])`)
 		texts := []*string{&e.stores}
 		if said[2] != "" {
 			texts = nil
@@ -105,13 +114,16 @@ func (e *editor) remind(words string) {
 	}
 }
 
+// follow makes no repair if one has a warning, since that leaves the code to the reader.
 func (e *editor) follow(finding string) {
+	e.write = must(strconv.Atoi(position.FindStringSubmatch(finding)[1])) - 1
+	if strings.Contains(finding, "(but ") {
+		e.lines[e.write] += "; isSkipped = true"
+		return
+	}
 	for _, line := range strings.Split(finding, "\n") {
 		if said := position.FindStringSubmatch(line); said != nil {
 			e.copying = must(strconv.Atoi(said[1])) - 1
-			if strings.Contains(line, "lost write") {
-				e.write = e.copying
-			}
 		} else if said := advice.FindStringSubmatch(line); said != nil {
 			e.repair(said[1])
 			e.remind(said[2])

@@ -41,6 +41,20 @@ func (t Tire) Name() int    { return t.ID }
 func (t Truck) Name() int   { return t.ID }
 func (d Depot) Name() int   { return d.ID }
 
+func (t Tire) Checked() Tire   { return t }
+func (t Truck) Checked() Truck { return t }
+func (d Depot) Checked() Depot { return d }
+
+func findTire(int) Tire   { return find(newTire) }
+func findTruck(int) Truck { return find(newTruck) }
+func findDepot(int) Depot { return find(newDepot) }
+
+func find[T any](fresh func() T) T {
+	value := fresh()
+	found = append(found, value)
+	return value
+}
+
 func logTire(t Tire)   { see(t.Name()) }
 func logTruck(t Truck) { see(t.Name()) }
 func logDepot(d Depot) { see(d.Name()) }
@@ -56,6 +70,7 @@ var (
 	grid        [][]Depot
 	p           *Depot
 	yard, annex *Parts[Depot]
+	found       []any
 	k           int
 
 	made      int
@@ -79,7 +94,7 @@ func newDepot() Depot   { return Depot{ID: newID(), Parts: newParts(newTruck)} }
 func newSlice() []Depot { return []Depot{newDepot(), newDepot()} }
 
 func reset() {
-	made, seen, written, isSkipped, k = 0, nil, map[int]int{}, false, 0
+	made, seen, found, written, isSkipped, k = 0, nil, nil, map[int]int{}, false, 0
 	all, others, pair, p = newSlice(), newSlice(), [2]Depot(newSlice()), &newSlice()[0]
 	byID, grid = map[int]Depot{0: newDepot(), 1: newDepot()}, [][]Depot{newSlice(), newSlice()}
 	first, second := newParts(newDepot), newParts(newDepot)
@@ -96,19 +111,22 @@ func see(id int)        { seen = append(seen, id) }
 func seeType(value any) { seen = append(seen, reflect.TypeOf(value)) }
 func willWrite(id int)  { written[id]++ }
 
-// countStrays counts the things that don't have as many writes as are expected.
-func countStrays(v reflect.Value, expected map[int]int) int {
-	strays := 0
+// survey counts the things that don't have as many writes as are expected, and adds up their IDs.
+func survey(v reflect.Value, expected map[int]int) (strays, sum int) {
+	add := func(part reflect.Value) {
+		moreStrays, more := survey(part, expected)
+		strays, sum = strays+moreStrays, sum+more
+	}
 	switch v.Kind() {
 	case reflect.Pointer, reflect.Interface:
-		strays = countStrays(v.Elem(), expected)
+		add(v.Elem())
 	case reflect.Array, reflect.Slice:
 		for i := 0; i < v.Len(); i++ {
-			strays += countStrays(v.Index(i), expected)
+			add(v.Index(i))
 		}
 	case reflect.Map:
 		for _, key := range v.MapKeys() {
-			strays += countStrays(v.MapIndex(key), expected)
+			add(v.MapIndex(key))
 		}
 	case reflect.Struct:
 		if v.Field(0).Kind() == reflect.Int {
@@ -117,12 +135,13 @@ func countStrays(v reflect.Value, expected map[int]int) int {
 				strays++
 			}
 			delete(expected, id)
+			sum += id
 		}
 		for i := 0; i < v.NumField(); i++ {
-			strays += countStrays(v.Field(i), expected)
+			add(v.Field(i))
 		}
 	}
-	return strays
+	return strays, sum
 }
 
 // The argument says whether each write should arrive in its original, or none should arrive anywhere.
@@ -131,12 +150,13 @@ func main() {
 	for number, f := range functions {
 		reset()
 		f()
-		fmt.Printf("f%d saw %v, and wrote to %v\n", number, seen, written)
+		fmt.Printf("f%d saw %v, wrote to %v", number, seen, written)
 		if os.Args[1] == "lost" {
 			clear(written)
 		}
-		world := reflect.ValueOf([]any{all, others, pair, byID, grid, p, yard, annex})
-		if !isSkipped && (countStrays(world, written) > 0 || len(written) > 0) {
+		strays, sum := survey(reflect.ValueOf([]any{all, others, pair, byID, grid, p, yard, annex, found}), written)
+		fmt.Printf(", and left IDs that add up to %d\n", sum)
+		if !isSkipped && (strays > 0 || len(written) > 0) {
 			fmt.Fprintf(os.Stderr, "f%d: a write isn't where it should be\n", number)
 			code = 1
 		}
