@@ -1,8 +1,7 @@
 # Notes
 
 ## Open questions about the spec
-- **Should a marked copy still be named as another's outer copy?** Say that after a marked `t := trucks[0]` comes `w := t.Spare; w.Wear++`. It's w that loses the write, so w is reported. The report still says that t is itself a copy, and gives t's repair, since rules 4 and 10 ask for both. That repair shouldn't be made if t is there on purpose.
-- **Can a store follow `case t.Fuel = <-levels:`?** We say no, since a `select`'s cases count as its head, though the ticket only speaks of a call there. It used to be spelled out.
+- **What if t is only given another truck after the lost write?** In `t.Fuel--; t = trucks[0]; println(t.ID)` no reported write follows the assignment, so the ticket's first fix doesn't name it. But writing `*t` there would overwrite a truck, which rule 15 forbids. So it gets no pointer either: a store that's safe is spelled out, and a receiver or a parameter has the warning.
 
 ## Rules that must always hold
 1. A write through a pointer, a map element or a slice element inside the copy is never called lost.
@@ -19,6 +18,7 @@
 12. A write that a called function may read, at any depth, is never called lost.
 13. Within the rules below, a call that can't read a change never hides it, and the report names that call if it's handed the change by value.
 14. A marked copy alone never fails my build.
+15. Within README.md's limits, a repair with no warning never overwrites one truck with another, or makes my code use another truck.
 
 ## Other rules
 **What's a copy**
@@ -26,12 +26,13 @@
 - A value parameter is a copy, as a value receiver is.
 - A fresh value, such as a literal or a constructor's result, has no original, so writes to it aren't reported. A function's result, or a part of it, is a copy if the function may return a field, an element, a package's variable or another such result. If the function changes that value on the way, it's fresh, unless it's an element. Results from the standard library, downloaded modules, interfaces and function values always count as fresh.
 - Assigning to all of a receiver, a parameter or a loop's variable is a write. For another variable it's a write if the new value is made from the old one, or is a literal that replaces the copy it was declared with. Otherwise the variable is just being reused.
+- Such a write, even through a local pointer, is a *substitution*, and may put another truck there. It isn't one if the new value is a literal, or the result of a call that's handed all of the old value or its address, or of a chain of such calls. Each call in a chain has to give the variable's type or a pointer to it, so `t = repo.Get(t.Key())` is a substitution. An embedded field's method is only handed that field.
 - A write may land on a copy that a closure makes, or that's made while the write's own closure or deferred call is waiting. Such a copy is only named if no other unmarked one reaches the write.
 
 **What a marker does**
 - It marks the copies for which a report would give its line. That's the line of the variable's name, even in a statement or a signature of several lines, and the line of the `case` in a type switch. Tabs count as spaces.
 - It marks a copy, and not its variable. A write that may also land on an unmarked copy is reported, for that one alone.
-- It doesn't mark a copy that's taken from the marked one. That one's report names the marked copy as any other outer copy.
+- It doesn't mark a copy that's taken from the marked one. That one's report names the marked copy, and gives its repair, as for any other outer copy.
 - In every other rule, a marked copy is still a copy. So a marker never causes a write to be reported.
 
 **When it stays quiet**
@@ -64,13 +65,14 @@
 **When a store is spelled out**
 - A store is judged straight after the statement of each reported write that the copy can reach. That goes for a loop's store too, and an outer copy reaches the writes that the copies taken from it do. If it's unsafe at any, or would repeat a call or a literal that makes new storage, such as `&Spot{}`, the advice is `store t back where it came from, after the change`.
 - It's unsafe if the write or call is in a `return`, or in the head of an `if`, `for`, `switch` or `select`, since nothing can follow it there. The cases of a `switch` or a `select` count as its head. The statements of a closure in such a place can be followed.
-- It's unsafe if the variable may hold another copy, even one of the same place, or a fresh or zero value. A value that's made from the old one, as in `t = t.Refueled()`, is still the same copy. If the lost write is itself `t = Truck{}`, that's the change to be stored, but at a later write t holds a value from elsewhere.
+- It's unsafe if the variable may hold another copy, even one of the same place, or a fresh or zero value, or a substitution's. Any other value that's made from the old one, as in `t = t.Refueled()`, is still the same copy. If the lost write is itself `t = Truck{}` or a substitution, that's the change to be stored, but at a later write t holds a value from elsewhere.
 - It's unsafe if one of its names, including the copy's, is out of scope or hidden. The report's other repairs count: an index that one declares may hide a name, and a copy that one drops no longer hides the outer copy.
 - It's unsafe if an index, key, pointer or collection that picks the destination may have been assigned since the copy was made, or for a loop's collection, since the loop began. Changing another element or an unrelated field doesn't count.
 - It's unsafe if the original, a part of it, or a struct or an array around it may be overwritten. Then, whatever else is wrong, the advice ends with `(but the original may have been changed or removed by then)`.
 - A closure, or a call made by `go` or `defer`, may run at any time once it's made. Each round of a loop has its own variables, unless go.mod or a build constraint asks for a Go before 1.22.
 
 **When a copy becomes a pointer**
+- A copy whose variable has a substitution isn't made a pointer or dropped, unless that's itself one of the report's writes, and no other may follow it. It's stored back instead, or "back where it came from" if its original is out of reach. A receiver or a parameter keeps its pointer, and the advice ends with `(but assigning to *t may put another value in the original's place)`.
 - The advice lists the lines that need a star: those with the name alone, as in `use(t)` or `&t`, and those of a copy of it that's dropped. It also says if a store needs one, and if a loop's body declares the same name.
 - The advice says to make the change first if an append may move the original before the write, or if the whole original, or a struct or an array around it, may be overwritten. Assigning only a part of it doesn't count, and nor does reslicing. The same goes for a copy that's dropped.
 - A copy of all of another copy is dropped. But if the other's name is declared again within its scope, it becomes a pointer instead.

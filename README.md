@@ -46,6 +46,8 @@ It stays quiet when it can't be sure. NOTES.md lists those cases. Run it again a
 
 A store such as `byID[id] = t` is only spelled out if, put straight after each write that the copy can reach, it would land where the copy came from and find the original unchanged. None can follow a write in a `return`, or in the head of an `if`, `for`, `switch` or `select`, which includes its cases. Otherwise you're told to store the copy back where it came from, with a warning if the original may have been changed or removed. A pointer comes with a reminder if its original may be replaced or moved before the write.
 
+Assigning all of a copy, as in `t = trucks[t.TowedBy]`, may put another truck there. Then no pointer is advised, and no store is spelled out for a later write. A receiver or a parameter keeps its pointer, with a warning. A literal passes for the same truck, and so does the result of a call that's handed all of the old value, as in `t = t.Refueled()`. **But a call that's handed everything may still return another truck,** so check that before you make the repair. If the lost write is itself `t = spare`, the repair puts the spare in the original's place, since that's taken to be what you meant.
+
 **Only the function's own assignments, and its closures', are looked at,** along with their calls of `delete`, `clear`, `copy` and `append`. Changes made by other calls aren't followed. Nor are those made through another pointer or name for the same storage, which includes an element's new index once its slice is cut. So check that none of those changes the copy, the original, or the key or collection, before you use a store or a pointer. The same limit applies to a loop by index, which spells its collection again in each round.
 
 Each report's repair is judged alone. So where two share an original, make one and run the tool again.
@@ -79,7 +81,7 @@ Those rules are stricter for a call on an element's copy. It's proved which call
 **Repairs**
 
 These only allow for the function's own assignments, as "Limits" says. Which kind of repair is given is only tested.
-- A store is spelled out exactly if the rules in NOTES.md call it safe after each write that its copy reaches. So nothing between the copy and the write replaces the variable, changes the index, key, pointer or collection, or puts anything else in the original's place. But a new value that mentions the variable can pass for the same copy, even if it's another truck, as in `t = repo.Get(t.TowedBy)`.
+- A store is spelled out exactly if the rules in NOTES.md call it safe after each write that its copy reaches. So nothing between the copy and the write replaces the variable, changes the index, key, pointer or collection, or puts anything else in the original's place. Telling which new values may be another truck is only tested.
 - The advice to store a copy back has its warning exactly if, by those rules, the original may be overwritten before one of those writes.
 
 The next four decisions are proved, but printing them is only tested.

@@ -11,6 +11,7 @@ import (
 type assigned struct {
 	target ast.Expr // may be nil
 	value  ast.Expr // nil unless the target has a value of its own
+	source ast.Expr // what gives it that value, or one of several; nil in a loop
 	origin *Origin
 
 	isReused bool // It's the same variable each time, even if this declares it.
@@ -82,8 +83,9 @@ func (l *lowering) evaluateFor(targets, values []ast.Expr) []assigned {
 	}
 	pairs := make([]assigned, len(targets))
 	for i, target := range targets {
-		pairs[i].target = target
-		if value, number := valueFor(i, values); i >= len(values) {
+		value, number := valueFor(i, values)
+		pairs[i].target, pairs[i].source = target, value
+		if i >= len(values) {
 			if value != nil && hasParts(l.typeOf(target)) {
 				pairs[i].origin = l.originOf(value, number, target, nil)
 			}
@@ -160,16 +162,20 @@ func (l *lowering) store(pairs ...assigned) {
 		if isBlank(pair.target) {
 			continue
 		}
+		change, stored := l.changeBy(pair), l.storedBy(pair, pairs)
 		if v := l.boundBy(pair); v != nil {
 			l.record(v, pair.target, Bind{pair.origin})
 		} else {
 			l.write(places[i], Write, pair.target)
+			if l.isSubstitution(places[i], pair.source) {
+				l.noteSubstitution(places[i].variable, pair.target, stored)
+				change = Replacement
+			}
 		}
-		change := l.changeBy(pair)
 		if name, _ := pair.target.(*ast.Ident); l.info.Defs[name] != nil && !pair.isReused {
 			change = Declaration
 		}
-		l.noteStore(l.routeTo(pair.target), change, l.storedBy(pair, pairs))
+		l.noteStore(l.routeTo(pair.target), change, stored)
 		l.noteReference(pair, evaluated)
 	}
 }

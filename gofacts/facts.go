@@ -171,11 +171,12 @@ type Event struct {
 }
 
 type Variable struct {
-	Name      string
-	TypeName  string
-	Events    []Event
-	WholeUses []int
-	Parameter *int
+	Name          string
+	TypeName      string
+	Events        []Event
+	WholeUses     []int
+	Substitutions []int
+	Parameter     *int
 }
 
 type Function struct {

@@ -31,8 +31,9 @@ type lowering struct {
 
 type variable struct {
 	Variable
-	index int
-	owner *body // Any other body that uses the variable is a closure.
+	index  int
+	owner  *body        // Any other body that uses the variable is a closure.
+	object types.Object // nil unless it may be a copy
 
 	// A receiver, a parameter or a loop's variable stands in for one original throughout, so
 	// assigning to all of it is a write like any other.
@@ -183,7 +184,7 @@ func (l *lowering) track(object types.Object) *variable {
 		return nil
 	}
 	v := l.addVariable(Variable{Name: object.Name(), TypeName: l.typeName(object.Type(), l.file)})
-	l.tracked[object] = v
+	l.tracked[object], v.object = v, object
 	return v
 }
 

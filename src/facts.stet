@@ -132,7 +132,9 @@ pub data Variable {
   type_name: Text,
   events: List<Event>,
   whole_uses: List<Int>,  // the lines where its name stands alone, as in `print(t)` or `&t`
-  parameter: Size?,       // the number of the one that it is, or is the target of, as in Call
+  // the nodes whose write to all of it may put another truck there, as `t = repo.Get(t.ID)` does
+  substitutions: List<Size>,
+  parameter: Size?,  // the number of the one that it is, or is the target of, as in Call
 }
 
 pub fn Variable.may_be_copy(self) -> Bool { @events.any(event => event.action is :bind(some(_))) }

@@ -472,6 +472,13 @@ fn add_to_each(edit reached: Reached, copyings: [Copying], writes: [Write]) {
   for copying in copyings { reached.get_or_insert(copying.node, []).extend(writes) }
 }
 
+// This comes before the other judgments, since it decides which repair a copy gets.
+fn judge_substitutions(judge: Judge, edit report: List<Copying>, reached: Reached) {
+  for edit copying in report {
+    copying.is_substituted = judge.is_substituted(copying, reached[copying.node])
+  }
+}
+
 fn judge_repairs(judge: Judge, edit report: List<Copying>, reached: Reached, renaming: Renaming) {
   claim report.size == (old report).size
   claim every at, copying in report {
@@ -641,6 +648,7 @@ fn Search.finding_for(self, judge: Judge, number: Size) -> Finding? {
   }
 
   var report = @with_outer_copyings(losses.copyings)
+  judge_substitutions(judge, edit report, reached)
   renaming = Renaming(report)
   judge_repairs(judge, edit report, reached, renaming)
 

@@ -97,11 +97,12 @@ func convertName(name gofacts.Name) Name {
 
 func convertVariable(variable gofacts.Variable) Variable {
 	return Variable{
-		Name:      variable.Name,
-		TypeName:  variable.TypeName,
-		Events:    convertAll(variable.Events, convertEvent),
-		WholeUses: variable.WholeUses,
-		Parameter: variable.Parameter,
+		Name:          variable.Name,
+		TypeName:      variable.TypeName,
+		Events:        convertAll(variable.Events, convertEvent),
+		WholeUses:     variable.WholeUses,
+		Substitutions: variable.Substitutions,
+		Parameter:     variable.Parameter,
 	}
 }
 

@@ -6,6 +6,7 @@ pub type Repair =
   | pointer_parameter
   | take_address
   | store_back
+  | store_by_hand  // No store can be spelled, since the original is out of reach.
   | assert_pointer
   | return_pointer
   | hold_pointers
@@ -24,6 +25,7 @@ pub data Copying {
   is_of_whole_copy: Bool,  // The original is all of a variable that's a copy too, as in `t := t`.
   is_original_hidden: Bool,  // A name in the original is declared again in the variable's scope.
   whole_uses: List<Int>,  // the lines that use the variable, and not just a part of it
+  is_substituted: Bool = false,  // Assigning through a pointer may overwrite it with another truck.
   is_overwritten: Bool = false,  // The original, or for a store a part, may be assigned first.
   is_store_safe: Bool = false,  // A store may be spelled out.
   is_index_safe: Bool = false,  // A loop's collection may be spelled again in each round.
@@ -31,16 +33,22 @@ pub data Copying {
   is_displaced: Bool = false,  // An append may move it first, or its variable be replaced.
 }
 
-table choose(holder: Holder, is_only_value: Bool, can_be_dropped: Bool) -> Repair {
-  :receiver  | _     | _     => :pointer_receiver
-  :parameter | _     | _     => :pointer_parameter
-  :memory    | true  | true  => :drop_copy
-  :memory    | true  | false => :take_address
-  :memory    | false | _     => :store_back
-  :map       | _     | _     => :store_back
-  :interface | _     | _     => :assert_pointer
-  :getter    | _     | _     => :return_pointer
-  :elsewhere | _     | _     => :hold_pointers
+table choose(
+  holder: Holder,
+  is_substituted: Bool,
+  is_only_value: Bool,
+  can_be_dropped: Bool,
+) -> Repair {
+  :receiver  | _     | _    | _     => :pointer_receiver
+  :parameter | _     | _    | _     => :pointer_parameter
+  :memory    | false | true | true  => :drop_copy
+  :memory    | false | true | false => :take_address
+  :memory    | _     | _    | _     => :store_back
+  :map       | _     | _    | _     => :store_back
+  :interface | false | _    | _     => :assert_pointer
+  :getter    | false | _    | _     => :return_pointer
+  :elsewhere | false | _    | _     => :hold_pointers
+  _          | true  | _    | _     => :store_by_hand
 }
 
 pub fn Copying.repair(self) -> Repair {
@@ -49,7 +57,13 @@ pub fn Copying.repair(self) -> Repair {
   claim if result is :store_back { @origin.holder is :memory | :map }
   claim (result is :pointer_receiver) == (@origin.holder is :receiver)
 
-  choose(@origin.holder, @is_only_value, @is_of_whole_copy and not @is_original_hidden)
+  // No pointer is given another truck, unless it's one that comes with a warning.
+  claim if @is_substituted {
+    result is :store_back | :store_by_hand | :pointer_receiver | :pointer_parameter
+  }
+
+  can_be_dropped = @is_of_whole_copy and not @is_original_hidden
+  choose(@origin.holder, @is_substituted, @is_only_value, can_be_dropped)
 }
 
 // Finishes the words "t is a copy of".
@@ -83,9 +97,13 @@ fn Copying.advice_to_take_address(self) -> Text {
 
 const may_be_gone = "but the original may have been changed or removed by then"
 
+fn Copying.advice_to_store_by_hand(self) -> Text {
+  "store {@variable} back where it came from, after the change"
+}
+
 fn Copying.advice_to_store_back(self) -> Text {
   if not @is_store_safe {
-    vague = "store {@variable} back where it came from, after the change"
+    vague = @advice_to_store_by_hand()
     return if @is_overwritten { "{vague} ({may_be_gone})" } else { vague }
   }
 
@@ -161,6 +179,12 @@ fn Copying.reminder(self, added: NewUses) -> Text {
   if jobs.is_empty() { "" } else { " (then {jobs.join(", and ")})" }
 }
 
+// What may go wrong once the variable is a pointer.
+fn Copying.warning(self) -> Text {
+  if not @is_substituted { return "" }
+  " (but assigning to *{@variable} may put another value in the original's place)"
+}
+
 pub fn Copying.advice(self, added: NewUses) -> Text {
   claim if @repair() is :store_back {
     if @is_store_safe {
@@ -174,13 +198,14 @@ pub fn Copying.advice(self, added: NewUses) -> Text {
 
   original = @origin.original
   pointer = "*{@type_name}"
+  notes = "{@reminder(added)}{@warning()}"
   match @repair() {
-    :pointer_receiver =>
-      "use a pointer receiver: func ({@variable} {pointer}) {original}{@reminder(added)}"
-    :pointer_parameter => "pass a pointer to the original: {@variable} {pointer}{@reminder(added)}"
-    :take_address => "{@advice_to_take_address()}{@reminder(added)}"
+    :pointer_receiver => "use a pointer receiver: func ({@variable} {pointer}) {original}{notes}"
+    :pointer_parameter => "pass a pointer to the original: {@variable} {pointer}{notes}"
+    :take_address => "{@advice_to_take_address()}{notes}"
     :store_back => @advice_to_store_back()
-    :assert_pointer => "put a {pointer} in {original}, and assert that type{@reminder(added)}"
+    :store_by_hand => @advice_to_store_by_hand()
+    :assert_pointer => "put a {pointer} in {original}, and assert that type{notes}"
     :hold_pointers => @advice_to_hold_pointers()
     :return_pointer => "store {@variable} back after the change, or have {original} return a {pointer} to the original"
     :drop_copy => {

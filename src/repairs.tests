@@ -292,3 +292,95 @@ test original_in {
   `t := get(); t.Fuel--`               => "the Truck that get looks up"
   `func(t Truck) { t.Fuel-- }(all[0])` => "the Truck that's passed to the function literal"
 }
+
+const lookups = """
+  type Repo interface\{ Get(int) Truck; Find(Truck) (bool, Truck) }
+  type Rig Truck
+  func (t Truck) Refueled() Truck \{ t.Fuel = 100; return t }
+  func (t *Truck) Checked() Truck \{ return *t }
+  func (t Truck) Key() int \{ return t.Miles }
+  func (t Truck) Pair() [2]Truck \{ return [2]Truck\{t} }
+  func (c Cab) Owner() Truck \{ return Truck\{Cab: c} }
+  func load(t Truck, n int) (Truck, error) \{ return t, nil }
+  func first(all []Truck) Truck \{ return all[0] }
+  func must(t Truck, _ error) Truck \{ return t }
+  func f(t Truck, all []Truck, m map[int]Truck, repo Repo, x any, ch chan Truck, c bool)
+  """
+
+const by_hand = "store t back where it came from, after the change"
+
+// The last advice in the report on the last copy in a body that may look trucks up.
+fn last_advice(body: Str) -> Text {
+  findings = samples.findings_of("package fleet\n{lookups} \{ {body} }")
+  report = findings[findings.size - 1].all_copyings()
+  report[report.size - 1].advice(NewUses(report))
+}
+
+// Whether an assignment may put another truck in t. Then no kind of repair may ignore it.
+fn is_substitution(assignment: Str) -> Bool {
+  code = "{assignment}; t.Fuel--"
+  is_vague = last_advice("for _, t := range all \{ {code} }") == by_hand
+  expect last_advice("for _, t := range m \{ {code} }") == by_hand or not is_vague
+  expect (last_advice("for t := range ch \{ {code} }") == by_hand) == is_vague
+  expect last_advice(code).ends_with("may put another value in the original's place)") == is_vague
+  is_vague
+}
+
+test is_substitution {
+  `t = all[t.Miles]`               => true
+  `t, c = m[0]`                    => true
+  `(t) = repo.Get(t.Miles)`        => true
+  `t = repo.Get(t.Key())`          => true
+  `t = t.Towed.Refueled()`         => true
+  `t = t.Owner()`                  => true
+  `t = t.Pair()[1]`                => true
+  `t = repo.Get(0).Refueled()`     => true
+  `c, t = repo.Find(all[0])`       => true
+  `for _, t = range all {}`        => true
+  `select { case t = <-ch: }`      => true
+  `p := &t; *p = all[0]`           => true
+  `use(func() { t = all[0] })`     => true
+  `t = t.Refueled().Refueled()`    => false
+  `t = (t.Checked())`              => false
+  `t = Truck.Refueled(t)`          => false
+  `t = must(load(t, 1))`           => false
+  `t = Truck(Rig(t))`              => false
+  `c, t = repo.Find(t.Refueled())` => false
+  `t = Truck{Miles: t.Miles}`      => false
+  `p := &t; *p = p.Refueled()`     => false
+  `t.Spare = all[0].Spare`         => false
+}
+
+test "no kind of copy that may have become another truck gets a store, a pointer or a drop" {
+  code = each(
+    `t := all[0]; @; t.Fuel--`,
+    `t := m[0]; for c { t.Fuel--; @ }`,
+    `t := m[0]; t.Fuel, t = 0, repo.Get(t.Miles)`,
+    `t := m[0]; defer func() { t.Fuel-- }(); @; use(t.Name)`,
+    `t := x.(Truck); @; t.Fuel--`,
+    `t := first(all); @; t.Fuel--`,
+    `t := all[0]; @; w := t.Spare; w.Wear++`,
+  )
+
+  expect last_advice("\{ {code.replace("@", "t = repo.Get(t.Miles)")} }") == by_hand
+}
+
+test "nor is such a copy of a copy dropped" {
+  code = `var get func(int) Truck; u := m[0]; t := u; t = get(t.Miles); t.Fuel--`
+  expect advice_for(code) == [by_hand, "store it back after the change: m[0] = u"]
+}
+
+test last_advice {
+  // The lost assignment is the change that was meant, unless another lost write may follow it.
+  `{ t := all[0]; t = repo.Get(t.Miles) }`                      => "point at the original: t := &all[0] (then write *t on line 12)"
+  `{ t := m[0]; t = repo.Get(t.Miles) }`                        => "store it back after the change: m[0] = t"
+  `for _, t := range all { t.Fuel--; t = all[0] }`              => "loop by index, and point at each element: for i := range all \{ t := &all[i] (then write *t on line 12)"
+  `for _, t := range all { t = all[0]; t = all[1] }`            => by_hand
+
+  // One that's read was meant for the variable. A store can still come before it.
+  `{ t := m[0]; t.Fuel--; t = repo.Get(t.Miles); use(t.Name) }` => "store it back after the change: m[0] = t"
+  `for _, t := range all { t.Fuel--; t = all[0]; use(t.Name) }` => "loop with i, t, and store it back after the change: all[i] = t"
+  `t.Fuel--; t = all[0]; use(t.Name)`                           => "pass a pointer to the original: t *Truck (then write *t on line 12) (but assigning to *t may put another value in the original's place)"
+
+  `{ t := m[0]; t = repo.Get(t.Miles); m[0] = t; t.Fuel-- }`    => "{by_hand} ({may_be_gone})"
+}

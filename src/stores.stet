@@ -389,6 +389,16 @@ pub fn Judge.is_overwritten(self, copying: Copying, writes: [Write]) -> Bool {
     or @may_hold_another(destination.variable, copying.node, met.map(store => store.node))
 }
 
+// Whether a pointer in the copy's place may have another truck assigned through it. That's only
+// meant if the assignment is one of the lost writes, and no other may follow it.
+pub fn Judge.is_substituted(self, copying: Copying, writes: [Write]) -> Bool {
+  @function.variables[copying.number].substitutions.any(node => {
+    others = writes.filter(write => write.node != node).map(write => write.statement.last_node)
+    others.size == writes.size
+      or closures.between(@function.closures, @flow, copying.node, others, [copying.node])[node]
+  })
+}
+
 // Whether each round of a loop would find the element that it copies by spelling its collection
 // again, at the top of its body.
 pub fn Judge.can_index(self, copying: Copying) -> Bool {

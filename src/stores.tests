@@ -7,6 +7,7 @@ const declarations = """
   type Yard struct \{ byID map[int]Truck; first Truck; current, calls int }
   func (t *Truck) Drain() error \{ t.Fuel = 0; return nil }
   func (t Truck) Refueled() Truck \{ t.Fuel = 100; return t }
+  func find(miles int) Truck
   const zero = 0
   var home int
   func f(m map[int]Truck, all []Truck, p *Truck, y *Yard, k, n int, c bool, x any) (result int)
@@ -352,6 +353,7 @@ type Deed =
   | copy_by(Key)
   | copy_by_inner_key
   | start_afresh
+  | look_up_another
   | assign(Key)
   | assign_inner_key
   | replace_map
@@ -367,6 +369,7 @@ fn code_of(deed: Deed) -> Text {
     :copy_by(key) => "t = m[{key.name}]"
     :copy_by_inner_key => `{ k := 0; t = m[k] }`
     :start_afresh => `t = Truck{}`
+    :look_up_another => "t = find(t.Miles); use(t.Miles)"
     :assign(key) => "{key.name}++"
     :assign_inner_key => `{ k := 0; k++ }`
     :replace_map => "m = nil"
@@ -408,7 +411,7 @@ fn steps_from(run: Run, deeds: [Deed]) -> List<Run> {
     :assign(key) if run.copied_on is some(line) and deeds[line] == :copy_by(key) => [
       Run { ..next, has_moved: true },
     ]
-    :replace_map => [Run { ..next, has_moved: true }]
+    :replace_map | :look_up_another => [Run { ..next, has_moved: true }]
     :may_jump(line) => [next, Run { ..run, line }]
     else => [next]
   }
