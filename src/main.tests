@@ -404,3 +404,18 @@ test "before Go 1.22, a closure shares a loop's variables with the next round" w
     expect report.count("m[id] = t") == 1
   })
 }
+
+// Each of these has some modules, and the report on them.
+const rounds = embed "../testdata/rounds/"
+
+fn check_report(files: [(Str, [u8])], operands: Str) {
+  (_, report) = files.first_where(file => file.0 == "report.txt") else panic("there's no report")
+  with_files([], () => {
+    for (path, contents) in files { write_file(path, contents) }
+    expect run_command(operands) == CommandResult { exit_code: 1, stdout: report.utf8_lossy() }
+  })
+}
+
+test "a copy that keeps the rounds of a loop apart is only dropped with a warning" with scenarios {
+  check_report(rounds, "new old")
+}

@@ -1,0 +1,12 @@
+package fleet
+
+type Truck struct{ ID, Fuel, Miles, TowedBy int }
+
+func Queue(byID map[int]Truck) (jobs []func()) {
+	for _, t := range byID {
+		t := t
+		t.Fuel--
+		jobs = append(jobs, func() { println(t.ID) })
+	}
+	return jobs
+}

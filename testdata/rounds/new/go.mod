@@ -1,0 +1,3 @@
+module ex.test/new
+
+go 1.22

@@ -1,0 +1,3 @@
+module ex.test/old
+
+go 1.21
