@@ -7,7 +7,7 @@ import (
 	"strings"
 )
 
-const functionCount = 1500
+const functionCount = 2400
 
 var typeNames = []string{"Depot", "Truck", "Tire"}
 
@@ -15,6 +15,7 @@ var typeNames = []string{"Depot", "Truck", "Tire"}
 // one before, and loses a write to the last.
 type generator struct {
 	*rand.Rand
+	isOld   bool   // The rounds of a loop share its variables.
 	name    string // of the latest copy, if there's one yet
 	level   int    // the index of its type's name
 	isLoops bool   // It's a loop's variable, which the body may declare again.
@@ -23,6 +24,7 @@ type generator struct {
 
 	isElement      bool // The latest copy is of one.
 	isFirstCopyOwn bool // It isn't a receiver or a parameter.
+	isUnordered    bool // The first copy's loop has no set order, so no round may affect another.
 }
 
 func (g *generator) pick(choices ...string) string { return choices[g.IntN(len(choices))] }
@@ -76,9 +78,18 @@ func (g *generator) loop(collection string) {
 func (g *generator) firstCopy() {
 	g.isFirstCopyOwn = true
 	spell := strings.NewReplacer("[k", "["+g.index()).Replace
-	if g.IntN(2) == 0 {
+	switch kind := g.IntN(10); {
+	case kind < 4:
 		g.assign(spell(g.pick("all[k]", "pair[k]", "byID[k]", "grid[k][1]", "*p", "yard.One", "(*yard).Arr[k]", "nextYard().One")))
-	} else {
+	case kind < 5:
+		g.isUnordered = true
+		g.say("isUnordered = true")
+		g.loop("byID")
+	case kind < 6: // All rounds share this variable, in any version of Go.
+		g.name, g.isElement = g.newName(), true
+		g.say("var $ Depot")
+		g.say("for n, $ = range all {")
+	default:
 		g.loop(spell(g.pick("all", "all[k:]", "pair", "&pair", "grid[k]", "yard.Arr", "yard.Map", "nextYard().Slice", "nextYard().Arr")))
 	}
 }
@@ -143,7 +154,7 @@ func (g *generator) use() {
 
 // reassign may give all of the latest copy a new value, which is then read. Most are something else.
 func (g *generator) reassign() {
-	if g.IntN(10) == 0 {
+	if !g.isUnordered && g.IntN(10) == 0 {
 		assignment := g.pick("$ = find#($.ID)", "$ = find#($.Name())", "$ = find#(k)", "$, _ = find#($.ID), 0",
 			"q := &$; *q = find#(k)", "$ = $.Checked()", "$ = $.Checked().Checked()")
 		g.say("if k >= 0 { %s }; see($.ID)", strings.ReplaceAll(assignment, "#", typeNames[g.level]))
@@ -152,7 +163,7 @@ func (g *generator) reassign() {
 
 // clutter may make the code that was copied from mean something else.
 func (g *generator) clutter() {
-	if g.IntN(4) == 0 {
+	if !g.isUnordered && g.IntN(4) == 0 {
 		g.say(g.pick("k = 1 - k", "all, others = others, all", "yard, annex = annex, yard", "grid[0], grid[1] = grid[1], grid[0]"))
 	}
 }
@@ -188,8 +199,12 @@ func (g *generator) write() {
 
 // afterWrite goes on using the copies, but reads nothing that was written.
 func (g *generator) afterWrite() {
-	if g.IntN(8) == 0 {
+	if !g.isUnordered && g.IntN(8) == 0 {
 		g.say("$ = find%s($.ID); see($.ID)", typeNames[g.level])
+	}
+	// Code that keeps an old loop's own variable already sees the wrong truck, which a pointer mends.
+	if !(g.isOld && g.isLoops) && g.IntN(2) == 0 {
+		g.say(g.pick("later = append(later, func() { see($.ID) })", "seeLater(&$.ID)", "$.SeeLater()"))
 	}
 }
 
@@ -227,6 +242,6 @@ func generate(seed uint64) {
 	}
 	fmt.Println("}")
 	for number := range functionCount {
-		(&generator{Rand: random}).function(number)
+		(&generator{Rand: random, isOld: seed%2 == 0}).function(number)
 	}
 }

@@ -6,6 +6,7 @@ import (
 	"fmt"
 	"os"
 	"reflect"
+	"slices"
 )
 
 type Tire struct{ ID, N int }
@@ -55,6 +56,10 @@ func find[T any](fresh func() T) T {
 	return value
 }
 
+func (t *Tire) SeeLater()  { seeLater(&t.ID) }
+func (t *Truck) SeeLater() { seeLater(&t.ID) }
+func (d *Depot) SeeLater() { seeLater(&d.ID) }
+
 func logTire(t Tire)   { see(t.Name()) }
 func logTruck(t Truck) { see(t.Name()) }
 func logDepot(d Depot) { see(d.Name()) }
@@ -73,8 +78,11 @@ var (
 	found       []any
 	k           int
 
+	isUnordered bool // The function loops over a map that has several keys.
+
 	made      int
-	seen      []any
+	seen      []string
+	later     []func() // They run after the function.
 	written   map[int]int // by ID
 	isSkipped bool        // The report left some repair to the reader.
 )
@@ -95,6 +103,7 @@ func newSlice() []Depot { return []Depot{newDepot(), newDepot()} }
 
 func reset() {
 	made, seen, found, written, isSkipped, k = 0, nil, nil, map[int]int{}, false, 0
+	later, isUnordered = nil, false
 	all, others, pair, p = newSlice(), newSlice(), [2]Depot(newSlice()), &newSlice()[0]
 	byID, grid = map[int]Depot{0: newDepot(), 1: newDepot()}, [][]Depot{newSlice(), newSlice()}
 	first, second := newParts(newDepot), newParts(newDepot)
@@ -107,8 +116,9 @@ func nextYard() *Parts[Depot] {
 	return yard
 }
 
-func see(id int)        { seen = append(seen, id) }
-func seeType(value any) { seen = append(seen, reflect.TypeOf(value)) }
+func see(id int)        { seen = append(seen, fmt.Sprint(id)) }
+func seeLater(id *int)  { later = append(later, func() { see(*id) }) }
+func seeType(value any) { seen = append(seen, reflect.TypeOf(value).String()) }
 func willWrite(id int)  { written[id]++ }
 
 // survey counts the things that don't have as many writes as are expected, and adds up their IDs.
@@ -150,6 +160,12 @@ func main() {
 	for number, f := range functions {
 		reset()
 		f()
+		for _, job := range later {
+			job()
+		}
+		if isUnordered {
+			slices.Sort(seen)
+		}
 		fmt.Printf("f%d saw %v, wrote to %v", number, seen, written)
 		if os.Args[1] == "lost" {
 			clear(written)
