@@ -75,6 +75,7 @@
 - A copy whose variable has a substitution isn't made a pointer or dropped, unless that's itself one of the report's writes, and no other may follow it. It's stored back instead, or "back where it came from" if its original is out of reach. A receiver or a parameter keeps its pointer, and the advice ends with `(but assigning to *t may put another value in the original's place)`.
 - The advice lists the lines that need a star: those with the name alone, as in `use(t)` or `&t`, and those of a copy of it that's dropped. It also says if a store needs one, and if a loop's body declares the same name.
 - The advice says to make the change first if an append may move the original before the write, or if the whole original, or a struct or an array around it, may be overwritten. Assigning only a part of it doesn't count, and nor does reslicing. The same goes for a copy that's dropped.
+- All rounds share a variable that a loop's head assigns with `=`, or before Go 1.22 declares. Say that a copy is taken from one inside that loop, and that the report doesn't point the variable at each element. If a closure, a call made by `go` or `defer`, or an address that isn't followed may keep that copy, the advice to drop it or make it a pointer ends with `(but all rounds share t, so whatever outlives its round needs its own copy)`. A copy is also kept if one that's taken from it is kept, and is dropped or becomes a pointer too.
 - A copy of all of another copy is dropped. But if the other's name is declared again within its scope, it becomes a pointer instead.
 - A loop's collection is only spelled again if that repeats no call or such literal, the loop's variables don't hide it, and nothing that picks it may be assigned before a later round, other than by appending to it. Otherwise the advice is to keep it in a variable, or its address if it's an array.
 

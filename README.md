@@ -48,6 +48,8 @@ A store such as `byID[id] = t` is only spelled out if, put straight after each w
 
 Assigning all of a copy, as in `t = trucks[t.TowedBy]`, may put another truck there. Then no pointer is advised, and no store is spelled out for a later write. A receiver or a parameter keeps its pointer, with a warning. A literal passes for the same truck, and so does the result of a call that's handed all of the old value, as in `t = t.Refueled()`. **But a call that's handed everything may still return another truck,** so check that before you make the repair. If the lost write is itself `t = spare`, the repair puts the spare in the original's place, since that's taken to be what you meant.
 
+Before Go 1.22, or with `for _, t = range`, all rounds of a loop share its variable. If a closure or a pointer may keep a copy of that, the advice to drop the copy or make it a pointer has a warning. There's none if the loop's own variable becomes a pointer, since each round then has its own, even for a closure that used to see the last truck.
+
 **Only the function's own assignments, and its closures', are looked at,** along with their calls of `delete`, `clear`, `copy` and `append`. Changes made by other calls aren't followed. Nor are those made through another pointer or name for the same storage, which includes an element's new index once its slice is cut. So check that none of those changes the copy, the original, or the key or collection, before you use a store or a pointer. The same limit applies to a loop by index, which spells its collection again in each round.
 
 Each report's repair is judged alone. So where two share an original, make one and run the tool again.

@@ -30,6 +30,7 @@ type source struct {
 	code      ast.Expr
 	isRanged  bool // The code is a collection, and the original is one of its elements.
 	evaluated moment
+	shared    []sharedVariable
 }
 
 func (l *lowering) noteReference(pair assigned, evaluated moment) {
@@ -72,11 +73,12 @@ type containerSearch struct {
 	assigned []*reference // by node
 
 	// These are for the latest original.
-	origin   *Origin
-	copiedAt int
-	position token.Pos
-	reached  map[*types.Var][]bool // by node
-	uses     map[referenceUse]bool
+	origin     *Origin
+	copiedAt   int
+	position   token.Pos
+	sharedThen []sharedVariable
+	reached    map[*types.Var][]bool // by node
+	uses       map[referenceUse]bool
 }
 
 type referenceUse struct {
@@ -85,7 +87,7 @@ type referenceUse struct {
 }
 
 func (s *containerSearch) run(origin *Origin, from source, copiedAt int) {
-	s.origin, s.copiedAt, s.position = origin, copiedAt, from.code.Pos()
+	s.origin, s.copiedAt, s.position, s.sharedThen = origin, copiedAt, from.code.Pos(), from.shared
 	s.reached, s.uses = map[*types.Var][]bool{}, map[referenceUse]bool{}
 	if from.isRanged {
 		s.parts(from.code, from.evaluated)
@@ -102,6 +104,7 @@ func (s *containerSearch) run(origin *Origin, from source, copiedAt int) {
 func (s *containerSearch) storage(e ast.Expr, at moment) {
 	switch e := ast.Unparen(e).(type) {
 	case *ast.Ident:
+		s.addIfShared(s.info.Uses[e])
 		if v := s.tracked[s.info.Uses[e]]; v != nil {
 			s.add(v, at)
 		}

@@ -64,6 +64,11 @@ type Link struct {
 
 type Container struct{ Variable, Node int }
 
+type SharedVariable struct {
+	Name string
+	Node int
+}
+
 type Span struct{ From, To int }
 
 type Name struct {
@@ -121,14 +126,15 @@ type Statement struct {
 }
 
 type Origin struct {
-	Holder       Holder
-	Original     string
-	IsRepeatable bool
-	IsElement    bool
-	Loop         *Loop
-	TakenFrom    *Link
-	Containers   []Container
-	Destination  *Destination
+	Holder          Holder
+	Original        string
+	IsRepeatable    bool
+	IsElement       bool
+	Loop            *Loop
+	TakenFrom       *Link
+	Containers      []Container
+	SharedVariables []SharedVariable
+	Destination     *Destination
 }
 
 // An Action is a Bind, an Access, a Call or a Handover.

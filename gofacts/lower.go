@@ -25,8 +25,9 @@ type lowering struct {
 	closures   []Closure
 	references map[*types.Var][]*reference
 	sources    map[*Origin]source
-	started    ast.Expr // the function that the latest go statement calls
-	isOld      bool     // The rounds of a loop share its variables.
+	shared     []sharedVariable // of the loops around the code that's being lowered
+	started    ast.Expr         // the function that the latest go statement calls
+	isOld      bool             // The rounds of a loop share its variables.
 }
 
 type variable struct {

@@ -61,7 +61,7 @@ func (l *lowering) originOf(e ast.Expr, number int, target ast.Expr, link *Link)
 	switch known := l.info.Types[e]; {
 	case known.Addressable():
 		origin.Holder, origin.Original = Memory, codeOf(e)
-		l.sources[origin] = source{code: e, evaluated: l.now()}
+		l.sources[origin] = source{code: e, evaluated: l.now(), shared: l.shared}
 	case known.Assignable():
 		origin.Holder, origin.Original = Map, codeOf(e)
 	case isAssertion:
@@ -155,7 +155,7 @@ func (l *lowering) loopOrigins(s *ast.RangeStmt, link *Link) (first, second *Ori
 		path := append(slices.Clip(link.Path), Step{Kind: ArrayElement})
 		element.TakenFrom = &Link{link.Variable, path, link.Node}
 	}
-	l.sources[element] = source{code: collection, isRanged: true, evaluated: l.now()}
+	l.sources[element] = source{code: collection, isRanged: true, evaluated: l.now(), shared: l.shared}
 	key := l.keyName(s, keyNames)
 	element.Loop = &Loop{Collection: codeOf(collection), Key: key, IsArray: is[*types.Array](coreType(l.typeOf(collection)))}
 	element.Destination = l.elementDestination(s, key)

@@ -191,6 +191,10 @@ func (l *lowering) ifStatement(s *ast.IfStmt) {
 
 func (l *lowering) forStatement(s *ast.ForStmt, label string) {
 	l.headStatement(s.Init)
+	outer := l.shared
+	if init, ok := s.Init.(*ast.AssignStmt); ok {
+		l.shareVariables(init.Tok, init.Lhs...)
+	}
 	head := l.newNode()
 	loop := target{label: label, done: l.newNode(), next: l.newNode(), isLoop: true}
 	l.flowTo(head)
@@ -207,7 +211,7 @@ func (l *lowering) forStatement(s *ast.ForStmt, label string) {
 	}
 	l.headStatement(s.Post)
 	l.flowTo(head)
-	l.current = loop.done
+	l.current, l.shared = loop.done, outer
 }
 
 func (l *lowering) rangeStatement(s *ast.RangeStmt, label string) {
@@ -236,9 +240,11 @@ func (l *lowering) rangeStatement(s *ast.RangeStmt, label string) {
 			v.standsIn = true
 		}
 	}
+	outer := l.shared
+	l.shareVariables(s.Tok, s.Key, s.Value)
 	l.inside(loop, s.Body)
 	l.flowTo(loop.next)
-	l.current = loop.done
+	l.current, l.shared = loop.done, outer
 }
 
 // cases evaluates every case before any is chosen. That may add reads, and never hides one.

@@ -48,6 +48,17 @@ pub spec fn Effects.has_reads_of(
     and rules.are_reads_of(accesses, functions, handover)
 }
 
+// Whether the event lets code that isn't followed have the address of a part of its variable.
+pub fn Effects.exposes(self, event: Event) -> Bool {
+  match event.action {
+    :bind(_) | :hand_over(_) => false
+    :access(access, _) => is_exposure(access)
+    :call(call) => @of_calls[call].any(access => is_exposure(access))
+  }
+}
+
+fn is_exposure(access: Access) -> Bool { access.use is :address and not is_shared(access.path) }
+
 // What each of a function's nodes does to one of its variables.
 pub fn Effects.nodes_of(self, function: Function, variable: Variable) -> List<Node> {
   require every at in 1..variable.events.size {

@@ -30,6 +30,9 @@ pub data Link { variable: Size, path: List<Step>, node: Size }
 // Another of the function's variables, as it is at a node.
 pub data Container { variable: Size, node: Size }
 
+// A loop's variable that all of its rounds use, and the node at which the loop assigns it.
+pub data SharedVariable { name: Text, node: Size }
+
 // A stretch of source, as offsets in bytes.
 pub data Span { from: Int, to: Int }
 
@@ -87,6 +90,8 @@ pub data Origin {
   taken_from: Link?,
   // what else the original may be inside, by way of a slice or a pointer in a local variable
   containers: List<Container>,
+  // those that the original may be inside, of the loops that the copy is made in
+  shared_variables: List<SharedVariable>,
   destination: Destination?,  // There's one if the holder is memory or a map.
 }
 

@@ -1,5 +1,6 @@
 // Finds the lost writes in a function, and the copies that they landed on. The claims of
 // `findings_in`, at the end, say what it has to find, and the others here lead up to those.
+import ./aliases { Aliases }
 import ./callees { Effects }
 import ./closures
 import ./facts { Event, Function, Position, Variable }
@@ -544,6 +545,15 @@ fn judge_repairs(judge: Judge, edit report: List<Copying>, reached: Reached, ren
   }
 }
 
+fn Search.judge_aliases(self, report: [Copying]) -> List<Copying> {
+  aliases = Aliases { function: @function, effects: @effects, report }
+  report.map(copying => if copying.becomes_original() {
+    Copying { ..copying, shared_variable: aliases.shared_variable(copying) }
+  } else {
+    copying
+  })
+}
+
 // Says for each event whether it may hand a call something that's lost by the write at node `at`.
 fn Search.handovers_after(self, variable: Variable, history: History, at: Size) -> List<Bool> {
   proved require @is_history_of(history, variable)
@@ -651,6 +661,7 @@ fn Search.finding_for(self, judge: Judge, number: Size) -> Finding? {
   judge_substitutions(judge, edit report, reached)
   renaming = Renaming(report)
   judge_repairs(judge, edit report, reached, renaming)
+  report = @judge_aliases(report)
 
   // Judging the copies and splitting their list changes nothing that the rules look at.
   prove store_rules.is_renaming_of(renaming, report)

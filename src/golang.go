@@ -151,14 +151,15 @@ func convertAction(action gofacts.Action) Action {
 
 func convertOrigin(origin gofacts.Origin) Origin {
 	return Origin{
-		Holder:       Holder(origin.Holder),
-		Original:     origin.Original,
-		IsRepeatable: origin.IsRepeatable,
-		IsElement:    origin.IsElement,
-		Range:        (*Loop)(origin.Loop),
-		TakenFrom:    convertOptional(origin.TakenFrom, convertLink),
-		Containers:   convertAll(origin.Containers, func(container gofacts.Container) Container { return Container(container) }),
-		Destination:  convertOptional(origin.Destination, convertDestination),
+		Holder:          Holder(origin.Holder),
+		Original:        origin.Original,
+		IsRepeatable:    origin.IsRepeatable,
+		IsElement:       origin.IsElement,
+		Range:           (*Loop)(origin.Loop),
+		TakenFrom:       convertOptional(origin.TakenFrom, convertLink),
+		Containers:      convertAll(origin.Containers, func(container gofacts.Container) Container { return Container(container) }),
+		SharedVariables: convertAll(origin.SharedVariables, func(shared gofacts.SharedVariable) SharedVariable { return SharedVariable(shared) }),
+		Destination:     convertOptional(origin.Destination, convertDestination),
 	}
 }
 

@@ -31,6 +31,7 @@ pub data Copying {
   is_index_safe: Bool = false,  // A loop's collection may be spelled again in each round.
   is_redeclared: Bool = false,  // A loop's body declares the same name, outside any inner block.
   is_displaced: Bool = false,  // An append may move it first, or its variable be replaced.
+  shared_variable: Text? = none,  // a loop's, which has the original, if the copy may be kept
 }
 
 table choose(
@@ -65,6 +66,9 @@ pub fn Copying.repair(self) -> Repair {
   can_be_dropped = @is_of_whole_copy and not @is_original_hidden
   choose(@origin.holder, @is_substituted, @is_only_value, can_be_dropped)
 }
+
+// Whether the repair has the copy's uses go straight to an original in the same function.
+pub fn Copying.becomes_original(self) -> Bool { @repair() is :take_address | :drop_copy }
 
 // Finishes the words "t is a copy of".
 pub fn Copying.original(self) -> Text {
@@ -179,10 +183,15 @@ fn Copying.reminder(self, added: NewUses) -> Text {
   if jobs.is_empty() { "" } else { " (then {jobs.join(", and ")})" }
 }
 
-// What may go wrong once the variable is a pointer.
+// What may go wrong once the copy is a pointer, or is dropped.
 fn Copying.warning(self) -> Text {
-  if not @is_substituted { return "" }
-  " (but assigning to *{@variable} may put another value in the original's place)"
+  if @is_substituted {
+    " (but assigning to *{@variable} may put another value in the original's place)"
+  } else if @shared_variable is some(name) {
+    " (but all rounds share {name}, so whatever outlives its round needs its own copy)"
+  } else {
+    ""
+  }
 }
 
 pub fn Copying.advice(self, added: NewUses) -> Text {
@@ -210,7 +219,7 @@ pub fn Copying.advice(self, added: NewUses) -> Text {
     :return_pointer => "store {@variable} back after the change, or have {original} return a {pointer} to the original"
     :drop_copy => {
       reminder = if @is_displaced or @is_overwritten { " (then {before_it_goes})" } else { "" }
-      "drop this copy, and write to {original} itself{reminder}"
+      "drop this copy, and write to {original} itself{reminder}{@warning()}"
     }
   }
 }

@@ -384,3 +384,70 @@ test last_advice {
 
   `{ t := m[0]; t = repo.Get(t.Miles); m[0] = t; t.Fuel-- }`    => "{by_hand} ({may_be_gone})"
 }
+
+// The variables that a report says all rounds share, each after the name of the copy that it warns
+// about. The body is in a file for some version of Go.
+fn shared_in(version: Str, body: Str) -> Text {
+  [finding] = samples.findings_of("""
+    //go:build go{version}
+
+    package fleet
+    var lead Truck
+    var kept *int
+    func (t *Truck) Show() \{ use(t.Name) }
+    func (t *Truck) Keep() \{ kept = &t.Miles }
+    func f(all []Truck, m map[int]Truck, ps []*Truck, ch chan Truck, c bool) \{ {body} }
+    """)
+    else panic("expected one finding")
+
+  report = finding.all_copyings()
+  report
+    .filter_map(copying => {
+      rest = try copying.advice(NewUses(report)).cut_text("(but all rounds share ").1
+      "{copying.variable}: {rest.cut(',').0}"
+    })
+    .join("; ")
+}
+
+// Whether some code may keep u, a copy of an old loop's variable, beyond its round.
+fn may_keep(code: Str) -> Bool {
+  shared_in("1.21", "for _, t := range m \{ u := t; u.Fuel--; {code} }") == "u: t"
+}
+
+test may_keep {
+  `use(func() { use(u.Name) })` => true
+  `defer u.Show()`              => true
+  `kept = &u.Miles`             => true
+  `u.Keep()`                    => true
+  `use(u.Tires[:])`             => true
+  `u.Show()`                    => false
+  `defer use(u.Name)`           => false
+  `p := &u; p.Show()`           => false
+  `kept = &u.Towed.Miles`       => false
+  `use(func() { use(t.Name) })` => false
+}
+
+// The same for a loop that begins so, and keeps w.
+fn shared_by(version: Str, start: Str) -> Text {
+  closings = "}".repeat(start.count("\{") - start.count("}"))
+  shared_in(version, "{start}; w.Wear++; use(func() \{ use(w.Size) }) {closings}")
+}
+
+test shared_by {
+  "1.21", `for _, t := range m { w := t.Spare`                       => "w: t"
+  "1.22", `for _, t := range m { w := t.Spare`                       => ""
+  "1.21", `for _, t := range all { w := t.Spare`                     => ""
+  "1.21", `for _, t := range all { t = m[0]; w := t.Spare`           => "w: t"
+  "1.21", `for t := range ch { w := t.Spare`                         => "w: t"
+  "1.21", `for _, t := range m { w := t.Trailers[0]`                 => ""
+  "1.21", `for _, t := range ps { w := t.Spare`                      => ""
+  "1.21", `for _, t := range m { s := t.Tires[:]; w := s[0]`         => "w: t"
+  "1.21", `for _, t := range m { u := t; w := u.Spare`               => "u: t"
+  "1.21", `for _, t := range m { for _, v := range t.Tires { w := v` => "v: t"
+  "1.21", `for k := range m { t := m[k]; w := t.Spare`               => ""
+  "1.21", `for t := (Truck{}); c; t = m[0] { w := t.Spare`           => "w: t"
+  "1.22", `for t := (Truck{}); c; t = m[0] { w := t.Spare`           => ""
+  "1.22", `var t Truck; for _, t = range all { w := t.Spare`         => "w: t"
+  "1.22", `for _, lead = range all { w := lead.Spare`                => "w: lead"
+  "1.22", `var t Truck; for _, t = range all {}; w := t.Spare`       => ""
+}

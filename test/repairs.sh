@@ -23,7 +23,7 @@ for seed in ${SEEDS:-1 2}; do
   for words in 'repair: point at' 'also point at' 'repair: loop by index' 'also loop by index' \
     'keep .* in a variable' 'drop this copy' 'also store it back' 'also use a pointer receiver' \
     'also pass a pointer' 'is handed the change' 'in the call to .*Tried' \
-    'but assigning to'; do
+    'but assigning to' 'but all rounds share'; do
     test "$(grep -c "$words" report)" -ge 20 || { echo "seed $seed: too few say '$words'"; exit 1; }
   done
 
