@@ -9,6 +9,10 @@ import (
 
 const functionCount = 2400
 
+// This puts something else in the place of most originals.
+const swaps = "all[0], all[1] = all[1], all[0]; grid[k][0], grid[k][1] = grid[k][1], grid[k][0]; " +
+	"pair[0], pair[1], *p = pair[1], *p, pair[0]"
+
 var typeNames = []string{"Depot", "Truck", "Tire"}
 
 // A generator prints one statement on each line. Each function takes a chain of copies, each from the
@@ -199,6 +203,11 @@ func (g *generator) write() {
 
 // afterWrite goes on using the copies, but reads nothing that was written.
 func (g *generator) afterWrite() {
+	// As with an append, only the function that made the first copy can tell what this overwrites.
+	if g.isFirstCopyOwn && !g.isUnordered && g.IntN(4) == 0 {
+		g.say(swaps)
+		g.say(g.pick("", "", "see($.ID)", "see($.Name())", fmt.Sprintf("see(v%d.ID)", 1+g.IntN(g.copies))))
+	}
 	if !g.isUnordered && g.IntN(8) == 0 {
 		g.say("$ = find%s($.ID); see($.ID)", typeNames[g.level])
 	}

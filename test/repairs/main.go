@@ -4,6 +4,7 @@ import (
 	"fmt"
 	"os"
 	"regexp"
+	"slices"
 	"strconv"
 	"strings"
 )
@@ -25,6 +26,8 @@ var (
 	loopsKey  = regexp.MustCompile(`^for (\w+),`)
 	parameter = regexp.MustCompile(`\(\w+ Depot\)`)
 )
+
+const beforeItGoes = "before the original is replaced"
 
 // The repairs, by their words. `said` has the parts that are in parentheses here.
 var repairs = map[string]func(e *editor, said []string){
@@ -96,7 +99,7 @@ func (e *editor) remind(words string) {
 		e.wrapBody()
 	}
 	// No program looks at what it appends, so to leave that out is as good as to put it off.
-	if strings.Contains(words, "make the change before") && strings.Contains(e.lines[e.write-2], "append(") {
+	if strings.Contains(words, beforeItGoes) && strings.Contains(e.lines[e.write-2], "append(") {
 		e.lines[e.write-2] = ""
 	}
 	for _, said := range reminder.FindAllStringSubmatch(words, -1) {
@@ -114,10 +117,11 @@ func (e *editor) remind(words string) {
 	}
 }
 
-// follow makes no repair if one has a warning, since that leaves the code to the reader.
+// follow makes no repair if one has a warning, or a reminder that it would take more than leaving out an
+// append to heed, since those leave the code to the reader.
 func (e *editor) follow(finding string) {
 	e.write = must(strconv.Atoi(position.FindStringSubmatch(finding)[1])) - 1
-	if strings.Contains(finding, "(but ") {
+	if strings.Contains(finding, "(but ") || strings.Contains(finding, beforeItGoes) && slices.Contains(e.lines[e.write:e.end()], swaps) {
 		e.lines[e.write] += "; isSkipped = true"
 		return
 	}
