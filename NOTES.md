@@ -14,7 +14,7 @@
 8. A store that's spelled out compiles and overwrites only the copy's own original, within the limit in README.md. It never overwrites another truck, undoes a change to the original or brings back a deleted one.
 9. A store that's safe by the rules below is spelled out.
 10. Once a report's repairs are made as printed, the write arrives in the original, within the same limit.
-11. A pointer that's suggested with no reminder reaches the truck that was copied, within the same limit.
+11. A pointer that's suggested with no reminder or warning reaches the truck that was copied at each use, within the same limit.
 12. A write that a called function may read, at any depth, is never called lost.
 13. Within the rules below, a call that can't read a change never hides it, and the report names that call if it's handed the change by value.
 14. A marked copy alone never fails my build.
@@ -56,7 +56,7 @@
 - The left side of `&&` or `||` is read before the right side runs, so it excuses no call on that right side, for any kind of copy. What the expression has read outside that left side still does, as in `return t, t.Fuel > 0 && t.Burn(5)`.
 
 **When an original is overwritten**
-- An assignment counts if some run makes it after the copy, and by the end of the statement of a reported write that the copy can reach. That run needn't keep the copy in its variable. The same goes for a loop's copy and an outer copy.
+- An assignment counts if some run makes it after the copy, and by the end of the statement of a reported write that the copy can reach, or for a pointer, by any use of the copy. That run needn't keep the copy in its variable. The same goes for a loop's copy and an outer copy.
 - Two indexes or keys may be the same, unless they're different constants.
 - `delete(m, k)` assigns `m[k]`. `clear`, `copy` and an `append` to a slice expression assign every element of their first argument, which for an array are parts of it. All of these also count where they change what picks an original.
 - Storing the copy itself, at any index, doesn't count. It does if the variable may hold something else by then, as in a swap.
@@ -74,7 +74,7 @@
 **When a copy becomes a pointer**
 - A copy whose variable has a substitution isn't made a pointer or dropped, unless that's itself one of the report's writes, and no other may follow it. It's stored back instead, or "back where it came from" if its original is out of reach. A receiver or a parameter keeps its pointer, and the advice ends with `(but assigning to *t may put another value in the original's place)`.
 - The advice lists the lines that need a star: those with the name alone, as in `use(t)` or `&t`, and those of a copy of it that's dropped. It also says if a store needs one, and if a loop's body declares the same name.
-- The advice says to make the change first if an append may move the original before the write, or if the whole original, or a struct or an array around it, may be overwritten. Assigning only a part of it doesn't count, and nor does reslicing. The same goes for a copy that's dropped.
+- The advice says to finish with the copy first if an append may move the original before the write, or if the whole original, or a struct or an array around it, may be overwritten before any use of the copy. The uses of the report's later copies count too, if those become pointers or are dropped. An address that isn't followed may be used at any later time. Assigning only a part of it doesn't count, and nor does reslicing. The same goes for a copy that's dropped. If the original is in the variable of a loop around the copy, that loop's next round only counts before a reported write.
 - All rounds share a variable that a loop's head assigns with `=`, or before Go 1.22 declares. Say that a copy is taken from one inside that loop, and that the report doesn't point the variable at each element. If a closure, a call made by `go` or `defer`, or an address that isn't followed may keep that copy, the advice to drop it or make it a pointer ends with `(but all rounds share t, so whatever outlives its round needs its own copy)`. A copy is also kept if one that's taken from it is kept, and is dropped or becomes a pointer too.
 - A copy of all of another copy is dropped. But if the other's name is declared again within its scope, it becomes a pointer instead.
 - A loop's collection is only spelled again if that repeats no call or such literal, the loop's variables don't hide it, and nothing that picks it may be assigned before a later round, other than by appending to it. Otherwise the advice is to keep it in a variable, or its address if it's an array.

@@ -545,10 +545,14 @@ fn judge_repairs(judge: Judge, edit report: List<Copying>, reached: Reached, ren
   }
 }
 
-fn Search.judge_aliases(self, report: [Copying]) -> List<Copying> {
+fn Search.judge_aliases(self, judge: Judge, report: [Copying]) -> List<Copying> {
   aliases = Aliases { function: @function, effects: @effects, report }
   report.map(copying => if copying.becomes_original() {
-    Copying { ..copying, shared_variable: aliases.shared_variable(copying) }
+    Copying {
+      ..copying,
+      is_used_late: judge.is_used_late(copying, aliases.uses_of(copying)),
+      shared_variable: aliases.shared_variable(copying),
+    }
   } else {
     copying
   })
@@ -661,7 +665,7 @@ fn Search.finding_for(self, judge: Judge, number: Size) -> Finding? {
   judge_substitutions(judge, edit report, reached)
   renaming = Renaming(report)
   judge_repairs(judge, edit report, reached, renaming)
-  report = @judge_aliases(report)
+  report = @judge_aliases(judge, report)
 
   // Judging the copies and splitting their list changes nothing that the rules look at.
   prove store_rules.is_renaming_of(renaming, report)

@@ -31,6 +31,7 @@ pub data Copying {
   is_index_safe: Bool = false,  // A loop's collection may be spelled again in each round.
   is_redeclared: Bool = false,  // A loop's body declares the same name, outside any inner block.
   is_displaced: Bool = false,  // An append may move it first, or its variable be replaced.
+  is_used_late: Bool = false,  // The copy may be used once its whole original is overwritten.
   shared_variable: Text? = none,  // a loop's, which has the original, if the copy may be kept
 }
 
@@ -159,7 +160,11 @@ pub fn NewUses.new(report: [Copying]) -> NewUses {
   found
 }
 
-const before_it_goes = "make the change before the original is replaced, or moved by an append"
+fn Copying.may_lose_original(self) -> Bool { @is_displaced or @is_overwritten or @is_used_late }
+
+fn Copying.advice_to_finish(self) -> Text {
+  "finish with {@variable} before the original is replaced, or moved by an append"
+}
 
 // What else it takes to make the variable a pointer.
 fn Copying.reminder(self, added: NewUses) -> Text {
@@ -178,7 +183,7 @@ fn Copying.reminder(self, added: NewUses) -> Text {
     jobs.push("put the rest of the loop's body in a block, since it declares another {@variable}")
   }
 
-  if @is_displaced or @is_overwritten { jobs.push(before_it_goes) }
+  if @may_lose_original() { jobs.push(@advice_to_finish()) }
 
   if jobs.is_empty() { "" } else { " (then {jobs.join(", and ")})" }
 }
@@ -218,7 +223,7 @@ pub fn Copying.advice(self, added: NewUses) -> Text {
     :hold_pointers => @advice_to_hold_pointers()
     :return_pointer => "store {@variable} back after the change, or have {original} return a {pointer} to the original"
     :drop_copy => {
-      reminder = if @is_displaced or @is_overwritten { " (then {before_it_goes})" } else { "" }
+      reminder = if @may_lose_original() { " (then {@advice_to_finish()})" } else { "" }
       "drop this copy, and write to {original} itself{reminder}{@warning()}"
     }
   }

@@ -126,9 +126,9 @@ test is_indexed {
   "_, t := range grid[len(all)]", "all = append(all, *p)"     => false
 }
 
-// Whether some copy's advice is to make the change while its original is still in place.
+// Whether some copy's advice is to finish with it while its original is still in place.
 fn is_hurried(body: Str) -> Bool {
-  words = "make the change before the original is replaced, or moved by an append"
+  words = " before the original is replaced, or moved by an append"
   advice_for(body).any(advice => advice.contains(words))
 }
 
@@ -168,7 +168,43 @@ test "but not for a part of it, another element, its slice or the copy itself" {
   expect not is_hurried(`for i, w := range p.Tires { w.Wear++; p.Tires[i] = p.Spare }`)
 }
 
+test "it also comes if the copy is used in any way after that" {
+  use = each(
+    `use(t.Name)`,
+    `t.Trailers[0].Wear++`,
+    `t.Miles = 0; use(t.Miles)`,
+    `defer use(t.Name)`,
+    `use(q.Name)`,
+  )
+
+  start = "t := all[0]; q := &t; t.Fuel--"
+  expect is_hurried("{start}; all[0] = *p; {use}")
+  expect is_hurried("{start}; for x != nil \{ {use}; clear(all) }")
+  expect is_hurried("{start}; defer func() \{ {use} }(); all[0] = *p")
+  expect not is_hurried("{start}; {use}; all[0] = *p")
+  expect not is_hurried("{start}; if x == nil \{ all[0] = *p } else \{ {use} }")
+  expect not is_hurried("{start}; all = append(all, *p); all[1] = *p; all[0].Miles++; {use}")
+}
+
+test "or by a call that's put off, an address that's kept, or a pointer that's taken from it" {
+  show = "func (w *Tire) Show() Tire \{ return Tire\{Size: w.Size} }; func f(p *Truck)"
+  (code, is_late) = each(("defer w.Show(); p.Spare = Tire\{}", true), ("p.Spare = w.Show()", false))
+  advice = advice_for_code("{show} \{ w := p.Spare; w.Wear++; {code} }")
+  expect advice[0].contains("finish with w") == is_late
+
+  expect is_hurried(`t := all[0]; s := t.Tires[:]; t.Fuel--; all[0] = *p; use(s[0])`)
+  expect not is_hurried(`all[0] = *p; t := all[0]; use(&t.Miles); t.Fuel--`)
+  expect is_hurried(`t := all[0]; w := t.Spare; w.Wear++; all[0] = *p; use(w.Size)`)
+  expect not is_hurried(`t := all[0]; w := t.Spare; w.Wear++; t.Towed.Spare = p.Spare; use(t.Name)`)
+}
+
+test "the next round of a loop only counts for a copy that's made outside it" {
+  expect is_hurried(`t := m[0]; u := t; u.Fuel--; for _, t = range all {}; use(u.Name)`)
+  expect not is_hurried(`var t Truck; for _, t = range all { u := t; u.Fuel--; use(&u.Miles) }`)
+}
+
 test "the same goes for a copy that's dropped" {
+  expect is_hurried(`t := m[0]; last := t; last.Fuel--; t = m[1]; use(last.Name)`)
   expect is_hurried(`t := m[0]; last := t; t = Truck{Fuel: t.Miles}; use(t); last.Fuel--`)
   expect not is_hurried(`t := m[0]; last := t; t = last; last.Fuel--`)
 }
@@ -261,7 +297,7 @@ test outer_copies {
 
 test "so does one in a variable that a closure makes a copy" {
   expect advice_for(`var t Truck; use(func() { t = m[1] }); w := t.Spare; w.Wear++`) == [
-    "point at the original: w := &t.Spare (then {before_it_goes})",
+    "point at the original: w := &t.Spare (then finish with w before the original is replaced, or moved by an append)",
     "store t back where it came from, after the change",
   ]
 }

@@ -1,6 +1,7 @@
 // Decides whether a store such as `byID[id] = t`, put straight after a write, would land where the
 // copy came from, whether the original would still be there, and whether a loop's `&trucks[i]`
 // would be the element that it copied.
+import ./aliases { Uses }
 import ./closures
 import ./facts { Destination, Function, Mutation, Name, Place, Span, Statement, Subscript }
 import ./field_path { Step, is_shared, overlap }
@@ -364,29 +365,47 @@ pub fn Judge.is_overwritten(self, copying: Copying, writes: [Write]) -> Bool {
   }
 
   lasts = writes.map(write => write.statement.last_node)
-  declarations = mutations
+  @meets_any(threats, destination.variable, original, copying.node, lasts)
+}
+
+// Whether one of `threats` may put something else in the original's place, after the variable
+// becomes its copy and by one of `lasts`.
+fn Judge.meets_any(
+  self,
+  threats: [Mutation],
+  variable: Name,
+  original: Place,
+  copied_at: Size,
+  lasts: [Size],
+) -> Bool {
+  declarations = (@mutations.get(original.name) else [])
     .filter(mutation => mutation.change is :declaration | :renewal)
     .map(mutation => mutation.node)
-  between = closures.between(@function.closures, @flow, copying.node, lasts, declarations)
+  between = closures.between(@function.closures, @flow, copied_at, lasts, declarations)
   met = threats.filter(threat => between[threat.node])
-  prove declarations == rules.declaring_nodes(rules.mutations_of(@function, original.name))
-  prove every threat in met {
-    rules.mutations_of(@function, original.name).has(threat)
-      and rules.overwrites(threat, original, copying.repair())
-      and any write in writes {
-        rules.order_of(@function, copying.node, write.statement.last_node, declarations)
-          .has_between(threat.node)
-      }
-  }
-
   if met.is_empty() { return false }
 
   // Storing the copy itself does no harm.
-  are_stores = met.all(
-    threat => threat.stored == destination.variable and threat.place.path.size == original.path.size
+  are_stores =
+    met.all(threat => threat.stored == variable and threat.place.path.size == original.path.size)
+  not are_stores or @may_hold_another(variable, copied_at, met.map(store => store.node))
+}
+
+// Whether a pointer to the original may be used once all of that has been overwritten. The next
+// round of a loop doesn't count, since a variable that the rounds share has its own warning.
+pub fn Judge.is_used_late(self, copying: Copying, uses: Uses) -> Bool {
+  destination = copying.origin.destination else panic("a copy of memory has a destination")
+  original = destination.place else return false
+  mutations = @mutations.get(original.name) else return false
+  threats = mutations.filter(
+    mutation => overwrites(mutation, original, copying.repair())
+      and not copying.origin.shared_variables.any(shared => shared.node == mutation.node)
   )
-  not are_stores
-    or @may_hold_another(destination.variable, copying.node, met.map(store => store.node))
+  if threats.is_empty() { return false }
+
+  // An address that's kept may be used straight after any of them.
+  lasts = if uses.is_exposed { uses.nodes + threats.map(threat => threat.node) } else { uses.nodes }
+  @meets_any(threats, destination.variable, original, copying.node, lasts)
 }
 
 // Whether a pointer in the copy's place may have another truck assigned through it. That's only

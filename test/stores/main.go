@@ -160,7 +160,7 @@ func repair(lines []string, finding string) {
 			*copying = withKey(*copying, match[1])
 		} else if loop := byIndex.FindString(said); loop != "" {
 			*copying = loop
-		} else if match := pointer.FindStringSubmatch(said); match != nil && !strings.Contains(said, "make the change before") {
+		} else if match := pointer.FindStringSubmatch(said); match != nil && !strings.Contains(said, "finish with t before") {
 			// The pointer is only watched, since test/repairs.sh writes through it. Two findings may share it.
 			if !strings.Contains(*copying, "pointer") {
 				*copying = withKey(*copying, match[1]) + fmt.Sprintf("; pointer, id := %s, t.ID", match[2])

@@ -6,4 +6,4 @@ fleet.go:14:3: lost write to tire.Wear
 
 fleet.go:21:3: lost write to t.Fuel
   fleet.go:19:9: t is a copy of an element of trucks
-  repair: loop by index, and point at each element: for i := range trucks { t := &trucks[i] (then make the change before the original is replaced, or moved by an append)
+  repair: loop by index, and point at each element: for i := range trucks { t := &trucks[i] (then finish with t before the original is replaced, or moved by an append)
