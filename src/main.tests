@@ -407,6 +407,7 @@ test "before Go 1.22, a closure shares a loop's variables with the next round" w
 
 // Each of these has some modules, and the report on them.
 const rounds = embed "../testdata/rounds/"
+const versions = embed "../testdata/versions/"
 
 fn check_report(files: [(Str, [u8])], operands: Str) {
   (_, report) = files.first_where(file => file.0 == "report.txt") else panic("there's no report")
@@ -418,4 +419,8 @@ fn check_report(files: [(Str, [u8])], operands: Str) {
 
 test "a copy that keeps the rounds of a loop apart is only dropped with a warning" with scenarios {
   check_report(rounds, "new old")
+}
+
+test "an import means the required version, unless a replacement picks the folder" with scenarios {
+  check_report(versions, "pinned replaced")
 }

@@ -1,0 +1,3 @@
+module ex.test/pinned/api
+
+go 1.23

@@ -1,0 +1,5 @@
+module ex.test/pinned
+
+go 1.23
+
+require ex.test/pinned/api v1.0.0

@@ -1,0 +1,3 @@
+module ex.test/replaced/api
+
+go 1.23

@@ -1,0 +1,10 @@
+package app
+
+import "ex.test/replaced/api"
+
+func Announce(trucks []api.Truck) {
+	for _, t := range trucks {
+		t.Fuel = 0
+		api.Send(t)
+	}
+}
