@@ -19,6 +19,7 @@
 13. Within the rules below, a call that can't read a change never hides it, and the report names that call if it's handed the change by value.
 14. A marked copy alone never fails my build.
 15. Within README.md's limits, a repair with no warning never overwrites one truck with another, or makes my code use another truck.
+16. A write that a module's required version reads is never called lost.
 
 ## Other rules
 **What's a copy**
@@ -88,5 +89,6 @@
 - A package with a syntax error, a type error or a missing import isn't searched, and its first error is printed. An error in a test file only leaves out tests. An unused variable, label or import is no obstacle. An error inside the standard library or a downloaded module, such as an import that wasn't downloaded, only counts for a package that needs a type which it leaves unknown.
 - Folders named vendor or testdata, or whose names begin with `.` or `_`, are only searched if they're named. A search doesn't follow links to folders, though an import does.
 - A file in a module is checked with the rest of its package. Outside a module, the files that are named make up the package, and only the standard library can be imported.
+- An import means what it means to Go. A folder below another go.mod is no part of the module around it, so it's only used if a `replace` or go.work picks it. A vendor folder comes before a `replace` or a download if Go would use it, and otherwise only stands in for what's missing. Before Go 1.17, a `replace` counts even if go.mod doesn't require its module.
 - cgo is taken to be on, whatever CGO_ENABLED says, so files marked `!cgo` are left out.
 - A path that has no Go file to check is an error.

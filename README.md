@@ -27,7 +27,7 @@ A call that's handed a copy by value only reads the parts that its function may 
 
 It exits with 0 if nothing is lost, 1 if something is, and 2 if some code couldn't be checked. Standard error then says why, and the rest is still reported.
 
-It reads imports from source, and downloads nothing, so run `go mod download` first. It finds the standard library by GOROOT or the `go` on your PATH, and downloaded modules by GOMODCACHE, GOPATH or HOME. It follows go.mod, go.work and vendor folders. GOOS and GOARCH choose the files, and those that need a custom build tag are left out.
+It reads imports from source, and downloads nothing, so run `go mod download` first. It finds the standard library by GOROOT or the `go` on your PATH, and downloaded modules by GOMODCACHE, GOPATH or HOME. It follows go.mod, go.work and vendor folders as Go does, so a module that's nested in yours is read at its required version, unless a `replace` or go.work picks the folder. It doesn't read GOWORK or GOFLAGS. GOOS and GOARCH choose the files, and those that need a custom build tag are left out.
 
 ## Marking a copy that's there on purpose
 Put this comment at the end of the line that the report gives for the copy. A reason may follow it.
@@ -110,4 +110,5 @@ In Stet, so are following a call that's given a pointer, with what it hands on b
 - test/stores.sh puts the stores that are spelled out into random Go programs, where each has to compile and overwrite the truck that was copied, unchanged. A pointer with no reminder has to reach that truck too. src/stores.tests compares which stores are spelled out, and which have the warning, with a model that tries every run.
 - test/compiler.sh checks that the lines a pointer receiver is said to break are those that Go's compiler then rejects.
 - test/errors.sh checks that the packages which are said not to be checked are those that Go's compiler rejects.
+- test/imports.sh checks that an import means the same source as it does to the go command, in each mix of a nested module, a replacement, a go.work and a vendor folder.
 - test/large.sh searches much of Go's own source. All of it takes under 20 seconds and about 800 MB on four cores.

@@ -1,7 +1,7 @@
 // All of the tool's file access. It only reads.
 import io
 import system
-import ./folders { join, parent }
+import ./folders { below, join, parent }
 import ./golang { Source }
 import ./manifest
 import ./workspace { Installation, Listing, Workspace }
@@ -34,13 +34,22 @@ fn is_searched(subfolder: Str) -> Bool {
 
 // A folder and those below it, apart from the ones that Go's `./...` leaves out.
 pub fn folders_in(top: Str, on_failure: fn(io.Error)) -> List<Text> {
-  entries = io.walk(on_disk(top), below => is_searched(below), on_failure: (_, e) => on_failure(e))
+  entries = io.walk(on_disk(top), path => is_searched(path), on_failure: (_, e) => on_failure(e))
   subfolders = entries.filter(entry => entry.stat.kind is :folder and is_searched(entry.name))
   ["{top}"] + subfolders.map(entry => join(top, entry.name))
 }
 
+fn read_text(path: Str) -> Text { io.read(on_disk(path)).utf8_lossy() }
+
 fn read_listing(folder: Str, name: Str) -> Listing {
-  Listing { folder, manifest: manifest.parse(io.read(on_disk(join(folder, name))).utf8_lossy()) }
+  vendored = join(folder, "vendor/modules.txt")
+  Listing {
+    folder,
+    manifest: manifest.parse(read_text(join(folder, name))),
+    has_workspace_vendor: is_folder(parent(vendored))
+      and is_file(vendored)
+      and read_text(vendored).starts_with("## workspace"),
+  }
 }
 
 // The nearest folder, at or above this one, that has a file with the name.
@@ -55,6 +64,11 @@ fn find_upward(start: Str, name: Str) -> Text? {
 }
 
 pub fn module_of(folder: Str) -> Text? { find_upward(folder, "go.mod") }
+
+// Whether a folder below a module's is in another module, which begins on the way down to it.
+pub fn is_in_nested_module(folder: Str, module: Str) -> Bool {
+  module_of(folder) is some(nearest) and nearest != module and below(module, nearest) is not none
+}
 
 // The workspace of the module in this folder, or of code that's in no module.
 pub fn workspace_of(go: Installation, module: Text?) -> Workspace {

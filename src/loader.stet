@@ -49,18 +49,22 @@ fn Loader.files_in(edit self, folder: Str) -> List<Text> {
 
 fn Loader.find(edit self, import_path: Str, importer: Location) -> Location? {
   for candidate in @workspace.candidates(import_path, importer) {
-    if @files_in(candidate.folder).is_empty() { continue }
-    if candidate.is_library {
-      return Location { ..candidate, is_library: not @wanted.has(candidate.folder) }
+    package = candidate.package
+    if @files_in(package.folder).is_empty() { continue }
+    if package.is_library {
+      return Location { ..package, is_library: not @wanted.has(package.folder) }
     }
 
     // A method is known by its position, so the user's folders each have to have one name.
-    folder = disk.real_path(candidate.folder) catch e {
+    folder = {
+      if disk.is_in_nested_module(package.folder, candidate.module) { continue }
+      disk.real_path(package.folder)
+    } catch e {
       @troubles.push(:unreadable(e))
       continue
     }
 
-    return Location { ..candidate, folder }
+    return Location { ..package, folder }
   }
 
   none

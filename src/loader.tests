@@ -52,6 +52,17 @@ test "a test may import a package that imports the tested one" {
   expect messages(loader) == []
 }
 
+test "a nested module's folder doesn't stand in for a version that wasn't downloaded" {
+  loader = loaded([
+    ("/sim/go.mod", "module sim\n{each("", "require sim/api v1.0.0")}"),
+    ("/sim/app/a.go", "package app\nimport _ \"sim/api/wire\""),
+    ("/sim/api/go.mod", "module sim/api"),
+    ("/sim/api/wire/w.go", "package wire"),
+  ])
+
+  expect messages(loader) == ["could not import sim/api/wire (its source wasn't found)"]
+}
+
 test "an import cycle is a trouble" {
   loader = loaded([
     ("/sim/go.mod", "module sim"),

@@ -10,7 +10,7 @@ pub data Replacement { from: Name, to: Name }
 
 pub data Manifest {
   module_path: Text? = none,
-  go_version: Text = "1.16",  // This is what the go command assumes.
+  go_version: Text? = none,
   requirements: List<Name> = [],
   replacements: List<Replacement> = [],
   uses: List<Text> = [],  // the folders of a go.work file's modules

@@ -6,19 +6,30 @@ import ./manifest { Manifest, Name }
 pub data Installation { standard_library: Text, module_cache: Text? }
 
 // A manifest, and the folder that it's in.
-pub data Listing { folder: Text, manifest: Manifest }
+pub data Listing {
+  folder: Text,
+  manifest: Manifest,
+  has_workspace_vendor: Bool = false,  // The vendor folder beside it was made by `go work vendor`.
+}
 
 // A module or a package. A library is somebody else's code, whose functions aren't looked into.
 pub data Location { path: Text, folder: Text, is_library: Bool }
+
+// A place to look for an import, and the folder of the module that it would be a part of.
+pub data Candidate { package: Location, module: Text }
 
 // Modules that are built together. Code that's in no module has a workspace with none.
 pub type Workspace {
   pub readonly modules: List<Location>,
   dependencies: List<Location>,
+  unlisted: List<Location>,      // those that are replaced, and that a dependency may require
   go_versions: Map<Text, Text>,  // by the folders of `modules`
   vendor: Text?,
+  prefers_vendor: Bool,  // Otherwise that only stands in for what hasn't been downloaded.
   standard_library: Text,
 }
+
+const assumed_go_version = "1.16"  // This is what the go command takes a module's language to be.
 
 // The module cache writes each capital letter as `!` and the small one.
 fn escaped(name: Str) -> Text {
@@ -35,6 +46,11 @@ fn escaped(name: Str) -> Text {
 fn version_key(version: Str) -> (List<Int>, Bool, Text) {
   (release, prerelease) = version.cut('+').0.trim_prefix("v").cut('-')
   (release.split('.').filter_map(number => number.to_int()), prerelease is none, "{version}")
+}
+
+// A manifest that gives no version counts as the oldest.
+fn Listing.is_before(self, minor: Int) -> Bool {
+  version_key(@manifest.go_version else "").0 < [1, minor]
 }
 
 // The first listing that replaces the module decides, and there an exact version comes before any.
@@ -70,6 +86,12 @@ pub fn Workspace.new(go: Installation, modules: [Listing], work: Listing?) -> Wo
   required.sort_by(name => version_key(name.version else ""))
   newest = Map.of(required, name => (name.path, name))
 
+  // Before Go 1.17, a go.mod needn't list what its requirements require.
+  unlisted = modules
+    .filter(module => module.is_before(17))
+    .flat_map(module => module.manifest.replacements.map(replacement => replacement.from))
+    .filter(name => not newest.has(name.path))
+
   Workspace {
     modules: modules.filter_map(module => Location {
       path: try module.manifest.module_path,
@@ -77,18 +99,30 @@ pub fn Workspace.new(go: Installation, modules: [Listing], work: Listing?) -> Wo
       is_library: false,
     }),
     dependencies: newest.filter_map((_, name) => locate(name, listings, go.module_cache)),
-    go_versions: Map.of(modules, module => (module.folder, module.manifest.go_version)),
+    unlisted: unlisted.filter_map(name => locate(name, listings, go.module_cache)),
+    go_versions: Map.of(
+      modules,
+      module => (module.folder, module.manifest.go_version else assumed_go_version),
+    ),
     vendor: listings.first().map(top => join(top.folder, "vendor")),
+    prefers_vendor: listings.first() is some(top)
+      and not top.is_before(14)
+      and top.has_workspace_vendor == (work is not none),
     standard_library: go.standard_library,
   }
 }
 
 // The standard library is a module named std, whose import paths don't begin with that name.
-fn packages_in(modules: [Location], path: Str) -> List<Location> {
+fn packages_in(modules: [Location], path: Str) -> List<Candidate> {
   modules.sorted_by(module => -module.path.size).filter_map(module => {
     rest = if module.path == "std" { "{path}" } else { try below(module.path, path) }
-    Location { path, folder: join(module.folder, rest), is_library: module.is_library }
+    package = Location { path, folder: join(module.folder, rest), is_library: module.is_library }
+    Candidate { package, module: module.folder }
   })
+}
+
+fn library_in(top: Str, path: Str) -> Candidate {
+  Candidate { package: Location { path, folder: join(top, path), is_library: true }, module: top }
 }
 
 fn Workspace.is_standard(self, package: Location) -> Bool {
@@ -97,20 +131,20 @@ fn Workspace.is_standard(self, package: Location) -> Bool {
 }
 
 // The places to look for an import, in order. The first that has Go files is the one.
-pub fn Workspace.candidates(self, path: Str, importer: Location) -> List<Location> {
+pub fn Workspace.candidates(self, path: Str, importer: Location) -> List<Candidate> {
   if path.split('/').any(name => name is "" | "." | "..") { return [] }
 
-  standard = Location { path, folder: join(@standard_library, path), is_library: true }
+  standard = library_in(@standard_library, path)
   if @is_standard(importer) {
-    return [standard, Location { ..standard, folder: join(@standard_library, "vendor/{path}") }]
+    return [standard, library_in(join(@standard_library, "vendor"), path)]
   }
 
-  var found = packages_in(@modules, path) + [standard]
+  var required = packages_in(@dependencies, path) + packages_in(@unlisted, path)
   if @vendor is some(vendor) {
-    found.push(Location { ..standard, folder: join(vendor, path) })
+    required.insert(if @prefers_vendor { 0 } else { required.size }, library_in(vendor, path))
   }
 
-  found + packages_in(@dependencies, path)
+  packages_in(@modules, path) + [standard] + required
 }
 
 // The package in one of the user's folders.

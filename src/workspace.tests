@@ -3,11 +3,11 @@ const go = Installation { standard_library: "/go/src", module_cache: "/cache" }
 fn listing(folder: Str, text: Str) -> Listing { Listing { folder, manifest: manifest.parse(text) } }
 
 fn folders_for(workspace: Workspace, path: Str) -> List<Text> {
-  workspace.candidates(path, workspace.package_at("/sim")).map(found => found.folder)
+  workspace.candidates(path, workspace.package_at("/sim")).map(found => found.package.folder)
 }
 
 fn sim(lines: Str) -> Workspace {
-  Workspace(go, [listing("/sim", "module x.io/sim\n{lines}")], none)
+  Workspace(go, [listing("/sim", "module x.io/sim\ngo 1.23\n{lines}")], none)
 }
 
 test "the module comes first, then the standard library, the vendor folder and the cache" {
@@ -38,12 +38,25 @@ test "modules in one workspace find each other, and share the newest version of 
 
   workspace = Workspace(go, modules, listing("/", "use ./sim\nuse ./ui"))
   expect folders_for(workspace, "x.io/ui")[0] == "/ui"
-  expect folders_for(workspace, "x.io/a")[1..] == ["/vendor/x.io/a", "/cache/x.io/a@v1.10.0"]
+  expect folders_for(workspace, "x.io/a")[1..] == ["/cache/x.io/a@v1.10.0", "/vendor/x.io/a"]
+}
+
+test "a vendor folder that Go wouldn't use comes last" {
+  module = listing("/sim", "module x.io/sim\nrequire x.io/a v1.0.0\n{each("", "go 1.13")}")
+  expect folders_for(Workspace(go, [module], none), "x.io/a").last() == "/sim/vendor/x.io/a"
+
+  work = Listing { ..listing("/", "go 1.23\nuse ./sim"), has_workspace_vendor: true }
+  expect folders_for(Workspace(go, [module], work), "x.io/a")[1] == "/vendor/x.io/a"
+}
+
+test "a replacement that isn't required only counts before Go 1.17" {
+  expect not folders_for(sim("replace x.io/a => ../a"), "x.io/a").has("/a")
+  expect folders_for(sim("go 1.16\nreplace x.io/a => ../a"), "x.io/a").has("/a")
 }
 
 test "the standard library has its own vendor folder" {
   net = Location { path: "net", folder: "/go/src/net", is_library: true }
-  expect sim("").candidates("x.io/dns", net).map(found => found.folder)
+  expect sim("").candidates("x.io/dns", net).map(found => found.package.folder)
     == ["/go/src/x.io/dns", "/go/src/vendor/x.io/dns"]
 }
 
@@ -60,7 +73,7 @@ test "the standard library can be searched as a module of its own" {
   workspace = Workspace(go, [listing("/go/src", "module std")], none)
   net = workspace.package_at("/go/src/net")
   expect net.path == "net"
-  expect workspace.candidates("io", net)[0]
+  expect workspace.candidates("io", net)[0].package
     == Location { path: "io", folder: "/go/src/io", is_library: false }
 }
 
