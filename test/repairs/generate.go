@@ -27,6 +27,7 @@ type generator struct {
 	blocks  int // how many are open
 
 	isElement      bool // The latest copy is of one.
+	isReadWhole    bool // All of it may have been read.
 	isFirstCopyOwn bool // It isn't a receiver or a parameter.
 	isUnordered    bool // The first copy's loop has no set order, so no round may affect another.
 }
@@ -150,7 +151,7 @@ func (g *generator) slice() string {
 // use comes after each copy. It notices if that's of something else, or has become a pointer.
 func (g *generator) use() {
 	g.say("see($.ID)")
-	if g.IntN(3) == 0 {
+	if g.isReadWhole = g.IntN(3) == 0; g.isReadWhole {
 		g.say(g.pick("seeType($)", "seeType(($))"))
 	}
 	g.reassign()
@@ -162,6 +163,7 @@ func (g *generator) reassign() {
 		assignment := g.pick("$ = find#($.ID)", "$ = find#($.Name())", "$ = find#(k)", "$, _ = find#($.ID), 0",
 			"q := &$; *q = find#(k)", "$ = $.Checked()", "$ = $.Checked().Checked()")
 		g.say("if k >= 0 { %s }; see($.ID)", strings.ReplaceAll(assignment, "#", typeNames[g.level]))
+		g.isReadWhole = true
 	}
 }
 
@@ -192,6 +194,9 @@ func (g *generator) write() {
 	write := g.pick("$.N++", "$.N = $.N + 1", "$.Bump()", "$ = $.Bumped()", "q := &$; q.N++", "bump"+typeNames[g.level]+"(&$)")
 	if g.isElement && g.IntN(4) == 0 {
 		write = "see($.Tried())"
+	}
+	if !g.isReadWhole && g.IntN(6) == 0 { // Any read of all of it would keep these.
+		write = g.pick("defer $.Bump()", "defer bump"+typeNames[g.level]+"(&$)", "q := &$; defer q.Bump()")
 	}
 	if strings.HasPrefix(write, "$ =") { // Any later use would read that.
 		g.say(write)
