@@ -65,7 +65,7 @@
 
 **When a store is spelled out**
 - A store is judged straight after the statement of each reported write that the copy can reach. That goes for a loop's store too, and an outer copy reaches the writes that the copies taken from it do. If it's unsafe at any, or would repeat a call or a literal that makes new storage, such as `&Spot{}`, the advice is `store t back where it came from, after the change`.
-- It's unsafe if the write or call is in a `return`, or in the head of an `if`, `for`, `switch` or `select`, since nothing can follow it there. The cases of a `switch` or a `select` count as its head. The statements of a closure in such a place can be followed.
+- It's unsafe if the write or call is in a `return`, or in the head of an `if`, `for`, `switch` or `select`, since nothing can follow it there. The cases of a `switch` or a `select` count as its head. Nor can anything follow a call that's itself made by `defer` or `go`, though it can follow one in its arguments. The statements of a closure in such a place can be followed.
 - It's unsafe if the variable may hold another copy, even one of the same place, or a fresh or zero value, or a substitution's. Any other value that's made from the old one, as in `t = t.Refueled()`, is still the same copy. If the lost write is itself `t = Truck{}` or a substitution, that's the change to be stored, but at a later write t holds a value from elsewhere.
 - It's unsafe if one of its names, including the copy's, is out of scope or hidden. The report's other repairs count: an index that one declares may hide a name, and a copy that one drops no longer hides the outer copy.
 - It's unsafe if an index, key, pointer or collection that picks the destination may have been assigned since the copy was made, or for a loop's collection, since the loop began. Changing another element or an unrelated field doesn't count.

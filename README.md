@@ -44,7 +44,7 @@ It stays quiet when it can't be sure. NOTES.md lists those cases. Run it again a
 - Nothing is reported for a copy that's put in a fresh value or a named result, or is made by a conversion.
 - Writes to C's structs, and files marked `!cgo`, aren't checked, and the exit code can still be 0.
 
-A store such as `byID[id] = t` is only spelled out if, put straight after each write that the copy can reach, it would land where the copy came from and find the original unchanged. None can follow a write in a `return`, or in the head of an `if`, `for`, `switch` or `select`, which includes its cases. Otherwise you're told to store the copy back where it came from, with a warning if the original may have been changed or removed. A pointer comes with a reminder if its original may be replaced before any use of the copy, even a read, or moved by an append before the write.
+A store such as `byID[id] = t` is only spelled out if, put straight after each write that the copy can reach, it would land where the copy came from and find the original unchanged. None can follow a write in a `return`, or in the head of an `if`, `for`, `switch` or `select`, which includes its cases, or a call that's itself made by `defer` or `go`. Otherwise you're told to store the copy back where it came from, with a warning if the original may have been changed or removed. A pointer comes with a reminder if its original may be replaced before any use of the copy, even a read, or moved by an append before the write.
 
 Assigning all of a copy, as in `t = trucks[t.TowedBy]`, may put another truck there. Then no pointer is advised, and no store is spelled out for a later write. A receiver or a parameter keeps its pointer, with a warning. A literal passes for the same truck, and so does the result of a call that's handed all of the old value, as in `t = t.Refueled()`. **But a call that's handed everything may still return another truck,** so check that before you make the repair. If the lost write is itself `t = spare`, the repair puts the spare in the original's place, since that's taken to be what you meant.
 

@@ -59,7 +59,7 @@ func (l *lowering) call(e *ast.CallExpr) {
 			Preceding:   preceding,
 		})
 		if l.timings[e].isDelayed {
-			given.variable.Events[len(given.variable.Events)-1].IsDelayed = true
+			l.putOffLatestWrite()
 		}
 	}
 }

@@ -202,7 +202,7 @@ func (l *lowering) record(v *variable, at ast.Node, action Action) {
 		Action:    action,
 	})
 	if mayWrite(action) {
-		l.body.writes = append(l.body.writes, eventIndex{v, len(v.Events) - 1})
+		l.body.writes = append(l.body.writes, eventIndex{variable: v, index: len(v.Events) - 1})
 	}
 	if _, isAccess := action.(Access); isAccess {
 		l.noteWholeUse(at)
@@ -224,10 +224,17 @@ func mayWrite(action Action) bool {
 	return access.Use == Write || access.Use == Update || isCall
 }
 
+// putOffLatestWrite is for a call that's itself made by go or defer. The next statement runs first.
+func (l *lowering) putOffLatestWrite() {
+	write := &l.body.writes[len(l.body.writes)-1]
+	write.isPutOff, write.variable.Events[write.index].IsDelayed = true, true
+}
+
 // endStatement tells the latest writes where a store would go.
 func (l *lowering) endStatement(from, to token.Pos) {
 	for _, write := range l.body.writes {
-		write.variable.Events[write.index].Statement = &Statement{Span{int(from), int(to)}, l.current, !l.body.isCramped}
+		hasRoom := !l.body.isCramped && !write.isPutOff
+		write.variable.Events[write.index].Statement = &Statement{Span{int(from), int(to)}, l.current, hasRoom}
 	}
 	l.body.writes, l.body.firstNode = nil, len(l.next)
 }

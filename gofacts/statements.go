@@ -22,6 +22,7 @@ type body struct {
 type eventIndex struct {
 	variable *variable
 	index    int
+	isPutOff bool
 }
 
 func newBody(literal *ast.FuncLit) *body {
@@ -134,7 +135,7 @@ func (l *lowering) endCramped(from, to token.Pos) {
 	l.cramped(func() { l.endStatement(from, to) })
 }
 
-// A store would have to be delayed along with the call, as if both were in a closure.
+// The statement ends in a side branch, since its call may run at any later time, as a closure may.
 func (l *lowering) delayedCall(s ast.Stmt, call *ast.CallExpr) {
 	l.setTiming(call, timing{areResultsDropped: true, isDelayed: true})
 	l.evaluate(call)

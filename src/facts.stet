@@ -76,7 +76,7 @@ pub data Mutation {
 pub data Statement {
   span: Span,
   last_node: Size,
-  has_room: Bool = true,  // for a store to follow, as a `return` or the head of an `if` hasn't
+  has_room: Bool = true,  // for a store to follow, as a `return` or a deferred call hasn't
 }
 
 // How a variable came to be a copy.

@@ -7,6 +7,8 @@ const declarations = """
   type Yard struct \{ byID map[int]Truck; first Truck; current, calls int }
   func (t *Truck) Drain() error \{ t.Fuel = 0; return nil }
   func (t Truck) Refueled() Truck \{ t.Fuel = 100; return t }
+  func (w *Tire) Roll() \{ w.Wear++ }
+  func drain(t *Truck) \{ t.Fuel = 0 }
   func find(miles int) Truck
   const zero = 0
   var home int
@@ -315,24 +317,42 @@ test "a closure may assign at any time once it's made" {
   expect stores_in(`for k := range m { t := m[k]; t.Fuel--; func() { k++ }() }`) == "m[k] = t"
 }
 
-test "a write in a closure or a deferred call may come after any later assignment" {
+test "no store can follow a call that's itself made by defer or go" {
+  call = each("t.Drain()", "t.Spare.Roll()", "(&t).Drain()", "drain(&t)", "q.Drain()")
+  start = "t := m[k]; q := &t; {each("defer", "go")} {call}"
+  expect stores_in(start) == "?"
+  expect stores_in("{start}; m[k] = *p") == "!"
+  expect stores_in("use(func() \{ {start} })") == "?"
+}
+
+test "nor an outer copy's, but one can follow a call in its arguments or in its closure" {
+  expect stores_in(`t := m[k]; w := t.Spare; defer w.Roll()`) == "?"
+  expect stores_in(`t := m[k]; defer use(t.Drain())`) == "m[k] = t"
+  expect stores_in(`t := m[k]; go func() { t.Drain() }()`) == "m[k] = t"
+}
+
+test "a write in a closure may come after any later assignment" {
   expect stores_in(`t := m[k]; g := func() { t.Fuel-- }; k++; g()`) == "?"
   expect stores_in(`t := m[k]; g := func() { t.Fuel--; k++ }; g(); g()`) == "?"
   expect stores_in(`t := m[k]; g := func() { t.Fuel-- }; t = m[n]; t.Miles++; g()`) == "?; ?"
-  expect stores_in(`t := m[k]; defer t.Drain(); k++`) == "?"
+  expect stores_in(`t := m[k]; defer func() { t.Drain() }(); k++`) == "?"
   expect stores_in(`t := m[result]; defer func() { t.Fuel-- }(); return 1`) == "?"
   expect stores_in(`func() { t := m[k]; use(func() { t.Fuel-- }) }(); k++`) == "?"
-  expect stores_in(`k++; t := m[k]; defer t.Drain()`) == "m[k] = t"
+  expect stores_in(`k++; t := m[k]; defer func() { t.Drain() }()`) == "m[k] = t"
   expect stores_in(`t := m[k]; if c { use(func() { t.Fuel-- }) } else { k++ }`) == "m[k] = t"
-  expect stores_in(`use(func(k int) { k++; t := m[k]; defer t.Drain() })`) == "m[k] = t"
-  expect stores_in(`t := m[k]; t.Miles++; t = m[n]; defer t.Drain()`) == "m[k] = t; m[n] = t"
+  expect stores_in(`use(func(k int) { k++; t := m[k]; defer func() { t.Drain() }() })`)
+    == "m[k] = t"
+  expect stores_in(`t := m[k]; t.Miles++; t = m[n]; defer func() { t.Drain() }()`)
+    == "m[k] = t; m[n] = t"
 }
 
 test "a closure keeps the variables of its own round of a loop" {
   expect stores_in(`for k, t := range m { go func() { t.Fuel = k }() }`) == "m[k] = t"
-  expect stores_in(`for k := 0; k < n; k++ { t := m[k]; defer t.Drain() }`) == "m[k] = t"
-  expect stores_in(`for ; k < n; k++ { t := m[k]; defer t.Drain() }`) == "?"
-  expect stores_in(`var t Truck; for k := range m { t = m[k]; defer t.Drain() }`) == "?"
+  expect stores_in(`for k := 0; k < n; k++ { t := m[k]; defer func() { t.Drain() }() }`)
+    == "m[k] = t"
+  expect stores_in(`for ; k < n; k++ { t := m[k]; defer func() { t.Drain() }() }`) == "?"
+  expect stores_in(`var t Truck; for k := range m { t = m[k]; defer func() { t.Drain() }() }`)
+    == "?"
   expect stores_in(`for t := m[k]; c; { t.Fuel-- }`) == "m[k] = t"
 }
 
