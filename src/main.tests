@@ -405,13 +405,14 @@ test "before Go 1.22, a closure shares a loop's variables with the next round" w
   })
 }
 
-// Each of these has some modules, and the report on them.
+// Each of these has some code, and the report on it.
+const iterators = embed "../testdata/iterators/"
 const rounds = embed "../testdata/rounds/"
 const versions = embed "../testdata/versions/"
 
-fn check_report(files: [(Str, [u8])], operands: Str) {
+fn check_report(files: [(Str, [u8])], operands: Str, library: [(Str, Str)] = []) {
   (_, report) = files.first_where(file => file.0 == "report.txt") else panic("there's no report")
-  with_files([], () => {
+  with_files(library, () => {
     for (path, contents) in files { write_file(path, contents) }
     expect run_command(operands) == CommandResult { exit_code: 1, stdout: report.utf8_lossy() }
   })
@@ -423,4 +424,31 @@ test "a copy that keeps the rounds of a loop apart is only dropped with a warnin
 
 test "an import means the required version, unless a replacement picks the folder" with scenarios {
   check_report(versions, "pinned replaced")
+}
+
+const iter_source = """
+  package iter
+  type Seq[V any] func(func(V) bool)
+  type Seq2[K, V any] func(func(K, V) bool)
+  """
+
+const slices_source = """
+  package slices
+  import "iter"
+  func All[S ~[]E, E any](s S) iter.Seq2[int, E] \{ return nil }
+  func Values[S ~[]E, E any](s S) iter.Seq[E] \{ return nil }
+  """
+
+const maps_source = """
+  package maps
+  import "iter"
+  func Values[M ~map[K]V, K comparable, V any](m M) iter.Seq[V] \{ return nil }
+  """
+
+test "the standard library's iterators aren't asked to give pointers" with scenarios {
+  check_report(iterators, "fleet.go", [
+    ("/go/src/iter/iter.go", iter_source),
+    ("/go/src/slices/iter.go", slices_source),
+    ("/go/src/maps/iter.go", maps_source),
+  ])
 }
