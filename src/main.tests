@@ -452,3 +452,60 @@ test "the standard library's iterators aren't asked to give pointers" with scena
     ("/go/src/maps/iter.go", maps_source),
   ])
 }
+
+const yard = """
+  package yard
+  type Truck struct\{ Fuel int }
+  type Seq[V any] func(func(V) bool)
+  type Yard struct\{}
+  type Source interface\{ All() Seq[Truck] }
+  func Values[V any]([]V) Seq[V] \{ return nil }
+  func Open() (error, func(func(int, Truck) bool)) \{ return nil, nil }
+  func (Yard) All() Seq[Truck] \{ return nil }
+  func (Yard) Each(func(Truck) bool) \{}
+  """
+
+test "an iterator is only asked to give pointers if it's the user's to change" with scenarios {
+  (path, folder, is_own) = each(
+    ("yard", "/go/src/yard", false),
+    ("y.io/yard", "/cache/y.io/yard@v1.0.0", false),
+    ("y.io/yard", "vendor/y.io/yard", false),
+    ("z.io/yard", "replaced", true),
+    ("x/yard", "yard", true),
+  )
+
+  start = each(
+    `for t := range yard.Values(all)`,
+    `for t := range (yard.Values[yard.Truck](all))`,
+    `for t := range y.All()`,
+    `for t := range y.Each`,
+    `for t := range yard.Source(y).All()`,
+    `for t := range (struct{ yard.Yard }{}).All()`,
+    `for t := range yard.Seq[yard.Truck](y.Each)`,
+    `seq := y.All(); same := seq; for t := range same`,
+    `_, seq := yard.Open(); for _, t := range seq`,
+  )
+
+  files: List<(Text, Text)> = [
+    (
+      "go.mod",
+      "module x\ngo 1.23\nrequire y.io/yard v1.0.0\nrequire z.io/yard v1.0.0\nreplace z.io/yard => ./replaced",
+    ),
+    ("{folder}/yard.go", yard),
+    (
+      "a.go",
+      "package a\nimport \"{path}\"\nfunc f(all []yard.Truck, y *yard.Yard) \{ {start} \{ t.Fuel-- } }",
+    ),
+  ]
+
+  settings = ["GOROOT=/go", "GOMODCACHE=/cache"]
+  with_files(files.map(file => (file.0[..], file.1[..])), settings: settings, scene: () => {
+    advice = if is_own {
+      "give pointers to the originals, of type *yard.Truck"
+    } else {
+      "repair: store t back where it came from, after the change"
+    }
+
+    expect run_command("a.go").stdout.ends_with("{advice}\n")
+  })
+}
