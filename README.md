@@ -106,7 +106,7 @@ In Stet, so are following a call that's given a pointer, with what it hands on b
 - src/markers.tests puts markers on random lines of those files. They have to silence their own copies, hide no other, and add no write to the report.
 - test/poison.sh runs random Go programs with each write that was called lost overwritten by garbage, and their output mustn't change. They hand copies to functions, and use the results of calls. With every line marked, they have to be clean.
 - src/readers.tests compares what random chains of calls are found to read, and which calls are found to be recursive, with plain models.
-- test/repairs.sh makes the repairs as printed in random Go programs, through chains of copies and slices. Each has to compile and see what it did before, and each write has to arrive in its original. The advice for an interface, a getter or a channel, and to store a copy "back where it came from", leaves the code to you, so only its words are tested.
+- test/repairs.sh makes the repairs as printed in random Go programs, through chains of copies and slices. Each has to compile and see what it did before, and each write has to arrive in its original. The advice for an interface, a getter, a channel or an iterator, and to store a copy "back where it came from", leaves the code to you, so only its words are tested.
 - test/stores.sh puts the stores that are spelled out into random Go programs, where each has to compile and overwrite the truck that was copied, unchanged. A pointer with no reminder has to reach that truck too. src/stores.tests compares which stores are spelled out, and which have the warning, with a model that tries every run.
 - test/compiler.sh checks that the lines a pointer receiver is said to break are those that Go's compiler then rejects.
 - test/errors.sh checks that the packages which are said not to be checked are those that Go's compiler rejects.

@@ -177,6 +177,7 @@ func (l *lowering) store(pairs ...assigned) {
 		}
 		l.noteStore(l.routeTo(pair.target), change, stored)
 		l.noteReference(pair, evaluated)
+		l.noteLibraryFunction(pair)
 	}
 }
 

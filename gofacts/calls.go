@@ -122,7 +122,11 @@ func isPlain(parameter *types.Var) bool {
 
 // callee is the declared function or method that e calls, or nil if that isn't known.
 func (u *unit) callee(e *ast.CallExpr) *types.Func {
-	function := ast.Unparen(e.Fun)
+	return u.namedFunction(e.Fun)
+}
+
+func (u *unit) namedFunction(e ast.Expr) *types.Func {
+	function := ast.Unparen(e)
 	switch instance := function.(type) {
 	case *ast.IndexExpr:
 		function = instance.X

@@ -42,7 +42,8 @@ type Checker struct {
 	// the files in which the rounds of a loop share its variables, as they did before Go 1.22
 	oldFiles map[*ast.File]bool
 
-	markedLines map[*ast.File]map[int]bool
+	markedLines  map[*ast.File]map[int]bool
+	libraryFiles map[string]bool // by path
 }
 
 type folder struct {
@@ -62,11 +63,12 @@ type fileGroup struct {
 
 func NewChecker() *Checker {
 	return &Checker{
-		positions:   token.NewFileSet(),
-		folders:     map[string]*folder{},
-		kept:        map[token.Pos]bool{},
-		oldFiles:    map[*ast.File]bool{},
-		markedLines: map[*ast.File]map[int]bool{},
+		positions:    token.NewFileSet(),
+		folders:      map[string]*folder{},
+		kept:         map[token.Pos]bool{},
+		oldFiles:     map[*ast.File]bool{},
+		markedLines:  map[*ast.File]map[int]bool{},
+		libraryFiles: map[string]bool{},
 	}
 }
 
@@ -92,6 +94,7 @@ func (c *Checker) Parse(name string, sources []Source, isLibrary bool, goVersion
 			continue
 		}
 		c.oldFiles[files[i]] = isOld(files[i], goVersion)
+		c.libraryFiles[source.Path] = isLibrary
 		if !isLibrary {
 			c.markedLines[files[i]] = markedLines(source.Contents)
 		}

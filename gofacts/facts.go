@@ -48,6 +48,7 @@ const (
 	Interface Holder = "interface"
 	Getter    Holder = "getter"
 	Elsewhere Holder = "elsewhere"
+	Library   Holder = "library"
 )
 
 type Loop struct {

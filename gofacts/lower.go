@@ -28,6 +28,8 @@ type lowering struct {
 	shared     []sharedVariable // of the loops around the code that's being lowered
 	started    ast.Expr         // the function that the latest go statement calls
 	isOld      bool             // The rounds of a loop share its variables.
+
+	libraryFunctions map[*types.Var]bool // the local variables that have been given one, or its result
 }
 
 type variable struct {
@@ -79,6 +81,8 @@ func (u *unit) newLowering(file *ast.File) *lowering {
 		spelled:    map[string]bool{},
 		references: map[*types.Var][]*reference{},
 		sources:    map[*Origin]source{},
+
+		libraryFunctions: map[*types.Var]bool{},
 	}
 }
 

@@ -129,6 +129,9 @@ func (l *lowering) isRepeatable(e, target ast.Expr) bool {
 func (l *lowering) loopOrigins(s *ast.RangeStmt, link *Link) (first, second *Origin) {
 	collection := ast.Unparen(s.X)
 	yielded := &Origin{Holder: Elsewhere, Loop: &Loop{Collection: types.ExprString(collection)}}
+	if l.isLibraryIterator(collection) {
+		yielded.Holder = Library
+	}
 	if isBlank(s.Value) {
 		return yielded, nil
 	}

@@ -20,6 +20,7 @@ pub type Holder =
   | interface
   | getter     // behind a function that returns a copy of it
   | elsewhere  // out of reach, as what a channel or an iterator yields is
+  | library    // behind an iterator from the standard library or a downloaded module
 
 // A range statement. `key` is its name for the index or key, or else a name that's free.
 pub data Loop { collection: Text, key: Text, is_array: Bool }

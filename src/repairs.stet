@@ -50,6 +50,7 @@ table choose(
   :interface | false | _    | _     => :assert_pointer
   :getter    | false | _    | _     => :return_pointer
   :elsewhere | false | _    | _     => :hold_pointers
+  :library   | _     | _    | _     => :store_by_hand
   _          | true  | _    | _     => :store_by_hand
 }
 
@@ -80,7 +81,7 @@ pub fn Copying.original(self) -> Text {
     :parameter => "the {@type_name} that's passed to {@origin.original}"
     :interface => "the {@type_name} in {@origin.original}"
     :getter => "the {@type_name} that {@origin.original} looks up"
-    :memory | :map | :elsewhere => @origin.original
+    :memory | :map | :elsewhere | :library => @origin.original
   }
 }
 
