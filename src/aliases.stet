@@ -1,25 +1,33 @@
 // Looks at all that's done with a copy that becomes a pointer, or is dropped. From then on, each
 // use of it is a use of the original.
+import ./alias_rules as rules
 import ./callees { Effects }
-import ./facts { Event, Function, SharedVariable }
+import ./facts { Event, Function, Origin }
 import ./repairs { Copying }
 
-// The copies in one report, once each has its kind of repair.
-pub data Aliases { function: read Function, effects: read Effects, report: [Copying] }
-
-// The numbers of the variables that would lead to a copy's original: its own, and those of the
-// copies that are taken from it, which are declared later.
-fn Aliases.users_of(self, copying: Copying) -> List<Size> {
-  @report
-    .filter(other => other.becomes_original() and other.number >= copying.number)
-    .map(other => other.number)
+// What a report's repairs do to its copies.
+pub type Aliases {
+  pub readonly merged: List<Size>,    // the numbers of the variables that become pointers, or go
+  pub readonly pointers: List<Size>,  // the nodes that come to declare a pointer
 }
 
-// When the original would be used by way of a copy's name.
+pub fn Aliases.new(report: [Copying]) -> Aliases {
+  claim rules.are_aliases_of(result, report)
+
+  var aliases = Aliases { merged: [], pointers: [] }
+  for copying in report {
+    if copying.becomes_original() { aliases.merged.push(copying.number) }
+    if copying.repair() is :take_address { aliases.pointers.push(copying.node) }
+  }
+
+  aliases
+}
+
+// When an original would be used by way of a copy's name.
 pub data Uses {
-  nodes: List<Size> = [],
-  is_delayed: Bool = false,  // by a closure, or a call made by `go` or `defer`
-  is_exposed: Bool = false,  // Its address may be kept, and used at any time.
+  nodes: List<Size>,
+  is_delayed: Bool,  // by a closure, or a call made by `go` or `defer`
+  is_exposed: Bool,  // Its address may be kept, and used at any time.
 }
 
 // A call that's put off only runs at the end of its statement's nodes.
@@ -31,27 +39,41 @@ fn node_of(event: Event) -> Size {
   }
 }
 
-pub fn Aliases.uses_of(self, copying: Copying) -> Uses {
-  var uses = Uses {}
-  for number in @users_of(copying) {
-    for event in @function.variables[number].events {
-      if event.action is not :bind(_) { uses.nodes.push(node_of(event)) }
-      if event.is_delayed { uses.is_delayed = true }
-      if @effects.exposes(event) { uses.is_exposed = true }
-    }
+fn Uses.add(edit self, events: [Event], effects: Effects) {
+  claim every node: Size {
+    @nodes.has(node)
+      == ((old @nodes).has(node) or any event in events { rules.uses_at(event, node) })
+  }
+
+  claim @is_delayed == (old @is_delayed or any event in events { event.is_delayed })
+  claim @is_exposed == (old @is_exposed or any event in events { rules.exposes(effects, event) })
+
+  for event in events {
+    if event.action is not :bind(_) { @nodes.push(node_of(event)) }
+    if event.is_delayed { @is_delayed = true }
+    if effects.exposes(event) { @is_exposed = true }
+  }
+}
+
+// The copies that are taken from this variable, which are declared later, lead to its original too.
+pub fn Aliases.uses_of(self, number: Size, function: Function, effects: Effects) -> Uses {
+  claim rules.are_uses_of(result, function, effects, @merged, number)
+
+  var uses = Uses { nodes: [], is_delayed: false, is_exposed: false }
+  for at, other in @merged {
+    invariant rules.are_uses_of(uses, function, effects, @merged[..at], number)
+
+    if other >= number { uses.add(function.variables[other].events, effects) }
   }
 
   uses
 }
 
-// A loop's variable that becomes a pointer is then declared in each round.
-fn Aliases.stays_shared(self, variable: SharedVariable) -> Bool {
-  not @report.any(other => other.node == variable.node and other.repair() is :take_address)
-}
+// The name of a loop's variable whose next round may change what's kept of a copy. One that becomes
+// a pointer is then declared in each round.
+pub fn Aliases.shared_variable(self, origin: Origin, uses: Uses) -> Text? {
+  claim rules.is_shared_variable(result, origin, uses, self)
 
-// The name of a loop's variable whose next round may change what's kept of the copy.
-pub fn Aliases.shared_variable(self, copying: Copying) -> Text? {
-  shared = try copying.origin.shared_variables.first_where(variable => @stays_shared(variable))
-  uses = @uses_of(copying)
-  if uses.is_delayed or uses.is_exposed { shared.name } else { none }
+  if not uses.is_delayed and not uses.is_exposed { return none }
+  origin.shared_variables.first_where(shared => not @pointers.has(shared.node))?.name
 }

@@ -1,5 +1,6 @@
 // Finds the lost writes in a function, and the copies that they landed on. The claims of
 // `findings_in`, at the end, say what it has to find, and the others here lead up to those.
+import ./alias_rules
 import ./aliases { Aliases }
 import ./callees { Effects }
 import ./closures
@@ -473,11 +474,61 @@ fn add_to_each(edit reached: Reached, copyings: [Copying], writes: [Write]) {
   for copying in copyings { reached.get_or_insert(copying.node, []).extend(writes) }
 }
 
+spec fn is_substitution_right(copying: Copying, function: Function, reached: Reached) -> Bool {
+  copying.number < function.variables.size
+    and copying.is_substituted == any node in function.variables[copying.number].substitutions {
+      every site: Write { not lists(reached, copying.node, site) or site.node != node }
+        or any site: Write {
+          lists(reached, copying.node, site)
+            and store_rules.may_follow(function, copying.node, node, site)
+        }
+    }
+}
+
 // This comes before the other judgments, since it decides which repair a copy gets.
 fn judge_substitutions(judge: Judge, edit report: List<Copying>, reached: Reached) {
+  claim report.size == (old report).size
+  claim every at, copying in report {
+    copying == Copying { ..(old report)[at], is_substituted: copying.is_substituted }
+  }
+
+  claim every copying in report { is_substitution_right(copying, judge.function, reached) }
+
   for edit copying in report {
     copying.is_substituted = judge.is_substituted(copying, reached[copying.node])
   }
+}
+
+spec fn is_store_right(
+  copying: Copying,
+  function: Function,
+  reached: Reached,
+  renaming: Renaming,
+) -> Bool {
+  copying.repair() is not :store_back
+    or copying.is_store_safe
+      == (not copying.is_overwritten
+        and copying.origin.is_repeatable
+        and copying.origin.destination is some(store)
+        and every site: Write {
+          if lists(reached, copying.node, site) {
+            store_rules.is_safe_after(function, store, copying.node, site, renaming)
+          }
+        })
+}
+
+spec fn is_warning_right(copying: Copying, function: Function, reached: Reached) -> Bool {
+  copying.repair() is not :store_back | :take_address | :drop_copy
+    or copying.is_overwritten == any site: Write {
+      lists(reached, copying.node, site)
+        and store_rules.may_be_overwritten(
+          function,
+          copying.origin,
+          copying.repair(),
+          copying.node,
+          site,
+        )
+    }
 }
 
 fn judge_repairs(judge: Judge, edit report: List<Copying>, reached: Reached, renaming: Renaming) {
@@ -493,35 +544,8 @@ fn judge_repairs(judge: Judge, edit report: List<Copying>, reached: Reached, ren
     }
   }
 
-  claim every copying in report {
-    if copying.repair() is :store_back {
-      copying.is_store_safe
-        == (not copying.is_overwritten
-          and copying.origin.is_repeatable
-          and copying.origin.destination is some(store)
-          and every site: Write {
-            if lists(reached, copying.node, site) {
-              store_rules.is_safe_after(judge.function, store, copying.node, site, renaming)
-            }
-          })
-    }
-  }
-
-  claim every copying in report {
-    if copying.repair() is :store_back | :take_address | :drop_copy {
-      copying.is_overwritten == any site: Write {
-        lists(reached, copying.node, site)
-          and store_rules.may_be_overwritten(
-            judge.function,
-            copying.origin,
-            copying.repair(),
-            copying.node,
-            site,
-          )
-      }
-    }
-  }
-
+  claim every copying in report { is_store_right(copying, judge.function, reached, renaming) }
+  claim every copying in report { is_warning_right(copying, judge.function, reached) }
   claim every copying in report { rules.has_right_loop(copying, judge.function) }
 
   for edit copying in report {
@@ -545,17 +569,76 @@ fn judge_repairs(judge: Judge, edit report: List<Copying>, reached: Reached, ren
   }
 }
 
-fn Search.judge_aliases(self, judge: Judge, report: [Copying]) -> List<Copying> {
-  aliases = Aliases { function: @function, effects: @effects, report }
-  report.map(copying => if copying.becomes_original() {
-    Copying {
-      ..copying,
-      is_used_late: judge.is_used_late(copying, aliases.uses_of(copying)),
-      shared_variable: aliases.shared_variable(copying),
+fn Search.judge_alias(self, judge: Judge, edit copying: Copying, aliases: Aliases) {
+  proved require judge.function == @function, copying.becomes_original()
+
+  claim alias_rules.is_judged_right(copying, @function, @effects, aliases)
+  claim copying == Copying {
+    ..old copying,
+    is_used_late: copying.is_used_late,
+    shared_variable: copying.shared_variable,
+  }
+
+  uses = aliases.uses_of(copying.number, @function, @effects)
+  copying.is_used_late = judge.is_used_late(copying, uses)
+  copying.shared_variable = aliases.shared_variable(copying.origin, uses)
+}
+
+fn Search.judge_aliases(self, judge: Judge, edit report: List<Copying>) {
+  proved require judge.function == @function
+
+  claim report.size == (old report).size
+  claim every at, copying in report {
+    copying == Copying {
+      ..(old report)[at],
+      is_used_late: copying.is_used_late,
+      shared_variable: copying.shared_variable,
     }
-  } else {
-    copying
-  })
+  }
+
+  claim alias_rules.has_right_aliases(report, @function, @effects)
+
+  aliases = Aliases(report)
+  for edit copying in report {
+    if copying.becomes_original() { @judge_alias(judge, edit copying, aliases) }
+  }
+
+  prove alias_rules.are_aliases_of(aliases, report)
+  prove every copying in report {
+    alias_rules.is_judged_right(copying, @function, @effects, aliases)
+  }
+}
+
+// Chooses and judges the repairs of a report's copies.
+fn Search.judge_report(self, judge: Judge, edit report: List<Copying>, reached: Reached) {
+  proved require judge.function == @function
+
+  claim report.size == (old report).size
+  claim every at, copying in report { is_same_copy(copying, (old report)[at]) }
+  claim every copying in report {
+    is_substitution_right(copying, @function, reached)
+      and is_warning_right(copying, @function, reached)
+      and rules.has_right_loop(copying, @function)
+  }
+
+  claim alias_rules.has_right_aliases(report, @function, @effects)
+  claim any renaming: Renaming {
+    store_rules.is_renaming_of(renaming, report)
+      and every copying in report { is_store_right(copying, @function, reached, renaming) }
+  }
+
+  judge_substitutions(judge, edit report, reached)
+  renaming = Renaming(report)
+  judge_repairs(judge, edit report, reached, renaming)
+  @judge_aliases(judge, edit report)
+  prove store_rules.is_renaming_of(renaming, report)
+}
+
+spec fn is_same_copy(a: Copying, b: Copying) -> Bool {
+  binding_of(a) == binding_of(b)
+    and a.at == b.at
+    and a.function == b.function
+    and a.variable == b.variable
 }
 
 // Says for each event whether it may hand a call something that's lost by the write at node `at`.
@@ -662,13 +745,9 @@ fn Search.finding_for(self, judge: Judge, number: Size) -> Finding? {
   }
 
   var report = @with_outer_copyings(losses.copyings)
-  judge_substitutions(judge, edit report, reached)
-  renaming = Renaming(report)
-  judge_repairs(judge, edit report, reached, renaming)
-  report = @judge_aliases(judge, report)
+  @judge_report(judge, edit report, reached)
 
   // Judging the copies and splitting their list changes nothing that the rules look at.
-  prove store_rules.is_renaming_of(renaming, report)
   spec whole = report
   outer_copyings = report.split_off(losses.copyings.size)
   prove report + outer_copyings == whole
@@ -678,12 +757,20 @@ fn Search.finding_for(self, judge: Judge, number: Size) -> Finding? {
     @function,
     number,
   )
-  prove rules.has_right_stores(
+  prove rules.has_right_substitutions(
     Finding { writes: losses.writes, bystanders, copyings: report, outer_copyings },
     @function,
     number,
-    renaming,
   )
+  prove any renaming: Renaming {
+    store_rules.is_renaming_of(renaming, whole)
+      and rules.has_right_stores(
+        Finding { writes: losses.writes, bystanders, copyings: report, outer_copyings },
+        @function,
+        number,
+        renaming,
+      )
+  }
 
   Finding { writes: take losses.writes, bystanders, copyings: report, outer_copyings }
 }

@@ -1,4 +1,5 @@
 // What a finding has to say. Only claims use this, and finder.stet is proved to agree.
+import ./alias_rules
 import ./callees { Effects }
 import ./facts { Event, Function, Origin, Position }
 import ./field_path { is_shared, overlap }
@@ -253,6 +254,26 @@ pub spec fn has_right_warnings(finding: Finding, function: Function, number: Siz
   }
 }
 
+// Whether a copy is kept from being a plain pointer just if its variable has a substitution that
+// isn't one of the writes that it reaches, or that another of those may follow.
+pub spec fn has_right_substitutions(finding: Finding, function: Function, number: Size) -> Bool {
+  opaque
+  inner = finding.copyings.map(copying => binding_of(copying))
+  every copying in finding.copyings + finding.outer_copyings {
+    copying.number < function.variables.size
+      and copying.is_substituted == any node in function.variables[copying.number].substitutions {
+        every write in finding.writes {
+          not is_reached(function, number, inner, copying.node, write.site)
+            or write.site.node != node
+        }
+          or any write in finding.writes {
+            is_reached(function, number, inner, copying.node, write.site)
+              and store_rules.may_follow(function, copying.node, node, write.site)
+          }
+      }
+  }
+}
+
 // Whether the stores that are spelled out are just those whose originals aren't overwritten, and
 // that are safe after every one of the finding's writes that their copies reach.
 pub spec fn has_right_stores(
@@ -309,6 +330,8 @@ pub spec fn is_finding(
       is_true_to(copying, function) and has_right_loop(copying, function)
     }
     and has_right_warnings(finding, function, number)
+    and has_right_substitutions(finding, function, number)
+    and alias_rules.has_right_aliases(report, function, effects)
     and any renaming: Renaming {
       store_rules.is_renaming_of(renaming, report)
         and has_right_stores(finding, function, number, renaming)

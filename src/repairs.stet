@@ -65,6 +65,9 @@ pub fn Copying.repair(self) -> Repair {
     result is :store_back | :store_by_hand | :pointer_receiver | :pointer_parameter
   }
 
+  // Nobody is told to change a library.
+  claim if @origin.holder is :library { result is :store_by_hand }
+
   can_be_dropped = @is_of_whole_copy and not @is_original_hidden
   choose(@origin.holder, @is_substituted, @is_only_value, can_be_dropped)
 }
@@ -209,6 +212,23 @@ pub fn Copying.advice(self, added: NewUses) -> Text {
     } else {
       result == "store {@variable} back where it came from, after the change"
     }
+  }
+
+  claim if @repair() is :store_by_hand {
+    result == "store {@variable} back where it came from, after the change"
+  }
+
+  // The warnings come last.
+  claim if @is_substituted and @repair() is :pointer_receiver | :pointer_parameter {
+    result.ends_with(
+      " (but assigning to *{@variable} may put another value in the original's place)"
+    )
+  }
+
+  claim if @becomes_original() and @shared_variable is some(name) {
+    result.ends_with(
+      " (but all rounds share {name}, so whatever outlives its round needs its own copy)"
+    )
   }
 
   original = @origin.original

@@ -218,6 +218,24 @@ spec fn is_of_own_round(mutation: Mutation, key: Name?, element: Place) -> Bool 
   }
 }
 
+// Whether a mutation may run after the variable becomes a copy of the original, and by node `last`.
+// Storing the copy itself doesn't count.
+pub spec fn may_intervene(
+  function: Function,
+  mutation: Mutation,
+  variable: Name,
+  original: Place,
+  copied_at: Size,
+  last: Size,
+) -> Bool {
+  opaque
+  declarations = declaring_nodes(mutations_of(function, original.name))
+  order_of(function, copied_at, last, declarations).has_between(mutation.node)
+    and (mutation.stored != variable
+      or mutation.place.path.size != original.path.size
+      or may_hold_another(function, variable, copied_at, mutation.node))
+}
+
 // Whether the original may be assigned between the making of a copy, at node `copied_at`, and the
 // end of the write's statement. Storing the copy itself doesn't count.
 pub spec fn may_be_overwritten(
@@ -230,18 +248,21 @@ pub spec fn may_be_overwritten(
   opaque
   store = origin.destination else return false
   original = store.place else return false
-  mutations = mutations_of(function, original.name)
-  order = order_of(function, copied_at, write.statement.last_node, declaring_nodes(mutations))
+  last = write.statement.last_node
 
-  any mutation in mutations {
+  any mutation in mutations_of(function, original.name) {
     overwrites(mutation, original, repair)
       and (is_during_copy(function, origin, copied_at, mutation.node)
           and not is_of_own_round(mutation, steady_key(function, store, copied_at), original)
-        or order.has_between(mutation.node)
-          and (mutation.stored != store.variable
-            or mutation.place.path.size != original.path.size
-            or may_hold_another(function, store.variable, copied_at, mutation.node)))
+        or may_intervene(function, mutation, store.variable, original, copied_at, last))
   }
+}
+
+// Whether a write may follow the substitution at `node`, while the variable is the same copy.
+pub spec fn may_follow(function: Function, copied_at: Size, node: Size, write: Write) -> Bool {
+  opaque
+  write.node != node
+    and order_of(function, copied_at, write.statement.last_node, [copied_at]).has_between(node)
 }
 
 // Whether each round of a loop, which makes its copy at node `copied_at`, finds the same collection

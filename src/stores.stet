@@ -1,6 +1,7 @@
 // Decides whether a store such as `byID[id] = t`, put straight after a write, would land where the
 // copy came from, whether the original would still be there, and whether a loop's `&trucks[i]`
 // would be the element that it copied.
+import ./alias_rules
 import ./aliases { Uses }
 import ./closures
 import ./facts { Destination, Function, Mutation, Name, Place, Span, Statement, Subscript }
@@ -151,8 +152,11 @@ spec fn Judge.mutations_of(self, name: Name) -> [Mutation] { @mutations.get(name
 
 // Whether every run from `node` to a store after another write goes through node `since`.
 spec fn Judge.never_gets_between(self, node: Size, since: Size, write: Write) -> Bool {
-  node == write.node
-    or every run: List<Size> { not @flow.leads(node, run, write.statement.last_node, since) }
+  node == write.node or @never_gets_to(write.statement.last_node, node, since)
+}
+
+spec fn Judge.never_gets_to(self, last: Size, node: Size, since: Size) -> Bool {
+  every run: List<Size> { not @flow.leads(node, run, last, since) }
 }
 
 spec fn Judge.is_kept(self, part: Part, write: Write) -> Bool {
@@ -365,6 +369,13 @@ pub fn Judge.is_overwritten(self, copying: Copying, writes: [Write]) -> Bool {
   }
 
   lasts = writes.map(write => write.statement.last_node)
+  prove every write in writes { lasts.has(write.statement.last_node) }
+  prove every mutation: Mutation {
+    threats.has(mutation)
+      == (rules.mutations_of(@function, original.name).has(mutation)
+        and rules.overwrites(mutation, original, copying.repair()))
+  }
+
   @meets_any(threats, destination.variable, original, copying.node, lasts)
 }
 
@@ -378,11 +389,46 @@ fn Judge.meets_any(
   copied_at: Size,
   lasts: [Size],
 ) -> Bool {
+  claim result == any threat in threats {
+    any last in lasts {
+      rules.may_intervene(@function, threat, variable, original, copied_at, last)
+    }
+  }
+
+  claim if not result {
+    every last in lasts {
+      every threat in threats {
+        if threat.place == original
+            and threat.stored != variable
+            and @may_follow(copied_at, threat) {
+          @never_gets_to(last, threat.node, copied_at)
+        }
+      }
+    }
+  }
+
   declarations = (@mutations.get(original.name) else [])
     .filter(mutation => mutation.change is :declaration | :renewal)
     .map(mutation => mutation.node)
   between = closures.between(@function.closures, @flow, copied_at, lasts, declarations)
   met = threats.filter(threat => between[threat.node])
+  prove declarations == rules.declaring_nodes(rules.mutations_of(@function, original.name))
+  prove every threat in met {
+    threats.has(threat) and any last in lasts {
+      rules.order_of(@function, copied_at, last, declarations).has_between(threat.node)
+    }
+  }
+
+  prove every threat in met {
+    if threat.stored != variable
+        or threat.place.path.size != original.path.size
+        or rules.may_hold_another(@function, variable, copied_at, threat.node) {
+      any last in lasts {
+        rules.may_intervene(@function, threat, variable, original, copied_at, last)
+      }
+    }
+  }
+
   if met.is_empty() { return false }
 
   // Storing the copy itself does no harm.
@@ -394,6 +440,25 @@ fn Judge.meets_any(
 // Whether a pointer to the original may be used once all of that has been overwritten. The next
 // round of a loop doesn't count, since a variable that the rounds share has its own warning.
 pub fn Judge.is_used_late(self, copying: Copying, uses: Uses) -> Bool {
+  proved require copying.becomes_original()
+
+  claim result == alias_rules.may_be_used_late(@function, copying.origin, copying.node, uses)
+
+  // Otherwise no run goes from the copy to a use by way of putting something else in its place.
+  claim if not result and copying.origin.destination is some(store) and store.place is some(place) {
+    every use in uses.nodes {
+      every other in @mutations_of(place.name) {
+        if other.place == place
+            and other.change is :replacement | :revision
+            and other.stored != store.variable
+            and copying.origin.shared_variables.is_empty()
+            and @may_follow(copying.node, other) {
+          @never_gets_to(use, other.node, copying.node)
+        }
+      }
+    }
+  }
+
   destination = copying.origin.destination else panic("a copy of memory has a destination")
   original = destination.place else return false
   mutations = @mutations.get(original.name) else return false
@@ -401,21 +466,42 @@ pub fn Judge.is_used_late(self, copying: Copying, uses: Uses) -> Bool {
     mutation => overwrites(mutation, original, copying.repair())
       and not copying.origin.shared_variables.any(shared => shared.node == mutation.node)
   )
+  prove every mutation: Mutation {
+    threats.has(mutation)
+      == (rules.mutations_of(@function, original.name).has(mutation)
+        and alias_rules.replaces(mutation, copying.origin, original))
+  }
+
   if threats.is_empty() { return false }
 
   // An address that's kept may be used straight after any of them.
   lasts = if uses.is_exposed { uses.nodes + threats.map(threat => threat.node) } else { uses.nodes }
+  prove every last: Size {
+    lasts.has(last)
+      == (uses.nodes.has(last) or uses.is_exposed and any threat in threats { threat.node == last })
+  }
+
   @meets_any(threats, destination.variable, original, copying.node, lasts)
 }
 
 // Whether a pointer in the copy's place may have another truck assigned through it. That's only
 // meant if the assignment is one of the lost writes, and no other may follow it.
 pub fn Judge.is_substituted(self, copying: Copying, writes: [Write]) -> Bool {
-  @function.variables[copying.number].substitutions.any(node => {
-    others = writes.filter(write => write.node != node).map(write => write.statement.last_node)
-    others.size == writes.size
-      or closures.between(@function.closures, @flow, copying.node, others, [copying.node])[node]
-  })
+  claim result == any node in @function.variables[copying.number].substitutions {
+    every write in writes { write.node != node }
+      or any write in writes { rules.may_follow(@function, copying.node, node, write) }
+  }
+
+  @function.variables[copying.number].substitutions.any(
+    node => writes.all(write => write.node != node) or @is_followed(node, copying.node, writes)
+  )
+}
+
+fn Judge.is_followed(self, node: Size, copied_at: Size, writes: [Write]) -> Bool {
+  claim result == any write in writes { rules.may_follow(@function, copied_at, node, write) }
+
+  lasts = writes.filter(write => write.node != node).map(write => write.statement.last_node)
+  closures.between(@function.closures, @flow, copied_at, lasts, [copied_at])[node]
 }
 
 // Whether each round of a loop would find the element that it copies by spelling its collection

@@ -1,0 +1,128 @@
+// What a copy that becomes a pointer, or is dropped, has to be warned of, as NOTES.md has it. Only
+// claims use this, and aliases.stet and stores.stet are proved to agree.
+import ./aliases { Aliases, Uses }
+import ./callees { Effects }
+import ./facts { Event, Function, Mutation, Origin, Place }
+import ./field_path { is_shared }
+import ./repairs { Copying }
+import ./store_rules
+
+pub spec fn are_aliases_of(aliases: Aliases, report: [Copying]) -> Bool {
+  every number: Size {
+    aliases.merged.has(number) == any copying in report {
+      copying.number == number and copying.repair() is :take_address | :drop_copy
+    }
+  }
+    and every node: Size {
+      aliases.pointers.has(node)
+        == any copying in report { copying.node == node and copying.repair() is :take_address }
+    }
+}
+
+// Whether the event reads or changes its variable at this node.
+pub spec fn uses_at(event: Event, node: Size) -> Bool {
+  event.action is not :bind(_)
+    and node
+      == if event.is_delayed { event.statement?.last_node else event.node } else { event.node }
+}
+
+pub spec fn exposes(effects: Effects, event: Event) -> Bool {
+  event.action is not :hand_over(_) and any access in effects.made_by(event) {
+    access.use is :address and not is_shared(access.path)
+  }
+}
+
+spec fn events_from(function: Function, first: Size, number: Size) -> [Event] {
+  if first <= number < function.variables.size { function.variables[number].events } else { [] }
+}
+
+// Whether these are the uses of those of the `merged` variables that aren't declared before
+// `first`.
+pub spec fn are_uses_of(
+  uses: Uses,
+  function: Function,
+  effects: Effects,
+  merged: [Size],
+  first: Size,
+) -> Bool {
+  every node: Size {
+    uses.nodes.has(node) == any number in merged {
+      any event in events_from(function, first, number) { uses_at(event, node) }
+    }
+  }
+    and uses.is_delayed == any number in merged {
+      any event in events_from(function, first, number) { event.is_delayed }
+    }
+    and uses.is_exposed == any number in merged {
+      any event in events_from(function, first, number) { exposes(effects, event) }
+    }
+}
+
+// It assigns all of the original, and isn't the next round of a loop that the copy is made in.
+pub spec fn replaces(mutation: Mutation, origin: Origin, original: Place) -> Bool {
+  store_rules.overwrites(mutation, original, :take_address)
+    and every shared in origin.shared_variables { shared.node != mutation.node }
+}
+
+// Whether the original of the copy that's made at `copied_at` may be replaced before one of its
+// uses. An address that's kept may be used after any replacement.
+pub spec fn may_be_used_late(
+  function: Function,
+  origin: Origin,
+  copied_at: Size,
+  uses: Uses,
+) -> Bool {
+  opaque
+  store = origin.destination else return false
+  original = store.place else return false
+  mutations = store_rules.mutations_of(function, original.name)
+
+  any mutation in mutations {
+    replaces(mutation, origin, original)
+      and (any last in uses.nodes {
+        store_rules.may_intervene(function, mutation, store.variable, original, copied_at, last)
+      }
+        or uses.is_exposed and any other in mutations {
+          replaces(other, origin, original)
+            and store_rules.may_intervene(
+              function, mutation, store.variable, original, copied_at, other.node,
+            )
+        })
+  }
+}
+
+// Whether a variable is named just if the copy may be kept, and its original is in one that the
+// rounds of a loop would still share.
+pub spec fn is_shared_variable(name: Text?, origin: Origin, uses: Uses, aliases: Aliases) -> Bool {
+  may_be_kept = uses.is_delayed or uses.is_exposed
+  match name {
+    some(text) => may_be_kept and any shared in origin.shared_variables {
+      shared.name == text and not aliases.pointers.has(shared.node)
+    }
+    none => not may_be_kept
+      or every shared in origin.shared_variables { aliases.pointers.has(shared.node) }
+  }
+}
+
+pub spec fn is_judged_right(
+  copying: Copying,
+  function: Function,
+  effects: Effects,
+  aliases: Aliases,
+) -> Bool {
+  opaque
+  copying.repair() is not :take_address | :drop_copy or any uses: Uses {
+    are_uses_of(uses, function, effects, aliases.merged, copying.number)
+      and copying.is_used_late == may_be_used_late(function, copying.origin, copying.node, uses)
+      and is_shared_variable(copying.shared_variable, copying.origin, uses, aliases)
+  }
+}
+
+// Whether each of a report's copies has the reminder and the warning that its uses call for.
+pub spec fn has_right_aliases(report: [Copying], function: Function, effects: Effects) -> Bool {
+  opaque
+  any aliases: Aliases {
+    are_aliases_of(aliases, report)
+      and every copying in report { is_judged_right(copying, function, effects, aliases) }
+  }
+}
