@@ -87,3 +87,19 @@ expect_exit 1 "$PROGRAM" markers.go
 test "$(grep -c ': lost write to t.A$' out)" = $((size / 5))
 test "$(grep -c 't is a copy of m\[1\]$' out)" = $((size / 5))
 test "$(grep -c 'in the call to t.Try' out)" = 1
+
+# Many copies are taken from one that many closures use, and many lost writes may be other trucks.
+awk -v size=$((size / 5)) 'BEGIN {
+  print "package large\ntype W struct{ A int }\ntype T struct{ W W; B int }"
+  print "func usedLate(all []T, use func(func())) {\nt := all[0]"
+  for (i = 0; i < size; i++) print "{ w := t.W; w.A++ }; use(func() { println(t.B) })"
+  print "all[0] = T{}\n}\nfunc substituted(all []T, k int) {\nfor _, t := range all {"
+  for (i = 0; i < size; i++) print "if k == " i " { t = all[k]; continue }"
+  print "}\n}\nfunc shared(m map[int]T, use func(func())) {\nvar k int\nvar t T\nfor k, t = range m {"
+  for (i = 0; i < size; i++) print "{ u := t; u.B = k; use(func() { println(u.W.A) }) }"
+  print "}\n}"
+}' > pointers.go
+expect_exit 1 "$PROGRAM" pointers.go
+test "$(grep -c 'finish with t before' out)" = $((size / 5))
+test "$(grep -c 'repair: loop by index' out)" = 1
+test "$(grep -c 'but all rounds share t' out)" = $((size / 5))
