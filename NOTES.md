@@ -84,7 +84,7 @@
 - A call is reported for each field that it loses, even if it changes others that are read.
 - Between its writes and its copies, a report lists each call in that function that may later be handed one of its lost changes by value, once, and in order of position. If the write or the call is in a closure, or the write is made by `go` or `defer`, any order counts.
 - If the original is inside another copy, the report gives that one's repair too. So it does for each copy that a local slice or pointer variable may lead into, as after `s := t.Tires[:]`. Such a value is followed through assignments, reslicing, conversions and `append`, and in any order where a closure has captured the variable. A slice of a field that's itself a slice is shared.
-- A loop over an iterator from the standard library or a downloaded or vendored module gets `store t back where it came from, after the change`. That's one that a function or a method declared there returns, or is, even if it has been converted or put in a local variable first. Your own function that passes one on is still told to give pointers, and so is any channel.
+- A loop over an iterator from the standard library or a downloaded or vendored module gets `store t back where it came from, after the change`. That's one that a function or a method declared there returns, or is, even if it has been converted or put in a local variable first. Your own function that passes one on is still told to give pointers, and so is a field or a package's variable that holds one, and any channel.
 - The report on a receiver or a parameter doesn't look at the callers.
 - What a pointer receiver breaks is looked for in the whole module or go.work, with its tests, and in any other module that's searched. Besides assignments, the list has comparisons, type assertions, type arguments, and calls on values with no address. It can't have a value that only meets the interface at run time, such as an `any` that fmt tests for a String method.
 - A package with a syntax error, a type error or a missing import isn't searched, and its first error is printed. An error in a test file only leaves out tests. An unused variable, label or import is no obstacle. An error inside the standard library or a downloaded module, such as an import that wasn't downloaded, only counts for a package that needs a type which it leaves unknown.

@@ -57,10 +57,10 @@ Each report's repair is judged alone. So where two share an original, make one a
 A slice of an array inside a copy is only followed through local variables. If it's kept from an earlier round of a loop, the outer copy's store is judged as if it were this round's.
 
 ## How it works
-The Go package in gofacts/ uses go/parser and go/types to turn each function into a flow graph, with the field path of each read and write. It runs in a sandbox, and is handed the sources. The Stet code in src/ finds the packages, judges each write (src/history.stet), follows calls (src/callees.stet and src/readers.stet), chooses the repairs and decides which stores are safe (src/stores.stet).
+The Go package in gofacts/ uses go/parser and go/types to turn each function into a flow graph, with the field path of each read and write. It runs in a sandbox, and is handed the sources. The Stet code in src/ finds the packages, judges each write (src/history.stet), follows calls (src/callees.stet and src/readers.stet), chooses the repairs, and decides which stores are safe (src/stores.stet) and which pointers need a warning (src/aliases.stet).
 
 ## What's proved
-The proofs take the Go side's account of each function as true: what it reads, writes and copies, in what order, and which copy each original is in. They also take as true what a call does through a pointer. Both are only tested, so a mistake there can still give a wrong report or repair. The rules are stated apart from the code, in src/write_rules.stet, src/call_rules.stet, src/finding_rules.stet and src/store_rules.stet.
+The proofs take the Go side's account of each function as true: what it reads, writes and copies, in what order, and which copy each original is in. They also take as true what a call does through a pointer. Both are only tested, so a mistake there can still give a wrong report or repair. The rules are stated apart from the code, in src/write_rules.stet, src/call_rules.stet, src/finding_rules.stet, src/store_rules.stet and src/alias_rules.stet.
 
 **A write is never reported if**
 - it goes through a pointer, a slice or a map that the copy holds.
@@ -82,12 +82,15 @@ Those rules are stricter for a call on an element's copy. It's proved which call
 
 **Repairs**
 
-These only allow for the function's own assignments, as "Limits" says. Which kind of repair is given is only tested.
+These only allow for the function's own assignments, as "Limits" says. Apart from what's said here, which kind of repair is given is only tested.
 - A store is spelled out exactly if the rules in NOTES.md call it safe after each write that its copy reaches. So nothing between the copy and the write replaces the variable, changes the index, key, pointer or collection, or puts anything else in the original's place. Telling which new values may be another truck is only tested.
 - The advice to store a copy back has its warning exactly if, by those rules, the original may be overwritten before one of those writes.
+- A copy that's found to be given another truck is never made a pointer or dropped, unless that assignment is itself a lost write that no other may follow. A receiver or a parameter keeps its pointer, and that advice then ends with the warning.
+- The advice to drop a copy or make it a pointer ends with the warning about a loop's rounds if a closure or an address may keep the copy, and its original is found to be in a variable that they'd still share.
+- What's found to come from a library's iterator is to be stored back where it came from.
 
 The next four decisions are proved, but printing them is only tested.
-- A pointer, or a copy that's dropped, needs a reminder if its whole original may be overwritten before the write.
+- A pointer, or a copy that's dropped, needs a reminder if its whole original may be overwritten before the write, or before any other use of the copy. For those other uses, the next round of a loop around the copy is left to the warning above.
 - A loop's repair may spell its collection again exactly if that repeats no call, the loop's variables don't hide it, and no assignment but an append can change it before a later round.
 - A repair only takes the address of an original that has one.
 - Of the uses that were found, a pointer receiver breaks just those that need its method. Finding them all is only tested.
@@ -99,14 +102,14 @@ The next four decisions are proved, but printing them is only tested.
 The tool can't change a file, run a program or use the network. For the Stet code that's checked as it's built, and the Go code runs in a sandbox. The proofs need each step of a flow graph to use a variable at most once, which is checked on every call.
 
 ## What's only tested
-Nothing is proved about the Go code. So these are only tested: which errors stop a package from being checked; building the flow graph, which includes treating a return or a store as a read; which lines are marked; what an expression has read before a call, as with `&&`; telling a copy from a fresh value, and an element from another original; which calls are recursive, which parameters can be followed, and which statements a store can follow; finding originals, the copies that a slice leads into, names, assignments, what built-in functions assign, and the uses of interfaces; and spelling an original or a type, and whether it's safe to repeat.
+Nothing is proved about the Go code. So these are only tested: which errors stop a package from being checked; building the flow graph, which includes treating a return or a store as a read; which lines are marked; what an expression has read before a call, as with `&&`; telling a copy from a fresh value, and an element from another original; which assignments may put another truck in a variable, which variables a loop's rounds share, and which iterators are a library's; which calls are recursive, which parameters can be followed, and which statements a store can follow; finding originals, the copies that a slice leads into, names, assignments, what built-in functions assign, and the uses of interfaces; and spelling an original or a type, and whether it's safe to repeat.
 
-In Stet, so are following a call that's given a pointer, with what it hands on by value, and which fields a call's line lists; finding packages, handing all their functions to the finder, and noticing files that can't be read; the choice between a pointer, a store and dropping the copy; whether an append may move an original; and the words and order of the report. The words include positions, a pointer's reminders, and printing the troubles and what a pointer receiver breaks.
+In Stet, so are following a call that's given a pointer, with what it hands on by value, and which fields a call's line lists; finding packages and the version that an import means, handing all their functions to the finder, and noticing files that can't be read; the choice between a pointer, a store and dropping the copy; whether an append may move an original; and the words and order of the report. The words include positions, a pointer's reminders, and printing the troubles and what a pointer receiver breaks.
 - testdata/ has Go files whose lost writes are marked, line by line.
 - src/markers.tests puts markers on random lines of those files. They have to silence their own copies, hide no other, and add no write to the report.
 - test/poison.sh runs random Go programs with each write that was called lost overwritten by garbage, and their output mustn't change. They hand copies to functions, and use the results of calls. With every line marked, they have to be clean.
 - src/readers.tests compares what random chains of calls are found to read, and which calls are found to be recursive, with plain models.
-- test/repairs.sh makes the repairs as printed in random Go programs, through chains of copies and slices. Each has to compile and see what it did before, and each write has to arrive in its original. The advice for an interface, a getter, a channel or an iterator, and to store a copy "back where it came from", leaves the code to you, so only its words are tested.
+- test/repairs.sh makes the repairs as printed in random Go programs, through chains of copies and slices. The programs also give copies other trucks, swap originals, keep copies beyond their rounds and defer writes. Each has to compile, see what it did before and leave the same trucks, and each write has to arrive in its original. A repair with a warning isn't made, and nor is one with a reminder in a function that swaps originals. The advice for an interface, a getter, a channel or an iterator, and to store a copy "back where it came from", leaves the code to you, so only its words are tested.
 - test/stores.sh puts the stores that are spelled out into random Go programs, where each has to compile and overwrite the truck that was copied, unchanged. A pointer with no reminder has to reach that truck too. src/stores.tests compares which stores are spelled out, and which have the warning, with a model that tries every run.
 - test/compiler.sh checks that the lines a pointer receiver is said to break are those that Go's compiler then rejects.
 - test/errors.sh checks that the packages which are said not to be checked are those that Go's compiler rejects.
