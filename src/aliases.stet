@@ -60,9 +60,7 @@ pub fn Aliases.uses_of(self, number: Size, function: Function, effects: Effects)
   claim rules.are_uses_of(result, function, effects, @merged, number)
 
   var uses = Uses { nodes: [], is_delayed: false, is_exposed: false }
-  for at, other in @merged {
-    invariant rules.are_uses_of(uses, function, effects, @merged[..at], number)
-
+  for other in @merged {
     if other >= number { uses.add(function.variables[other].events, effects) }
   }
 

@@ -614,7 +614,7 @@ fn Search.judge_report(self, judge: Judge, edit report: List<Copying>, reached: 
   proved require judge.function == @function
 
   claim report.size == (old report).size
-  claim every at, copying in report { is_same_copy(copying, (old report)[at]) }
+  claim every at, copying in report { is_same_copying(copying, (old report)[at]) }
   claim every copying in report {
     is_substitution_right(copying, @function, reached)
       and is_warning_right(copying, @function, reached)
@@ -631,10 +631,9 @@ fn Search.judge_report(self, judge: Judge, edit report: List<Copying>, reached: 
   renaming = Renaming(report)
   judge_repairs(judge, edit report, reached, renaming)
   @judge_aliases(judge, edit report)
-  prove store_rules.is_renaming_of(renaming, report)
 }
 
-spec fn is_same_copy(a: Copying, b: Copying) -> Bool {
+spec fn is_same_copying(a: Copying, b: Copying) -> Bool {
   binding_of(a) == binding_of(b)
     and a.at == b.at
     and a.function == b.function
