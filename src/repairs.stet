@@ -59,6 +59,7 @@ pub fn Copying.repair(self) -> Repair {
   claim if result is :take_address { @origin.holder is :memory }
   claim if result is :store_back { @origin.holder is :memory | :map }
   claim (result is :pointer_receiver) == (@origin.holder is :receiver)
+  claim (result is :pointer_parameter) == (@origin.holder is :parameter)
 
   // No pointer is given another truck, unless it's one that comes with a warning.
   claim if @is_substituted {
