@@ -1,25 +1,16 @@
 # Notes
 
-## Open questions about the spec
-- **What if t is only given another truck after the lost write?** In `t.Fuel--; t = trucks[0]; println(t.ID)` no reported write follows the assignment, so the ticket's first fix doesn't name it. But writing `*t` there would overwrite a truck, which rule 15 forbids. So it gets no pointer either: a store that's safe is spelled out, and a receiver or a parameter has the warning.
-
 ## Rules that must always hold
 1. A write through a pointer, a map element or a slice element inside the copy is never called lost.
-2. A write that's later read, returned or stored back is never called lost.
-3. A write to a copy that nothing can read is reported, whether a loop, an assignment or a value receiver made the copy, unless that copy is marked.
+2. A write that's later read, returned or stored back is never called lost. That includes one that a called function may read, at any depth, in the version of its module that's required.
+3. A write to a copy that nothing can read is reported, whether a loop, an assignment or a value receiver made the copy, unless that copy is marked. Within the rules below, a call that can't read the change never hides it, and the report names that call if it's handed the change by value.
 4. The repair fits the copy: it never tells me to take the address of a map element, and it warns me if the original is in a copy too.
 5. A suggested pointer receiver comes with every interface assignment that it would break, and with nothing that it wouldn't.
 6. Code that couldn't be checked is never passed off as clean.
 7. The tool only reads. It changes no file, runs no program and uses no network.
-8. A store that's spelled out compiles and overwrites only the copy's own original, within the limit in README.md. It never overwrites another truck, undoes a change to the original or brings back a deleted one.
+8. Within README.md's limits, once a report's repairs are made as printed, the write arrives in the original. A repair with no warning never overwrites one truck with another, or makes my code use another truck. A store that's spelled out compiles, overwrites only the copy's own original, and never undoes a change to that or brings back a deleted one. A pointer with no reminder or warning reaches the truck that was copied at each use.
 9. A store that's safe by the rules below is spelled out.
-10. Once a report's repairs are made as printed, the write arrives in the original, within the same limit.
-11. A pointer that's suggested with no reminder or warning reaches the truck that was copied at each use, within the same limit.
-12. A write that a called function may read, at any depth, is never called lost.
-13. Within the rules below, a call that can't read a change never hides it, and the report names that call if it's handed the change by value.
-14. A marked copy alone never fails my build.
-15. Within README.md's limits, a repair with no warning never overwrites one truck with another, or makes my code use another truck.
-16. A write that a module's required version reads is never called lost.
+10. A marked copy alone never fails my build.
 
 ## Other rules
 **What's a copy**
@@ -73,7 +64,7 @@
 - A closure, or a call made by `go` or `defer`, may run at any time once it's made. Each round of a loop has its own variables, unless go.mod or a build constraint asks for a Go before 1.22.
 
 **When a copy becomes a pointer**
-- A copy whose variable has a substitution isn't made a pointer or dropped, unless that's itself one of the report's writes, and no other may follow it. It's stored back instead, or "back where it came from" if its original is out of reach. A receiver or a parameter keeps its pointer, and the advice ends with `(but assigning to *t may put another value in the original's place)`.
+- A copy whose variable has a substitution isn't made a pointer or dropped, unless that's itself one of the report's writes, and no other may follow it. That holds even if the substitution only comes after the lost write, as in `t.Fuel--; t = trucks[0]; println(t.ID)`. It's stored back instead, or "back where it came from" if its original is out of reach. A receiver or a parameter keeps its pointer, and the advice ends with `(but assigning to *t may put another value in the original's place)`.
 - The advice lists the lines that need a star: those with the name alone, as in `use(t)` or `&t`, and those of a copy of it that's dropped. It also says if a store needs one, and if a loop's body declares the same name.
 - The advice says to finish with the copy first if an append may move the original before the write, or if the whole original, or a struct or an array around it, may be overwritten before any use of the copy. The uses of the report's later copies count too, if those become pointers or are dropped. An address that isn't followed may be used at any later time. Assigning only a part of it doesn't count, and nor does reslicing. The same goes for a copy that's dropped. If the original is in the variable of a loop around the copy, that loop's next round only counts before a reported write.
 - All rounds share a variable that a loop's head assigns with `=`, or before Go 1.22 declares. Say that a copy is taken from one inside that loop, and that the report doesn't point the variable at each element. If a closure, a call made by `go` or `defer`, or an address that isn't followed may keep that copy, the advice to drop it or make it a pointer ends with `(but all rounds share t, so whatever outlives its round needs its own copy)`. A copy is also kept if one that's taken from it is kept, and is dropped or becomes a pointer too.

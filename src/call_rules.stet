@@ -60,7 +60,7 @@ pub spec fn are_reads_of(
   }
 }
 
-// **Rule 12.** A write isn't reported if some run goes on to hand it to a function that may read
+// **Rule 2.** A write isn't reported if some run goes on to hand it to a function that may read
 // it, at any depth. `callees.follow` claims that the effects have those reads.
 pub proof fn writes_that_calls_read_are_not_reported(
   functions: Map<Position, Function>,

@@ -345,7 +345,7 @@ pub spec fn needs_finding(function: Function, effects: Effects, number: Size) ->
   }
 }
 
-// **Rule 14.** Each finding has a copy that loses its writes, and none of those is marked.
+// **Rule 10.** Each finding has a copy that loses its writes, and none of those is marked.
 pub proof fn findings_are_about_unmarked_copies(
   finding: Finding,
   function: Function,

@@ -149,7 +149,7 @@ pub proof fn last_writes_are_reported(
   claim subject.must_report(event)
 }
 
-// **Rule 14.** A write isn't reported if each copy that it may land on is marked.
+// **Rule 10.** A write isn't reported if each copy that it may land on is marked.
 pub proof fn writes_to_marked_copies_are_not_reported(subject: Subject, event: Event) {
   require every other in subject.variable.events {
     other.action is not :bind(some(_))
