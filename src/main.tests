@@ -267,32 +267,33 @@ test "a go.mod that can't be read is a trouble, and the rest is still checked" w
   )
 }
 
-// Each Go file in these has its report beside it.
-const stores = embed "../testdata/stores/"
 const calls = embed "../testdata/calls/"
+const iterators = embed "../testdata/iterators/"
 const markers = embed "../testdata/markers/"
 const repairs = embed "../testdata/repairs/"
+const rounds = embed "../testdata/rounds/"
+const stores = embed "../testdata/stores/"
+const versions = embed "../testdata/versions/"
 
-test "a store is only spelled out where it's safe" with scenarios {
-  (name, code) = each(stores.filter(file => file.0.ends_with(".go")))
-  (_, report) = stores.first_where(file => file.0 == name.replace(".go", ".txt"))
-    else panic("{name} has no report")
+// Each folder that has a report.txt is a case. That's the report on the rest of what's in it.
+fn check_each_report(cases: [(Str, [u8])], library: [(Str, Str)] = []) {
+  (name, report) = each(cases.filter(file => file.0.ends_with("report.txt")))
+  folder = name.trim_suffix("report.txt")
+  with_files(library, () => {
+    var operands = Set<Text>()
+    for (path, contents) in cases {
+      inside = path.strip_prefix(folder) else continue
+      write_file(inside, contents)
+      if path != name { operands.add(inside.cut('/').0) }
+    }
 
-  with_files([("fleet.go", code.utf8_lossy())], () => {
-    expect run_command("fleet.go") == CommandResult { exit_code: 1, stdout: report.utf8_lossy() }
-  })
-}
-
-fn check_each_report(files: [(Str, [u8])]) {
-  (name, code) = each(files.filter(file => file.0.ends_with(".go")))
-  (_, report) = files.first_where(file => file.0 == name.replace(".go", ".txt"))
-    else panic("{name} has no report")
-
-  with_files([("fleet.go", code.utf8_lossy())], () => {
     exit_code: u8 = if report.is_empty() { 0 } else { 1 }
-    expect run_command("fleet.go") == CommandResult { exit_code, stdout: report.utf8_lossy() }
+    expect run_command(operands.keys().join(" "))
+      == CommandResult { exit_code, stdout: report.utf8_lossy() }
   })
 }
+
+test "a store is only spelled out where it's safe" with scenarios { check_each_report(stores) }
 
 test "a call only hides a write that it may read" with scenarios { check_each_report(calls) }
 
@@ -405,25 +406,12 @@ test "before Go 1.22, a closure shares a loop's variables with the next round" w
   })
 }
 
-// Each of these has some code, and the report on it.
-const iterators = embed "../testdata/iterators/"
-const rounds = embed "../testdata/rounds/"
-const versions = embed "../testdata/versions/"
-
-fn check_report(files: [(Str, [u8])], operands: Str, library: [(Str, Str)] = []) {
-  (_, report) = files.first_where(file => file.0 == "report.txt") else panic("there's no report")
-  with_files(library, () => {
-    for (path, contents) in files { write_file(path, contents) }
-    expect run_command(operands) == CommandResult { exit_code: 1, stdout: report.utf8_lossy() }
-  })
-}
-
 test "a copy that keeps the rounds of a loop apart is only dropped with a warning" with scenarios {
-  check_report(rounds, "new old")
+  check_each_report(rounds)
 }
 
 test "an import means the required version, unless a replacement picks the folder" with scenarios {
-  check_report(versions, "pinned replaced")
+  check_each_report(versions)
 }
 
 const iter_source = """
@@ -446,7 +434,7 @@ const maps_source = """
   """
 
 test "the standard library's iterators aren't asked to give pointers" with scenarios {
-  check_report(iterators, "fleet.go", [
+  check_each_report(iterators, [
     ("/go/src/iter/iter.go", iter_source),
     ("/go/src/slices/iter.go", slices_source),
     ("/go/src/maps/iter.go", maps_source),
