@@ -35,6 +35,7 @@ test "a lost write is reported with its copy and its repair" with scenarios {
 test "a package with an error is named, and the others are still checked" with scenarios {
   files = [("sim/truck.go", truck), ("sim/drive.go", drive), ("bad/a.go", "package a\nvar x = y")]
   with_files(files, () => {
+    if each(false, true) { write_file("go.mod", "module ex.test/fleet\n\ngo 1.23\n") }
     expect run_command("") == CommandResult {
       exit_code: 2,
       stdout: drive_report,
@@ -184,6 +185,38 @@ test "it also comes with what it breaks in another module that was searched" wit
   })
 }
 
+test "and in the tests of a module that's only in the same go.work" with scenarios {
+  user = """
+    package app
+    import "ex.test/sim"
+    type Vehicle interface\{ Drive() }
+    var lead sim.Truck
+    var _ Vehicle = lead
+    """
+
+  files = [
+    ("go.work", "go 1.23\n\nuse ./sim\nuse ./app\n"),
+    ("sim/go.mod", "module ex.test/sim\n\ngo 1.23\n"),
+    ("sim/truck.go", truck),
+    ("sim/drive.go", drive),
+    ("app/go.mod", "module ex.test/app\n\ngo 1.23\n"),
+    ("app/app_test.go", user),
+  ]
+
+  stdout = """
+    sim/drive.go:4:2: lost write to t.Fuel
+      sim/drive.go:3:7: t is a copy of the Truck that Drive is called on
+      repair: use a pointer receiver: func (t *Truck) Drive
+      that would break:
+        app/app_test.go:5:17: lead, of type sim.Truck, is assigned to Vehicle
+
+    """
+
+  with_files(files, () => {
+    expect run_command("sim") == CommandResult { exit_code: 1, stdout }
+  })
+}
+
 test "it does so when the other code gets to the package through a link" with scenarios {
   (manifests, import_path, operands) = each(
     (
@@ -267,6 +300,7 @@ test "a go.mod that can't be read is a trouble, and the rest is still checked" w
   )
 }
 
+const advice = embed "../testdata/advice/"
 const calls = embed "../testdata/calls/"
 const iterators = embed "../testdata/iterators/"
 const markers = embed "../testdata/markers/"
@@ -292,6 +326,8 @@ fn check_each_report(cases: [(Str, [u8])], library: [(Str, Str)] = []) {
       == CommandResult { exit_code, stdout: report.utf8_lossy() }
   })
 }
+
+test "each kind of copy has advice that fits it" with scenarios { check_each_report(advice) }
 
 test "a store is only spelled out where it's safe" with scenarios { check_each_report(stores) }
 
@@ -488,12 +524,12 @@ test "an iterator is only asked to give pointers if it's the user's to change" w
 
   settings = ["GOROOT=/go", "GOMODCACHE=/cache"]
   with_files(files.map(file => (file.0[..], file.1[..])), settings: settings, scene: () => {
-    advice = if is_own {
+    words = if is_own {
       "give pointers to the originals, of type *yard.Truck"
     } else {
       "repair: store t back where it came from, after the change"
     }
 
-    expect run_command("a.go").stdout.ends_with("{advice}\n")
+    expect run_command("a.go").stdout.ends_with("{words}\n")
   })
 }
