@@ -1,4 +1,3 @@
-import ./golang { Checker, Source }
 import ./samples
 
 const calls: [u8] = embed "../testdata/calls.go"
@@ -45,8 +44,6 @@ test "a call's report names the fields that it loses" {
     == "t.Fuel, t.Tires[_].Wear in the call to t.Drive"
 }
 
-const fleet: [u8] = embed "../testdata/fleet.go"
-
 // Most damage is a problem, and the rest makes code that nobody would have thought to write.
 test "damaged code doesn't crash either side" (from: u16, to: u16, size: u8) {
   for sample in [calls, copies, flow, foreign_code, handovers, pointers, receivers] {
@@ -56,17 +53,9 @@ test "damaged code doesn't crash either side" (from: u16, to: u16, size: u8) {
       contents.insert(start + offset, byte)
     }
 
-    var checker = Checker.new()
-    _ = checker.parse(
-      "a",
-      [Source { path: "a.go", contents: copy fleet }, Source { path: "b.go", contents }],
-      false,
-      none,
-    )
-    facts = checker.check("a", "a", Map())
+    facts = samples.check(samples.with_fleet(contents))
     expect (facts.problem is none) == (facts.functions.size > 0)
-    functions = Map.of(facts.functions, function => (function.at, function))
-    _ = findings_in(functions, Set.of(["a.go", "b.go"]))
+    _ = samples.findings_from(facts)
   }
 }
 

@@ -1,14 +1,9 @@
 import ./facts { Position, Problem }
 import ./field_path { Step }
 import ./history { Access, Use }
+import ./samples { source }
 
-fn source(path: Str, text: Str) -> Source { Source { path, contents: copy text.bytes } }
-
-fn problem_in(text: Str) -> Problem? {
-  var checker = Checker.new()
-  _ = checker.parse("a", [source("a/a.go", text)], false, none)
-  checker.check("a", "a", Map()).problem
-}
+fn problem_in(text: Str) -> Problem? { samples.check([source("a/a.go", text)]).problem }
 
 test "a syntax error, a type error and a missing import are problems" {
   expect problem_in("package a\nfunc (")?.at.line == 2
@@ -57,14 +52,12 @@ test "files for another system are left out, and tests' imports are listed apart
 }
 
 test "an external test sees the package, with what its own tests add" {
-  var checker = Checker.new()
-  sources = [
+  var checker = samples.parse([
     source("a/a.go", "package a\ntype T int"),
     source("a/export_test.go", "package a\nfunc (T) Peek() \{}"),
     source("a/a_test.go", "package a_test\nimport \"x/a\"\nvar _ = a.T.Peek\nvar _ = a.Missing"),
-  ]
+  ])
 
-  _ = checker.parse("a", sources, false, none)
   expect checker.check("a", "x/a", Map()).problem is none
   expect checker.check_tests("a", Map.of_pairs([("x/a", "a")])).problem?.message
     == "undefined: a.Missing"
@@ -81,14 +74,7 @@ const truck_type = """
 
 // What a statement does to the parameter `t`.
 fn accesses_in(statement: Str) -> List<Access> {
-  var checker = Checker.new()
-  _ = checker.parse(
-    "a",
-    [source("a/a.go", "{truck_type}\nfunc f(t Truck) \{ {statement} }")],
-    false,
-    none,
-  )
-  facts = checker.check("a", "a", Map())
+  facts = samples.check([source("a/a.go", "{truck_type}\nfunc f(t Truck) \{ {statement} }")])
   expect facts.problem is none
   function = facts.functions.last() else panic("f has a variable")
   function.variables[0].events.filter_map(event => match event.action {
@@ -132,8 +118,7 @@ test "a test file may give a method to a generic type that's already in use" {
     """
 
   tests = "package a\nfunc (b Box[T]) Put(v T) \{ b.v = v }\nvar _ interface\{ Put(int) } = Shared"
-  var checker = Checker.new()
-  _ = checker.parse("a", [source("a/a.go", code), source("a/a_test.go", tests)], false, none)
+  var checker = samples.parse([source("a/a.go", code), source("a/a_test.go", tests)])
   expect checker.check("a", "a", Map()).problem is none
   facts = checker.check_tests("a", Map())
   expect facts.problem is none and facts.functions.size == 1 and facts.reliances.size == 1
