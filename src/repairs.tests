@@ -1,10 +1,8 @@
 import ./samples
 
-// The advice for the only finding in some declarations, with that for outer copies after it.
+// The advice for the only finding in some declarations.
 fn advice_for_code(code: Str) -> List<Text> {
-  [finding] = samples.findings_of("package fleet\n{code}") else panic("expected one finding")
-  report = finding.all_copyings()
-  report.map(copying => copying.advice(NewUses(report)))
+  samples.advice_in(samples.only_finding_of("package fleet\n{code}"))
 }
 
 fn advice_for(body: Str) -> List<Text> {
@@ -266,8 +264,7 @@ test "so does one that a loop gets to by a slice of an array, or by its address"
 // The outer copies in the report on a write to w.
 fn outer_copies(body: Str) -> Text {
   code = "package fleet\nfunc f(t, u Truck, s []Tire, c bool) \{ {body}; w.Wear++ }"
-  [finding] = samples.findings_of(code) else panic("expected one finding")
-  finding.outer_copyings.map(copying => copying.variable).join(" ")
+  samples.only_finding_of(code).outer_copyings.map(copying => copying.variable).join(" ")
 }
 
 test outer_copies {
@@ -348,8 +345,8 @@ const by_hand = "store t back where it came from, after the change"
 // The last advice in the report on the last copy in a body that may look trucks up.
 fn last_advice(body: Str) -> Text {
   findings = samples.findings_of("package fleet\n{lookups} \{ {body} }")
-  report = findings[findings.size - 1].all_copyings()
-  report[report.size - 1].advice(NewUses(report))
+  advice = samples.advice_in(findings[findings.size - 1])
+  advice[advice.size - 1]
 }
 
 // Whether an assignment may put another truck in t. Then no kind of repair may ignore it.
@@ -424,7 +421,7 @@ test last_advice {
 // The variables that a report says all rounds share, each after the name of the copy that it warns
 // about. The body is in a file for some version of Go.
 fn shared_in(version: Str, body: Str) -> Text {
-  [finding] = samples.findings_of("""
+  finding = samples.only_finding_of("""
     //go:build go{version}
 
     package fleet
@@ -434,15 +431,15 @@ fn shared_in(version: Str, body: Str) -> Text {
     func (t *Truck) Keep() \{ kept = &t.Miles }
     func f(all []Truck, m map[int]Truck, ps []*Truck, ch chan Truck, c bool) \{ {body} }
     """)
-    else panic("expected one finding")
 
-  report = finding.all_copyings()
-  report
-    .filter_map(copying => {
-      rest = try copying.advice(NewUses(report)).cut_text("(but all rounds share ").1
-      "{copying.variable}: {rest.cut(',').0}"
-    })
-    .join("; ")
+  copyings = finding.all_copyings()
+  var warnings = List<Text>()
+  for at, advice in samples.advice_in(finding) {
+    rest = advice.cut_text("(but all rounds share ").1 else continue
+    warnings.push("{copyings[at].variable}: {rest.cut(',').0}")
+  }
+
+  warnings.join("; ")
 }
 
 // Whether some code may keep u, a copy of an old loop's variable, beyond its round.

@@ -2,6 +2,7 @@
 import ./facts { Facts }
 import ./finder { Finding }
 import ./golang { Checker, Source }
+import ./repairs { NewUses }
 
 pub fn source(path: Str, code: [u8]) -> Source { Source { path, contents: copy code } }
 
@@ -38,6 +39,18 @@ pub fn findings_from(facts: Facts) -> List<Finding> {
 }
 
 pub fn findings_of(code: [u8]) -> List<Finding> { findings_from(facts_of(code)) }
+
+pub fn only_finding_of(code: [u8]) -> Finding {
+  [finding] = findings_of(code) else panic("expected one finding")
+  finding
+}
+
+// The advice for each of a finding's copies, with that for outer copies last.
+pub fn advice_in(finding: Finding) -> List<Text> {
+  report = finding.all_copyings()
+  added = NewUses(report)
+  report.map(copying => copying.advice(added))
+}
 
 // The numbers of the lines that end with a marker.
 pub fn marked_lines(code: [u8], marker: Str) -> List<Int> {
