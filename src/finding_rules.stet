@@ -1,9 +1,12 @@
 // What a finding has to say. Only claims use this, and finder.stet is proved to agree.
 import ./alias_rules
+import ./bystanders { Bystander }
 import ./callees { Effects }
+import ./copyings { Copies }
 import ./facts { Event, Function, Origin, Position }
 import ./field_path { is_shared, overlap }
-import ./finder { Bystander, Copies, Finding, LostWrite }
+import ./finder { Finding }
+import ./losses { LostWrite }
 import ./repairs { Copying }
 import ./store_rules
 import ./stores { Renaming, Write }

@@ -1,10 +1,12 @@
 // Puts a survey into words. Lines begin with FILE:LINE:COLUMN, which editors can jump to.
 import printf
 import ./breakage
+import ./bystanders { Bystander }
 import ./facts { Position, Reliance }
-import ./finder { Bystander, Finding, LostWrite }
+import ./finder { Finding }
 import ./folders
 import ./loader { Trouble }
+import ./losses { LostWrite }
 import ./repairs { Copying, NewUses }
 import ./survey { Survey }
 

@@ -1,10 +1,10 @@
 // Which writes have to be reported, in terms of what the Go side found. Only claims use this, and
-// finder.stet is proved to agree.
+// losses.stet is proved to agree.
 import ./callees { Effects }
 import ./closures { Order }
+import ./copyings { Copies }
 import ./facts { Event, Function, Variable }
 import ./field_path { is_shared, overlap }
-import ./finder { Copies }
 import ./history { Access, Timing, keeps }
 import ./walks
 
