@@ -2,20 +2,22 @@
 // claims use this, and aliases.stet and stores.stet are proved to agree.
 import ./aliases { Aliases, Uses }
 import ./callees { Effects }
+import ./copyings { Copying }
 import ./facts { Event, Function, Mutation, Origin, Place }
 import ./field_path { is_shared }
-import ./repairs { Copying }
+import ./repairs { Indexing, Plan, Risks }
 import ./store_rules
+import ./stores { Write }
 
-pub spec fn are_aliases_of(aliases: Aliases, report: [Copying]) -> Bool {
+pub spec fn are_aliases_of(aliases: Aliases, report: [Plan]) -> Bool {
   every number: Size {
-    aliases.merged.has(number) == any copying in report {
-      copying.number == number and copying.repair() is :take_address | :drop_copy
+    aliases.merged.has(number) == any plan in report {
+      plan.copying.number == number and plan.choice is :take_address | :drop_copy
     }
   }
     and every node: Size {
       aliases.pointers.has(node)
-        == any copying in report { copying.node == node and copying.repair() is :take_address }
+        == any plan in report { plan.copying.node == node and plan.choice is :take_address }
     }
 }
 
@@ -60,7 +62,7 @@ pub spec fn are_uses_of(
 
 // It assigns all of the original, and isn't the next round of a loop that the copy is made in.
 pub spec fn replaces(mutation: Mutation, origin: Origin, original: Place) -> Bool {
-  store_rules.overwrites(mutation, original, :take_address)
+  store_rules.overwrites(mutation, original, :whole)
     and every shared in origin.shared_variables { shared.node != mutation.node }
 }
 
@@ -104,25 +106,39 @@ pub spec fn is_shared_variable(name: Text?, origin: Origin, uses: Uses, aliases:
   }
 }
 
-pub spec fn is_judged_right(
+// Whether a copy has the reminder and the warning that its writes and its other uses call for.
+pub spec fn are_risks_right(
+  risks: Risks,
   copying: Copying,
+  writes: [Write],
   function: Function,
   effects: Effects,
   aliases: Aliases,
 ) -> Bool {
-  opaque
-  copying.repair() is not :take_address | :drop_copy or any uses: Uses {
-    are_uses_of(uses, function, effects, aliases.merged, copying.number)
-      and copying.is_used_late == may_be_used_late(function, copying.origin, copying.node, uses)
-      and is_shared_variable(copying.shared_variable, copying.origin, uses, aliases)
+  risks.is_replaced == any write in writes {
+    store_rules.may_be_overwritten(function, copying.origin, :whole, copying.node, write)
+  }
+    and any uses: Uses {
+      are_uses_of(uses, function, effects, aliases.merged, copying.number)
+        and risks.is_used_late == may_be_used_late(function, copying.origin, copying.node, uses)
+        and is_shared_variable(risks.shared_variable, copying.origin, uses, aliases)
+    }
+}
+
+// Whether a loop's repair spells its collection again just if that's safe.
+pub spec fn is_indexing_right(indexing: Indexing?, copying: Copying, function: Function) -> Bool {
+  match indexing {
+    some(by_index) => copying.origin.range == by_index.range
+      and by_index.can_index == store_rules.may_index(function, copying)
+    none => copying.origin.range is none
   }
 }
 
-// Whether each of a report's copies has the reminder and the warning that its uses call for.
-pub spec fn has_right_aliases(report: [Copying], function: Function, effects: Effects) -> Bool {
-  opaque
-  any aliases: Aliases {
-    are_aliases_of(aliases, report)
-      and every copying in report { is_judged_right(copying, function, effects, aliases) }
-  }
+// Whether the variable has a substitution that isn't one of `writes`, or that another may follow.
+pub spec fn is_substituted(function: Function, copying: Copying, writes: [Write]) -> Bool {
+  copying.number < function.variables.size
+    and any node in function.variables[copying.number].substitutions {
+      every write in writes { write.node != node }
+        or any write in writes { store_rules.may_follow(function, copying.node, node, write) }
+    }
 }

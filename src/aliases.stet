@@ -3,7 +3,7 @@
 import ./alias_rules as rules
 import ./callees { Effects }
 import ./facts { Event, Function, Origin }
-import ./repairs { Copying }
+import ./repairs { Plan }
 
 // What a report's repairs do to its copies.
 pub type Aliases {
@@ -11,13 +11,13 @@ pub type Aliases {
   pub readonly pointers: List<Size>,  // the nodes that come to declare a pointer
 }
 
-pub fn Aliases.new(report: [Copying]) -> Aliases {
+pub fn Aliases.new(report: [Plan]) -> Aliases {
   claim rules.are_aliases_of(result, report)
 
   var aliases = Aliases { merged: [], pointers: [] }
-  for copying in report {
-    if copying.becomes_original() { aliases.merged.push(copying.number) }
-    if copying.repair() is :take_address { aliases.pointers.push(copying.node) }
+  for plan in report {
+    if plan.choice is :take_address | :drop_copy { aliases.merged.push(plan.copying.number) }
+    if plan.choice is :take_address { aliases.pointers.push(plan.copying.node) }
   }
 
   aliases

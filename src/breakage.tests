@@ -4,8 +4,8 @@ const interfaces: [u8] = embed "../testdata/interfaces.go"
 
 test "a pointer receiver breaks the marked lines, and no others" {
   reliances = samples.facts_of(interfaces).reliances
-  copyings = samples.findings_of(interfaces).flat_map(finding => finding.copyings)
-  broken = copyings.flat_map(copying => broken_by(copying.function, reliances))
+  repairs = samples.findings_of(interfaces).flat_map(finding => finding.repairs)
+  broken = repairs.flat_map(repair => broken_by(repair.copying.function, reliances))
   expect broken.map(reliance => reliance.at.line).sorted()
     == samples.marked_lines(interfaces, "// breaks")
 }

@@ -1,13 +1,40 @@
 // Finds where a variable became a copy, and the other copies that its original is inside.
 import ./closures
-import ./facts { Event, Variable }
+import ./facts { Event, Origin, Position, Variable }
 import ./field_path { is_shared }
 import ./finding_rules as rules { Binding, binding_of, has_binding, is_true_to }
 import ./history { History }
-import ./repairs { Copying }
 import ./search { Search }
 import ./stores
 import ./write_rules { counts_at }
+
+// One place where a variable becomes a copy.
+pub data Copying {
+  at: Position,
+  node: Size,
+  function: Position,  // where the name of the function that it's in is declared
+  variable: Text,
+  number: Size,  // its index in the function's variables
+  type_name: Text,
+  origin: Origin,
+  is_only_value: Bool,  // The variable is given no other value, so it could be a pointer instead.
+  is_of_whole_copy: Bool,  // The original is all of a variable that's a copy too, as in `t := t`.
+  is_original_hidden: Bool,  // A name in the original is declared again in the variable's scope.
+  whole_uses: List<Int>,  // the lines that use the variable, and not just a part of it
+}
+
+// Finishes the words "t is a copy of".
+pub fn Copying.original(self) -> Text {
+  if @origin.range is some(range) { return "an element of {range.collection}" }
+
+  match @origin.holder {
+    :receiver => "the {@type_name} that {@origin.original} is called on"
+    :parameter => "the {@type_name} that's passed to {@origin.original}"
+    :interface => "the {@type_name} in {@origin.original}"
+    :getter => "the {@type_name} that {@origin.original} looks up"
+    :memory | :map | :elsewhere | :library => @origin.original
+  }
+}
 
 // The copies to look for. A marked one isn't reported for the writes that it loses, but it's still
 // named if another's original is inside it.

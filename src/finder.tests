@@ -161,7 +161,7 @@ test "a call that only gives an error loses its writes wherever it stands" {
 
   // If there's room, a store could follow at once, before the rest of the statement changes its
   // key.
-  expect finding.copyings[0].is_store_safe == error_uses.has(statement)
+  expect (finding.repairs[0].remedy is :store_back(:safe)) == error_uses.has(statement)
 }
 
 test "but not if the same expression reads them, on either side of the call" {

@@ -1,15 +1,14 @@
 // What a finding has to say. Only claims use this, and finder.stet is proved to agree.
-import ./alias_rules
 import ./bystanders { Bystander }
 import ./callees { Effects }
-import ./copyings { Copies }
+import ./copyings { Copies, Copying }
 import ./facts { Event, Function, Origin, Position }
 import ./field_path { is_shared, overlap }
 import ./finder { Finding }
-import ./losses { LostWrite }
-import ./repairs { Copying }
-import ./store_rules
-import ./stores { Renaming, Write }
+import ./losses { LostWrite, Reached }
+import ./repair_rules
+import ./repairs { Repair }
+import ./stores { Write }
 import ./write_rules { Subject }
 
 spec fn is_at(at: Position, function: Function, event: Event) -> Bool {
@@ -224,89 +223,33 @@ pub spec fn Binding.is_within_node(self, function: Function, node: Size) -> Bool
   any outer: Binding { outer.node == node and @is_within(function, outer) }
 }
 
-// Whether the write may land on the copy that's made at `node`, or on one of `inner` within it.
-pub spec fn is_reached(
+pub spec fn lists(reached: Reached, node: Size, write: Write) -> Bool {
+  reached.get(node) is some(writes) and writes.has(write)
+}
+
+pub spec fn has_site(writes: [LostWrite], site: Write) -> Bool {
+  any write in writes { write.site == site }
+}
+
+// Whether each copy is listed with just those of the writes that may land on it, or on one of
+// `inner` within it.
+pub spec fn has_reached_writes(
+  reached: Reached,
+  writes: [LostWrite],
+  inner: [Copying],
   function: Function,
   number: Size,
-  inner: [Binding],
-  node: Size,
-  write: Write,
 ) -> Bool {
-  any binding in inner {
-    lands_on(function, number, binding.node, write) and binding.is_within_node(function, node)
+  every node: Size, site: Write {
+    lists(reached, node, site)
+      == (has_site(writes, site) and any copying in inner {
+        lands_on(function, number, copying.node, site)
+          and binding_of(copying).is_within_node(function, node)
+      })
   }
 }
 
-// Whether an original is called overwritten just if it may be, before one of the finding's writes
-// that its copy reaches.
-pub spec fn has_right_warnings(finding: Finding, function: Function, number: Size) -> Bool {
-  inner = finding.copyings.map(copying => binding_of(copying))
-  every copying in finding.copyings + finding.outer_copyings {
-    if copying.repair() is :store_back | :take_address | :drop_copy {
-      copying.is_overwritten == any write in finding.writes {
-        is_reached(function, number, inner, copying.node, write.site)
-          and store_rules.may_be_overwritten(
-            function,
-            copying.origin,
-            copying.repair(),
-            copying.node,
-            write.site,
-          )
-      }
-    }
-  }
-}
-
-// Whether a copy is kept from being a plain pointer just if its variable has a substitution that
-// isn't one of the writes that it reaches, or that another of those may follow.
-pub spec fn has_right_substitutions(finding: Finding, function: Function, number: Size) -> Bool {
-  opaque
-  inner = finding.copyings.map(copying => binding_of(copying))
-  every copying in finding.copyings + finding.outer_copyings {
-    copying.number < function.variables.size
-      and copying.is_substituted == any node in function.variables[copying.number].substitutions {
-        every write in finding.writes {
-          not is_reached(function, number, inner, copying.node, write.site)
-            or write.site.node != node
-        }
-          or any write in finding.writes {
-            is_reached(function, number, inner, copying.node, write.site)
-              and store_rules.may_follow(function, copying.node, node, write.site)
-          }
-      }
-  }
-}
-
-// Whether the stores that are spelled out are just those whose originals aren't overwritten, and
-// that are safe after every one of the finding's writes that their copies reach.
-pub spec fn has_right_stores(
-  finding: Finding,
-  function: Function,
-  number: Size,
-  renaming: Renaming,
-) -> Bool {
-  inner = finding.copyings.map(copying => binding_of(copying))
-  every copying in finding.copyings + finding.outer_copyings {
-    if copying.repair() is :store_back {
-      copying.is_store_safe
-        == (not copying.is_overwritten
-          and copying.origin.is_repeatable
-          and copying.origin.destination is some(store)
-          and every write in finding.writes {
-            if is_reached(function, number, inner, copying.node, write.site) {
-              store_rules.is_safe_after(function, store, copying.node, write.site, renaming)
-            }
-          })
-    }
-  }
-}
-
-// Whether a loop's repair spells its collection again just if that's safe.
-pub spec fn has_right_loop(copying: Copying, function: Function) -> Bool {
-  copying.repair() is not :take_address
-    or copying.origin.range is none
-    or copying.is_index_safe == store_rules.may_index(function, copying)
-}
+pub spec fn copyings_in(report: [Repair]) -> [Copying] { report.map(repair => repair.copying) }
 
 // Whether this is the finding for the function's variable with that number.
 pub spec fn is_finding(
@@ -318,7 +261,8 @@ pub spec fn is_finding(
   opaque
   if number >= function.variables.size { return false }
   variable = function.variables[number]
-  report = finding.copyings + finding.outer_copyings
+  report = finding.repairs + finding.outer_repairs
+  inner = copyings_in(finding.repairs)
 
   finding.writes.size > 0
     and are_writes_of(finding.writes, Subject { function, variable, effects }, variable.events)
@@ -327,17 +271,12 @@ pub spec fn is_finding(
       Subject { function, variable, effects },
       finding.writes,
     )
-    and are_copyings_for(finding.copyings, finding.writes, function, number)
-    and has_outer_copyings(report, finding.copyings, function)
-    and every copying in report {
-      is_true_to(copying, function) and has_right_loop(copying, function)
-    }
-    and has_right_warnings(finding, function, number)
-    and has_right_substitutions(finding, function, number)
-    and alias_rules.has_right_aliases(report, function, effects)
-    and any renaming: Renaming {
-      store_rules.is_renaming_of(renaming, report)
-        and has_right_stores(finding, function, number, renaming)
+    and are_copyings_for(inner, finding.writes, function, number)
+    and has_outer_copyings(copyings_in(report), inner, function)
+    and every copying in copyings_in(report) { is_true_to(copying, function) }
+    and any reached: Reached {
+      has_reached_writes(reached, finding.writes, inner, function, number)
+        and repair_rules.are_repairs_right(report, reached, function, effects)
     }
 }
 
@@ -357,8 +296,8 @@ pub proof fn findings_are_about_unmarked_copies(
 ) {
   require is_finding(finding, function, effects, number)
 
-  claim finding.copyings.size > 0
-  claim every copying in finding.copyings {
+  claim finding.repairs.size > 0
+  claim every copying in copyings_in(finding.repairs) {
     any event in function.variables[number].events {
       event.node == copying.node and event.action is :bind(some(_)) and not event.is_marked
     }

@@ -1,11 +1,10 @@
 // Finds the lost writes to one variable, and which of them each copy reaches.
 import ./closures
-import ./copyings { copyings_before, with_outer_copyings }
+import ./copyings { Copying, copyings_before, with_outer_copyings }
 import ./facts { Event, Position, Variable }
 import ./field_path { spell }
-import ./finding_rules as rules { Binding, binding_of }
+import ./finding_rules as rules { Binding, binding_of, has_site, lists }
 import ./history { History }
-import ./repairs { Copying }
 import ./search { Search }
 import ./stores { Write }
 import ./write_rules
@@ -37,14 +36,6 @@ fn lost_target(search: Search, variable: Variable, history: History, event: Even
 
 // The reported writes that each copying reaches, by its node.
 pub type Reached = Map<Size, List<Write>>
-
-pub spec fn lists(reached: Reached, node: Size, write: Write) -> Bool {
-  reached.get(node) is some(writes) and writes.has(write)
-}
-
-pub spec fn has_site(writes: [LostWrite], site: Write) -> Bool {
-  any write in writes { write.site == site }
-}
 
 // The lost writes to one variable, and the copies that they land on.
 pub data Losses {

@@ -1,5 +1,5 @@
 import random
-import ./repairs { Copying }
+import ./repairs { Repair }
 import ./samples
 
 const declarations = """
@@ -9,8 +9,9 @@ const declarations = """
   func f(all []Truck, m map[int]Truck, p *Truck, x any, ch chan Truck, c bool)
   """
 
-fn source_of(copying: Copying) -> Text {
-  copying.origin.range?.collection else copying.origin.original
+fn source_of(repair: Repair) -> Text {
+  origin = repair.copying.origin
+  origin.range?.collection else origin.original
 }
 
 // The originals of the copies that are reported in a function's body, and after a `<` those of any
@@ -19,8 +20,8 @@ fn originals_in(body: Str) -> Text {
   code = body.replace("#", "//lostwrite:scratch\n").replace("~", "\n")
   samples.findings_of("{declarations} \{ {code} }")
     .flat_map(
-      finding => finding.copyings.map(copying => source_of(copying))
-        + finding.outer_copyings.map(copying => "< {source_of(copying)}")
+      finding => finding.repairs.map(repair => source_of(repair))
+        + finding.outer_repairs.map(repair => "< {source_of(repair)}")
     )
     .join(" ")
 }
@@ -126,13 +127,14 @@ test "markers silence their own copies, hide no other, and add no write" (seed: 
   before = samples.findings_of(code)
   after = samples.findings_of(with_markers(code, line => is_marked[line]))
 
-  named = after.flat_map(finding => finding.copyings.map(copying => copying.at))
+  named = after.flat_map(finding => finding.repairs.map(repair => repair.copying.at))
   writes = after.flat_map(finding => finding.writes.map(write => write.at))
   expect named.all(at => not is_marked[at.line])
   expect writes.all(at => before.any(finding => finding.writes.any(write => write.at == at)))
   for finding in before {
-    expect finding.copyings.all(copying => is_marked[copying.at.line] or named.has(copying.at))
-    if finding.copyings.all(copying => not is_marked[copying.at.line]) {
+    copied_at = finding.repairs.map(repair => repair.copying.at)
+    expect copied_at.all(at => is_marked[at.line] or named.has(at))
+    if copied_at.all(at => not is_marked[at.line]) {
       expect finding.writes.all(write => writes.has(write.at))
     }
   }

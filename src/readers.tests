@@ -34,7 +34,7 @@ fn read_in(body: Str) -> Text {
     """
 
   findings =
-    samples.findings_of(code).filter(finding => finding.copyings[0].origin.holder is :memory)
+    samples.findings_of(code).filter(finding => finding.repairs[0].copying.origin.holder is :memory)
   lost = findings.flat_map(finding => finding.writes).map(write => write.target)
   if lost.is_empty() { return "all" }
   written.filter(part => not lost.has("t.{part}")).join(" ")

@@ -264,7 +264,7 @@ test "so does one that a loop gets to by a slice of an array, or by its address"
 // The outer copies in the report on a write to w.
 fn outer_copies(body: Str) -> Text {
   code = "package fleet\nfunc f(t, u Truck, s []Tire, c bool) \{ {body}; w.Wear++ }"
-  samples.only_finding_of(code).outer_copyings.map(copying => copying.variable).join(" ")
+  samples.only_finding_of(code).outer_repairs.map(repair => repair.copying.variable).join(" ")
 }
 
 test outer_copies {
@@ -316,7 +316,7 @@ test "a getter's result is stored back, or becomes a pointer" {
 fn original_in(body: Str) -> Text {
   code =
     "package fleet\nfunc get() Truck \{ return all[0] }\nvar all []Truck\nfunc f(x any) \{ {body} }"
-  samples.findings_of(code)[0].copyings[0].original()
+  samples.findings_of(code)[0].repairs[0].copying.original()
 }
 
 test original_in {
@@ -432,11 +432,11 @@ fn shared_in(version: Str, body: Str) -> Text {
     func f(all []Truck, m map[int]Truck, ps []*Truck, ch chan Truck, c bool) \{ {body} }
     """)
 
-  copyings = finding.all_copyings()
+  report = finding.all_repairs()
   var warnings = List<Text>()
   for at, advice in samples.advice_in(finding) {
     rest = advice.cut_text("(but all rounds share ").1 else continue
-    warnings.push("{copyings[at].variable}: {rest.cut(',').0}")
+    warnings.push("{report[at].copying.variable}: {rest.cut(',').0}")
   }
 
   warnings.join("; ")

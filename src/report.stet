@@ -7,7 +7,7 @@ import ./finder { Finding }
 import ./folders
 import ./loader { Trouble }
 import ./losses { LostWrite }
-import ./repairs { Copying, NewUses }
+import ./repairs { NewUses, Repair }
 import ./survey { Survey }
 
 // Paths below the working folder are shown from there.
@@ -17,9 +17,9 @@ fn Report.place(self, at: Position) -> Text {
   "{folders.below(@working_folder, at.file) else at.file}:{at.line}:{at.column}"
 }
 
-fn Report.breakage_lines(self, copying: Copying, reliances: [Reliance]) -> List<Text> {
-  if copying.repair() is not :pointer_receiver { return [] }
-  broken = breakage.broken_by(copying.function, reliances)
+fn Report.breakage_lines(self, repair: Repair, reliances: [Reliance]) -> List<Text> {
+  if not repair.is_pointer_receiver() { return [] }
+  broken = breakage.broken_by(repair.copying.function, reliances)
   if broken.is_empty() {
     return ["  that breaks no interface assignment in the code that was checked"]
   }
@@ -36,30 +36,28 @@ fn Report.bystander_line(self, call: Bystander) -> Text {
 }
 
 // The lines that say where a copy was made, and how to repair it.
-fn Report.copying_lines(
+fn Report.repair_lines(
   self,
-  copying: Copying,
+  repair: Repair,
   is_outer: Bool,
   added: NewUses,
   reliances: [Reliance],
 ) -> List<Text> {
   claim every line in result { line.starts_with("  ") }
-  claim result.size >= 2 and result[1].ends_with(copying.advice(added))
+  claim result.size >= 2 and result[1].ends_with(repair.advice(added))
 
-  Copying { at, variable, .. } = copying
+  copying = repair.copying
+  copied = "{@place(copying.at)}: {copying.variable}"
   lines: List<Text> = if is_outer {
     [
-      "  {@place(at)}: {variable} is itself a copy of {copying.original()}",
-      "  so unless {variable} is returned or stored back, also {copying.advice(added)}",
+      "  {copied} is itself a copy of {copying.original()}",
+      "  so unless {copying.variable} is returned or stored back, also {repair.advice(added)}",
     ]
   } else {
-    [
-      "  {@place(at)}: {variable} is a copy of {copying.original()}",
-      "  repair: {copying.advice(added)}",
-    ]
+    ["  {copied} is a copy of {copying.original()}", "  repair: {repair.advice(added)}"]
   }
 
-  lines + @breakage_lines(copying, reliances)
+  lines + @breakage_lines(repair, reliances)
 }
 
 fn Report.finding_lines(self, finding: Finding, reliances: [Reliance]) -> List<Text> {
@@ -69,18 +67,18 @@ fn Report.finding_lines(self, finding: Finding, reliances: [Reliance]) -> List<T
     line.starts_with("  ") or any write in finding.writes { line == @write_line(write) }
   }
 
-  claim every copying in finding.all_copyings() {
+  claim every repair in finding.all_repairs() {
     any line in result {
-      line.ends_with(copying.advice(NewUses(finding.all_copyings())))
+      line.ends_with(repair.advice(NewUses(finding.all_repairs())))
     }
   }
 
-  report = finding.all_copyings()
+  report = finding.all_repairs()
   added = NewUses(report)
   var lines = finding.writes.map(write => @write_line(write))
   lines.append(finding.bystanders.map(call => @bystander_line(call)))
-  for at, copying in report {
-    lines.append(@copying_lines(copying, at >= finding.copyings.size, added, reliances))
+  for at, repair in report {
+    lines.append(@repair_lines(repair, at >= finding.repairs.size, added, reliances))
   }
 
   lines
@@ -105,9 +103,9 @@ pub fn Report.lines(self, survey: Survey) -> List<Text> {
 
   // Each copy has its advice.
   claim every finding in survey.findings {
-    every copying in finding.all_copyings() {
+    every repair in finding.all_repairs() {
       any line in result {
-        line.ends_with(copying.advice(NewUses(finding.all_copyings())))
+        line.ends_with(repair.advice(NewUses(finding.all_repairs())))
       }
     }
   }

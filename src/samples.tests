@@ -47,9 +47,9 @@ pub fn only_finding_of(code: [u8]) -> Finding {
 
 // The advice for each of a finding's copies, with that for outer copies last.
 pub fn advice_in(finding: Finding) -> List<Text> {
-  report = finding.all_copyings()
+  report = finding.all_repairs()
   added = NewUses(report)
-  report.map(copying => copying.advice(added))
+  report.map(repair => repair.advice(added))
 }
 
 // The numbers of the lines that end with a marker.

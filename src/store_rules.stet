@@ -1,18 +1,19 @@
 // When a store is safe, as NOTES.md has it. Only claims use this, and stores.stet is proved to
 // agree.
 import ./closures { Order }
+import ./copyings { Copying }
 import ./facts { Destination, Function, Mutation, Name, Origin, Place, Span, Statement }
 import ./field_path { is_shared, overlap }
-import ./repairs { Copying, Repair }
-import ./stores { Renaming, Write }
+import ./repairs { Plan, StoreVerdict }
+import ./stores { Extent, Renaming, Write }
 import ./walks
 
 // Whether `renaming` has just the names that the report's repairs declare, and those that they
 // drop.
-pub spec fn is_renaming_of(renaming: Renaming, report: [Copying]) -> Bool {
+pub spec fn is_renaming_of(renaming: Renaming, report: [Plan]) -> Bool {
   every name: Name {
-    renaming.keys.has(name) == any copying in report { declares(copying, name) }
-      and renaming.dropped.has(name) == any copying in report { drops(copying, name) }
+    renaming.keys.has(name) == any plan in report { declares(plan.copying, name) }
+      and renaming.dropped.has(name) == any plan in report { drops(plan, name) }
   }
 }
 
@@ -20,9 +21,9 @@ pub spec fn declares(copying: Copying, name: Name) -> Bool {
   copying.origin.is_repeatable and copying.origin.destination is some(store) and store.key == name
 }
 
-pub spec fn drops(copying: Copying, name: Name) -> Bool {
-  copying.repair() is :drop_copy
-    and copying.origin.destination is some(store)
+pub spec fn drops(plan: Plan, name: Name) -> Bool {
+  plan.choice is :drop_copy
+    and plan.copying.origin.destination is some(store)
     and store.variable == name
 }
 
@@ -157,14 +158,14 @@ pub spec fn is_safe_after(
     and every index in store.indexes { is_same_index(function, index, store.picked_at, write) }
 }
 
-// It assigns the original, or a struct or an array around it. For a store, a part of it counts too.
-pub spec fn overwrites(mutation: Mutation, original: Place, repair: Repair) -> Bool {
+// It assigns the original, or a struct or an array around it. Or a part of it, if that counts too.
+pub spec fn overwrites(mutation: Mutation, original: Place, extent: Extent) -> Bool {
   target = mutation.place.path
   assigns_near(mutation, original)
     and if target.size <= original.path.size {
       not is_shared(original.path[target.size..])
     } else {
-      repair is :store_back and not is_shared(target[original.path.size..])
+      extent is :any_part and not is_shared(target[original.path.size..])
     }
 }
 
@@ -241,7 +242,7 @@ pub spec fn may_intervene(
 pub spec fn may_be_overwritten(
   function: Function,
   origin: Origin,
-  repair: Repair,
+  extent: Extent,
   copied_at: Size,
   write: Write,
 ) -> Bool {
@@ -251,11 +252,34 @@ pub spec fn may_be_overwritten(
   last = write.statement.last_node
 
   any mutation in mutations_of(function, original.name) {
-    overwrites(mutation, original, repair)
+    overwrites(mutation, original, extent)
       and (is_during_copy(function, origin, copied_at, mutation.node)
           and not is_of_own_round(mutation, steady_key(function, store, copied_at), original)
         or may_intervene(function, mutation, store.variable, original, copied_at, last))
   }
+}
+
+// Whether a store has its warning just if the original may be overwritten before one of `writes`,
+// and is otherwise spelled out just if it's safe after them all.
+pub spec fn is_verdict_right(
+  verdict: StoreVerdict,
+  copying: Copying,
+  writes: [Write],
+  function: Function,
+  renaming: Renaming,
+) -> Bool {
+  may_undo_change = any write in writes {
+    may_be_overwritten(function, copying.origin, :any_part, copying.node, write)
+  }
+
+  is_safe = copying.origin.is_repeatable
+    and copying.origin.destination is some(store)
+    and every write in writes {
+      is_safe_after(function, store, copying.node, write, renaming)
+    }
+
+  (verdict is :may_undo_change) == may_undo_change
+    and (verdict is :safe) == (not may_undo_change and is_safe)
 }
 
 // Whether a write may follow the substitution at `node`, while the variable is the same copy.

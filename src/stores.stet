@@ -4,10 +4,11 @@
 import ./alias_rules
 import ./aliases { Uses }
 import ./closures
+import ./copyings { Copying }
 import ./facts { Destination, Function, Mutation, Name, Place, Span, Statement, Subscript }
 import ./field_path { Step, is_shared, overlap }
 import ./history { Flow }
-import ./repairs { Copying, Repair }
+import ./repairs { Indexing, Plan }
 import ./store_rules as rules
 import ./walks
 
@@ -18,14 +19,15 @@ pub data Write { node: Size, statement: Statement }
 // hide a name from another's store.
 pub type Renaming { pub readonly keys: List<Name>, pub readonly dropped: List<Name> }
 
-pub fn Renaming.new(report: [Copying]) -> Renaming {
+pub fn Renaming.new(report: [Plan]) -> Renaming {
   claim rules.is_renaming_of(result, report)
 
   var renaming = Renaming { keys: [], dropped: [] }
-  for copying in report {
-    destination = copying.origin.destination else continue
-    if copying.repair() is :drop_copy { renaming.dropped.push(destination.variable) }
-    if copying.origin.is_repeatable and destination.key is some(key) { renaming.keys.push(key) }
+  for plan in report {
+    origin = plan.copying.origin
+    destination = origin.destination else continue
+    if plan.choice is :drop_copy { renaming.dropped.push(destination.variable) }
+    if origin.is_repeatable and destination.key is some(key) { renaming.keys.push(key) }
   }
 
   renaming
@@ -278,17 +280,20 @@ pub fn Judge.is_safe(self, copying: Copying, writes: [Write], renaming: Renaming
     and writes.all(write => @can_spell(destination, write.statement.span, renaming))
 }
 
-// `mutation` is one of the same name. A store would undo a change to a part of the original, which
-// a pointer doesn't mind.
-fn overwrites(mutation: Mutation, original: Place, repair: Repair) -> Bool {
-  claim result == rules.overwrites(mutation, original, repair)
+// How much of an original has to be assigned for that to count. A store would undo a change to any
+// part of it, which a pointer doesn't mind.
+pub type Extent = whole | any_part
+
+// `mutation` is one of the same name.
+fn overwrites(mutation: Mutation, original: Place, extent: Extent) -> Bool {
+  claim result == rules.overwrites(mutation, original, extent)
 
   target = mutation.place.path
   mutation.change is :replacement | :revision | :extension
     and overlap(target, original.path)
     and not is_shared(beyond(original.path, target))
     and (target.size <= original.path.size
-      or repair is :store_back and not is_shared(beyond(target, original.path)))
+      or extent is :any_part and not is_shared(beyond(target, original.path)))
 }
 
 fn is_indexed_by(mutation: Mutation, key: Name?, element: Place) -> Bool {
@@ -331,11 +336,11 @@ spec fn Judge.may_follow(self, node: Size, mutation: Mutation) -> Bool {
 }
 
 // Whether the original may be assigned between the making of the copy and one of the writes.
-pub fn Judge.is_overwritten(self, copying: Copying, writes: [Write]) -> Bool {
+pub fn Judge.is_overwritten(self, copying: Copying, extent: Extent, writes: [Write]) -> Bool {
   require writes.size > 0
 
   claim result == any write in writes {
-    rules.may_be_overwritten(@function, copying.origin, copying.repair(), copying.node, write)
+    rules.may_be_overwritten(@function, copying.origin, extent, copying.node, write)
   }
 
   // Otherwise no run goes from the copy to a write by way of putting something else in its place.
@@ -355,7 +360,7 @@ pub fn Judge.is_overwritten(self, copying: Copying, writes: [Write]) -> Bool {
   destination = copying.origin.destination else panic("a copy of memory or a map has a destination")
   original = destination.place else return false
   mutations = @mutations.get(original.name) else return false
-  threats = mutations.filter(mutation => overwrites(mutation, original, copying.repair()))
+  threats = mutations.filter(mutation => overwrites(mutation, original, extent))
   if threats.is_empty() { return false }
 
   // In `m[k], t = other, m[k]`, the original is read before either is assigned. So is all of an
@@ -373,7 +378,7 @@ pub fn Judge.is_overwritten(self, copying: Copying, writes: [Write]) -> Bool {
   prove every mutation: Mutation {
     threats.has(mutation)
       == (rules.mutations_of(@function, original.name).has(mutation)
-        and rules.overwrites(mutation, original, copying.repair()))
+        and rules.overwrites(mutation, original, extent))
   }
 
   @meets_any(threats, destination.variable, original, copying.node, lasts)
@@ -440,8 +445,6 @@ fn Judge.meets_any(
 // Whether a pointer to the original may be used once all of that has been overwritten. The next
 // round of a loop doesn't count, since a variable that the rounds share has its own warning.
 pub fn Judge.is_used_late(self, copying: Copying, uses: Uses) -> Bool {
-  proved require copying.becomes_original()
-
   claim result == alias_rules.may_be_used_late(@function, copying.origin, copying.node, uses)
 
   // Otherwise no run goes from the copy to a use by way of putting something else in its place.
@@ -463,7 +466,7 @@ pub fn Judge.is_used_late(self, copying: Copying, uses: Uses) -> Bool {
   original = destination.place else return false
   mutations = @mutations.get(original.name) else return false
   threats = mutations.filter(
-    mutation => overwrites(mutation, original, copying.repair())
+    mutation => overwrites(mutation, original, :whole)
       and not copying.origin.shared_variables.any(shared => shared.node == mutation.node)
   )
   prove every mutation: Mutation {
@@ -487,10 +490,8 @@ pub fn Judge.is_used_late(self, copying: Copying, uses: Uses) -> Bool {
 // Whether a pointer in the copy's place may have another truck assigned through it. That's only
 // meant if the assignment is one of the lost writes, and no other may follow it.
 pub fn Judge.is_substituted(self, copying: Copying, writes: [Write]) -> Bool {
-  claim result == any node in @function.variables[copying.number].substitutions {
-    every write in writes { write.node != node }
-      or any write in writes { rules.may_follow(@function, copying.node, node, write) }
-  }
+  claim result == alias_rules.is_substituted(@function, copying, writes)
+  claim copying.number < @function.variables.size
 
   @function.variables[copying.number].substitutions.any(
     node => writes.all(write => write.node != node) or @is_followed(node, copying.node, writes)
@@ -523,12 +524,12 @@ pub fn Judge.can_index(self, copying: Copying) -> Bool {
 
 // Whether a pointer to the original may be to something else by the time of a write, since an
 // append has moved its slice, or the variable that it's a part of has another value.
-pub fn Judge.is_displaced(self, copying: Copying, writes: [Write]) -> Bool {
+pub fn Judge.is_displaced(self, copying: Copying, indexing: Indexing?, writes: [Write]) -> Bool {
   destination = copying.origin.destination else panic("a copy of memory has a destination")
   place = destination.place else return false
 
   // A collection that's kept in a variable is left behind by an append in an earlier round, too.
-  is_kept = copying.origin.range is not none and not copying.is_index_safe
+  is_kept = indexing is some(by_index) and not by_index.can_index
   since = if is_kept { destination.picked_at } else { copying.node }
   not @is_undisturbed(Part { role: :pointed_at, place, since }, writes)
 }

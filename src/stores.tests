@@ -25,10 +25,10 @@ fn store_in(advice: Str) -> Text {
 // if that comes with the warning.
 fn stores_in(body: Str) -> Text {
   findings = samples.findings_of("{declarations} \{ {body}; return }")
-  copyings = findings.flat_map(finding => finding.all_copyings())
-  copyings
-    .filter(copying => copying.repair() is :store_back)
-    .map(copying => store_in(copying.advice(NewUses([]))))
+  findings
+    .flat_map(finding => finding.all_repairs())
+    .filter(repair => repair.remedy is :store_back(_))
+    .map(repair => store_in(repair.advice(NewUses([]))))
     .join("; ")
 }
 
