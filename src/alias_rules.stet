@@ -5,9 +5,10 @@ import ./callees { Effects }
 import ./copyings { Copying }
 import ./facts { Event, Function, Mutation, Origin, Place }
 import ./field_path { is_shared }
+import ./losses { Write }
+import ./mutation_rules
 import ./repairs { Indexing, Plan, Risks }
 import ./store_rules
-import ./stores { Write }
 
 pub spec fn are_aliases_of(aliases: Aliases, report: [Plan]) -> Bool {
   every number: Size {
@@ -62,7 +63,7 @@ pub spec fn are_uses_of(
 
 // It assigns all of the original, and isn't the next round of a loop that the copy is made in.
 pub spec fn replaces(mutation: Mutation, origin: Origin, original: Place) -> Bool {
-  store_rules.overwrites(mutation, original, :whole)
+  mutation_rules.overwrites(mutation, original, :whole)
     and every shared in origin.shared_variables { shared.node != mutation.node }
 }
 
@@ -77,16 +78,16 @@ pub spec fn may_be_used_late(
   opaque
   store = origin.destination else return false
   original = store.place else return false
-  mutations = store_rules.mutations_of(function, original.name)
+  mutations = mutation_rules.mutations_of(function, original.name)
 
   any mutation in mutations {
     replaces(mutation, origin, original)
       and (any last in uses.nodes {
-        store_rules.may_intervene(function, mutation, store.variable, original, copied_at, last)
+        mutation_rules.may_intervene(function, mutation, store.variable, original, copied_at, last)
       }
         or uses.is_exposed and any other in mutations {
           replaces(other, origin, original)
-            and store_rules.may_intervene(
+            and mutation_rules.may_intervene(
               function, mutation, store.variable, original, copied_at, other.node,
             )
         })
@@ -116,7 +117,7 @@ pub spec fn are_risks_right(
   aliases: Aliases,
 ) -> Bool {
   risks.is_replaced == any write in writes {
-    store_rules.may_be_overwritten(function, copying.origin, :whole, copying.node, write)
+    mutation_rules.may_be_overwritten(function, copying.origin, :whole, copying.node, write)
   }
     and any uses: Uses {
       are_uses_of(uses, function, effects, aliases.merged, copying.number)

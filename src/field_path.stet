@@ -31,6 +31,9 @@ pub fn own_part(path: [Step]) -> List<Step> {
   copy path[..path.find_where(step => leaves_variable(step)) else path.size]
 }
 
+// What's left of `path` once `other` has ended.
+pub fn beyond(path: [Step], other: [Step]) -> [Step] { path[min(path.size, other.size)..] }
+
 // Writes a path as Go would, with `_` for an index that isn't known.
 pub fn spell(variable: Str, path: [Step]) -> Text {
   var text: Text = variable

@@ -8,9 +8,9 @@ import ./finding_rules as rules
 import ./history { Flow }
 import ./judging
 import ./losses { LostWrite, losses_of, reached_by_all }
+import ./mutations { Mutations }
 import ./repairs { Repair }
 import ./search { Search }
-import ./stores { Judge }
 
 // The lost writes to one variable.
 pub data Finding {
@@ -26,8 +26,8 @@ pub fn Finding.suggests_pointer_receiver(self) -> Bool {
   @all_repairs().any(repair => repair.is_pointer_receiver())
 }
 
-fn finding_for(search: Search, judge: Judge, number: Size) -> Finding? {
-  proved require judge.function == search.function
+fn finding_for(search: Search, mutations: Mutations, number: Size) -> Finding? {
+  proved require mutations.function == search.function
 
   claim (result is not none) == rules.needs_finding(search.function, search.effects, number)
   claim if result is some(finding) {
@@ -46,7 +46,7 @@ fn finding_for(search: Search, judge: Judge, number: Size) -> Finding? {
   prove rules.has_reached_writes(reached, losses.writes, losses.copyings, search.function, number)
 
   copyings = with_outer_copyings(search, losses.copyings)
-  var repairs = judging.repairs_for(copyings, reached, judge, search.effects)
+  var repairs = judging.repairs_for(copyings, reached, mutations, search.effects)
 
   // Splitting the list changes nothing that the rules look at.
   spec whole = repairs
@@ -69,11 +69,11 @@ fn findings_of(function: Function, effects: Effects) -> List<Finding> {
   }
 
   flow = Flow(function.next)
-  judge = Judge(function, flow)
+  mutations = Mutations(function, flow)
   search = Search(function, flow, effects)
   var findings = List<Finding>()
   for number in 0..function.variables.size {
-    if finding_for(search, judge, number) is some(finding) { findings.push(finding) }
+    if finding_for(search, mutations, number) is some(finding) { findings.push(finding) }
   }
 
   findings

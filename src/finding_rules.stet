@@ -5,10 +5,9 @@ import ./copyings { Copies, Copying }
 import ./facts { Event, Function, Origin, Position }
 import ./field_path { is_shared, overlap }
 import ./finder { Finding }
-import ./losses { LostWrite, Reached }
+import ./losses { LostWrite, Reached, Write }
 import ./repair_rules
 import ./repairs { Repair }
-import ./stores { Write }
 import ./write_rules { Subject }
 
 spec fn is_at(at: Position, function: Function, event: Event) -> Bool {

@@ -1,13 +1,25 @@
 // Finds the lost writes to one variable, and which of them each copy reaches.
 import ./closures
 import ./copyings { Copying, copyings_before, with_outer_copyings }
-import ./facts { Event, Position, Variable }
+import ./facts { Event, Position, Statement, Variable }
 import ./field_path { spell }
 import ./finding_rules as rules { Binding, binding_of, has_site, lists }
 import ./history { History }
 import ./search { Search }
-import ./stores { Write }
 import ./write_rules
+
+// A reported write. A store would follow its statement.
+pub data Write { node: Size, statement: Statement }
+
+// The nodes at which the writes' statements end.
+pub fn last_nodes(writes: [Write]) -> List<Size> {
+  claim every write in writes { result.has(write.statement.last_node) }
+  claim every last in result {
+    any write in writes { write.statement.last_node == last }
+  }
+
+  writes.map(write => write.statement.last_node)
+}
 
 // `target` is what was written to, such as `t.Fuel`.
 pub data LostWrite { at: Position, target: Text, site: Write }

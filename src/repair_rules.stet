@@ -4,10 +4,10 @@ import ./aliases { Aliases }
 import ./callees { Effects }
 import ./copyings { Copying }
 import ./facts { Function }
-import ./losses { Reached }
+import ./losses { Reached, Write }
 import ./repairs { Choice, Plan, Remedy, Repair }
 import ./store_rules
-import ./stores { Renaming, Write }
+import ./stores { Renaming }
 
 pub spec fn choice_of(remedy: Remedy) -> Choice {
   match remedy {
