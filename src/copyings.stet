@@ -1,11 +1,10 @@
 // Finds where a variable became a copy, and the other copies that its original is inside.
 import ./closures
-import ./facts { Event, Origin, Position, Variable }
+import ./facts { Destination, Event, Function, Origin, Position, Variable }
 import ./field_path { is_shared }
 import ./finding_rules as rules { Binding, binding_of, has_binding, is_true_to }
 import ./history { History }
 import ./search { Search }
-import ./stores
 import ./write_rules { counts_at }
 
 // One place where a variable becomes a copy.
@@ -42,6 +41,20 @@ pub type Copies = all | unmarked
 
 fn Copies.has(self, event: Event) -> Bool {
   event.action is :bind(some(_)) and (self is :all or not event.is_marked)
+}
+
+// Whether the original may mean something else at a use of its copy. In `t := t` it's only the copy
+// that hides it.
+fn is_original_hidden(function: Function, destination: Destination) -> Bool {
+  own = destination.variable
+  destination.names.any(
+    name => name.text != own.text
+      and function.names.any(
+        other => other.text == name.text
+          and own.start < other.start
+          and other.block.to <= own.block.to
+      )
+  )
 }
 
 // Says for each node whether a copy that's made there counts at `node`, whose statement ends at
@@ -118,7 +131,7 @@ pub fn copyings_before(
           and link.path.is_empty()
           and search.function.variables[link.variable].may_be_copy(),
         is_original_hidden: origin.destination is some(destination)
-          and stores.is_original_hidden(search.function, destination),
+          and is_original_hidden(search.function, destination),
         whole_uses: variable.whole_uses,
       })
     }

@@ -1,12 +1,11 @@
 // Chooses the repairs of a report's copies, and then judges each one along with the others.
-import ./aliases { Aliases }
 import ./callees { Effects }
 import ./copyings { Copying }
 import ./losses { Reached, Write }
 import ./mutations { Mutations }
-import ./overwriting
+import ./pointers { Aliases }
 import ./repair_rules as rules
-import ./repairs { Indexing, Plan, Remedy, Repair, Risks, StoreVerdict }
+import ./repairs { Plan, Remedy, Repair }
 import ./stores { Renaming }
 
 // One function, with what a report's repairs would do to its names and its copies.
@@ -17,29 +16,6 @@ type Context {
   aliases: Aliases,
 }
 
-fn Context.store_verdict(self, copying: Copying, writes: [Write]) -> StoreVerdict {
-  if overwriting.is_overwritten(@mutations, copying, :any_part, writes) { return :may_undo_change }
-  if stores.is_safe(@mutations, copying, writes, @renaming) { :safe } else { :unsafe }
-}
-
-fn Context.indexing(self, copying: Copying) -> Indexing? {
-  Indexing {
-    range: try copying.origin.range,
-    can_index: stores.can_index(@mutations, copying),
-    is_redeclared: stores.is_redeclared(@mutations, copying, @renaming),
-  }
-}
-
-fn Context.risks(self, copying: Copying, indexing: Indexing?, writes: [Write]) -> Risks {
-  uses = @aliases.uses_of(copying.number, @mutations.function, @effects)
-  Risks {
-    is_replaced: overwriting.is_overwritten(@mutations, copying, :whole, writes),
-    is_used_late: stores.is_used_late(@mutations, copying, uses),
-    is_displaced: stores.is_displaced(@mutations, copying, indexing, writes),
-    shared_variable: @aliases.shared_variable(copying.origin, uses),
-  }
-}
-
 // `writes` are the reported ones that the copy reaches.
 fn Context.remedy_for(self, plan: Plan, writes: [Write]) -> Remedy {
   claim rules.choice_of(result) == plan.choice
@@ -47,24 +23,26 @@ fn Context.remedy_for(self, plan: Plan, writes: [Write]) -> Remedy {
     result, plan.copying, writes, @mutations.function, @effects, @renaming, @aliases,
   )
 
-  match plan.choice {
+  Plan { copying, choice } = plan
+  match choice {
     :simple(simple) => :simple(simple)
-    :store_back => :store_back(@store_verdict(plan.copying, writes))
+    :store_back => :store_back(stores.verdict_on(@mutations, copying, writes, @renaming))
     :take_address => {
-      indexing = @indexing(plan.copying)
-      :take_address(indexing, @risks(plan.copying, indexing, writes))
+      indexing = pointers.indexing_of(@mutations, copying, @renaming)
+      risks = pointers.risks_of(@mutations, @effects, copying, indexing, writes, @aliases)
+      :take_address(indexing, risks)
     }
-    :drop_copy => :drop_copy(@risks(plan.copying, none, writes))
+    :drop_copy => {
+      :drop_copy(pointers.risks_of(@mutations, @effects, copying, none, writes, @aliases))
+    }
   }
 }
 
 fn plan_for(copying: Copying, writes: [Write], mutations: Mutations) -> Plan {
   claim result.copying == copying and rules.is_choice_right(result, writes, mutations.function)
 
-  Plan {
-    copying,
-    choice: repairs.choose(copying, stores.is_substituted(mutations, copying, writes)),
-  }
+  is_substituted = pointers.is_substituted(mutations, copying, writes)
+  Plan { copying, choice: repairs.choose(copying, is_substituted) }
 }
 
 pub fn repairs_for(

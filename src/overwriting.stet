@@ -66,7 +66,7 @@ fn steady_key(mutations: Mutations, destination: Destination, copied_at: Size) -
 }
 
 // Whether the original may be assigned between the making of the copy and one of the writes.
-pub fn is_overwritten(
+pub fn may_overwrite(
   mutations: Mutations,
   copying: Copying,
   extent: Extent,

@@ -1,10 +1,10 @@
 // Which repairs a report has to give. Only claims use this, and judging.stet is proved to agree.
-import ./alias_rules
-import ./aliases { Aliases }
 import ./callees { Effects }
 import ./copyings { Copying }
 import ./facts { Function }
 import ./losses { Reached, Write }
+import ./pointer_rules
+import ./pointers { Aliases }
 import ./repairs { Choice, Plan, Remedy, Repair }
 import ./store_rules
 import ./stores { Renaming }
@@ -26,7 +26,7 @@ pub spec fn plan_of(repair: Repair) -> Plan {
 
 pub spec fn is_choice_right(plan: Plan, writes: [Write], function: Function) -> Bool {
   opaque
-  is_substituted = alias_rules.is_substituted(function, plan.copying, writes)
+  is_substituted = pointer_rules.is_substituted(function, plan.copying, writes)
   plan.copying.number < function.variables.size
     and plan.choice == repairs.choose(plan.copying, is_substituted)
 }
@@ -47,11 +47,11 @@ pub spec fn is_remedy_right(
       store_rules.is_verdict_right(verdict, copying, writes, function, renaming)
     }
     :take_address(indexing, risks) => {
-      alias_rules.is_indexing_right(indexing, copying, function)
-        and alias_rules.are_risks_right(risks, copying, writes, function, effects, aliases)
+      pointer_rules.is_indexing_right(indexing, copying, function)
+        and pointer_rules.are_risks_right(risks, copying, writes, function, effects, aliases)
     }
     :drop_copy(risks) => {
-      alias_rules.are_risks_right(risks, copying, writes, function, effects, aliases)
+      pointer_rules.are_risks_right(risks, copying, writes, function, effects, aliases)
     }
   }
 }
@@ -67,7 +67,7 @@ pub spec fn are_repairs_right(
   plans = report.map(repair => plan_of(repair))
   any renaming: Renaming, aliases: Aliases {
     store_rules.is_renaming_of(renaming, plans)
-      and alias_rules.are_aliases_of(aliases, plans)
+      and pointer_rules.are_aliases_of(aliases, plans)
       and every repair in report {
         reached.get(repair.copying.node) is some(writes)
           and is_choice_right(plan_of(repair), writes, function)

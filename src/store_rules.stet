@@ -4,8 +4,8 @@ import ./copyings { Copying }
 import ./facts { Destination, Function, Name, Place, Span }
 import ./losses { Write }
 import ./mutation_rules {
-  is_same_index, is_same_original, may_be_overwritten, may_come_between, moves_original,
-  mutations_of, order_of, replaces_variable,
+  is_same_index, is_same_original, may_be_overwritten, may_come_between, mutations_of,
+  replaces_variable,
 }
 import ./repairs { Plan, StoreVerdict }
 import ./stores { Renaming }
@@ -110,34 +110,4 @@ pub spec fn is_verdict_right(
 
   (verdict is :may_undo_change) == may_undo_change
     and (verdict is :safe) == (not may_undo_change and is_safe)
-}
-
-// Whether a write may follow the substitution at `node`, while the variable is the same copy.
-pub spec fn may_follow(function: Function, copied_at: Size, node: Size, write: Write) -> Bool {
-  opaque
-  write.node != node
-    and order_of(function, copied_at, write.statement.last_node, [copied_at]).has_between(node)
-}
-
-// Whether each round of a loop, which makes its copy at node `copied_at`, finds the same collection
-// by spelling it again. Appending leaves the elements at their indexes.
-pub spec fn is_same_collection(function: Function, element: Destination, copied_at: Size) -> Bool {
-  opaque
-  key = element.key else return false
-
-  every name in element.names { name.text != key.text }
-    and every index in element.indexes {
-      is_same_index(function, index, element.picked_at, copied_at)
-    }
-    and (element.place is not some(place) or every mutation in mutations_of(function, place.name) {
-      if moves_original(mutation, place) and mutation.change is not :extension {
-        not may_come_between(function, place.name, mutation.node, element.picked_at, copied_at)
-      }
-    })
-}
-
-pub spec fn may_index(function: Function, copying: Copying) -> Bool {
-  copying.origin.is_repeatable
-    and copying.origin.destination is some(element)
-    and is_same_collection(function, element, copying.node)
 }

@@ -1,14 +1,16 @@
-// What a copy that becomes a pointer, or is dropped, has to be warned of, as NOTES.md has it. Only
-// claims use this, and aliases.stet and stores.stet are proved to agree.
-import ./aliases { Aliases, Uses }
+// When a copy may become a pointer or be dropped, and what it then has to be warned of, as NOTES.md
+// has it. Only claims use this, and pointers.stet is proved to agree.
 import ./callees { Effects }
 import ./copyings { Copying }
-import ./facts { Event, Function, Mutation, Origin, Place }
+import ./facts { Destination, Event, Function, Mutation, Origin, Place }
 import ./field_path { is_shared }
 import ./losses { Write }
-import ./mutation_rules
+import ./mutation_rules {
+  is_same_index, may_be_overwritten, may_come_between, may_intervene, moves_original, mutations_of,
+  order_of, overwrites,
+}
+import ./pointers { Aliases, Uses }
 import ./repairs { Indexing, Plan, Risks }
-import ./store_rules
 
 pub spec fn are_aliases_of(aliases: Aliases, report: [Plan]) -> Bool {
   every number: Size {
@@ -63,7 +65,7 @@ pub spec fn are_uses_of(
 
 // It assigns all of the original, and isn't the next round of a loop that the copy is made in.
 pub spec fn replaces(mutation: Mutation, origin: Origin, original: Place) -> Bool {
-  mutation_rules.overwrites(mutation, original, :whole)
+  overwrites(mutation, original, :whole)
     and every shared in origin.shared_variables { shared.node != mutation.node }
 }
 
@@ -78,18 +80,16 @@ pub spec fn may_be_used_late(
   opaque
   store = origin.destination else return false
   original = store.place else return false
-  mutations = mutation_rules.mutations_of(function, original.name)
+  mutations = mutations_of(function, original.name)
 
   any mutation in mutations {
     replaces(mutation, origin, original)
       and (any last in uses.nodes {
-        mutation_rules.may_intervene(function, mutation, store.variable, original, copied_at, last)
+        may_intervene(function, mutation, store.variable, original, copied_at, last)
       }
         or uses.is_exposed and any other in mutations {
           replaces(other, origin, original)
-            and mutation_rules.may_intervene(
-              function, mutation, store.variable, original, copied_at, other.node,
-            )
+            and may_intervene(function, mutation, store.variable, original, copied_at, other.node)
         })
   }
 }
@@ -117,7 +117,7 @@ pub spec fn are_risks_right(
   aliases: Aliases,
 ) -> Bool {
   risks.is_replaced == any write in writes {
-    mutation_rules.may_be_overwritten(function, copying.origin, :whole, copying.node, write)
+    may_be_overwritten(function, copying.origin, :whole, copying.node, write)
   }
     and any uses: Uses {
       are_uses_of(uses, function, effects, aliases.merged, copying.number)
@@ -126,13 +126,43 @@ pub spec fn are_risks_right(
     }
 }
 
+// Whether each round of a loop, which makes its copy at node `copied_at`, finds the same collection
+// by spelling it again. Appending leaves the elements at their indexes.
+spec fn is_same_collection(function: Function, element: Destination, copied_at: Size) -> Bool {
+  opaque
+  key = element.key else return false
+
+  every name in element.names { name.text != key.text }
+    and every index in element.indexes {
+      is_same_index(function, index, element.picked_at, copied_at)
+    }
+    and (element.place is not some(place) or every mutation in mutations_of(function, place.name) {
+      if moves_original(mutation, place) and mutation.change is not :extension {
+        not may_come_between(function, place.name, mutation.node, element.picked_at, copied_at)
+      }
+    })
+}
+
+pub spec fn may_index(function: Function, copying: Copying) -> Bool {
+  copying.origin.is_repeatable
+    and copying.origin.destination is some(element)
+    and is_same_collection(function, element, copying.node)
+}
+
 // Whether a loop's repair spells its collection again just if that's safe.
 pub spec fn is_indexing_right(indexing: Indexing?, copying: Copying, function: Function) -> Bool {
   match indexing {
-    some(by_index) => copying.origin.range == by_index.range
-      and by_index.can_index == store_rules.may_index(function, copying)
+    some(by_index) =>
+      copying.origin.range == by_index.range and by_index.can_index == may_index(function, copying)
     none => copying.origin.range is none
   }
+}
+
+// Whether a write may follow the substitution at `node`, while the variable is the same copy.
+pub spec fn may_write_after(function: Function, copied_at: Size, node: Size, write: Write) -> Bool {
+  opaque
+  write.node != node
+    and order_of(function, copied_at, write.statement.last_node, [copied_at]).has_between(node)
 }
 
 // Whether the variable has a substitution that isn't one of `writes`, or that another may follow.
@@ -140,6 +170,6 @@ pub spec fn is_substituted(function: Function, copying: Copying, writes: [Write]
   copying.number < function.variables.size
     and any node in function.variables[copying.number].substitutions {
       every write in writes { write.node != node }
-        or any write in writes { store_rules.may_follow(function, copying.node, node, write) }
+        or any write in writes { may_write_after(function, copying.node, node, write) }
     }
 }
