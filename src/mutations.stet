@@ -60,8 +60,20 @@ pub fn Mutations.of(self, name: Name) -> [Mutation] {
 
 // The nodes of those of a name's mutations that pass a test.
 pub fn Mutations.nodes_of(self, name: Name, test: fn(Mutation) -> Bool) -> List<Size> {
+  claim result == @of(name).filter(mutation => test(mutation)).map(mutation => mutation.node)
+  claim every mutation in @of(name) {
+    if test(mutation) { result.has(mutation.node) }
+  }
+
+  claim every node in result {
+    any mutation in @of(name) { test(mutation) and mutation.node == node }
+  }
+
+  mutations = @of(name)
   var nodes = List<Size>()
-  for mutation in @of(name) {
+  for at, mutation in mutations {
+    invariant nodes == mutations[..at].filter(done => test(done)).map(done => done.node)
+
     if test(mutation) { nodes.push(mutation.node) }
   }
 

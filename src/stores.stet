@@ -74,7 +74,17 @@ fn is_same_copy(mutations: Mutations, variable: Name, copied_at: Size, writes: [
 
   threats = mutations.nodes_of(variable, mutation => replaces_variable(mutation))
   declarations = mutations.declarations_of(variable)
-  for write in writes {
+  for at, write in writes {
+    invariant every done in writes[..at] {
+      every node in threats {
+        mutation_rules.never_gets_between(mutations.flow, node, copied_at, done)
+          and (node == done.node
+            or not mutation_rules.may_come_between(
+              mutations.function, variable, node, copied_at, done.statement.last_node,
+            ))
+      }
+    }
+
     // A lost write such as `t = Truck{}` is the very change that's to be stored.
     others = threats.filter(node => node != write.node)
     if mutations.any_between(others, copied_at, [write.statement.last_node], declarations) {
