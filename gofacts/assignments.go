@@ -14,13 +14,13 @@ type assigned struct {
 	source ast.Expr // what gives it that value, or one of several; nil in a loop
 	origin *Origin
 
-	isReused bool // It's the same variable each time, even if this declares it.
+	isShared bool // All rounds of a loop have the same variable, even if this declares it.
 }
 
 func (l *lowering) declaration(declaration *ast.GenDecl) {
 	for _, spec := range declaration.Specs {
 		if spec, ok := spec.(*ast.ValueSpec); ok {
-			l.store(l.evaluateFor(namesOf(spec), spec.Values)...)
+			l.assign(l.evaluateFor(namesOf(spec), spec.Values)...)
 		}
 	}
 }
@@ -39,13 +39,13 @@ func (l *lowering) assignment(s *ast.AssignStmt) {
 		l.evaluate(s.Rhs...)
 		l.update(s.Lhs[0], l.revision(s.Lhs[0], s.Rhs[0]))
 	} else {
-		l.store(l.evaluateFor(s.Lhs, s.Rhs)...)
+		l.assign(l.evaluateFor(s.Lhs, s.Rhs)...)
 	}
 }
 
 func (l *lowering) update(target ast.Expr, change Change) {
 	l.write(l.locate(target), Update, target)
-	l.noteMutation(l.routeTo(target), change)
+	l.noteMutation(l.routeTo(target), change, nil)
 }
 
 // assignElements notes what a built-in function assigns in the collection that it's given.
@@ -63,7 +63,7 @@ func (l *lowering) assignElements(call *ast.CallExpr) {
 		return
 	}
 	l.flowTo(l.newNode())
-	l.noteMutation((&tracer{unit: l.unit}).element(call.Args[0], key), Replacement)
+	l.noteMutation((&tracer{unit: l.unit}).element(call.Args[0], key), Replacement, nil)
 }
 
 // revision takes a value that's made from the target's old one.
@@ -92,8 +92,7 @@ func (l *lowering) evaluateFor(targets, values []ast.Expr) []assigned {
 			continue
 		}
 		pairs[i].value = values[i]
-		name, _ := target.(*ast.Ident)
-		if declared := l.info.Defs[name]; declared != nil && is[*types.Pointer](declared.Type()) && is[*types.Pointer](l.typeOf(values[i])) {
+		if declared := l.declaredBy(pairs[i]); declared != nil && is[*types.Pointer](declared.Type()) && is[*types.Pointer](l.typeOf(values[i])) {
 			l.pointers[declared] = l.locateOwnTarget(values[i])
 			continue
 		}
@@ -149,35 +148,98 @@ func (l *lowering) markCarried(value ast.Expr, target string) bool {
 	return isFound
 }
 
-// store finds all of its targets before it writes to any, as Go does.
-func (l *lowering) store(pairs ...assigned) {
+// An assignmentKind says what an assignment does to its target.
+type assignmentKind int
+
+const (
+	declaring    assignmentKind = iota
+	reusing                     // A tracked variable is taken for another value, so its old one has ended.
+	substituting                // All of a tracked variable is written, perhaps with another truck.
+	revising                    // A name's new value is made from its old one, as in `t = t.Refueled()`.
+	overwriting                 // any other write
+)
+
+// assign finds all of its targets before it writes to any, as Go does.
+func (l *lowering) assign(pairs ...assigned) {
 	evaluated := l.now()
 	places := make([]*place, len(pairs))
 	for i, pair := range pairs {
-		if name, _ := pair.target.(*ast.Ident); !isBlank(pair.target) && l.info.Defs[name] == nil {
+		if !isBlank(pair.target) && l.declaredBy(pair) == nil {
 			places[i] = l.locate(pair.target)
 		}
 	}
 	for i, pair := range pairs {
-		if isBlank(pair.target) {
-			continue
+		if !isBlank(pair.target) {
+			l.assignOne(pair, places[i], l.storedBy(pair, pairs))
+			l.noteReference(pair, evaluated)
+			l.noteLibraryFunction(pair)
 		}
-		change, stored := l.changeBy(pair), l.storedBy(pair, pairs)
-		if v := l.boundBy(pair); v != nil {
-			l.record(v, pair.target, Bind{pair.origin})
-		} else {
-			l.write(places[i], Write, pair.target)
-			if l.isSubstitution(places[i], pair.source) {
-				l.noteSubstitution(places[i].variable, pair.target, stored)
-				change = Replacement
-			}
-		}
-		if name, _ := pair.target.(*ast.Ident); l.info.Defs[name] != nil && !pair.isReused {
-			change = Declaration
-		}
-		l.noteStore(l.routeTo(pair.target), change, stored)
-		l.noteReference(pair, evaluated)
-		l.noteLibraryFunction(pair)
+	}
+}
+
+// assignOne adds the node at which a pair's target, which is at p, gets its value.
+func (l *lowering) assignOne(pair assigned, p *place, stored types.Object) {
+	kind := l.kindOf(pair, p)
+	switch kind {
+	case declaring:
+		l.declareVariable(pair)
+	case reusing:
+		l.record(p.variable, pair.target, Bind{pair.origin})
+	case substituting:
+		l.write(p, Write, pair.target)
+		l.noteSubstitution(p.variable, pair.target, stored)
+	case revising, overwriting:
+		l.write(p, Write, pair.target)
+	}
+	l.noteMutation(l.routeTo(pair.target), l.changeBy(pair, kind), stored)
+}
+
+func (l *lowering) kindOf(pair assigned, p *place) assignmentKind {
+	if l.declaredBy(pair) != nil {
+		return declaring
+	}
+	name, isName := ast.Unparen(pair.target).(*ast.Ident)
+	isRevision := isName && pair.origin == nil && pair.value != nil && mentions(pair.value, name.Name)
+	switch {
+	case !isRevision && isReusedFor(l.tracked[l.info.Uses[name]], pair.value):
+		return reusing
+	case l.isSubstitution(p, pair.source):
+		return substituting
+	case isRevision:
+		return revising
+	}
+	return overwriting
+}
+
+// isReusedFor takes a value that isn't made from the variable's old one, and a nil variable for a
+// target that isn't one. A literal that replaces a copy is meant to change that.
+func isReusedFor(v *variable, value ast.Expr) bool {
+	_, isLiteral := value.(*ast.CompositeLit)
+	return v != nil && !v.standsIn && !(isLiteral && v.isDeclaredAsCopy)
+}
+
+func (u *unit) changeBy(pair assigned, kind assignmentKind) Change {
+	switch {
+	case kind == declaring && !pair.isShared:
+		return Declaration
+	case kind == revising:
+		return u.revision(ast.Unparen(pair.target), pair.value)
+	}
+	return Replacement
+}
+
+// declaredBy is nil unless the pair declares its target.
+func (u *unit) declaredBy(pair assigned) types.Object {
+	name, _ := pair.target.(*ast.Ident)
+	return u.info.Defs[name]
+}
+
+func (l *lowering) declareVariable(pair assigned) {
+	if v := l.track(l.declaredBy(pair)); v != nil {
+		v.isDeclaredAsCopy = pair.origin != nil
+		l.record(v, pair.target, Bind{pair.origin})
+	} else {
+		l.flowTo(l.newNode()) // Its mutation still needs a node.
 	}
 }
 
@@ -186,40 +248,6 @@ func (l *lowering) store(pairs ...assigned) {
 func (l *lowering) storedBy(pair assigned, statement []assigned) types.Object {
 	v := l.localVariable(pair.value)
 	if l.tracked[v] == nil || slices.ContainsFunc(statement, func(other assigned) bool { return l.localVariable(other.target) == v }) {
-		return nil
-	}
-	return v
-}
-
-func (u *unit) changeBy(pair assigned) Change {
-	name, isName := ast.Unparen(pair.target).(*ast.Ident)
-	if isName && pair.origin == nil && pair.value != nil && mentions(pair.value, name.Name) {
-		return u.revision(name, pair.value)
-	}
-	return Replacement
-}
-
-// boundBy returns the variable that an assignment declares or reuses for another value. It's nil if
-// the assignment is meant to change the value that's there, as `t = t.Refueled()` is.
-func (l *lowering) boundBy(pair assigned) *variable {
-	name, ok := ast.Unparen(pair.target).(*ast.Ident)
-	if !ok {
-		return nil
-	}
-	if declared := l.info.Defs[name]; declared != nil {
-		v := l.track(declared)
-		if v != nil {
-			v.isDeclaredAsCopy = pair.origin != nil
-		}
-		return v
-	}
-
-	v := l.tracked[l.info.Uses[name]]
-	if v == nil || v.standsIn {
-		return nil
-	}
-	_, isLiteral := pair.value.(*ast.CompositeLit)
-	if isLiteral && v.isDeclaredAsCopy || l.changeBy(pair) == Revision {
 		return nil
 	}
 	return v

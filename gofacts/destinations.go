@@ -117,11 +117,8 @@ type mutation struct {
 	stored types.Object // may be nil
 }
 
-func (l *lowering) noteMutation(target *route, change Change) {
-	l.noteStore(target, change, nil)
-}
-
-func (l *lowering) noteStore(target *route, change Change, stored types.Object) {
+// noteMutation takes the tracked variable that's the whole of the new value, or else nil.
+func (l *lowering) noteMutation(target *route, change Change, stored types.Object) {
 	if target != nil {
 		l.mutations = append(l.mutations, mutation{l.current, target, change, stored})
 	}
@@ -133,7 +130,7 @@ func (l *lowering) noteFields(list *ast.FieldList, change Change) {
 	}
 	for _, field := range list.List {
 		for _, name := range field.Names {
-			l.noteMutation(l.routeTo(name), change)
+			l.noteMutation(l.routeTo(name), change, nil)
 		}
 	}
 }

@@ -207,7 +207,7 @@ func (l *lowering) forStatement(s *ast.ForStmt, label string) {
 	l.flowTo(loop.next)
 	if init, ok := s.Init.(*ast.AssignStmt); ok && init.Tok == token.DEFINE && !l.isOld {
 		for _, name := range init.Lhs {
-			l.noteMutation(l.routeTo(name), Renewal)
+			l.noteMutation(l.routeTo(name), Renewal, nil)
 		}
 	}
 	l.headStatement(s.Post)
@@ -231,9 +231,9 @@ func (l *lowering) rangeStatement(s *ast.RangeStmt, label string) {
 		loop.key = second.Loop.Key
 	}
 	declared := len(l.variables)
-	l.store(
-		assigned{target: s.Key, origin: first, isReused: l.isOld},
-		assigned{target: s.Value, origin: second, isReused: l.isOld},
+	l.assign(
+		assigned{target: s.Key, origin: first, isShared: l.isOld},
+		assigned{target: s.Value, origin: second, isShared: l.isOld},
 	)
 	l.endCramped(s.Body.Lbrace, s.Body.Lbrace+1)
 	if s.Tok == token.DEFINE {
@@ -270,7 +270,7 @@ func (l *lowering) cases(block *ast.BlockStmt, label string, origin *Origin) {
 		if v := l.track(l.info.Implicits[clause]); v != nil {
 			l.record(v, clause, Bind{origin})
 		}
-		l.noteMutation(routeFrom(l.info.Implicits[clause]), Declaration)
+		l.noteMutation(routeFrom(l.info.Implicits[clause]), Declaration, nil)
 		l.inside(target{label: label, done: done, next: following}, clause.(*ast.CaseClause).Body...)
 		l.flowTo(done)
 		start = following
@@ -302,7 +302,7 @@ func (l *lowering) selectStatement(s *ast.SelectStmt, label string) {
 	fork, done := l.current, l.newNode()
 	for i, clause := range s.Body.List {
 		l.current = fork
-		l.store(received[i]...)
+		l.assign(received[i]...)
 		l.endCramped(clause.Pos(), clause.(*ast.CommClause).Colon)
 		l.inside(target{label: label, done: done}, clause.(*ast.CommClause).Body...)
 		l.flowTo(done)
