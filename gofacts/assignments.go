@@ -14,7 +14,7 @@ type assigned struct {
 	source ast.Expr // what gives it that value, or one of several; nil in a loop
 	origin *Origin
 
-	isShared bool // All rounds of a loop have the same variable, even if this declares it.
+	isSharedByRounds bool // A loop has the same variable each time, even if this declares it.
 }
 
 func (l *lowering) declaration(declaration *ast.GenDecl) {
@@ -93,7 +93,7 @@ func (l *lowering) evaluateFor(targets, values []ast.Expr) []assigned {
 		}
 		pairs[i].value = values[i]
 		if declared := l.declaredBy(pairs[i]); declared != nil && is[*types.Pointer](declared.Type()) && is[*types.Pointer](l.typeOf(values[i])) {
-			l.pointers[declared] = l.locateOwnTarget(values[i])
+			l.pointers[declared] = l.locateOwnPointee(values[i])
 			continue
 		}
 		link := l.evaluateOriginal(values[i])
@@ -162,15 +162,15 @@ const (
 // assign finds all of its targets before it writes to any, as Go does.
 func (l *lowering) assign(pairs ...assigned) {
 	evaluated := l.now()
-	places := make([]*place, len(pairs))
+	parts := make([]*trackedPart, len(pairs))
 	for i, pair := range pairs {
 		if !isBlank(pair.target) && l.declaredBy(pair) == nil {
-			places[i] = l.locate(pair.target)
+			parts[i] = l.locate(pair.target)
 		}
 	}
 	for i, pair := range pairs {
 		if !isBlank(pair.target) {
-			l.assignOne(pair, places[i], l.storedBy(pair, pairs))
+			l.assignOne(pair, parts[i], l.storedBy(pair, pairs))
 			l.noteReference(pair, evaluated)
 			l.noteLibraryFunction(pair)
 		}
@@ -178,7 +178,7 @@ func (l *lowering) assign(pairs ...assigned) {
 }
 
 // assignOne adds the node at which a pair's target, which is at p, gets its value.
-func (l *lowering) assignOne(pair assigned, p *place, stored types.Object) {
+func (l *lowering) assignOne(pair assigned, p *trackedPart, stored types.Object) {
 	kind := l.kindOf(pair, p)
 	switch kind {
 	case declaring:
@@ -194,7 +194,7 @@ func (l *lowering) assignOne(pair assigned, p *place, stored types.Object) {
 	l.noteMutation(l.routeTo(pair.target), l.changeBy(pair, kind), stored)
 }
 
-func (l *lowering) kindOf(pair assigned, p *place) assignmentKind {
+func (l *lowering) kindOf(pair assigned, p *trackedPart) assignmentKind {
 	if l.declaredBy(pair) != nil {
 		return declaring
 	}
@@ -220,7 +220,7 @@ func isReusedFor(v *variable, value ast.Expr) bool {
 
 func (u *unit) changeBy(pair assigned, kind assignmentKind) Change {
 	switch {
-	case kind == declaring && !pair.isShared:
+	case kind == declaring && !pair.isSharedByRounds:
 		return Declaration
 	case kind == revising:
 		return u.revision(ast.Unparen(pair.target), pair.value)

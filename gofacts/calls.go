@@ -14,7 +14,7 @@ type timing struct {
 
 // An operand is a part of a tracked variable that's passed to a known function, itself or by address.
 type operand struct {
-	*place
+	*trackedPart
 	parameter int
 }
 
@@ -35,7 +35,7 @@ func (l *lowering) call(e *ast.CallExpr) {
 	// Go may copy a value as late as this, once the calls in the other arguments have been made.
 	for _, given := range values {
 		if l.isRecursive(callee) {
-			l.read(given.place, e)
+			l.read(given.trackedPart, e)
 		} else {
 			l.record(given.variable, e, Handover{l.position(callee.Pos()), given.parameter, given.path, types.ExprString(e.Fun)})
 		}
@@ -46,7 +46,7 @@ func (l *lowering) call(e *ast.CallExpr) {
 			return other.variable == given.variable && other.parameter != given.parameter
 		})
 		if isAliased || l.isUnsafe && len(given.path) > 0 {
-			l.expose(given.place, e)
+			l.expose(given.trackedPart, e)
 			continue
 		}
 		l.record(given.variable, e, Call{
@@ -66,7 +66,7 @@ func (l *lowering) call(e *ast.CallExpr) {
 
 // operands evaluates a call's receiver and arguments, apart from those that it returns.
 func (l *lowering) operands(e *ast.CallExpr, callee *types.Func) (values, pointers []operand) {
-	add := func(operands *[]operand, p *place, parameter int) {
+	add := func(operands *[]operand, p *trackedPart, parameter int) {
 		if p != nil {
 			*operands = append(*operands, operand{p, parameter})
 		}
@@ -76,9 +76,9 @@ func (l *lowering) operands(e *ast.CallExpr, callee *types.Func) (values, pointe
 	method, _ := ast.Unparen(e.Fun).(*ast.SelectorExpr)
 	switch {
 	case hasPointerReceiver(callee):
-		add(&pointers, l.ownPlace(l.locateReceiver(method), method), 0)
+		add(&pointers, l.ownPart(l.locateReceiver(method), method), 0)
 	case isPlain(parameters[0]):
-		add(&values, l.ownPlace(l.locateReceiver(method), method), 0)
+		add(&values, l.ownPart(l.locateReceiver(method), method), 0)
 	default:
 		l.evaluate(e.Fun)
 	}
@@ -87,10 +87,10 @@ func (l *lowering) operands(e *ast.CallExpr, callee *types.Func) (values, pointe
 		case number >= len(parameters):
 			l.evaluate(argument)
 		case is[*types.Pointer](parameters[number].Type()) && is[*types.Pointer](l.typeOf(argument)):
-			add(&pointers, l.locateOwnTarget(argument), number)
+			add(&pointers, l.locateOwnPointee(argument), number)
 		case isPlain(parameters[number]):
 			l.noteWholeUse(argument)
-			add(&values, l.ownPlace(l.locate(argument), argument), number)
+			add(&values, l.ownPart(l.locate(argument), argument), number)
 		default:
 			l.evaluate(argument)
 		}

@@ -45,9 +45,9 @@ func isReference(t types.Type) bool {
 
 func (l *lowering) findContainers() {
 	s := &containerSearch{lowering: l, previous: make([][]int, len(l.next)), assigned: make([]*reference, len(l.next))}
-	for node, targets := range l.next {
-		for _, target := range targets {
-			s.previous[target] = append(s.previous[target], node)
+	for node, successors := range l.next {
+		for _, successor := range successors {
+			s.previous[successor] = append(s.previous[successor], node)
 		}
 	}
 	for _, references := range l.references {
@@ -129,7 +129,7 @@ func (u *unit) isOwnField(e *ast.SelectorExpr) bool {
 	return !slices.Contains(fieldSteps(holder, selection.Index(), false), Step{Kind: Pointer})
 }
 
-// parts looks for what e's fields, elements or target are inside.
+// parts looks for what e's fields, elements or pointee are inside.
 func (s *containerSearch) parts(e ast.Expr, at moment) {
 	if hasParts(s.typeOf(e)) {
 		s.storage(e, at)

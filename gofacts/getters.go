@@ -100,7 +100,7 @@ func (s *getterSearch) give(to *types.Var, value ast.Expr, number int) {
 	_, result := s.resultBehind(value, number)
 	if from := s.localVariable(value); from != nil {
 		s.feeds[from.Pos()] = append(s.feeds[from.Pos()], to.Pos())
-	} else if s.isStored(value) || result != nil && s.kept[result.Pos()] {
+	} else if s.isKept(value) || result != nil && s.kept[result.Pos()] {
 		s.sources = append(s.sources, to.Pos())
 	} else if result != nil {
 		s.feeds[result.Pos()] = append(s.feeds[result.Pos()], to.Pos())

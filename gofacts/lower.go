@@ -16,7 +16,7 @@ type lowering struct {
 	current    int // the node that ran last
 	variables  []*variable
 	tracked    map[types.Object]*variable
-	pointers   map[types.Object]*place // what each pointer variable that's followed points to
+	pointers   map[types.Object]*trackedPart // what each pointer variable that's followed points to
 	timings    map[*ast.CallExpr]timing
 	carried    map[ast.Expr]bool // the reads that are part of an update
 	body       *body
@@ -74,7 +74,7 @@ func (u *unit) newLowering(file *ast.File) *lowering {
 		isOld:      u.oldFiles[file],
 		next:       [][]int{nil},
 		tracked:    map[types.Object]*variable{},
-		pointers:   map[types.Object]*place{},
+		pointers:   map[types.Object]*trackedPart{},
 		timings:    map[*ast.CallExpr]timing{},
 		body:       newBody(nil),
 		carried:    map[ast.Expr]bool{},
@@ -152,7 +152,7 @@ func (l *lowering) parameters(list *ast.FieldList, origin Origin) {
 }
 
 // declaredFunction also says which variable stands for what a caller passes to each parameter. For a
-// pointer that's its target, which may be the caller's copy.
+// pointer that's what it points to, which may be the caller's copy.
 func (l *lowering) declaredFunction(function *ast.FuncDecl) {
 	var parameters []*types.Var
 	if declared, ok := l.info.Defs[function.Name].(*types.Func); ok && function.Body != nil {
@@ -162,7 +162,7 @@ func (l *lowering) declaredFunction(function *ast.FuncDecl) {
 		switch {
 		case parameter == nil:
 		case is[*types.Pointer](parameter.Type()):
-			l.pointers[parameter] = &place{variable: l.addVariable(Variable{Name: parameter.Name(), Parameter: &number})}
+			l.pointers[parameter] = &trackedPart{variable: l.addVariable(Variable{Name: parameter.Name(), Parameter: &number})}
 		case isPlain(parameter) && (!hasParts(parameter.Type()) || parameter.Name() == "" || parameter.Name() == "_"):
 			// It's never taken for a copy, so it's only tracked for what's read of it.
 			v := l.addVariable(Variable{Name: parameter.Name()})

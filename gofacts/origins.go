@@ -40,7 +40,7 @@ func (l *lowering) evaluateCollection(e ast.Expr) *Link {
 	}
 	locate := l.locate
 	if isPointer {
-		locate = l.locateTarget
+		locate = l.locatePointee
 	}
 	array := locate(whole)
 	if array == nil {
@@ -66,7 +66,7 @@ func (l *lowering) originOf(e ast.Expr, number int, target ast.Expr, link *Link)
 		origin.Holder, origin.Original = Map, codeOf(e)
 	case isAssertion:
 		origin.Holder, origin.Original = Interface, types.ExprString(assertion.X)
-	case l.isStored(e):
+	case l.isKept(e):
 		origin.Holder, origin.Original = Elsewhere, types.ExprString(e)
 	case result != nil && l.kept[result.Pos()]:
 		origin.Holder, origin.Original = Getter, types.ExprString(call.Fun)
@@ -77,18 +77,18 @@ func (l *lowering) originOf(e ast.Expr, number int, target ast.Expr, link *Link)
 	return origin
 }
 
-// isStored reports whether e is a value that's kept somewhere, or a part of one.
-func (u *unit) isStored(e ast.Expr) bool {
+// isKept reports whether e is a value that's kept somewhere, or a part of one.
+func (u *unit) isKept(e ast.Expr) bool {
 	if u.info.Types[e].Assignable() {
 		return true
 	}
 	switch e := e.(type) {
 	case *ast.ParenExpr:
-		return u.isStored(e.X)
+		return u.isKept(e.X)
 	case *ast.SelectorExpr:
-		return u.isStored(e.X)
+		return u.isKept(e.X)
 	case *ast.IndexExpr:
-		return u.isStored(e.X)
+		return u.isKept(e.X)
 	case *ast.UnaryExpr:
 		return e.Op == token.ARROW
 	case *ast.TypeAssertExpr:
@@ -180,7 +180,7 @@ func (l *lowering) keyName(s *ast.RangeStmt, choices []string) string {
 		if n < len(choices) {
 			name = choices[n]
 		}
-		isTaken := slices.ContainsFunc(l.body.enclosing, func(around target) bool { return around.key == name })
+		isTaken := slices.ContainsFunc(l.body.enclosing, func(around breakable) bool { return around.key == name })
 		if !isTaken && !mentions(s, name) {
 			return name
 		}

@@ -69,7 +69,7 @@ func (t *tracer) trace(e ast.Expr) *route {
 	case *ast.TypeAssertExpr:
 		return t.trace(e.X)
 	case *ast.StarExpr:
-		return t.target(e.X)
+		return t.pointee(e.X)
 	case *ast.SelectorExpr:
 		return t.field(e)
 	case *ast.IndexExpr:
@@ -92,7 +92,7 @@ func (t *tracer) trace(e ast.Expr) *route {
 	return nil
 }
 
-func (t *tracer) target(pointer ast.Expr) *route {
+func (t *tracer) pointee(pointer ast.Expr) *route {
 	if e, ok := ast.Unparen(pointer).(*ast.UnaryExpr); ok && e.Op == token.AND {
 		return t.trace(e.X)
 	}
@@ -109,7 +109,7 @@ func (t *tracer) field(e *ast.SelectorExpr) *route {
 	var r *route
 	holder, isPointer := withoutPointer(t.typeOf(e.X))
 	if isPointer {
-		r = t.target(e.X)
+		r = t.pointee(e.X)
 	} else {
 		r = t.trace(e.X)
 	}
@@ -140,7 +140,7 @@ func (t *tracer) element(collection ast.Expr, number *int) *route {
 	case *types.Array:
 		elements = t.trace(collection)
 	case *types.Pointer:
-		elements = t.target(collection)
+		elements = t.pointee(collection)
 	default:
 		elements = t.trace(collection).then(Step{Kind: Pointer})
 	}

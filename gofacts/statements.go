@@ -10,7 +10,7 @@ import (
 // A body is the code of one function, apart from the function literals inside it.
 type body struct {
 	labels    map[string]int // the node at each label
-	enclosing []target       // innermost last
+	enclosing []breakable    // innermost last
 	writes    []eventIndex   // those whose statement hasn't ended yet
 	firstNode int            // of the statement that has begun, or of the right side of its && or ||
 	outside   []Nodes        // that statement's earlier nodes, apart from the left sides
@@ -34,8 +34,8 @@ func (b *body) has(at token.Pos) bool {
 	return b.literal == nil || b.literal.Pos() <= at && at < b.literal.End()
 }
 
-// A target is a statement that break can leave.
-type target struct {
+// A breakable is a statement that break can leave.
+type breakable struct {
 	label  string
 	done   int
 	next   int // where continue goes in a loop, or fallthrough in a switch
@@ -87,7 +87,7 @@ func (l *lowering) statement(s ast.Stmt, label string) {
 		l.flowTo(l.labelNode(s.Label.Name))
 		l.statement(s.Stmt, s.Label.Name)
 	case *ast.BranchStmt:
-		l.flowTo(l.destination(s))
+		l.flowTo(l.jumpNode(s))
 		l.stop()
 	case *ast.IfStmt:
 		l.ifStatement(s)
@@ -157,7 +157,8 @@ func (l *lowering) labelNode(name string) int {
 	return l.body.labels[name]
 }
 
-func (l *lowering) destination(jump *ast.BranchStmt) int {
+// jumpNode is the node that a jump goes to.
+func (l *lowering) jumpNode(jump *ast.BranchStmt) int {
 	if jump.Tok == token.GOTO {
 		return l.labelNode(jump.Label.Name)
 	}
@@ -170,10 +171,10 @@ func (l *lowering) destination(jump *ast.BranchStmt) int {
 			return around.next
 		}
 	}
-	panic("the type checker accepted a jump that has no target")
+	panic("the type checker accepted a jump that has nowhere to go")
 }
 
-func (l *lowering) inside(around target, list ...ast.Stmt) {
+func (l *lowering) inside(around breakable, list ...ast.Stmt) {
 	l.body.enclosing = append(l.body.enclosing, around)
 	l.statements(list...)
 	l.body.enclosing = l.body.enclosing[:len(l.body.enclosing)-1]
@@ -197,7 +198,7 @@ func (l *lowering) forStatement(s *ast.ForStmt, label string) {
 		l.shareVariables(init.Tok, init.Lhs...)
 	}
 	head := l.newNode()
-	loop := target{label: label, done: l.newNode(), next: l.newNode(), isLoop: true}
+	loop := breakable{label: label, done: l.newNode(), next: l.newNode(), isLoop: true}
 	l.flowTo(head)
 	if s.Cond != nil {
 		l.header(s.Cond)
@@ -224,7 +225,7 @@ func (l *lowering) rangeStatement(s *ast.RangeStmt, label string) {
 	}
 	l.endCramped(s.X.Pos(), s.X.End())
 	first, second := l.loopOrigins(s, link)
-	loop := target{label: label, done: l.newNode(), next: l.newNode(), isLoop: true}
+	loop := breakable{label: label, done: l.newNode(), next: l.newNode(), isLoop: true}
 	l.flowTo(loop.next)
 	l.mayFlowTo(loop.done)
 	if second != nil {
@@ -232,8 +233,8 @@ func (l *lowering) rangeStatement(s *ast.RangeStmt, label string) {
 	}
 	declared := len(l.variables)
 	l.assign(
-		assigned{target: s.Key, origin: first, isShared: l.isOld},
-		assigned{target: s.Value, origin: second, isShared: l.isOld},
+		assigned{target: s.Key, origin: first, isSharedByRounds: l.isOld},
+		assigned{target: s.Value, origin: second, isSharedByRounds: l.isOld},
 	)
 	l.endCramped(s.Body.Lbrace, s.Body.Lbrace+1)
 	if s.Tok == token.DEFINE {
@@ -271,7 +272,7 @@ func (l *lowering) cases(block *ast.BlockStmt, label string, origin *Origin) {
 			l.record(v, clause, Bind{origin})
 		}
 		l.noteMutation(routeFrom(l.info.Implicits[clause]), Declaration, nil)
-		l.inside(target{label: label, done: done, next: following}, clause.(*ast.CaseClause).Body...)
+		l.inside(breakable{label: label, done: done, next: following}, clause.(*ast.CaseClause).Body...)
 		l.flowTo(done)
 		start = following
 	}
@@ -304,7 +305,7 @@ func (l *lowering) selectStatement(s *ast.SelectStmt, label string) {
 		l.current = fork
 		l.assign(received[i]...)
 		l.endCramped(clause.Pos(), clause.(*ast.CommClause).Colon)
-		l.inside(target{label: label, done: done}, clause.(*ast.CommClause).Body...)
+		l.inside(breakable{label: label, done: done}, clause.(*ast.CommClause).Body...)
 		l.flowTo(done)
 	}
 	l.current = done

@@ -7,9 +7,9 @@ import (
 	"slices"
 )
 
-// isSubstitution reports whether assigning a value to a place may leave all of its variable holding
+// isSubstitution reports whether assigning a value to a part may leave all of its variable holding
 // something else, and not just changed. The value is nil for one that a loop gives.
-func (l *lowering) isSubstitution(p *place, value ast.Expr) bool {
+func (l *lowering) isSubstitution(p *trackedPart, value ast.Expr) bool {
 	if p == nil || len(p.path) > 0 || p.variable.object == nil {
 		return false
 	}
@@ -44,8 +44,8 @@ func (l *lowering) isHandedAllOf(call *ast.CallExpr, v *variable) bool {
 func (l *lowering) isAllOf(e ast.Expr, v *variable) bool {
 	switch e := ast.Unparen(e).(type) {
 	case *ast.Ident:
-		target := l.knownTarget(e)
-		return l.info.Uses[e] == v.object || target != nil && target.variable == v && len(target.path) == 0
+		pointee := l.knownPointee(e)
+		return l.info.Uses[e] == v.object || pointee != nil && pointee.variable == v && len(pointee.path) == 0
 	case *ast.StarExpr:
 		return l.isAllOf(e.X, v)
 	case *ast.UnaryExpr:
@@ -66,6 +66,6 @@ func gives(results, t types.Type) bool {
 		}
 		return false
 	}
-	target, _ := withoutPointer(results)
-	return types.Identical(target, t)
+	pointee, _ := withoutPointer(results)
+	return types.Identical(pointee, t)
 }

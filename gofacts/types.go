@@ -51,7 +51,7 @@ func hasParts(t types.Type) bool {
 	return is[*types.Struct](t) || is[*types.Array](t)
 }
 
-func withoutPointer(t types.Type) (target types.Type, isPointer bool) {
+func withoutPointer(t types.Type) (pointee types.Type, isPointer bool) {
 	if pointer, ok := t.Underlying().(*types.Pointer); ok {
 		return pointer.Elem(), true
 	}

@@ -112,7 +112,7 @@ func (u *unit) pointsToUnknownType(at token.Pos) bool {
 		return false
 	}
 	for e, known := range u.info.Types {
-		if target, isPointer := withoutPointer(known.Type); isPointer && e.Pos() == at && isUnknown(target) {
+		if pointee, isPointer := withoutPointer(known.Type); isPointer && e.Pos() == at && isUnknown(pointee) {
 			return true
 		}
 	}

@@ -15,7 +15,7 @@ pub data Problem { at: Position, message: Text }
 pub type Holder =
   | receiver
   | parameter
-  | memory  // somewhere that has an address: a variable, a field, a slice or a pointer's target
+  | memory  // somewhere that has an address: a variable, a field, a slice or behind a pointer
   | map     // an element of a map, which can be assigned but has no address
   | interface
   | getter     // behind a function that returns a copy of it
@@ -131,8 +131,8 @@ pub data Event {
   statement: Statement?,  // the one that it's in, if it may be a write
 }
 
-// A variable that holds a struct or an array, a parameter, or else the target of a pointer
-// parameter.
+// A variable that holds a struct or an array, a parameter, or else what a pointer parameter points
+// to.
 pub data Variable {
   name: Text,
   type_name: Text,
@@ -140,7 +140,7 @@ pub data Variable {
   whole_uses: List<Int>,  // the lines where its name stands alone, as in `print(t)` or `&t`
   // the nodes whose write to all of it may put another truck there, as `t = repo.Get(t.ID)` does
   substitutions: List<Size>,
-  parameter: Size?,  // the number of the one that it is, or is the target of, as in Call
+  parameter: Size?,  // the number of the one that it is, or that points to it, as in Call
 }
 
 pub fn Variable.may_be_copy(self) -> Bool { @events.any(event => event.action is :bind(some(_))) }

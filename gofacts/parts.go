@@ -8,26 +8,26 @@ import (
 	"slices"
 )
 
-// A place is a part of a tracked variable, or storage that's reached through it. A nil place is
+// A trackedPart is a part of a tracked variable, or storage that's reached through it. It's nil for
 // anything else.
-type place struct {
+type trackedPart struct {
 	variable *variable
 	path     []Step
 }
 
-func (p *place) then(step Step) *place {
+func (p *trackedPart) then(step Step) *trackedPart {
 	if p == nil {
 		return nil
 	}
-	return &place{p.variable, append(slices.Clip(p.path), step)}
+	return &trackedPart{p.variable, append(slices.Clip(p.path), step)}
 }
 
-func (p *place) isShared() bool {
+func (p *trackedPart) isShared() bool {
 	return slices.ContainsFunc(p.path, func(step Step) bool { return step.Kind != Field && step.Kind != ArrayElement })
 }
 
 // blurred forgets constant indexes, since code that's given &a[0] often uses the whole array.
-func (p *place) blurred() []Step {
+func (p *trackedPart) blurred() []Step {
 	path := slices.Clone(p.path)
 	for i := range path {
 		path[i].Index = nil
@@ -35,24 +35,24 @@ func (p *place) blurred() []Step {
 	return path
 }
 
-func (l *lowering) read(p *place, at ast.Node) {
+func (l *lowering) read(p *trackedPart, at ast.Node) {
 	if p != nil {
 		l.record(p.variable, at, Access{Use: Read, Path: p.path})
 	}
 }
 
-// expose notes that code which isn't followed has the place's address.
-func (l *lowering) expose(p *place, at ast.Node) {
+// expose notes that code which isn't followed has the part's address.
+func (l *lowering) expose(p *trackedPart, at ast.Node) {
 	if p == nil {
 		return
 	}
 	if l.isUnsafe && !p.isShared() {
-		p = &place{variable: p.variable}
+		p = &trackedPart{variable: p.variable}
 	}
 	l.record(p.variable, at, Access{Use: Address, Path: p.blurred()})
 }
 
-func (l *lowering) write(p *place, use Use, target ast.Expr) {
+func (l *lowering) write(p *trackedPart, use Use, target ast.Expr) {
 	if p != nil {
 		l.record(p.variable, target, Access{use, p.path, types.ExprString(target)})
 	} else {
@@ -72,8 +72,9 @@ func (l *lowering) evaluate(expressions ...ast.Expr) {
 	}
 }
 
-// locate records all that it takes to find e, but doesn't read it. If e is no place, it's evaluated.
-func (l *lowering) locate(e ast.Expr) *place {
+// locate records all that it takes to find e, but doesn't read it. If e is no tracked part,
+// it's evaluated.
+func (l *lowering) locate(e ast.Expr) *trackedPart {
 	if known := l.info.Types[e]; known.Value != nil || known.IsType() {
 		return nil // The length of an array is a constant, and reads nothing.
 	}
@@ -88,10 +89,10 @@ func (l *lowering) locate(e ast.Expr) *place {
 	case *ast.IndexExpr:
 		return l.locateElement(e)
 	case *ast.StarExpr:
-		return l.locateTarget(e.X)
+		return l.locatePointee(e.X)
 	case *ast.UnaryExpr:
 		if e.Op == token.AND {
-			l.expose(l.locateTarget(e), e)
+			l.expose(l.locatePointee(e), e)
 		} else {
 			l.evaluate(e.X)
 		}
@@ -109,7 +110,7 @@ func (l *lowering) locate(e ast.Expr) *place {
 	case *ast.BinaryExpr:
 		if e.Op == token.LAND || e.Op == token.LOR {
 			l.evaluateInOrder(e.X, e.Y)
-		} else if l.knownTarget(e.X) == nil || !l.info.Types[e.Y].IsNil() {
+		} else if l.knownPointee(e.X) == nil || !l.info.Types[e.Y].IsNil() {
 			l.evaluate(e.X, e.Y)
 		}
 	case *ast.TypeAssertExpr:
@@ -122,10 +123,10 @@ func (l *lowering) locate(e ast.Expr) *place {
 	return nil
 }
 
-func (l *lowering) locateName(name *ast.Ident) *place {
+func (l *lowering) locateName(name *ast.Ident) *trackedPart {
 	object := l.info.ObjectOf(name)
 	if v := l.tracked[object]; v != nil {
-		return &place{variable: v}
+		return &trackedPart{variable: v}
 	}
 	// Any use of a pointer but following it, such as storing or changing it, loses track of it.
 	l.expose(l.pointers[object], name)
@@ -133,14 +134,14 @@ func (l *lowering) locateName(name *ast.Ident) *place {
 		// The type checker may skip names next to a type that it couldn't work out, as with cgo.
 		for _, v := range l.variables {
 			if v.Name == name.Name {
-				l.expose(&place{variable: v}, name)
+				l.expose(&trackedPart{variable: v}, name)
 			}
 		}
 	}
 	return nil
 }
 
-func (l *lowering) locateSelection(e *ast.SelectorExpr) *place {
+func (l *lowering) locateSelection(e *ast.SelectorExpr) *trackedPart {
 	selection := l.info.Selections[e]
 	switch {
 	case selection == nil: // X is a package, or its type is unknown.
@@ -156,17 +157,17 @@ func (l *lowering) locateSelection(e *ast.SelectorExpr) *place {
 }
 
 // locateReceiver finds the value that a method belongs to, which may be an embedded field.
-func (l *lowering) locateReceiver(method *ast.SelectorExpr) *place {
+func (l *lowering) locateReceiver(method *ast.SelectorExpr) *trackedPart {
 	indexes := l.info.Selections[method].Index()
 	return l.locateFields(method.X, indexes[:len(indexes)-1], true)
 }
 
 // locateFields follows fields by their indexes, and any pointers between them.
-func (l *lowering) locateFields(base ast.Expr, indexes []int, followsLastPointer bool) *place {
-	var p *place
+func (l *lowering) locateFields(base ast.Expr, indexes []int, followsLastPointer bool) *trackedPart {
+	var p *trackedPart
 	t, isPointer := withoutPointer(l.typeOf(base))
 	if isPointer {
-		p = l.locateTarget(base)
+		p = l.locatePointee(base)
 	} else {
 		p = l.locate(base)
 	}
@@ -191,31 +192,31 @@ func fieldSteps(t types.Type, indexes []int, followsLastPointer bool) []Step {
 	return steps
 }
 
-// locateTarget finds what a pointer points to.
-func (l *lowering) locateTarget(pointer ast.Expr) *place {
+// locatePointee finds what a pointer points to.
+func (l *lowering) locatePointee(pointer ast.Expr) *trackedPart {
 	if e, ok := ast.Unparen(pointer).(*ast.UnaryExpr); ok && e.Op == token.AND {
 		l.noteWholeUse(e.X)
 		return l.locate(e.X)
 	}
-	if p := l.knownTarget(pointer); p != nil {
+	if p := l.knownPointee(pointer); p != nil {
 		return p
 	}
 	return l.locate(pointer).then(Step{Kind: Pointer})
 }
 
-// knownTarget is what e points to, if e is a pointer variable that's followed.
-func (l *lowering) knownTarget(e ast.Expr) *place {
+// knownPointee is what e points to, if e is a pointer variable that's followed.
+func (l *lowering) knownPointee(e ast.Expr) *trackedPart {
 	name, _ := ast.Unparen(e).(*ast.Ident)
 	return l.pointers[l.info.Uses[name]]
 }
 
-// locateOwnTarget evaluates a pointer, and returns its target if that's inside a tracked variable.
-// The caller has to account for what's then done with it.
-func (l *lowering) locateOwnTarget(pointer ast.Expr) *place {
-	return l.ownPlace(l.locateTarget(pointer), pointer)
+// locateOwnPointee evaluates a pointer, and returns what it points to if that's inside a tracked
+// variable. The caller has to account for what's then done with it.
+func (l *lowering) locateOwnPointee(pointer ast.Expr) *trackedPart {
+	return l.ownPart(l.locatePointee(pointer), pointer)
 }
 
-func (l *lowering) ownPlace(p *place, at ast.Node) *place {
+func (l *lowering) ownPart(p *trackedPart, at ast.Node) *trackedPart {
 	if p != nil && p.isShared() {
 		l.read(p, at)
 		return nil
@@ -223,13 +224,13 @@ func (l *lowering) ownPlace(p *place, at ast.Node) *place {
 	return p
 }
 
-func (l *lowering) locateElement(e *ast.IndexExpr) *place {
+func (l *lowering) locateElement(e *ast.IndexExpr) *trackedPart {
 	l.evaluate(e.Index)
 	switch l.typeOf(e.X).Underlying().(type) {
 	case *types.Array:
 		return l.locate(e.X).then(l.arrayElement(e.Index))
 	case *types.Pointer:
-		return l.locateTarget(e.X).then(l.arrayElement(e.Index))
+		return l.locatePointee(e.X).then(l.arrayElement(e.Index))
 	case *types.Slice:
 		return l.locate(e.X).then(Step{Kind: SliceElement})
 	case *types.Map:
