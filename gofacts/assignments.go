@@ -45,7 +45,7 @@ func (l *lowering) assignment(s *ast.AssignStmt) {
 
 func (l *lowering) update(target ast.Expr, change Change) {
 	l.write(l.locate(target), Update, target)
-	l.noteMutation(l.routeTo(target), change, nil)
+	l.noteMutation(l.placeOf(target), change, nil)
 }
 
 // assignElements notes what a built-in function assigns in the collection that it's given.
@@ -191,7 +191,7 @@ func (l *lowering) assignOne(pair assigned, p *trackedPart, stored types.Object)
 	case revising, overwriting:
 		l.write(p, Write, pair.target)
 	}
-	l.noteMutation(l.routeTo(pair.target), l.changeBy(pair, kind), stored)
+	l.noteMutation(l.placeOf(pair.target), l.changeBy(pair, kind), stored)
 }
 
 func (l *lowering) kindOf(pair assigned, p *trackedPart) assignmentKind {

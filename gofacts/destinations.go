@@ -8,9 +8,9 @@ import (
 	"sort"
 )
 
-// destinationOf describes a store of target, given the route that a tracer finds for `original`. It's
+// destinationOf describes a store of target, given the place that a tracer finds for `original`. It's
 // nil unless target is a variable.
-func (l *lowering) destinationOf(original, target ast.Expr, trace func(*tracer) *route) *Destination {
+func (l *lowering) destinationOf(original, target ast.Expr, trace func(*tracer) *place) *Destination {
 	variable, ok := ast.Unparen(target).(*ast.Ident)
 	if !ok {
 		return nil
@@ -25,24 +25,24 @@ func (l *lowering) destinationOf(original, target ast.Expr, trace func(*tracer) 
 
 	t := &tracer{unit: l.unit}
 	if found := trace(t); found != nil {
-		place := l.placeOf(found)
-		destination.Place = &place
+		described := l.describePlace(found)
+		destination.Place = &described
 	}
 	for _, index := range t.indexes {
-		destination.Indexes = append(destination.Indexes, l.placeOf(index))
+		destination.Indexes = append(destination.Indexes, l.describePlace(index))
 	}
 	return destination
 }
 
 // copyDestination describes the store `original = target`.
 func (l *lowering) copyDestination(original, target ast.Expr) *Destination {
-	return l.destinationOf(original, target, func(t *tracer) *route { return t.trace(original) })
+	return l.destinationOf(original, target, func(t *tracer) *place { return t.trace(original) })
 }
 
 // elementDestination describes the store of a loop's second variable under `key`. If the loop has no
 // such name, the repair declares it.
 func (l *lowering) elementDestination(s *ast.RangeStmt, key string) *Destination {
-	destination := l.destinationOf(s.X, s.Value, func(t *tracer) *route { return t.element(s.X, nil) })
+	destination := l.destinationOf(s.X, s.Value, func(t *tracer) *place { return t.element(s.X, nil) })
 	if destination == nil {
 		return nil
 	}
@@ -105,20 +105,20 @@ func (l *lowering) spelledNames(declaration ast.Decl) []Name {
 	return names
 }
 
-func (u *unit) placeOf(r *route) Place {
-	return Place{u.nameOf(r.root.Name(), r.root), r.path}
+func (u *unit) describePlace(p *place) Place {
+	return Place{u.nameOf(p.root.Name(), p.root), p.path}
 }
 
 // A mutation is kept for every assignment, since a store that it moves may come later in the source.
 type mutation struct {
 	node   int
-	target *route
+	target *place
 	change Change
 	stored types.Object // may be nil
 }
 
 // noteMutation takes the tracked variable that's the whole of the new value, or else nil.
-func (l *lowering) noteMutation(target *route, change Change, stored types.Object) {
+func (l *lowering) noteMutation(target *place, change Change, stored types.Object) {
 	if target != nil {
 		l.mutations = append(l.mutations, mutation{l.current, target, change, stored})
 	}
@@ -130,7 +130,7 @@ func (l *lowering) noteFields(list *ast.FieldList, change Change) {
 	}
 	for _, field := range list.List {
 		for _, name := range field.Names {
-			l.noteMutation(l.routeTo(name), change, nil)
+			l.noteMutation(l.placeOf(name), change, nil)
 		}
 	}
 }
@@ -146,7 +146,7 @@ func (l *lowering) spelledMutations() []Mutation {
 }
 
 func (u *unit) describeMutation(m mutation) Mutation {
-	described := Mutation{Node: m.node, Place: u.placeOf(m.target), Change: m.change}
+	described := Mutation{Node: m.node, Place: u.describePlace(m.target), Change: m.change}
 	for _, s := range m.target.subscripts {
 		described.Subscripts = append(described.Subscripts, Subscript{s.depth, u.nameOf(s.name.Name(), s.name)})
 	}

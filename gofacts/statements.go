@@ -208,7 +208,7 @@ func (l *lowering) forStatement(s *ast.ForStmt, label string) {
 	l.flowTo(loop.next)
 	if init, ok := s.Init.(*ast.AssignStmt); ok && init.Tok == token.DEFINE && !l.isOld {
 		for _, name := range init.Lhs {
-			l.noteMutation(l.routeTo(name), Renewal, nil)
+			l.noteMutation(l.placeOf(name), Renewal, nil)
 		}
 	}
 	l.headStatement(s.Post)
@@ -271,7 +271,7 @@ func (l *lowering) cases(block *ast.BlockStmt, label string, origin *Origin) {
 		if v := l.track(l.info.Implicits[clause]); v != nil {
 			l.record(v, clause, Bind{origin})
 		}
-		l.noteMutation(routeFrom(l.info.Implicits[clause]), Declaration, nil)
+		l.noteMutation(wholePlace(l.info.Implicits[clause]), Declaration, nil)
 		l.inside(breakable{label: label, done: done, next: following}, clause.(*ast.CaseClause).Body...)
 		l.flowTo(done)
 		start = following

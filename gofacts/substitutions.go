@@ -25,7 +25,7 @@ func (l *lowering) isSubstitution(p *trackedPart, value ast.Expr) bool {
 func (l *lowering) noteSubstitution(v *variable, target ast.Expr, stored types.Object) {
 	v.Substitutions = append(v.Substitutions, l.current)
 	if l.localVariable(target) != v.object { // It's made through a pointer.
-		l.noteMutation(routeFrom(v.object), Replacement, stored)
+		l.noteMutation(wholePlace(v.object), Replacement, stored)
 	}
 }
 

@@ -25,7 +25,7 @@ type unit struct {
 	libraryProblem *Problem // the first in a library that's imported, however indirectly
 
 	described []*ast.File    // the files that an earlier unit has checked
-	constants map[string]int // the number that a route gives each index or key
+	constants map[string]int // the number that a place gives each index or key
 
 	circles map[*types.Func]*types.Func // as findCircles gives them
 

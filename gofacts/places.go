@@ -7,9 +7,9 @@ import (
 	"slices"
 )
 
-// A route leads from any variable, tracked or not, to some storage. It's nil for a value that's
-// computed.
-type route struct {
+// A place is storage that's reached from any variable, tracked or not. It's nil for a value that's
+// computed. A Place describes one to the Stet side.
+type place struct {
 	root       types.Object
 	path       []Step
 	subscripts []subscript
@@ -20,50 +20,50 @@ type subscript struct {
 	name  *types.Var
 }
 
-func routeFrom(root types.Object) *route {
+func wholePlace(root types.Object) *place {
 	if root == nil {
 		return nil
 	}
-	return &route{root: root}
+	return &place{root: root}
 }
 
-func (r *route) then(step Step) *route {
-	if r == nil {
+func (p *place) then(step Step) *place {
+	if p == nil {
 		return nil
 	}
-	return &route{r.root, append(slices.Clip(r.path), step), r.subscripts}
+	return &place{p.root, append(slices.Clip(p.path), step), p.subscripts}
 }
 
-func (u *unit) routeTo(e ast.Expr) *route {
+func (u *unit) placeOf(e ast.Expr) *place {
 	return (&tracer{unit: u}).trace(e)
 }
 
-// A tracer finds an expression's route, and the routes to the values that it reads on the way.
+// A tracer finds an expression's place, and those of the values that it reads on the way.
 type tracer struct {
 	*unit
-	indexes []*route
+	indexes []*place
 }
 
-func (t *tracer) readRoute(r *route) {
-	if r != nil {
-		t.indexes = append(t.indexes, r)
+func (t *tracer) readPlace(p *place) {
+	if p != nil {
+		t.indexes = append(t.indexes, p)
 	}
 }
 
 func (t *tracer) read(values ...ast.Expr) {
 	for _, e := range values {
-		t.readRoute(t.trace(e))
+		t.readPlace(t.trace(e))
 	}
 }
 
-func (t *tracer) trace(e ast.Expr) *route {
+func (t *tracer) trace(e ast.Expr) *place {
 	if t.info.Types[e].Value != nil {
 		return nil
 	}
 
 	switch e := e.(type) {
 	case *ast.Ident:
-		return routeFrom(t.info.ObjectOf(e))
+		return wholePlace(t.info.ObjectOf(e))
 	case *ast.ParenExpr:
 		return t.trace(e.X)
 	case *ast.TypeAssertExpr:
@@ -92,7 +92,7 @@ func (t *tracer) trace(e ast.Expr) *route {
 	return nil
 }
 
-func (t *tracer) pointee(pointer ast.Expr) *route {
+func (t *tracer) pointee(pointer ast.Expr) *place {
 	if e, ok := ast.Unparen(pointer).(*ast.UnaryExpr); ok && e.Op == token.AND {
 		return t.trace(e.X)
 	}
@@ -100,42 +100,42 @@ func (t *tracer) pointee(pointer ast.Expr) *route {
 }
 
 // field takes another package's variable for a field of the package.
-func (t *tracer) field(e *ast.SelectorExpr) *route {
+func (t *tracer) field(e *ast.SelectorExpr) *place {
 	selection := t.info.Selections[e]
 	if selection == nil || selection.Kind() != types.FieldVal {
 		return t.trace(e.X).then(Step{Kind: Field, Name: e.Sel.Name})
 	}
 
-	var r *route
+	var p *place
 	holder, isPointer := withoutPointer(t.typeOf(e.X))
 	if isPointer {
-		r = t.pointee(e.X)
+		p = t.pointee(e.X)
 	} else {
-		r = t.trace(e.X)
+		p = t.trace(e.X)
 	}
 	for _, step := range fieldSteps(holder, selection.Index(), false) {
-		r = r.then(step)
+		p = p.then(step)
 	}
-	return r
+	return p
 }
 
-func (t *tracer) indexed(e *ast.IndexExpr) *route {
-	r := t.element(e.X, t.constantNumber(e.Index))
+func (t *tracer) indexed(e *ast.IndexExpr) *place {
+	p := t.element(e.X, t.constantNumber(e.Index))
 	_, isShifted := ast.Unparen(e.X).(*ast.SliceExpr)
-	if name := t.localVariable(e.Index); r != nil && name != nil && !isShifted {
-		r.subscripts = append(slices.Clip(r.subscripts), subscript{len(r.path), name})
+	if name := t.localVariable(e.Index); p != nil && name != nil && !isShifted {
+		p.subscripts = append(slices.Clip(p.subscripts), subscript{len(p.path), name})
 	}
-	return r
+	return p
 }
 
 // element takes a nil number for an index that isn't known.
-func (t *tracer) element(collection ast.Expr, number *int) *route {
+func (t *tracer) element(collection ast.Expr, number *int) *place {
 	if part, ok := ast.Unparen(collection).(*ast.SliceExpr); ok {
 		t.read(part.Low, part.High, part.Max)
 		return t.element(part.X, nil)
 	}
 
-	var elements *route
+	var elements *place
 	switch coreType(t.typeOf(collection)).(type) {
 	case *types.Array:
 		elements = t.trace(collection)
@@ -148,7 +148,7 @@ func (t *tracer) element(collection ast.Expr, number *int) *route {
 }
 
 // call follows len and conversions, which are the only calls that a store repeats.
-func (t *tracer) call(e *ast.CallExpr) *route {
+func (t *tracer) call(e *ast.CallExpr) *place {
 	isLength := t.builtinName(e) == "len"
 	if len(e.Args) != 1 || !isLength && !t.info.Types[e.Fun].IsType() {
 		return nil
@@ -158,7 +158,7 @@ func (t *tracer) call(e *ast.CallExpr) *route {
 	from := coreType(t.typeOf(argument))
 	switch {
 	case isLength && is[*types.Map](from):
-		t.readRoute(t.element(argument, nil))
+		t.readPlace(t.element(argument, nil))
 	case isLength:
 		t.read(argument)
 	case is[*types.Slice](from) && !is[*types.Slice](coreType(t.typeOf(e))): // as in string(bytes)
