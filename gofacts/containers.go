@@ -43,7 +43,66 @@ func isReference(t types.Type) bool {
 	return is[*types.Slice](coreType(t)) || is[*types.Pointer](coreType(t))
 }
 
-func (l *lowering) findContainers() {
+// finishOrigins tells each origin which variables its original may be inside.
+func (l *lowering) finishOrigins() {
+	search := l.newContainerSearch()
+	for _, v := range l.variables {
+		for _, event := range v.Events {
+			bind, _ := event.Action.(Bind)
+			if from, ok := l.sources[bind.Origin]; ok {
+				found := search.run(from)
+				bind.Origin.Containers = l.describeContainers(found, from, event.Node, bind.Origin.TakenFrom)
+				bind.Origin.SharedVariables = sharedAmong(found, from.shared)
+			}
+		}
+	}
+}
+
+// A container is a variable, tracked or not, that an original may be inside.
+type container struct {
+	object types.Object
+	used   moment // at which it was named, sliced or had its address taken
+}
+
+// describeContainers keeps those that are tracked, apart from the one that the original names.
+func (l *lowering) describeContainers(found []container, from source, copiedAt int, named *Link) []Container {
+	var described []Container
+	for _, c := range found {
+		v := l.tracked[c.object]
+		if v == nil || named != nil && named.Variable == v.index {
+			continue
+		}
+		node := copiedAt
+		if !v.owner.has(from.code.Pos()) {
+			node = c.used.node // Nothing in the flow graph leads out of the variable's closure.
+		}
+		described = append(described, Container{v.index, node})
+	}
+	slices.SortFunc(described, func(a, b Container) int {
+		return cmp.Or(cmp.Compare(a.Variable, b.Variable), cmp.Compare(a.Node, b.Node))
+	})
+	return slices.Compact(described)
+}
+
+// A containerSearch follows an original back through slices and pointers in local variables, to its
+// containers.
+type containerSearch struct {
+	*lowering
+	previous [][]int      // for each node, those that may run right before it
+	assigned []*reference // by node
+
+	// These are for the latest original.
+	found   []container
+	reached map[*types.Var][]bool // by node
+	uses    map[referenceUse]bool
+}
+
+type referenceUse struct {
+	variable   *types.Var
+	isCaptured bool
+}
+
+func (l *lowering) newContainerSearch() *containerSearch {
 	s := &containerSearch{lowering: l, previous: make([][]int, len(l.next)), assigned: make([]*reference, len(l.next))}
 	for node, successors := range l.next {
 		for _, successor := range successors {
@@ -55,59 +114,24 @@ func (l *lowering) findContainers() {
 			s.assigned[given.assigned] = given
 		}
 	}
-	for _, v := range l.variables {
-		for _, event := range v.Events {
-			bind, _ := event.Action.(Bind)
-			if from, ok := l.sources[bind.Origin]; ok {
-				s.run(bind.Origin, from, event.Node)
-			}
-		}
-	}
+	return s
 }
 
-// A containerSearch follows an original back through slices and pointers in local variables, to the
-// tracked variables that it may be inside.
-type containerSearch struct {
-	*lowering
-	previous [][]int      // for each node, those that may run right before it
-	assigned []*reference // by node
-
-	// These are for the latest original.
-	origin     *Origin
-	copiedAt   int
-	position   token.Pos
-	sharedThen []sharedVariable
-	reached    map[*types.Var][]bool // by node
-	uses       map[referenceUse]bool
-}
-
-type referenceUse struct {
-	variable   *types.Var
-	isCaptured bool
-}
-
-func (s *containerSearch) run(origin *Origin, from source, copiedAt int) {
-	s.origin, s.copiedAt, s.position, s.sharedThen = origin, copiedAt, from.code.Pos(), from.shared
-	s.reached, s.uses = map[*types.Var][]bool{}, map[referenceUse]bool{}
+func (s *containerSearch) run(from source) []container {
+	s.found, s.reached, s.uses = nil, map[*types.Var][]bool{}, map[referenceUse]bool{}
 	if from.isRanged {
 		s.parts(from.code, from.evaluated)
 	} else {
 		s.storage(from.code, from.evaluated)
 	}
-	slices.SortFunc(s.origin.Containers, func(a, b Container) int {
-		return cmp.Or(cmp.Compare(a.Variable, b.Variable), cmp.Compare(a.Node, b.Node))
-	})
-	s.origin.Containers = slices.Compact(s.origin.Containers)
+	return s.found
 }
 
 // storage looks for what e itself is inside.
 func (s *containerSearch) storage(e ast.Expr, at moment) {
 	switch e := ast.Unparen(e).(type) {
 	case *ast.Ident:
-		s.addIfShared(s.info.Uses[e])
-		if v := s.tracked[s.info.Uses[e]]; v != nil {
-			s.add(v, at)
-		}
+		s.found = append(s.found, container{s.info.Uses[e], at})
 	case *ast.SelectorExpr:
 		if s.isOwnField(e) {
 			s.parts(e.X, at)
@@ -187,16 +211,4 @@ func (s *containerSearch) walkBack(v *types.Var, node int) {
 	} else if given.value != nil {
 		s.parts(given.value, given.evaluated)
 	}
-}
-
-// add takes the moment at which the variable was sliced, or its address was taken.
-func (s *containerSearch) add(v *variable, at moment) {
-	if named := s.origin.TakenFrom; named != nil && named.Variable == v.index {
-		return
-	}
-	container := Container{v.index, s.copiedAt}
-	if !v.owner.has(s.position) {
-		container.Node = at.node // Nothing in the flow graph leads out of the variable's closure.
-	}
-	s.origin.Containers = append(s.origin.Containers, container)
 }

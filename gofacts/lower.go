@@ -125,7 +125,7 @@ func (l *lowering) sideBranch(isGoroutine bool, lower func()) {
 }
 
 func (l *lowering) finish(declaration ast.Decl, at token.Pos) Function {
-	l.findContainers()
+	l.finishOrigins()
 	function := Function{At: l.position(at), Next: l.next, Closures: l.closures}
 	function.Names, function.Mutations = l.spelledNames(declaration), l.spelledMutations()
 	for _, v := range l.variables {

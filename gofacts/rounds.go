@@ -36,11 +36,15 @@ func (l *lowering) lastMutationOf(object types.Object) int {
 	panic("the variable was just assigned")
 }
 
-// addIfShared takes a variable that the latest original may be inside.
-func (s *containerSearch) addIfShared(object types.Object) {
-	for _, shared := range s.sharedThen {
-		if shared.object == object {
-			s.origin.SharedVariables = append(s.origin.SharedVariables, SharedVariable{object.Name(), shared.node})
+// sharedAmong finds those of an original's containers that the loops around its copy share.
+func sharedAmong(containers []container, around []sharedVariable) []SharedVariable {
+	var found []SharedVariable
+	for _, c := range containers {
+		for _, shared := range around {
+			if shared.object == c.object {
+				found = append(found, SharedVariable{shared.object.Name(), shared.node})
+			}
 		}
 	}
+	return found
 }
