@@ -10,6 +10,7 @@ import (
 type timing struct {
 	areResultsDropped bool
 	isDelayed         bool // It's made by go or defer.
+	isGoroutine       bool // It's made by go.
 }
 
 // An operand is a part of a tracked variable that's passed to a known function, itself or by address.
@@ -21,11 +22,7 @@ type operand struct {
 func (l *lowering) call(e *ast.CallExpr) {
 	callee := l.callee(e)
 	if callee == nil {
-		l.evaluate(e.Fun)
-		l.evaluate(e.Args...)
-		if !l.timings[e].isDelayed {
-			l.assignElements(e)
-		}
+		l.unknownCall(e)
 		return
 	}
 
@@ -61,6 +58,20 @@ func (l *lowering) call(e *ast.CallExpr) {
 		if l.timings[e].isDelayed {
 			l.putOffLatestWrite()
 		}
+	}
+}
+
+// unknownCall takes a call that isn't followed, and so reads all that it's given.
+func (l *lowering) unknownCall(e *ast.CallExpr) {
+	when := l.timings[e]
+	if literal, ok := ast.Unparen(e.Fun).(*ast.FuncLit); ok {
+		l.closure(literal, when.isGoroutine)
+	} else {
+		l.evaluate(e.Fun)
+	}
+	l.evaluate(e.Args...)
+	if !when.isDelayed {
+		l.assignElements(e)
 	}
 }
 

@@ -26,7 +26,6 @@ type lowering struct {
 	references map[*types.Var][]*reference
 	sources    map[*Origin]source
 	shared     []sharedVariable // of the loops around the code that's being lowered
-	started    ast.Expr         // the function that the latest go statement calls
 	isOld      bool             // The rounds of a loop share its variables.
 
 	libraryFunctions map[*types.Var]bool // the local variables that have been given one, or its result
@@ -108,10 +107,10 @@ func (l *lowering) function(name string, receiver *ast.FieldList, signature *ast
 }
 
 // A closure is a side branch that never comes back. What it does to outer variables is delayed.
-func (l *lowering) closure(literal *ast.FuncLit) {
+func (l *lowering) closure(literal *ast.FuncLit, isGoroutine bool) {
 	outer := l.body
 	l.body = newBody(literal)
-	l.sideBranch(literal == l.started, func() { l.function("the function literal", nil, literal.Type, literal.Body) })
+	l.sideBranch(isGoroutine, func() { l.function("the function literal", nil, literal.Type, literal.Body) })
 	l.body = outer
 }
 

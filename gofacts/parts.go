@@ -106,7 +106,7 @@ func (l *lowering) locate(e ast.Expr) *trackedPart {
 	case *ast.CallExpr:
 		l.call(e)
 	case *ast.FuncLit:
-		l.closure(e)
+		l.closure(e, false)
 	case *ast.BinaryExpr:
 		if e.Op == token.LAND || e.Op == token.LOR {
 			l.evaluateInOrder(e.X, e.Y)

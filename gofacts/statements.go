@@ -71,7 +71,6 @@ func (l *lowering) statement(s ast.Stmt, label string) {
 	case *ast.DeclStmt:
 		l.declaration(s.Decl.(*ast.GenDecl))
 	case *ast.GoStmt:
-		l.started = ast.Unparen(s.Call.Fun)
 		l.delayedCall(s, s.Call)
 	case *ast.DeferStmt:
 		l.delayedCall(s, s.Call)
@@ -137,7 +136,8 @@ func (l *lowering) endCramped(from, to token.Pos) {
 
 // The statement ends in a side branch, since its call may run at any later time, as a closure may.
 func (l *lowering) delayedCall(s ast.Stmt, call *ast.CallExpr) {
-	l.setTiming(call, timing{areResultsDropped: true, isDelayed: true})
+	_, isGoroutine := s.(*ast.GoStmt)
+	l.setTiming(call, timing{areResultsDropped: true, isDelayed: true, isGoroutine: isGoroutine})
 	l.evaluate(call)
 	l.sideBranch(false, func() {
 		l.assignElements(call)
