@@ -1,12 +1,18 @@
 # Lost Write Finder
-Finds changes that Go code makes to a temporary copy of a struct, and then throws away. The copy may come from a loop, an assignment, a value receiver or a value parameter. Each report has a repair that fits, and a suggested pointer receiver comes with the code that it would break.
+In Go, it's easy to change a copy of a struct when you meant to change the original. This loop compiles, and no truck's fuel ever drops:
+
+    for _, t := range trucks {
+        t.Fuel -= 10
+    }
+
+Lost Write Finder is a command that finds such changes, which it calls lost writes. The copy may come from a loop, an assignment, a value receiver or a value parameter. Each report says where the copy was made and how to repair the code. If the repair is a pointer receiver, it also lists the code that this would break. This page uses trucks to stand for any struct.
 
 ## Running it
-Building needs Stet, Go 1.23 or later and a C compiler. This writes out/lostwrite, which needs the rest of that folder beside it:
+You need Stet, Go 1.23 or later and a C compiler. This command builds out/lostwrite, which needs the rest of that folder beside it:
 
     stet release -o out/lostwrite
 
-Give it Go files, or folders to search all the way down. With none, it searches the current folder.
+Give it Go files, or folders to search all the way down. If you give it none, it searches the current folder.
 
     $ out/lostwrite examples/trucks
     examples/trucks/main.go:18:2: lost write to t.Fuel
@@ -19,99 +25,129 @@ Give it Go files, or folders to search all the way down. With none, it searches 
       examples/trucks/main.go:33:9: truck is a copy of an element of fleet
       repair: loop by index, and point at each element: for i := range fleet { truck := &fleet[i]
 
-A call that's handed a copy by value only reads the parts that its function may read, so logging a truck's name doesn't hide a lost change to its fuel. The report names each such call, so that you can tell a lost change from a forgotten read:
+It exits with 0 if nothing is lost, 1 if something is, and 2 if some code couldn't be checked. Standard error then says why, and the rest is still reported. Run it again after a repair, since a method that gets a pointer receiver may still be called on a copy.
 
-    fleet.go:17:3: lost write to t.Fuel
-      fleet.go:19:3: report is handed the change, but never reads it
-      fleet.go:16:9: t is a copy of an element of trucks
+Passing the copy to a function only saves a change if that function may read it. So logging a truck's name doesn't hide a lost change to its fuel. The report names each such call, so that you can tell a lost change from a forgotten read:
 
-It exits with 0 if nothing is lost, 1 if something is, and 2 if some code couldn't be checked. Standard error then says why, and the rest is still reported.
+    $ out/lostwrite examples/logging
+    examples/logging/main.go:16:3: lost write to t.Fuel
+      examples/logging/main.go:17:3: report is handed the change, but never reads it
+      examples/logging/main.go:15:9: t is a copy of an element of trucks
+      repair: loop by index, and point at each element: for i := range trucks { t := &trucks[i] (then write *t on line 17)
 
-It reads imports from source, and downloads nothing, so run `go mod download` first. It finds the standard library by GOROOT or the `go` on your PATH, and downloaded modules by GOMODCACHE, GOPATH or HOME. It follows go.mod, go.work and vendor folders as Go does, so a module that's nested in yours is read at its required version, unless a `replace` or go.work picks the folder. It doesn't read GOWORK or GOFLAGS. GOOS and GOARCH choose the files, and those that need a custom build tag are left out.
+The tool reads imports from source and downloads nothing, so run `go mod download` first. It finds the standard library by GOROOT or the `go` on your PATH, and downloaded modules by GOMODCACHE, GOPATH or HOME. It follows go.mod, go.work and vendor folders as Go does. So a module that's nested in yours is read at its required version, unless a `replace` or go.work picks the folder. GOOS and GOARCH choose the files, but GOWORK and GOFLAGS aren't read.
 
 ## Marking a copy that's there on purpose
-Put this comment at the end of the line that the report gives for the copy. A reason may follow it.
+A copy that you made on purpose is reported too, if a write to it is never read. Don't make that repair, which would send all of its writes to the original. Put a marker at the end of the line that the report gives for the copy, with a reason if you like. examples/scratch has this line:
 
-    h := initState //lostwrite:scratch the last two words are dropped
+    trial := trucks[0] //lostwrite:scratch only to see if it gets there
 
-The copy is then no longer reported for the writes that it loses, directly or by a call. The marker has to be the first word of a `//` comment. It marks each copy that its line makes, by an assignment, a loop, a value receiver or a value parameter, and on any other line it does nothing. Another copy in the same variable, or one that's taken from the marked copy, needs a marker of its own.
+The copy is then no longer reported for the writes that it loses, directly or by a call, so this prints nothing:
+
+    $ out/lostwrite examples/scratch
+
+The marker has to be the first word of a `//` comment. It marks each copy that its line makes, and on any other line it does nothing. Another copy in the same variable, or one that's taken from the marked copy, needs a marker of its own. A marker never causes a write to be reported.
 
 ## Limits
-It stays quiet when it can't be sure. NOTES.md lists those cases. Run it again after a repair, since a method that gets a pointer receiver may still be called on a copy.
-- A copy that's there on purpose is reported if any write to it is never read, unless it's marked. Its repair would send all of its writes to the original, so it shouldn't be made. That repair is still given for a marked copy, if an unmarked one that's taken from it loses a write.
-- So a deliberate trial on an element's copy is reported until it's marked, as in `t := trucks[i]; return t.Burn(5)`. On any other copy, such as `trial := *t` or a value receiver, a call's writes are excused if its result is used and isn't just an error.
-- Calls are only followed into your own modules. The standard library, downloaded modules, interfaces, function values and recursive calls read all that they're handed.
-- Nothing is reported for a copy that's put in a fresh value or a named result, or is made by a conversion.
-- Writes to C's structs, and files marked `!cgo`, aren't checked, and the exit code can still be 0.
+The tool stays quiet when it can't be sure. NOTES.md has the exact rules for that, and for the repairs.
 
-A store such as `byID[id] = t` is only spelled out if, put straight after each write that the copy can reach, it would land where the copy came from and find the original unchanged. None can follow a write in a `return`, or in the head of an `if`, `for`, `switch` or `select`, which includes its cases, or a call that's itself made by `defer` or `go`. Otherwise you're told to store the copy back where it came from, with a warning if the original may have been changed or removed. A pointer comes with a reminder if its original may be replaced before any use of the copy, even a read, or moved by an append before the write.
+### Repairs that you have to check
+- **A repair only allows for what the function and its closures assign,** and for their calls of `delete`, `clear`, `copy` and `append`. It doesn't see a change that's made by another call, or through another pointer or name for the same storage, such as an element's new index once its slice is cut. So after `t := d.byID[id]; d.Remove(id)`, the store `d.byID[id] = t` brings back a deleted truck. Before you use a store, a pointer or a loop by index, check that nothing like this changes the copy, the original, or its key or collection.
+- **A repair may stop short of the original.** There's no warning that a getter's original is itself inside a copy, as with `w := t.Spare()` when t is a copy. Nor is there one if a loop's collection holds copies, as the result of `slices.SortedFunc` does, or comes from a method of a copy.
+- **Two repairs need a small edit to compile.** Once t is a pointer, `t, err := f(t)` has to lose its `:=`. The repair for `for _, t = range` uses an index that you have to declare.
+- **A store may come after an unlock.** The tool knows nothing of locks.
+- Each report is repaired as if it were the only one, so two stores to the same original can undo each other. Make one, and run the tool again.
+- A call that's handed the whole copy, as in `t = t.Refueled()`, is taken to return the same truck, though it may return another. If the lost write is itself `t = spare`, the repair puts the spare in the original's place.
+- Before Go 1.22, or with `for _, t = range`, all rounds of a loop share its variable. If the repair makes that variable a pointer, each round gets its own. There's no warning that a closure then no longer sees the last truck.
+- A slice of an array inside a copy is only followed through local variables. If it's kept from an earlier round of a loop, the store that's advised is for this round's copy.
+- If a copy that's taken from a marked one loses a write, the report gives the marked copy's repair too.
 
-Assigning all of a copy, as in `t = trucks[t.TowedBy]`, may put another truck there. Then no pointer is advised, and no store is spelled out for a later write. A receiver or a parameter keeps its pointer, with a warning. A literal passes for the same truck, and so does the result of a call that's handed all of the old value, as in `t = t.Refueled()`. **But a call that's handed everything may still return another truck,** so check that before you make the repair. If the lost write is itself `t = spare`, the repair puts the spare in the original's place, since that's taken to be what you meant.
+### False reports
+- A constructor's result is called a copy if the constructor starts from some defaults and fills them in by a call, or if it returns `*t`.
+- A write is called lost if the field is only read in a file for another system.
+- A trial on a copy of an element, as in `t := trucks[i]; return t.Burn(5)`, is reported until you mark it. A marker on `t = trucks[0]` does nothing if t is a loop's variable, so mark the loop.
 
-Before Go 1.22, or with `for _, t = range`, all rounds of a loop share its variable. If a closure or a pointer may keep a copy of that, the advice to drop the copy or make it a pointer has a warning. There's none if the loop's own variable becomes a pointer, since each round then has its own, even for a closure that used to see the last truck.
+### Lost writes that are missed
+- A write is missed if a called method makes it by `defer` or in a closure. That can also hide the caller's own write to the same field.
+- Calls are only followed into your own modules. The standard library, downloaded modules, interfaces, function values and recursive calls are taken to read all that they're handed, so a write in a recursive method is missed too.
+- A call's writes are missed if its result is used, as in `func (t Truck) Drive() bool { return t.Burn(5) }`, unless the result is just an error or the copy is of an element.
+- A call hides a copy's writes if it's given two pointers into the copy, as in `t.Roll(&t.Spare)`. In a package that imports unsafe or C, a pointer to one field is enough, as in `t.Spare.Roll()`.
+- So does a method that returns its receiver for chaining, or compares it in any other way than with a `nil` on the right, as in `t == other` or `nil == t`.
+- Nothing is reported for a copy that's put in a fresh value or a named result, or is made by a conversion, or for one of C's structs.
+- Nor is it for `var p *Truck; p = &t; p.Fuel--`, for `copy(t.Plate[:], "AB")` on an array, or for a map that a value receiver makes on first use and then fills.
 
-**Only the function's own assignments, and its closures', are looked at,** along with their calls of `delete`, `clear`, `copy` and `append`. Changes made by other calls aren't followed. Nor are those made through another pointer or name for the same storage, which includes an element's new index once its slice is cut. So check that none of those changes the copy, the original, or the key or collection, before you use a store or a pointer. The same limit applies to a loop by index, which spells its collection again in each round.
+### Code that isn't found
+- Folders named vendor or testdata, or whose names begin with `.` or `_`, are only searched if you name them. That includes a package that's just called vendor, such as internal/vendor, so what a pointer receiver breaks there isn't listed either.
+- Files that need a custom build tag are left out. So are those marked `!cgo`, whatever CGO_ENABLED says. In these cases and the one above, the exit code can still be 0.
+- A module for Go 1.16 or earlier needn't list its indirect dependencies, and the tool doesn't find those that it leaves out. A package that needs their types can't be checked, and the exit code is 2.
+- The `ignore` line of go.mod isn't followed, so broken files in such a folder give exit code 2.
+- A syntax error after a `//line` directive is given the directive's line number, which the file may not have.
 
-Each report's repair is judged alone. So where two share an original, make one and run the tool again.
+### Speed
+All of Go's own source takes under 20 seconds and about 800 MB on four cores. Two things are much slower:
+- Many modules are slow without a go.work. 300 small ones take minutes, and about a second once a go.work lists them.
+- A call that sets every field of a huge nest of structs takes 10 seconds or more at 65,536 fields, and minutes beyond that.
 
-A slice of an array inside a copy is only followed through local variables. If it's kept from an earlier round of a loop, the outer copy's store is judged as if it were this round's.
+## Finding your way in the code
+The Go package in gofacts/ parses and type-checks the code in a sandbox. It describes each function as a graph of steps, with what each step reads, writes or copies. src/facts.stet says what that description holds. The Stet code in src/ makes the decisions, in this order:
+1. survey.stet and loader.stet find the packages, and have the Go side describe them.
+2. callees.stet and readers.stet work out what each call reads and writes.
+3. finder.stet puts each report together. It gets the lost writes from losses.stet, the copies from copyings.stet, and the calls that ignore a change from bystanders.stet.
+4. judging.stet chooses a repair for each copy. It asks stores.stet whether a store is safe, and pointers.stet what may go wrong with a pointer.
+5. repairs.stet and report.stet put it all into words.
 
-## How it works
-The Go package in gofacts/ uses go/parser and go/types to turn each function into a flow graph, with the field path of each read and write. It runs in a sandbox, and is handed the sources. The Stet code in src/ finds the packages, judges each write (src/history.stet), follows calls (src/callees.stet and src/readers.stet), chooses the repairs, and decides which stores are safe (src/stores.stet) and which pointers need a warning (src/aliases.stet).
+The files whose names end in `_rules.stet` state the rules a second time, for the proofs to check the code against. `stet prove` runs the proofs, and `stet test --scripts` runs the tests.
 
 ## What's proved
-The proofs take the Go side's account of each function as true: what it reads, writes and copies, in what order, and which copy each original is in. They also take as true what a call does through a pointer. Both are only tested, so a mistake there can still give a wrong report or repair. The rules are stated apart from the code, in src/write_rules.stet, src/call_rules.stet, src/finding_rules.stet, src/store_rules.stet and src/alias_rules.stet.
+The proofs are about the Stet code. They take it as true that the Go side has described each function correctly, and that a call which is given a pointer has been followed correctly. Both are only tested, so a mistake there can still give a wrong report or repair. The proofs also need each step of a function to use a variable at most once, which is checked on every call.
 
-**A write is never reported if**
-- it goes through a pointer, a slice or a map that the copy holds.
-- some run goes on to read it, whole or in part, before the variable gets a fresh value. An update such as `t.Fuel -= 1` has its own rule in NOTES.md.
-- a closure reads it, or its address gets to code that isn't followed. Just taking the address, as in `p := &t`, isn't enough.
-- some run goes on to hand it by value to a function that may read it, through any number of further calls. That a call which can't read it doesn't hide it is only tested.
-- each copy that it may land on is marked. Finding the markers is only tested.
-
-**A write is reported if**
-- it's inside an unmarked copy, and no run goes on to use that part, unless a closure or an address could. Earlier uses don't matter.
-- the rules in NOTES.md call it lost, and only then. That covers updates and closures. A call is reported if it loses any write.
-
-Those rules are stricter for a call on an element's copy. It's proved which calls those are, but what that means for their writes is only tested.
+**Which writes are reported**
+- A write through a pointer, a slice or a map that the copy holds is never reported.
+- A write is never reported if the function may go on to read it, whole or in part, before the variable gets a fresh value. An update such as `t.Fuel -= 1` has its own rule in NOTES.md.
+- A write is never reported if a closure reads it, or if its address gets to code that isn't followed.
+- A write is never reported if it may then be passed by value to a function that may read it, through any number of further calls. That a call which can't read it doesn't hide it is only tested.
+- A write is never reported if each copy that it may land on is marked. Finding the markers is only tested.
+- A write inside an unmarked copy is always reported if nothing can use that part afterwards, not even a closure or a pointer. A call is reported if it loses any write.
+- In the remaining cases, such as updates and closures, a write is reported exactly if the rules in NOTES.md call it lost. Those rules are stricter for a call on a copy of an element. It's proved which calls those are, but what that means for their writes is only tested.
 
 **What a report names**
-- It names just the unmarked copies that its writes may land on, and there's at least one. A copy that a closure makes only counts if no other unmarked one reaches the write.
-- It also names each copy in the same function that their originals are found to be in, however deeply, marked or not. One that's reached by a call is missed, as t is in `w := t.Spare()`.
-- It names just the calls that may later be handed one of its lost changes by value.
+- It names the unmarked copies that its writes may land on, and there's always at least one. A copy that a closure makes only counts if no other unmarked one reaches the write.
+- It also names each copy in the same function that their originals were found to be inside, however deeply, and no other.
+- It names exactly the calls that may later be handed one of its lost changes by value.
 
-**Repairs**
+**Which repair is given**
 
-These only allow for the function's own assignments, as "Limits" says. Apart from what's said here, which kind of repair is given is only tested.
-- A store is spelled out exactly if the rules in NOTES.md call it safe after each write that its copy reaches. So nothing between the copy and the write replaces the variable, changes the index, key, pointer or collection, or puts anything else in the original's place. Telling which new values may be another truck is only tested.
-- The advice to store a copy back has its warning exactly if, by those rules, the original may be overwritten before one of those writes.
-- A copy that's found to be given another truck is never made a pointer or dropped, unless that assignment is itself a lost write that no other may follow. A receiver or a parameter keeps its pointer, and that advice then ends with the warning.
-- The advice to drop a copy or make it a pointer ends with the warning about a loop's rounds if a closure or an address may keep the copy, and its original is found to be in a variable that they'd still share.
-- What's found to come from a library's iterator is to be stored back where it came from.
+These only allow for the function's own assignments, as "Limits" says.
+- A store such as `byID[id] = t` is spelled out exactly if the rules in NOTES.md call it safe after each write. So nothing between the copy and the write replaces the variable, changes the index, key, pointer or collection, or puts something else in the original's place.
+- The advice to store a copy back has a warning exactly if, by those rules, the original may be overwritten before one of the writes.
+- If the variable may be given another truck, you're never told to make it a pointer or to drop it, unless that assignment is itself the last lost write. A receiver or a parameter is still told to become a pointer, with a warning. Telling which new values may be another truck is only tested.
+- The advice to drop a copy or make it a pointer has a warning if a closure or a pointer may keep the copy, and its original was found to be in a variable that a loop's rounds would still share.
+- A copy that was found to come from a library's iterator is to be stored back, so you're never told to change the library.
 
 The next four decisions are proved, but printing them is only tested.
-- A pointer, or a copy that's dropped, needs a reminder if its whole original may be overwritten before the write, or before any other use of the copy. For those other uses, the next round of a loop around the copy is left to the warning above.
-- A loop's repair may spell its collection again exactly if that repeats no call, the loop's variables don't hide it, and no assignment but an append can change it before a later round.
+- You're reminded to finish with a pointer, or with a copy that's dropped, if its whole original may be overwritten before the write or before any other use. For those other uses, a loop's next round is left to the warning above.
+- A loop by index names its collection again exactly if that repeats no call, the loop's variables don't hide it, and nothing but an append can change it before a later round.
 - A repair only takes the address of an original that has one.
-- Of the uses that were found, a pointer receiver breaks just those that need its method. Finding them all is only tested.
+- Of the uses that were found, a pointer receiver is said to break exactly those that need its method.
 
 **The output**
 - Each lost write has its line, as has each call that's handed one, and each copy has its advice. Every other line is blank or indented, and a search prints nothing else to standard output.
 - A search only exits with 0 if nothing was lost, the report was written, and no code was found that couldn't be checked. No error that the Go side hands back is dropped.
 
-The tool can't change a file, run a program or use the network. For the Stet code that's checked as it's built, and the Go code runs in a sandbox. The proofs need each step of a flow graph to use a variable at most once, which is checked on every call.
+The tool can't change a file, run a program or use the network. For the Stet code that's checked as it's built, and the Go code runs in a sandbox.
 
 ## What's only tested
-Nothing is proved about the Go code. So these are only tested: which errors stop a package from being checked; building the flow graph, which includes treating a return or a store as a read; which lines are marked; what an expression has read before a call, as with `&&`; telling a copy from a fresh value, and an element from another original; which assignments may put another truck in a variable, which variables a loop's rounds share, and which iterators are a library's; which calls are recursive, which parameters can be followed, and which statements a store can follow; finding originals, the copies that a slice leads into, names, assignments, what built-in functions assign, and the uses of interfaces; and spelling an original or a type, and whether it's safe to repeat.
+Nothing is proved about the Go code. So it's only tested that the tool understands your source: which errors stop a package from being checked, what each statement reads and writes and in what order, which values are copies and of what, and where a type is used as an interface. The same goes for the Go code that a repair spells out.
 
-In Stet, so are following a call that's given a pointer, with what it hands on by value, and which fields a call's line lists; finding packages and the version that an import means, handing all their functions to the finder, and noticing files that can't be read; the choice between a pointer, a store and dropping the copy; whether an append may move an original; and the words and order of the report. The words include positions, a pointer's reminders, and printing the troubles and what a pointer receiver breaks.
-- testdata/ has Go files whose lost writes are marked, line by line.
-- src/markers.tests puts markers on random lines of those files. They have to silence their own copies, hide no other, and add no write to the report.
-- test/poison.sh runs random Go programs with each write that was called lost overwritten by garbage, and their output mustn't change. They hand copies to functions, and use the results of calls. With every line marked, they have to be clean.
-- src/readers.tests compares what random chains of calls are found to read, and which calls are found to be recursive, with plain models.
-- test/repairs.sh makes the repairs as printed in random Go programs, through chains of copies and slices. The programs also give copies other trucks, swap originals, keep copies beyond their rounds and defer writes. Each has to compile, see what it did before and leave the same trucks, and each write has to arrive in its original. A repair with a warning isn't made, and nor is one with a reminder in a function that swaps originals. The advice for an interface, a getter, a channel or an iterator, and to store a copy "back where it came from", leaves the code to you, so only its words are tested.
-- test/stores.sh puts the stores that are spelled out into random Go programs, where each has to compile and overwrite the truck that was copied, unchanged. A pointer with no reminder has to reach that truck too. src/stores.tests compares which stores are spelled out, and which have the warning, with a model that tries every run.
-- test/compiler.sh checks that the lines a pointer receiver is said to break are those that Go's compiler then rejects.
-- test/errors.sh checks that the packages which are said not to be checked are those that Go's compiler rejects.
-- test/imports.sh checks that an import means the same source as it does to the go command, in each mix of a nested module, a replacement, a go.work and a vendor folder.
-- test/large.sh searches much of Go's own source. All of it takes under 20 seconds and about 800 MB on four cores.
+In the Stet code, it's only tested that the right packages and versions are found and all searched, and that a file which can't be read is noticed. So are following a pointer into a call, telling whether an append may move an original, and the choice between a pointer, a store and dropping the copy, beyond what's said above. The words, positions and order of the report are only tested too.
+
+Most tests compare the tool with expected answers, with a simpler model, or with Go itself:
+- testdata/ has Go files whose lost writes are marked line by line, and folders with the whole report that's expected. test/readme.sh runs the examples on this page.
+- src/markers.tests puts markers on random lines. They have to silence their own copies, hide no other, and add no write to the report.
+- src/readers.tests compares what random chains of calls are found to read with a simple model. src/stores.tests compares the stores that are spelled out with a model that tries every way through a function.
+- test/poison.sh runs random Go programs after overwriting each write that was called lost with garbage. Their output mustn't change.
+- test/repairs.sh makes the repairs as printed in random Go programs. Each program has to compile and see what it did before, and each write has to arrive in its original. It skips a repair that has a warning, and one with a reminder in a function that swaps originals. Where the advice leaves the code to you, only its words are tested.
+- test/stores.sh checks, in random Go programs, that each store overwrites the very truck that was copied, and that a pointer with no reminder reaches it.
+- test/compiler.sh checks that Go's compiler rejects just the lines that a pointer receiver is said to break. test/errors.sh does the same for the packages that can't be checked.
+- test/imports.sh checks that an import means the same source as it does to the go command.
+- test/large.sh searches much of Go's own source, and some very long functions.
