@@ -13,23 +13,22 @@
 10. A marked copy alone never fails my build.
 
 ## Other rules
+These add to what SPEC.md and README.md say.
+
 **What's a copy**
 - Arrays are treated as structs are.
-- A value parameter is a copy, as a value receiver is.
 - A fresh value, such as a literal or a constructor's result, has no original, so writes to it aren't reported. A function's result, or a part of it, is a copy if the function may return a field, an element, a package's variable or another such result. If the function changes that value on the way, it's fresh, unless it's an element. Results from the standard library, downloaded modules, interfaces and function values always count as fresh.
 - Assigning to all of a receiver, a parameter or a loop's variable is a write. For another variable it's a write if the new value is made from the old one, or is a literal that replaces the copy it was declared with. Otherwise the variable is just being reused.
 - Such a write, even through a local pointer, is a *substitution*, and may put another truck there. It isn't one if the new value is a literal, or the result of a call that's handed all of the old value or its address, or of a chain of such calls. Each call in a chain has to give the variable's type or a pointer to it, so `t = repo.Get(t.Key())` is a substitution. An embedded field's method is only handed that field.
 - A write may land on a copy that a closure makes, or that's made while the write's own closure or deferred call is waiting. Such a copy is only named if no other unmarked one reaches the write.
 
 **What a marker does**
-- It marks the copies for which a report would give its line. That's the line of the variable's name, even in a statement or a signature of several lines, and the line of the `case` in a type switch. Tabs count as spaces.
-- It marks a copy, and not its variable. A write that may also land on an unmarked copy is reported, for that one alone.
-- It doesn't mark a copy that's taken from the marked one. That one's report names the marked copy, and gives its repair, as for any other outer copy.
-- In every other rule, a marked copy is still a copy. So a marker never causes a write to be reported.
+- A copy's line is that of the variable's name, even in a statement or a signature of several lines, or that of the `case` in a type switch. Tabs in the comment count as spaces.
+- A write that may land on a marked copy and an unmarked one is reported for the unmarked one alone.
 
 **When it stays quiet**
 - An update such as `t.Fuel -= 1` reads an earlier write, so of several in a row only the last is reported. But updates that only feed each other, as in a loop, are all lost.
-- A pointer into the copy is followed through local variables, and into functions in the user's own modules. If it's stored, or given to the standard library, a downloaded module, an interface's method, a recursive call or a function that ignores that parameter, what it points to counts as read. In a package that imports unsafe or C, the whole variable does.
+- A pointer into the copy is followed through local variables, and into functions in the user's own modules. If it's stored, or given to a call that isn't followed or a function that ignores that parameter, what it points to counts as read. In a package that imports unsafe or C, the whole variable does.
 - A closure, or a call made by `go` or `defer`, may run at any time. So its reads keep any write, and any read keeps its writes.
 - A write that's overwritten before the field is read isn't reported. An index that isn't a constant may be any element.
 
@@ -37,15 +36,14 @@
 - A function in the user's own modules that's handed a copy or a part of it by value, as its receiver or an argument, reads the parts that it may read, through further calls and across packages. This also holds inside a function that's given a pointer to the copy.
 - Inside it, returning, storing or comparing a value, assigning it to another variable and letting its address escape read all of that value. An update reads its field, and so does a write through a pointer, slice or map field. The order doesn't matter.
 - A method that ignores its receiver, even a pointer, reads none of it. A function that ignores a parameter, or only uses an array's length, is a stub, and reads all of it.
-- All of the value is read by the standard library, a downloaded module, an interface's method, a function value, a recursive call, a function whose body is missing or can't be checked, and a parameter that's variadic, an interface or a type parameter.
+- Besides the calls that README.md lists, all of the value is read by a function whose body is missing or can't be checked, and by a parameter that's variadic, an interface or a type parameter.
 - A method expression, as in `Truck.Name(t)`, is a function value. A call is recursive if its function may lead back to the caller by calls of declared functions.
 - Handing over a pointer field, or what's behind a pointer, slice or map field, reads that field.
 
 **When a call's writes are reported**
-- They are if its results are dropped, or it only returns an error. Otherwise the copy may be there on purpose, as when a scanner peeks.
-- But if every copy that may reach the call is of an element of a slice, an array or a map, by a loop or an index, they're reported whatever is done with its results. So are those of the calls that it makes in turn. A copy that a closure makes may reach it too. A field of an element, a map's key and a copy of an element's copy aren't elements.
+- A call whose result is used is excused because its copy may be there on purpose, as when a scanner peeks. It isn't excused if every copy that may reach it is of an element of a slice, an array or a map, by a loop or an index, and then nor are the calls that it makes in turn. A copy that a closure makes may reach it too. A field of an element, a map's key and a copy of an element's copy aren't elements.
 - A write isn't reported if the same expression has already read that part, itself or by handing it to a call, since in `return t, t.Load()` Go may read it after the call. For a copy that isn't an element's, reading any part itself is enough.
-- The left side of `&&` or `||` is read before the right side runs, so it excuses no call on that right side, for any kind of copy. What the expression has read outside that left side still does, as in `return t, t.Fuel > 0 && t.Burn(5)`.
+- The left side of `&&` or `||` is read before the right side runs, so it excuses no call on that right side, for any kind of copy. What the expression has read outside that left side does, as in `return t, t.Fuel > 0 && t.Burn(5)`.
 
 **When an original is overwritten**
 - An assignment counts if some run makes it after the copy, and by the end of the statement of a reported write that the copy can reach, or for a pointer, by any use of the copy. That run needn't keep the copy in its variable. The same goes for a loop's copy and an outer copy.
@@ -73,14 +71,15 @@
 
 **Reports**
 - A call is reported for each field that it loses, even if it changes others that are read.
-- Between its writes and its copies, a report lists each call in that function that may later be handed one of its lost changes by value, once, and in order of position. If the write or the call is in a closure, or the write is made by `go` or `defer`, any order counts.
-- If the original is inside another copy, the report gives that one's repair too. So it does for each copy that a local slice or pointer variable may lead into, as after `s := t.Tires[:]`. Such a value is followed through assignments, reslicing, conversions and `append`, and in any order where a closure has captured the variable. A slice of a field that's itself a slice is shared.
-- A loop over an iterator from the standard library or a downloaded or vendored module gets `store t back where it came from, after the change`. That's one that a function or a method declared there returns, or is, even if it has been converted or put in a local variable first. Your own function that passes one on is still told to give pointers, and so is a field or a package's variable that holds one, and any channel.
+- The calls that a report names as handed a change are those in its own function, each once and in order of position. If the write or the call is in a closure, or the write is made by `go` or `defer`, any order counts.
+- A report gives the repair of each copy that the original is inside. That includes each one that a local slice or pointer variable may lead into, as after `s := t.Tires[:]`. Such a value is followed through assignments, reslicing, conversions and `append`, and in any order where a closure has captured the variable. A slice of a field that's itself a slice is shared.
+- A library's iterator is one that a function or a method of the standard library or a downloaded or vendored module returns, or is, even if it has been converted or put in a local variable first. A loop over anything else that yields copies is told to have it give pointers. That goes for a channel, your own function that passes an iterator on, and a field or a package's variable that holds one.
 - The report on a receiver or a parameter doesn't look at the callers.
 - What a pointer receiver breaks is looked for in the whole module or go.work, with its tests, and in any other module that's searched. Besides assignments, the list has comparisons, type assertions, type arguments, and calls on values with no address. It can't have a value that only meets the interface at run time, such as an `any` that fmt tests for a String method.
+
+**Which code is searched**
 - A package with a syntax error, a type error or a missing import isn't searched, and its first error is printed. An error in a test file only leaves out tests. An unused variable, label or import is no obstacle. An error inside the standard library or a downloaded module, such as an import that wasn't downloaded, only counts for a package that needs a type which it leaves unknown.
-- Folders named vendor or testdata, or whose names begin with `.` or `_`, are only searched if they're named. A search doesn't follow links to folders, though an import does.
+- A search doesn't follow links to folders, though an import does.
 - A file in a module is checked with the rest of its package. Outside a module, the files that are named make up the package, and only the standard library can be imported.
-- An import means what it means to Go. A folder below another go.mod is no part of the module around it, so it's only used if a `replace` or go.work picks it. A vendor folder comes before a `replace` or a download if Go would use it, and otherwise only stands in for what's missing. Before Go 1.17, a `replace` counts even if go.mod doesn't require its module.
-- cgo is taken to be on, whatever CGO_ENABLED says, so files marked `!cgo` are left out.
+- A vendor folder comes before a `replace` or a download if Go would use it, and otherwise only stands in for what's missing. Before Go 1.17, a `replace` counts even if go.mod doesn't require its module.
 - A path that has no Go file to check is an error.
