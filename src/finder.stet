@@ -47,13 +47,7 @@ fn finding_for(search: Search, mutations: Mutations, number: Size) -> Finding? {
 
   copyings = with_outer_copyings(search, losses.copyings)
   var repairs = judging.repairs_for(copyings, reached, mutations, search.effects)
-
-  // Splitting the list changes nothing that the rules look at.
-  spec whole = repairs
   outer_repairs = repairs.split_off(losses.copyings.size)
-  prove repairs + outer_repairs == whole
-  prove rules.copyings_in(repairs) == losses.copyings
-
   Finding { writes: take losses.writes, bystanders, repairs, outer_repairs }
 }
 

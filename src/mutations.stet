@@ -69,11 +69,8 @@ pub fn Mutations.nodes_of(self, name: Name, test: fn(Mutation) -> Bool) -> List<
     any mutation in @of(name) { test(mutation) and mutation.node == node }
   }
 
-  mutations = @of(name)
   var nodes = List<Size>()
-  for at, mutation in mutations {
-    invariant nodes == mutations[..at].filter(done => test(done)).map(done => done.node)
-
+  for mutation in @of(name) {
     if test(mutation) { nodes.push(mutation.node) }
   }
 

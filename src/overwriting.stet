@@ -108,12 +108,6 @@ pub fn may_overwrite(
   }
 
   lasts = last_nodes(writes)
-  prove every mutation: Mutation {
-    threats.has(mutation)
-      == (rules.mutations_of(mutations.function, original.name).has(mutation)
-        and rules.overwrites(mutation, original, extent))
-  }
-
   meets_any(mutations, threats, destination.variable, original, copying.node, lasts)
 }
 

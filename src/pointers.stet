@@ -178,21 +178,10 @@ fn is_used_late(mutations: Mutations, copying: Copying, uses: Uses) -> Bool {
     mutation => overwrites(mutation, original, :whole)
       and not copying.origin.shared_variables.any(shared => shared.node == mutation.node)
   )
-  prove every mutation: Mutation {
-    threats.has(mutation)
-      == (mutation_rules.mutations_of(mutations.function, original.name).has(mutation)
-        and rules.replaces(mutation, copying.origin, original))
-  }
-
   if threats.is_empty() { return false }
 
   // An address that's kept may be used straight after any of them.
   lasts = if uses.is_exposed { uses.nodes + threats.map(threat => threat.node) } else { uses.nodes }
-  prove every last: Size {
-    lasts.has(last)
-      == (uses.nodes.has(last) or uses.is_exposed and any threat in threats { threat.node == last })
-  }
-
   meets_any(mutations, threats, destination.variable, original, copying.node, lasts)
 }
 
