@@ -22,19 +22,7 @@ pub spec fn order_of(function: Function, first: Size, last: Size, declarations: 
   Order { closures: function.closures, next: function.next, first, last, declarations }
 }
 
-// Whether a node may run after `since` last did, and by `last`.
-pub spec fn may_run_between(
-  function: Function,
-  declarations: [Size],
-  node: Size,
-  since: Size,
-  last: Size,
-) -> Bool {
-  node != since and (node == last or walks.leads_around(function.next, [since], node, last))
-    or order_of(function, since, last, declarations).may_put_between(node)
-}
-
-// The same for a node that assigns to `name`.
+// Whether a node that assigns to `name` may run after `since` last did, and by `last`.
 pub spec fn may_come_between(
   function: Function,
   name: Name,
@@ -42,7 +30,8 @@ pub spec fn may_come_between(
   since: Size,
   last: Size,
 ) -> Bool {
-  may_run_between(function, declarations_of(function, name), node, since, last)
+  node != since and (node == last or walks.leads_around(function.next, [since], node, last))
+    or order_of(function, since, last, declarations_of(function, name)).may_put_between(node)
 }
 
 // The three tests below take a mutation of the same name as their place.

@@ -37,10 +37,15 @@ pub type Mutations {
   pub readonly function: read Function,
   pub readonly flow: read Flow,
   by_name: Map<Name, List<Mutation>>,
+  declarations: Map<Name, List<Size>>,
 }
   claim @flow.next == @function.next
   claim every name: Name {
     (@by_name.get(name) else []) == rules.mutations_of(@function, name)
+  }
+
+  claim every name: Name {
+    (@declarations.get(name) else []) == rules.declarations_of(@function, name)
   }
 
 pub fn Mutations.new(function: Function, flow: Flow) -> Mutations {
@@ -49,7 +54,22 @@ pub fn Mutations.new(function: Function, flow: Flow) -> Mutations {
   claim result.function == function
 
   by_name = function.mutations.group_by(mutation => mutation.place.name)
-  Mutations { function, flow, by_name }
+  var declarations = Map<Name, List<Size>>()
+  for name, mutations in by_name {
+    invariant every other: Name {
+      if by_name.has(other) and not _rest.has(other) {
+        declarations.get(other) is some(nodes) and nodes == rules.declarations_of(function, other)
+      } else {
+        not declarations.has(other)
+      }
+    }
+
+    declarations[name] = mutations
+      .filter(mutation => mutation.change is :declaration | :renewal)
+      .map(mutation => mutation.node)
+  }
+
+  Mutations { function, flow, by_name, declarations }
 }
 
 pub fn Mutations.of(self, name: Name) -> [Mutation] {
@@ -60,7 +80,6 @@ pub fn Mutations.of(self, name: Name) -> [Mutation] {
 
 // The nodes of those of a name's mutations that pass a test.
 pub fn Mutations.nodes_of(self, name: Name, test: fn(Mutation) -> Bool) -> List<Size> {
-  claim result == @of(name).filter(mutation => test(mutation)).map(mutation => mutation.node)
   claim every mutation in @of(name) {
     if test(mutation) { result.has(mutation.node) }
   }
@@ -78,25 +97,17 @@ pub fn Mutations.nodes_of(self, name: Name, test: fn(Mutation) -> Bool) -> List<
 }
 
 // The nodes at which the name passes to a new variable.
-pub fn Mutations.declarations_of(self, name: Name) -> List<Size> {
+pub fn Mutations.declarations_of(self, name: Name) -> [Size] {
   claim result == rules.declarations_of(@function, name)
 
-  @nodes_of(name, mutation => mutation.change is :declaration | :renewal)
+  @declarations.get(name) else []
 }
 
-// Whether one of `nodes` may run after `since` last did, and by one of `lasts`. They all assign to
-// the name that has these declarations.
-pub fn Mutations.any_between(
-  self,
-  nodes: [Size],
-  since: Size,
-  lasts: [Size],
-  declarations: [Size],
-) -> Bool {
+// Whether one of `nodes`, which assign to the name, may run after `since` last did, and by one of
+// `lasts`.
+pub fn Mutations.any_between(self, name: Name, nodes: [Size], since: Size, lasts: [Size]) -> Bool {
   claim result == any node in nodes {
-    any last in lasts {
-      rules.may_run_between(@function, declarations, node, since, last)
-    }
+    any last in lasts { rules.may_come_between(@function, name, node, since, last) }
   }
 
   claim if not result {
@@ -107,7 +118,8 @@ pub fn Mutations.any_between(
 
   if nodes.is_empty() { return false }
   in_order = @flow.between(since, lasts)
-  out_of_order = closures.out_of_order(@function.closures, @flow, since, lasts, declarations)
+  out_of_order =
+    closures.out_of_order(@function.closures, @flow, since, lasts, @declarations_of(name))
   nodes.any(node => in_order[node] or out_of_order[node])
 }
 
@@ -133,8 +145,7 @@ pub fn Mutations.may_disturb(
     }
   }
 
-  threats = @nodes_of(name, is_threat)
-  not threats.is_empty() and @any_between(threats, since, lasts, @declarations_of(name))
+  @any_between(name, @nodes_of(name, is_threat), since, lasts)
 }
 
 // Whether an index or a key is the same at each of `lasts` as it was after `since`.

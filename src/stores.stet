@@ -73,7 +73,6 @@ fn is_same_copy(mutations: Mutations, variable: Name, copied_at: Size, writes: [
   }
 
   threats = mutations.nodes_of(variable, mutation => replaces_variable(mutation))
-  declarations = mutations.declarations_of(variable)
   for at, write in writes {
     invariant every done in writes[..at] {
       every node in threats {
@@ -87,7 +86,7 @@ fn is_same_copy(mutations: Mutations, variable: Name, copied_at: Size, writes: [
 
     // A lost write such as `t = Truck{}` is the very change that's to be stored.
     others = threats.filter(node => node != write.node)
-    if mutations.any_between(others, copied_at, [write.statement.last_node], declarations) {
+    if mutations.any_between(variable, others, copied_at, [write.statement.last_node]) {
       return false
     }
   }
